@@ -1,0 +1,32 @@
+// The restaurants where the collector leaves drums.
+import unicode
+import server/backend { Staff, Tx, User }
+import server/private_rows { Private }
+import ./access
+import ./rows { Address, Name, Note, Phone, Restaurant }
+import ./state { State }
+
+pub data Details { name: Name, address: Address, phone: Phone = "", directions: Note = "" }
+
+fn Details.new(saved: Restaurant) -> Details {
+  Restaurant { name, address, phone, directions } = saved
+  Details { name, address, phone, directions }
+}
+
+fn Details.to_row(self) -> Restaurant {
+  Restaurant { name: @name, address: @address, phone: @phone, directions: @directions }
+}
+
+pub data Listed { key id: Text, details: Details }
+
+export query list(user: User, db: State) -> List<Listed> {
+  access.restaurants(db, user)
+    .map((id, saved) => Listed { id, details: Details(saved) })
+    .sorted_by(listed => unicode.lower(listed.details.name))
+}
+
+export mutation add(_: Staff, edit db: State, edit tx: Tx, details: Details) -> Text {
+  id = tx.new_id()
+  db.restaurants.insert(id, Private(id, details.to_row()))
+  id
+}

@@ -1,0 +1,13 @@
+// The rows that the server saves. A form shows the message that follows each `where`.
+
+pub type Name = Text
+  where not it.is_blank() and it.char_count() <= 100, "Enter a name of up to 100 characters."
+
+pub type Address = Text
+  where not it.is_blank() and it.char_count() <= 200, "Enter an address of up to 200 characters."
+
+pub type Phone = Text where it.char_count() <= 40, "Keep the number to 40 characters."
+pub type Note = Text where it.char_count() <= 300, "Keep this to 300 characters."
+
+// `directions` tell a driver how to reach the drums, and may hold a gate's code.
+pub data Restaurant { name: Name, address: Address, phone: Phone, directions: Note }
