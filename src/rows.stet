@@ -11,3 +11,8 @@ pub type Note = Text where it.char_count() <= 300, "Keep this to 300 characters.
 
 // `directions` tell a driver how to reach the drums, and may hold a gate's code.
 pub data Restaurant { name: Name, address: Address, phone: Phone, directions: Note }
+
+// The largest tanks that restaurants keep hold about 1,500 liters, so more than this is a typo.
+pub type Liters = Int where 0 <= it <= 5_000, "Enter whole liters, from 0 to 5,000."
+pub type DrumSize = Int where 10 <= it <= 5_000, "Enter whole liters, from 10 to 5,000."
+pub type Percent = Int where 0 <= it <= 100, "Enter a percentage from 0 to 100."

@@ -1,0 +1,118 @@
+// Learns how fast a drum fills from its history, and works out what it holds and when it'll be
+// full. Nothing here reads the store or the clock.
+import time { Date }
+import ./rows { DrumSize, Liters, Percent }
+
+// Over a shorter time, one emptied fryer would look like a flood.
+const least_days = 3
+
+pub data Pickup { day: Date, pumped: Liters, left: Liters = 0 }
+pub data Level { day: Date, percent: Percent }
+
+// What a drum held at the end of a day, according to a pickup or a level.
+pub data Reading { day: Date, liters: Liters }
+
+// The drum gained `liters` over `days`. Keeping the fraction saves rounding twice.
+pub data Rate { liters: Size, days: u32 } where days >= 1
+
+// `full_on` is none if the drum isn't filling.
+pub data Forecast { rate: Rate, today: Liters, tomorrow: Liters, full_on: Date? }
+
+// A drum with no `forecast` is unknown.
+pub data Estimate { latest: Reading?, forecast: Forecast? }
+
+// The lists may be in any order, but of two levels for one day, the first one counts.
+pub fn estimate(size: DrumSize, pickups: [Pickup], levels: [Level], today: Date) -> Estimate {
+  claim if result.forecast is some(known) { known.today <= known.tomorrow <= size }
+  claim if pickups.size + levels.size < 2 { result.forecast is none }
+
+  fresh_levels = levels.filter(level => pickups.all(pickup => pickup.day < level.day))
+  estimate_from(size, pickups, fresh_levels, today)
+}
+
+// Wherever it comes among the levels, one that's dated before a pickup changes nothing at all. Nor
+// does one for the pickup's own day.
+pub proof fn old_level_changes_nothing(
+  size: DrumSize,
+  pickups: [Pickup],
+  without: [Level],
+  with_old: [Level],
+  at: Size,
+  today: Date,
+) {
+  require at < with_old.size and without == with_old[..at] + with_old[at + 1..]
+  require any pickup in pickups { with_old[at].day <= pickup.day }
+  claim estimate(size, pickups, with_old, today) == estimate(size, pickups, without, today)
+}
+
+// However many readings there are, a drum is unknown if they all fall on three days in a row.
+pub proof fn short_history_is_unknown(
+  size: DrumSize,
+  pickups: [Pickup],
+  levels: [Level],
+  start: time.DayNumber,
+  today: Date,
+) {
+  require every pickup in pickups { start <= pickup.day.day_number() <= start + 2 }
+  require every level in levels { start <= level.day.day_number() <= start + 2 }
+  claim estimate(size, pickups, levels, today).forecast is none
+}
+
+fn estimate_from(size: DrumSize, pickups: [Pickup], levels: [Level], today: Date) -> Estimate {
+  readings = levels.map(level => Reading { day: level.day, liters: size * level.percent / 100 })
+    + pickups.map(pickup => Reading { day: pickup.day, liters: pickup.left })
+
+  latest = readings.max_by(reading => reading.day)
+    else return Estimate { latest: none, forecast: none }
+  first = readings.min_by(reading => reading.day) else latest
+  last = if latest.liters >= size { first_found_full(size, readings) else latest } else { latest }
+  rate = rate_between(first, last, pickups) else return Estimate { latest, forecast: none }
+  Estimate { latest, forecast: forecast_from(size, last, rate, today) }
+}
+
+// A full drum can't rise, so saying "still full" mustn't make it look slower or less overdue.
+fn first_found_full(size: DrumSize, readings: [Reading]) -> Reading? {
+  with_room = readings.filter(reading => reading.liters < size)
+  readings
+    .filter(reading => reading.liters >= size and with_room.all(other => other.day <= reading.day))
+    .min_by(reading => reading.day)
+}
+
+// Returns none if the readings are too close together, or if oil has vanished between them.
+fn rate_between(first: Reading, last: Reading, pickups: [Pickup]) -> Rate? {
+  days = last.day.day_number() - first.day.day_number()
+  if days < least_days { return none }
+  pumped = pickups.filter(pickup => pickup.day > first.day).sum(pickup => Int(pickup.pumped))
+  Rate { liters: try Size.of(pumped + last.liters - first.liters), days: u32(days) }
+}
+
+fn forecast_from(size: DrumSize, last: Reading, rate: Rate, today: Date) -> Forecast {
+  // A reading can be a day ahead, just after the collector's time zone has been changed.
+  days_since = max(0, time.days_between(last.day, today))
+  Forecast {
+    rate,
+    today: liters_after(size, last.liters, rate, days_since),
+    tomorrow: liters_after(size, last.liters, rate, days_since + 1),
+    full_on: if days_to_fill(size, last.liters, rate) is some(days) {
+      last.day.plus_days(days)
+    } else {
+      none
+    },
+  }
+}
+
+fn liters_after(size: DrumSize, start: Liters, rate: Rate, days: Size) -> Liters {
+  Int(min(i128(size), i128(start) + i128(rate.liters) * days / rate.days))
+}
+
+fn days_to_fill(size: DrumSize, start: Liters, rate: Rate) -> Int? {
+  if start >= size { return 0 }
+  if rate.liters == 0 { return none }
+  ((size - start) * rate.days).ceil_div(rate.liters)
+}
+
+// The day that's named is the first on which the estimated level reaches the top.
+pub proof fn is_full_from_the_day_named(size: DrumSize, start: Liters, rate: Rate, days: Size) {
+  claim (liters_after(size, start, rate, days) == size)
+    == (days_to_fill(size, start, rate) is some(needed) and days >= needed)
+}

@@ -1,0 +1,101 @@
+// Every drum here holds 200 liters, and the answers were worked out by hand.
+
+fn march(day: Int) -> Date { Date.of(2027, 3, day) else panic("March has no such day") }
+
+fn pickup(day: Int, pumped: Liters, left: Liters = 0) -> Pickup {
+  Pickup { day: march(day), pumped, left }
+}
+
+fn level(day: Int, percent: Percent) -> Level { Level { day: march(day), percent } }
+
+fn on_the_20th(pickups: [Pickup], levels: [Level] = []) -> Forecast? {
+  estimate(200, pickups, levels, march(20)).forecast
+}
+
+test "the rate is what was pumped since the first pickup, over the days between" {
+  expect on_the_20th([pickup(16, 90), pickup(1, 200), pickup(8, 60)]) == Forecast {
+    rate: Rate { liters: 150, days: 15 },
+    today: 40,
+    tomorrow: 50,
+    full_on: Date.of(2027, 4, 5),
+  }
+}
+
+test "oil that's left behind is still in the drum, and isn't counted as new twice" {
+  expect on_the_20th([pickup(6, 100, left: 30), pickup(16, 120, left: 60)]) == Forecast {
+    rate: Rate { liters: 150, days: 10 },
+    today: 120,
+    tomorrow: 135,
+    full_on: march(26),
+  }
+}
+
+test "a level after the latest pickup corrects both the contents and the rate" {
+  expect on_the_20th([pickup(4, 180), pickup(14, 100)], [level(19, 70), level(16, 10)])
+    == Forecast {
+      rate: Rate { liters: 240, days: 15 },
+      today: 156,
+      tomorrow: 172,
+      full_on: march(23),
+    }
+}
+
+test "a level from before the latest pickup, or from its day, is left out" {
+  pickups = [pickup(4, 180), pickup(14, 100)]
+  expect on_the_20th(pickups, [level(each(1, 4, 13, 14), each(0, 100))]) == on_the_20th(pickups)
+  expect on_the_20th([pickup(14, 100)], [level(2, 0)]) is none
+}
+
+test "it takes two readings, three days apart, to know a drum" {
+  expect on_the_20th([]) is none and on_the_20th([pickup(10, 100)]) is none
+  expect on_the_20th([pickup(10, 100)], [level(12, 15)]) is none
+  expect on_the_20th([pickup(10, 100)], [level(13, 15)])?.today == 100
+  expect on_the_20th([], [level(10, 10), level(13, 25)])?.today == 120
+}
+
+test "a drum whose level has only fallen is unknown" {
+  expect on_the_20th([], [level(10, 60), level(15, 20)]) is none
+}
+
+test "a drum that gains nothing is never full" {
+  expect on_the_20th([pickup(1, 50), pickup(10, 0)]) is some(idle) and idle.full_on is none
+}
+
+test "of two levels for one day, the first in the list counts" {
+  expect on_the_20th([pickup(10, 100)], [level(20, 50), level(20, 100)])?.today == 100
+  expect on_the_20th([pickup(10, 100)], [level(20, 100), level(20, 50)])?.today == 200
+}
+
+test "an overdue drum stays at its size, and keeps the day that it filled" {
+  overdue = on_the_20th([pickup(1, 100), pickup(5, 160)]) else panic("it's known")
+  expect (overdue.today, overdue.tomorrow) == (200, 200) and overdue.full_on == march(10)
+}
+
+test "saying that a drum is still full doesn't make it less urgent" {
+  once = on_the_20th([pickup(10, 100)], [level(15, 100)])
+  expect once?.full_on == march(15)
+  expect on_the_20th([pickup(10, 100)], [level(19, 100), level(15, 100)]) == once
+}
+
+type Gap = Int where 3 <= it <= 20
+type Flow = Int where 1 <= it <= 10
+
+test "a steady kitchen is learned exactly, whenever the truck comes" (
+  flow: Flow,
+  first: Gap,
+  visits: List<(Gap, Percent)>,
+  wait: Gap,
+) {
+  var day = march(1), held = 0
+  var pickups: List<Pickup> = [Pickup { day, pumped: 77 }]
+  for (gap, share_left) in [(first, Percent(0))] + visits {
+    day = day.plus_days(gap) else panic("that's a date")
+    held += flow * gap
+    left = held * share_left / 200
+    pickups.push(Pickup { day, pumped: held - left, left })
+    held = left
+  }
+
+  today = day.plus_days(wait) else panic("that's a date")
+  expect estimate(1_000, pickups, [], today).forecast?.today == held + flow * wait
+}
