@@ -22,3 +22,7 @@ fieldset[name=code] { display: contents }
 .form-dialog { width: 28rem }
 .form-dialog > h2 { margin-bottom: 1rem }
 .hint { display: block; margin-top: .25rem; color: var(--muted-foreground) }
+
+.whereabouts { display: flex; flex-wrap: wrap; gap: .25rem 1.25rem; padding: 0; list-style: none; color: var(--muted-foreground) }
+.whereabouts li { display: flex; gap: .4rem; margin: 0; overflow-wrap: anywhere }
+.whereabouts svg { flex: none; margin-top: .2em }

@@ -1,5 +1,6 @@
 // Who may see and do what. Queries and mutations get their rows from these functions, and don't
 // test the user themselves. Those that are only for dispatchers also take a `Staff`.
+import calls
 import server/backend { User }
 import server/private_rows { Private }
 import ./roles { Role }
@@ -12,19 +13,32 @@ pub fn is_crew(user: User) -> Bool { user.role >= Role.driver.rank() }
 pub fn is_dispatcher(user: User) -> Bool { user.role >= Role.dispatcher.rank() }
 
 // Looks inside one of a restaurant's rows. Returns none if the user may not.
-pub fn open<T>(user: User, stored: Private<T>) -> read T? {
+pub fn open<T>(db: State, user: User, stored: Private<T>) -> read T? {
   from stored
 
-  if not is_crew(user) { return none }
+  claim (result is not none)
+    == (user.role > Role.manager.rank() or db.managers.row((user.id, stored.owner)) is not none)
+
+  if not is_crew(user) and not db.managers.has((user.id, stored.owner)) { return none }
   stored.read(private_rows.read_as(stored.owner))
+}
+
+// Someone else's row gets the same answer as one that doesn't exist.
+fn found<T: Copy + Owned>(db: State, user: User, stored: Private<T>?, noun: Str) -> T {
+  if stored is some(row) and open(db, user, row) is some(opened) { return opened }
+  fail calls.not_found("That {noun} can't be found.")
+}
+
+pub fn restaurant(db: State, user: User, id: Str) -> Restaurant {
+  found(db, user, db.restaurants.get(id), "restaurant")
 }
 
 // The restaurants that the user may see, by id.
 pub fn restaurants(db: State, user: User) -> Map<Text, Restaurant> {
-  var found = Map<Text, Restaurant>()
+  var visible = Map<Text, Restaurant>()
   for row in db.restaurants.all() {
-    if open(user, row.value()) is some(saved) { found[row.key()] = saved }
+    if open(db, user, row.value()) is some(saved) { visible[row.key()] = saved }
   }
 
-  found
+  visible
 }

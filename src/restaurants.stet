@@ -1,4 +1,5 @@
 // The restaurants where the collector leaves drums.
+import calls { Edit }
 import unicode
 import server/backend { Staff, Tx, User }
 import server/private_rows { Private }
@@ -25,8 +26,18 @@ export query list(user: User, db: State) -> List<Listed> {
     .sorted_by(listed => unicode.lower(listed.details.name))
 }
 
-export mutation add(_: Staff, edit db: State, edit tx: Tx, details: Details) -> Text {
+export query details(user: User, db: State, id: Text) -> Details {
+  Details(access.restaurant(db, user, id))
+}
+
+export mutation add(_: Staff, edit db: State, edit tx: Tx, new: Details) -> Text {
   id = tx.new_id()
-  db.restaurants.insert(id, Private(id, details.to_row()))
+  db.restaurants.insert(id, Private(id, new.to_row()))
   id
+}
+
+export mutation update(staff: Staff, edit db: State, id: Text, change: Edit<Details>) -> Details {
+  edited = change.over(Details(access.restaurant(db, User.of_staff(staff), id)))
+  db.restaurants.put(id, Private(id, edited.to_row()))
+  edited
 }

@@ -3,6 +3,7 @@ import server/scenarios
 import ./account { signed_in }
 import ./main { play }
 import ./people { invited }
+import ./town { Town }
 
 test "a dispatcher adds a restaurant, but not one with a blank name" with scenarios, test_tabs {
   play(() => {
@@ -27,5 +28,22 @@ test "a driver sees the restaurants, and can't add one" with scenarios, test_tab
     tab = dan.open_tab("/restaurants")
     expect tab.is_visible("Diner") and not tab.is_visible("Add a restaurant")
     expect dan.send(adding) fails e and e.kind is :forbidden
+  })
+}
+
+test "two people edit a restaurant at once, and neither undoes the other"
+    with scenarios, test_tabs {
+  play(() => {
+    Town { office, diner, .. } = Town()
+    desk = office.open_tab("/restaurants/{diner}")
+    phone = office.open_tab("/restaurants/{diner}", browser: "phone")
+    desk.click("Edit")
+    phone.click("Edit")
+    desk.type("Phone", "555 0101")
+    phone.type("Directions for the driver", "Gate 1234")
+    desk.click("Save")
+    phone.click("Save")  // This press is stopped, to show the other change.
+    phone.click("Save")
+    expect phone.texts(css(".whereabouts li")) == ["1 Diner St", "555 0101", "Gate 1234"]
   })
 }

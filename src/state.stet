@@ -12,6 +12,9 @@ pub type State {
   // By user id. Show these to others, and not email addresses.
   pub names: store.Table<Text, Name> = store.Table(),
   pub restaurants: store.Table<Text, Private<Restaurant>> = store.Table(),
+
+  // When each manager was added, by their id and their restaurant's.
+  pub managers: store.Table<(Text, Text), Moment> = store.Table(),
 }
 
 pub State is store.Tables
@@ -37,13 +40,14 @@ pub State is saved_state.Stored {
   // This runs after every change, whichever mutation, job or sign-up made it. If a rule is broken,
   // nothing is saved. state.tests breaks each one on purpose.
   fn rules(before: State, after: State, edit tx: saved_state.Tx) {
-    State { names, restaurants } = after
+    State { names, restaurants, managers } = after
     is_dispatcher = tx.role >= Role.dispatcher.rank()
 
     only_own_name = names.all_changes(before.names, (member_id, _, _) => member_id == tx.user_id)
     tx.guard_rule("only a dispatcher can set someone else's name", only_own_name or is_dispatcher)
 
     is_setup_unchanged = restaurants.all_changes(before.restaurants, (_, _, _) => false)
+      and managers.all_changes(before.managers, (_, _, _) => false)
     kept_setup =
       tx.keeps_rule("only a dispatcher changes the setup", is_dispatcher or is_setup_unchanged)
     proved require kept_setup

@@ -33,4 +33,5 @@ test "only a dispatcher can set someone else's name" {
 
 test "only a dispatcher changes the setup" {
   expect is_only_for_dispatchers(db => db.restaurants.put("another", diner()))
+  expect is_only_for_dispatchers(db => db.managers.put(("meg", "bistro"), Moment.epoch()))
 }

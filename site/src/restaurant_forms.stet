@@ -1,5 +1,6 @@
 // The dialogs in which a dispatcher describes a restaurant.
 import editing { Draft }
+import router
 import ../../src/restaurants { Details }
 import ./layout { Field, FormButtons, FormDialog }
 
@@ -11,12 +12,30 @@ pub view NewRestaurantDialog(on.close) {
       edits={edit @draft}
       key={1}
       on.submit={
-        _ = await Server.restaurants.add(form)
-        on.close()
+        id = await Server.restaurants.add(form)
+        router.push("/restaurants/{id}")
       }
     >
       <RestaurantFields details={edit @draft}/>
       <FormButtons accept="Add" on.cancel={on.close()}/>
+    </form>
+  </FormDialog>
+}
+
+pub view EditRestaurantDialog(id: Text, details: Details, on.close) {
+  var draft = Draft.of(details)
+
+  <FormDialog title="Edit the restaurant" on.close={on.close()}>
+    <form
+      edits={edit @draft}
+      key={id}
+      on.submit={
+        await Server.restaurants.update(id, form)
+        on.close()
+      }
+    >
+      <RestaurantFields details={edit @draft}/>
+      <FormButtons accept="Save" on.cancel={on.close()}/>
     </form>
   </FormDialog>
 }

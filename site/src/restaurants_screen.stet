@@ -36,6 +36,13 @@ view RestaurantsScreen() at "/restaurants" in Shell {
       </button>
     }
   </header>
-  <DataTable table={@table} label="All restaurants" empty="There are no restaurants yet."/>
+  <DataTable table={@table} label="All restaurants" empty="There are no restaurants yet.">
+    view cell(row, field) {
+      match field {
+        "name" => <a class="row-link" href="/restaurants/{row.id}">{row.name}</a>
+        else => "{@table.cell_text(row, field)}"
+      }
+    }
+  </DataTable>
   if @is_adding { <NewRestaurantDialog on.close={@is_adding = false}/> }
 }

@@ -1,0 +1,38 @@
+// One restaurant, with its drums and its managers.
+import icons { Icon }
+import ../../src/account
+import ../../src/restaurants
+import ./layout { Shell }
+import ./managers_section { ManagersSection }
+import ./restaurant_forms { EditRestaurantDialog }
+
+view RestaurantScreen(id: Text) at "/restaurants/{id}" in Shell {
+  live me = await Server.account.me()
+  live details = await Server.restaurants.details(id)
+  var is_editing = false
+
+  <title>{@details.name}</title>
+  <header>
+    <h1>{@details.name}</h1>
+    if @me.is_dispatcher {
+      <button on.click={@is_editing = true}><Icon name={icons.pencil}/>"Edit"</button>
+    }
+  </header>
+  <Whereabouts details={@details}/>
+  if @me.is_dispatcher { <ManagersSection restaurant_id={id}/> }
+  if @is_editing {
+    <EditRestaurantDialog id={id} details={@details} on.close={@is_editing = false}/>
+  }
+}
+
+pub view Whereabouts(details: restaurants.Details) {
+  <ul class="whereabouts">
+    <li><Icon name={icons.map_pin}/>{details.address}</li>
+    if not details.phone.is_blank() {
+      <li><Icon name={icons.phone}/><a href="tel:{details.phone}">{details.phone}</a></li>
+    }
+    if not details.directions.is_blank() {
+      <li><Icon name={icons.key_round}/>{details.directions}</li>
+    }
+  </ul>
+}

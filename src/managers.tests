@@ -1,0 +1,60 @@
+import test_tabs { css }
+import server/scenarios { anonymous, becomes_true, checkpoint }
+import ./account { mailed_code, signed_in }
+import ./main { play }
+import ./town { Town }
+import ./restaurants
+import ./reset
+import ./people
+
+test "a manager sees a restaurant only while they're its manager" with scenarios, test_tabs {
+  play(() => {
+    Town { office, meg, bistro, .. } = Town()
+    expect meg.send(Server.restaurants.list()).map(it => it.details.name) == ["Diner"]
+    expect meg.open_tab("/restaurants/{bistro}").is_visible("That restaurant can't be found.")
+
+    desk = office.open_tab("/restaurants/{bistro}")
+    desk.type("Who manages it", "me")
+    desk.click(css("[role=option]"))
+    phone = meg.open_tab("/restaurants/{bistro}")
+    expect phone.texts(css("h1")) == ["Bistro"]
+
+    desk.click(css(".chip-remove"))
+    expect becomes_true(5s, () => phone.is_visible("That restaurant can't be found."))
+  })
+}
+
+test "a manager who is invited from a restaurant's screen sees it at once"
+    with scenarios, test_tabs {
+  play(() => {
+    Town { office, bistro, .. } = Town()
+    (desk, since) = (office.open_tab("/restaurants/{bistro}"), checkpoint())
+    desk.click("Invite a manager")
+    desk.type("Their name", "bo")
+    desk.type("Their email", "bo@example.com")
+    desk.click("Invite")
+    anonymous().send(Server.reset.set_password(mailed_code("bo", since), "a-password"))
+    expect signed_in("bo").send(Server.restaurants.list()).map(it => it.id) == [bistro]
+  })
+}
+
+test "a withdrawn invitation leaves no manager behind" with scenarios {
+  play(() => {
+    Town { office, bistro, .. } = Town()
+    office.send(Server.people.invite("bo", "bo@example.com", :manager, restaurant_id: bistro))
+    bo_id = copy office.send(Server.managers.ids(bistro))[0]
+    office.send(Server.people.withdraw(bo_id))
+    expect office.send(Server.managers.ids(bistro)).is_empty()
+    expect office.send(Server.managers.add(bistro, bo_id)) fails e and e.kind is :not_found
+  })
+}
+
+test "neither a manager nor a driver can say who manages a restaurant" with scenarios {
+  play(() => {
+    Town { dan, meg, meg_id, diner, bistro, .. } = Town()
+    for caller in [dan, meg] {
+      expect caller.send(Server.managers.add(bistro, meg_id)) fails e and e.kind is :forbidden
+      expect caller.send(Server.managers.remove(diner, meg_id)) fails e and e.kind is :forbidden
+    }
+  })
+}

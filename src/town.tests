@@ -1,0 +1,28 @@
+// The people and places that most scenes begin with. A scene starts on Monday, March 1, 2027.
+import server/scenarios { TestClient }
+import ./account { signed_in }
+import ./managers
+import ./people { invited }
+import ./restaurants
+
+// Meg manages the diner and not the bistro. Dan drives, and the office dispatches.
+pub data Town {
+  office: TestClient,
+  dan: TestClient,
+  meg: TestClient,
+  meg_id: Text,
+  diner: Text,
+  bistro: Text,
+}
+
+pub fn Town.new() -> Town {
+  office = signed_in("admin")
+  (diner, bistro) = (add_restaurant(office, "Diner"), add_restaurant(office, "Bistro"))
+  (meg, meg_id) = invited("meg")
+  office.send(Server.managers.add(diner, meg_id))
+  Town { office, dan: invited("dan", :driver).0, meg, meg_id, diner, bistro }
+}
+
+pub fn add_restaurant(office: TestClient, name: Str) -> Text {
+  office.send(Server.restaurants.add(restaurants.Details { name, address: "1 {name} St" }))
+}
