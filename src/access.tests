@@ -14,6 +14,7 @@ test "each route keeps users apart" with scenarios {
   access_test.run(play, set_up_users, [
     :shared("/_calls/account/join"),
     :shared("/_calls/reset/*"),
+    :shared("/_calls/company/today"),
   ])
 }
 
@@ -51,7 +52,8 @@ fn set_up_users(name: Str) -> Customer {
     people: [user],
     staff: [copy admin, copy clerk],  // They may see every user's data.
     staff_only: [
-      "/_calls/people/*", "/_calls/managers/*", "/_calls/restaurants/add",
+      "/_calls/people/*", "/_calls/managers/*", "/_calls/company/settings",
+      "/_calls/company/update", "/_calls/company/zones", "/_calls/restaurants/add",
       "/_calls/restaurants/update",
     ],
     refused: [(signed_out, "/_calls/account/me"), (clerk, only_for_admins)],

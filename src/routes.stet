@@ -4,6 +4,7 @@ import server/http
 import ./account
 import ./account_mail
 import ./people
+import ./company
 import ./managers
 import ./reset
 import ./restaurants
@@ -23,6 +24,7 @@ pub fn add(edit router: backend.Router) {
   reset.add_routes(edit router)
   restaurants.add_routes(edit router)
   managers.add_routes(edit router)
+  company.add_routes(edit router)
   backend.add_sign_out(edit router, database)
   router.background(() => account_mail.send_codes(database))
   router.background(() => account_mail.send_links(database))

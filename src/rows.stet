@@ -16,3 +16,12 @@ pub data Restaurant { name: Name, address: Address, phone: Phone, directions: No
 pub type Liters = Int where 0 <= it <= 5_000, "Enter whole liters, from 0 to 5,000."
 pub type DrumSize = Int where 10 <= it <= 5_000, "Enter whole liters, from 10 to 5,000."
 pub type Percent = Int where 0 <= it <= 100, "Enter a percentage from 0 to 100."
+pub type TruckSize = Int where 50 <= it <= 50_000, "Enter whole liters, from 50 to 50,000."
+pub type WarningDays = Int where 1 <= it <= 30, "Enter from 1 to 30 days."
+
+pub data Settings {
+  truck_size: TruckSize = 2_000,
+  warning_days: WarningDays = 3,  // A drum is at risk if it'll be full this soon.
+  least_percent: Percent = 25,    // An emptier drum is only proposed if it's at risk.
+  zone: Text = "UTC",             // The collector's day changes at midnight here.
+}

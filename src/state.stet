@@ -1,14 +1,18 @@
 // What the server saves, and the rules that it follows. Rows are held in memory, and each change is
 // synced to a log on disk before the reply is sent.
+import time { Date }
+import tzdata
 import server/members
 import server/private_rows { Private }
 import server/saved_state
 import server/store
 import ./roles { Role }
-import ./rows { Name, Restaurant }
+import ./rows { Name, Restaurant, Settings }
 
 // A private row's owner is a restaurant's id. access.stet says who may look inside.
 pub type State {
+  pub settings: Settings = Settings {},
+
   // By user id. Show these to others, and not email addresses.
   pub names: store.Table<Text, Name> = store.Table(),
   pub restaurants: store.Table<Text, Private<Restaurant>> = store.Table(),
@@ -18,6 +22,12 @@ pub type State {
 }
 
 pub State is store.Tables
+
+pub fn State.today(self, now: Moment) -> Date { date_in(@settings.zone, now) }
+
+fn date_in(zone: Str, now: Moment) -> Date {
+  tzdata.load(zone)?.to_local(now).date else panic("a zone is only saved if it's known")
+}
 
 pub const database = saved_state.Database<State>.new()
 
@@ -40,13 +50,14 @@ pub State is saved_state.Stored {
   // This runs after every change, whichever mutation, job or sign-up made it. If a rule is broken,
   // nothing is saved. state.tests breaks each one on purpose.
   fn rules(before: State, after: State, edit tx: saved_state.Tx) {
-    State { names, restaurants, managers } = after
+    State { settings, names, restaurants, managers } = after
     is_dispatcher = tx.role >= Role.dispatcher.rank()
 
     only_own_name = names.all_changes(before.names, (member_id, _, _) => member_id == tx.user_id)
     tx.guard_rule("only a dispatcher can set someone else's name", only_own_name or is_dispatcher)
 
-    is_setup_unchanged = restaurants.all_changes(before.restaurants, (_, _, _) => false)
+    is_setup_unchanged = settings == before.settings
+      and restaurants.all_changes(before.restaurants, (_, _, _) => false)
       and managers.all_changes(before.managers, (_, _, _) => false)
     kept_setup =
       tx.keeps_rule("only a dispatcher changes the setup", is_dispatcher or is_setup_unchanged)

@@ -32,6 +32,7 @@ test "only a dispatcher can set someone else's name" {
 }
 
 test "only a dispatcher changes the setup" {
+  expect is_only_for_dispatchers(db => { db.settings.truck_size = 9_000 })
   expect is_only_for_dispatchers(db => db.restaurants.put("another", diner()))
   expect is_only_for_dispatchers(db => db.managers.put(("meg", "bistro"), Moment.epoch()))
 }

@@ -63,6 +63,7 @@ view Sections(me: Me) {
   <SectionLink section="restaurants"><Icon name={icons.store}/>"Restaurants"</SectionLink>
   if me.is_dispatcher {
     <SectionLink section="people"><Icon name={icons.users}/>"People"</SectionLink>
+    <SectionLink section="settings"><Icon name={icons.settings}/>"Settings"</SectionLink>
   }
 }
 

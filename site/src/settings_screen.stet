@@ -1,0 +1,72 @@
+// The settings that shape tomorrow's list.
+import editing { Draft }
+import text_search
+import widgets/combobox { Combobox }
+import widgets/toasts
+import ../../src/company
+import ./layout { Field, Shell }
+
+view SettingsScreen() at "/settings" in Shell {
+  live settings = await Server.company.settings()
+  live zones = await Server.company.zones()
+  var draft = Draft.of(@settings)
+
+  <title>"Settings"</title>
+  <h1>"Settings"</h1>
+  <form
+    class="card short-form"
+    edits={edit @draft}
+    key={1}
+    on.submit={
+      await Server.company.update(form)
+      toasts.show("The settings have been saved.", kind: :success)
+    }
+  >
+    <Field
+      label="Truck's capacity, in liters"
+      hint="Tomorrow's list stops here."
+      inputmode="numeric"
+      value={edit @draft.truck_size}
+      required
+    />
+    <Field
+      label="Days of warning"
+      hint="A drum is at risk if it will be full within this many days."
+      inputmode="numeric"
+      value={edit @draft.warning_days}
+      required
+    />
+    <Field
+      label="Worth a stop from, in percent"
+      hint="An emptier drum is only proposed if it's at risk."
+      inputmode="numeric"
+      value={edit @draft.least_percent}
+      required
+    />
+    <ZoneField zone={edit @draft.zone} zones={@zones}/>
+    <footer><button class="primary">"Save"</button></footer>
+  </form>
+}
+
+view ZoneField(edit zone: Draft<Text>, zones: List<Text>) {
+  live typed = @zone.text().replace(" ", "_")
+  live matches = zones.filter(name => text_search.contains(name, @typed))
+
+  <div>
+    <label>
+      "Time zone"
+      <Combobox
+        text={@zone.text()}
+        options={@matches}
+        form-part={edit @zone}
+        on.input={@zone.set(value)}
+        on.pick={@zone.set(value)}
+      >
+        view row(name) { {name} }
+      </Combobox>
+    </label>
+    <small class="hint">
+      "Tomorrow becomes today at midnight here. Type your nearest large city."
+    </small>
+  </div>
+}

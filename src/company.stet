@@ -1,0 +1,35 @@
+// The collector's settings: the truck, when a drum is worth a stop, and the time zone.
+import calls { Edit }
+import time { Date }
+import tzdata
+import server/backend { Now, Staff, User }
+import ./rows { Percent, Settings, TruckSize, WarningDays }
+import ./state { State }
+
+pub data Details {
+  truck_size: TruckSize,
+  warning_days: WarningDays,
+  least_percent: Percent,
+  zone: Text,
+}
+
+fn Details.new(saved: Settings) -> Details {
+  Settings { truck_size, warning_days, least_percent, zone } = saved
+  Details { truck_size, warning_days, least_percent, zone }
+}
+
+// Everyone goes by the collector's date, whatever their own device says.
+export query today(_: User, db: State, now: Now) -> Date { db.today(now) }
+
+export query settings(_: Staff, db: State) -> Details { Details(db.settings) }
+
+export query zones(_: Staff, _db: State) -> List<Text> { tzdata.names() }
+
+export mutation update(_: Staff, edit db: State, change: Edit<Details>) -> Details {
+  edited = change.over(Details(db.settings))
+  Details { truck_size, warning_days, least_percent, zone } = edited
+  if tzdata.load(zone) is none { fail calls.invalid("Choose a time zone from the list.") }
+
+  db.settings = Settings { truck_size, warning_days, least_percent, zone }
+  edited
+}
