@@ -4,7 +4,7 @@ import calls
 import server/backend { User }
 import server/private_rows { Private }
 import ./roles { Role }
-import ./rows { Restaurant }
+import ./rows { Drum, Restaurant }
 import ./state { State }
 
 // The crew are the collector's own people: drivers, dispatchers and admins.
@@ -41,4 +41,20 @@ pub fn restaurants(db: State, user: User) -> Map<Text, Restaurant> {
   }
 
   visible
+}
+
+// A drum, with the restaurant that it stands at.
+pub data PlacedDrum { id: Text, drum: Drum, restaurant_id: Text, restaurant: Restaurant }
+
+pub fn drum(db: State, user: User, id: Str) -> PlacedDrum {
+  stored = db.drums.get(id)
+  opened = found(db, user, stored, "drum")
+  restaurant_id = stored?.owner else panic("it has just been found")
+  PlacedDrum { id, drum: opened, restaurant_id, restaurant: restaurant(db, user, restaurant_id) }
+}
+
+// This includes the retired ones.
+pub fn drums_at(db: State, user: User, restaurant_id: Str) -> List<PlacedDrum> {
+  _ = restaurant(db, user, restaurant_id)
+  db.drums.all_with_key(it => it.restaurant, restaurant_id).keys().map(id => drum(db, user, id))
 }

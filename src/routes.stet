@@ -4,6 +4,7 @@ import server/http
 import ./account
 import ./account_mail
 import ./people
+import ./drums
 import ./company
 import ./managers
 import ./reset
@@ -25,6 +26,7 @@ pub fn add(edit router: backend.Router) {
   restaurants.add_routes(edit router)
   managers.add_routes(edit router)
   company.add_routes(edit router)
+  drums.add_routes(edit router)
   backend.add_sign_out(edit router, database)
   router.background(() => account_mail.send_codes(database))
   router.background(() => account_mail.send_links(database))

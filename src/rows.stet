@@ -25,3 +25,9 @@ pub data Settings {
   least_percent: Percent = 25,    // An emptier drum is only proposed if it's at risk.
   zone: Text = "UTC",             // The collector's day changes at midnight here.
 }
+
+pub type Label = Text
+  where not it.is_blank() and it.char_count() <= 40, "Enter a label of up to 40 characters."
+
+// A drum that's taken away is retired, and keeps its history.
+pub data Drum { label: Label, size: DrumSize, is_retired: Bool = false }

@@ -7,7 +7,13 @@ import server/private_rows { Private }
 import server/saved_state
 import server/store
 import ./roles { Role }
-import ./rows { Name, Restaurant, Settings }
+import ./rows { Drum, Name, Restaurant, Settings }
+
+pub data DrumIndexes { restaurant: store.Index<Text> }
+
+pub DrumIndexes is store.Indexes<Text, Private<Drum>> {
+  fn add_keys(edit self, _id: Text, stored: Private<Drum>) { @restaurant.add(stored.owner) }
+}
 
 // A private row's owner is a restaurant's id. access.stet says who may look inside.
 pub type State {
@@ -16,6 +22,7 @@ pub type State {
   // By user id. Show these to others, and not email addresses.
   pub names: store.Table<Text, Name> = store.Table(),
   pub restaurants: store.Table<Text, Private<Restaurant>> = store.Table(),
+  pub drums: store.Table<Text, Private<Drum>, store.InMemory, DrumIndexes> = store.Table(),
 
   // When each manager was added, by their id and their restaurant's.
   pub managers: store.Table<(Text, Text), Moment> = store.Table(),
@@ -50,7 +57,7 @@ pub State is saved_state.Stored {
   // This runs after every change, whichever mutation, job or sign-up made it. If a rule is broken,
   // nothing is saved. state.tests breaks each one on purpose.
   fn rules(before: State, after: State, edit tx: saved_state.Tx) {
-    State { settings, names, restaurants, managers } = after
+    State { settings, names, restaurants, drums, managers } = after
     is_dispatcher = tx.role >= Role.dispatcher.rank()
 
     only_own_name = names.all_changes(before.names, (member_id, _, _) => member_id == tx.user_id)
@@ -58,9 +65,18 @@ pub State is saved_state.Stored {
 
     is_setup_unchanged = settings == before.settings
       and restaurants.all_changes(before.restaurants, (_, _, _) => false)
+      and drums.all_changes(before.drums, (_, _, _) => false)
       and managers.all_changes(before.managers, (_, _, _) => false)
     kept_setup =
       tx.keeps_rule("only a dispatcher changes the setup", is_dispatcher or is_setup_unchanged)
     proved require kept_setup
+
+    // If a drum could move, its history would go with it to another restaurant's managers.
+    drums_stay = drums.all_changes(before.drums, (_, old_drum, new_drum) => {
+      old_drum is none or old_drum?.owner == new_drum?.owner
+    })
+
+    kept_drums = tx.keeps_rule("a drum stays with its restaurant", drums_stay)
+    proved require kept_drums
   }
 }

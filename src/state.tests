@@ -5,9 +5,14 @@ fn diner() -> Private<Restaurant> {
   Private("diner", Restaurant { name: "Diner", address: "1 Main St", phone: "", directions: "" })
 }
 
+fn drum_at(restaurant_id: Str) -> Private<Drum> {
+  Private(restaurant_id, Drum { label: "Alley", size: 200 })
+}
+
 fn sample_state() -> State {
   var sample = State {}
   sample.restaurants.insert("diner", diner())
+  sample.drums.insert("alley", drum_at("diner"))
   sample
 }
 
@@ -32,7 +37,13 @@ test "only a dispatcher can set someone else's name" {
 }
 
 test "only a dispatcher changes the setup" {
+  expect is_only_for_dispatchers(db => db.drums.put("yard", drum_at("diner")))
   expect is_only_for_dispatchers(db => { db.settings.truck_size = 9_000 })
   expect is_only_for_dispatchers(db => db.restaurants.put("another", diner()))
   expect is_only_for_dispatchers(db => db.managers.put(("meg", "bistro"), Moment.epoch()))
+}
+
+test "a drum stays with its restaurant" {
+  expect not is_allowed("di", :admin, db => db.drums.put("alley", drum_at("bistro")))
+  expect not is_allowed("di", :admin, db => db.drums.remove("alley"))
 }

@@ -1,6 +1,7 @@
 // The people and places that most scenes begin with. A scene starts on Monday, March 1, 2027.
 import server/scenarios { TestClient }
 import ./account { signed_in }
+import ./drums
 import ./managers
 import ./people { invited }
 import ./restaurants
@@ -25,4 +26,8 @@ pub fn Town.new() -> Town {
 
 pub fn add_restaurant(office: TestClient, name: Str) -> Text {
   office.send(Server.restaurants.add(restaurants.Details { name, address: "1 {name} St" }))
+}
+
+pub fn add_drum(office: TestClient, restaurant_id: Str, label: Str, size: Int = 200) -> Text {
+  office.send(Server.drums.add(restaurant_id, drums.Details { label, size }))
 }

@@ -2,14 +2,18 @@
 import icons { Icon }
 import ../../src/account
 import ../../src/restaurants
+import ./drum_forms { NewDrumDialog }
 import ./layout { Shell }
 import ./managers_section { ManagersSection }
 import ./restaurant_forms { EditRestaurantDialog }
+import ../../src/drums
 
 view RestaurantScreen(id: Text) at "/restaurants/{id}" in Shell {
   live me = await Server.account.me()
   live details = await Server.restaurants.details(id)
+  live listed = await Server.drums.at_restaurant(id)
   var is_editing = false
+  var is_adding_drum = false
 
   <title>{@details.name}</title>
   <header>
@@ -19,6 +23,21 @@ view RestaurantScreen(id: Text) at "/restaurants/{id}" in Shell {
     }
   </header>
   <Whereabouts details={@details}/>
+  <section>
+    <header>
+      <h2>"Drums"</h2>
+      if @me.is_dispatcher {
+        <button class="primary" on.click={@is_adding_drum = true}>
+          <Icon name={icons.plus}/>"Add a drum"
+        </button>
+      }
+    </header>
+    if @listed.is_empty() { <p class="empty">"No drum has been left here yet."</p> }
+    for drum in @listed { <a href="/drums/{drum.id}">{drum.details.label}</a> }
+  </section>
+  if @is_adding_drum {
+    <NewDrumDialog restaurant_id={id} on.close={@is_adding_drum = false}/>
+  }
   if @me.is_dispatcher { <ManagersSection restaurant_id={id}/> }
   if @is_editing {
     <EditRestaurantDialog id={id} details={@details} on.close={@is_editing = false}/>
