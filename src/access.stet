@@ -1,16 +1,23 @@
 // Who may see and do what. Queries and mutations get their rows from these functions, and don't
 // test the user themselves. Those that are only for dispatchers also take a `Staff`.
 import calls
+import time { Date }
 import server/backend { User }
 import server/private_rows { Private }
 import ./roles { Role }
-import ./rows { Drum, Restaurant }
+import ./rows { Drum, Entry, Restaurant }
 import ./state { State }
 
 // The crew are the collector's own people: drivers, dispatchers and admins.
 pub fn is_crew(user: User) -> Bool { user.role >= Role.driver.rank() }
 
 pub fn is_dispatcher(user: User) -> Bool { user.role >= Role.dispatcher.rank() }
+
+pub fn check_crew(user: User) {
+  if not is_crew(user) {
+    fail calls.forbidden("That's only for the collector's crew.")
+  }
+}
 
 // Looks inside one of a restaurant's rows. Returns none if the user may not.
 pub fn open<T>(db: State, user: User, stored: Private<T>) -> read T? {
@@ -28,6 +35,8 @@ fn found<T: Copy + Owned>(db: State, user: User, stored: Private<T>?, noun: Str)
   if stored is some(row) and open(db, user, row) is some(opened) { return opened }
   fail calls.not_found("That {noun} can't be found.")
 }
+
+// ## Restaurants and drums
 
 pub fn restaurant(db: State, user: User, id: Str) -> Restaurant {
   found(db, user, db.restaurants.get(id), "restaurant")
@@ -57,4 +66,34 @@ pub fn drum(db: State, user: User, id: Str) -> PlacedDrum {
 pub fn drums_at(db: State, user: User, restaurant_id: Str) -> List<PlacedDrum> {
   _ = restaurant(db, user, restaurant_id)
   db.drums.all_with_key(it => it.restaurant, restaurant_id).keys().map(id => drum(db, user, id))
+}
+
+// ## History
+
+// A drum's whole history by id, newest first.
+pub fn entries(db: State, user: User, drum_id: Str) -> Map<Text, Entry> {
+  ids = db.entries.all_by(it => it.history).under(drum_id).reversed().keys()
+  Map.of(ids, id => (id, entry(db, user, id)))
+}
+
+pub fn entry(db: State, user: User, id: Str) -> Entry {
+  found(db, user, db.entries.get(id), "entry")
+}
+
+pub fn pickup_on(db: State, user: User, drum_id: Str, day: Date) -> Entry? {
+  (_, stored) = try db.entries.find(it => it.pickups, (drum_id, day))
+  open(db, user, stored)
+}
+
+pub fn may_strike(user: User, saved: Entry) -> Bool {
+  saved.author_id == user.id or is_dispatcher(user)
+}
+
+pub fn entry_to_strike(db: State, user: User, id: Str) -> Entry {
+  saved = entry(db, user, id)
+  if not may_strike(user, saved) {
+    fail calls.forbidden("Only its author or a dispatcher can strike that out.")
+  }
+
+  saved
 }

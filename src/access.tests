@@ -4,7 +4,7 @@ import server/two_worlds
 import ./account { joined, signed_in }
 import ./main { play }
 import ./people { invited }
-import ./town { add_drum, add_restaurant }
+import ./town { add_drum, add_restaurant, level, pickup }
 import ./managers
 
 // This fails if a user can see or change what's another's, or use what's only for staff. It finds
@@ -45,7 +45,9 @@ fn set_up_users(name: Str) -> Customer {
   ((user, user_id), signed_out, admin) = (invited(name), joined("old-{name}"), signed_in("admin"))
   restaurant = add_restaurant(admin, name)
   admin.send(Server.managers.add(restaurant, user_id))
-  _ = add_drum(admin, restaurant, name)
+  drum = add_drum(admin, restaurant, name)
+  admin.send(pickup(drum, -10, 100))
+  _ = user.send(level(drum, -1, 90))
   expect signed_out.post("/_calls/sign_out", "").status() == 204
   ((clerk, _), (leaver, leaver_id)) =
     (invited("clerk-{name}", :dispatcher), invited("left-{name}", :dispatcher))
@@ -53,9 +55,10 @@ fn set_up_users(name: Str) -> Customer {
     people: [user],
     staff: [copy admin, copy clerk],  // They may see every user's data.
     staff_only: [
-      "/_calls/people/*", "/_calls/managers/*", "/_calls/drums/add", "/_calls/drums/update",
-      "/_calls/drums/set_retired", "/_calls/company/settings", "/_calls/company/update",
-      "/_calls/company/zones", "/_calls/restaurants/add", "/_calls/restaurants/update",
+      "/_calls/people/*", "/_calls/managers/*", "/_calls/entries/record_pickup",
+      "/_calls/drums/add", "/_calls/drums/update", "/_calls/drums/set_retired",
+      "/_calls/company/settings", "/_calls/company/update", "/_calls/company/zones",
+      "/_calls/restaurants/add", "/_calls/restaurants/update",
     ],
     refused: [(signed_out, "/_calls/account/me"), (clerk, only_for_admins)],
     leavers: [(leaver, admin.new_call(Server.people.set_disabled(leaver_id, true)))],

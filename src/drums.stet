@@ -41,42 +41,38 @@ export mutation add(
   restaurant_id: Text,
   new: Details,
 ) -> Text {
-  id = tx.new_id()
-  save(User.of_staff(staff), edit db, restaurant_id, id, Drum { label: new.label, size: new.size })
+  (id, drum) = (tx.new_id(), Drum { label: new.label, size: new.size })
+  check_label_is_free(access.drums_at(db, User.of_staff(staff), restaurant_id), id, drum)
+  db.drums.insert(id, Private(restaurant_id, drum))
   id
 }
 
 export mutation update(staff: Staff, edit db: State, id: Text, change: Edit<Details>) -> Details {
   user = User.of_staff(staff)
-  placed = access.drum(db, user, id)
-  edited = change.over(Listed(placed).details)
-  save(user, edit db, placed.restaurant_id, id, Drum {
-    ..placed.drum,
-    label: edited.label,
-    size: edited.size,
-  })
-
+  var placed = access.drum(db, user, id)
+  edited = change.over(Details { label: placed.drum.label, size: placed.drum.size })
+  (placed.drum.label, placed.drum.size) = (edited.label, edited.size)
+  save(user, edit db, placed)
   edited
 }
 
 export mutation set_retired(staff: Staff, edit db: State, id: Text, is_retired: Bool) {
   user = User.of_staff(staff)
-  placed = access.drum(db, user, id)
-  save(user, edit db, placed.restaurant_id, id, Drum { ..placed.drum, is_retired })
+  var placed = access.drum(db, user, id)
+  placed.drum.is_retired = is_retired
+  save(user, edit db, placed)
 }
 
-// A driver tells a restaurant's drums apart by their labels, so no two that are in use may share
-// one.
-fn save(user: User, edit db: State, restaurant_id: Str, id: Str, take drum: Drum) {
-  is_taken = access.drums_at(db, user, restaurant_id).any(other => {
-    other.id != id
-      and not other.drum.is_retired
-      and unicode.name_key(other.drum.label) == unicode.name_key(drum.label)
-  })
+fn save(user: User, edit db: State, placed: PlacedDrum) {
+  check_label_is_free(access.drums_at(db, user, placed.restaurant_id), placed.id, placed.drum)
+  db.drums.put(placed.id, Private(placed.restaurant_id, placed.drum))
+}
 
-  if is_taken and not drum.is_retired {
+// A driver tells a restaurant's drums apart by their labels, so no two in use may share one.
+fn check_label_is_free(neighbors: [PlacedDrum], id: Str, drum: Drum) {
+  if drum.is_retired { return }
+  others = neighbors.filter(other => other.id != id and not other.drum.is_retired)
+  if others.any(other => unicode.name_key(other.drum.label) == unicode.name_key(drum.label)) {
     fail calls.invalid("This restaurant has another drum with that label.")
   }
-
-  db.drums.put(id, Private(restaurant_id, drum))
 }

@@ -17,8 +17,9 @@ import ./people
 import ./routes
 import ./state { database }
 
-// Every look inside a restaurant's rows goes through access.open, which tests who is asking.
-claim never uses private_rows.read_as except [access.open]
+// Every look inside a restaurant's rows goes through access.open, which tests who is asking. The
+// rules look too, but show nobody.
+claim never uses private_rows.read_as except [access.open, state.State.rules]
 
 fn main() {
   system.private_file_modes()  // so that this machine's other users can't read what it saves

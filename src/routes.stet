@@ -4,6 +4,7 @@ import server/http
 import ./account
 import ./account_mail
 import ./people
+import ./entries
 import ./drums
 import ./company
 import ./managers
@@ -27,6 +28,7 @@ pub fn add(edit router: backend.Router) {
   managers.add_routes(edit router)
   company.add_routes(edit router)
   drums.add_routes(edit router)
+  entries.add_routes(edit router)
   backend.add_sign_out(edit router, database)
   router.background(() => account_mail.send_codes(database))
   router.background(() => account_mail.send_links(database))

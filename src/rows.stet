@@ -1,4 +1,5 @@
 // The rows that the server saves. A form shows the message that follows each `where`.
+import time { Date }
 
 pub type Name = Text
   where not it.is_blank() and it.char_count() <= 100, "Enter a name of up to 100 characters."
@@ -31,3 +32,15 @@ pub type Label = Text
 
 // A drum that's taken away is retired, and keeps its history.
 pub data Drum { label: Label, size: DrumSize, is_retired: Bool = false }
+
+// `left` is what stayed in the drum, as when the truck ran out of room.
+pub type Measure = pickup(pumped: Liters, left: Liters) | level(percent: Percent)
+
+// One line of a drum's history. `struck_by` is whoever struck it out as a mistake.
+pub data Entry {
+  drum_id: Text,
+  day: Date,
+  measure: Measure,
+  author_id: Text,
+  struck_by: Text? = none,
+}

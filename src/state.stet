@@ -7,12 +7,31 @@ import server/private_rows { Private }
 import server/saved_state
 import server/store
 import ./roles { Role }
-import ./rows { Drum, Name, Restaurant, Settings }
+import ./rows { Drum, Entry, Name, Restaurant, Settings }
 
 pub data DrumIndexes { restaurant: store.Index<Text> }
 
 pub DrumIndexes is store.Indexes<Text, Private<Drum>> {
   fn add_keys(edit self, _id: Text, stored: Private<Drum>) { @restaurant.add(stored.owner) }
+}
+
+// Each is by drum and day. Only `history` has the entries that are struck out.
+pub data EntryIndexes {
+  history: store.Index<(Text, Date)>,
+  pickups: store.Index<(Text, Date)>,
+  levels: store.Index<(Text, Date)>,
+}
+
+pub EntryIndexes is store.Indexes<Text, Private<Entry>> {
+  fn add_keys(edit self, _id: Text, stored: Private<Entry>) {
+    Entry { drum_id, day, measure, struck_by, .. } = copy stored.read_for_index(@history)
+    @history.add((drum_id, day))
+    if struck_by is not none { return }
+    match measure {
+      :pickup(_, _) => @pickups.add_unique((drum_id, day))  // so that none is counted twice
+      :level(_) => @levels.add((drum_id, day))
+    }
+  }
 }
 
 // A private row's owner is a restaurant's id. access.stet says who may look inside.
@@ -23,6 +42,7 @@ pub type State {
   pub names: store.Table<Text, Name> = store.Table(),
   pub restaurants: store.Table<Text, Private<Restaurant>> = store.Table(),
   pub drums: store.Table<Text, Private<Drum>, store.InMemory, DrumIndexes> = store.Table(),
+  pub entries: store.Table<Text, Private<Entry>, store.InMemory, EntryIndexes> = store.Table(),
 
   // When each manager was added, by their id and their restaurant's.
   pub managers: store.Table<(Text, Text), Moment> = store.Table(),
@@ -34,6 +54,10 @@ pub fn State.today(self, now: Moment) -> Date { date_in(@settings.zone, now) }
 
 fn date_in(zone: Str, now: Moment) -> Date {
   tzdata.load(zone)?.to_local(now).date else panic("a zone is only saved if it's known")
+}
+
+pub fn State.has_pickup_since(self, drum_id: Str, day: Date) -> Bool {
+  @entries.all_by(it => it.pickups).under(drum_id).from((drum_id, day)).limit(1).count() > 0
 }
 
 pub const database = saved_state.Database<State>.new()
@@ -57,7 +81,7 @@ pub State is saved_state.Stored {
   // This runs after every change, whichever mutation, job or sign-up made it. If a rule is broken,
   // nothing is saved. state.tests breaks each one on purpose.
   fn rules(before: State, after: State, edit tx: saved_state.Tx) {
-    State { settings, names, restaurants, drums, managers } = after
+    State { settings, names, restaurants, drums, entries, managers } = after
     is_dispatcher = tx.role >= Role.dispatcher.rank()
 
     only_own_name = names.all_changes(before.names, (member_id, _, _) => member_id == tx.user_id)
@@ -78,5 +102,31 @@ pub State is saved_state.Stored {
 
     kept_drums = tx.keeps_rule("a drum stays with its restaurant", drums_stay)
     proved require kept_drums
+
+    are_genuine = entries.all_changes(before.entries, (_, old_row, new_row) => {
+      (none, some(stored)) = (old_row, new_row) else return true
+      entry = stored.read(private_rows.read_as(stored.owner)) else return false
+      is_own_level = entry.measure is :level(_) and managers.has((tx.user_id, stored.owner))
+      (is_own_level or tx.role >= Role.driver.rank())
+        and entry.author_id == tx.user_id
+        and drums.get(entry.drum_id)?.owner == stored.owner
+        and entry.day <= after.today(tx.now)
+    })
+
+    kept_genuine =
+      tx.keeps_rule("an entry is its author's to make, and its day has come", are_genuine)
+    proved require kept_genuine
+
+    only_struck = entries.all_changes(before.entries, (_, old_row, new_row) => {
+      stored = old_row else return true
+      entry = stored.read(private_rows.read_as(stored.owner)) else return false
+      (is_dispatcher or entry.author_id == tx.user_id)
+        and entry.struck_by is none
+        and new_row == Private(stored.owner, Entry { ..entry, struck_by: tx.user_id })
+    })
+
+    kept_history =
+      tx.keeps_rule("history is only struck out, by its author or a dispatcher", only_struck)
+    proved require kept_history
   }
 }

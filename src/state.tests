@@ -9,10 +9,17 @@ fn drum_at(restaurant_id: Str) -> Private<Drum> {
   Private(restaurant_id, Drum { label: "Alley", size: 200 })
 }
 
+// Meg reports the diner's drum as half full, on the day that these changes are made.
+fn half_full() -> Entry {
+  Entry { drum_id: "alley", day: time.date(Moment.epoch()), measure: :level(50), author_id: "meg" }
+}
+
 fn sample_state() -> State {
   var sample = State {}
   sample.restaurants.insert("diner", diner())
   sample.drums.insert("alley", drum_at("diner"))
+  sample.managers.insert(("meg", "diner"), Moment.epoch())
+  sample.entries.insert("old", Private("diner", half_full()))
   sample
 }
 
@@ -46,4 +53,27 @@ test "only a dispatcher changes the setup" {
 test "a drum stays with its restaurant" {
   expect not is_allowed("di", :admin, db => db.drums.put("alley", drum_at("bistro")))
   expect not is_allowed("di", :admin, db => db.drums.remove("alley"))
+}
+
+fn may_save(user_id: Str, role: Role, id: Str, entry: Entry, owner: Str = "diner") -> Bool {
+  is_allowed(user_id, role, db => db.entries.put(id, Private(owner, entry)))
+}
+
+test "an entry is its author's to make, and its day has come" {
+  emptied = Entry { ..half_full(), measure: :pickup(100, 0) }
+  expect may_save("meg", :manager, "new", half_full()) and may_save("meg", :driver, "new", emptied)
+  expect not may_save("meg", :manager, "new", emptied)
+  expect not may_save("dan", :admin, "new", half_full())
+  expect not may_save("bo", :manager, "new", Entry { ..half_full(), author_id: "bo" })
+  expect not may_save("meg", :admin, "new", half_full(), owner: "bistro")
+  expect not may_save("meg", :admin, "new", Entry { ..half_full(), day: Date.from_day_number(1) })
+}
+
+test "history is only struck out, by its author or a dispatcher" {
+  struck = Entry { ..half_full(), struck_by: "di" }
+  expect may_save("meg", :manager, "old", Entry { ..half_full(), struck_by: "meg" })
+  expect may_save("di", :dispatcher, "old", struck)
+  expect not may_save("di", :driver, "old", struck) and not may_save("meg", :admin, "old", struck)
+  expect not may_save("di", :admin, "old", Entry { ..struck, measure: :level(10) })
+  expect not is_allowed("di", :admin, db => db.entries.remove("old"))
 }

@@ -1,7 +1,10 @@
 // The people and places that most scenes begin with. A scene starts on Monday, March 1, 2027.
+import calls { ExportCall }
+import time { Date }
 import server/scenarios { TestClient }
 import ./account { signed_in }
 import ./drums
+import ./entries
 import ./managers
 import ./people { invited }
 import ./restaurants
@@ -30,4 +33,17 @@ pub fn add_restaurant(office: TestClient, name: Str) -> Text {
 
 pub fn add_drum(office: TestClient, restaurant_id: Str, label: Str, size: Int = 200) -> Text {
   office.send(Server.drums.add(restaurant_id, drums.Details { label, size }))
+}
+
+// Days are counted from the one that a scene starts on, so -1 is February 28.
+pub fn day(offset: Int) -> Date {
+  Date.of(2027, 3, 1)?.plus_days(offset) else panic("that's a date")
+}
+
+pub fn pickup(drum_id: Str, offset: Int, pumped: Int, left: Int = 0) -> ExportCall<()> {
+  Server.entries.record_pickup(drum_id, day(offset), pumped, left)
+}
+
+pub fn level(drum_id: Str, offset: Int, percent: Int) -> ExportCall<Bool> {
+  Server.entries.report_level(drum_id, day(offset), percent)
 }

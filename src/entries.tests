@@ -1,0 +1,75 @@
+import tasks
+import server/scenarios { anonymous, kill, start }
+import ./drums
+import ./main { play }
+import ./town { Town, add_drum, day, level, pickup }
+
+test "a pickup is refused if its amount or its day can't be right" with scenarios {
+  play(() => {
+    Town { office, dan, diner, .. } = Town()
+    id = add_drum(office, diner, "Alley")
+    expect dan.send(pickup(id, 0, 150, left: 51)) fails e
+      and e.message == "This drum only holds 200 L."
+    expect dan.send(pickup(id, 1, 150)) fails e and e.message == "That day hasn't come yet."
+    expect dan.send(pickup(id, -181, 150)) fails e and e.message == "That's more than 180 days ago."
+    dan.send(pickup(id, 0, 150, left: 50))
+    office.send(Server.drums.set_retired(id, true))
+    expect dan.send(pickup(id, -1, 150)) fails e and e.message == "This drum has been retired."
+    expect dan.send(Server.entries.history(id)).size == 1
+  })
+}
+
+test "a manager reports levels for their own drums, and nothing else" with scenarios {
+  play(() => {
+    Town { office, meg, diner, bistro, .. } = Town()
+    (own, other) = (add_drum(office, diner, "Alley"), add_drum(office, bistro, "Yard"))
+    expect meg.send(level(own, 0, 50))
+    expect meg.send(level(own, 1, 50)) fails e and e.message == "That day hasn't come yet."
+    expect meg.send(pickup(own, 0, 50)) fails e and e.kind is :forbidden
+    expect meg.send(level(other, 0, 50)) fails e and e.kind is :not_found
+    expect meg.send(Server.entries.history(other)) fails e and e.kind is :not_found
+    expect anonymous().send(level(own, 0, 50)) fails e and e.kind is :signed_out
+  })
+}
+
+test "an entry is struck out by its author or a dispatcher, and can then be entered again"
+    with scenarios {
+  play(() => {
+    Town { office, dan, meg, diner, .. } = Town()
+    id = add_drum(office, diner, "Alley")
+    for (caller, may) in [(copy dan, true), (office, true), (meg, false)] {
+      dan.send(pickup(id, 0, 150))
+      newest = copy caller.send(Server.entries.history(id))[0]
+      expect newest.may_strike == may
+      expect may != (caller.send(Server.entries.strike(newest.id)) fails _)
+    }
+
+    expect dan.send(Server.entries.history(id)).map(it => it.struck_by else "")
+      == ["", "Admin", "dan"]
+  })
+}
+
+test "of two people who record the same pickup at once, the second is told" with scenarios {
+  play(() => {
+    Town { office, dan, diner, .. } = Town()
+    id = add_drum(office, diner, "Alley")
+    crew = [office, copy dan]
+    replies =
+      simulate(only: [], () => tasks.map_index(2, i => crew[i].post_call(pickup(id, 0, 150))))
+    expect replies.count(reply => reply.contains("has already recorded")) == 1
+    expect dan.send(Server.entries.history(id)).size == 1
+  })
+}
+
+test "a pickup is saved once, through a crash, a failing disk and a restart" with scenarios {
+  play(() => {
+    Town { office, dan, diner, .. } = Town()
+    id = add_drum(office, diner, "Alley")
+    same_call = dan.with_header("idempotency-key", "first-pickup")
+    _ = simulate(() => same_call.post_call(pickup(id, 0, 150)))
+    same_call.send(pickup(id, 0, 150))
+    kill()
+    start([])
+    expect dan.send(Server.entries.history(id)).map(it => it.measure) == [Measure.pickup(150, 0)]
+  })
+}
