@@ -3,6 +3,8 @@
 /* The build works out the page's colors from this one. `stet doc PAGE-PARTS.look` has the other settings, and the classes. */
 @palette { color: #a15c07; gray: warm }
 
+:root { --oil: #e5a322; --steel: light-dark(#57534e, #a8a29e) }
+
 .sign-in { width: 100%; max-width: 24rem; margin-inline: auto }
 .signed-out { visibility: hidden }
 .sign-in-again { width: 26rem; border: 0; background: none; box-shadow: none }
@@ -26,3 +28,11 @@ fieldset[name=code] { display: contents }
 .whereabouts { display: flex; flex-wrap: wrap; gap: .25rem 1.25rem; padding: 0; list-style: none; color: var(--muted-foreground) }
 .whereabouts li { display: flex; gap: .4rem; margin: 0; overflow-wrap: anywhere }
 .whereabouts svg { flex: none; margin-top: .2em }
+
+.cards { display: grid; grid-template-columns: repeat(auto-fill, minmax(min(20rem, 100%), 1fr)); gap: 1rem; padding: 0; list-style: none }
+.figures { display: flex; align-items: center; gap: 2rem }
+.figures > .stats { flex: 1; margin: 0 }
+.drum-name { display: grid }
+.drum-name a { color: inherit; font-weight: 550; text-decoration: none }
+.drum-name a:hover { text-decoration: underline }
+.drum-name small { color: var(--muted-foreground); font-weight: 400 }

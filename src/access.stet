@@ -4,6 +4,7 @@ import calls
 import time { Date }
 import server/backend { User }
 import server/private_rows { Private }
+import ./filling { Level, Pickup }
 import ./roles { Role }
 import ./rows { Drum, Entry, Restaurant }
 import ./state { State }
@@ -68,6 +69,10 @@ pub fn drums_at(db: State, user: User, restaurant_id: Str) -> List<PlacedDrum> {
   db.drums.all_with_key(it => it.restaurant, restaurant_id).keys().map(id => drum(db, user, id))
 }
 
+pub fn drums(db: State, user: User) -> List<PlacedDrum> {
+  restaurants(db, user).keys().flat_map(id => drums_at(db, user, id))
+}
+
 // ## History
 
 // A drum's whole history by id, newest first.
@@ -78,6 +83,24 @@ pub fn entries(db: State, user: User, drum_id: Str) -> Map<Text, Entry> {
 
 pub fn entry(db: State, user: User, id: Str) -> Entry {
   found(db, user, db.entries.get(id), "entry")
+}
+
+// These two give the newest first, and leave out what's been struck out.
+pub fn latest_pickups(db: State, user: User, drum_id: Str, limit: Size) -> List<Pickup> {
+  walk = db.entries.all_by(it => it.pickups).under(drum_id).reversed().limit(limit)
+  walk.values().filter_map(stored => {
+    Entry { day, measure: :pickup(pumped, left), .. } =
+      (try open(db, user, stored)) else return none
+    Pickup { day, pumped, left }
+  })
+}
+
+pub fn latest_levels(db: State, user: User, drum_id: Str, limit: Size) -> List<Level> {
+  walk = db.entries.all_by(it => it.levels).under(drum_id).reversed().limit(limit)
+  walk.values().filter_map(stored => {
+    Entry { day, measure: :level(percent), .. } = (try open(db, user, stored)) else return none
+    Level { day, percent }
+  })
 }
 
 pub fn pickup_on(db: State, user: User, drum_id: Str, day: Date) -> Entry? {

@@ -9,31 +9,6 @@ import ./state { State }
 
 pub data Details { label: Label, size: DrumSize = 200 }
 
-pub data Listed {
-  key id: Text,
-  restaurant_id: Text,
-  restaurant: Text,
-  details: Details,
-  is_retired: Bool,
-}
-
-pub fn Listed.new(placed: PlacedDrum) -> Listed {
-  Drum { label, size, is_retired } = placed.drum
-  Listed {
-    id: placed.id,
-    restaurant_id: placed.restaurant_id,
-    restaurant: placed.restaurant.name,
-    details: Details { label, size },
-    is_retired,
-  }
-}
-
-export query at_restaurant(user: User, db: State, restaurant_id: Text) -> List<Listed> {
-  access.drums_at(db, user, restaurant_id).map(placed => Listed(placed))
-}
-
-export query one(user: User, db: State, id: Text) -> Listed { Listed(access.drum(db, user, id)) }
-
 export mutation add(
   staff: Staff,
   edit db: State,

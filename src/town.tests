@@ -47,3 +47,17 @@ pub fn pickup(drum_id: Str, offset: Int, pumped: Int, left: Int = 0) -> ExportCa
 pub fn level(drum_id: Str, offset: Int, percent: Int) -> ExportCall<Bool> {
   Server.entries.report_level(drum_id, day(offset), percent)
 }
+
+// Adds a 200 L drum that gains `a_day` liters, and was emptied `days_ago`.
+pub fn add_steady_drum(
+  office: TestClient,
+  restaurant_id: Str,
+  label: Str,
+  a_day: Int,
+  days_ago: Int,
+) -> Text {
+  id = add_drum(office, restaurant_id, label)
+  office.send(pickup(id, -days_ago - 5, 0))
+  office.send(pickup(id, -days_ago, 5 * a_day))
+  id
+}

@@ -1,6 +1,7 @@
 // The dialogs in which a dispatcher describes a drum.
 import editing { Draft }
-import ../../src/drums { Details, Listed }
+import ../../src/drums { Details }
+import ../../src/status { Status }
 import ./layout { Field, FormButtons, FormDialog }
 
 pub view NewDrumDialog(restaurant_id: Text, on.close) {
@@ -22,8 +23,8 @@ pub view NewDrumDialog(restaurant_id: Text, on.close) {
   </FormDialog>
 }
 
-pub view EditDrumDialog(drum: Listed, on.close) {
-  var draft = Draft.of(drum.details)
+pub view EditDrumDialog(drum: Status, on.close) {
+  var draft = Draft.of(Details { label: drum.label, size: drum.size })
 
   <FormDialog title="Edit the drum" on.close={on.close()}>
     <form

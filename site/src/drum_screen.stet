@@ -2,20 +2,23 @@
 import icons { Icon }
 import widgets/menus
 import ../../src/account
-import ../../src/drums { Listed }
+import ../../src/status { Status }
 import ./drum_forms { EditDrumDialog }
+import ./gauges { DrumPicture, UrgencyBadge }
 import ./layout { Shell }
+import ./wording
+import ../../src/drums
 
 view DrumScreen(id: Text) at "/drums/{id}" in Shell {
   live me = await Server.account.me()
-  live drum = await Server.drums.one(id)
+  live drum = await Server.status.one(id)
 
-  <title>"{@drum.restaurant}, {@drum.details.label}"</title>
+  <title>"{@drum.restaurant}, {@drum.label}"</title>
   <header>
     <hgroup>
-      <h1>{@drum.details.label}</h1>
+      <h1 class="row">{@drum.label} <UrgencyBadge urgency={@drum.urgency}/></h1>
       <p>
-        "{@drum.details.size.with_commas()} L drum at "
+        "{wording.liters(@drum.size)} drum at "
         <a href="/restaurants/{@drum.restaurant_id}">{@drum.restaurant}</a>
       </p>
     </hgroup>
@@ -23,21 +26,53 @@ view DrumScreen(id: Text) at "/drums/{id}" in Shell {
       if @me.is_dispatcher { <DrumMenu drum={@drum}/> }
     </div>
   </header>
-  if @drum.is_retired {
+  if @drum.urgency is :retired {
     <p class="alert">
       "This drum has been retired, so it's never proposed and takes no new entries."
+    </p>
+  } else {
+    <Figures drum={@drum}/>
+  }
+}
+
+view Figures(drum: Status) {
+  <div class="card figures">
+    <DrumPicture percent={wording.percent_full(drum)}/>
+    <dl class="stats">
+      <div>
+        <dt>"Holds today"</dt>
+        <dd>{wording.contents(drum)}</dd>
+        if wording.percent_full(drum) is some(percent) { <dd>"{percent}% full"</dd> }
+      </div>
+      <div>
+        <dt>"Full"</dt>
+        <dd>{wording.when_full(drum)}</dd>
+        if drum.forecast?.full_on is some(day) { <dd>{wording.short_date(day)}</dd> }
+      </div>
+      <div>
+        <dt>"Fills by"</dt>
+        <dd>{wording.filling_rate(drum)}</dd>
+        if drum.forecast is some(forecast) { <dd>"Learned over {forecast.rate.days} days"</dd> }
+      </div>
+    </dl>
+  </div>
+  if drum.forecast is none {
+    <p class="muted">
+      "An estimate takes two readings at least three days apart, with no oil missing between them. "
+      "Every pickup is a reading, and so is a level that's dated after the latest pickup."
     </p>
   }
 }
 
-view DrumMenu(drum: Listed) {
+view DrumMenu(drum: Status) {
+  live is_retired = drum.urgency is :retired
   var is_editing = false
 
   <menus.Menu class="icon" aria-label="Change this drum">
     view label() { <Icon name={icons.ellipsis}/> }
     <menus.MenuItem on.click={@is_editing = true}>"Edit"</menus.MenuItem>
-    <menus.MenuItem on.click={await Server.drums.set_retired(drum.id, not drum.is_retired)}>
-      if drum.is_retired { "Put back in use" } else { "Retire" }
+    <menus.MenuItem on.click={await Server.drums.set_retired(drum.id, not @is_retired)}>
+      if @is_retired { "Put back in use" } else { "Retire" }
     </menus.MenuItem>
   </menus.Menu>
   if @is_editing {

@@ -60,6 +60,7 @@ pub view Shell(children: view()) in Layout {
 }
 
 view Sections(me: Me) {
+  <SectionLink section="drums"><Icon name={icons.cylinder}/>"Drums"</SectionLink>
   <SectionLink section="restaurants"><Icon name={icons.store}/>"Restaurants"</SectionLink>
   if me.is_dispatcher {
     <SectionLink section="people"><Icon name={icons.users}/>"People"</SectionLink>

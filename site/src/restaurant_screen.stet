@@ -2,16 +2,17 @@
 import icons { Icon }
 import ../../src/account
 import ../../src/restaurants
+import ../../src/status
 import ./drum_forms { NewDrumDialog }
+import ./gauges { DrumCard }
 import ./layout { Shell }
 import ./managers_section { ManagersSection }
 import ./restaurant_forms { EditRestaurantDialog }
-import ../../src/drums
 
 view RestaurantScreen(id: Text) at "/restaurants/{id}" in Shell {
   live me = await Server.account.me()
   live details = await Server.restaurants.details(id)
-  live listed = await Server.drums.at_restaurant(id)
+  live listed = await Server.status.at_restaurant(id)
   var is_editing = false
   var is_adding_drum = false
 
@@ -33,7 +34,9 @@ view RestaurantScreen(id: Text) at "/restaurants/{id}" in Shell {
       }
     </header>
     if @listed.is_empty() { <p class="empty">"No drum has been left here yet."</p> }
-    for drum in @listed { <a href="/drums/{drum.id}">{drum.details.label}</a> }
+    <ul class="cards">
+      for drum in @listed { <DrumCard drum={drum}/> }
+    </ul>
   </section>
   if @is_adding_drum {
     <NewDrumDialog restaurant_id={id} on.close={@is_adding_drum = false}/>

@@ -1,0 +1,71 @@
+// Pictures of how full a drum is.
+import ../../src/status { Status, Urgency }
+import ./wording
+
+// A drum from the side. Its inside is 100 units tall, so a percentage is also the oil's height.
+pub view DrumPicture(percent: Int?) {
+  <svg
+    class="drum"
+    viewBox="0 0 84 116"
+    role="img"
+    aria-label={if percent is some(known) { "{known}% full" } else { "Level unknown" }}
+  >
+    <rect class="inside" x="6" y="8" width="72" height="100"/>
+    if percent is some(known) {
+      <rect class="oil" x="6" y="{108 - known}" width="72" height="{known}"/>
+      <rect class="shine" x="14" y="8" width="7" height="100"/>
+    } else {
+      <text x="42" y="68">"?"</text>
+    }
+    <path class="wall" d="M6 8v100M78 8v100M3 41h78M3 75h78"/>
+    <path class="rim" d="M4 6h76M4 110h76M58 3h8"/>
+  </svg>
+}
+
+pub view LevelBar(liters: Int, size: Int) {
+  <span class="level">
+    <span class="track" aria-hidden="true">
+      <span class="fill" style.width="{liters * 100 / size}%"></span>
+    </span>
+    <span class="number">{wording.liters(liters)}</span>
+  </span>
+}
+
+table tone(urgency: Urgency) -> Literal {
+  :full                      => "danger"
+  :at_risk or :reported_high => "warning"
+  :filling                   => "success"
+  :unknown or :retired       => "muted"
+}
+
+pub table describe(urgency: Urgency) -> Str {
+  :full          => "Full"
+  :at_risk       => "At risk"
+  :reported_high => "Reported high"
+  :filling       => "Has room"
+  :unknown       => "Learning"
+  :retired       => "Retired"
+}
+
+pub view UrgencyBadge(urgency: Urgency) {
+  <span class="badge {tone(urgency)}">{describe(urgency)}</span>
+}
+
+// A drum at a glance. The children go at its foot.
+pub view DrumCard(drum: Status, children: view()) {
+  <li class="card drum-card">
+    <DrumPicture percent={wording.percent_full(drum)}/>
+    <div class="summary">
+      <div class="row">
+        <h3><a href="/drums/{drum.id}">{drum.label}</a></h3>
+        <UrgencyBadge urgency={drum.urgency}/>
+      </div>
+      if drum.urgency is not :retired { <p class="outlook">{wording.outlook(drum)}</p> }
+      if drum.forecast is not none {
+        <p class="muted">"About {wording.contents(drum)} of {wording.liters(drum.size)}"</p>
+      }
+      <p class="muted">{wording.latest_reading(drum)}</p>
+    </div>
+    <div class="foot">children()</div>
+  </li>
+}

@@ -1,0 +1,49 @@
+// How amounts and forecasts are put into words.
+import locale
+import time { Date }
+import ../../src/status { Status }
+
+pub fn liters(amount: Int) -> Text { "{amount.with_commas()} L" }
+
+pub fn short_date(day: Date) -> Text {
+  "{locale.date(day, :short_weekday)}, {locale.date(day, :month_and_day)}"
+}
+
+pub fn name(drum: Status) -> Text { "{drum.restaurant}, {drum.label}" }
+
+pub fn percent_full(drum: Status) -> Int? { (try drum.forecast).today * 100 / drum.size }
+
+pub fn contents(drum: Status) -> Text { liters(drum.forecast?.today else return "Unknown") }
+
+pub fn liters_a_day(drum: Status) -> F64? {
+  rate = (try drum.forecast).rate
+  F64(rate.liters) / F64(rate.days)
+}
+
+pub fn filling_rate(drum: Status) -> Text {
+  "{locale.number(liters_a_day(drum) else return "Unknown", max_decimals: 1)} L a day"
+}
+
+// Says when the drum will be full, to follow a heading such as "Full".
+pub fn when_full(drum: Status) -> Text {
+  forecast = drum.forecast else return "Unknown"
+  days = time.days_between(drum.as_of, forecast.full_on else return "Not filling")
+  match days {
+    -1 => "Since yesterday"
+    0 => "Today"
+    1 => "Tomorrow"
+    else => if days < 0 { "For {-days} days" } else { "In {days.with_commas()} days" }
+  }
+}
+
+// The same, to stand alone.
+pub fn outlook(drum: Status) -> Text {
+  if drum.forecast?.full_on is none { return when_full(drum) }
+  "Full {when_full(drum).lower_ascii()}"
+}
+
+pub fn latest_reading(drum: Status) -> Text {
+  reading = drum.latest else return "No readings yet"
+  amount: Text = if reading.liters == 0 { "Empty" } else { liters(reading.liters) }
+  "{amount} on {locale.date(reading.day, :month_and_day)}"
+}

@@ -1,0 +1,78 @@
+import test_tabs { BrowserTab, css }
+import server/scenarios { becomes_true, move_clock }
+import ./entries
+import ./main { play }
+import ./town { Town, add_drum, add_steady_drum, level, pickup }
+
+fn figures(tab: BrowserTab) -> List<Text> { tab.texts(css(".stats dd")) }
+
+test "the table has each drum's figures, most urgent first" with scenarios, test_tabs {
+  play(() => {
+    Town { office, dan, diner, bistro, .. } = Town()
+    _ = add_drum(office, diner, "New")
+    _ = add_steady_drum(office, diner, "Slow", a_day: 10, days_ago: 16)
+    _ = add_steady_drum(office, bistro, "Near", a_day: 10, days_ago: 17)
+    _ = add_steady_drum(office, bistro, "Over", a_day: 20, days_ago: 12)
+    _ = dan.send(level(add_drum(office, diner, "High"), -1, 75))
+    expect dan.open_tab("/drums").texts(css("tbody td")).chunks(6).map(row => row.join(" | ")) == [
+      "Bistro Over · 200 L | Full | 200 L | For 2 days | 20 L a day | Empty on Feb 17",
+      "Bistro Near · 200 L | At risk | 170 L | In 3 days | 10 L a day | Empty on Feb 12",
+      "Diner High · 200 L | Reported high | Unknown | Unknown | Unknown | 150 L on Feb 28",
+      "Diner Slow · 200 L | Has room | 160 L | In 4 days | 10 L a day | Empty on Feb 13",
+      "Diner New · 200 L | Learning | Unknown | Unknown | Unknown | No readings yet",
+    ]
+  })
+}
+
+test "a drum's screen follows its history, and the passing days" with scenarios, test_tabs {
+  play(() => {
+    Town { office, dan, meg, diner, .. } = Town()
+    id = add_drum(office, diner, "Alley")
+    dan.send(pickup(id, -14, 180))
+    tab = meg.open_tab("/drums/{id}")
+    expect figures(tab) == ["Unknown", "Unknown", "Unknown"] and tab.count(css(".oil")) == 0
+
+    dan.send(pickup(id, -4, 105, left: 20))
+    expect becomes_true(5s, () => tab.is_visible("70 L"))
+    expect figures(tab)
+      == ["70 L", "35% full", "In 11 days", "Fri, Mar 12", "12.5 L a day", "Learned over 10 days"]
+    expect tab.attribute(css(".oil"), "height") == "35" and tab.attribute(css(".oil"), "y") == "73"
+
+    move_clock(48h)
+    expect becomes_true(5s, () => tab.is_visible("95 L")) and tab.is_visible("In 9 days")
+  })
+}
+
+test "no number of levels from before the latest pickup changes a drum's status" with scenarios {
+  play(() => {
+    Town { office, meg, diner, .. } = Town()
+    id = add_steady_drum(office, diner, "Alley", a_day: 10, days_ago: 5)
+    expect meg.send(level(id, -4, 20))
+    before = meg.send(Server.status.one(id))
+    for offset in -40..=-5 { expect not meg.send(level(id, offset, 100)) }
+    expect meg.send(Server.status.one(id)) == before
+  })
+}
+
+test "the newer of one day's levels counts, until it's struck out" with scenarios {
+  play(() => {
+    Town { office, meg, diner, .. } = Town()
+    id = add_steady_drum(office, diner, "Alley", a_day: 10, days_ago: 5)
+    for percent in [40, 90] { _ = meg.send(level(id, 0, percent)) }
+    for position, liters in [180, 80, 50] {
+      expect meg.send(Server.status.one(id)).forecast?.today == liters
+      office.send(Server.entries.strike(meg.send(Server.entries.history(id))[position].id))
+    }
+
+    expect meg.send(Server.status.one(id)).urgency is :unknown
+  })
+}
+
+test "only the five latest pickups are learned from" with scenarios {
+  play(() => {
+    Town { office, dan, diner, .. } = Town()
+    id = add_drum(office, diner, "Alley")
+    for weeks, pumped in [70, 70, 70, 126, 200, 200] { dan.send(pickup(id, -7 * weeks, pumped)) }
+    expect dan.send(Server.status.one(id)).forecast?.tomorrow == 12
+  })
+}
