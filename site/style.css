@@ -36,3 +36,5 @@ fieldset[name=code] { display: contents }
 .drum-name a { color: inherit; font-weight: 550; text-decoration: none }
 .drum-name a:hover { text-decoration: underline }
 .drum-name small { color: var(--muted-foreground); font-weight: 400 }
+.level-picker { --drum-width: 6.5rem; display: grid; justify-items: center; gap: .75rem }
+.level-picker input { width: 100% }

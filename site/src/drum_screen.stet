@@ -4,14 +4,18 @@ import widgets/menus
 import ../../src/account
 import ../../src/status { Status }
 import ./drum_forms { EditDrumDialog }
+import ./entry_forms { LevelButton, PickupButton }
+import ./history_table { HistoryTable }
 import ./gauges { DrumPicture, UrgencyBadge }
 import ./layout { Shell }
 import ./wording
 import ../../src/drums
+import ../../src/entries
 
 view DrumScreen(id: Text) at "/drums/{id}" in Shell {
   live me = await Server.account.me()
   live drum = await Server.status.one(id)
+  live history = await Server.entries.history(id)
 
   <title>"{@drum.restaurant}, {@drum.label}"</title>
   <header>
@@ -23,6 +27,12 @@ view DrumScreen(id: Text) at "/drums/{id}" in Shell {
       </p>
     </hgroup>
     <div class="row">
+      if @drum.urgency is not :retired {
+        <LevelButton drum={@drum} class.primary={not @me.is_crew}/>
+        if @me.is_crew {
+          <PickupButton drum={@drum} day={@drum.as_of} class="primary"/>
+        }
+      }
       if @me.is_dispatcher { <DrumMenu drum={@drum}/> }
     </div>
   </header>
@@ -33,6 +43,10 @@ view DrumScreen(id: Text) at "/drums/{id}" in Shell {
   } else {
     <Figures drum={@drum}/>
   }
+  <section>
+    <h2>"History"</h2>
+    <HistoryTable history={@history}/>
+  </section>
 }
 
 view Figures(drum: Status) {

@@ -47,3 +47,8 @@ pub fn latest_reading(drum: Status) -> Text {
   amount: Text = if reading.liters == 0 { "Empty" } else { liters(reading.liters) }
   "{amount} on {locale.date(reading.day, :month_and_day)}"
 }
+
+pub fn pickup(pumped: Int, left: Int) -> Text {
+  if left > 0 { return "Pumped {liters(pumped)}, left {liters(left)}" }
+  if pumped > 0 { "Pumped {liters(pumped)}" } else { "Found empty" }
+}
