@@ -76,3 +76,26 @@ test "only the five latest pickups are learned from" with scenarios {
     expect dan.send(Server.status.one(id)).forecast?.tomorrow == 12
   })
 }
+
+test "the chart draws what counts, and the forecast up to the day it's full"
+    with scenarios, test_tabs {
+  play(() => {
+    Town { office, dan, meg, diner, .. } = Town()
+    id = add_drum(office, diner, "Alley")
+    dan.send(pickup(id, -20, 5))
+    dan.send(Server.entries.strike(dan.send(Server.entries.history(id))[0].id))
+    dan.send(pickup(id, -21, 180))
+    dan.send(pickup(id, -11, 80, left: 20))
+    _ = meg.send(level(id, -14, 90))
+    _ = meg.send(level(id, -7, 30))
+
+    // Today is at 42, and the drum's bottom at 200. It gains 10 L a day, so it's full in a week.
+    tab = meg.open_tab("/drums/{id}")
+    expect tab.attribute(css(".recorded"), "points") == "21,20 21,200 31,100 31,180 35,140"
+    expect tab.attribute(css(".estimated"), "points") == "35,140 49,0 56,0"
+    expect tab.attribute(css(".outdated"), "cx") == "50%"
+      and tab.attribute(css(".outdated"), "cy") == "10%"
+    expect tab.texts(css(".chart text"))
+      == ["200 L", "100 L", "0 L", "Jan 18", "Feb 1", "Feb 15", "Now", "Mar 15"]
+  })
+}

@@ -5,8 +5,9 @@ import ../../src/account
 import ../../src/status { Status }
 import ./drum_forms { EditDrumDialog }
 import ./entry_forms { LevelButton, PickupButton }
-import ./history_table { HistoryTable }
+import ./fill_chart { FillChart }
 import ./gauges { DrumPicture, UrgencyBadge }
+import ./history_table { HistoryTable }
 import ./layout { Shell }
 import ./wording
 import ../../src/drums
@@ -45,6 +46,7 @@ view DrumScreen(id: Text) at "/drums/{id}" in Shell {
   }
   <section>
     <h2>"History"</h2>
+    if not @history.is_empty() { <FillChart drum={@drum} history={@history}/> }
     <HistoryTable history={@history}/>
   </section>
 }
