@@ -96,6 +96,7 @@ pub view PickupButton(drum: Status, day: Date, ...button) {
 
 view PickupDialog(drum: Status, day: Date, on.close) {
   <FormDialog title="Pickup at {wording.name(drum)}" on.close={on.close()}>
+    // allow(unchecked-edit): This only adds an entry, and `day` is just a suggestion.
     <form
       key={drum.id}
       on.submit={
