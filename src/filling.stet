@@ -58,6 +58,13 @@ pub proof fn short_history_is_unknown(
   claim estimate(size, pickups, levels, today).forecast is none
 }
 
+// A drum isn't unknown for ever: it's known once it has been emptied twice, three days apart.
+pub proof fn two_pickups_are_enough(size: DrumSize, pickups: [Pickup], today: Date) {
+  require pickups.size == 2 and pickups[0].left == 0 and pickups[1].left == 0
+  require pickups[0].day.day_number() >= pickups[1].day.day_number() + 3
+  claim estimate(size, pickups, [], today).forecast?.rate.liters == pickups[0].pumped
+}
+
 fn estimate_from(size: DrumSize, pickups: [Pickup], levels: [Level], today: Date) -> Estimate {
   readings = levels.map(level => Reading { day: level.day, liters: size * level.percent / 100 })
     + pickups.map(pickup => Reading { day: pickup.day, liters: pickup.left })

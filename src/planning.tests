@@ -1,0 +1,82 @@
+import time { Date }
+import ./filling { Forecast, Rate }
+
+// A drum that will hold `liters` tomorrow, and is full in `days`.
+fn drum(id: Str, liters: Liters, days: Int, standing: Standing = :due) -> Line {
+  forecast = Forecast {
+    rate: Rate { liters: 1, days: 1 },
+    today: 0,
+    tomorrow: liters,
+    full_on: Date.from_day_number(days),
+  }
+
+  Line(
+    Status { ..unknown_drum(id), forecast, urgency: if days <= 3 { :at_risk } else { :filling } },
+    standing,
+  )
+}
+
+fn unknown_drum(id: Str) -> Status {
+  Status {
+    id,
+    restaurant_id: "",
+    restaurant: "",
+    label: "Drum",
+    size: 200,
+    latest: none,
+    forecast: none,
+    urgency: :unknown,
+    as_of: Date.from_day_number(0),
+  }
+}
+
+// Gives the stops, then those at risk, the unknown ones and those that can wait.
+fn outcome(truck_size: TruckSize, lines: [Line]) -> Text {
+  Proposal { stops, at_risk, unknown, can_wait } = propose(truck_size, lines)
+  [stops, at_risk, unknown, can_wait].map(list => list.map(line => line.drum.id).join("")).join("|")
+}
+
+test "the most urgent come first, and may fill the truck exactly" {
+  lines = [drum("c", 100, 9), drum("a", 100, -2), drum("b", 100, 1)]
+  expect outcome(300, lines) == "abc|||"
+  expect outcome(299, lines) == "ab|||c"
+  expect outcome(199, lines) == "a|b||c"
+  expect outcome(300, []) == "|||"
+}
+
+test "the list stops at the first drum that doesn't fit, though a later one would" {
+  expect outcome(300, [drum("a", 200, 0), drum("b", 150, 1), drum("c", 50, 2)]) == "a|bc||"
+}
+
+test "of two that are full on the same day, the one with more oil goes first" {
+  expect outcome(200, [drum("a", 100, 1), drum("b", 150, 1)]) == "b|a||"
+}
+
+test "a drum that's too much for the truck is named, and doesn't hold up the rest" {
+  expect outcome(150, [drum("a", 151, 0), drum("b", 150, 1)]) == "b|a||"
+}
+
+test "an added drum gets its room first, and keeps its place by urgency" {
+  expect outcome(200, [drum("a", 100, 0), drum("b", 100, 1), drum("c", 100, 9, :added)]) == "ac|b||"
+}
+
+test "a drum that's left out is still named if it's at risk" {
+  expect outcome(900, [drum("a", 100, 0, :left_out), drum("b", 10, 30, :too_empty)]) == "|a||b"
+}
+
+test "an unknown drum only goes if it's added, and then counts as full" {
+  expect outcome(299, [drum("a", 100, 0), Line(unknown_drum("u"), :unknown)]) == "a||u|"
+  expect outcome(299, [drum("a", 100, 0), Line(unknown_drum("u"), :added)]) == "u|a||"
+  expect outcome(300, [drum("a", 100, 0), Line(unknown_drum("u"), :added)]) == "au|||"
+}
+
+test "every drum is in exactly one list" (
+  truck_size: TruckSize,
+  drums: List<(Liters, i8, Standing)>,
+) {
+  var lines = List<Line>()
+  for i, (liters, days, standing) in drums { lines.push(drum("{i}", liters, days, standing)) }
+  Proposal { stops, at_risk, unknown, can_wait } = propose(truck_size, lines)
+  listed = stops + at_risk + unknown + can_wait
+  expect listed.map(line => line.drum.id).sorted() == lines.map(line => line.drum.id).sorted()
+}
