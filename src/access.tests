@@ -4,8 +4,9 @@ import server/two_worlds
 import ./account { joined, signed_in }
 import ./main { play }
 import ./people { invited }
-import ./town { add_drum, add_restaurant, level, pickup }
+import ./town { add_drum, add_restaurant, day, level, pickup }
 import ./managers
+import ./plan
 
 // This fails if a user can see or change what's another's, or use what's only for staff. It finds
 // each export by itself.
@@ -48,6 +49,7 @@ fn set_up_users(name: Str) -> Customer {
   drum = add_drum(admin, restaurant, name)
   admin.send(pickup(drum, -10, 100))
   _ = user.send(level(drum, -1, 90))
+  admin.send(Server.plan.choose(day(1), drum, :add))
   expect signed_out.post("/_calls/sign_out", "").status() == 204
   ((clerk, _), (leaver, leaver_id)) =
     (invited("clerk-{name}", :dispatcher), invited("left-{name}", :dispatcher))
@@ -55,7 +57,7 @@ fn set_up_users(name: Str) -> Customer {
     people: [user],
     staff: [copy admin, copy clerk],  // They may see every user's data.
     staff_only: [
-      "/_calls/people/*", "/_calls/managers/*", "/_calls/entries/record_pickup",
+      "/_calls/people/*", "/_calls/managers/*", "/_calls/plan/*", "/_calls/entries/record_pickup",
       "/_calls/drums/add", "/_calls/drums/update", "/_calls/drums/set_retired",
       "/_calls/company/settings", "/_calls/company/update", "/_calls/company/zones",
       "/_calls/restaurants/add", "/_calls/restaurants/update",

@@ -4,6 +4,7 @@ import server/http
 import ./account
 import ./account_mail
 import ./people
+import ./plan
 import ./status
 import ./entries
 import ./drums
@@ -31,6 +32,7 @@ pub fn add(edit router: backend.Router) {
   drums.add_routes(edit router)
   entries.add_routes(edit router)
   status.add_routes(edit router)
+  plan.add_routes(edit router)
   backend.add_sign_out(edit router, database)
   router.background(() => account_mail.send_codes(database))
   router.background(() => account_mail.send_links(database))

@@ -44,3 +44,6 @@ pub data Entry {
   author_id: Text,
   struck_by: Text? = none,
 }
+
+// What a dispatcher has decided about one drum for one day, whatever its estimate says.
+pub type Choice = add | leave_out

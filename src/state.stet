@@ -7,7 +7,7 @@ import server/private_rows { Private }
 import server/saved_state
 import server/store
 import ./roles { Role }
-import ./rows { Drum, Entry, Name, Restaurant, Settings }
+import ./rows { Choice, Drum, Entry, Name, Restaurant, Settings }
 
 pub data DrumIndexes { restaurant: store.Index<Text> }
 
@@ -46,11 +46,16 @@ pub type State {
 
   // When each manager was added, by their id and their restaurant's.
   pub managers: store.Table<(Text, Text), Moment> = store.Table(),
+
+  // By day and drum.
+  pub choices: store.Table<(Date, Text), Choice> = store.Table(),
 }
 
 pub State is store.Tables
 
 pub fn State.today(self, now: Moment) -> Date { date_in(@settings.zone, now) }
+
+pub fn day_after(day: Date) -> Date { day.plus_days(1) else panic("the calendar has run out") }
 
 fn date_in(zone: Str, now: Moment) -> Date {
   tzdata.load(zone)?.to_local(now).date else panic("a zone is only saved if it's known")
@@ -81,7 +86,7 @@ pub State is saved_state.Stored {
   // This runs after every change, whichever mutation, job or sign-up made it. If a rule is broken,
   // nothing is saved. state.tests breaks each one on purpose.
   fn rules(before: State, after: State, edit tx: saved_state.Tx) {
-    State { settings, names, restaurants, drums, entries, managers } = after
+    State { settings, names, restaurants, drums, entries, managers, choices } = after
     is_dispatcher = tx.role >= Role.dispatcher.rank()
 
     only_own_name = names.all_changes(before.names, (member_id, _, _) => member_id == tx.user_id)
@@ -128,5 +133,10 @@ pub State is saved_state.Stored {
     kept_history =
       tx.keeps_rule("history is only struck out, by its author or a dispatcher", only_struck)
     proved require kept_history
+
+    is_list_unchanged = choices.all_changes(before.choices, (_, _, _) => false)
+    kept_list =
+      tx.keeps_rule("only a dispatcher changes a list", is_dispatcher or is_list_unchanged)
+    proved require kept_list
   }
 }

@@ -77,3 +77,7 @@ test "history is only struck out, by its author or a dispatcher" {
   expect not may_save("di", :admin, "old", Entry { ..struck, measure: :level(10) })
   expect not is_allowed("di", :admin, db => db.entries.remove("old"))
 }
+
+test "only a dispatcher changes a list" {
+  expect is_only_for_dispatchers(db => db.choices.put((Date.from_day_number(1), "alley"), :add))
+}

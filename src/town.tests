@@ -1,8 +1,9 @@
 // The people and places that most scenes begin with. A scene starts on Monday, March 1, 2027.
-import calls { ExportCall }
+import calls { Edit, ExportCall }
 import time { Date }
 import server/scenarios { TestClient }
 import ./account { signed_in }
+import ./company
 import ./drums
 import ./entries
 import ./managers
@@ -60,4 +61,25 @@ pub fn add_steady_drum(
   office.send(pickup(id, -days_ago - 5, 0))
   office.send(pickup(id, -days_ago, 5 * a_day))
   id
+}
+
+pub fn set_truck_size(office: TestClient, truck_size: Int) {
+  saved = office.send(Server.company.settings())
+  _ = office.send(Server.company.update(Edit.of(saved, company.Details { ..saved, truck_size })))
+}
+
+// Six drums and a 500 L truck, which has room for the first two.
+pub data Round { over: Text, soon: Text, near: Text, slow: Text, low: Text, unknown: Text }
+
+pub fn Round.new(place: Town) -> Round {
+  Town { office, diner, bistro, .. } = place
+  set_truck_size(office, 500)
+  Round {
+    unknown: add_drum(office, diner, "New", size: 120),
+    low: add_steady_drum(office, bistro, "Low", a_day: 5, days_ago: 8),      // 45 L tomorrow
+    slow: add_steady_drum(office, diner, "Slow", a_day: 5, days_ago: 9),     // 50 L
+    near: add_steady_drum(office, bistro, "Near", a_day: 20, days_ago: 7),   // 160 L
+    soon: add_steady_drum(office, diner, "Soon", a_day: 10, days_ago: 18),   // 190 L
+    over: add_steady_drum(office, bistro, "Over", a_day: 20, days_ago: 12),  // 200 L
+  }
 }

@@ -31,7 +31,7 @@ pub view LevelBar(liters: Int, size: Int) {
   </span>
 }
 
-table tone(urgency: Urgency) -> Literal {
+pub table tone(urgency: Urgency) -> Literal {
   :full                      => "danger"
   :at_risk or :reported_high => "warning"
   :filling                   => "success"

@@ -1,0 +1,78 @@
+// The dispatcher's screen: tomorrow's list, and the drums that it leaves.
+import icons { Icon }
+import locale
+import ../../src/plan { Plan }
+import ../../src/planning { Line }
+import ./layout { Shell }
+import ./plan_table { PlanTable }
+import ./truck_picture { TruckPicture }
+import ./wording
+
+view PlanScreen() at "/tomorrow" in Shell {
+  live next = await Server.plan.tomorrow()
+  live proposal = @next.proposal
+
+  <title>"Tomorrow's truck"</title>
+  <header>
+    <hgroup><h1>"Tomorrow's truck"</h1><p>{locale.date(@next.day, :full)}</p></hgroup>
+  </header>
+  <Load next={@next}/>
+  if not @proposal.at_risk.is_empty() { <RiskWarning lines={@proposal.at_risk}/> }
+
+  <PlanTable
+    id="stops"
+    title="Proposed list"
+    day={@next.day}
+    lines={@proposal.stops}
+    are_stops={true}
+    empty="No drum is on the list."
+  >
+    "The most urgent comes first, and the list stops when the next drum wouldn't fit."
+  </PlanTable>
+  <PlanTable id="at-risk" title="Left at risk" day={@next.day} lines={@proposal.at_risk}>
+    "These are full within {@next.warning_days.with_noun("day", "days")} or were reported high, and aren't on the list."
+  </PlanTable>
+  <PlanTable id="unknown" title="Not enough history" day={@next.day} lines={@proposal.unknown}>
+    "If you add one, the truck keeps room for the whole drum."
+  </PlanTable>
+  <PlanTable id="can-wait" title="Can wait" day={@next.day} lines={@proposal.can_wait}>
+    "Adding one may push the least urgent drums off the list."
+  </PlanTable>
+}
+
+view Load(next: Plan) {
+  live stops = next.proposal.stops
+  live load = @stops.sum(stop => Int(stop.liters))
+
+  <div class="card figures">
+    <TruckPicture truck_size={next.truck_size} stops={@stops}/>
+    <dl class="stats">
+      <div>
+        <dt>"Estimated load"</dt>
+        <dd>{wording.liters(@load)}</dd>
+        <dd>"from {@stops.size.with_noun("drum", "drums")}"</dd>
+      </div>
+      <div>
+        <dt>"Room to spare"</dt>
+        <dd>{wording.liters(next.truck_size - @load)}</dd>
+        <dd>"of {wording.liters(next.truck_size)}"</dd>
+      </div>
+    </dl>
+  </div>
+}
+
+const most_named_in_warning = 4
+
+view RiskWarning(lines: List<Line>) {
+  live named = lines[..min(lines.size, most_named_in_warning)].map(line => wording.name(line.drum))
+
+  <div class="alert danger">
+    <Icon name={icons.triangle_alert}/>
+    <p>
+      <a href="#at-risk">"{lines.size.with_noun("drum is", "drums are")} left at risk"</a>
+      ": {@named.join("; ")}"
+      if lines.size > @named.size { "; and {lines.size - @named.size} more" }
+      "."
+    </p>
+  </div>
+}

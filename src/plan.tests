@@ -1,0 +1,101 @@
+import tasks
+import test_tabs { BrowserTab, css }
+import server/scenarios { becomes_true, move_clock }
+import ./drums
+import ./main { play }
+import ./town { Round, Town, day, level }
+
+// Gives each row's drum, when it's full, what it holds tomorrow, and its note.
+pub fn rows_in(tab: BrowserTab, list: Str) -> List<Text> {
+  tab.texts(css("#{list} tbody td")).chunks(5).map(cells => cells[..4].join(" | "))
+}
+
+test "the list stops at the truck's capacity, and names what it leaves" with scenarios, test_tabs {
+  play(() => {
+    place = Town()
+    _ = Round(place)
+    tab = place.office.open_tab("/tomorrow")
+    expect tab.is_visible("Tuesday, March 2, 2027")
+    expect rows_in(tab, "stops") == [
+      "1 Bistro Over · 200 L | For 2 days | 200 L | Fills by 20 L a day",
+      "2 Diner Soon · 200 L | In 2 days | 190 L | Fills by 10 L a day",
+    ]
+    expect rows_in(tab, "at-risk")
+      == ["Bistro Near · 200 L | In 3 days | 160 L | No room on the truck"]
+    expect rows_in(tab, "unknown") == ["Diner New · 120 L | Unknown | Unknown | No readings yet"]
+    expect rows_in(tab, "can-wait") == [
+      "Diner Slow · 200 L | In 31 days | 50 L | No room on the truck",
+      "Bistro Low · 200 L | In 32 days | 45 L | Not worth a stop yet",
+    ]
+    expect tab.is_visible("1 drum is left at risk: Bistro, Near.")
+    expect tab.texts(css(".stats dd")) == ["390 L", "from 2 drums", "110 L", "of 500 L"]
+
+    // The tank is 300 units long.
+    second_slice = css(".slice:last-of-type")
+    expect tab.attribute(second_slice, "x") == "120"
+      and tab.attribute(second_slice, "width") == "114"
+  })
+}
+
+test "a dispatcher leaves a drum out, adds an unknown one, and undoes it"
+    with scenarios, test_tabs {
+  play(() => {
+    place = Town()
+    _ = Round(place)
+    tab = place.office.open_tab("/tomorrow")
+    tab.click("Leave out Bistro, Over")
+    expect tab.is_visible("400 L") and tab.is_visible("1 drum is left at risk: Bistro, Over.")
+    tab.click("Add Diner, New")
+    expect tab.is_visible("470 L")
+    expect rows_in(tab, "stops")[2]
+      == "3 Diner New · 120 L | Unknown | Unknown | Added, and counted as 120 L"
+    tab.click("Undo Bistro, Over")
+    expect tab.is_visible("320 L")
+      and tab.is_visible("2 drums are left at risk: Diner, Soon; Bistro, Near.")
+  })
+}
+
+test "a manager's report reaches the list while the dispatcher watches" with scenarios, test_tabs {
+  play(() => {
+    place = Town()
+    round = Round(place)
+    tab = place.office.open_tab("/tomorrow")
+    place.office.send(Server.drums.set_retired(round.over, true))
+    _ = place.meg.send(level(round.slow, 0, 100))
+    _ = place.meg.send(level(round.unknown, 0, 100))
+    expect becomes_true(
+      5s,
+      () => tab.is_visible("2 drums are left at risk: Bistro, Near; Diner, New."),
+    )
+    expect rows_in(tab, "stops")[0].starts_with("1 Diner Slow · 200 L | Today | 200 L")
+    expect rows_in(tab, "at-risk")[1] == "Diner New · 120 L | Unknown | Unknown | 120 L on Mar 1"
+  })
+}
+
+test "drums that are added at the same moment can't overfill the truck" with scenarios {
+  play(() => {
+    place = Town()
+    round = Round(place)
+    ids = [round.over, round.soon, round.near]
+    replies = simulate(only: [], () => {
+      tasks.map_index(3, i => place.office.post_call(Server.plan.choose(day(1), ids[i], :add)))
+    })
+
+    expect replies.count(reply => reply.contains("The truck can't hold that drum")) == 1
+    expect place.office.send(Server.plan.tomorrow()).proposal.stops.size == 2
+  })
+}
+
+test "only a dispatcher sees the list or changes it, and only until midnight" with scenarios {
+  play(() => {
+    place = Town()
+    leaving_out = Server.plan.choose(day(1), Round(place).soon, :leave_out)
+    for caller in [place.dan, place.meg] {
+      expect caller.send(Server.plan.tomorrow()) fails e and e.kind is :forbidden
+      expect caller.send(leaving_out) fails e and e.kind is :forbidden
+    }
+
+    move_clock(15h)
+    expect place.office.send(leaving_out) fails e and e.message.contains("isn't tomorrow's list")
+  })
+}
