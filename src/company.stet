@@ -2,7 +2,7 @@
 import calls { Edit }
 import time { Date }
 import tzdata
-import server/backend { Now, Staff, User }
+import server/backend { Now, Staff, Tx, User }
 import ./rows { Percent, Settings, TruckSize, WarningDays }
 import ./state { State }
 
@@ -25,11 +25,15 @@ export query settings(_: Staff, db: State) -> Details { Details(db.settings) }
 
 export query zones(_: Staff, _db: State) -> List<Text> { tzdata.names() }
 
-export mutation update(_: Staff, edit db: State, change: Edit<Details>) -> Details {
+export mutation update(_: Staff, edit db: State, edit tx: Tx, change: Edit<Details>) -> Details {
   edited = change.over(Details(db.settings))
   Details { truck_size, warning_days, least_percent, zone } = edited
   if tzdata.load(zone) is none { fail calls.invalid("Choose a time zone from the list.") }
 
   db.settings = Settings { truck_size, warning_days, least_percent, zone }
+  if not db.next_run_fits(tx.now) {
+    fail calls.invalid("The list that was sent for tomorrow wouldn't fit. Take it back first.")
+  }
+
   edited
 }

@@ -36,6 +36,7 @@ fn standing(db: State, day: Date, drum: Status) -> Standing {
     return if choice is :add { :added } else { :left_out }
   }
 
+  if drum.truck_due == drum.as_of { return :on_todays_run }
   forecast = drum.forecast else return :unknown
   is_worth_a_stop = forecast.tomorrow * 100 >= drum.size * db.settings.least_percent
   if is_worth_a_stop or drum.urgency is :full | :at_risk { :due } else { :too_empty }
@@ -67,7 +68,7 @@ fn added_drums_fit(proposal: Proposal) -> Bool {
 }
 
 // A screen that was left open overnight mustn't change the next day's list.
-fn check_is_tomorrow(db: State, now: Moment, day: Date) {
+pub fn check_is_tomorrow(db: State, now: Moment, day: Date) {
   if day != day_after(db.today(now)) {
     fail calls.invalid("That isn't tomorrow's list any more, so it can't be changed.")
   }

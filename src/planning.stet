@@ -3,7 +3,7 @@ import ./rows { Liters, TruckSize }
 import ./status { Status }
 
 // Whether a drum is in the queue for the truck, and if not, why.
-pub type Standing = due | added | left_out | too_empty | unknown
+pub type Standing = due | added | left_out | on_todays_run | too_empty | unknown
 
 // `liters` is the room that a drum needs tomorrow. An unknown one might be full.
 pub data Line { drum: Status, standing: Standing, liters: Liters }

@@ -4,6 +4,7 @@ import server/http
 import ./account
 import ./account_mail
 import ./people
+import ./sending
 import ./plan
 import ./status
 import ./entries
@@ -33,6 +34,7 @@ pub fn add(edit router: backend.Router) {
   entries.add_routes(edit router)
   status.add_routes(edit router)
   plan.add_routes(edit router)
+  sending.add_routes(edit router)
   backend.add_sign_out(edit router, database)
   router.background(() => account_mail.send_codes(database))
   router.background(() => account_mail.send_links(database))

@@ -47,3 +47,11 @@ pub data Entry {
 
 // What a dispatcher has decided about one drum for one day, whatever its estimate says.
 pub type Choice = add | leave_out
+
+// `liters` is what the drum was expected to hold.
+pub data Stop { drum_id: Text, liters: Liters }
+
+pub fn load_of(stops: [Stop]) -> Int { stops.sum(stop => Int(stop.liters)) }
+
+// A day's list, as it was sent to the drivers.
+pub data Run { stops: List<Stop>, truck_size: TruckSize, sender_id: Text }

@@ -7,7 +7,7 @@ import server/private_rows { Private }
 import server/saved_state
 import server/store
 import ./roles { Role }
-import ./rows { Choice, Drum, Entry, Name, Restaurant, Settings }
+import ./rows { Choice, Drum, Entry, Name, Restaurant, Run, Settings, load_of }
 
 pub data DrumIndexes { restaurant: store.Index<Text> }
 
@@ -49,6 +49,7 @@ pub type State {
 
   // By day and drum.
   pub choices: store.Table<(Date, Text), Choice> = store.Table(),
+  pub runs: store.Table<Date, Run> = store.Table(),
 }
 
 pub State is store.Tables
@@ -63,6 +64,17 @@ fn date_in(zone: Str, now: Moment) -> Date {
 
 pub fn State.has_pickup_since(self, drum_id: Str, day: Date) -> Bool {
   @entries.all_by(it => it.pickups).under(drum_id).from((drum_id, day)).limit(1).count() > 0
+}
+
+// Whether the drum is on that day's run, and its stop is still to come.
+pub fn State.awaits_truck(self, drum_id: Str, day: Date) -> Bool {
+  is_listed = @runs.read(day, run => run.stops.any(stop => stop.drum_id == drum_id)) else false
+  is_listed and not @has_pickup_since(drum_id, day)
+}
+
+pub fn State.next_run_fits(self, now: Moment) -> Bool {
+  run = @runs.get(day_after(@today(now))) else return true
+  load_of(run.stops) <= @settings.truck_size
 }
 
 pub const database = saved_state.Database<State>.new()
@@ -86,7 +98,7 @@ pub State is saved_state.Stored {
   // This runs after every change, whichever mutation, job or sign-up made it. If a rule is broken,
   // nothing is saved. state.tests breaks each one on purpose.
   fn rules(before: State, after: State, edit tx: saved_state.Tx) {
-    State { settings, names, restaurants, drums, entries, managers, choices } = after
+    State { settings, names, restaurants, drums, entries, managers, choices, runs } = after
     is_dispatcher = tx.role >= Role.dispatcher.rank()
 
     only_own_name = names.all_changes(before.names, (member_id, _, _) => member_id == tx.user_id)
@@ -135,8 +147,17 @@ pub State is saved_state.Stored {
     proved require kept_history
 
     is_list_unchanged = choices.all_changes(before.choices, (_, _, _) => false)
+      and runs.all_changes(before.runs, (_, _, _) => false)
     kept_list =
       tx.keeps_rule("only a dispatcher changes a list", is_dispatcher or is_list_unchanged)
     proved require kept_list
+
+    lists_fit = runs.all_new_values(
+      before.runs,
+      run => load_of(run.stops),
+      load => load <= settings.truck_size,
+    ) and (settings == before.settings or after.next_run_fits(tx.now))
+    kept_capacity = tx.keeps_rule("a list that's sent fits in the truck", lists_fit)
+    proved require kept_capacity
   }
 }

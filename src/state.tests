@@ -14,12 +14,20 @@ fn half_full() -> Entry {
   Entry { drum_id: "alley", day: time.date(Moment.epoch()), measure: :level(50), author_id: "meg" }
 }
 
+fn run_of(amounts: [rows.Liters]) -> Run {
+  stops = amounts.map(liters => rows.Stop { drum_id: "alley", liters })
+  Run { stops, truck_size: 2_000, sender_id: "di" }
+}
+
+const tomorrow = Date.from_day_number(1)
+
 fn sample_state() -> State {
   var sample = State {}
   sample.restaurants.insert("diner", diner())
   sample.drums.insert("alley", drum_at("diner"))
   sample.managers.insert(("meg", "diner"), Moment.epoch())
   sample.entries.insert("old", Private("diner", half_full()))
+  sample.runs.insert(tomorrow, run_of([200]))
   sample
 }
 
@@ -66,7 +74,7 @@ test "an entry is its author's to make, and its day has come" {
   expect not may_save("dan", :admin, "new", half_full())
   expect not may_save("bo", :manager, "new", Entry { ..half_full(), author_id: "bo" })
   expect not may_save("meg", :admin, "new", half_full(), owner: "bistro")
-  expect not may_save("meg", :admin, "new", Entry { ..half_full(), day: Date.from_day_number(1) })
+  expect not may_save("meg", :admin, "new", Entry { ..half_full(), day: tomorrow })
 }
 
 test "history is only struck out, by its author or a dispatcher" {
@@ -79,5 +87,12 @@ test "history is only struck out, by its author or a dispatcher" {
 }
 
 test "only a dispatcher changes a list" {
-  expect is_only_for_dispatchers(db => db.choices.put((Date.from_day_number(1), "alley"), :add))
+  expect is_only_for_dispatchers(db => db.choices.put((tomorrow, "alley"), :add))
+  expect is_only_for_dispatchers(db => db.runs.remove(tomorrow))
+}
+
+test "a list that's sent fits in the truck" {
+  expect is_allowed("di", :admin, db => db.runs.put(tomorrow, run_of([1_000, 1_000])))
+  expect not is_allowed("di", :admin, db => db.runs.put(tomorrow, run_of([1_000, 1_001])))
+  expect not is_allowed("di", :admin, db => { db.settings.truck_size = 199 })
 }

@@ -4,7 +4,7 @@ import server/backend { Now, User }
 import ./access { PlacedDrum }
 import ./filling { Forecast, Reading }
 import ./rows { Drum, DrumSize, Label }
-import ./state { State }
+import ./state { State, day_after }
 
 // A kitchen's trade changes, so only this much of a drum's history is learned from.
 const recent_pickups = 5
@@ -24,6 +24,7 @@ pub data Status {
   forecast: Forecast?,
   urgency: Urgency,
   as_of: Date,
+  truck_due: Date? = none,
 }
 
 pub fn Status.new(db: State, user: User, placed: PlacedDrum, today: Date) -> Status {
@@ -45,6 +46,9 @@ pub fn Status.new(db: State, user: User, placed: PlacedDrum, today: Date) -> Sta
       urgency_of(estimate, size, today, db.settings.warning_days)
     },
     as_of: today,
+    truck_due: [today, day_after(today)].first_where(
+      day => not is_retired and db.awaits_truck(placed.id, day)
+    ),
   }
 }
 

@@ -3,19 +3,25 @@ import icons { Icon }
 import locale
 import ../../src/plan { Plan }
 import ../../src/planning { Line }
+import ../../src/sending
 import ./layout { Shell }
 import ./plan_table { PlanTable }
+import ./send_list { SendButton, SentNotice }
 import ./truck_picture { TruckPicture }
 import ./wording
 
 view PlanScreen() at "/tomorrow" in Shell {
   live next = await Server.plan.tomorrow()
+  live sent = await Server.sending.sent()
   live proposal = @next.proposal
+  live manifest = send_list.manifest_of(@next)
 
   <title>"Tomorrow's truck"</title>
   <header>
     <hgroup><h1>"Tomorrow's truck"</h1><p>{locale.date(@next.day, :full)}</p></hgroup>
+    <SendButton manifest={@manifest} sent={@sent}/>
   </header>
+  if @sent is some(sent) { <SentNotice manifest={@manifest} sent={sent}/> }
   <Load next={@next}/>
   if not @proposal.at_risk.is_empty() { <RiskWarning lines={@proposal.at_risk}/> }
 

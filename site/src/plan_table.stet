@@ -77,6 +77,7 @@ fn note(line: Line, is_stop: Bool) -> Text {
     :added if line.drum.forecast is none => "Added, and counted as {wording.liters(line.liters)}"
     :added => "Added by hand"
     :left_out => "Left out by hand"
+    :on_todays_run => "Still on today's run"
     :too_empty => "Not worth a stop yet"
     :unknown => wording.latest_reading(line.drum)
   }

@@ -1,0 +1,84 @@
+import test_tabs { css }
+import server/scenarios { TestClient, becomes_true, move_clock, wait }
+import ./main { play }
+import ./plan { rows_in }
+import ./town { Round, Town, day, level, set_truck_size }
+
+fn current_list(office: TestClient) -> Seen<Manifest> {
+  next = office.send(Server.plan.tomorrow())
+  Seen.of(Manifest {
+    day: next.day,
+    stops: next.proposal.stops.map(stop => (stop.drum.id, Int(stop.liters))),
+  })
+}
+
+pub fn send_list(office: TestClient) { office.send(Server.sending.send(current_list(office))) }
+
+test "a dispatcher sends the list, is told when it changes, and sends it again"
+    with scenarios, test_tabs {
+  play(() => {
+    place = Town()
+    round = Round(place)
+    tab = place.office.open_tab("/tomorrow")
+    tab.click("Send to the drivers")
+    expect tab.is_visible("Admin sent the drivers 2 drums, for 390 L.")
+
+    _ = place.meg.send(level(round.soon, 0, 100))
+    expect becomes_true(5s, () => tab.is_visible("The proposal has changed since."))
+    wait(1s)
+    tab.click("Send the new list")
+    expect tab.is_visible("Admin sent the drivers 2 drums, for 400 L.")
+    tab.click("Take it back")
+    expect tab.is_visible("Send to the drivers") and tab.count(css(".alert.success")) == 0
+  })
+}
+
+test "a list isn't sent if it's empty, made up, or no longer what the dispatcher saw"
+    with scenarios {
+  play(() => {
+    place = Town()
+    expect send_list(place.office) fails e and e.message == "There's no drum on the list."
+    round = Round(place)
+    seen = current_list(place.office)
+    _ = place.meg.send(level(round.slow, 0, 100))
+    for list in [seen, Seen.of(Manifest { day: day(1), stops: [(round.over, 9_000)] })] {
+      expect place.office.send(Server.sending.send(list)) fails e
+        and e.message.contains("has just changed")
+    }
+
+    expect place.office.send(Server.sending.sent()) is none
+  })
+}
+
+test "the truck can't shrink under a list that's been sent" with scenarios {
+  play(() => {
+    place = Town()
+    _ = Round(place)
+    send_list(place.office)
+    expect set_truck_size(place.office, 389) fails e and e.message.contains("Take it back")
+    set_truck_size(place.office, 390)
+  })
+}
+
+test "after midnight the list is fixed, and its drums aren't proposed twice"
+    with scenarios, test_tabs {
+  play(() => {
+    place = Town()
+    _ = Round(place)
+    sending = Server.sending.send(current_list(place.office))
+    place.office.send(sending)
+    taking_back =
+      Server.sending.take_back(Seen.of(place.office.send(Server.sending.sent()) else never))
+    move_clock(24h)
+    for call in [sending, taking_back] {
+      expect place.dan.send(call) fails e and e.kind is :forbidden
+      expect place.office.send(call) fails e and e.message.contains("isn't tomorrow's list")
+    }
+
+    tab = place.office.open_tab("/tomorrow")
+    expect rows_in(tab, "at-risk") == [
+      "Bistro Over · 200 L | For 3 days | 200 L | Still on today's run",
+      "Diner Soon · 200 L | Tomorrow | 200 L | Still on today's run",
+    ]
+  })
+}
