@@ -38,3 +38,11 @@ fieldset[name=code] { display: contents }
 .drum-name small { color: var(--muted-foreground); font-weight: 400 }
 .level-picker { --drum-width: 6.5rem; display: grid; justify-items: center; gap: .75rem }
 .level-picker input { width: 100% }
+.numbered { display: flex; align-items: center; gap: .75rem }
+.place { display: grid; flex: none; place-items: center; width: 1.75rem; height: 1.75rem; border-radius: 50%; background: var(--oil); color: #422006; font-size: .8rem; font-weight: 650 }
+.stop { display: grid; gap: .75rem; align-content: space-between; margin: 0; overflow-wrap: anywhere }
+.stop .whereabouts { display: grid }
+.stop.settled { background: var(--muted) }
+.stop .status { white-space: normal }
+.cards h3 a { color: inherit; text-decoration: none }
+.cards h3 a:hover { text-decoration: underline }

@@ -6,7 +6,7 @@ import server/backend { User }
 import server/private_rows { Private }
 import ./filling { Level, Pickup }
 import ./roles { Role }
-import ./rows { Drum, Entry, Restaurant }
+import ./rows { Drum, Entry, Restaurant, Run }
 import ./state { State }
 
 // The crew are the collector's own people: drivers, dispatchers and admins.
@@ -119,4 +119,18 @@ pub fn entry_to_strike(db: State, user: User, id: Str) -> Entry {
   }
 
   saved
+}
+
+// ## Runs
+// A run names other restaurants, so only the crew see one.
+
+pub fn run(db: State, user: User, day: Date) -> Run? {
+  check_crew(user)
+  db.runs.get(day)
+}
+
+// The newest comes first.
+pub fn runs_before(db: State, user: User, day: Date, limit: Size) -> List<(Date, Run)> {
+  check_crew(user)
+  db.runs.all().before(day).reversed().limit(limit).to_list()
 }

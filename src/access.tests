@@ -57,10 +57,11 @@ fn set_up_users(name: Str) -> Customer {
     people: [user],
     staff: [copy admin, copy clerk],  // They may see every user's data.
     staff_only: [
-      "/_calls/people/*", "/_calls/managers/*", "/_calls/plan/*", "/_calls/sending/*",
-      "/_calls/entries/record_pickup", "/_calls/drums/add", "/_calls/drums/update",
-      "/_calls/drums/set_retired", "/_calls/company/settings", "/_calls/company/update",
-      "/_calls/company/zones", "/_calls/restaurants/add", "/_calls/restaurants/update",
+      "/_calls/people/*", "/_calls/managers/*", "/_calls/plan/*", "/_calls/runs/*",
+      "/_calls/sending/*", "/_calls/entries/record_pickup", "/_calls/drums/add",
+      "/_calls/drums/update", "/_calls/drums/set_retired", "/_calls/company/settings",
+      "/_calls/company/update", "/_calls/company/zones", "/_calls/restaurants/add",
+      "/_calls/restaurants/update",
     ],
     refused: [(signed_out, "/_calls/account/me"), (clerk, only_for_admins)],
     leavers: [(leaver, admin.new_call(Server.people.set_disabled(leaver_id, true)))],

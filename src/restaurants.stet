@@ -9,7 +9,7 @@ import ./state { State }
 
 pub data Details { name: Name, address: Address, phone: Phone = "", directions: Note = "" }
 
-fn Details.new(saved: Restaurant) -> Details {
+pub fn Details.new(saved: Restaurant) -> Details {
   Restaurant { name, address, phone, directions } = saved
   Details { name, address, phone, directions }
 }

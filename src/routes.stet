@@ -4,6 +4,7 @@ import server/http
 import ./account
 import ./account_mail
 import ./people
+import ./runs
 import ./sending
 import ./plan
 import ./status
@@ -35,6 +36,7 @@ pub fn add(edit router: backend.Router) {
   status.add_routes(edit router)
   plan.add_routes(edit router)
   sending.add_routes(edit router)
+  runs.add_routes(edit router)
   backend.add_sign_out(edit router, database)
   router.background(() => account_mail.send_codes(database))
   router.background(() => account_mail.send_links(database))

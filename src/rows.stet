@@ -55,3 +55,6 @@ pub fn load_of(stops: [Stop]) -> Int { stops.sum(stop => Int(stop.liters)) }
 
 // A day's list, as it was sent to the drivers.
 pub data Run { stops: List<Stop>, truck_size: TruckSize, sender_id: Text }
+
+pub type Reason = Text
+  where not it.is_blank() and it.char_count() <= 200, "Say why, in up to 200 characters."

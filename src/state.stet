@@ -7,7 +7,7 @@ import server/private_rows { Private }
 import server/saved_state
 import server/store
 import ./roles { Role }
-import ./rows { Choice, Drum, Entry, Name, Restaurant, Run, Settings, load_of }
+import ./rows { Choice, Drum, Entry, Name, Reason, Restaurant, Run, Settings, load_of }
 
 pub data DrumIndexes { restaurant: store.Index<Text> }
 
@@ -47,9 +47,11 @@ pub type State {
   // When each manager was added, by their id and their restaurant's.
   pub managers: store.Table<(Text, Text), Moment> = store.Table(),
 
-  // By day and drum.
-  pub choices: store.Table<(Date, Text), Choice> = store.Table(),
   pub runs: store.Table<Date, Run> = store.Table(),
+
+  // These two are by day and drum.
+  pub choices: store.Table<(Date, Text), Choice> = store.Table(),
+  pub skips: store.Table<(Date, Text), Reason> = store.Table(),
 }
 
 pub State is store.Tables
@@ -69,7 +71,7 @@ pub fn State.has_pickup_since(self, drum_id: Str, day: Date) -> Bool {
 // Whether the drum is on that day's run, and its stop is still to come.
 pub fn State.awaits_truck(self, drum_id: Str, day: Date) -> Bool {
   is_listed = @runs.read(day, run => run.stops.any(stop => stop.drum_id == drum_id)) else false
-  is_listed and not @has_pickup_since(drum_id, day)
+  is_listed and not @skips.has((day, drum_id)) and not @has_pickup_since(drum_id, day)
 }
 
 pub fn State.next_run_fits(self, now: Moment) -> Bool {
@@ -98,7 +100,7 @@ pub State is saved_state.Stored {
   // This runs after every change, whichever mutation, job or sign-up made it. If a rule is broken,
   // nothing is saved. state.tests breaks each one on purpose.
   fn rules(before: State, after: State, edit tx: saved_state.Tx) {
-    State { settings, names, restaurants, drums, entries, managers, choices, runs } = after
+    State { settings, names, restaurants, drums, entries, managers, choices, runs, skips } = after
     is_dispatcher = tx.role >= Role.dispatcher.rank()
 
     only_own_name = names.all_changes(before.names, (member_id, _, _) => member_id == tx.user_id)
@@ -159,5 +161,9 @@ pub State is saved_state.Stored {
     ) and (settings == before.settings or after.next_run_fits(tx.now))
     kept_capacity = tx.keeps_rule("a list that's sent fits in the truck", lists_fit)
     proved require kept_capacity
+
+    may_skip = tx.role >= Role.driver.rank() or skips.all_changes(before.skips, (_, _, _) => false)
+    kept_skips = tx.keeps_rule("only the crew skip a stop", may_skip)
+    proved require kept_skips
   }
 }

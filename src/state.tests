@@ -96,3 +96,8 @@ test "a list that's sent fits in the truck" {
   expect not is_allowed("di", :admin, db => db.runs.put(tomorrow, run_of([1_000, 1_001])))
   expect not is_allowed("di", :admin, db => { db.settings.truck_size = 199 })
 }
+
+test "only the crew skip a stop" {
+  expect is_allowed("dan", :driver, db => db.skips.put((tomorrow, "alley"), "Locked"))
+  expect not is_allowed("meg", :manager, db => db.skips.put((tomorrow, "alley"), "Locked"))
+}

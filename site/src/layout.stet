@@ -65,6 +65,7 @@ view Sections(me: Me) {
   if me.is_dispatcher {
     <SectionLink section="tomorrow"><Icon name={icons.list_ordered}/>"Tomorrow"</SectionLink>
   }
+  <SectionLink section="runs"><Icon name={icons.truck}/>"Runs"</SectionLink>
   <SectionLink section="drums"><Icon name={icons.cylinder}/>"Drums"</SectionLink>
   <SectionLink section="restaurants"><Icon name={icons.store}/>"Restaurants"</SectionLink>
   if me.is_dispatcher {

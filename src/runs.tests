@@ -1,0 +1,102 @@
+import test_tabs { css }
+import server/scenarios { becomes_true, kill, move_clock, start }
+import ./drums
+import ./entries
+import ./main { play }
+import ./plan
+import ./sending { send_list }
+import ./town { Round, Town, day, pickup, set_truck_size }
+
+// Sends a list of Over, Soon and Near, which are expected to fill a 550 L truck exactly.
+fn sent_round(place: Town) -> Round {
+  round = Round(place)
+  set_truck_size(place.office, 550)
+  send_list(place.office)
+  round
+}
+
+test "a driver works through a run, and a skipped drum heads the next list"
+    with scenarios, test_tabs {
+  play(() => {
+    place = Town()
+    round = sent_round(place)
+    move_clock(24h)
+    kill()
+    start([])
+    tab = place.dan.open_tab("/runs")
+    expect tab.texts(css(".stop h3")) == ["Bistro, Over", "Diner, Soon", "Bistro, Near"]
+    expect tab.texts(css(".stop hgroup p"))
+      == ["Expect about 200 L", "Expect about 190 L", "Expect about 160 L"]
+    expect tab.texts(css(".stats dd")) == ["0 of 3", "0 L", "550 L", "550 L"]
+      and tab.count(css(".alert")) == 0
+
+    tab.click("Record a pickup at Bistro, Near")
+    tab.type("Liters pumped", "185")
+    tab.click("Record")
+    expect tab.has_text(css(".alert"), "25 L too much")
+
+    tab.click("Skip Bistro, Over")
+    tab.type("Reason", "Locked")
+    tab.click("Skip this stop")
+    expect tab.texts(css(".stop .status")) == ["Skipped: Locked", "Pumped 185 L"]
+    expect tab.texts(css(".stats dd")) == ["1 of 3", "185 L", "190 L", "365 L"]
+
+    stops = place.office.send(Server.plan.tomorrow()).proposal.stops
+    expect stops.map(stop => stop.drum.id) == [round.over, round.slow, round.low]
+  })
+}
+
+test "a run can be read the day before, and completed the day after" with scenarios, test_tabs {
+  play(() => {
+    place = Town()
+    round = sent_round(place)
+    tab = place.dan.open_tab("/runs")
+    expect tab.has_text(css(".empty"), "No list has been sent for Mon, Mar 1")
+    tab.click("Tomorrow's")
+    expect tab.count(css(".stop")) == 3 and tab.count(css(".stop button")) == 0
+
+    move_clock(48h)
+    place.dan.send(pickup(round.over, 1, 200))
+    tab.visit("/runs?show=earlier")
+    expect becomes_true(
+      5s,
+      () => tab.texts(css("tbody td")) == ["Tue, Mar 2", "1 of 3", "550 L", "200 L"],
+    )
+    tab.click("Tue, Mar 2")
+    tab.click("Record a pickup at Diner, Soon")
+    tab.type("Liters pumped", "170")
+    tab.click("Record")
+    expect tab.texts(css(".stop .status")) == ["Pumped 200 L", "Pumped 170 L", "Not recorded"]
+  })
+}
+
+test "only the crew see a run, and they skip only today's open stops" with scenarios {
+  play(() => {
+    place = Town()
+    round = sent_round(place)
+    skipping = Server.runs.skip(day(1), round.soon, "Locked")
+    expect place.dan.send(skipping) fails e and e.message == "Only today's stops can be skipped."
+
+    move_clock(24h)
+    expect place.meg.send(skipping) fails e and e.kind is :forbidden
+    expect place.meg.send(Server.runs.sheet(day(1))) fails e and e.kind is :forbidden
+    expect place.meg.send(Server.runs.earlier(day(9))) fails e and e.kind is :forbidden
+    place.office.send(pickup(round.soon, 1, 190))
+    for call in [skipping, Server.runs.skip(day(1), round.low, "Locked")] {
+      expect place.dan.send(call) fails e and e.message.contains("That stop isn't open")
+    }
+  })
+}
+
+test "a stop opens again if its pickup is struck out, and closes if its drum is retired"
+    with scenarios {
+  play(() => {
+    place = Town()
+    (round, office) = (sent_round(place), place.office)
+    move_clock(24h)
+    office.send(pickup(round.over, 1, 200))
+    office.send(Server.entries.strike(office.send(Server.entries.history(round.over))[0].id))
+    office.send(Server.drums.set_retired(round.soon, true))
+    expect office.send(Server.runs.sheet(day(1)))?.totals.to_come == 200 + 160
+  })
+}
