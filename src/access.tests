@@ -1,12 +1,15 @@
+import calls { Seen }
 import server/access_test { Customer }
-import server/scenarios { anonymous }
+import server/scenarios { TestClient, anonymous }
 import server/two_worlds
 import ./account { joined, signed_in }
 import ./main { play }
 import ./people { invited }
-import ./town { add_drum, add_restaurant, day, level, pickup }
+import ./town { Town, add_drum, add_restaurant, day, level, pickup }
 import ./managers
 import ./plan
+import ./sending
+import ./runs
 
 // This fails if a user can see or change what's another's, or use what's only for staff. It finds
 // each export by itself.
@@ -31,7 +34,35 @@ test "only staff can tell what a member's email address is" with scenarios {
       () => admin.post_call(Server.people.invite("Ann", "ann@example.com", :manager)),
       () => admin.post_call(Server.people.invite("Ann", "amy@example.com", :manager)),
     )
+    try_crews_calls(bo, "any")
   })
+}
+
+test "nothing tells a manager how full another restaurant's drum is" with scenarios {
+  set_time_limit(5m)
+  two_worlds.run(play, worlds => {
+    Town { office, meg, diner, bistro, .. } = Town()
+    _ = add_drum(office, diner, "Own")
+    other = add_drum(office, bistro, "Other")
+    _ = worlds.secretly_either(
+      owner: office,
+      outsiders: [copy meg, anonymous()],
+      () => office.post_call(level(other, 0, 100)),
+      () => office.post_call(pickup(other, 0, 150)),
+    )
+    try_crews_calls(meg, other)
+  })
+}
+
+// two_worlds can't make up the arguments for these, so each scene has its outsiders send them.
+fn try_crews_calls(manager: TestClient, drum_id: Str) {
+  list = sending.Manifest { day: day(1), stops: [(drum_id, 200)] }
+  for outsider in [copy manager, anonymous()] {
+    expect outsider.send(Server.sending.send(Seen.of(list))) fails e
+      and e.kind is :forbidden | :signed_out
+    expect outsider.send(Server.runs.skip(day(0), drum_id, "Locked")) fails e
+      and e.kind is :forbidden | :signed_out
+  }
 }
 
 // List what a lower role may use after `except`, so that a route that's added later is refused too.

@@ -1,8 +1,9 @@
 import test_tabs { css }
-import server/scenarios { anonymous, becomes_true, checkpoint }
-import ./account { mailed_code, signed_in }
+import server/scenarios { anonymous, becomes_true, checkpoint, move_clock }
+import ./account { joined, mailed_code, signed_in }
 import ./main { play }
-import ./town { Town }
+import ./sending { send_list }
+import ./town { Round, Town, pickup }
 import ./restaurants
 import ./reset
 import ./people
@@ -56,5 +57,38 @@ test "neither a manager nor a driver can say who manages a restaurant" with scen
       expect caller.send(Server.managers.add(bistro, meg_id)) fails e and e.kind is :forbidden
       expect caller.send(Server.managers.remove(diner, meg_id)) fails e and e.kind is :forbidden
     }
+  })
+}
+
+test "each kind of person starts on their own screen" with scenarios, test_tabs {
+  play(() => {
+    Town { office, dan, meg, .. } = Town()
+    expect [office, dan, meg].map(person => person.open_tab("/").address())
+      == ["/tomorrow", "/runs", "/my-drums"]
+    expect joined("bo").open_tab("/").has_text(css(".empty"), "You haven't been added")
+  })
+}
+
+test "a manager sees their own drums, and when the truck is due" with scenarios, test_tabs {
+  play(() => {
+    place = Town()
+    round = Round(place)
+    tab = place.meg.open_tab("/")
+    expect tab.texts(css(".drum-card h3")) == ["New", "Slow", "Soon"]
+    expect tab.texts(css(".drum-card p")) == [
+      "Unknown", "No readings yet",
+      "Full in 31 days", "About 45 L of 200 L", "Empty on Feb 20",
+      "Full in 2 days", "About 180 L of 200 L", "Empty on Feb 11",
+    ]
+
+    send_list(place.office)
+    expect becomes_true(5s, () => tab.texts(css(".truck")) == ["The truck is due tomorrow"])
+    move_clock(24h)
+    expect becomes_true(5s, () => tab.texts(css(".truck")) == ["The truck is due today"])
+    place.dan.send(pickup(round.soon, 1, 190))
+    expect becomes_true(5s, () => tab.count(css(".truck")) == 0)
+
+    tab.visit("/drums/{round.over}")
+    expect tab.is_visible("That drum can't be found.")
   })
 }

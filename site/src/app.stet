@@ -5,6 +5,7 @@ import site
 import ./layout { Doorway }
 import ./account_screen
 import ./people_screen
+import ./my_drums_screen
 import ./run_screens
 import ./plan_screen
 import ./drums_screen

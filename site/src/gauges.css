@@ -10,9 +10,3 @@ text { fill: var(--muted-foreground); font-size: 28px; font-weight: 700; text-an
 .level { display: inline-flex; align-items: center; gap: .5rem }
 .track { width: 4.5rem; height: .5rem; overflow: hidden; border-radius: 1rem; background: var(--border) }
 .fill { display: block; height: 100%; background: var(--oil) }
-
-.drum-card { display: grid; grid-template-columns: auto 1fr; gap: 1rem 1.25rem; align-items: center; align-content: space-between; margin: 0 }
-.summary { display: grid; gap: .15rem; min-width: 0; overflow-wrap: anywhere }
-.outlook { font-size: 1.35rem; font-weight: 650 }
-.foot { display: grid; grid-column: 1 / -1; gap: .5rem }
-.foot:empty { display: none }

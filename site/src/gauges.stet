@@ -1,5 +1,5 @@
 // Pictures of how full a drum is.
-import ../../src/status { Status, Urgency }
+import ../../src/status { Urgency }
 import ./wording
 
 // A drum from the side. Its inside is 100 units tall, so a percentage is also the oil's height.
@@ -49,23 +49,4 @@ pub table describe(urgency: Urgency) -> Str {
 
 pub view UrgencyBadge(urgency: Urgency) {
   <span class="badge {tone(urgency)}">{describe(urgency)}</span>
-}
-
-// A drum at a glance. The children go at its foot.
-pub view DrumCard(drum: Status, children: view()) {
-  <li class="card drum-card">
-    <DrumPicture percent={wording.percent_full(drum)}/>
-    <div class="summary">
-      <div class="row">
-        <h3><a href="/drums/{drum.id}">{drum.label}</a></h3>
-        <UrgencyBadge urgency={drum.urgency}/>
-      </div>
-      if drum.urgency is not :retired { <p class="outlook">{wording.outlook(drum)}</p> }
-      if drum.forecast is not none {
-        <p class="muted">"About {wording.contents(drum)} of {wording.liters(drum.size)}"</p>
-      }
-      <p class="muted">{wording.latest_reading(drum)}</p>
-    </div>
-    <div class="foot">children()</div>
-  </li>
 }

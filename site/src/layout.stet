@@ -65,9 +65,14 @@ view Sections(me: Me) {
   if me.is_dispatcher {
     <SectionLink section="tomorrow"><Icon name={icons.list_ordered}/>"Tomorrow"</SectionLink>
   }
-  <SectionLink section="runs"><Icon name={icons.truck}/>"Runs"</SectionLink>
-  <SectionLink section="drums"><Icon name={icons.cylinder}/>"Drums"</SectionLink>
-  <SectionLink section="restaurants"><Icon name={icons.store}/>"Restaurants"</SectionLink>
+  if me.is_crew {
+    <SectionLink section="runs"><Icon name={icons.truck}/>"Runs"</SectionLink>
+    <SectionLink section="drums"><Icon name={icons.cylinder}/>"Drums"</SectionLink>
+    <SectionLink section="restaurants"><Icon name={icons.store}/>"Restaurants"</SectionLink>
+  } else {
+    <SectionLink section="my-drums"><Icon name={icons.cylinder}/>"Drums"</SectionLink>
+    <SectionLink section="account"><Icon name={icons.user}/>"Account"</SectionLink>
+  }
   if me.is_dispatcher {
     <SectionLink section="people"><Icon name={icons.users}/>"People"</SectionLink>
     <SectionLink section="settings"><Icon name={icons.settings}/>"Settings"</SectionLink>
@@ -82,7 +87,13 @@ view SectionLink(section: Str, children: view()) {
 
 // Each kind of person starts where their work is.
 view Home() at "/" in Shell {
-  task go_to_work { router.replace("/restaurants") }
+  live me = await Server.account.me()
+
+  task go_to_work {
+    router.replace(
+      if @me.is_dispatcher { "/tomorrow" } else if @me.is_crew { "/runs" } else { "/my-drums" }
+    )
+  }
 }
 
 // An input and its label. If what's typed is refused, Stet puts the reason after the label, inside

@@ -4,7 +4,7 @@ import ../../src/account
 import ../../src/restaurants
 import ../../src/status
 import ./drum_forms { NewDrumDialog }
-import ./gauges { DrumCard }
+import ./drum_cards { DrumCards }
 import ./layout { Shell }
 import ./managers_section { ManagersSection }
 import ./restaurant_forms { EditRestaurantDialog }
@@ -33,10 +33,7 @@ view RestaurantScreen(id: Text) at "/restaurants/{id}" in Shell {
         </button>
       }
     </header>
-    if @listed.is_empty() { <p class="empty">"No drum has been left here yet."</p> }
-    <ul class="cards">
-      for drum in @listed { <DrumCard drum={drum}/> }
-    </ul>
+    <DrumCards drums={@listed}/>
   </section>
   if @is_adding_drum {
     <NewDrumDialog restaurant_id={id} on.close={@is_adding_drum = false}/>
