@@ -88,8 +88,8 @@ fn set_up_users(name: Str) -> Customer {
     people: [user],
     staff: [copy admin, copy clerk],  // They may see every user's data.
     staff_only: [
-      "/_calls/people/*", "/_calls/managers/*", "/_calls/plan/*", "/_calls/runs/*",
-      "/_calls/sending/*", "/_calls/entries/record_pickup", "/_calls/drums/add",
+      "/_calls/people/*", "/_calls/managers/*", "/_calls/plan/*", "/_calls/demo/*",
+      "/_calls/runs/*", "/_calls/sending/*", "/_calls/entries/record_pickup", "/_calls/drums/add",
       "/_calls/drums/update", "/_calls/drums/set_retired", "/_calls/company/settings",
       "/_calls/company/update", "/_calls/company/zones", "/_calls/restaurants/add",
       "/_calls/restaurants/update",

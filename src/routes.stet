@@ -4,6 +4,7 @@ import server/http
 import ./account
 import ./account_mail
 import ./people
+import ./demo
 import ./runs
 import ./sending
 import ./plan
@@ -37,6 +38,7 @@ pub fn add(edit router: backend.Router) {
   plan.add_routes(edit router)
   sending.add_routes(edit router)
   runs.add_routes(edit router)
+  demo.add_routes(edit router)
   backend.add_sign_out(edit router, database)
   router.background(() => account_mail.send_codes(database))
   router.background(() => account_mail.send_links(database))

@@ -4,13 +4,18 @@ import locale
 import ../../src/plan { Plan }
 import ../../src/planning { Line }
 import ../../src/sending
+import ./first_steps { FirstSteps }
 import ./layout { Shell }
 import ./plan_table { PlanTable }
 import ./send_list { SendButton, SentNotice }
 import ./truck_picture { TruckPicture }
 import ./wording
+import ../../src/account
+import ../../src/restaurants
 
 view PlanScreen() at "/tomorrow" in Shell {
+  live me = await Server.account.me()
+  live customers = await Server.restaurants.list()
   live next = await Server.plan.tomorrow()
   live sent = await Server.sending.sent()
   live proposal = @next.proposal
@@ -21,6 +26,11 @@ view PlanScreen() at "/tomorrow" in Shell {
     <hgroup><h1>"Tomorrow's truck"</h1><p>{locale.date(@next.day, :full)}</p></hgroup>
     <SendButton manifest={@manifest} sent={@sent}/>
   </header>
+  if @customers.is_empty() {
+    <FirstSteps is_admin={@me.is_admin}/>
+    return
+  }
+
   if @sent is some(sent) { <SentNotice manifest={@manifest} sent={sent}/> }
   <Load next={@next}/>
   if not @proposal.at_risk.is_empty() { <RiskWarning lines={@proposal.at_risk}/> }
