@@ -76,7 +76,7 @@ test "a manager sees their own drums, and when the truck is due" with scenarios,
     tab = place.meg.open_tab("/")
     expect tab.texts(css(".drum-card h3")) == ["New", "Slow", "Soon"]
     expect tab.texts(css(".drum-card p")) == [
-      "Unknown", "No readings yet",
+      "Not enough history", "No readings yet",
       "Full in 31 days", "About 45 L of 200 L", "Empty on Feb 20",
       "Full in 2 days", "About 180 L of 200 L", "Empty on Feb 11",
     ]

@@ -19,7 +19,7 @@ test "the table has each drum's figures, most urgent first" with scenarios, test
       "Bistro Near · 200 L | At risk | 170 L | In 3 days | 10 L a day | Empty on Feb 12",
       "Diner High · 200 L | Reported high | Unknown | Unknown | Unknown | 150 L on Feb 28",
       "Diner Slow · 200 L | Has room | 160 L | In 4 days | 10 L a day | Empty on Feb 13",
-      "Diner New · 200 L | Learning | Unknown | Unknown | Unknown | No readings yet",
+      "Diner New · 200 L | Unknown | Unknown | Unknown | Unknown | No readings yet",
     ]
   })
 }

@@ -3,3 +3,4 @@
 .outlook { font-size: 1.35rem; font-weight: 650 }
 .truck { display: flex; align-items: center; gap: .4rem; font-weight: 550 }
 .foot { grid-column: 1 / -1 }
+.summary p { margin: 0 }

@@ -56,7 +56,7 @@ view Figures(drum: Status) {
     <DrumPicture percent={wording.percent_full(drum)}/>
     <dl class="stats">
       <div>
-        <dt>"Holds today"</dt>
+        <dt>"Estimated today"</dt>
         <dd>{wording.contents(drum)}</dd>
         if wording.percent_full(drum) is some(percent) { <dd>"{percent}% full"</dd> }
       </div>

@@ -1,4 +1,4 @@
-figure { margin: 0; padding: .75rem 1.25rem 0 3.25rem }
+figure { margin: 0 0 1.25rem; padding: .75rem 1.25rem 0 3.25rem }
 .chart { display: block; width: 100%; height: 13rem; overflow: visible }
 line { stroke: var(--border) }
 line.today { stroke: var(--muted-foreground) }

@@ -7,6 +7,7 @@
 .rim { stroke-width: 5 }
 text { fill: var(--muted-foreground); font-size: 28px; font-weight: 700; text-anchor: middle }
 
-.level { display: inline-flex; align-items: center; gap: .5rem }
+.level { display: inline-flex; align-items: center; gap: .5rem; max-width: 100% }
+.number { flex: none; min-width: 5ch; text-align: end; white-space: nowrap }
 .track { width: 4.5rem; height: .5rem; overflow: hidden; border-radius: 1rem; background: var(--border) }
 .fill { display: block; height: 100%; background: var(--oil) }

@@ -43,7 +43,7 @@ pub table describe(urgency: Urgency) -> Str {
   :at_risk       => "At risk"
   :reported_high => "Reported high"
   :filling       => "Has room"
-  :unknown       => "Learning"
+  :unknown       => "Unknown"
   :retired       => "Retired"
 }
 

@@ -26,7 +26,10 @@ pub view Layout(children: view()) {
 }
 
 // Goes around the screens that need no account.
-pub view Doorway(children: view()) in Layout {
+pub view Doorway(children: view()) in Layout { <Masthead>children()</Masthead> }
+
+// The error page is only given the outermost layout, so it draws this itself.
+pub view Masthead(children: view()) {
   <main class="flow narrow doorway">
     <hgroup>
       <Icon name={icons.cylinder}/>

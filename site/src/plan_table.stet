@@ -42,7 +42,7 @@ pub view PlanTable(
   if lines.is_empty() and empty.is_empty() { return }
   <section ...>
     <hgroup><h2>{title}</h2><p>children()</p></hgroup>
-    <data_table.Table table={@table} label={title} empty={empty}>
+    <data_table.Table table={@table} label={title} empty={empty} class="in-pane">
       view cell(row, field) {
         <PlanCell day={day} row={row} field={field} is_stop={are_stops}/>
       }

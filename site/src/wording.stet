@@ -38,6 +38,7 @@ pub fn when_full(drum: Status) -> Text {
 
 // The same, to stand alone.
 pub fn outlook(drum: Status) -> Text {
+  if drum.forecast is none { return "Not enough history" }
   if drum.forecast?.full_on is none { return when_full(drum) }
   "Full {when_full(drum).lower_ascii()}"
 }
