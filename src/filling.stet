@@ -6,6 +6,8 @@ import ./rows { DrumSize, Liters, Percent }
 // Over a shorter time, one emptied fryer would look like a flood.
 const least_days = 3
 
+const end_of_calendar = Date { year: 9999, month: 12, day: 31 }
+
 pub data Pickup { day: Date, pumped: Liters, left: Liters = 0 }
 pub data Level { day: Date, percent: Percent }
 
@@ -13,10 +15,9 @@ pub data Level { day: Date, percent: Percent }
 pub data Reading { day: Date, liters: Liters }
 
 // The drum gained `liters` over `days`. Keeping the fraction saves rounding twice.
-pub data Rate { liters: Size, days: u32 } where days >= 1
+pub data Rate { liters: Size, days: u32 } where liters >= 1 and days >= 1
 
-// `full_on` is none if the drum isn't filling.
-pub data Forecast { rate: Rate, today: Liters, tomorrow: Liters, full_on: Date? }
+pub data Forecast { rate: Rate, today: Liters, tomorrow: Liters, full_on: Date }
 
 // A drum with no `forecast` is unknown.
 pub data Estimate { latest: Reading?, forecast: Forecast? }
@@ -26,9 +27,76 @@ pub fn estimate(size: DrumSize, pickups: [Pickup], levels: [Level], today: Date)
   claim if result.forecast is some(known) { known.today <= known.tomorrow <= size }
   claim if pickups.size + levels.size < 2 { result.forecast is none }
 
-  fresh_levels = levels.filter(level => pickups.all(pickup => pickup.day < level.day))
-  estimate_from(size, pickups, fresh_levels, today)
+  estimate_from(size, pickups, readings_of(size, pickups, after_pickups(levels, pickups)), today)
 }
+
+fn after_pickups(levels: [Level], pickups: [Pickup]) -> List<Level> {
+  levels.filter(level => pickups.all(pickup => pickup.day < level.day))
+}
+
+fn readings_of(size: DrumSize, pickups: [Pickup], levels: [Level]) -> List<Reading> {
+  levels.map(level => Reading { day: level.day, liters: size * level.percent / 100 })
+    + pickups.map(pickup => Reading { day: pickup.day, liters: pickup.left })
+}
+
+fn estimate_from(size: DrumSize, pickups: [Pickup], readings: [Reading], today: Date) -> Estimate {
+  claim if result.forecast is not none {
+    any early in readings {
+      any late in readings { late.day.day_number() - early.day.day_number() >= least_days }
+    }
+  }
+
+  latest = readings.max_by(reading => reading.day)
+    else return Estimate { latest: none, forecast: none }
+  first = readings.min_by(reading => reading.day) else latest
+  last = if latest.liters >= size { first_found_full(size, readings) else latest } else { latest }
+  rate = rate_between(first, last, pickups) else return Estimate { latest, forecast: none }
+  Estimate { latest, forecast: forecast_from(size, last, rate, today) }
+}
+
+// A full drum can't rise, so saying "still full" mustn't make it look slower or less overdue.
+fn first_found_full(size: DrumSize, readings: [Reading]) -> Reading? {
+  claim if result is some(found) { readings.has(found) }
+
+  uncorrected =
+    readings.filter(reading => readings.first_where(it => it.day == reading.day) == reading)
+  with_room = uncorrected.filter(reading => reading.liters < size)
+  uncorrected
+    .filter(reading => reading.liters >= size and with_room.all(other => other.day <= reading.day))
+    .min_by(reading => reading.day)
+}
+
+// Returns none if the readings are too close together, or show no new oil. With a rate of 0, a drum
+// would look safe for ever and nobody would visit it.
+fn rate_between(first: Reading, last: Reading, pickups: [Pickup]) -> Rate? {
+  days = last.day.day_number() - first.day.day_number()
+  if days < least_days { return none }
+  pumped = pickups.filter(pickup => pickup.day > first.day).sum(pickup => Int(pickup.pumped))
+  gained = try Size.of(pumped + last.liters - first.liters)
+  if gained > 0 { Rate { liters: gained, days: u32(days) } } else { none }
+}
+
+fn forecast_from(size: DrumSize, last: Reading, rate: Rate, today: Date) -> Forecast {
+  // A reading can be a day ahead, just after the collector's time zone has been changed.
+  days_since = max(0, time.days_between(last.day, today))
+  Forecast {
+    rate,
+    today: liters_after(size, last.liters, rate, days_since),
+    tomorrow: liters_after(size, last.liters, rate, days_since + 1),
+    full_on: last.day.plus_days(days_to_fill(size, last.liters, rate)) else end_of_calendar,
+  }
+}
+
+fn liters_after(size: DrumSize, start: Liters, rate: Rate, days: Size) -> Liters {
+  Int(min(i128(size), i128(start) + i128(rate.liters) * days / rate.days))
+}
+
+fn days_to_fill(size: DrumSize, start: Liters, rate: Rate) -> Int {
+  if start >= size { return 0 }
+  ((size - start) * rate.days).ceil_div(rate.liters)
+}
+
+// ## Rules that compare estimates
 
 // Wherever it comes among the levels, one that's dated before a pickup changes nothing at all. Nor
 // does one for the pickup's own day.
@@ -43,6 +111,8 @@ pub proof fn old_level_changes_nothing(
   require at < with_old.size and without == with_old[..at] + with_old[at + 1..]
   require any pickup in pickups { with_old[at].day <= pickup.day }
   claim estimate(size, pickups, with_old, today) == estimate(size, pickups, without, today)
+
+  prove after_pickups(with_old, pickups) == after_pickups(without, pickups)
 }
 
 // However many readings there are, a drum is unknown if they all fall on three days in a row.
@@ -56,70 +126,21 @@ pub proof fn short_history_is_unknown(
   require every pickup in pickups { start <= pickup.day.day_number() <= start + 2 }
   require every level in levels { start <= level.day.day_number() <= start + 2 }
   claim estimate(size, pickups, levels, today).forecast is none
+
+  prove every reading in readings_of(size, pickups, after_pickups(levels, pickups)) {
+    start <= reading.day.day_number() <= start + 2
+  }
 }
 
 // A drum isn't unknown for ever: it's known once it has been emptied twice, three days apart.
 pub proof fn two_pickups_are_enough(size: DrumSize, pickups: [Pickup], today: Date) {
   require pickups.size == 2 and pickups[0].left == 0 and pickups[1].left == 0
+  require pickups[0].pumped > 0
   require pickups[0].day.day_number() >= pickups[1].day.day_number() + 3
   claim estimate(size, pickups, [], today).forecast?.rate.liters == pickups[0].pumped
 }
 
-fn estimate_from(size: DrumSize, pickups: [Pickup], levels: [Level], today: Date) -> Estimate {
-  readings = levels.map(level => Reading { day: level.day, liters: size * level.percent / 100 })
-    + pickups.map(pickup => Reading { day: pickup.day, liters: pickup.left })
-
-  latest = readings.max_by(reading => reading.day)
-    else return Estimate { latest: none, forecast: none }
-  first = readings.min_by(reading => reading.day) else latest
-  last = if latest.liters >= size { first_found_full(size, readings) else latest } else { latest }
-  rate = rate_between(first, last, pickups) else return Estimate { latest, forecast: none }
-  Estimate { latest, forecast: forecast_from(size, last, rate, today) }
-}
-
-// A full drum can't rise, so saying "still full" mustn't make it look slower or less overdue.
-fn first_found_full(size: DrumSize, readings: [Reading]) -> Reading? {
-  with_room = readings.filter(reading => reading.liters < size)
-  readings
-    .filter(reading => reading.liters >= size and with_room.all(other => other.day <= reading.day))
-    .min_by(reading => reading.day)
-}
-
-// Returns none if the readings are too close together, or if oil has vanished between them.
-fn rate_between(first: Reading, last: Reading, pickups: [Pickup]) -> Rate? {
-  days = last.day.day_number() - first.day.day_number()
-  if days < least_days { return none }
-  pumped = pickups.filter(pickup => pickup.day > first.day).sum(pickup => Int(pickup.pumped))
-  Rate { liters: try Size.of(pumped + last.liters - first.liters), days: u32(days) }
-}
-
-fn forecast_from(size: DrumSize, last: Reading, rate: Rate, today: Date) -> Forecast {
-  // A reading can be a day ahead, just after the collector's time zone has been changed.
-  days_since = max(0, time.days_between(last.day, today))
-  Forecast {
-    rate,
-    today: liters_after(size, last.liters, rate, days_since),
-    tomorrow: liters_after(size, last.liters, rate, days_since + 1),
-    full_on: if days_to_fill(size, last.liters, rate) is some(days) {
-      last.day.plus_days(days)
-    } else {
-      none
-    },
-  }
-}
-
-fn liters_after(size: DrumSize, start: Liters, rate: Rate, days: Size) -> Liters {
-  Int(min(i128(size), i128(start) + i128(rate.liters) * days / rate.days))
-}
-
-fn days_to_fill(size: DrumSize, start: Liters, rate: Rate) -> Int? {
-  if start >= size { return 0 }
-  if rate.liters == 0 { return none }
-  ((size - start) * rate.days).ceil_div(rate.liters)
-}
-
 // The day that's named is the first on which the estimated level reaches the top.
 pub proof fn is_full_from_the_day_named(size: DrumSize, start: Liters, rate: Rate, days: Size) {
-  claim (liters_after(size, start, rate, days) == size)
-    == (days_to_fill(size, start, rate) is some(needed) and days >= needed)
+  claim (liters_after(size, start, rate, days) == size) == (days >= days_to_fill(size, start, rate))
 }

@@ -17,7 +17,7 @@ test "the rate is what was pumped since the first pickup, over the days between"
     rate: Rate { liters: 150, days: 15 },
     today: 40,
     tomorrow: 50,
-    full_on: Date.of(2027, 4, 5),
+    full_on: Date { year: 2027, month: 4, day: 5 },
   }
 }
 
@@ -57,8 +57,9 @@ test "a drum whose level has only fallen is unknown" {
   expect on_the_20th([], [level(10, 60), level(15, 20)]) is none
 }
 
-test "a drum that gains nothing is never full" {
-  expect on_the_20th([pickup(1, 50), pickup(10, 0)]) is some(idle) and idle.full_on is none
+test "a drum that has never been seen to gain oil is unknown, and not safe for ever" {
+  expect on_the_20th([pickup(1, 50), pickup(10, 0)]) is none
+  expect on_the_20th([pickup(1, 0)], [level(5, 0)]) is none
 }
 
 test "of two levels for one day, the first in the list counts" {
@@ -75,6 +76,11 @@ test "saying that a drum is still full doesn't make it less urgent" {
   once = on_the_20th([pickup(10, 100)], [level(15, 100)])
   expect once?.full_on == march(15)
   expect on_the_20th([pickup(10, 100)], [level(19, 100), level(15, 100)]) == once
+}
+
+test "a report of full that was corrected the same day doesn't make a drum overdue" {
+  levels = [level(19, 100), level(15, 50), level(15, 100)]
+  expect on_the_20th([pickup(10, 100)], levels)?.full_on == march(19)
 }
 
 type Gap = Int where 3 <= it <= 20

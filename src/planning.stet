@@ -79,11 +79,11 @@ fn is_queued(line: Line, truck_size: TruckSize) -> Bool {
   line.standing is :due | :added and line.liters <= truck_size
 }
 
-// The sooner a drum is full, the more urgent it is. One with no such day comes last.
+// The sooner a drum is full, the more urgent it is. An unknown one comes last.
 fn deadline(line: Line) -> Int {
   claim if line.drum.forecast?.full_on is some(day) { result == day.day_number() }
 
-  line.drum.forecast?.full_on?.day_number() else Int.max_value()
+  line.drum.forecast?.full_on.day_number() else Int.max_value()
 }
 
 fn place_in_queue(line: Line) -> (Bool, Int, Int) {

@@ -65,7 +65,7 @@ fn urgency_of(
     return if is_high { :reported_high } else { :unknown }
   }
 
-  days_left = time.days_between(today, forecast.full_on else return :filling)
+  days_left = time.days_between(today, forecast.full_on)
   if days_left <= 0 { :full } else if days_left <= warning_days { :at_risk } else { :filling }
 }
 

@@ -38,8 +38,7 @@ fn area_under(line: [Point], bottom: Int) -> List<Point> {
 fn estimated_line(drum: Status) -> List<Point> {
   (some(latest), some(forecast)) = (drum.latest, drum.forecast) else return []
   start = point(drum, latest.day, latest.liters)
-  full_on = forecast.full_on else return [start, Point { x: days_shown, y: start.y }]
-  top = Point { x: max(start.x, point(drum, full_on, drum.size).x), y: 0 }
+  top = Point { x: max(start.x, point(drum, forecast.full_on, drum.size).x), y: 0 }
   [start, top, Point { x: max(top.x, days_shown), y: 0 }]
 }
 

@@ -27,7 +27,7 @@ pub fn filling_rate(drum: Status) -> Text {
 // Says when the drum will be full, to follow a heading such as "Full".
 pub fn when_full(drum: Status) -> Text {
   forecast = drum.forecast else return "Unknown"
-  days = time.days_between(drum.as_of, forecast.full_on else return "Not filling")
+  days = time.days_between(drum.as_of, forecast.full_on)
   match days {
     -1 => "Since yesterday"
     0 => "Today"
@@ -39,7 +39,6 @@ pub fn when_full(drum: Status) -> Text {
 // The same, to stand alone.
 pub fn outlook(drum: Status) -> Text {
   if drum.forecast is none { return "Not enough history" }
-  if drum.forecast?.full_on is none { return when_full(drum) }
   "Full {when_full(drum).lower_ascii()}"
 }
 
