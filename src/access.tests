@@ -10,6 +10,7 @@ import ./managers
 import ./plan
 import ./sending
 import ./runs
+import ./demo
 
 // This fails if a user can see or change what's another's, or use what's only for staff. It finds
 // each export by itself.
@@ -58,6 +59,7 @@ test "nothing tells a manager how full another restaurant's drum is" with scenar
 fn try_crews_calls(manager: TestClient, drum_id: Str) {
   list = sending.Manifest { day: day(1), stops: [(drum_id, 200)] }
   for outsider in [copy manager, anonymous()] {
+    expect outsider.send(Server.demo.load()) fails e and e.kind is :forbidden | :signed_out
     expect outsider.send(Server.sending.send(Seen.of(list))) fails e
       and e.kind is :forbidden | :signed_out
     expect outsider.send(Server.runs.skip(day(0), drum_id, "Locked")) fails e

@@ -2,11 +2,12 @@
 import calls
 import time { Date }
 import server/backend { Staff, Tx, User }
+import ./access
 import ./drums
 import ./entries
 import ./restaurants
 import ./roles
-import ./rows { DrumSize, Percent }
+import ./rows { DrumSize, Measure, Percent }
 import ./state { State }
 
 table Place | title: Str         | address: Str        | directions: Str {
@@ -52,53 +53,68 @@ export mutation load(staff: Staff, edit db: State, edit tx: Tx) {
     fail calls.invalid("The demo can't be mixed with other restaurants.")
   }
 
-  for place in Place.all {
-    details = restaurants.Details {
-      name: place.title,
-      address: place.address,
-      phone: "555-01{Int(place)}4",
-      directions: place.directions,
+  history = add_drums(staff, edit db, edit tx)
+  add_entries(User.of_staff(staff), edit db, edit tx, history)
+}
+
+fn add_entries(user: User, edit db: State, edit tx: Tx, history: [(Text, Date, Measure)]) {
+  require tx.role >= roles.Role.driver.rank()
+
+  spec today = db.today(tx.now)
+  spec earlier = db.entries
+  for (drum_id, day, measure) in history {
+    invariant every id: Text {
+      if earlier.row(id) is none and db.entries.row(id) is some(stored) {
+        state.is_genuine(db, tx, today, stored)
+      }
     }
 
-    restaurant_id = restaurants.add(staff, edit db, edit tx, details)
+    placed = access.drum(db, user, drum_id)
+    entries.add(edit db, edit tx, placed, day, measure)
+  }
+}
+
+// Returns the history that they're to be given.
+fn add_drums(staff: Staff, edit db: State, edit tx: Tx) -> List<(Text, Date, Measure)> {
+  var history = List<(Text, Date, Measure)>()
+  today = db.today(tx.now).day_number()
+  for place in Place.all {
+    restaurant_id = restaurants.add(staff, edit db, edit tx, details_of(place))
     for sample in samples.filter(it => it.place == place) {
       drum = drums.Details { label: sample.label, size: sample.size }
       drum_id = drums.add(staff, edit db, edit tx, restaurant_id, drum)
-      add_history(User.of_staff(staff), edit db, edit tx, drum_id, sample)
+      for (days_ago, measure) in history_of(sample) {
+        history.push((drum_id, Date.from_day_number(today - days_ago), measure))
+      }
     }
+  }
+
+  history
+}
+
+fn details_of(place: Place) -> restaurants.Details {
+  restaurants.Details {
+    name: place.title,
+    address: place.address,
+    phone: "555-01{Int(place)}4",
+    directions: place.directions,
   }
 }
 
 // How busy the kitchen was before each pickup, as a percentage of its usual trade.
 const trade = [104, 88, 112, 96, 100]
 
-fn add_history(user: User, edit db: State, edit tx: Tx, drum_id: Text, sample: Sample) {
-  today = db.today(tx.now)
+// Each entry comes with how many days ago it was.
+fn history_of(sample: Sample) -> List<(Int, Measure)> {
   gap = sample.size * 4 / 5 / sample.a_day
-  for i in reverse 0..sample.pickups {
-    day = days_before(today, sample.days_ago + i * gap)
-    entries.record_pickup(
-      user,
-      edit db,
-      edit tx,
-      drum_id,
-      day,
-      gap * sample.a_day * trade[i] / 100,
-      0,
-    )
-  }
+  var history = List.filled_by(sample.pickups, i => {
+    (sample.days_ago + i * gap, Measure.pickup(gap * sample.a_day * trade[i] / 100, 0))
+  })
 
   if sample.reported is some(percent) {
-    _ = entries.report_level(
-      user,
-      edit db,
-      edit tx,
-      drum_id,
-      days_before(today, sample.days_ago + 2),
-      75,
-    )
-    _ = entries.report_level(user, edit db, edit tx, drum_id, days_before(today, 1), percent)
+    history.push((sample.days_ago + 2, :level(75)))
+    history.push((1, :level(percent)))
   }
-}
 
-fn days_before(day: Date, count: Int) -> Date { Date.from_day_number(day.day_number() - count) }
+  history
+}

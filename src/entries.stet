@@ -74,7 +74,7 @@ export mutation report_level(
   not db.has_pickup_since(drum_id, day)
 }
 
-fn add(edit db: State, edit tx: Tx, placed: PlacedDrum, day: Date, measure: Measure) {
+pub fn add(edit db: State, edit tx: Tx, placed: PlacedDrum, day: Date, measure: Measure) {
   if placed.drum.is_retired { fail calls.invalid("This drum has been retired.") }
   today = db.today(tx.now)
   if day > today {

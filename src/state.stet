@@ -87,7 +87,7 @@ pub const store_options: saved_state.Options = saved_state.Options {
     token_transport: :cookie,
     names: :confirmed_emails,
     // So that an admin who leaves can be removed by another. Any admin can then demote or disable
-    // the rest, so say that in your README.
+    // the rest.
     top_role: Role.admin.rank(),
   },
 }
@@ -122,14 +122,9 @@ pub State is saved_state.Stored {
     kept_drums = tx.keeps_rule("a drum stays with its restaurant", drums_stay)
     proved require kept_drums
 
+    today = after.today(tx.now)
     are_genuine = entries.all_changes(before.entries, (_, old_row, new_row) => {
-      (none, some(stored)) = (old_row, new_row) else return true
-      entry = stored.read(private_rows.read_as(stored.owner)) else return false
-      is_own_level = entry.measure is :level(_) and managers.has((tx.user_id, stored.owner))
-      (is_own_level or tx.role >= Role.driver.rank())
-        and entry.author_id == tx.user_id
-        and drums.get(entry.drum_id)?.owner == stored.owner
-        and entry.day <= after.today(tx.now)
+      old_row is not none or (new_row is some(stored) and is_genuine(after, tx, today, stored))
     })
 
     kept_genuine =
@@ -137,11 +132,7 @@ pub State is saved_state.Stored {
     proved require kept_genuine
 
     only_struck = entries.all_changes(before.entries, (_, old_row, new_row) => {
-      stored = old_row else return true
-      entry = stored.read(private_rows.read_as(stored.owner)) else return false
-      (is_dispatcher or entry.author_id == tx.user_id)
-        and entry.struck_by is none
-        and new_row == Private(stored.owner, Entry { ..entry, struck_by: tx.user_id })
+      is_struck_out(tx, old_row else return true, new_row)
     })
 
     kept_history =
@@ -166,4 +157,22 @@ pub State is saved_state.Stored {
     kept_skips = tx.keeps_rule("only the crew skip a stop", may_skip)
     proved require kept_skips
   }
+}
+
+// A manager may only add a level, and only at their own restaurant.
+pub fn is_genuine(db: State, tx: saved_state.Tx, today: Date, stored: Private<Entry>) -> Bool {
+  entry = stored.read(private_rows.read_as(stored.owner)) else return false
+  is_own_level = entry.measure is :level(_) and db.managers.has((tx.user_id, stored.owner))
+  (is_own_level or tx.role >= Role.driver.rank())
+    and entry.author_id == tx.user_id
+    and db.drums.get(entry.drum_id)?.owner == stored.owner
+    and entry.day <= today
+}
+
+// Whether the only difference is that someone who may has struck the entry out, in their own name.
+fn is_struck_out(tx: saved_state.Tx, stored: Private<Entry>, new_row: Private<Entry>?) -> Bool {
+  entry = stored.read(private_rows.read_as(stored.owner)) else return false
+  (tx.role >= Role.dispatcher.rank() or entry.author_id == tx.user_id)
+    and entry.struck_by is none
+    and new_row == Private(stored.owner, Entry { ..entry, struck_by: tx.user_id })
 }

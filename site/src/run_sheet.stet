@@ -15,6 +15,7 @@ pub view RunSheet(day: Date, today: Date) {
     <Progress sheet={sheet}/>
     <ol class="cards">
       for i, visit in sheet.visits key visit.drum.id {
+        // allow(old-index): The place is only shown. Its handlers go by the drum's id.
         <StopCard place={i + 1} visit={visit} day={day} today={today}/>
       }
     </ol>
