@@ -8,15 +8,17 @@ The brief is silent on these. Each says what the app does for now.
 - **May old levels teach the filling rate?** No. The rate feeds today's level, so a level from
   before the latest pickup is left out of both. A drum that was known only from its levels is
   therefore unknown again after its first pickup, until its next reading.
-- **How much history is enough?** Two readings that count, at least three days apart.
+- **How much history is enough?** Two readings that count, at least three days apart, that show
+  some new oil.
 - **Does the list go on past a drum that doesn't fit?** No, it stops there, so a less urgent drum
   never jumps the queue by being small. The dispatcher can add a small one by hand.
 - **Should a nearly empty drum be proposed just because there's room?** No. One that's under a
   quarter full waits, unless it's at risk. The dispatcher can change that share, even to 0.
+- **How many trucks are there?** One, which makes one run a day. Every driver sees that run.
 
 ## Rules that must always hold
 1. The proposed drums' estimated contents never exceed the truck's capacity. Nor do those of a list
-   that's sent to the drivers.
+   when it's sent to the drivers.
 2. The list has the most urgent drum first, and every drum that it leaves at risk is named.
 3. A drum without enough history is shown as unknown, and never with a guess.
 4. A restaurant's manager sees only their own restaurants and drums.
@@ -33,3 +35,31 @@ The brief is silent on these. Each says what the app does for now.
 | A driver | Every restaurant, drum and run | Records pickups and levels, skips a stop, and strikes out their own entries |
 | A dispatcher | All that, tomorrow's proposed list, and the people | Also adjusts and sends the list, keeps the restaurants, drums and settings, strikes out any entry, and invites managers and drivers |
 | An admin | The same | Also gives roles |
+
+## Other rules
+Estimates
+- Amounts are whole liters, and days go by the time zone in the settings, which starts as UTC.
+- The rate is the oil gained from the oldest of the five latest pickups to the latest reading, over
+  the days between. With no pickup, it comes from the 30 latest levels.
+- Of two levels for one day, the one entered last counts. Repeating that a drum is full doesn't move
+  the day that it filled.
+
+The list
+- A drum is as urgent as the day that it's full. On a tie, the one with more oil gets room first.
+- A drum takes the room that it's estimated to need tomorrow.
+- A drum is at risk if it's full within the days of warning, which start at 3. So is an unknown one
+  whose latest reading was at least three quarters full.
+- An unknown drum is only on the list if it's added by hand, and then counts as full.
+- Drums that are added by hand get their room first. One is refused if those wouldn't all fit.
+- A drum that holds more than the whole truck is never listed, and doesn't stop the list. A driver
+  can record a partial pickup on its screen.
+- A drum that's still to come on today's run isn't proposed for tomorrow. A skipped one is.
+- A list that's been sent doesn't follow later estimates. The dispatcher is told that the proposal
+  has changed, and can send it again or take it back until midnight. None can be sent for today.
+
+History
+- A drum has one pickup a day, and what's pumped and left can't add up to more than its size.
+- An entry may be dated up to 180 days back. Striking one out can't be undone.
+- A stop is made when its drum has a pickup for the run's day. Only today's stops can be skipped.
+- Restaurants and drums are never deleted or moved. A drum is retired, and then takes no entries.
+- No two drums in use at one restaurant have the same label.
