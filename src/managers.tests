@@ -3,7 +3,7 @@ import server/scenarios { anonymous, becomes_true, checkpoint, move_clock }
 import ./account { joined, mailed_code, signed_in }
 import ./main { play }
 import ./sending { send_list }
-import ./town { Round, Town, pickup }
+import ./town { Round, Town, add_drum, pickup }
 import ./restaurants
 import ./reset
 import ./people
@@ -90,5 +90,14 @@ test "a manager sees their own drums, and when the truck is due" with scenarios,
 
     tab.visit("/drums/{round.over}")
     expect tab.is_visible("That drum can't be found.")
+  })
+}
+
+test "a manager of two restaurants sees each drum under its own" with scenarios, test_tabs {
+  play(() => {
+    Town { office, meg, meg_id, diner, bistro, .. } = Town()
+    office.send(Server.managers.add(bistro, meg_id))
+    _ = (add_drum(office, diner, "Alley"), add_drum(office, bistro, "Yard"))
+    expect meg.open_tab("/").texts(css("h2, h3")) == ["Bistro", "Yard", "Diner", "Alley"]
   })
 }

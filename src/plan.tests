@@ -1,9 +1,11 @@
+import calls { Edit }
 import tasks
 import test_tabs { BrowserTab, css }
 import server/scenarios { becomes_true, move_clock }
+import ./company
 import ./drums
 import ./main { play }
-import ./town { Round, Town, day, level }
+import ./town { Round, Town, day, level, set_truck_size }
 
 // Gives each row's drum, when it's full, what it holds tomorrow, and its note.
 pub fn rows_in(tab: BrowserTab, list: Str) -> List<Text> {
@@ -97,5 +99,24 @@ test "only a dispatcher sees the list or changes it, and only until midnight" wi
 
     move_clock(15h)
     expect place.office.send(leaving_out) fails e and e.message.contains("isn't tomorrow's list")
+  })
+}
+
+test "a longer warning puts more drums at risk, and those are proposed however empty"
+    with scenarios, test_tabs {
+  play(() => {
+    place = Town()
+    (_, office) = (Round(place), place.office)
+    saved = office.send(Server.company.settings())
+    edited = company.Details { ..saved, truck_size: 50, warning_days: 30, least_percent: 100 }
+    _ = office.send(Server.company.update(Edit.of(saved, edited)))
+    move_clock(48h)
+    expect office.open_tab("/tomorrow").is_visible(
+      "5 drums are left at risk: Bistro, Over; Diner, Soon; Bistro, Near; Diner, Slow; and 1 more."
+    )
+
+    set_truck_size(office, 2_000)
+    expect office.send(Server.plan.tomorrow()).proposal.stops.map(stop => Int(stop.liters))
+      == [200, 200, 200, 60, 55]
   })
 }

@@ -100,3 +100,14 @@ test "a stop opens again if its pickup is struck out, and closes if its drum is 
     expect office.send(Server.runs.sheet(day(1)))?.totals.to_come == 200 + 160
   })
 }
+
+test "a driver isn't given an unknown drum's size as if it were an estimate"
+    with scenarios, test_tabs {
+  play(() => {
+    place = Town()
+    place.office.send(Server.plan.choose(day(1), Round(place).unknown, :add))
+    send_list(place.office)
+    tab = place.dan.open_tab("/runs/{day(1)}")
+    expect tab.texts(css(".stop hgroup p")) == ["Expect about 200 L", "Level unknown, up to 120 L"]
+  })
+}

@@ -3,6 +3,7 @@ import server/scenarios { becomes_true, move_clock }
 import ./entries
 import ./main { play }
 import ./town { Town, add_drum, add_steady_drum, level, pickup }
+import ./drums
 
 fn figures(tab: BrowserTab) -> List<Text> { tab.texts(css(".stats dd")) }
 
@@ -97,5 +98,18 @@ test "the chart draws what counts, and the forecast up to the day it's full"
       and tab.attribute(css(".outdated"), "cy") == "10%"
     expect tab.texts(css(".chart text"))
       == ["200 L", "100 L", "0 L", "Jan 18", "Feb 1", "Feb 15", "Now", "Mar 15"]
+  })
+}
+
+test "the table draws a bar for each drum in use, and leaves out a retired one"
+    with scenarios, test_tabs {
+  play(() => {
+    Town { office, diner, .. } = Town()
+    _ = add_steady_drum(office, diner, "Kept", a_day: 10, days_ago: 7)
+    gone = add_steady_drum(office, diner, "Gone", a_day: 10, days_ago: 9)
+    office.send(Server.drums.set_retired(gone, true))
+    tab = office.open_tab("/drums")
+    expect tab.count(css("tbody tr")) == 1
+    expect tab.attribute(css(".fill"), "style")?.contains("width: 35%") == true
   })
 }
