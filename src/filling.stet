@@ -27,7 +27,21 @@ pub fn estimate(size: DrumSize, pickups: [Pickup], levels: [Level], today: Date)
   claim if result.forecast is some(known) { known.today <= known.tomorrow <= size }
   claim if pickups.size + levels.size < 2 { result.forecast is none }
 
+  // Oil that was seen in the drum is still there, up to the drum's size.
+  claim if result.forecast is some(known) {
+    result.latest is some(seen) and known.today >= min(size, seen.liters)
+  }
+
+  // The levels agree with the day that's named, so a full drum never seems to have days to spare.
+  claim if result.forecast is some(known) { agrees_with_day_named(size, known, today) }
+
   estimate_from(size, pickups, readings_of(size, pickups, after_pickups(levels, pickups)), today)
+}
+
+spec fn agrees_with_day_named(size: DrumSize, known: Forecast, today: Date) -> Bool {
+  if time.days_between(today, end_of_calendar) <= 1 { return true }
+  days_left = time.days_between(today, known.full_on)
+  (known.today == size) == (days_left <= 0) and (known.tomorrow == size) == (days_left <= 1)
 }
 
 fn after_pickups(levels: [Level], pickups: [Pickup]) -> List<Level> {
@@ -56,7 +70,7 @@ fn estimate_from(size: DrumSize, pickups: [Pickup], readings: [Reading], today: 
 
 // A full drum can't rise, so saying "still full" mustn't make it look slower or less overdue.
 fn first_found_full(size: DrumSize, readings: [Reading]) -> Reading? {
-  claim if result is some(found) { readings.has(found) }
+  claim if result is some(found) { readings.has(found) and found.liters >= size }
 
   uncorrected =
     readings.filter(reading => readings.first_where(it => it.day == reading.day) == reading)
@@ -77,13 +91,20 @@ fn rate_between(first: Reading, last: Reading, pickups: [Pickup]) -> Rate? {
 }
 
 fn forecast_from(size: DrumSize, last: Reading, rate: Rate, today: Date) -> Forecast {
-  // A reading can be a day ahead, just after the collector's time zone has been changed.
-  days_since = max(0, time.days_between(last.day, today))
+  claim min(size, last.liters) <= result.today <= result.tomorrow <= size
+  claim agrees_with_day_named(size, result, today)
+
+  // A reading can be dated ahead, just after the collector's time zone has been changed. It has
+  // already been taken, so it counts as today's.
+  read_on = min(last.day, today)
+  days_since = time.days_between(read_on, today)
+  proof is_full_from_the_day_named(size, last.liters, rate, days_since)
+  proof is_full_from_the_day_named(size, last.liters, rate, days_since + 1)
   Forecast {
     rate,
     today: liters_after(size, last.liters, rate, days_since),
     tomorrow: liters_after(size, last.liters, rate, days_since + 1),
-    full_on: last.day.plus_days(days_to_fill(size, last.liters, rate)) else end_of_calendar,
+    full_on: read_on.plus_days(days_to_fill(size, last.liters, rate)) else end_of_calendar,
   }
 }
 

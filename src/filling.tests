@@ -83,6 +83,13 @@ test "a report of full that was corrected the same day doesn't make a drum overd
   expect on_the_20th([pickup(10, 100)], levels)?.full_on == march(19)
 }
 
+test "a reading that a change of time zone has left in the future counts as today's" {
+  expect on_the_20th([pickup(10, 100)], [level(each(21, 22), 100)])?.full_on == march(20)
+  nearly_full = on_the_20th([pickup(11, 100)], [level(21, 95)]) else panic("it's known")
+  expect (nearly_full.today, nearly_full.tomorrow) == (190, 200)
+  expect nearly_full.full_on == march(21)
+}
+
 type Gap = Int where 3 <= it <= 20
 type Flow = Int where 1 <= it <= 10
 
