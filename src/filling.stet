@@ -1,6 +1,10 @@
 // Learns how fast a drum fills from its history, and works out what it holds and when it'll be
 // full. Nothing here reads the store or the clock.
 import time { Date }
+import ./filling_spec {
+  agrees_with_day_named, fills_from, is_earliest, is_estimate, is_latest, stands, is_full_since,
+  is_latest_news, is_rate_between,
+}
 import ./rows { DrumSize, Liters, Percent }
 
 // Over a shorter time, one emptied fryer would look like a flood.
@@ -27,6 +31,9 @@ pub fn estimate(size: DrumSize, pickups: [Pickup], levels: [Level], today: Date)
   claim if result.forecast is some(known) { known.today <= known.tomorrow <= size }
   claim if pickups.size + levels.size < 2 { result.forecast is none }
 
+  // The rate is learned from the earliest reading to the latest, and the drum fills on from there.
+  claim is_estimate(size, pickups, filling_spec.readings(size, pickups, levels), today, result)
+
   // Oil that was seen in the drum is still there, up to the drum's size.
   claim if result.forecast is some(known) {
     result.latest is some(seen) and known.today >= min(size, seen.liters)
@@ -36,12 +43,6 @@ pub fn estimate(size: DrumSize, pickups: [Pickup], levels: [Level], today: Date)
   claim if result.forecast is some(known) { agrees_with_day_named(size, known, today) }
 
   estimate_from(size, pickups, readings_of(size, pickups, after_pickups(levels, pickups)), today)
-}
-
-spec fn agrees_with_day_named(size: DrumSize, known: Forecast, today: Date) -> Bool {
-  if time.days_between(today, end_of_calendar) <= 1 { return true }
-  days_left = time.days_between(today, known.full_on)
-  (known.today == size) == (days_left <= 0) and (known.tomorrow == size) == (days_left <= 1)
 }
 
 fn after_pickups(levels: [Level], pickups: [Pickup]) -> List<Level> {
@@ -54,6 +55,13 @@ fn readings_of(size: DrumSize, pickups: [Pickup], levels: [Level]) -> List<Readi
 }
 
 fn estimate_from(size: DrumSize, pickups: [Pickup], readings: [Reading], today: Date) -> Estimate {
+  claim is_estimate(size, pickups, readings, today, result)
+  claim if result.forecast is some(known) {
+    result.latest is some(seen)
+      and min(size, seen.liters) <= known.today <= known.tomorrow <= size
+      and agrees_with_day_named(size, known, today)
+  }
+
   claim if result.forecast is not none {
     any early in readings {
       any late in readings { late.day.day_number() - early.day.day_number() >= least_days }
@@ -64,17 +72,30 @@ fn estimate_from(size: DrumSize, pickups: [Pickup], readings: [Reading], today: 
     else return Estimate { latest: none, forecast: none }
   first = readings.min_by(reading => reading.day) else latest
   last = if latest.liters >= size { first_found_full(size, readings) else latest } else { latest }
+  prove is_latest(readings, latest)
+  prove is_earliest(readings, first)
+  prove is_latest_news(size, readings, last)
   rate = rate_between(first, last, pickups) else return Estimate { latest, forecast: none }
   Estimate { latest, forecast: forecast_from(size, last, rate, today) }
 }
 
 // A full drum can't rise, so saying "still full" mustn't make it look slower or less overdue.
 fn first_found_full(size: DrumSize, readings: [Reading]) -> Reading? {
-  claim if result is some(found) { readings.has(found) and found.liters >= size }
+  claim if result is some(found) {
+    readings.has(found) and filling_spec.is_first_found_full(size, readings, found)
+  } else {
+    every reading in readings { not is_full_since(size, readings, reading) }
+  }
 
   uncorrected =
     readings.filter(reading => readings.first_where(it => it.day == reading.day) == reading)
+  prove every reading in readings { stands(readings, reading) == uncorrected.has(reading) }
   with_room = uncorrected.filter(reading => reading.liters < size)
+  prove every reading in uncorrected {
+    is_full_since(size, readings, reading)
+      == (reading.liters >= size and with_room.all(other => other.day <= reading.day))
+  }
+
   uncorrected
     .filter(reading => reading.liters >= size and with_room.all(other => other.day <= reading.day))
     .min_by(reading => reading.day)
@@ -83,9 +104,12 @@ fn first_found_full(size: DrumSize, readings: [Reading]) -> Reading? {
 // Returns none if the readings are too close together, or show no new oil. With a rate of 0, a drum
 // would look safe for ever and nobody would visit it.
 fn rate_between(first: Reading, last: Reading, pickups: [Pickup]) -> Rate? {
+  claim is_rate_between(first, last, pickups, result)
+
   days = last.day.day_number() - first.day.day_number()
   if days < least_days { return none }
-  pumped = pickups.filter(pickup => pickup.day > first.day).sum(pickup => Int(pickup.pumped))
+  pumped =
+    pickups.filter(pickup => first.day < pickup.day <= last.day).sum(pickup => Int(pickup.pumped))
   gained = try Size.of(pumped + last.liters - first.liters)
   if gained > 0 { Rate { liters: gained, days: u32(days) } } else { none }
 }
@@ -93,6 +117,7 @@ fn rate_between(first: Reading, last: Reading, pickups: [Pickup]) -> Rate? {
 fn forecast_from(size: DrumSize, last: Reading, rate: Rate, today: Date) -> Forecast {
   claim min(size, last.liters) <= result.today <= result.tomorrow <= size
   claim agrees_with_day_named(size, result, today)
+  claim result.rate == rate and fills_from(size, last, today, result)
 
   // A reading can be dated ahead, just after the collector's time zone has been changed. It has
   // already been taken, so it counts as today's.

@@ -1,4 +1,5 @@
-// Every drum here holds 200 liters, and the answers were worked out by hand.
+// A drum here holds 200 liters unless its test says otherwise, and the answers were worked out by
+// hand.
 
 fn march(day: Int) -> Date { Date.of(2027, 3, day) else panic("March has no such day") }
 
@@ -88,6 +89,17 @@ test "a reading that a change of time zone has left in the future counts as toda
   nearly_full = on_the_20th([pickup(11, 100)], [level(21, 95)]) else panic("it's known")
   expect (nearly_full.today, nearly_full.tomorrow) == (190, 200)
   expect nearly_full.full_on == march(21)
+}
+
+test "oil that's pumped after a drum is first found full isn't squeezed into the days before" {
+  // This much can be left in a drum whose size was corrected afterward.
+  pickups = [pickup(1, 50), pickup(5, 100, left: 200), pickup(15, 100, left: 200)]
+  expect on_the_20th(pickups)?.rate == Rate { liters: 300, days: 4 }
+}
+
+test "a drum that would outlast the calendar is given its last day" {
+  pickups = [Pickup { day: Date { year: 2025, month: 3, day: 1 }, pumped: 0 }, pickup(1, 1)]
+  expect estimate(5_000, pickups, [], march(20)).forecast?.full_on == Date.of(9999, 12, 31)
 }
 
 type Gap = Int where 3 <= it <= 20

@@ -1,0 +1,95 @@
+// What an estimate has to be, as NOTES.md gives it. Only claims use this. It calls none of
+// filling.stet's functions and has its own numbers, so a slip there can't change the rule too.
+import time { Date }
+import ./filling { Estimate, Forecast, Level, Pickup, Rate, Reading }
+import ./rows { DrumSize }
+
+// `all` is the readings that count.
+pub spec fn is_estimate(size: DrumSize, pickups: [Pickup], all: [Reading], today: Date, estimate: Estimate) -> Bool {
+  latest = estimate.latest else return all.is_empty() and estimate.forecast is none
+  is_latest(all, latest) and any first in all {
+    any last in all {
+      is_earliest(all, first)
+        and is_latest_news(size, all, last)
+        and is_rate_between(first, last, pickups, estimate.forecast?.rate)
+        and if estimate.forecast is some(known) { fills_from(size, last, today, known) }
+    }
+  }
+}
+
+// ## Which readings count
+
+// A level only counts if it's dated after every pickup.
+pub spec fn readings(size: DrumSize, pickups: [Pickup], levels: [Level]) -> [Reading] {
+  levels
+    .filter(level => pickups.all(pickup => pickup.day < level.day))
+    .map(level => Reading { day: level.day, liters: size * level.percent / 100 })
+    + pickups.map(pickup => Reading { day: pickup.day, liters: pickup.left })
+}
+
+// Of one day's readings, the first in the list corrects the rest.
+pub spec fn stands(all: [Reading], reading: Reading) -> Bool {
+  all.first_where(it => it.day == reading.day) == reading
+}
+
+pub spec fn is_earliest(all: [Reading], reading: Reading) -> Bool {
+  stands(all, reading) and every other in all { reading.day <= other.day }
+}
+
+pub spec fn is_latest(all: [Reading], reading: Reading) -> Bool {
+  stands(all, reading) and every other in all { other.day <= reading.day }
+}
+
+pub spec fn is_full_since(size: DrumSize, all: [Reading], reading: Reading) -> Bool {
+  stands(all, reading) and reading.liters >= size and every other in all {
+    if stands(all, other) and other.day > reading.day { other.liters >= size }
+  }
+}
+
+pub spec fn is_first_found_full(size: DrumSize, all: [Reading], reading: Reading) -> Bool {
+  is_full_since(size, all, reading) and every other in all {
+    if is_full_since(size, all, other) { reading.day <= other.day }
+  }
+}
+
+// The latest reading, leaving out those that only repeat that the drum is full.
+pub spec fn is_latest_news(size: DrumSize, all: [Reading], reading: Reading) -> Bool {
+  if reading.liters < size { is_latest(all, reading) } else { is_first_found_full(size, all, reading) }
+}
+
+// ## What follows from them
+
+// The rate is the oil that was gained between two readings, over the days between. There's one just
+// when they're three days apart and show new oil.
+pub spec fn is_rate_between(first: Reading, last: Reading, pickups: [Pickup], rate: Rate?) -> Bool {
+  days = time.days_between(first.day, last.day)
+  pumped = pickups.filter(it => first.day < it.day <= last.day).sum(it => Int(it.pumped))
+  gained = pumped + last.liters - first.liters
+  if days >= 3 and 0 < gained <= 1 << 56 {
+    rate is some(known) and known.liters == gained and known.days == days
+  } else {
+    rate is none
+  }
+}
+
+pub spec fn held_after(size: DrumSize, last: Reading, rate: Rate, days: Int) -> Int {
+  min(size, last.liters + rate.liters * days / rate.days)
+}
+
+// The drum fills at its rate from the `last` reading, and the day that's named is the first on which
+// it's full. If the calendar ends sooner, its last day is named.
+pub spec fn fills_from(size: DrumSize, last: Reading, today: Date, known: Forecast) -> Bool {
+  days_since = max(0, time.days_between(last.day, today))
+  full_after = days_since + time.days_between(today, known.full_on)
+  known.today == held_after(size, last, known.rate, days_since)
+    and known.tomorrow == held_after(size, last, known.rate, days_since + 1)
+    and full_after >= 0
+    and (held_after(size, last, known.rate, full_after) == size or known.full_on.plus_days(1) is none)
+    and (full_after == 0 or held_after(size, last, known.rate, full_after - 1) < size)
+}
+
+pub spec fn agrees_with_day_named(size: DrumSize, known: Forecast, today: Date) -> Bool {
+  if today.plus_days(2) is none { return true }  // The calendar ends with the year 9999.
+  days_left = time.days_between(today, known.full_on)
+  (known.today == size) == (days_left <= 0) and (known.tomorrow == size) == (days_left <= 1)
+}
