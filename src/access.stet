@@ -20,12 +20,16 @@ pub fn check_crew(user: User) {
   }
 }
 
+// Who may see a restaurant's rows, for claims.
+pub spec fn may_see(db: State, user: User, restaurant_id: Text) -> Bool {
+  user.role > Role.manager.rank() or db.managers.row((user.id, restaurant_id)) is not none
+}
+
 // Looks inside one of a restaurant's rows. Returns none if the user may not.
 pub fn open<T>(db: State, user: User, stored: Private<T>) -> read T? {
   from stored
 
-  claim (result is not none)
-    == (user.role > Role.manager.rank() or db.managers.row((user.id, stored.owner)) is not none)
+  claim (result is not none) == may_see(db, user, stored.owner)
 
   if not is_crew(user) and not db.managers.has((user.id, stored.owner)) { return none }
   stored.read(private_rows.read_as(stored.owner))
@@ -43,8 +47,14 @@ pub fn restaurant(db: State, user: User, id: Str) -> Restaurant {
   found(db, user, db.restaurants.get(id), "restaurant")
 }
 
+pub spec fn sees_restaurant(db: State, user: User, id: Text) -> Bool {
+  db.restaurants.row(id) is some(stored) and may_see(db, user, stored.owner)
+}
+
 // The restaurants that the user may see, by id.
 pub fn restaurants(db: State, user: User) -> Map<Text, Restaurant> {
+  claim every id: Text { result.has(id) == sees_restaurant(db, user, id) }
+
   var visible = Map<Text, Restaurant>()
   for row in db.restaurants.all() {
     if open(db, user, row.value()) is some(saved) { visible[row.key()] = saved }
@@ -56,7 +66,15 @@ pub fn restaurants(db: State, user: User) -> Map<Text, Restaurant> {
 // A drum, with the restaurant that it stands at.
 pub data PlacedDrum { id: Text, drum: Drum, restaurant_id: Text, restaurant: Restaurant }
 
+pub spec fn is_saved(db: State, placed: PlacedDrum) -> Bool {
+  db.drums.row(placed.id) == Private(placed.restaurant_id, placed.drum)
+}
+
 pub fn drum(db: State, user: User, id: Str) -> PlacedDrum {
+  claim if succeeds {
+    result.id == id and is_saved(db, result) and may_see(db, user, result.restaurant_id)
+  }
+
   stored = db.drums.get(id)
   opened = found(db, user, stored, "drum")
   restaurant_id = stored?.owner else panic("it has just been found")
@@ -65,12 +83,63 @@ pub fn drum(db: State, user: User, id: Str) -> PlacedDrum {
 
 // This includes the retired ones.
 pub fn drums_at(db: State, user: User, restaurant_id: Str) -> List<PlacedDrum> {
+  claim if succeeds { result.all_distinct(placed => placed.id) }
+  claim if succeeds {
+    every placed in result {
+      is_saved(db, placed)
+        and placed.restaurant_id == restaurant_id
+        and may_see(db, user, placed.restaurant_id)
+    }
+  }
+
+  claim if succeeds {
+    every id: Text {
+      if db.drums.row(id)?.owner == restaurant_id {
+        any placed in result { placed.id == id }
+      }
+    }
+  }
+
   _ = restaurant(db, user, restaurant_id)
   db.drums.all_with_key(it => it.restaurant, restaurant_id).keys().map(id => drum(db, user, id))
 }
 
 pub fn drums(db: State, user: User) -> List<PlacedDrum> {
-  restaurants(db, user).keys().flat_map(id => drums_at(db, user, id))
+  claim if succeeds { result.all_distinct(placed => placed.id) }
+  claim if succeeds {
+    every placed in result {
+      is_saved(db, placed) and may_see(db, user, placed.restaurant_id)
+    }
+  }
+
+  claim if succeeds {
+    every id: Text {
+      if db.drums.row(id) is some(stored) and sees_restaurant(db, user, stored.owner) {
+        any placed in result { placed.id == id }
+      }
+    }
+  }
+
+  places = restaurants(db, user).keys()
+  var all = List<PlacedDrum>()
+  for done, restaurant_id in places {
+    invariant all.all_distinct(placed => placed.id)
+    invariant every placed in all {
+      is_saved(db, placed)
+        and may_see(db, user, placed.restaurant_id)
+        and places[..done].has(placed.restaurant_id)
+    }
+
+    invariant every id: Text {
+      if db.drums.row(id) is some(stored) and places[..done].has(stored.owner) {
+        any placed in all { placed.id == id }
+      }
+    }
+
+    all.append(drums_at(db, user, restaurant_id))
+  }
+
+  all
 }
 
 // ## History

@@ -5,7 +5,13 @@ import ./filling { Estimate, Forecast, Level, Pickup, Rate, Reading }
 import ./rows { DrumSize }
 
 // `all` is the readings that count.
-pub spec fn is_estimate(size: DrumSize, pickups: [Pickup], all: [Reading], today: Date, estimate: Estimate) -> Bool {
+pub spec fn is_estimate(
+  size: DrumSize,
+  pickups: [Pickup],
+  all: [Reading],
+  today: Date,
+  estimate: Estimate,
+) -> Bool {
   latest = estimate.latest else return all.is_empty() and estimate.forecast is none
   is_latest(all, latest) and any first in all {
     any last in all {
@@ -22,8 +28,8 @@ pub spec fn is_estimate(size: DrumSize, pickups: [Pickup], all: [Reading], today
 // A level only counts if it's dated after every pickup.
 pub spec fn readings(size: DrumSize, pickups: [Pickup], levels: [Level]) -> [Reading] {
   levels
-    .filter(level => pickups.all(pickup => pickup.day < level.day))
-    .map(level => Reading { day: level.day, liters: size * level.percent / 100 })
+      .filter(level => pickups.all(pickup => pickup.day < level.day))
+      .map(level => Reading { day: level.day, liters: size * level.percent / 100 })
     + pickups.map(pickup => Reading { day: pickup.day, liters: pickup.left })
 }
 
@@ -54,7 +60,11 @@ pub spec fn is_first_found_full(size: DrumSize, all: [Reading], reading: Reading
 
 // The latest reading, leaving out those that only repeat that the drum is full.
 pub spec fn is_latest_news(size: DrumSize, all: [Reading], reading: Reading) -> Bool {
-  if reading.liters < size { is_latest(all, reading) } else { is_first_found_full(size, all, reading) }
+  if reading.liters < size {
+    is_latest(all, reading)
+  } else {
+    is_first_found_full(size, all, reading)
+  }
 }
 
 // ## What follows from them
@@ -76,15 +86,16 @@ pub spec fn held_after(size: DrumSize, last: Reading, rate: Rate, days: Int) -> 
   min(size, last.liters + rate.liters * days / rate.days)
 }
 
-// The drum fills at its rate from the `last` reading, and the day that's named is the first on which
-// it's full. If the calendar ends sooner, its last day is named.
+// The drum fills at its rate from the `last` reading, and the day that's named is the first on
+// which it's full. If the calendar ends sooner, its last day is named.
 pub spec fn fills_from(size: DrumSize, last: Reading, today: Date, known: Forecast) -> Bool {
   days_since = max(0, time.days_between(last.day, today))
   full_after = days_since + time.days_between(today, known.full_on)
   known.today == held_after(size, last, known.rate, days_since)
     and known.tomorrow == held_after(size, last, known.rate, days_since + 1)
     and full_after >= 0
-    and (held_after(size, last, known.rate, full_after) == size or known.full_on.plus_days(1) is none)
+    and (held_after(size, last, known.rate, full_after) == size
+      or known.full_on.plus_days(1) is none)
     and (full_after == 0 or held_after(size, last, known.rate, full_after - 1) < size)
 }
 

@@ -1,8 +1,10 @@
 // What each drum is thought to hold today, and how urgent that makes it.
 import time { Date }
 import server/backend { Now, User }
+import server/private_rows { Private }
 import ./access { PlacedDrum }
 import ./filling { Forecast, Reading }
+import ./filling_spec
 import ./rows { Drum, DrumSize, Label }
 import ./state { State, day_after }
 
@@ -28,6 +30,9 @@ pub data Status {
 }
 
 pub fn Status.new(db: State, user: User, placed: PlacedDrum, today: Date) -> Status {
+  claim result.id == placed.id and result.restaurant_id == placed.restaurant_id
+  claim if access.is_saved(db, placed) { result.is_true_of(db, today) }
+
   Drum { label, size, is_retired } = placed.drum
   pickups = access.latest_pickups(db, user, placed.id, recent_pickups)
   levels = access.latest_levels(db, user, placed.id, recent_levels)
@@ -71,6 +76,21 @@ fn urgency_of(
 
 // Every drum that the user may see, including the retired ones.
 pub fn visible(db: State, user: User, today: Date) -> List<Status> {
+  claim if succeeds { result.all_distinct(drum => drum.id) }
+  claim if succeeds {
+    every drum in result {
+      drum.is_true_of(db, today) and access.may_see(db, user, drum.restaurant_id)
+    }
+  }
+
+  claim if succeeds {
+    every id: Text {
+      if db.drums.row(id) is some(stored) and access.sees_restaurant(db, user, stored.owner) {
+        any drum in result { drum.id == id }
+      }
+    }
+  }
+
   access.drums(db, user).map(placed => Status(db, user, placed, today))
 }
 
@@ -85,4 +105,33 @@ export query at_restaurant(user: User, db: State, now: Now, restaurant_id: Text)
 
 export query one(user: User, db: State, now: Now, id: Text) -> Status {
   Status(db, user, access.drum(db, user, id), db.today(now))
+}
+
+// ## What a status has to say
+// Only claims use these. They give the rules in terms of the estimate, and not of `urgency_of`.
+
+// It's full within the days of warning, or it's unknown and was last seen three quarters full.
+pub spec fn Status.is_at_risk(self, today: Date, warning_days: Int) -> Bool {
+  known = @forecast else return @latest is some(seen) and seen.liters >= @size * 75 / 100
+  time.days_between(today, known.full_on) <= warning_days
+}
+
+spec fn Status.is_marked_right(self, today: Date, warning_days: Int) -> Bool {
+  (@urgency is :full | :at_risk | :reported_high) == @is_at_risk(today, warning_days)
+    and (@urgency is :unknown | :reported_high) == (@forecast is none)
+    and if @forecast is some(known) {
+      (@urgency is :full) == (time.days_between(today, known.full_on) <= 0)
+        and filling_spec.agrees_with_day_named(@size, known, today)
+    }
+}
+
+// It describes a saved drum, and is marked by the saved days of warning.
+pub spec fn Status.is_true_of(self, db: State, today: Date) -> Bool {
+  drum = Drum { label: @label, size: @size, is_retired: @urgency is :retired }
+  db.drums.row(@id) == Private(@restaurant_id, drum)
+    and @as_of == today
+    and if not drum.is_retired {
+      @is_marked_right(today, db.settings.warning_days)
+        and (@truck_due == today) == db.awaits_truck(@id, today)
+    }
 }
