@@ -1,4 +1,8 @@
 // Chooses the drums for tomorrow's truck. Nothing here reads the store or the clock.
+import ./planning_spec {
+  all_lines, is_ahead, is_in_queue, is_most_urgent_first, is_waiting, next_does_not_fit,
+  nobody_jumps_the_queue,
+}
 import ./rows { Liters, TruckSize }
 import ./status { Status }
 
@@ -25,49 +29,53 @@ pub data Proposal {
 pub fn total(lines: [Line]) -> Int { lines.sum(line => Int(line.liters)) }
 
 pub fn propose(truck_size: TruckSize, lines: [Line]) -> Proposal {
+  proved require lines.all_distinct(line => line.drum.id)
+  proved require every line in lines { line.drum.urgency is not :retired }
   claim result.stops.sum(stop => Int(stop.liters)) <= truck_size
-  claim every stop in result.stops { lines.has(stop) and stop.standing is :due | :added }
-  claim every i in 1..result.stops.size {
-    deadline(result.stops[i - 1]) <= deadline(result.stops[i])
-  }
+  claim every stop in result.stops { lines.has(stop) }
+  claim is_most_urgent_first(result.stops) and is_most_urgent_first(result.at_risk)
+  claim nobody_jumps_the_queue(truck_size, lines, result.stops)
+  claim next_does_not_fit(truck_size, lines, result.stops)
 
-  // No drum is left to overflow without being named.
+  // Each drum is in one of the four lists, once.
+  claim is_permutation(all_lines(result), lines)
+
+  // No drum is left to overflow without being named, and no other is named.
   claim every line in lines {
     if line.drum.urgency is :full | :at_risk | :reported_high {
       result.stops.has(line) or result.at_risk.has(line)
     }
   }
 
-  // A drum only loses its place to one that's as urgent, or that the dispatcher has added.
-  claim every line in lines {
-    if is_queued(line, truck_size) and not result.stops.has(line) {
-      every stop in result.stops { stop.standing is :added or deadline(stop) <= deadline(line) }
-    }
-  }
-
-  // The list only stops short if a drum in the queue doesn't fit.
-  claim (every line in lines {
-    if is_queued(line, truck_size) { result.stops.has(line) }
-  })
-    or (any line in lines {
-      is_queued(line, truck_size) and total(result.stops) + line.liters > truck_size
-    })
+  claim every line in result.at_risk { line.drum.urgency is :full | :at_risk | :reported_high }
+  claim every line in result.unknown { line.drum.urgency is :unknown }
+  claim every line in result.can_wait { line.drum.urgency is :filling }
 
   queue = lines.filter(line => is_queued(line, truck_size)).sorted_by(place_in_queue)
   count = how_many_fit(truck_size, queue)
+  prove queue.all_distinct(line => line.drum.id)
+  prove every j in 0..queue.size {
+    every i in 0..=j { not is_ahead(queue[j], queue[i]) }
+  }
+
+  stops = by_urgency(queue[..count])
   prove every line in lines {
-    if is_queued(line, truck_size) { queue[..count].has(line) or queue[count..].has(line) }
+    if is_waiting(line, truck_size, stops) { queue[count..].has(line) }
   }
 
   prove every stop in queue[..count] {
-    every line in queue[count..] { stop.standing is :added or deadline(stop) <= deadline(line) }
+    every line in queue[count..] { not is_ahead(line, stop) }
+  }
+
+  prove if count < queue.size {
+    lines.has(queue[count]) and is_waiting(queue[count], truck_size, stops)
   }
 
   left = by_urgency(queue[count..] + lines.filter(line => not is_queued(line, truck_size)))
-  prove every line in lines { queue[..count].has(line) or left.has(line) }
+  prove is_permutation(stops + left, lines)
 
   Proposal {
-    stops: by_urgency(queue[..count]),
+    stops,
     at_risk: left.filter(line => line.drum.urgency is :full | :at_risk | :reported_high),
     unknown: left.filter(line => line.drum.urgency is :unknown),
     can_wait: left.filter(line => line.drum.urgency is :filling),

@@ -48,6 +48,11 @@ test "the list stops at the first drum that doesn't fit, though a later one woul
   expect outcome(300, [drum("a", 200, 0), drum("b", 150, 1), drum("c", 50, 2)]) == "a|bc||"
 }
 
+test "a truck-sized tank at the end of the queue doesn't cut the list short" {
+  lines = [drum("t", 300, 9), drum("a", 100, 0), drum("b", 100, 1), drum("c", 100, 2)]
+  expect outcome(300, lines) == "abc|||t"
+}
+
 test "of two that are full on the same day, the one with more oil goes first" {
   expect outcome(200, [drum("a", 100, 1), drum("b", 150, 1)]) == "b|a||"
 }
