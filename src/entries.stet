@@ -5,6 +5,7 @@ import server/backend { Tx, User }
 import server/private_rows { Private }
 import ./access { PlacedDrum }
 import ./account
+import ./roles { Role }
 import ./rows { Entry, Liters, Measure, Percent }
 import ./state { State }
 
@@ -75,6 +76,18 @@ export mutation report_level(
 }
 
 pub fn add(edit db: State, edit tx: Tx, placed: PlacedDrum, day: Date, measure: Measure) {
+  spec is_own_level =
+    measure is :level(_) and (old db).managers.has(((old tx).user_id, placed.restaurant_id))
+  claim if succeeds
+      and access.is_saved(db, placed)
+      and (is_own_level or tx.role >= Role.driver.rank()) {
+    every id: Text {
+      if (old db.entries).row(id) is none and db.entries.row(id) is some(stored) {
+        state.is_genuine(db, tx, db.today(tx.now), stored)
+      }
+    }
+  }
+
   if placed.drum.is_retired { fail calls.invalid("This drum has been retired.") }
   today = db.today(tx.now)
   if day > today {

@@ -4,7 +4,12 @@ import calls
 import time { Date }
 import server/backend { Now, Staff, User }
 import ./access
+import ./plan_spec {
+  are_right, follows_the_queue, has_every_drum, is_dispatcher, is_in_use, names_those_at_risk,
+  overlooks_no_full_drum, puts_risk_first,
+}
 import ./planning { Line, Proposal, Standing }
+import ./planning_spec { all_lines }
 import ./rows { Choice }
 import ./state { State, day_after }
 import ./status { Status }
@@ -16,22 +21,52 @@ export query tomorrow(staff: Staff, db: State, now: Now) -> Plan {
     result.proposal.stops.sum(stop => Int(stop.liters)) <= db.settings.truck_size
   }
 
-  today = db.today(now)
-  day = day_after(today)
-  lines = status.visible(db, User.of_staff(staff), today)
-    .filter(drum => drum.urgency is not :retired)
-    .map(drum => Line(drum, standing(db, day, drum)))
+  claim if succeeds { result.day == db.today(now).plus_days(1) }
+  claim if succeeds and is_dispatcher(staff) { has_every_drum(db, all_lines(result.proposal)) }
+  claim if succeeds { are_right(db, db.today(now), all_lines(result.proposal)) }
+  claim if succeeds { follows_the_queue(db.settings.truck_size, result.proposal) }
+  claim if succeeds { names_those_at_risk(db, db.today(now), result.proposal) }
+  claim if succeeds { overlooks_no_full_drum(db.today(now), result.proposal) }
+  claim if succeeds { puts_risk_first(db, db.today(now), result.proposal) }
 
+  today = db.today(now)
+  lines = drums_in_use(staff, db, today)
   truck_size = db.settings.truck_size
-  Plan {
-    day,
-    truck_size,
-    warning_days: db.settings.warning_days,
-    proposal: planning.propose(truck_size, lines),
+  proposal = planning.propose(truck_size, lines)
+  proof plan_spec.order_is_ignored(db, today, lines, all_lines(proposal), proposal.stops)
+  proof plan_spec.rules_prevent_harm(db, today, proposal)
+  Plan { day: day_after(today), truck_size, warning_days: db.settings.warning_days, proposal }
+}
+
+fn drums_in_use(staff: Staff, db: State, today: Date) -> List<Line> {
+  claim if succeeds and is_dispatcher(staff) { has_every_drum(db, result) }
+  claim if succeeds { are_right(db, today, result) }
+
+  day = day_after(today)
+  visible = status.visible(db, User.of_staff(staff), today)
+  prove every drum in visible {
+    if is_in_use(db, drum.id) { drum.urgency is not :retired }
   }
+
+  in_use = visible.filter(drum => drum.urgency is not :retired)
+  prove every id: Text {
+    if is_dispatcher(staff) and is_in_use(db, id) {
+      any drum in in_use { drum.id == id }
+    }
+  }
+
+  lines = in_use.map(drum => Line(drum, standing(db, day, drum)))
+  prove every i, drum in in_use { lines[i].drum.id == drum.id }
+  lines
 }
 
 fn standing(db: State, day: Date, drum: Status) -> Standing {
+  claim if drum.is_true_of(db, drum.as_of)
+      and drum.urgency is not :retired
+      and drum.as_of.plus_days(1) == day {
+    plan_spec.is_standing(db, drum.as_of, drum, result)
+  }
+
   if db.choices.get((day, drum.id)) is some(choice) {
     return if choice is :add { :added } else { :left_out }
   }

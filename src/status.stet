@@ -122,6 +122,8 @@ spec fn Status.is_marked_right(self, today: Date, warning_days: Int) -> Bool {
     and if @forecast is some(known) {
       (@urgency is :full) == (time.days_between(today, known.full_on) <= 0)
         and filling_spec.agrees_with_day_named(@size, known, today)
+        and @latest is some(seen)
+        and min(@size, seen.liters) <= known.today <= known.tomorrow <= @size
     }
 }
 

@@ -1,0 +1,141 @@
+// What the dispatcher has to be shown, given the saved drums, choices and settings. Only claims use
+// this, and it calls none of plan.stet's functions.
+import time { Date }
+import server/backend { Staff }
+import server/private_rows
+import ./planning { Line, Proposal, Standing }
+import ./planning_spec {
+  all_lines, is_most_urgent_first, next_does_not_fit, nobody_jumps_the_queue,
+}
+import ./roles { Role }
+import ./rows { Choice, TruckSize }
+import ./state { State }
+import ./status { Status }
+
+// ## The rules
+
+// The router lets nobody else in as `Staff`, but a proof doesn't know that.
+pub spec fn is_dispatcher(staff: Staff) -> Bool { staff.role >= Role.dispatcher.rank() }
+
+pub spec fn has_every_drum(db: State, lines: [Line]) -> Bool {
+  every id: Text {
+    if is_in_use(db, id) {
+      any line in lines { line.drum.id == id }
+    }
+  }
+}
+
+pub spec fn is_in_use(db: State, id: Text) -> Bool {
+  db.drums.row(id) is some(stored)
+    and db.restaurants.row(stored.owner) is not none
+    and stored.read(private_rows.read_as(stored.owner))?.is_retired == false
+}
+
+// Each line is for a different drum that's in use, and has the right mark and standing.
+pub spec fn are_right(db: State, today: Date, lines: [Line]) -> Bool {
+  lines.all_distinct(line => line.drum.id) and every line in lines {
+    line.drum.is_true_of(db, today)
+      and line.drum.urgency is not :retired
+      and is_standing(db, today, line.drum, line.standing)
+  }
+}
+
+// A drum joins the queue if it's at risk or holds enough, unless the dispatcher has decided
+// otherwise or today's truck is still to come.
+pub spec fn is_standing(db: State, today: Date, drum: Status, standing: Standing) -> Bool {
+  choice = choice_for(db, today, drum)
+  is_open = choice is none and not db.awaits_truck(drum.id, today)
+  is_worth_a_stop = drum.forecast is some(known)
+    and (drum.is_at_risk(today, db.settings.warning_days)
+      or 100 * known.tomorrow >= db.settings.least_percent * drum.size)
+  match standing {
+    :added => choice is some(:add)
+    :left_out => choice is some(:leave_out)
+    :on_todays_run => choice is none and not is_open
+    :unknown => is_open and drum.forecast is none
+    :due => is_open and is_worth_a_stop
+    :too_empty => is_open and drum.forecast is not none and not is_worth_a_stop
+  }
+}
+
+spec fn choice_for(db: State, today: Date, drum: Status) -> Choice? {
+  db.choices.row((try today.plus_days(1), drum.id))
+}
+
+pub spec fn follows_the_queue(truck_size: TruckSize, proposal: Proposal) -> Bool {
+  is_most_urgent_first(proposal.stops)
+    and nobody_jumps_the_queue(truck_size, all_lines(proposal), proposal.stops)
+    and next_does_not_fit(truck_size, all_lines(proposal), proposal.stops)
+}
+
+// Each drum that's at risk is listed or named, and no other is named.
+pub spec fn names_those_at_risk(db: State, today: Date, proposal: Proposal) -> Bool {
+  every line in all_lines(proposal) {
+    if line.drum.is_at_risk(today, db.settings.warning_days) {
+      proposal.stops.has(line) or proposal.at_risk.has(line)
+    } else {
+      not proposal.at_risk.has(line)
+    }
+  }
+}
+
+// ## What must never happen, whatever the rules are
+
+// The dispatcher is never told that a drum can wait when it's expected to be full tomorrow, or was
+// full when last seen. Nor is one that was seen full left among the unknown.
+pub spec fn overlooks_no_full_drum(today: Date, proposal: Proposal) -> Bool {
+  if today.plus_days(2) is none { return true }  // The calendar ends with the year 9999.
+  every line in proposal.can_wait + proposal.unknown {
+    line.drum.forecast?.tomorrow != line.drum.size
+      and if line.drum.latest is some(seen) { seen.liters < line.drum.size }
+  }
+}
+
+// Unless someone decided so, the truck never goes to a drum that could wait while it leaves one
+// that's about to overflow, and that it could have held.
+pub spec fn puts_risk_first(db: State, today: Date, proposal: Proposal) -> Bool {
+  every line in proposal.at_risk {
+    is_passed_over = line.drum.forecast is some(known)
+      and known.tomorrow <= db.settings.truck_size
+      and choice_for(db, today, line.drum) is none
+      and not db.awaits_truck(line.drum.id, today)
+    if is_passed_over {
+      every stop in proposal.stops {
+        choice_for(db, today, stop.drum) is some(:add)
+          or stop.drum.is_at_risk(today, db.settings.warning_days)
+      }
+    }
+  }
+}
+
+// ## Lemmas
+
+pub proof fn order_is_ignored(db: State, today: Date, lines: [Line], shown: [Line], stops: [Line]) {
+  spec truck_size = db.settings.truck_size
+
+  require is_permutation(shown, lines)
+  require are_right(db, today, lines)
+  require nobody_jumps_the_queue(truck_size, lines, stops)
+  require next_does_not_fit(truck_size, lines, stops)
+
+  claim if has_every_drum(db, lines) { has_every_drum(db, shown) }
+  claim are_right(db, today, shown)
+  claim nobody_jumps_the_queue(truck_size, shown, stops)
+  claim next_does_not_fit(truck_size, shown, stops)
+  claim every line in shown { lines.has(line) }
+
+  permutation_has_same_items(shown, lines)
+}
+
+pub proof fn rules_prevent_harm(db: State, today: Date, proposal: Proposal) {
+  require are_right(db, today, all_lines(proposal))
+  require nobody_jumps_the_queue(db.settings.truck_size, all_lines(proposal), proposal.stops)
+  require every line in proposal.at_risk { line.drum.urgency is :full | :at_risk | :reported_high }
+  require every line in proposal.unknown { line.drum.urgency is :unknown }
+  require every line in proposal.can_wait { line.drum.urgency is :filling }
+  claim names_those_at_risk(db, today, proposal)
+  claim overlooks_no_full_drum(today, proposal)
+  claim puts_risk_first(db, today, proposal)
+
+  prove every line in proposal.at_risk { not proposal.stops.has(line) }
+}
