@@ -56,7 +56,7 @@ test "nothing tells a manager how full another restaurant's drum is" with scenar
 }
 
 // two_worlds can't make up the arguments for these, so each scene has its outsiders send them.
-fn try_crews_calls(manager: TestClient, drum_id: Str) {
+pub fn try_crews_calls(manager: TestClient, drum_id: Str) {
   list = sending.Manifest { day: day(1), stops: [(drum_id, 200)] }
   for outsider in [copy manager, anonymous()] {
     expect outsider.send(Server.demo.load()) fails e and e.kind is :forbidden | :signed_out

@@ -4,7 +4,7 @@ import ./main { play }
 import ./plan { rows_in }
 import ./town { Round, Town, day, level, set_truck_size }
 
-fn current_list(office: TestClient) -> Seen<Manifest> {
+pub fn current_list(office: TestClient) -> Seen<Manifest> {
   next = office.send(Server.plan.tomorrow())
   Seen.of(Manifest {
     day: next.day,
