@@ -47,13 +47,13 @@ pub fn restaurant(db: State, user: User, id: Str) -> Restaurant {
   found(db, user, db.restaurants.get(id), "restaurant")
 }
 
-pub spec fn sees_restaurant(db: State, user: User, id: Text) -> Bool {
+pub spec fn may_see_restaurant(db: State, user: User, id: Text) -> Bool {
   db.restaurants.row(id) is some(stored) and may_see(db, user, stored.owner)
 }
 
 // The restaurants that the user may see, by id.
 pub fn restaurants(db: State, user: User) -> Map<Text, Restaurant> {
-  claim every id: Text { result.has(id) == sees_restaurant(db, user, id) }
+  claim every id: Text { result.has(id) == may_see_restaurant(db, user, id) }
 
   var visible = Map<Text, Restaurant>()
   for row in db.restaurants.all() {
@@ -65,6 +65,10 @@ pub fn restaurants(db: State, user: User) -> Map<Text, Restaurant> {
 
 // A drum, with the restaurant that it stands at.
 pub data PlacedDrum { id: Text, drum: Drum, restaurant_id: Text, restaurant: Restaurant }
+
+pub spec fn may_see_drum(db: State, user: User, id: Text) -> Bool {
+  db.drums.row(id) is some(stored) and may_see(db, user, stored.owner)
+}
 
 pub spec fn is_saved(db: State, placed: PlacedDrum) -> Bool {
   db.drums.row(placed.id) == Private(placed.restaurant_id, placed.drum)
@@ -114,7 +118,7 @@ pub fn drums(db: State, user: User) -> List<PlacedDrum> {
 
   claim if succeeds {
     every id: Text {
-      if db.drums.row(id) is some(stored) and sees_restaurant(db, user, stored.owner) {
+      if db.drums.row(id) is some(stored) and may_see_restaurant(db, user, stored.owner) {
         any placed in result { placed.id == id }
       }
     }

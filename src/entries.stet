@@ -24,6 +24,8 @@ pub data Listed {
 
 // The newest comes first.
 export query history(user: User, db: State, drum_id: Text) -> List<Listed> {
+  claim if succeeds { access.may_see_drum(db, user, drum_id) }
+
   _ = access.drum(db, user, drum_id)
   access.entries(db, user, drum_id).map((id, entry) => Listed {
     id,

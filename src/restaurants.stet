@@ -21,12 +21,18 @@ fn Details.to_row(self) -> Restaurant {
 pub data Listed { key id: Text, details: Details }
 
 export query list(user: User, db: State) -> List<Listed> {
+  claim if succeeds {
+    every listed in result { access.may_see_restaurant(db, user, listed.id) }
+  }
+
   access.restaurants(db, user)
     .map((id, saved) => Listed { id, details: Details(saved) })
     .sorted_by(listed => unicode.lower(listed.details.name))
 }
 
 export query details(user: User, db: State, id: Text) -> Details {
+  claim succeeds == access.may_see_restaurant(db, user, id)
+
   Details(access.restaurant(db, user, id))
 }
 

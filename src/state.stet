@@ -70,8 +70,17 @@ pub fn State.has_pickup_since(self, drum_id: Str, day: Date) -> Bool {
 
 // Whether the drum is on that day's run, and its stop is still to come.
 pub fn State.awaits_truck(self, drum_id: Str, day: Date) -> Bool {
+  claim result
+    == (stops_at(@runs.row(day), drum_id)
+      and @skips.row((day, drum_id)) is none
+      and not @has_pickup_since(drum_id, day))
+
   is_listed = @runs.read(day, run => run.stops.any(stop => stop.drum_id == drum_id)) else false
   is_listed and not @skips.has((day, drum_id)) and not @has_pickup_since(drum_id, day)
+}
+
+pub spec fn stops_at(run: Run?, drum_id: Text) -> Bool {
+  run is some(sent) and any stop in sent.stops { stop.drum_id == drum_id }
 }
 
 pub fn State.next_run_fits(self, now: Moment) -> Bool {

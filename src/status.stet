@@ -85,7 +85,7 @@ pub fn visible(db: State, user: User, today: Date) -> List<Status> {
 
   claim if succeeds {
     every id: Text {
-      if db.drums.row(id) is some(stored) and access.sees_restaurant(db, user, stored.owner) {
+      if db.drums.row(id) is some(stored) and access.may_see_restaurant(db, user, stored.owner) {
         any drum in result { drum.id == id }
       }
     }
@@ -95,15 +95,25 @@ pub fn visible(db: State, user: User, today: Date) -> List<Status> {
 }
 
 export query all(user: User, db: State, now: Now) -> List<Status> {
+  claim if succeeds {
+    every drum in result { access.may_see_drum(db, user, drum.id) }
+  }
+
   visible(db, user, db.today(now))
 }
 
 export query at_restaurant(user: User, db: State, now: Now, restaurant_id: Text) -> List<Status> {
+  claim if succeeds {
+    every drum in result { access.may_see_drum(db, user, drum.id) }
+  }
+
   today = db.today(now)
   access.drums_at(db, user, restaurant_id).map(placed => Status(db, user, placed, today))
 }
 
 export query one(user: User, db: State, now: Now, id: Text) -> Status {
+  claim if succeeds { result.id == id and access.may_see_drum(db, user, id) }
+
   Status(db, user, access.drum(db, user, id), db.today(now))
 }
 
