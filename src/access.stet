@@ -158,7 +158,7 @@ pub fn entry(db: State, user: User, id: Str) -> Entry {
   found(db, user, db.entries.get(id), "entry")
 }
 
-// These two give the newest first, and leave out what's been struck out.
+// This gives the newest first, and leaves out what's been struck out.
 pub fn latest_pickups(db: State, user: User, drum_id: Str, limit: Size) -> List<Pickup> {
   walk = db.entries.all_by(it => it.pickups).under(drum_id).reversed().limit(limit)
   walk.values().filter_map(stored => {
@@ -168,12 +168,13 @@ pub fn latest_pickups(db: State, user: User, drum_id: Str, limit: Size) -> List<
   })
 }
 
-pub fn latest_levels(db: State, user: User, drum_id: Str, limit: Size) -> List<Level> {
-  walk = db.entries.all_by(it => it.levels).under(drum_id).reversed().limit(limit)
-  walk.values().filter_map(stored => {
-    Entry { day, measure: :level(percent), .. } = (try open(db, user, stored)) else return none
-    Level { day, percent }
-  })
+// Of two levels for one day, this gives the one entered last. It leaves out what's been struck out.
+pub fn latest_level(db: State, user: User, drum_id: Str, before: Date?) -> Level? {
+  var walk = db.entries.all_by(it => it.levels).under(drum_id)
+  if before is some(day) { walk = walk.before((drum_id, day)) }
+  newest = walk.reversed().limit(1).values()
+  Entry { day, measure: :level(percent), .. } = (try open(db, user, try newest.first())) else return none
+  Level { day, percent }
 }
 
 pub fn pickup_on(db: State, user: User, drum_id: Str, day: Date) -> Entry? {

@@ -3,7 +3,7 @@ import time { Date }
 import server/backend { Now, User }
 import server/private_rows { Private }
 import ./access { PlacedDrum }
-import ./filling { Forecast, Reading }
+import ./filling { Forecast, Level, Reading }
 import ./filling_spec
 import ./rows { Drum, DrumSize, Label }
 import ./state { State, day_after }
@@ -35,7 +35,7 @@ pub fn Status.new(db: State, user: User, placed: PlacedDrum, today: Date) -> Sta
 
   Drum { label, size, is_retired } = placed.drum
   pickups = access.latest_pickups(db, user, placed.id, recent_pickups)
-  levels = access.latest_levels(db, user, placed.id, recent_levels)
+  levels = levels_since(db, user, placed.id, pickups.first()?.day)
   estimate = filling.estimate(size, pickups, levels, today)
   Status {
     id: placed.id,
@@ -55,6 +55,20 @@ pub fn Status.new(db: State, user: User, placed: PlacedDrum, today: Date) -> Sta
       day => not is_retired and db.awaits_truck(placed.id, day)
     ),
   }
+}
+
+// One level a day, newest first. Corrections, and reports that a drum is still full, don't use up
+// the limit, or they would push out the day that it filled.
+fn levels_since(db: State, user: User, drum_id: Str, pickup_day: Date?) -> List<Level> {
+  var levels = List<Level>(), days_full = 0
+  while levels.size < recent_levels + max(0, days_full - 1) {
+    level = access.latest_level(db, user, drum_id, before: levels.last()?.day) else break
+    if pickup_day is some(day) and level.day <= day { break }
+    if level.percent == 100 and days_full == levels.size { days_full += 1 }
+    levels.push(level)
+  }
+
+  levels
 }
 
 fn urgency_of(

@@ -2,7 +2,7 @@ import test_tabs { BrowserTab, css }
 import server/scenarios { becomes_true, move_clock }
 import ./entries
 import ./main { play }
-import ./town { Town, add_drum, add_steady_drum, level, pickup }
+import ./town { Town, add_drum, add_steady_drum, day, level, pickup }
 import ./drums
 
 fn figures(tab: BrowserTab) -> List<Text> { tab.texts(css(".stats dd")) }
@@ -75,6 +75,40 @@ test "only the five latest pickups are learned from" with scenarios {
     id = add_drum(office, diner, "Alley")
     for weeks, pumped in [70, 70, 70, 126, 200, 200] { dan.send(pickup(id, -7 * weeks, pumped)) }
     expect dan.send(Server.status.one(id)).forecast?.tomorrow == 12
+  })
+}
+
+test "no number of reports that a drum is still full moves the day that it filled" with scenarios {
+  (has_pickup, is_daily) = (each(true, false), each(true, false))
+  play(() => {
+    Town { office, meg, diner, .. } = Town()
+    id = add_drum(office, diner, "Alley")
+    if has_pickup { office.send(pickup(id, -50, 100)) } else { _ = meg.send(level(id, -50, 0)) }
+    _ = meg.send(level(id, -40, 100))
+    before = meg.send(Server.status.one(id)).forecast
+    expect before?.full_on == day(-40)
+    for offset in -39..=0 {
+      _ = meg.send(level(id, if is_daily { offset } else { 0 }, 100))
+    }
+
+    expect meg.send(Server.status.one(id)).forecast == before
+  })
+}
+
+test "with no pickup, the rate comes from the 30 latest levels that count" with scenarios {
+  play(() => {
+    Town { office, meg, diner, .. } = Town()
+    id = add_drum(office, diner, "Alley")
+    for offset in -40..=-2 {
+      for percent in [99, 60 + offset] { _ = meg.send(level(id, offset, percent)) }
+    }
+
+    expect meg.send(Server.status.one(id)).forecast?.rate == filling.Rate { liters: 58, days: 29 }
+    for offset in -1..=0 {
+      _ = meg.send(level(id, offset, 100))
+      expect meg.send(Server.status.one(id)).forecast?.rate
+        == filling.Rate { liters: 140, days: 29 }
+    }
   })
 }
 
