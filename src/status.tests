@@ -2,6 +2,7 @@ import test_tabs { BrowserTab, css }
 import server/scenarios { becomes_true, move_clock }
 import ./entries
 import ./main { play }
+import ./rows { Measure }
 import ./town { Town, add_drum, add_steady_drum, day, level, pickup }
 import ./drums
 
@@ -110,6 +111,67 @@ test "with no pickup, the rate comes from the 30 latest levels that count" with 
         == filling.Rate { liters: 140, days: 29 }
     }
   })
+}
+
+type DaysAgo = Int where 0 <= it <= 12
+type Amount = Int where 0 <= it <= 100
+type Step = pump(DaysAgo, Amount, Amount) | report(DaysAgo, Amount) | strike(u8)
+type Steps = List<(Bool, Step)> where it.size <= 24
+
+// The estimator is proved, so this tests what it's given. Each step is for one of two drums.
+test "a status is estimated from the drum's own history, in whatever order that's entered" (
+  steps: Steps,
+) with scenarios {
+  set_time_limit(2m)
+  play(() => {
+    Town { office, meg, diner, .. } = Town()
+    ids = [add_drum(office, diner, "Alley"), add_drum(office, diner, "Yard")]
+    var model = List<(Text, Date, Measure)>()  // The one entered last comes first.
+    for (is_yard, step) in steps {
+      id = ids[if is_yard { 1 } else { 0 }]
+      match step {
+        :pump(ago, pumped, left) => {
+          is_repeat = model.any(it => it.0 == id and it.1 == day(-ago) and it.2 is :pickup(_, _))
+          expect is_repeat == (office.send(pickup(id, -ago, pumped, left: left)) fails _)
+          if not is_repeat { model.insert(0, (id, day(-ago), :pickup(pumped, left))) }
+        }
+        :report(ago, percent) => {
+          _ = meg.send(level(id, -ago, percent))
+          model.insert(0, (id, day(-ago), :level(percent)))
+        }
+        :strike(choice) => {
+          standing = office.send(Server.entries.history(id)).filter(it => it.struck_by is none)
+          if standing.is_empty() { continue }
+          chosen_day = standing[choice % standing.size].day
+          office.send(
+            Server.entries.strike(standing.first_where(it => it.day == chosen_day)?.id else never)
+          )
+          model.remove(model.find_where(it => it.0 == id and it.1 == chosen_day) else never)
+        }
+      }
+
+      shown = meg.send(Server.status.all())
+      expect shown.map(drum => drum.id) == ids
+      for drum in shown {
+        history = model.filter(it => it.0 == drum.id).map(it => (it.1, it.2))
+        expect filling.Estimate { latest: drum.latest, forecast: drum.forecast }
+          == plain_estimate(history)
+      }
+    }
+  })
+}
+
+fn plain_estimate(history: [(Date, Measure)]) -> filling.Estimate {
+  var pickups = List<filling.Pickup>(), levels = List<Level>()
+  for (date, measure) in history {
+    match measure {
+      :pickup(pumped, left) => pickups.push(filling.Pickup { day: date, pumped, left })
+      :level(percent) => levels.push(Level { day: date, percent })
+    }
+  }
+
+  pickups.sort_by(it => -it.day.day_number())
+  filling.estimate(200, pickups[..min(5, pickups.size)], levels, day(0))
 }
 
 test "the chart draws what counts, and the forecast up to the day it's full"
