@@ -25,6 +25,13 @@ fn manifest_of(day: Date, stops: [Stop]) -> Manifest {
 
 // This replaces any list that was sent earlier. `seen` is only compared, and never saved.
 export mutation send(staff: Staff, edit db: State, now: Now, seen: Seen<Manifest>) {
+  // The drivers get just what the dispatcher saw, with no drum twice.
+  claim if succeeds {
+    db.runs.row(seen.value.day) is some(run)
+      and run.stops.map(stop => (stop.drum_id, Int(stop.liters))) == seen.value.stops
+      and run.stops.all_distinct(stop => stop.drum_id)
+  }
+
   day = seen.value.day
   plan.check_is_tomorrow(db, now, day)
   stops = plan.tomorrow(staff, db, now).proposal.stops

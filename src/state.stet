@@ -131,6 +131,14 @@ pub State is saved_state.Stored {
     kept_drums = tx.keeps_rule("a drum stays with its restaurant", drums_stay)
     proved require kept_drums
 
+    // Drums are found by way of their restaurants, so one without a restaurant would be on no list.
+    are_placed = restaurants.all_changes(
+      before.restaurants,
+      (id, _, new_row) => new_row?.owner == id,
+    ) and drums.all_new_values(before.drums, stored => stored.owner, id => restaurants.has(id))
+    kept_places = tx.keeps_rule("a drum's restaurant exists, and is never removed", are_placed)
+    proved require kept_places
+
     today = after.today(tx.now)
     are_genuine = entries.all_changes(before.entries, (_, old_row, new_row) => {
       old_row is not none or (new_row is some(stored) and is_genuine(after, tx, today, stored))
@@ -153,6 +161,10 @@ pub State is saved_state.Stored {
     kept_list =
       tx.keeps_rule("only a dispatcher changes a list", is_dispatcher or is_list_unchanged)
     proved require kept_list
+
+    only_tomorrows = runs.all_changes(before.runs, (day, _, _) => today.plus_days(1) == day)
+    kept_runs = tx.keeps_rule("only tomorrow's list is sent or taken back", only_tomorrows)
+    proved require kept_runs
 
     lists_fit = runs.all_new_values(
       before.runs,

@@ -1,8 +1,8 @@
 // These tests break each rule in `State.rules` on purpose. The mutations never do, so nothing else
 // would notice if a rule were weakened or removed.
 
-fn diner() -> Private<Restaurant> {
-  Private("diner", Restaurant { name: "Diner", address: "1 Main St", phone: "", directions: "" })
+fn diner(id: Str = "diner") -> Private<Restaurant> {
+  Private(id, Restaurant { name: "Diner", address: "1 Main St", phone: "", directions: "" })
 }
 
 fn drum_at(restaurant_id: Str) -> Private<Drum> {
@@ -27,6 +27,7 @@ fn sample_state() -> State {
   sample.drums.insert("alley", drum_at("diner"))
   sample.managers.insert(("meg", "diner"), Moment.epoch())
   sample.entries.insert("old", Private("diner", half_full()))
+  sample.runs.insert(Date.from_day_number(0), run_of([50]))
   sample.runs.insert(tomorrow, run_of([200]))
   sample
 }
@@ -54,13 +55,19 @@ test "only a dispatcher can set someone else's name" {
 test "only a dispatcher changes the setup" {
   expect is_only_for_dispatchers(db => db.drums.put("yard", drum_at("diner")))
   expect is_only_for_dispatchers(db => { db.settings.truck_size = 9_000 })
-  expect is_only_for_dispatchers(db => db.restaurants.put("another", diner()))
+  expect is_only_for_dispatchers(db => db.restaurants.put("another", diner(id: "another")))
   expect is_only_for_dispatchers(db => db.managers.put(("meg", "bistro"), Moment.epoch()))
 }
 
 test "a drum stays with its restaurant" {
   expect not is_allowed("di", :admin, db => db.drums.put("alley", drum_at("bistro")))
   expect not is_allowed("di", :admin, db => db.drums.remove("alley"))
+}
+
+test "a drum's restaurant exists, and is never removed" {
+  expect not is_allowed("di", :admin, db => db.drums.put("yard", drum_at("nowhere")))
+  expect not is_allowed("di", :admin, db => db.restaurants.remove("diner"))
+  expect not is_allowed("di", :admin, db => db.restaurants.put("diner", diner(id: "bistro")))
 }
 
 fn may_save(user_id: Str, role: Role, id: Str, entry: Entry, owner: Str = "diner") -> Bool {
@@ -89,6 +96,13 @@ test "history is only struck out, by its author or a dispatcher" {
 test "only a dispatcher changes a list" {
   expect is_only_for_dispatchers(db => db.choices.put((tomorrow, "alley"), :add))
   expect is_only_for_dispatchers(db => db.runs.remove(tomorrow))
+}
+
+test "only tomorrow's list is sent or taken back" {
+  expect is_allowed("di", :admin, db => db.runs.put(tomorrow, run_of([100])))
+  day = Date.from_day_number(each(-1, 0, 2))
+  expect not is_allowed("di", :admin, db => db.runs.put(day, run_of([100])))
+  expect not is_allowed("di", :admin, db => db.runs.remove(Date.from_day_number(0)))
 }
 
 test "a list that's sent fits in the truck" {
