@@ -127,6 +127,7 @@ pub fn drums(db: State, user: User) -> List<PlacedDrum> {
   places = restaurants(db, user).keys()
   var all = List<PlacedDrum>()
   for done, restaurant_id in places {
+    // No drum comes twice, since those so far are all at other restaurants.
     invariant all.all_distinct(placed => placed.id)
     invariant every placed in all {
       is_saved(db, placed)
@@ -173,7 +174,8 @@ pub fn latest_level(db: State, user: User, drum_id: Str, before: Date?) -> Level
   var walk = db.entries.all_by(it => it.levels).under(drum_id)
   if before is some(day) { walk = walk.before((drum_id, day)) }
   newest = walk.reversed().limit(1).values()
-  Entry { day, measure: :level(percent), .. } = (try open(db, user, try newest.first())) else return none
+  Entry { day, measure: :level(percent), .. } =
+    (try open(db, user, try newest.first())) else return none
   Level { day, percent }
 }
 

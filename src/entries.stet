@@ -78,6 +78,7 @@ export mutation report_level(
 }
 
 pub fn add(edit db: State, edit tx: Tx, placed: PlacedDrum, day: Date, measure: Measure) {
+  // The store's rule on new entries is proved from this.
   spec is_own_level =
     measure is :level(_) and (old db).managers.has(((old tx).user_id, placed.restaurant_id))
   claim if succeeds

@@ -72,9 +72,12 @@ fn estimate_from(size: DrumSize, pickups: [Pickup], readings: [Reading], today: 
     else return Estimate { latest: none, forecast: none }
   first = readings.min_by(reading => reading.day) else latest
   last = if latest.liters >= size { first_found_full(size, readings) else latest } else { latest }
+
+  // These are the three readings that `is_estimate` asks for.
   prove is_latest(readings, latest)
-  prove is_earliest(readings, first)
-  prove is_latest_news(size, readings, last)
+    and is_earliest(readings, first)
+    and is_latest_news(size, readings, last)
+
   rate = rate_between(first, last, pickups) else return Estimate { latest, forecast: none }
   Estimate { latest, forecast: forecast_from(size, last, rate, today) }
 }
