@@ -5,7 +5,7 @@ import server/scenarios { becomes_true, move_clock }
 import ./company
 import ./drums
 import ./main { play }
-import ./town { Round, Town, day, level, set_truck_size }
+import ./town { Round, Town, add_drum, day, level, pickup, set_truck_size }
 
 // Gives each row's drum, when it's full, what it holds tomorrow, and its note.
 pub fn rows_in(tab: BrowserTab, list: Str) -> List<Text> {
@@ -71,6 +71,19 @@ test "a manager's report reaches the list while the dispatcher watches" with sce
     )
     expect rows_in(tab, "stops")[0].starts_with("1 Diner Slow · 200 L | Today | 200 L")
     expect rows_in(tab, "at-risk")[1] == "Diner New · 120 L | Unknown | Unknown | 120 L on Mar 1"
+  })
+}
+
+test "a drum that filled too soon to have a rate is named, however long it stays full"
+    with scenarios {
+  play(() => {
+    Town { office, meg, diner, .. } = Town()
+    id = add_drum(office, diner, "Alley")
+    office.send(pickup(id, -10, 100))
+    for offset in [-8, 0] { _ = meg.send(level(id, offset, 100)) }
+    proposal = copy office.send(Server.plan.tomorrow()).proposal
+    expect proposal.stops.is_empty()
+    expect proposal.at_risk.map(line => (line.drum.id, line.standing)) == [(id, Standing.unknown)]
   })
 }
 

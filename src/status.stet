@@ -110,7 +110,9 @@ pub fn visible(db: State, user: User, today: Date) -> List<Status> {
 
 export query all(user: User, db: State, now: Now) -> List<Status> {
   claim if succeeds {
-    every drum in result { access.may_see_drum(db, user, drum.id) }
+    every drum in result {
+      access.may_see_drum(db, user, drum.id) and drum.is_true_of(db, db.today(now))
+    }
   }
 
   visible(db, user, db.today(now))
@@ -118,7 +120,9 @@ export query all(user: User, db: State, now: Now) -> List<Status> {
 
 export query at_restaurant(user: User, db: State, now: Now, restaurant_id: Text) -> List<Status> {
   claim if succeeds {
-    every drum in result { access.may_see_drum(db, user, drum.id) }
+    every drum in result {
+      access.may_see_drum(db, user, drum.id) and drum.is_true_of(db, db.today(now))
+    }
   }
 
   today = db.today(now)
@@ -126,7 +130,9 @@ export query at_restaurant(user: User, db: State, now: Now, restaurant_id: Text)
 }
 
 export query one(user: User, db: State, now: Now, id: Text) -> Status {
-  claim if succeeds { result.id == id and access.may_see_drum(db, user, id) }
+  claim if succeeds {
+    result.id == id and access.may_see_drum(db, user, id) and result.is_true_of(db, db.today(now))
+  }
 
   Status(db, user, access.drum(db, user, id), db.today(now))
 }
@@ -156,7 +162,9 @@ pub spec fn Status.is_true_of(self, db: State, today: Date) -> Bool {
   drum = Drum { label: @label, size: @size, is_retired: @urgency is :retired }
   db.drums.row(@id) == Private(@restaurant_id, drum)
     and @as_of == today
-    and if not drum.is_retired {
+    and if drum.is_retired {
+      @forecast is none and @truck_due is none
+    } else {
       @is_marked_right(today, db.settings.warning_days)
         and (@truck_due == today) == db.awaits_truck(@id, today)
     }

@@ -104,6 +104,8 @@ test "with no pickup, the rate comes from the 30 latest levels that count" with 
       for percent in [99, 60 + offset] { _ = meg.send(level(id, offset, percent)) }
     }
 
+    // These count like any others, since the drum was later seen to have room.
+    for offset in [-11, -10] { _ = meg.send(level(id, offset, 100)) }
     expect meg.send(Server.status.one(id)).forecast?.rate == filling.Rate { liters: 58, days: 29 }
     for offset in -1..=0 {
       _ = meg.send(level(id, offset, 100))
