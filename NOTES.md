@@ -10,6 +10,9 @@ The brief is silent on these. Each says what the app does for now.
   therefore unknown again after its first pickup, until its next reading.
 - **How much history is enough?** Two readings that count, at least three days apart, that show
   some new oil.
+- **Should a drum that's reported full be proposed, even if it has no rate?** No, it's only named as
+  at risk, until the dispatcher adds it. That includes one that was full within two days of its
+  first reading, however long it stays full.
 - **Does the list go on past a drum that doesn't fit?** No, it stops there, so a less urgent drum
   never jumps the queue by being small. The dispatcher can add a small one by hand.
 - **Should a nearly empty drum be proposed just because there's room?** No. One that's under a
@@ -19,7 +22,8 @@ The brief is silent on these. Each says what the app does for now.
 ## Rules that must always hold
 1. The proposed drums' estimated contents never exceed the truck's capacity. Nor do those of a list
    when it's sent to the drivers.
-2. The list has the most urgent drum first, and every drum that it leaves at risk is named.
+2. The list has the most urgent drum first and no drum twice, and every drum that it leaves at risk
+   is named.
 3. A drum without enough history is shown as unknown, and never with a guess.
 4. A restaurant's manager sees only their own restaurants and drums.
 5. A level dated before the latest pickup never changes today's estimated level.
