@@ -5,7 +5,7 @@ import server/scenarios { becomes_true, move_clock }
 import ./company
 import ./drums
 import ./main { play }
-import ./town { Round, Town, add_drum, day, level, pickup, set_truck_size }
+import ./town { Round, Town, add_drum, add_steady_drum, day, level, pickup, set_truck_size }
 
 // Gives each row's drum, when it's full, what it holds tomorrow, and its note.
 pub fn rows_in(tab: BrowserTab, list: Str) -> List<Text> {
@@ -71,6 +71,19 @@ test "a manager's report reaches the list while the dispatcher watches" with sce
     )
     expect rows_in(tab, "stops")[0].starts_with("1 Diner Slow · 200 L | Today | 200 L")
     expect rows_in(tab, "at-risk")[1] == "Diner New · 120 L | Unknown | Unknown | 120 L on Mar 1"
+  })
+}
+
+test "an overdue drum keeps its place when its manager reports that it's full"
+    with scenarios, test_tabs {
+  play(() => {
+    Town { office, meg, diner, bistro, .. } = Town()
+    set_truck_size(office, 200)
+    overdue = add_steady_drum(office, diner, "Alley", a_day: 20, days_ago: 18)
+    _ = add_steady_drum(office, bistro, "Yard", a_day: 20, days_ago: 11)
+    _ = meg.send(level(overdue, 0, 100))
+    expect rows_in(office.open_tab("/tomorrow"), "stops")
+      == ["1 Diner Alley · 200 L | For 8 days | 200 L | Fills by 20 L a day"]
   })
 }
 
