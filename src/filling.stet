@@ -164,6 +164,23 @@ pub proof fn old_level_changes_nothing(
   prove after_pickups(with_old, pickups) == after_pickups(without, pickups)
 }
 
+// Nobody is punished for saying that their drum is full: it stays known, and no less urgent.
+pub proof fn full_report_never_delays(
+  size: DrumSize,
+  pickups: [Pickup],
+  without: [Level],
+  with_full: [Level],
+  today: Date,
+) {
+  require pickups.size <= 4_000_000  // The calendar has fewer days, and a drum one pickup a day.
+  require with_full.size > 0 and with_full[0].percent == 100 and without == with_full[1..]
+  require every level in without { level.day < with_full[0].day }
+  claim if estimate(size, pickups, without, today).forecast is some(before) {
+    estimate(size, pickups, with_full, today).forecast is some(after)
+      and after.full_on <= before.full_on
+  }
+}
+
 // However many readings there are, a drum is unknown if they all fall on three days in a row.
 pub proof fn short_history_is_unknown(
   size: DrumSize,

@@ -176,6 +176,41 @@ fn plain_estimate(history: [(Date, Measure)]) -> filling.Estimate {
   filling.estimate(200, pickups[..min(5, pickups.size)], levels, day(0))
 }
 
+// Each visit is the days since the one before, and what was pumped or else the level that was seen.
+type Visits = List<(DaysAgo, Bool, Amount)> where it.size <= 8
+
+// This goes through the server, so that it covers what's fetched as well as the estimator.
+test "reporting that a drum is full never makes it less urgent" (visits: Visits) with scenarios {
+  set_time_limit(2m)
+  play(() => {
+    Town { office, meg, diner, .. } = Town()
+    id = add_steady_drum(office, diner, "Alley", a_day: 20, days_ago: 140)
+    var offset = -140
+    for (gap, is_pickup, amount) in visits {
+      offset += gap + 1
+      if is_pickup {
+        office.send(pickup(id, offset, 2 * amount))
+      } else {
+        _ = meg.send(level(id, offset, amount))
+      }
+
+      for wait in [0, 5, 30] {
+        expect_no_less_urgent(meg, id, () => { _ = meg.send(level(id, offset + wait, 100)) })
+        meg.send(Server.entries.strike(meg.send(Server.entries.history(id))[0].id))
+      }
+    }
+  })
+}
+
+fn expect_no_less_urgent(caller: scenarios.TestClient, id: Str, change: fn()) {
+  before = caller.send(Server.status.one(id)).forecast
+  change()
+  if before is some(known) {
+    expect caller.send(Server.status.one(id)).forecast is some(after)
+      and after.full_on <= known.full_on
+  }
+}
+
 test "the chart draws what counts, and the forecast up to the day it's full"
     with scenarios, test_tabs {
   play(() => {
