@@ -45,8 +45,9 @@ Estimates
 - Amounts are whole liters, and days go by the time zone in the settings, which starts as UTC.
 - The rate is the oil gained from the oldest of the five latest pickups to the latest reading, over
   the days between. With no pickup, it comes from the 30 latest levels that count.
-- Of two levels for one day, the one entered last counts. A reading that only repeats that a drum is
-  full doesn't count, so it moves neither the rate nor the day that the drum filled.
+- Of two levels for one day, the one entered last counts.
+- Finding a drum full doesn't count if it was already seen or estimated to be full by that day, so
+  it moves neither the rate nor the day that the drum filled.
 - A reading that a change of time zone has left in the future is taken as today's level.
 
 The list

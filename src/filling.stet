@@ -71,18 +71,62 @@ fn estimate_from(size: DrumSize, pickups: [Pickup], readings: [Reading], today: 
   latest = readings.max_by(reading => reading.day)
     else return Estimate { latest: none, forecast: none }
   first = readings.min_by(reading => reading.day) else latest
-  last = if latest.liters >= size { first_found_full(size, readings) else latest } else { latest }
+  last = if latest.liters >= size {
+    news_of_full_drum(size, pickups, readings, first, today)
+  } else {
+    latest
+  }
 
   // These are the three readings that `is_estimate` asks for.
   prove is_latest(readings, latest)
     and is_earliest(readings, first)
-    and is_latest_news(size, readings, last)
+    and is_latest_news(size, pickups, readings, first, today, last)
 
   rate = rate_between(first, last, pickups) else return Estimate { latest, forecast: none }
   Estimate { latest, forecast: forecast_from(size, last, rate, today) }
 }
 
-// A full drum can't rise, so saying "still full" mustn't make it look slower or less overdue.
+// A full drum can't rise, so finding it full only shows that it had filled by then. That's no news
+// if the readings before had already said so, and it mustn't make the drum look slower or less
+// overdue. Nor must saying "still full".
+fn news_of_full_drum(
+  size: DrumSize,
+  pickups: [Pickup],
+  readings: [Reading],
+  first: Reading,
+  today: Date,
+) -> Reading {
+  proved require any latest in readings { is_latest(readings, latest) and latest.liters >= size }
+  claim readings.has(result) and is_latest_news(size, pickups, readings, first, today, result)
+  claim if result.liters < size {
+    rate_between(first, result, pickups) is some(rate)
+      and forecast_from(size, result, rate, today).today == size
+  }
+
+  full = first_found_full(size, readings) else panic("the latest reading is full")
+  with_room = last_with_room(size, readings) else return full
+  rate = rate_between(first, with_room, pickups) else return full
+  days_to_spare = max(0, time.days_between(with_room.day, min(full.day, today)))
+  proof is_full_from_the_day_named(size, with_room.liters, rate, days_to_spare)
+  if days_to_fill(size, with_room.liters, rate) <= days_to_spare { with_room } else { full }
+}
+
+fn uncorrected(readings: [Reading]) -> List<Reading> {
+  claim every reading in readings { stands(readings, reading) == result.has(reading) }
+
+  readings.filter(reading => readings.first_where(it => it.day == reading.day) == reading)
+}
+
+fn last_with_room(size: DrumSize, readings: [Reading]) -> Reading? {
+  claim if result is some(found) {
+    readings.has(found) and filling_spec.is_last_with_room(size, readings, found)
+  } else {
+    every reading in readings { not stands(readings, reading) or reading.liters >= size }
+  }
+
+  uncorrected(readings).filter(reading => reading.liters < size).max_by(reading => reading.day)
+}
+
 fn first_found_full(size: DrumSize, readings: [Reading]) -> Reading? {
   claim if result is some(found) {
     readings.has(found) and filling_spec.is_first_found_full(size, readings, found)
@@ -90,17 +134,9 @@ fn first_found_full(size: DrumSize, readings: [Reading]) -> Reading? {
     every reading in readings { not is_full_since(size, readings, reading) }
   }
 
-  uncorrected =
-    readings.filter(reading => readings.first_where(it => it.day == reading.day) == reading)
-  prove every reading in readings { stands(readings, reading) == uncorrected.has(reading) }
-  with_room = uncorrected.filter(reading => reading.liters < size)
-  prove every reading in uncorrected {
-    is_full_since(size, readings, reading)
-      == (reading.liters >= size and with_room.all(other => other.day <= reading.day))
-  }
-
-  uncorrected
-    .filter(reading => reading.liters >= size and with_room.all(other => other.day <= reading.day))
+  with_room = last_with_room(size, readings)
+  uncorrected(readings)
+    .filter(reading => reading.liters >= size and (with_room?.day else reading.day) <= reading.day)
     .min_by(reading => reading.day)
 }
 
@@ -172,13 +208,29 @@ pub proof fn full_report_never_delays(
   with_full: [Level],
   today: Date,
 ) {
-  require pickups.size <= 4_000_000  // The calendar has fewer days, and a drum one pickup a day.
+  require pickups.size <= 4_000_000 and with_full.size <= 4_000_000  // The calendar has fewer days.
   require with_full.size > 0 and with_full[0].percent == 100 and without == with_full[1..]
   require every level in without { level.day < with_full[0].day }
   claim if estimate(size, pickups, without, today).forecast is some(before) {
     estimate(size, pickups, with_full, today).forecast is some(after)
       and after.full_on <= before.full_on
   }
+
+  if any pickup in pickups { with_full[0].day <= pickup.day } {
+    old_level_changes_nothing(size, pickups, without, with_full, 0, today)
+    return
+  }
+
+  readings = readings_of(size, pickups, after_pickups(without, pickups))
+  more = readings_of(size, pickups, after_pickups(with_full, pickups))
+  prove after_pickups(with_full, pickups) == [with_full[0]] + after_pickups(without, pickups)
+  prove more == [Reading { day: with_full[0].day, liters: size }] + readings
+  prove every reading in readings { reading.day < with_full[0].day }
+  prove every pickup in pickups {
+    any reading in readings { reading.day == pickup.day }
+  }
+
+  full_reading_never_delays(size, pickups, readings, more, today)
 }
 
 // However many readings there are, a drum is unknown if they all fall on three days in a row.
@@ -209,4 +261,96 @@ pub proof fn two_pickups_are_enough(size: DrumSize, pickups: [Pickup], today: Da
 // The day that's named is the first on which the estimated level reaches the top.
 pub proof fn is_full_from_the_day_named(size: DrumSize, start: Liters, rate: Rate, days: Size) {
   claim (liters_after(size, start, rate, days) == size) == (days >= days_to_fill(size, start, rate))
+}
+
+// ## Lemmas
+// In these, `more` is the `readings` and a later one that found the drum full.
+
+proof fn full_reading_never_delays(
+  size: DrumSize,
+  pickups: [Pickup],
+  readings: [Reading],
+  more: [Reading],
+  today: Date,
+) {
+  require pickups.size <= 4_000_000
+  require every pickup in pickups {
+    any reading in readings { reading.day == pickup.day }
+  }
+
+  require more.size > 0 and more[0].liters == size and readings == more[1..]
+  require every reading in readings { reading.day < more[0].day }
+  claim if estimate_from(size, pickups, readings, today).forecast is some(before) {
+    estimate_from(size, pickups, more, today).forecast is some(after)
+      and after.full_on <= before.full_on
+  }
+
+  latest = readings.max_by(reading => reading.day) else return
+  first = readings.min_by(reading => reading.day) else return
+  prove more.max_by(reading => reading.day) == more[0]
+  prove more.min_by(reading => reading.day) == first
+  full_reading_keeps_the_rest(size, readings, more)
+  if latest.liters >= size {
+    prove first_found_full(size, readings) is not none
+    prove news_of_full_drum(size, pickups, more, first, today)
+      == news_of_full_drum(size, pickups, readings, first, today)
+    prove estimate_from(size, pickups, more, today).forecast
+      == estimate_from(size, pickups, readings, today).forecast
+    return
+  }
+
+  prove last_with_room(size, readings) == latest and first_found_full(size, readings) is none
+  rate = rate_between(first, latest, pickups) else return
+  if days_to_fill(size, latest.liters, rate)
+      <= time.days_between(latest.day, min(more[0].day, today)) {
+    prove news_of_full_drum(size, pickups, more, first, today) == latest
+    prove estimate_from(size, pickups, more, today).forecast
+      == estimate_from(size, pickups, readings, today).forecast
+    return
+  }
+
+  prove news_of_full_drum(size, pickups, more, first, today) == more[0]
+  early_full_reading_is_sooner(size, pickups, first, latest, more[0], rate, today)
+}
+
+proof fn full_reading_keeps_the_rest(size: DrumSize, readings: [Reading], more: [Reading]) {
+  require more.size > 0 and more[0].liters == size and readings == more[1..]
+  require every reading in readings { reading.day < more[0].day }
+  claim last_with_room(size, more) == last_with_room(size, readings)
+  claim first_found_full(size, more) == (first_found_full(size, readings) else more[0])
+
+  prove every reading in readings { stands(readings, reading) == stands(more, reading) }
+  prove every reading in readings {
+    is_full_since(size, readings, reading) == is_full_since(size, more, reading)
+  }
+
+  prove is_full_since(size, more, more[0])
+}
+
+proof fn early_full_reading_is_sooner(
+  size: DrumSize,
+  pickups: [Pickup],
+  first: Reading,
+  latest: Reading,
+  full: Reading,
+  rate: Rate,
+  today: Date,
+) {
+  require pickups.size <= 4_000_000 and pickups.all(pickup => pickup.day <= latest.day)
+  require latest.day < full.day and latest.liters < size and full.liters == size
+  require rate_between(first, latest, pickups) == rate
+  require days_to_fill(size, latest.liters, rate)
+    > time.days_between(latest.day, min(full.day, today))
+  claim rate_between(first, full, pickups) is some(faster)
+    and forecast_from(size, full, faster, today).full_on
+      <= forecast_from(size, latest, rate, today).full_on
+
+  prove pickups.filter(pickup => first.day < pickup.day <= full.day)
+    == pickups.filter(pickup => first.day < pickup.day <= latest.day)
+  prove rate_between(first, full, pickups) is not none
+
+  faster = rate_between(first, full, pickups) else return
+  prove forecast_from(size, full, faster, today).full_on == min(full.day, today)
+  prove min(full.day, today).day_number()
+    <= forecast_from(size, latest, rate, today).full_on.day_number()
 }

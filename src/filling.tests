@@ -79,6 +79,13 @@ test "saying that a drum is still full doesn't make it less urgent" {
   expect on_the_20th([pickup(10, 100)], [level(19, 100), level(15, 100)]) == once
 }
 
+test "finding a drum full only counts if it wasn't expected to be full yet" {
+  pickups = [pickup(1, 100), pickup(5, 160)]  // It's expected to be full on the 10th.
+  expect on_the_20th(pickups, [level(each(10, 11, 20, 21), 100)]) == on_the_20th(pickups)
+  early = on_the_20th(pickups, [level(9, 100)]) else panic("it's known")
+  expect early.full_on == march(9) and early.rate == Rate { liters: 360, days: 8 }
+}
+
 test "a report of full that was corrected the same day doesn't make a drum overdue" {
   levels = [level(19, 100), level(15, 50), level(15, 100)]
   expect on_the_20th([pickup(10, 100)], levels)?.full_on == march(19)

@@ -16,7 +16,7 @@ pub spec fn is_estimate(
   is_latest(all, latest) and any first in all {
     any last in all {
       is_earliest(all, first)
-        and is_latest_news(size, all, last)
+        and is_latest_news(size, pickups, all, first, today, last)
         and is_rate_between(first, last, pickups, estimate.forecast?.rate)
         and if estimate.forecast is some(known) { fills_from(size, last, today, known) }
     }
@@ -58,24 +58,64 @@ pub spec fn is_first_found_full(size: DrumSize, all: [Reading], reading: Reading
   }
 }
 
-// The latest reading, leaving out those that only repeat that the drum is full.
-pub spec fn is_latest_news(size: DrumSize, all: [Reading], reading: Reading) -> Bool {
+pub spec fn is_last_with_room(size: DrumSize, all: [Reading], reading: Reading) -> Bool {
+  stands(all, reading) and reading.liters < size and every other in all {
+    if stands(all, other) and other.liters < size { other.day <= reading.day }
+  }
+}
+
+// Whether the readings from `first` to `last` have the drum full by that day.
+pub spec fn foresees_full(
+  size: DrumSize,
+  pickups: [Pickup],
+  first: Reading,
+  last: Reading,
+  day: Date,
+) -> Bool {
+  (gained, days) = (gained_between(first, last, pickups), time.days_between(first.day, last.day))
+  shows_rate(gained, days)
+    and last.liters + gained * max(0, time.days_between(last.day, day)) / days >= size
+}
+
+// The latest reading, leaving out those that found the drum full when it was already seen or
+// estimated to be.
+pub spec fn is_latest_news(
+  size: DrumSize,
+  pickups: [Pickup],
+  all: [Reading],
+  first: Reading,
+  today: Date,
+  reading: Reading,
+) -> Bool {
   if reading.liters < size {
-    is_latest(all, reading)
+    is_last_with_room(size, all, reading) and every full in all {
+      if is_first_found_full(size, all, full) {
+        foresees_full(size, pickups, first, reading, min(full.day, today))
+      }
+    }
   } else {
-    is_first_found_full(size, all, reading)
+    is_first_found_full(size, all, reading) and every before in all {
+      if is_last_with_room(size, all, before) {
+        not foresees_full(size, pickups, first, before, min(reading.day, today))
+      }
+    }
   }
 }
 
 // ## What follows from them
 
+spec fn gained_between(first: Reading, last: Reading, pickups: [Pickup]) -> Int {
+  pumped = pickups.filter(it => first.day < it.day <= last.day).sum(it => Int(it.pumped))
+  pumped + last.liters - first.liters
+}
+
+spec fn shows_rate(gained: Int, days: Int) -> Bool { days >= 3 and 0 < gained <= 1 << 56 }
+
 // The rate is the oil that was gained between two readings, over the days between. There's one just
 // when they're three days apart and show new oil.
 pub spec fn is_rate_between(first: Reading, last: Reading, pickups: [Pickup], rate: Rate?) -> Bool {
-  days = time.days_between(first.day, last.day)
-  pumped = pickups.filter(it => first.day < it.day <= last.day).sum(it => Int(it.pumped))
-  gained = pumped + last.liters - first.liters
-  if days >= 3 and 0 < gained <= 1 << 56 {
+  (gained, days) = (gained_between(first, last, pickups), time.days_between(first.day, last.day))
+  if shows_rate(gained, days) {
     rate is some(known) and known.liters == gained and known.days == days
   } else {
     rate is none
