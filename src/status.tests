@@ -96,6 +96,17 @@ test "no number of reports that a drum is still full moves the day that it fille
   })
 }
 
+test "a drum stays overdue, however often a truck with no room leaves it full" with scenarios {
+  play(() => {
+    Town { office, dan, diner, .. } = Town()
+    id = add_steady_drum(office, diner, "Alley", a_day: 20, days_ago: 18)
+    for offset in -5..=0 {
+      dan.send(pickup(id, offset, 0, left: 200))
+      expect dan.send(Server.status.one(id)).forecast?.full_on == day(-8)
+    }
+  })
+}
+
 test "with no pickup, the rate comes from the 30 latest levels that count" with scenarios {
   play(() => {
     Town { office, meg, diner, .. } = Town()
