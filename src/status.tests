@@ -213,6 +213,42 @@ test "reporting that a drum is full never makes it less urgent" (visits: Visits)
   })
 }
 
+type Flow = Int where 5 <= it <= 20
+type Repeats = Int where 1 <= it <= 8
+
+// The histories reach past both limits on what's fetched, and their rate changes as they go.
+test "readings that only confirm that a drum is full never change its forecast" (
+  flow: Flow,
+  repeats: Repeats,
+) with scenarios {
+  set_time_limit(2m)
+  (is_learned_from_pickups, is_confirmed_by_pickups) =
+    each((true, true), (true, false), (false, false))
+  play(() => {
+    Town { office, meg, diner, .. } = Town()
+    id = add_drum(office, diner, "Alley")
+    for days in 0..32 {
+      if is_learned_from_pickups {
+        office.send(pickup(id, days - 120, flow + days))
+      } else {
+        _ = meg.send(level(id, days - 120, flow + days + days * days / 20))
+      }
+    }
+
+    before = meg.send(Server.status.one(id)).forecast
+    expect before is some(known) and known.full_on <= day(-repeats)
+    for offset in -repeats..0 {
+      if is_confirmed_by_pickups {
+        office.send(pickup(id, offset, 0, left: 200))
+      } else {
+        _ = meg.send(level(id, offset, 100))
+      }
+
+      expect meg.send(Server.status.one(id)).forecast == before
+    }
+  })
+}
+
 fn expect_no_less_urgent(caller: scenarios.TestClient, id: Str, change: fn()) {
   before = caller.send(Server.status.one(id)).forecast
   change()
