@@ -44,7 +44,8 @@ The brief is silent on these. Each says what the app does for now.
 Estimates
 - Amounts are whole liters, and days go by the time zone in the settings, which starts as UTC.
 - The rate is the oil gained from the oldest of the five latest pickups to the latest reading, over
-  the days between. With no pickup, it comes from the 30 latest levels that count.
+  the days between. With no pickup, it comes from the 30 latest levels that count. Pickups that left
+  the drum full, and reports that it's full now, are in addition to those five or 30.
 - Of two levels for one day, the one entered last counts.
 - Finding a drum full doesn't count if it was already seen or estimated to be full by that day, so
   it moves neither the rate nor the day that the drum filled.

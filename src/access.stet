@@ -159,14 +159,14 @@ pub fn entry(db: State, user: User, id: Str) -> Entry {
   found(db, user, db.entries.get(id), "entry")
 }
 
-// This gives the newest first, and leaves out what's been struck out.
-pub fn latest_pickups(db: State, user: User, drum_id: Str, limit: Size) -> List<Pickup> {
-  walk = db.entries.all_by(it => it.pickups).under(drum_id).reversed().limit(limit)
-  walk.values().filter_map(stored => {
-    Entry { day, measure: :pickup(pumped, left), .. } =
-      (try open(db, user, stored)) else return none
-    Pickup { day, pumped, left }
-  })
+// This leaves out what's been struck out.
+pub fn latest_pickup(db: State, user: User, drum_id: Str, before: Date?) -> Pickup? {
+  var walk = db.entries.all_by(it => it.pickups).under(drum_id)
+  if before is some(day) { walk = walk.before((drum_id, day)) }
+  newest = walk.reversed().limit(1).values()
+  Entry { day, measure: :pickup(pumped, left), .. } =
+    (try open(db, user, try newest.first())) else return none
+  Pickup { day, pumped, left }
 }
 
 // Of two levels for one day, this gives the one entered last. It leaves out what's been struck out.

@@ -3,7 +3,7 @@ import time { Date }
 import server/backend { Now, User }
 import server/private_rows { Private }
 import ./access { PlacedDrum }
-import ./filling { Forecast, Level, Reading }
+import ./filling { Forecast, Level, Pickup, Reading }
 import ./filling_spec
 import ./rows { Drum, DrumSize, Label }
 import ./state { State, day_after }
@@ -34,7 +34,7 @@ pub fn Status.new(db: State, user: User, placed: PlacedDrum, today: Date) -> Sta
   claim if access.is_saved(db, placed) { result.is_true_of(db, today) }
 
   Drum { label, size, is_retired } = placed.drum
-  pickups = access.latest_pickups(db, user, placed.id, recent_pickups)
+  pickups = latest_pickups(db, user, placed.id, size)
   levels = levels_since(db, user, placed.id, pickups.first()?.day)
   estimate = filling.estimate(size, pickups, levels, today)
   Status {
@@ -57,11 +57,24 @@ pub fn Status.new(db: State, user: User, placed: PlacedDrum, today: Date) -> Sta
   }
 }
 
-// One level a day, newest first. Corrections, and reports that a drum is still full, don't use up
-// the limit, or they would push out the day that it filled.
+// The newest comes first. One that left the drum full doesn't use up the limit, or a few visits by
+// a truck with no room would push out all that's known about the drum.
+fn latest_pickups(db: State, user: User, drum_id: Str, size: DrumSize) -> List<Pickup> {
+  var pickups = List<Pickup>(), left_full = 0
+  while pickups.size < recent_pickups + left_full {
+    pickup = access.latest_pickup(db, user, drum_id, before: pickups.last()?.day) else break
+    if pickup.left >= size { left_full += 1 }
+    pickups.push(pickup)
+  }
+
+  pickups
+}
+
+// One level a day, newest first. Corrections, and reports that a drum is now full, don't use up
+// the limit, or they would push out the levels that show when it filled.
 fn levels_since(db: State, user: User, drum_id: Str, pickup_day: Date?) -> List<Level> {
   var levels = List<Level>(), days_full = 0
-  while levels.size < recent_levels + max(0, days_full - 1) {
+  while levels.size < recent_levels + days_full {
     level = access.latest_level(db, user, drum_id, before: levels.last()?.day) else break
     if pickup_day is some(day) and level.day <= day { break }
     if level.percent == 100 and days_full == levels.size { days_full += 1 }

@@ -118,10 +118,12 @@ test "with no pickup, the rate comes from the 30 latest levels that count" with 
     // These count like any others, since the drum was later seen to have room.
     for offset in [-11, -10] { _ = meg.send(level(id, offset, 100)) }
     expect meg.send(Server.status.one(id)).forecast?.rate == filling.Rate { liters: 58, days: 29 }
+
+    // Finding it full adds to those 30.
     for offset in -1..=0 {
       _ = meg.send(level(id, offset, 100))
       expect meg.send(Server.status.one(id)).forecast?.rate
-        == filling.Rate { liters: 140, days: 29 }
+        == filling.Rate { liters: 142, days: 30 }
     }
   })
 }
