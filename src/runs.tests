@@ -70,6 +70,20 @@ test "a run can be read the day before, and completed the day after" with scenar
   })
 }
 
+test "a driver is given the truck that the dispatcher chose after sending the list"
+    with scenarios, test_tabs {
+  play(() => {
+    place = Town()
+    _ = Round(place)
+    send_list(place.office)
+    set_truck_size(place.office, 400)
+    move_clock(24h)
+    set_truck_size(place.office, 900)  // This is for the next day, as the truck may have left.
+    expect place.dan.open_tab("/runs").texts(css(".stats dd"))
+      == ["0 of 2", "0 L", "390 L", "400 L"]
+  })
+}
+
 test "only the crew see a run, and they skip only today's open stops" with scenarios {
   play(() => {
     place = Town()
