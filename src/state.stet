@@ -88,6 +88,12 @@ pub fn State.next_run_fits(self, now: Moment) -> Bool {
   load_of(run.stops) <= @settings.truck_size
 }
 
+// The drivers go by the size that's saved with their list.
+fn State.next_run_has_the_truck(self, now: Moment) -> Bool {
+  run = @runs.get(day_after(@today(now))) else return true
+  run.truck_size == @settings.truck_size
+}
+
 pub const database = saved_state.Database<State>.new()
 
 // Users sign in with an email address that they've shown is theirs. Their session is in a cookie.
@@ -173,6 +179,14 @@ pub State is saved_state.Stored {
     ) and (settings == before.settings or after.next_run_fits(tx.now))
     kept_capacity = tx.keeps_rule("a list that's sent fits in the truck", lists_fit)
     proved require kept_capacity
+
+    is_same_truck = runs.all_new_values(
+      before.runs,
+      run => run.truck_size,
+      size => size == settings.truck_size,
+    ) and (settings == before.settings or after.next_run_has_the_truck(tx.now))
+    kept_truck = tx.keeps_rule("tomorrow's list is for the truck in the settings", is_same_truck)
+    proved require kept_truck
 
     may_skip = tx.role >= Role.driver.rank() or skips.all_changes(before.skips, (_, _, _) => false)
     kept_skips = tx.keeps_rule("only the crew skip a stop", may_skip)

@@ -54,7 +54,7 @@ test "only a dispatcher can set someone else's name" {
 
 test "only a dispatcher changes the setup" {
   expect is_only_for_dispatchers(db => db.drums.put("yard", drum_at("diner")))
-  expect is_only_for_dispatchers(db => { db.settings.truck_size = 9_000 })
+  expect is_only_for_dispatchers(db => { db.settings.warning_days = 9 })
   expect is_only_for_dispatchers(db => db.restaurants.put("another", diner(id: "another")))
   expect is_only_for_dispatchers(db => db.managers.put(("meg", "bistro"), Moment.epoch()))
 }
@@ -108,7 +108,23 @@ test "only tomorrow's list is sent or taken back" {
 test "a list that's sent fits in the truck" {
   expect is_allowed("di", :admin, db => db.runs.put(tomorrow, run_of([1_000, 1_000])))
   expect not is_allowed("di", :admin, db => db.runs.put(tomorrow, run_of([1_000, 1_001])))
-  expect not is_allowed("di", :admin, db => { db.settings.truck_size = 199 })
+  expect is_allowed("di", :admin, db => change_truck(edit db, 200))
+  expect not is_allowed("di", :admin, db => change_truck(edit db, 199))
+}
+
+fn change_truck(edit db: State, truck_size: rows.TruckSize) {
+  db.settings.truck_size = truck_size
+  db.runs.put(tomorrow, Run { ..run_of([200]), truck_size })
+}
+
+test "tomorrow's list is for the truck in the settings" {
+  truck_size = each(1_999, 2_001)
+  expect is_only_for_dispatchers(db => change_truck(edit db, truck_size))
+  expect not is_allowed("di", :admin, db => { db.settings.truck_size = truck_size })
+  expect not is_allowed("di", :admin, db => db.runs.put(tomorrow, Run {
+    ..run_of([200]),
+    truck_size,
+  }))
 }
 
 test "only the crew skip a stop" {
