@@ -4,7 +4,7 @@ import time { Date }
 import tzdata
 import server/backend { Now, Staff, Tx, User }
 import ./rows { Percent, Settings, TruckSize, WarningDays }
-import ./state { State }
+import ./state { State, day_after }
 
 pub data Details {
   truck_size: TruckSize,
@@ -35,5 +35,7 @@ export mutation update(_: Staff, edit db: State, edit tx: Tx, change: Edit<Detai
     fail calls.invalid("The list that was sent for tomorrow wouldn't fit. Take it back first.")
   }
 
+  // Today's run keeps the truck that it set out with.
+  _ = db.runs.update(day_after(db.today(tx.now)), run => { run.truck_size = truck_size })
   edited
 }
