@@ -84,6 +84,19 @@ test "a driver is given the truck that the dispatcher chose after sending the li
   })
 }
 
+test "oil from a drum that isn't on the list takes room in the truck too"
+    with scenarios, test_tabs {
+  play(() => {
+    place = Town()
+    round = sent_round(place)
+    move_clock(24h)
+    place.dan.send(pickup(round.unknown, 1, 120))
+    tab = place.dan.open_tab("/runs")
+    expect tab.texts(css(".stats dd")) == ["0 of 3", "120 L", "550 L", "430 L"]
+    expect tab.has_text(css(".alert"), "120 L too much")
+  })
+}
+
 test "only the crew see a run, and they skip only today's open stops" with scenarios {
   play(() => {
     place = Town()
