@@ -97,6 +97,34 @@ test "oil from a drum that isn't on the list takes room in the truck too"
   })
 }
 
+type Amount = Int where 0 <= it <= 120
+
+// Each of the six drums may be pumped on the run's day, and that entry may then be struck out.
+test "a run's total is all that was pumped on its day, and on no other" (
+  amounts: [Amount; 6],
+  shift: u8,
+) with scenarios {
+  set_time_limit(2m)
+  play(() => {
+    place = Town()
+    Round { over, soon, near, slow, low, unknown } = sent_round(place)
+    move_clock(48h)
+    var pumped = 0
+    for i, id in [over, soon, near, slow, low, unknown] {
+      place.dan.send(pickup(id, 1, amounts[i]))
+      if (i + Int(shift)) % 3 == 0 {
+        place.dan.send(Server.entries.strike(place.dan.send(Server.entries.history(id))[0].id))
+      } else {
+        pumped += amounts[i]
+      }
+
+      for offset in [0, 2] { place.dan.send(pickup(id, offset, 7)) }
+      expect place.dan.send(Server.runs.sheet(day(1)))?.totals.pumped == pumped
+      expect place.dan.send(Server.runs.earlier(day(2))).map(run => run.pumped) == [pumped]
+    }
+  })
+}
+
 test "only the crew see a run, and they skip only today's open stops" with scenarios {
   play(() => {
     place = Town()
