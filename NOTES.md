@@ -69,5 +69,6 @@ History
 - A drum has one pickup a day, and what's pumped and left can't add up to more than its size.
 - An entry may be dated up to 180 days back. Striking one out can't be undone.
 - A stop is made when its drum has a pickup for the run's day. Only today's stops can be skipped.
+- What a run has pumped, and the room in its truck, count that day's pickups off the list too.
 - Restaurants and drums are never deleted or moved. A drum is retired, and then takes no entries.
 - No two drums in use at one restaurant have the same label.

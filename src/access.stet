@@ -205,6 +205,15 @@ pub fn run(db: State, user: User, day: Date) -> Run? {
   db.runs.get(day)
 }
 
+// There's one truck, so it carries all of this, whether or not the drums were on its list.
+pub fn pumped_on(db: State, user: User, day: Date) -> Int {
+  check_crew(user)
+  db.entries.all_with_key(it => it.pickups_by_day, day).keys().sum(id => {
+    :pickup(pumped, _) = entry(db, user, id).measure else panic("only pickups are in this index")
+    Int(pumped)
+  })
+}
+
 // The newest comes first.
 pub fn runs_before(db: State, user: User, day: Date, limit: Size) -> List<(Date, Run)> {
   check_crew(user)

@@ -13,7 +13,8 @@ pub type Outcome = open | done(pumped: Int, left: Int) | skipped(reason: Text) |
 
 pub data Visit { drum: Status, restaurant: restaurants.Details, expected: Int, outcome: Outcome }
 
-// `to_come` is what the open stops are expected to hold.
+// `pumped` includes drums that weren't on the list, and `to_come` is what the open stops are
+// expected to hold.
 pub data Totals {
   day: Date,
   stops: Int = 0,
@@ -59,13 +60,16 @@ fn outcome_of(db: State, user: User, day: Date, drum_id: Str) -> Outcome {
 }
 
 fn totals_of(db: State, user: User, day: Date, run: Run) -> Totals {
-  var totals = Totals { day, stops: run.stops.size, expected: rows.load_of(run.stops) }
+  var totals = Totals {
+    day,
+    stops: run.stops.size,
+    expected: rows.load_of(run.stops),
+    pumped: access.pumped_on(db, user, day),
+  }
+
   for stop in run.stops {
     match outcome_of(db, user, day, stop.drum_id) {
-      :done(pumped, _) => {
-        totals.done += 1
-        totals.pumped += pumped
-      }
+      :done(_, _) => totals.done += 1
       :open => totals.to_come += stop.liters
       :skipped(_) | :retired => {}
     }

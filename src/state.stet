@@ -15,11 +15,12 @@ pub DrumIndexes is store.Indexes<Text, Private<Drum>> {
   fn add_keys(edit self, _id: Text, stored: Private<Drum>) { @restaurant.add(stored.owner) }
 }
 
-// Each is by drum and day. Only `history` has the entries that are struck out.
+// The first three are by drum and day. Only `history` has the entries that are struck out.
 pub data EntryIndexes {
   history: store.Index<(Text, Date)>,
   pickups: store.Index<(Text, Date)>,
   levels: store.Index<(Text, Date)>,
+  pickups_by_day: store.Index<Date>,
 }
 
 pub EntryIndexes is store.Indexes<Text, Private<Entry>> {
@@ -28,7 +29,10 @@ pub EntryIndexes is store.Indexes<Text, Private<Entry>> {
     @history.add((drum_id, day))
     if struck_by is not none { return }
     match measure {
-      :pickup(_, _) => @pickups.add_unique((drum_id, day))  // so that none is counted twice
+      :pickup(_, _) => {
+        @pickups.add_unique((drum_id, day))  // so that none is counted twice
+        @pickups_by_day.add(day)
+      }
       :level(_) => @levels.add((drum_id, day))
     }
   }

@@ -41,7 +41,7 @@ view Progress(sheet: Sheet) {
   </dl>
   if excess > 0 and totals.to_come > 0 {
     <p class="alert warning">
-      "The drums have held more than expected, so this run may be {wording.liters(excess)} too much for the truck."
+      "More has been pumped than expected, so this run may be {wording.liters(excess)} too much for the truck."
     </p>
   }
 }
