@@ -5,7 +5,7 @@ import ./entries
 import ./main { play }
 import ./plan
 import ./sending { send_list }
-import ./town { Round, Town, day, pickup, set_truck_size }
+import ./town { Round, Town, day, level, pickup, set_truck_size }
 
 // Sends a list of Over, Soon and Near, which are expected to fill a 550 L truck exactly.
 fn sent_round(place: Town) -> Round {
@@ -164,5 +164,20 @@ test "a driver isn't given an unknown drum's size as if it were an estimate"
     send_list(place.office)
     tab = place.dan.open_tab("/runs/{day(1)}")
     expect tab.texts(css(".stop hgroup p")) == ["Expect about 200 L", "Level unknown, up to 120 L"]
+  })
+}
+
+test "an unknown drum's size doesn't turn into an estimate when the drum becomes known"
+    with scenarios, test_tabs {
+  play(() => {
+    place = Town()
+    id = Round(place).unknown
+    place.office.send(pickup(id, -10, 0))
+    place.office.send(Server.plan.choose(day(1), id, :add))
+    send_list(place.office)
+    move_clock(24h)
+    _ = place.meg.send(level(id, 1, 10))
+    expect place.dan.open_tab("/runs").texts(css(".stop hgroup p"))
+      == ["Expect about 200 L", "Level unknown, up to 120 L"]
   })
 }
