@@ -181,3 +181,35 @@ test "an unknown drum's size doesn't turn into an estimate when the drum becomes
       == ["Expect about 200 L", "Level unknown, up to 120 L"]
   })
 }
+
+type Change = pump | report | strike_latest
+type Changes = List<(Bool, Change)> where it.size <= 6
+
+// Each change is to a drum that was sent as known, or else to one that was sent as unknown.
+test "a driver is told what was known when the list was sent, whatever is recorded later" (
+  changes: Changes,
+) with scenarios, test_tabs {
+  set_time_limit(2m)
+  play(() => {
+    place = Town()
+    (round, office) = (Round(place), place.office)
+    office.send(pickup(round.unknown, -10, 0))
+    office.send(Server.plan.choose(day(1), round.unknown, :add))
+    send_list(office)
+    move_clock(24h)
+    for i, (is_known, change) in changes {
+      id = if is_known { round.over } else { round.unknown }
+      standing = office.send(Server.entries.history(id)).first_where(it => it.struck_by is none)
+      match change {
+        :pump => office.send(pickup(id, i - 5, 40))
+        :report => _ = office.send(level(id, i - 5, 40))
+        :strike_latest => if standing is some(entry) {
+          office.send(Server.entries.strike(entry.id))
+        }
+      }
+
+      expect place.dan.open_tab("/runs").texts(css(".stop hgroup p"))
+        == ["Expect about 200 L", "Level unknown, up to 120 L"]
+    }
+  })
+}
