@@ -48,8 +48,9 @@ pub data Entry {
 // What a dispatcher has decided about one drum for one day, whatever its estimate says.
 pub type Choice = add | leave_out
 
-// `liters` is what the drum was expected to hold.
-pub data Stop { drum_id: Text, liters: Liters }
+// `liters` is what the drum was expected to hold, or its size if it was unknown. Lists that the
+// first release saved don't say which.
+pub data Stop { drum_id: Text, liters: Liters, is_unknown: Bool? = none }
 
 pub fn load_of(stops: [Stop]) -> Int { stops.sum(stop => Int(stop.liters)) }
 

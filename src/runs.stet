@@ -5,13 +5,21 @@ import time { Date }
 import server/backend { Now, User }
 import ./access
 import ./restaurants
-import ./rows { Reason, Run }
+import ./rows { Reason, Run, Stop }
 import ./state { State }
 import ./status { Status }
 
 pub type Outcome = open | done(pumped: Int, left: Int) | skipped(reason: Text) | retired
 
-pub data Visit { drum: Status, restaurant: restaurants.Details, expected: Int, outcome: Outcome }
+// What was known of a drum when the list was sent. An unknown one might have been full.
+pub type Expected = about(Int) | up_to(Int)
+
+pub data Visit {
+  drum: Status,
+  restaurant: restaurants.Details,
+  expected: Expected,
+  outcome: Outcome,
+}
 
 // `pumped` includes drums that weren't on the list, and `to_come` is what the open stops are
 // expected to hold.
@@ -32,15 +40,21 @@ export query sheet(user: User, db: State, now: Now, day: Date) -> Sheet? {
   today = db.today(now)
   visits = run.stops.map(stop => {
     placed = access.drum(db, user, stop.drum_id)
+    drum = Status(db, user, placed, today)
     Visit {
-      drum: Status(db, user, placed, today),
+      drum,
       restaurant: restaurants.Details(placed.restaurant),
-      expected: stop.liters,
+      expected: expected_of(stop, drum),
       outcome: outcome_of(db, user, day, stop.drum_id),
     }
   })
 
   Sheet { visits, totals: totals_of(db, user, day, run), truck_size: run.truck_size }
+}
+
+fn expected_of(stop: Stop, drum: Status) -> Expected {
+  is_unknown = stop.is_unknown else (drum.forecast is none and stop.liters == drum.size)
+  if is_unknown { :up_to(stop.liters) } else { :about(stop.liters) }
 }
 
 const earlier_runs_shown = 100

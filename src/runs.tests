@@ -4,6 +4,7 @@ import ./drums
 import ./entries
 import ./main { play }
 import ./plan
+import ./status
 import ./sending { send_list }
 import ./town { Round, Town, day, level, pickup, set_truck_size }
 
@@ -179,6 +180,19 @@ test "an unknown drum's size doesn't turn into an estimate when the drum becomes
     _ = place.meg.send(level(id, 1, 10))
     expect place.dan.open_tab("/runs").texts(css(".stop hgroup p"))
       == ["Expect about 200 L", "Level unknown, up to 120 L"]
+  })
+}
+
+test "a stop from the first release is unknown only if its drum is, and was counted as full"
+    with scenarios {
+  play(() => {
+    place = Town()
+    Round { over, unknown, .. } = Round(place)
+    shown = [(over, 200), (unknown, 120), (unknown, 90)].map(((drum_id, liters)) => {
+      expected_of(Stop { drum_id, liters }, place.dan.send(Server.status.one(drum_id)))
+    })
+
+    expect shown == [Expected.about(200), :up_to(120), :about(90)]
   })
 }
 

@@ -55,8 +55,10 @@ view StopCard(place: Int, visit: Visit, day: Date, today: Date) {
       <hgroup>
         <h3><a href="/drums/{drum.id}">{wording.name(drum)}</a></h3>
         <p>
-          if drum.forecast is none { "Level unknown, up to " } else { "Expect about " }
-          {wording.liters(visit.expected)}
+          match visit.expected {
+            :about(liters) => "Expect about {wording.liters(liters)}"
+            :up_to(liters) => "Level unknown, up to {wording.liters(liters)}"
+          }
         </p>
       </hgroup>
     </div>
