@@ -34,8 +34,12 @@ export mutation send(staff: Staff, edit db: State, now: Now, seen: Seen<Manifest
 
   day = seen.value.day
   plan.check_is_tomorrow(db, now, day)
-  stops = plan.tomorrow(staff, db, now).proposal.stops
-    .map(line => Stop { drum_id: line.drum.id, liters: line.liters, is_unknown: line.drum.forecast is none })
+  stops = plan.tomorrow(staff, db, now).proposal.stops.map(line => Stop {
+    drum_id: line.drum.id,
+    liters: line.liters,
+    is_unknown: line.drum.forecast is none,
+  })
+
   seen.check_unchanged(
     manifest_of(day, stops),
     message: "The list has just changed. Look it over, and send it again.",

@@ -1,5 +1,7 @@
+import calls { Edit }
 import test_tabs { css }
 import server/scenarios { TestClient, becomes_true, move_clock, wait }
+import ./company
 import ./main { play }
 import ./plan { rows_in }
 import ./town { Round, Town, day, level, set_truck_size }
@@ -57,6 +59,24 @@ test "the truck can't shrink under a list that's been sent" with scenarios {
     send_list(place.office)
     expect set_truck_size(place.office, 389) fails e and e.message.contains("Take it back")
     set_truck_size(place.office, 390)
+  })
+}
+
+fn set_zone(office: TestClient, zone: Str) {
+  saved = office.send(Server.company.settings())
+  _ = office.send(Server.company.update(Edit.of(saved, company.Details { ..saved, zone })))
+}
+
+test "a change of time zone can't put a sent list out of the dispatcher's reach" with scenarios {
+  play(() => {
+    place = Town()
+    (_, office) = (Round(place), place.office)
+    send_list(office)
+    set_zone(office, "Europe/Berlin")  // It's the same day there, but not in Honolulu.
+    expect set_zone(office, "Pacific/Honolulu") fails e and e.message.contains("Take it back")
+    expect set_truck_size(office, 50) fails e and e.message.contains("Take it back")
+    office.send(Server.sending.take_back(Seen.of(office.send(Server.sending.sent()) else never)))
+    set_zone(office, "Pacific/Honolulu")
   })
 }
 
