@@ -176,6 +176,12 @@ pub State is saved_state.Stored {
     kept_runs = tx.keeps_rule("only tomorrow's list is sent or taken back", only_tomorrows)
     proved require kept_runs
 
+    // The other rules on lists only look at tomorrow's, so no change may make it another day's.
+    old_today = before.today(tx.now)
+    stays_tomorrows = old_today == today or not before.runs.has(day_after(old_today))
+    kept_day = tx.keeps_rule("a list that's sent stays tomorrow's until midnight", stays_tomorrows)
+    proved require kept_day
+
     lists_fit = runs.all_new_values(
       before.runs,
       run => load_of(run.stops),

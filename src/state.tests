@@ -105,6 +105,11 @@ test "only tomorrow's list is sent or taken back" {
   expect not is_allowed("di", :admin, db => db.runs.remove(Date.from_day_number(0)))
 }
 
+test "a list that's sent stays tomorrow's until midnight" {
+  expect is_allowed("di", :admin, db => { db.settings.zone = "Europe/Berlin" })
+  expect not is_allowed("di", :admin, db => { db.settings.zone = "America/New_York" })
+}
+
 test "a list that's sent fits in the truck" {
   expect is_allowed("di", :admin, db => db.runs.put(tomorrow, run_of([1_000, 1_000])))
   expect not is_allowed("di", :admin, db => db.runs.put(tomorrow, run_of([1_000, 1_001])))
