@@ -64,6 +64,7 @@ The list
 - A list that's been sent doesn't follow later estimates. The dispatcher is told that the proposal
   has changed, and can send it again or take it back until midnight. None can be sent for today.
 - A new capacity applies to tomorrow's list, even if that's been sent, but not to today's run.
+- A time zone in which it's another day is refused until tomorrow's list has been taken back.
 
 History
 - A drum has one pickup a day, and what's pumped and left can't add up to more than its size.

@@ -30,7 +30,14 @@ export mutation update(_: Staff, edit db: State, edit tx: Tx, change: Edit<Detai
   Details { truck_size, warning_days, least_percent, zone } = edited
   if tzdata.load(zone) is none { fail calls.invalid("Choose a time zone from the list.") }
 
+  old_today = db.today(tx.now)
   db.settings = Settings { truck_size, warning_days, least_percent, zone }
+  if db.today(tx.now) != old_today and db.runs.has(day_after(old_today)) {
+    fail calls.invalid(
+      "It's another day in that time zone, and a list was sent for tomorrow. Take it back first."
+    )
+  }
+
   if not db.next_run_fits(tx.now) {
     fail calls.invalid("The list that was sent for tomorrow wouldn't fit. Take it back first.")
   }
