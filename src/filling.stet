@@ -223,12 +223,8 @@ pub proof fn full_report_never_delays(
 
   readings = readings_of(size, pickups, after_pickups(without, pickups))
   more = readings_of(size, pickups, after_pickups(with_full, pickups))
-  prove after_pickups(with_full, pickups) == [with_full[0]] + after_pickups(without, pickups)
   prove more == [Reading { day: with_full[0].day, liters: size }] + readings
   prove every reading in readings { reading.day < with_full[0].day }
-  prove every pickup in pickups {
-    any reading in readings { reading.day == pickup.day }
-  }
 
   full_reading_never_delays(size, pickups, readings, more, today)
 }
@@ -264,7 +260,7 @@ pub proof fn is_full_from_the_day_named(size: DrumSize, start: Liters, rate: Rat
 }
 
 // ## Lemmas
-// In these, `more` is the `readings` and a later one that found the drum full.
+// Here `more` is the `readings` and a later one that found the drum full.
 
 proof fn full_reading_never_delays(
   size: DrumSize,
@@ -290,6 +286,8 @@ proof fn full_reading_never_delays(
   prove more.max_by(reading => reading.day) == more[0]
   prove more.min_by(reading => reading.day) == first
   full_reading_keeps_the_rest(size, readings, more)
+
+  // If it had already been seen full, nothing changes.
   if latest.liters >= size {
     prove first_found_full(size, readings) is not none
     prove news_of_full_drum(size, pickups, more, first, today)
@@ -299,6 +297,7 @@ proof fn full_reading_never_delays(
     return
   }
 
+  // Nor does anything if it was expected to be full by then.
   prove last_with_room(size, readings) == latest and first_found_full(size, readings) is none
   rate = rate_between(first, latest, pickups) else return
   if days_to_fill(size, latest.liters, rate)
@@ -309,6 +308,7 @@ proof fn full_reading_never_delays(
     return
   }
 
+  // Otherwise it has filled sooner than expected.
   prove news_of_full_drum(size, pickups, more, first, today) == more[0]
   early_full_reading_is_sooner(size, pickups, first, latest, more[0], rate, today)
 }
@@ -345,12 +345,6 @@ proof fn early_full_reading_is_sooner(
     and forecast_from(size, full, faster, today).full_on
       <= forecast_from(size, latest, rate, today).full_on
 
-  prove pickups.filter(pickup => first.day < pickup.day <= full.day)
-    == pickups.filter(pickup => first.day < pickup.day <= latest.day)
-  prove rate_between(first, full, pickups) is not none
-
   faster = rate_between(first, full, pickups) else return
   prove forecast_from(size, full, faster, today).full_on == min(full.day, today)
-  prove min(full.day, today).day_number()
-    <= forecast_from(size, latest, rate, today).full_on.day_number()
 }
