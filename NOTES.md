@@ -4,20 +4,33 @@
 The brief is silent on these. Each says what the app does for now.
 
 - **Is a level that's dated the same day as a pickup before it or after it?** It counts as before,
-  since a manager's "it's full" is usually what brought the truck. The manager is told so.
+  since a manager's "it's full" is usually what brought the truck. The manager is told so. If the
+  drum does fill again that day, it has to be reported again the next.
 - **May old levels teach the filling rate?** No. The rate feeds today's level, so a level from
   before the latest pickup is left out of both. A drum that was known only from its levels is
-  therefore unknown again after its first pickup, until its next reading.
+  therefore unknown again after its first pickup, until its next reading. And one that stood full
+  before its pickup seems slow: 200 L that took 5 days, and was pumped after 20, gives 10 L a day.
+- **Should a break in a drum's use start its history afresh?** It doesn't. One that's put back in
+  use after months is long overdue, and once it's recorded as empty, the idle months make it seem
+  far too slow. For now, add a new drum in its place.
+- **Should a fall in the level start the rate afresh?** It doesn't. Oil that's stolen, or pumped and
+  not recorded, lowers the rate with no warning.
 - **How much history is enough?** Two readings that count, at least three days apart, that show
   some new oil.
 - **Should a drum that's reported full be proposed, even if it has no rate?** No, it's only named as
   at risk, until the dispatcher adds it. That includes one that was full within two days of its
   first reading, however long it stays full.
+- **Should a drum that has been unknown for long be called at risk?** It isn't, however old its
+  latest reading is, unless that was three quarters full.
 - **Does the list go on past a drum that doesn't fit?** No, it stops there, so a less urgent drum
   never jumps the queue by being small. The dispatcher can add a small one by hand.
 - **Should a nearly empty drum be proposed just because there's room?** No. One that's under a
   quarter full waits, unless it's at risk. The dispatcher can change that share, even to 0.
 - **How many trucks are there?** One, which makes one run a day. Every driver sees that run.
+- **May a change of time zone move the date back once the day's work has begun?** It may. Today's
+  run is then tomorrow's again, with its stops still made or skipped, and can be replaced.
+- **Should a manager's reports be limited?** They aren't, in number or by any check. One that's
+  dated back can take a drum to the head of the list, and a script could fill the server's memory.
 
 ## Rules that must always hold
 1. The proposed drums' estimated contents never exceed the truck's capacity. Nor do those of a list
@@ -48,7 +61,8 @@ Estimates
   the drum full, and reports that it's full now, are in addition to those five or 30.
 - Of two levels for one day, the one entered last counts.
 - Finding a drum full doesn't count if it was already seen or estimated to be full by that day, so
-  it moves neither the rate nor the day that the drum filled.
+  it moves neither the rate nor the day that the drum filled. But a pickup that leaves it full
+  still overtakes the levels before it, and so can put that day off.
 - A reading that a change of time zone has left in the future is taken as today's level.
 
 The list
@@ -68,6 +82,7 @@ The list
 
 History
 - A drum has one pickup a day, and what's pumped and left can't add up to more than its size.
+- The list of earlier runs has the latest 100.
 - An entry may be dated up to 180 days back. Striking one out can't be undone.
 - A stop is made when its drum has a pickup for the run's day. Only today's stops can be skipped.
 - What a run has pumped, and the room in its truck, count that day's pickups off the list too.
