@@ -45,6 +45,40 @@ test "a drum's screen follows its history, and the passing days" with scenarios,
   })
 }
 
+// Gives the rate's liters and days, what the drum holds today, and the days until it's full.
+fn outlook(caller: scenarios.TestClient, id: Str) -> (Int, Int, Int, Int) {
+  drum = caller.send(Server.status.one(id))
+  Forecast { rate, today, full_on, .. } = drum.forecast else panic("it's known")
+  (rate.liters, rate.days, today, time.days_between(drum.as_of, full_on))
+}
+
+// Adds a drum that was emptied on each of those days, of that many liters.
+fn emptied(place: Town, label: Str, pickups: [(Int, Int)]) -> Text {
+  id = add_drum(place.office, place.diner, label)
+  for (offset, pumped) in pickups { place.dan.send(pickup(id, offset, pumped)) }
+  id
+}
+
+test "a stretch that ends with a pickup of a full drum counts for half its days" with scenarios {
+  play(() => {
+    place = Town()
+    full = emptied(place, "Full", [(-22, 0), (-2, 200)])
+    expect outlook(place.meg, full) == (200, 10, 40, 8)
+    _ = place.meg.send(level(full, -17, 100))
+    expect outlook(place.meg, full) == (200, 10, 40, 8)
+    expect outlook(place.meg, emptied(place, "Nearly", [(-22, 0), (-2, 199)])) == (199, 20, 19, 19)
+  })
+}
+
+test "only that stretch is halved, rounding up, and it's still enough history" with scenarios {
+  play(() => {
+    place = Town()
+    twice = emptied(place, "Twice", [(-15, 0), (-9, 120), (-2, 200)])
+    expect outlook(place.meg, twice) == (320, 6 + 4, 64, 5)
+    expect outlook(place.meg, emptied(place, "Quick", [(-3, 0), (0, 200)])) == (200, 2, 0, 2)
+  })
+}
+
 test "no number of levels from before the latest pickup changes a drum's status" with scenarios {
   play(() => {
     Town { office, meg, diner, .. } = Town()
