@@ -3,7 +3,7 @@
 import time { Date }
 import ./filling_spec {
   agrees_with_day_named, fills_from, is_earliest, is_estimate, is_latest, stands, is_full_since,
-  is_latest_news, is_rate_between,
+  is_latest_news, is_rate_of,
 }
 import ./rows { DrumSize, Liters, Percent }
 
@@ -17,6 +17,9 @@ pub data Level { day: Date, percent: Percent }
 
 // What a drum held at the end of a day, according to a pickup or a level.
 pub data Reading { day: Date, liters: Liters }
+
+// The time from one pickup to the next, or up to a level. `gained` is negative if oil went missing.
+pub data Stretch { gained: Int, days: Int, is_halved: Bool }
 
 // The drum gained `liters` over `days`. Keeping the fraction saves rounding twice.
 pub data Rate { liters: Size, days: u32 } where liters >= 1 and days >= 1
@@ -82,7 +85,7 @@ fn estimate_from(size: DrumSize, pickups: [Pickup], readings: [Reading], today: 
     and is_earliest(readings, first)
     and is_latest_news(size, pickups, readings, first, today, last)
 
-  rate = rate_between(first, last, pickups) else return Estimate { latest, forecast: none }
+  rate = rate_between(size, first, last, pickups) else return Estimate { latest, forecast: none }
   Estimate { latest, forecast: forecast_from(size, last, rate, today) }
 }
 
@@ -99,13 +102,13 @@ fn news_of_full_drum(
   proved require any latest in readings { is_latest(readings, latest) and latest.liters >= size }
   claim readings.has(result) and is_latest_news(size, pickups, readings, first, today, result)
   claim if result.liters < size {
-    rate_between(first, result, pickups) is some(rate)
+    rate_between(size, first, result, pickups) is some(rate)
       and forecast_from(size, result, rate, today).today == size
   }
 
   full = first_found_full(size, readings) else panic("the latest reading is full")
   with_room = last_with_room(size, readings) else return full
-  rate = rate_between(first, with_room, pickups) else return full
+  rate = rate_between(size, first, with_room, pickups) else return full
   days_to_spare = max(0, time.days_between(with_room.day, min(full.day, today)))
   proof is_full_from_the_day_named(size, with_room.liters, rate, days_to_spare)
   if days_to_fill(size, with_room.liters, rate) <= days_to_spare { with_room } else { full }
@@ -142,8 +145,8 @@ fn first_found_full(size: DrumSize, readings: [Reading]) -> Reading? {
 
 // Returns none if the readings are too close together, or show no new oil. With a rate of 0, a drum
 // would look safe for ever and nobody would visit it.
-fn rate_between(first: Reading, last: Reading, pickups: [Pickup]) -> Rate? {
-  claim is_rate_between(first, last, pickups, result)
+fn rate_between(size: DrumSize, first: Reading, last: Reading, pickups: [Pickup]) -> Rate? {
+  claim is_rate_of(filling_spec.stretches(size, pickups, first, last), result)
 
   days = last.day.day_number() - first.day.day_number()
   if days < least_days { return none }
@@ -254,6 +257,17 @@ pub proof fn two_pickups_are_enough(size: DrumSize, pickups: [Pickup], today: Da
   claim estimate(size, pickups, [], today).forecast?.rate.liters == pickups[0].pumped
 }
 
+// A drum that stood full may have filled long before, so it isn't given as long again.
+pub proof fn full_drum_is_due_in_half_the_time(size: DrumSize, pickups: [Pickup], today: Date) {
+  spec days = time.days_between(pickups[1].day, pickups[0].day)
+
+  require pickups.size == 2 and pickups[0].left == 0 and pickups[1].left == 0
+  require pickups[0].pumped >= size and days >= 3
+
+  claim estimate(size, pickups, [], today).forecast is some(known)
+    and time.days_between(pickups[0].day, known.full_on) <= (days + 1) / 2
+}
+
 // The day that's named is the first on which the estimated level reaches the top.
 pub proof fn is_full_from_the_day_named(size: DrumSize, start: Liters, rate: Rate, days: Size) {
   claim (liters_after(size, start, rate, days) == size) == (days >= days_to_fill(size, start, rate))
@@ -299,7 +313,7 @@ proof fn full_reading_never_delays(
 
   // Nor does anything if it was expected to be full by then.
   prove last_with_room(size, readings) == latest and first_found_full(size, readings) is none
-  rate = rate_between(first, latest, pickups) else return
+  rate = rate_between(size, first, latest, pickups) else return
   if days_to_fill(size, latest.liters, rate)
       <= time.days_between(latest.day, min(more[0].day, today)) {
     prove news_of_full_drum(size, pickups, more, first, today) == latest
@@ -338,13 +352,13 @@ proof fn early_full_reading_is_sooner(
 ) {
   require pickups.size <= 4_000_000 and pickups.all(pickup => pickup.day <= latest.day)
   require latest.day < full.day and latest.liters < size and full.liters == size
-  require rate_between(first, latest, pickups) == rate
+  require rate_between(size, first, latest, pickups) == rate
   require days_to_fill(size, latest.liters, rate)
     > time.days_between(latest.day, min(full.day, today))
-  claim rate_between(first, full, pickups) is some(faster)
+  claim rate_between(size, first, full, pickups) is some(faster)
     and forecast_from(size, full, faster, today).full_on
       <= forecast_from(size, latest, rate, today).full_on
 
-  faster = rate_between(first, full, pickups) else return
+  faster = rate_between(size, first, full, pickups) else return
   prove forecast_from(size, full, faster, today).full_on == min(full.day, today)
 }

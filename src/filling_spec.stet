@@ -1,7 +1,7 @@
 // What an estimate has to be, as NOTES.md gives it. Only claims use this. It calls none of
 // filling.stet's functions and has its own numbers, so a slip there can't change the rule too.
 import time { Date }
-import ./filling { Estimate, Forecast, Level, Pickup, Rate, Reading }
+import ./filling { Estimate, Forecast, Level, Pickup, Rate, Reading, Stretch }
 import ./rows { DrumSize }
 
 // `all` is the readings that count.
@@ -17,7 +17,7 @@ pub spec fn is_estimate(
     any last in all {
       is_earliest(all, first)
         and is_latest_news(size, pickups, all, first, today, last)
-        and is_rate_between(first, last, pickups, estimate.forecast?.rate)
+        and is_rate_of(stretches(size, pickups, first, last), estimate.forecast?.rate)
         and if estimate.forecast is some(known) { fills_from(size, last, today, known) }
     }
   }
@@ -72,9 +72,10 @@ pub spec fn foresees_full(
   last: Reading,
   day: Date,
 ) -> Bool {
-  (gained, days) = (gained_between(first, last, pickups), time.days_between(first.day, last.day))
-  shows_rate(gained, days)
-    and last.liters + gained * max(0, time.days_between(last.day, day)) / days >= size
+  all = stretches(size, pickups, first, last)
+  shows_rate(all)
+    and last.liters + oil_in(all) * max(0, time.days_between(last.day, day)) / days_counted(all)
+      >= size
 }
 
 // The latest reading, leaving out those that found the drum full when it was already seen or
@@ -104,19 +105,52 @@ pub spec fn is_latest_news(
 
 // ## What follows from them
 
-spec fn gained_between(first: Reading, last: Reading, pickups: [Pickup]) -> Int {
-  pumped = pickups.filter(it => first.day < it.day <= last.day).sum(it => Int(it.pumped))
-  pumped + last.liters - first.liters
+// There's a stretch from each pickup to the next, and one from the latest to the `last` reading,
+// which is empty unless that's a level. With no pickup, that one is from the `first` level.
+pub spec fn stretches(
+  size: DrumSize,
+  pickups: [Pickup],
+  first: Reading,
+  last: Reading,
+) -> [Stretch] {
+  ends = pickups.filter(it => first.day < it.day <= last.day).sorted_by(it => it.day)
+  latest = start_of(first, ends, ends.size)
+  range_list(0, ends.size).map(i => up_to_pickup(size, start_of(first, ends, i), ends[i])) + [
+    Stretch {
+      gained: last.liters - latest.liters,
+      days: time.days_between(latest.day, last.day),
+      is_halved: false,
+    },
+  ]
 }
 
-spec fn shows_rate(gained: Int, days: Int) -> Bool { days >= 3 and 0 < gained <= 1 << 56 }
+pub spec fn start_of(first: Reading, ends: [Pickup], position: Int) -> Reading {
+  previous = ends.get(position - 1) else return first
+  Reading { day: previous.day, liters: previous.left }
+}
 
-// The rate is the oil that was gained between two readings, over the days between. There's one just
-// when they're three days apart and show new oil.
-pub spec fn is_rate_between(first: Reading, last: Reading, pickups: [Pickup], rate: Rate?) -> Bool {
-  (gained, days) = (gained_between(first, last, pickups), time.days_between(first.day, last.day))
-  if shows_rate(gained, days) {
-    rate is some(known) and known.liters == gained and known.days == days
+pub spec fn up_to_pickup(size: DrumSize, start: Reading, end: Pickup) -> Stretch {
+  Stretch {
+    gained: end.pumped + end.left - start.liters,
+    days: time.days_between(start.day, end.day),
+    is_halved: end.pumped + end.left >= size,
+  }
+}
+
+spec fn oil_in(all: [Stretch]) -> Int { all.sum(it => it.gained) }
+
+spec fn days_counted(all: [Stretch]) -> Int {
+  all.sum(it => if it.is_halved { (it.days + 1) / 2 } else { it.days })
+}
+
+spec fn shows_rate(all: [Stretch]) -> Bool { all.sum(it => it.days) >= 3 and oil_in(all) > 0 }
+
+// The rate is the oil that the stretches gained, over their days. One whose pickup found the drum
+// full counts for half its days, rounded up. There's a rate just when they show new oil, and last
+// three days before any halving.
+pub spec fn is_rate_of(all: [Stretch], rate: Rate?) -> Bool {
+  if shows_rate(all) {
+    rate is some(known) and known.liters == oil_in(all) and known.days == days_counted(all)
   } else {
     rate is none
   }
