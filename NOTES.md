@@ -8,8 +8,7 @@ The brief is silent on these. Each says what the app does for now.
   drum does fill again that day, it has to be reported again the next.
 - **May old levels teach the filling rate?** No. The rate feeds today's level, so a level from
   before the latest pickup is left out of both. A drum that was known only from its levels is
-  therefore unknown again after its first pickup, until its next reading. And one that stood full
-  before its pickup seems slow: 200 L that took 5 days, and was pumped after 20, gives 10 L a day.
+  therefore unknown again after its first pickup, until its next reading.
 - **Should a break in a drum's use start its history afresh?** It doesn't. One that's put back in
   use after months is long overdue, and once it's recorded as empty, the idle months make it seem
   far too slow. For now, add a new drum in its place.
@@ -56,9 +55,13 @@ The brief is silent on these. Each says what the app does for now.
 ## Other rules
 Estimates
 - Amounts are whole liters, and days go by the time zone in the settings, which starts as UTC.
-- The rate is the oil gained from the oldest of the five latest pickups to the latest reading, over
-  the days between. With no pickup, it comes from the 30 latest levels that count. Pickups that left
-  the drum full, and reports that it's full now, are in addition to those five or 30.
+- The five latest pickups are learned from, or with no pickup, the 30 latest levels that count.
+  Pickups that left the drum full, and reports that it's full now, are in addition to those.
+- A stretch is the time from one pickup to the next, or from the latest pickup to the latest level
+  that counts. A drum with no pickup has one stretch, from the earliest of its levels to the latest.
+- The rate is the oil gained in the stretches, over their days. If a pickup finds the drum full
+  (pumped and left come to its size or more), the stretch that it ends counts for half its days,
+  rounded up. One that ends in a level is never halved. "Learned over" gives the days as counted.
 - Of two levels for one day, the one entered last counts.
 - Finding a drum full doesn't count if it was already seen or estimated to be full by that day, so
   it moves neither the rate nor the day that the drum filled. But a pickup that leaves it full

@@ -148,12 +148,40 @@ fn first_found_full(size: DrumSize, readings: [Reading]) -> Reading? {
 fn rate_between(size: DrumSize, first: Reading, last: Reading, pickups: [Pickup]) -> Rate? {
   claim is_rate_of(filling_spec.stretches(size, pickups, first, last), result)
 
-  days = last.day.day_number() - first.day.day_number()
-  if days < least_days { return none }
-  pumped =
-    pickups.filter(pickup => first.day < pickup.day <= last.day).sum(pickup => Int(pickup.pumped))
-  gained = try Size.of(pumped + last.liters - first.liters)
-  if gained > 0 { Rate { liters: gained, days: u32(days) } } else { none }
+  stretches = stretches_between(size, first, last, pickups)
+  if stretches.sum(stretch => stretch.days) < least_days { return none }
+  gained = stretches.sum(stretch => stretch.gained)
+  if gained <= 0 { return none }
+  Rate { liters: gained, days: u32(stretches.sum(days_filling)) }
+}
+
+// Nobody knows when a drum that was found full had filled, so we take it to be halfway.
+fn days_filling(stretch: Stretch) -> Int {
+  if stretch.is_halved { stretch.days.ceil_div(2) } else { stretch.days }
+}
+
+// The final one is empty if `last` is a pickup's reading.
+fn stretches_between(
+  size: DrumSize,
+  first: Reading,
+  last: Reading,
+  pickups: [Pickup],
+) -> List<Stretch> {
+  claim result == filling_spec.stretches(size, pickups, first, last)
+
+  var stretches = List<Stretch>(), start = first
+  for pickup in pickups.filter(it => first.day < it.day <= last.day).sorted_by(it => it.day) {
+    found = Int(pickup.pumped) + pickup.left
+    stretches.push(Stretch(start, pickup.day, found, is_halved: found >= size))
+    start = Reading { day: pickup.day, liters: pickup.left }
+  }
+
+  stretches.push(Stretch(start, last.day, last.liters))
+  stretches
+}
+
+fn Stretch.new(start: Reading, end: Date, found: Int, is_halved: Bool = false) -> Stretch {
+  Stretch { gained: found - start.liters, days: time.days_between(start.day, end), is_halved }
 }
 
 fn forecast_from(size: DrumSize, last: Reading, rate: Rate, today: Date) -> Forecast {

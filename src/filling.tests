@@ -101,7 +101,17 @@ test "a reading that a change of time zone has left in the future counts as toda
 test "oil that's pumped after a drum is first found full isn't squeezed into the days before" {
   // This much can be left in a drum whose size was corrected afterward.
   pickups = [pickup(1, 50), pickup(5, 100, left: 200), pickup(15, 100, left: 200)]
-  expect on_the_20th(pickups)?.rate == Rate { liters: 300, days: 4 }
+  expect on_the_20th(pickups)?.rate == Rate { liters: 300, days: 2 }
+}
+
+test "a pickup finds a drum full if what it pumps and leaves come to its size" {
+  expect on_the_20th([pickup(1, 0), pickup(10, 150, left: 50)])?.rate.days == 5
+  expect on_the_20th([pickup(1, 0), pickup(10, 150, left: 49)])?.rate.days == 9
+}
+
+test "a stretch that ends in a level is never halved" {
+  expect on_the_20th([pickup(1, 200)], [level(10, 100)])?.rate.days == 9
+  expect on_the_20th([], [level(1, 0), level(10, 100)])?.rate.days == 9
 }
 
 test "a drum that would outlast the calendar is given its last day" {
