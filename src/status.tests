@@ -79,6 +79,22 @@ test "only that stretch is halved, rounding up, and it's still enough history" w
   })
 }
 
+test "a drum whose oil was stolen keeps its rate, and fills on from its latest reading"
+    with scenarios {
+  play(() => {
+    place = Town()
+    robbed = emptied(place, "Robbed", [(-40, 0), (-30, 180), (-20, 0), (-10, 0)])
+    expect outlook(place.meg, robbed) == (180, 10, 180, 2)
+
+    reported = emptied(place, "Reported", [(-20, 0), (-12, 160)])
+    for (offset, percent) in [(-4, 80), (-2, 0)] {
+      _ = place.meg.send(level(reported, offset, percent))
+    }
+
+    expect outlook(place.meg, reported) == (160, 8, 40, 8)
+  })
+}
+
 test "no number of levels from before the latest pickup changes a drum's status" with scenarios {
   play(() => {
     Town { office, meg, diner, .. } = Town()
