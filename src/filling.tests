@@ -141,3 +141,24 @@ test "a steady kitchen is learned exactly, whenever the truck comes" (
   today = day.plus_days(wait) else panic("that's a date")
   expect estimate(1_000, pickups, [], today).forecast?.today == held + flow * wait
 }
+
+// A thief leaves no more than the last pickup did. The final visit is a manager's look inside.
+test "a steady kitchen is learned exactly, however often its new oil is stolen" (
+  flow: Flow,
+  first: Gap,
+  visits: List<(Gap, Percent?)>,
+  wait: Gap,
+) {
+  var day = march(1), held = 0
+  var pickups: List<Pickup> = [Pickup { day, pumped: 77 }]
+  for (gap, share_not_stolen) in [(first, none)] + visits {
+    day = day.plus_days(gap) else panic("that's a date")
+    found = if share_not_stolen is some(share) { held * share / 100 } else { held + flow * gap }
+    held = found / 2
+    pickups.push(Pickup { day, pumped: found - held, left: held })
+  }
+
+  seen = Level { day: day.plus_days(wait) else panic("that's a date"), percent: held / 10 }
+  today = seen.day.plus_days(wait) else panic("that's a date")
+  expect estimate(1_000, pickups, [seen], today).forecast?.today == 10 * seen.percent + flow * wait
+}

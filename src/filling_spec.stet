@@ -137,17 +137,19 @@ pub spec fn up_to_pickup(size: DrumSize, start: Reading, end: Pickup) -> Stretch
   }
 }
 
-spec fn oil_in(all: [Stretch]) -> Int { all.sum(it => it.gained) }
+spec fn with_new_oil(all: [Stretch]) -> [Stretch] { all.filter(it => it.gained > 0) }
+
+spec fn oil_in(all: [Stretch]) -> Int { with_new_oil(all).sum(it => it.gained) }
 
 spec fn days_counted(all: [Stretch]) -> Int {
-  all.sum(it => if it.is_halved { (it.days + 1) / 2 } else { it.days })
+  with_new_oil(all).sum(it => if it.is_halved { (it.days + 1) / 2 } else { it.days })
 }
 
-spec fn shows_rate(all: [Stretch]) -> Bool { all.sum(it => it.days) >= 3 and oil_in(all) > 0 }
+spec fn shows_rate(all: [Stretch]) -> Bool { with_new_oil(all).sum(it => it.days) >= 3 }
 
-// The rate is the oil that the stretches gained, over their days. One whose pickup found the drum
-// full counts for half its days, rounded up. There's a rate just when they show new oil, and last
-// three days before any halving.
+// The rate is the oil in the stretches that show new oil, over their days. One whose pickup found
+// the drum full counts for half its days, rounded up. There's a rate just when they last three days
+// before any halving.
 pub spec fn is_rate_of(all: [Stretch], rate: Rate?) -> Bool {
   if shows_rate(all) {
     rate is some(known) and known.liters == oil_in(all) and known.days == days_counted(all)
