@@ -12,10 +12,6 @@ The brief is silent on these. Each says what the app does for now.
 - **Should a break in a drum's use start its history afresh?** It doesn't. One that's put back in
   use after months is long overdue, and once it's recorded as empty, the idle months make it seem
   far too slow. For now, add a new drum in its place.
-- **Should a fall in the level start the rate afresh?** It doesn't. Oil that's stolen, or pumped and
-  not recorded, lowers the rate with no warning.
-- **How much history is enough?** Two readings that count, at least three days apart, that show
-  some new oil.
 - **Should a drum that's reported full be proposed, even if it has no rate?** No, it's only named as
   at risk, until the dispatcher adds it. That includes one that was full within two days of its
   first reading, however long it stays full.
@@ -62,6 +58,8 @@ Estimates
 - The rate is the oil gained in the stretches, over their days. If a pickup finds the drum full
   (pumped and left come to its size or more), the stretch that it ends counts for half its days,
   rounded up. One that ends in a level is never halved. "Learned over" gives the days as counted.
+- A stretch that shows no new oil, or a loss, adds neither oil nor days. The drum still fills on from
+  its latest reading. Enough history is three days in all, before any halving, in the other stretches.
 - Of two levels for one day, the one entered last counts.
 - Finding a drum full doesn't count if it was already seen or estimated to be full by that day, so
   it moves neither the rate nor the day that the drum filled. But a pickup that leaves it full

@@ -143,16 +143,14 @@ fn first_found_full(size: DrumSize, readings: [Reading]) -> Reading? {
     .min_by(reading => reading.day)
 }
 
-// Returns none if the readings are too close together, or show no new oil. With a rate of 0, a drum
-// would look safe for ever and nobody would visit it.
+// A stretch that shows no new oil says nothing about the kitchen, since its oil may have been
+// stolen. Returns none if too few days are left.
 fn rate_between(size: DrumSize, first: Reading, last: Reading, pickups: [Pickup]) -> Rate? {
   claim is_rate_of(filling_spec.stretches(size, pickups, first, last), result)
 
-  stretches = stretches_between(size, first, last, pickups)
-  if stretches.sum(stretch => stretch.days) < least_days { return none }
-  gained = stretches.sum(stretch => stretch.gained)
-  if gained <= 0 { return none }
-  Rate { liters: gained, days: u32(stretches.sum(days_filling)) }
+  gains = stretches_between(size, first, last, pickups).filter(stretch => stretch.gained > 0)
+  if gains.sum(stretch => stretch.days) < least_days { return none }
+  Rate { liters: gains.sum(stretch => stretch.gained), days: u32(gains.sum(days_filling)) }
 }
 
 // Nobody knows when a drum that was found full had filled, so we take it to be halfway.

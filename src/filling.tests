@@ -54,6 +54,17 @@ test "it takes two readings, three days apart, to know a drum" {
   expect on_the_20th([], [level(10, 10), level(13, 25)])?.today == 120
 }
 
+test "it takes three days in all, in stretches that show new oil" {
+  pickups = [pickup(1, 0), pickup(3, 40), pickup(13, 0)]
+  expect on_the_20th(pickups) is none
+  expect on_the_20th(pickups, [level(14, 10)])?.rate == Rate { liters: 60, days: 3 }
+}
+
+test "a drum with no pickup learns from its first level to its last, whatever came between" {
+  levels = [level(1, 10), level(5, 60), level(8, 0), level(11, 20)]
+  expect on_the_20th([], levels)?.rate == Rate { liters: 20, days: 10 }
+}
+
 test "a drum whose level has only fallen is unknown" {
   expect on_the_20th([], [level(10, 60), level(15, 20)]) is none
 }

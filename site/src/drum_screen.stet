@@ -74,7 +74,7 @@ view Figures(drum: Status) {
   </div>
   if drum.forecast is none {
     <p class="muted">
-      "An estimate takes two readings at least three days apart, with no oil missing between them. "
+      "An estimate takes three days in all between readings that show new oil. "
       "Every pickup is a reading, and so is a level that's dated after the latest pickup."
     </p>
   }
