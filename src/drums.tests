@@ -1,7 +1,10 @@
 import test_tabs { css }
-import server/scenarios
+import server/scenarios { move_clock }
+import ./account
+import ./filling { Rate }
 import ./main { play }
-import ./town { Town, add_drum }
+import ./status
+import ./town { Town, add_drum, add_steady_drum, level, pickup }
 
 test "a dispatcher adds a drum, corrects it, retires it and brings it back"
     with scenarios, test_tabs {
@@ -55,5 +58,38 @@ test "managers and drivers aren't offered changes to a drum, and can't make them
       expect caller.send(Server.drums.update(id, change)) fails e and e.kind is :forbidden
       expect caller.send(Server.drums.set_retired(id, true)) fails e and e.kind is :forbidden
     }
+  })
+}
+
+test "a drum that's put back in use doesn't learn from its idle months" with scenarios, test_tabs {
+  play(() => {
+    Town { office, diner, .. } = Town()
+    id = add_drum(office, diner, "Alley")
+    for (offset, pumped) in [(-9, 0), (-1, 160)] { office.send(pickup(id, offset, pumped)) }
+    office.send(Server.drums.set_retired(id, true))
+    move_clock(149 * 24h)
+    office_later = account.signed_in("admin")
+    office_later.send(Server.drums.set_retired(id, false))
+    tab = office_later.open_tab("/drums/{id}")
+    expect tab.texts(css(".stats dd")) == ["Unknown", "Unknown", "Unknown"]
+    expect tab.texts(css("tbody td:nth-child(2)")) == [
+      "Pumped 160 L (doesn't count, as the drum was put back later)",
+      "Found empty (doesn't count, as the drum was put back later)",
+    ]
+
+    office_later.send(pickup(id, 149, 0))
+    move_clock(4 * 24h)
+    expect office_later.send(level(id, 153, 50))
+    expect office_later.send(Server.status.one(id)).forecast?.rate == Rate { liters: 100, days: 4 }
+  })
+}
+
+test "a drum that's retired and put back on one day keeps its estimate" with scenarios {
+  play(() => {
+    Town { office, diner, .. } = Town()
+    id = add_steady_drum(office, diner, "Alley", a_day: 20, days_ago: 3)
+    before = office.send(Server.status.one(id))
+    for is_retired in [true, false] { office.send(Server.drums.set_retired(id, is_retired)) }
+    expect office.send(Server.status.one(id)) == before and before.forecast?.today == 60
   })
 }
