@@ -1,10 +1,12 @@
 import test_tabs { css }
 import server/scenarios { move_clock }
 import ./account
-import ./filling { Rate }
+import ./filling { Estimate, Rate }
 import ./main { play }
-import ./status
-import ./town { Town, add_drum, add_steady_drum, level, pickup }
+import ./entries
+import ./rows { Measure }
+import ./status { plain_estimate }
+import ./town { Town, add_drum, add_steady_drum, day, level, pickup }
 
 test "a dispatcher adds a drum, corrects it, retires it and brings it back"
     with scenarios, test_tabs {
@@ -91,5 +93,51 @@ test "a drum that's retired and put back on one day keeps its estimate" with sce
     before = office.send(Server.status.one(id))
     for is_retired in [true, false] { office.send(Server.drums.set_retired(id, is_retired)) }
     expect office.send(Server.status.one(id)) == before and before.forecast?.today == 60
+  })
+}
+
+type DaysAgo = Int where 0 <= it <= 3
+type Amount = Int where 0 <= it <= 100
+type Event = pump(DaysAgo, Amount) | report(DaysAgo, Amount) | retire | put_back
+
+// Each event comes after a wait of some days. An old screen may retire a drum or put it back twice.
+type Life = List<(DaysAgo, Event)> where it.size <= 12
+
+test "a drum goes by the entries since it last came back from a night or more away" (life: Life)
+    with scenarios {
+  set_time_limit(2m)
+  play(() => {
+    Town { office, diner, .. } = Town()
+    id = add_steady_drum(office, diner, "Alley", a_day: 20, days_ago: 4)
+    var history: List<(Int, Measure)> = [(-4, :pickup(100, 0)), (-9, :pickup(0, 0))]
+    var today = 0, start = -9, left_on: Int? = none
+    for (wait, event) in [(0, Event.retire)] + life + [(0, Event.put_back)] {
+      move_clock(wait * 24h)
+      today += wait
+      match event {
+        :pump(ago, pumped) => if not (office.send(pickup(id, today - ago, pumped)) fails _) {
+          history.insert(0, (today - ago, :pickup(pumped, 0)))
+        }
+        :report(ago, percent) => if left_on is none {
+          _ = office.send(level(id, today - ago, percent))
+          history.insert(0, (today - ago, :level(percent)))
+        }
+        :retire => {
+          office.send(Server.drums.set_retired(id, true))
+          left_on = left_on else today
+        }
+        :put_back => {
+          office.send(Server.drums.set_retired(id, false))
+          if left_on.take() is some(left) and left < today { start = today }
+        }
+      }
+
+      if left_on is not none { continue }
+      counted = history.filter(it => it.0 >= start).map(it => (day(it.0), it.1))
+      drum = office.send(Server.status.one(id))
+      expect Estimate { latest: drum.latest, forecast: drum.forecast }
+        == plain_estimate(counted, day(today))
+      expect office.send(Server.entries.history(id)).size == history.size
+    }
   })
 }

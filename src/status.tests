@@ -220,13 +220,13 @@ test "a status is estimated from the drum's own history, in whatever order that'
       for drum in shown {
         history = model.filter(it => it.0 == drum.id).map(it => (it.1, it.2))
         expect filling.Estimate { latest: drum.latest, forecast: drum.forecast }
-          == plain_estimate(history)
+          == plain_estimate(history, day(0))
       }
     }
   })
 }
 
-fn plain_estimate(history: [(Date, Measure)]) -> filling.Estimate {
+pub fn plain_estimate(history: [(Date, Measure)], today: Date) -> filling.Estimate {
   var pickups = List<filling.Pickup>(), levels = List<Level>()
   for (date, measure) in history {
     match measure {
@@ -236,7 +236,7 @@ fn plain_estimate(history: [(Date, Measure)]) -> filling.Estimate {
   }
 
   pickups.sort_by(it => -it.day.day_number())
-  filling.estimate(200, pickups[..min(5, pickups.size)], levels, day(0))
+  filling.estimate(200, pickups[..min(5, pickups.size)], levels, today)
 }
 
 // Each visit is the days since the one before, and what was pumped or else the level that was seen.
