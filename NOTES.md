@@ -9,9 +9,6 @@ The brief is silent on these. Each says what the app does for now.
 - **May old levels teach the filling rate?** No. The rate feeds today's level, so a level from
   before the latest pickup is left out of both. A drum that was known only from its levels is
   therefore unknown again after its first pickup, until its next reading.
-- **Should a break in a drum's use start its history afresh?** It doesn't. One that's put back in
-  use after months is long overdue, and once it's recorded as empty, the idle months make it seem
-  far too slow. For now, add a new drum in its place.
 - **Should a drum that's reported full be proposed, even if it has no rate?** No, it's only named as
   at risk, until the dispatcher adds it. That includes one that was full within two days of its
   first reading, however long it stays full.
@@ -88,4 +85,8 @@ History
 - A stop is made when its drum has a pickup for the run's day. Only today's stops can be skipped.
 - What a run has pumped, and the room in its truck, count that day's pickups off the list too.
 - Restaurants and drums are never deleted or moved. A drum is retired, and then takes no entries.
+- When a drum is put back on a later day than it was retired, only entries dated from that day count
+  toward its estimate. Older ones stay on show, marked as not counting, and can still be added.
+  Putting it back the same day changes nothing. One that was retired before the app saved the day
+  counts as retired on an earlier day, and one that had already been put back keeps its history.
 - No two drums in use at one restaurant have the same label.

@@ -1,7 +1,8 @@
 // Leaving a drum at a restaurant, describing it, and taking it away.
 import calls { Edit }
+import time { Date }
 import unicode
-import server/backend { Staff, Tx, User }
+import server/backend { Now, Staff, Tx, User }
 import server/private_rows { Private }
 import ./access { PlacedDrum }
 import ./rows { Drum, DrumSize, Label }
@@ -31,11 +32,25 @@ export mutation update(staff: Staff, edit db: State, id: Text, change: Edit<Deta
   edited
 }
 
-export mutation set_retired(staff: Staff, edit db: State, id: Text, is_retired: Bool) {
+export mutation set_retired(staff: Staff, edit db: State, now: Now, id: Text, is_retired: Bool) {
   user = User.of_staff(staff)
   var placed = access.drum(db, user, id)
-  placed.drum.is_retired = is_retired
+  if placed.drum.is_retired == is_retired { return }  // An old screen mustn't move either date.
+  today = db.today(now)
+  placed.drum = if is_retired {
+    Drum { ..placed.drum, is_retired, retired_on: today }
+  } else {
+    put_back(placed.drum, today)
+  }
+
   save(user, edit db, placed)
+}
+
+// A drum with no `retired_on` counts as retired on an earlier day.
+fn put_back(drum: Drum, today: Date) -> Drum {
+  was_brief = drum.retired_on is some(day) and today <= day
+  counts_from: Date? = if was_brief { drum.counts_from } else { today }
+  Drum { ..drum, is_retired: false, retired_on: none, counts_from }
 }
 
 fn save(user: User, edit db: State, placed: PlacedDrum) {

@@ -141,3 +141,28 @@ test "a drum goes by the entries since it last came back from a night or more aw
     }
   })
 }
+
+test "a drum that an earlier release retired counts as retired on an earlier day" {
+  saved = Drum { label: "Alley", size: 200, is_retired: true }
+  expect put_back(saved, day(0)) == Drum { label: "Alley", size: 200, counts_from: day(0) }
+}
+
+test "a level that's dated before a drum was put back is kept, and its author is told why"
+    with scenarios, test_tabs {
+  play(() => {
+    Town { office, meg, diner, .. } = Town()
+    id = add_steady_drum(office, diner, "Alley", a_day: 20, days_ago: 3)
+    office.send(Server.drums.set_retired(id, true))
+    move_clock(24h)
+    office.send(Server.drums.set_retired(id, false))
+    tab = meg.open_tab("/drums/{id}")
+    tab.click("Report the level")
+    tab.click("¾")
+    tab.type("Seen on", "{day(0)}")
+    tab.click("Send")
+    expect tab.has_text(css(".toast"), "The drum was put back in use after that day.")
+    expect tab.texts(css("tbody td:nth-child(2)"))[0]
+      == "Reported 75% full (doesn't count, as the drum was put back later)"
+    expect tab.attribute(css(".recorded"), "points") == "" and tab.count(css(".outdated")) == 1
+  })
+}

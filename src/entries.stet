@@ -12,13 +12,16 @@ import ./state { State }
 // An older date is far more likely to be a slip in the year than a late entry.
 const max_age_days = 180
 
+// Why an entry doesn't count. Only a level can be overtaken by a pickup.
+pub type Outdated = before_break | overtaken
+
 pub data Listed {
   key id: Text,
   day: Date,
   measure: Measure,
   author: Text,
   struck_by: Text?,
-  is_outdated: Bool,  // It's a level that a pickup has overtaken.
+  outdated: Outdated?,
   may_strike: Bool,
 }
 
@@ -26,16 +29,21 @@ pub data Listed {
 export query history(user: User, db: State, drum_id: Text) -> List<Listed> {
   claim if succeeds { access.may_see_drum(db, user, drum_id) }
 
-  _ = access.drum(db, user, drum_id)
+  placed = access.drum(db, user, drum_id)
   access.entries(db, user, drum_id).map((id, entry) => Listed {
     id,
     day: entry.day,
     measure: entry.measure,
     author: account.name_of(db, entry.author_id),
     struck_by: entry.struck_by.map(striker => account.name_of(db, striker)),
-    is_outdated: entry.measure is :level(_) and db.has_pickup_since(drum_id, entry.day),
+    outdated: why_outdated(db, placed, entry.day, entry.measure),
     may_strike: entry.struck_by is none and access.may_strike(user, entry),
   })
+}
+
+fn why_outdated(db: State, placed: PlacedDrum, day: Date, measure: Measure) -> Outdated? {
+  if placed.drum.was_put_back_after(day) { return :before_break }
+  if measure is :level(_) and db.has_pickup_since(placed.id, day) { :overtaken } else { none }
 }
 
 export mutation record_pickup(
@@ -63,7 +71,7 @@ export mutation record_pickup(
   add(edit db, edit tx, placed, day, :pickup(pumped, left))
 }
 
-// Returns false if a pickup has overtaken the level, which is then only kept for the record.
+// Returns false if the level is already outdated, and so is only kept for the record.
 export mutation report_level(
   user: User,
   edit db: State,
@@ -74,7 +82,7 @@ export mutation report_level(
 ) -> Bool {
   placed = access.drum(db, user, drum_id)
   add(edit db, edit tx, placed, day, :level(percent))
-  not db.has_pickup_since(drum_id, day)
+  why_outdated(db, placed, day, :level(percent)) is none
 }
 
 pub fn add(edit db: State, edit tx: Tx, placed: PlacedDrum, day: Date, measure: Measure) {

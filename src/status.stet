@@ -1,7 +1,7 @@
 // What each drum is thought to hold today, and how urgent that makes it.
 import time { Date }
 import server/backend { Now, User }
-import server/private_rows { Private }
+import server/private_rows
 import ./access { PlacedDrum }
 import ./filling { Forecast, Level, Pickup, Reading }
 import ./filling_spec
@@ -22,6 +22,7 @@ pub data Status {
   restaurant: Text,
   label: Label,
   size: DrumSize,
+  counts_from: Date? = none,
   latest: Reading?,
   forecast: Forecast?,
   urgency: Urgency,
@@ -33,9 +34,9 @@ pub fn Status.new(db: State, user: User, placed: PlacedDrum, today: Date) -> Sta
   claim result.id == placed.id and result.restaurant_id == placed.restaurant_id
   claim if access.is_saved(db, placed) { result.is_true_of(db, today) }
 
-  Drum { label, size, is_retired } = placed.drum
-  pickups = latest_pickups(db, user, placed.id, size)
-  levels = levels_since(db, user, placed.id, pickups.first()?.day)
+  Drum { label, size, is_retired, counts_from, .. } = placed.drum
+  pickups = latest_pickups(db, user, placed)
+  levels = levels_since(db, user, placed, pickups.first()?.day)
   estimate = filling.estimate(size, pickups, levels, today)
   Status {
     id: placed.id,
@@ -43,6 +44,7 @@ pub fn Status.new(db: State, user: User, placed: PlacedDrum, today: Date) -> Sta
     restaurant: placed.restaurant.name,
     label,
     size,
+    counts_from,
     latest: estimate.latest,
     forecast: if is_retired { none } else { estimate.forecast },
     urgency: if is_retired {
@@ -59,11 +61,12 @@ pub fn Status.new(db: State, user: User, placed: PlacedDrum, today: Date) -> Sta
 
 // The newest comes first. One that left the drum full doesn't use up the limit, or a few visits by
 // a truck with no room would push out all that's known about the drum.
-fn latest_pickups(db: State, user: User, drum_id: Str, size: DrumSize) -> List<Pickup> {
+fn latest_pickups(db: State, user: User, placed: PlacedDrum) -> List<Pickup> {
   var pickups = List<Pickup>(), left_full = 0
   while pickups.size < recent_pickups + left_full {
-    pickup = access.latest_pickup(db, user, drum_id, before: pickups.last()?.day) else break
-    if pickup.left >= size { left_full += 1 }
+    pickup = access.latest_pickup(db, user, placed.id, before: pickups.last()?.day) else break
+    if placed.drum.was_put_back_after(pickup.day) { break }
+    if pickup.left >= placed.drum.size { left_full += 1 }
     pickups.push(pickup)
   }
 
@@ -72,10 +75,11 @@ fn latest_pickups(db: State, user: User, drum_id: Str, size: DrumSize) -> List<P
 
 // One level a day, newest first. Corrections, and reports that a drum is now full, don't use up
 // the limit, or they would push out the levels that show when it filled.
-fn levels_since(db: State, user: User, drum_id: Str, pickup_day: Date?) -> List<Level> {
+fn levels_since(db: State, user: User, placed: PlacedDrum, pickup_day: Date?) -> List<Level> {
   var levels = List<Level>(), days_full = 0
   while levels.size < recent_levels + days_full {
-    level = access.latest_level(db, user, drum_id, before: levels.last()?.day) else break
+    level = access.latest_level(db, user, placed.id, before: levels.last()?.day) else break
+    if placed.drum.was_put_back_after(level.day) { break }
     if pickup_day is some(day) and level.day <= day { break }
     if level.percent == 100 and days_full == levels.size { days_full += 1 }
     levels.push(level)
@@ -172,8 +176,13 @@ spec fn Status.is_marked_right(self, today: Date, warning_days: Int) -> Bool {
 
 // It describes a saved drum, and is marked by the saved days of warning.
 pub spec fn Status.is_true_of(self, db: State, today: Date) -> Bool {
-  drum = Drum { label: @label, size: @size, is_retired: @urgency is :retired }
-  db.drums.row(@id) == Private(@restaurant_id, drum)
+  stored = db.drums.row(@id) else return false
+  drum = stored.read(private_rows.read_as(@restaurant_id)) else return false
+  stored.owner == @restaurant_id
+    and drum.label == @label
+    and drum.size == @size
+    and drum.counts_from == @counts_from
+    and drum.is_retired == (@urgency is :retired)
     and @as_of == today
     and if drum.is_retired {
       @forecast is none and @truck_due is none

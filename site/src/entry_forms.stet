@@ -36,8 +36,14 @@ view LevelDialog(drum: Status, on.close) {
     if await Server.entries.report_level(drum.id, day, seen) {
       toasts.show("Thank you. The level has been saved.", kind: :success)
     } else {
+      why = if drum.counts_from is some(start) and day < start {
+        "The drum was put back in use after that day."
+      } else {
+        "There was a pickup on that day or since."
+      }
+
       toasts.show(
-        "The level is in the history, but the estimate hasn't changed. There was a pickup on that day or since.",
+        "The level is in the history, but the estimate hasn't changed. {why}",
         kind: :warning,
         duration: 12s,
       )

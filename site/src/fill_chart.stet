@@ -26,7 +26,7 @@ fn points_of(drum: Status, entry: Listed) -> List<Point> {
 }
 
 fn recorded_line(drum: Status, history: [Listed]) -> List<Point> {
-  counted = history.filter(entry => entry.struck_by is none and not entry.is_outdated)
+  counted = history.filter(entry => entry.struck_by is none and entry.outdated is none)
   counted.reversed().flat_map(entry => points_of(drum, entry))
 }
 
@@ -61,7 +61,7 @@ pub view FillChart(drum: Status, history: List<Listed>) {
         at = points_of(drum, entry)[0]
         if at.x >= 0 {
           <circle
-            class.outdated={entry.is_outdated}
+            class.outdated={entry.outdated is not none}
             cx="{across(at.x)}%"
             cy="{at.y * 100 / drum.size}%"
             r="4.5"
@@ -73,7 +73,7 @@ pub view FillChart(drum: Status, history: List<Listed>) {
       <span class="key solid">"Recorded"</span>
       <span class="key dashed">"Estimated"</span>
       <span class="key dot">"Reported level"</span>
-      <span class="key dot hollow">"Overtaken by a pickup"</span>
+      <span class="key dot hollow">"No longer counts"</span>
     </figcaption>
   </figure>
 }

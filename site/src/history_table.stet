@@ -5,7 +5,7 @@ import locale
 import time { Date }
 import extra/data_table { actions_column, column }
 import widgets/dialog
-import ../../src/entries { Listed }
+import ../../src/entries { Listed, Outdated }
 import ./wording
 
 data Row {
@@ -14,15 +14,15 @@ data Row {
   what: Text,
   author: Text,
   struck_by: Text?,
-  is_outdated: Bool,
+  outdated: Outdated?,
   may_strike: Bool,
 }
 
 Row is fields.Fields
 
 fn Row.new(entry: Listed) -> Row {
-  Listed { id, day, author, struck_by, is_outdated, may_strike, .. } = entry
-  Row { id, day, what: describe(entry), author, struck_by, is_outdated, may_strike }
+  Listed { id, day, author, struck_by, outdated, may_strike, .. } = entry
+  Row { id, day, what: describe(entry), author, struck_by, outdated, may_strike }
 }
 
 pub fn describe(entry: Listed) -> Text {
@@ -58,11 +58,16 @@ pub view HistoryTable(history: List<Listed>) {
   if @table.page_count > 1 { <data_table.Footer table={@table}/> }
 }
 
+table explain(why: Outdated) -> Str {
+  :before_break => "doesn't count, as the drum was put back later"
+  :overtaken => "overtaken by a pickup"
+}
+
 view EntryText(row: Row) {
   if row.struck_by is some(name) {
     <span><del>{row.what}</del> <small class="muted">" Struck out by {name}"</small></span>
-  } else if row.is_outdated {
-    <span class="muted">{row.what} <small>" (overtaken by a pickup)"</small></span>
+  } else if row.outdated is some(why) {
+    <span class="muted">{row.what} <small>" ({explain(why)})"</small></span>
   } else {
     {row.what}
   }
