@@ -100,6 +100,30 @@ test "a drum that filled too soon to have a rate is named, however long it stays
   })
 }
 
+test "an unknown drum that's full is as urgent as the day that it was first found so"
+    with scenarios, test_tabs {
+  play(() => {
+    Town { office, meg, diner, bistro, .. } = Town()
+    set_truck_size(office, 400)
+    id = add_drum(office, diner, "A")
+    office.send(pickup(id, -6, 0))
+    for offset in [-4, 0] { _ = meg.send(level(id, offset, 100)) }
+    _ = add_steady_drum(office, bistro, "B", a_day: 20, days_ago: 15)
+    _ = add_steady_drum(office, bistro, "C", a_day: 20, days_ago: 13)
+    tab = office.open_tab("/tomorrow")
+    expect rows_in(tab, "stops") == [
+      "1 Bistro B · 200 L | For 5 days | 200 L | Fills by 20 L a day",
+      "2 Diner A · 200 L | Unknown | Unknown | Found full on Feb 25, and counted as 200 L",
+    ]
+    expect rows_in(tab, "at-risk")
+      == ["Bistro C · 200 L | For 3 days | 200 L | No room on the truck"]
+
+    tab.click("Send to the drivers")
+    expect office.open_tab("/runs/{day(1)}").texts(css(".stop hgroup p"))
+      == ["Expect about 200 L", "Level unknown, up to 200 L"]
+  })
+}
+
 test "drums that are added at the same moment can't overfill the truck" with scenarios {
   play(() => {
     place = Town()
