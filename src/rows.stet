@@ -35,12 +35,14 @@ pub data Drum {
   label: Label,
   size: DrumSize,
   is_retired: Bool = false,
-  retired_on: Date? = none,  // Earlier releases didn't save this.
+  retired_on: Date? = none,   // Earlier releases didn't save this.
   counts_from: Date? = none,  // When it was last put back after a break.
 }
 
 // Whether an entry for that day is from before a break in the drum's use, and so doesn't count.
-pub fn Drum.was_put_back_after(self, day: Date) -> Bool { @counts_from is some(start) and day < start }
+pub fn Drum.was_put_back_after(self, day: Date) -> Bool {
+  @counts_from is some(start) and day < start
+}
 
 // `left` is what stayed in the drum, as when the truck ran out of room.
 pub type Measure = pickup(pumped: Liters, left: Liters) | level(percent: Percent)

@@ -60,7 +60,7 @@ pub view HistoryTable(history: List<Listed>) {
 
 table explain(why: Outdated) -> Str {
   :before_break => "doesn't count, as the drum was put back later"
-  :overtaken => "overtaken by a pickup"
+  :overtaken    => "overtaken by a pickup"
 }
 
 view EntryText(row: Row) {
