@@ -40,19 +40,23 @@ pub spec fn are_right(db: State, today: Date, lines: [Line]) -> Bool {
   }
 }
 
-// A drum joins the queue if it's at risk or holds enough, unless the dispatcher has decided
-// otherwise or today's truck is still to come.
+// A known drum joins the queue if it's at risk or holds enough, and an unknown one if it was last
+// seen full, unless the dispatcher has decided otherwise or today's truck is still to come.
 pub spec fn is_standing(db: State, today: Date, drum: Status, standing: Standing) -> Bool {
   choice = choice_for(db, today, drum)
   is_open = choice is none and not db.awaits_truck(drum.id, today)
-  is_worth_a_stop = drum.forecast is some(known)
-    and (drum.is_at_risk(today, db.settings.warning_days)
-      or 100 * known.tomorrow >= db.settings.least_percent * drum.size)
+  is_worth_a_stop = if drum.forecast is some(known) {
+    drum.is_at_risk(today, db.settings.warning_days)
+      or 100 * known.tomorrow >= db.settings.least_percent * drum.size
+  } else {
+    drum.was_last_seen_full()
+  }
+
   match standing {
     :added => choice is some(:add)
     :left_out => choice is some(:leave_out)
     :on_todays_run => choice is none and not is_open
-    :unknown => is_open and drum.forecast is none
+    :unknown => is_open and drum.forecast is none and not is_worth_a_stop
     :due => is_open and is_worth_a_stop
     :too_empty => is_open and drum.forecast is not none and not is_worth_a_stop
   }
@@ -95,8 +99,8 @@ pub spec fn overlooks_no_full_drum(today: Date, proposal: Proposal) -> Bool {
 // that's about to overflow, and that it could have held.
 pub spec fn puts_risk_first(db: State, today: Date, proposal: Proposal) -> Bool {
   every line in proposal.at_risk {
-    is_passed_over = line.drum.forecast is some(known)
-      and known.tomorrow <= db.settings.truck_size
+    is_passed_over = (line.drum.forecast is not none or line.drum.was_last_seen_full())
+      and line.liters <= db.settings.truck_size
       and choice_for(db, today, line.drum) is none
       and not db.awaits_truck(line.drum.id, today)
     if is_passed_over {

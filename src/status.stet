@@ -157,6 +157,10 @@ export query one(user: User, db: State, now: Now, id: Text) -> Status {
 // ## What a status has to say
 // Only claims use these. They give the rules in terms of the estimate, and not of `urgency_of`.
 
+pub spec fn Status.was_last_seen_full(self) -> Bool {
+  @latest is some(seen) and seen.liters >= @size
+}
+
 // It's full within the days of warning, or it's unknown and was last seen three quarters full.
 pub spec fn Status.is_at_risk(self, today: Date, warning_days: Int) -> Bool {
   known = @forecast else return @latest is some(seen) and seen.liters >= @size * 75 / 100
