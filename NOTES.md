@@ -9,9 +9,6 @@ The brief is silent on these. Each says what the app does for now.
 - **May old levels teach the filling rate?** No. The rate feeds today's level, so a level from
   before the latest pickup is left out of both. A drum that was known only from its levels is
   therefore unknown again after its first pickup, until its next reading.
-- **Should a drum that's reported full be proposed, even if it has no rate?** No, it's only named as
-  at risk, until the dispatcher adds it. That includes one that was full within two days of its
-  first reading, however long it stays full.
 - **Should a drum that has been unknown for long be called at risk?** It isn't, however old its
   latest reading is, unless that was three quarters full.
 - **Does the list go on past a drum that doesn't fit?** No, it stops there, so a less urgent drum
@@ -68,7 +65,9 @@ The list
 - A drum takes the room that it's estimated to need tomorrow.
 - A drum is at risk if it's full within the days of warning, which start at 3. So is an unknown one
   whose latest reading was at least three quarters full.
-- An unknown drum is only on the list if it's added by hand, and then counts as full.
+- An unknown drum whose latest reading is full is proposed like any full drum, and is as urgent as
+  the day that it was first found full since it last had room. It's still shown as unknown. Any other
+  unknown drum is only on the list if it's added by hand. Both take their whole size in the truck.
 - Drums that are added by hand get their room first. One is refused if those wouldn't all fit.
 - A drum that holds more than the whole truck is never listed, and doesn't stop the list. A driver
   can record a partial pickup on its screen.

@@ -1,11 +1,11 @@
 import test_tabs { css }
 import server/scenarios { move_clock }
 import ./account
-import ./filling { Estimate, Rate }
+import ./filling { Rate }
 import ./main { play }
 import ./entries
 import ./rows { Measure }
-import ./status { plain_estimate }
+import ./status { estimate_in, plain_estimate }
 import ./town { Town, add_drum, add_steady_drum, day, level, pickup }
 
 test "a dispatcher adds a drum, corrects it, retires it and brings it back"
@@ -134,9 +134,7 @@ test "a drum goes by the entries since it last came back from a night or more aw
 
       if left_on is not none { continue }
       counted = history.filter(it => it.0 >= start).map(it => (day(it.0), it.1))
-      drum = office.send(Server.status.one(id))
-      expect Estimate { latest: drum.latest, forecast: drum.forecast }
-        == plain_estimate(counted, day(today))
+      expect estimate_in(office.send(Server.status.one(id))) == plain_estimate(counted, day(today))
       expect office.send(Server.entries.history(id)).size == history.size
     }
   })

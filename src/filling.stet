@@ -26,8 +26,9 @@ pub data Rate { liters: Size, days: u32 } where liters >= 1 and days >= 1
 
 pub data Forecast { rate: Rate, today: Liters, tomorrow: Liters, full_on: Date }
 
-// A drum with no `forecast` is unknown.
-pub data Estimate { latest: Reading?, forecast: Forecast? }
+// A drum with no `forecast` is unknown. If such a drum was last seen full, `found_full_on` is the
+// day that it was first found so since it last had room.
+pub data Estimate { latest: Reading?, forecast: Forecast?, found_full_on: Date? = none }
 
 // The lists may be in any order, but of two levels for one day, the first one counts.
 pub fn estimate(size: DrumSize, pickups: [Pickup], levels: [Level], today: Date) -> Estimate {
@@ -85,7 +86,11 @@ fn estimate_from(size: DrumSize, pickups: [Pickup], readings: [Reading], today: 
     and is_earliest(readings, first)
     and is_latest_news(size, pickups, readings, first, today, last)
 
-  rate = rate_between(size, first, last, pickups) else return Estimate { latest, forecast: none }
+  rate = rate_between(size, first, last, pickups) else {
+    found_full_on: Date? = if last.liters >= size { min(last.day, today) } else { none }
+    return Estimate { latest, forecast: none, found_full_on }
+  }
+
   Estimate { latest, forecast: forecast_from(size, last, rate, today) }
 }
 

@@ -97,6 +97,15 @@ test "finding a drum full only counts if it wasn't expected to be full yet" {
   expect early.full_on == march(9) and early.rate == Rate { liters: 360, days: 8 }
 }
 
+test "an unknown drum goes by the day that it was first found full since it last had room" {
+  found_full =
+    estimate(200, [], [level(19, 100), level(18, 100), level(17, 90), level(9, 100)], march(20))
+  expect found_full.forecast is none and found_full.found_full_on == march(18)
+  expect estimate(200, [pickup(15, 0, left: 200)], [], march(20)).found_full_on == march(15)
+  expect estimate(200, [], [level(21, 100)], march(20)).found_full_on == march(20)
+  expect estimate(200, [], [level(19, 99), level(18, 100)], march(20)).found_full_on is none
+}
+
 test "a report of full that was corrected the same day doesn't make a drum overdue" {
   levels = [level(19, 100), level(15, 50), level(15, 100)]
   expect on_the_20th([pickup(10, 100)], levels)?.full_on == march(19)

@@ -12,13 +12,20 @@ pub spec fn is_estimate(
   today: Date,
   estimate: Estimate,
 ) -> Bool {
-  latest = estimate.latest else return all.is_empty() and estimate.forecast is none
+  latest = estimate.latest else return all.is_empty()
+    and estimate.forecast is none
+    and estimate.found_full_on is none
   is_latest(all, latest) and any first in all {
     any last in all {
       is_earliest(all, first)
         and is_latest_news(size, pickups, all, first, today, last)
         and is_rate_of(stretches(size, pickups, first, last), estimate.forecast?.rate)
         and if estimate.forecast is some(known) { fills_from(size, last, today, known) }
+        and if estimate.forecast is none and latest.liters >= size {
+          is_first_found_full(size, all, last) and estimate.found_full_on == min(last.day, today)
+        } else {
+          estimate.found_full_on is none
+        }
     }
   }
 }

@@ -64,13 +64,21 @@ test "a manager's report reaches the list while the dispatcher watches" with sce
     tab = place.office.open_tab("/tomorrow")
     place.office.send(Server.drums.set_retired(round.over, true))
     _ = place.meg.send(level(round.slow, 0, 100))
-    _ = place.meg.send(level(round.unknown, 0, 100))
+    _ = place.meg.send(level(round.unknown, 0, 90))
     expect becomes_true(
       5s,
       () => tab.is_visible("2 drums are left at risk: Bistro, Near; Diner, New."),
     )
     expect rows_in(tab, "stops")[0].starts_with("1 Diner Slow · 200 L | Today | 200 L")
-    expect rows_in(tab, "at-risk")[1] == "Diner New · 120 L | Unknown | Unknown | 120 L on Mar 1"
+    expect rows_in(tab, "at-risk")[1] == "Diner New · 120 L | Unknown | Unknown | 108 L on Mar 1"
+
+    _ = place.meg.send(level(round.unknown, 0, 100))
+    expect becomes_true(
+      5s,
+      () => tab.is_visible("2 drums are left at risk: Diner, Soon; Bistro, Near."),
+    )
+    expect rows_in(tab, "stops")[1]
+      == "2 Diner New · 120 L | Unknown | Unknown | Found full on Mar 1, and counted as 120 L"
   })
 }
 
@@ -87,7 +95,7 @@ test "an overdue drum keeps its place when its manager reports that it's full"
   })
 }
 
-test "a drum that filled too soon to have a rate is named, however long it stays full"
+test "a drum that filled too soon to have a rate is proposed, however long it stays full"
     with scenarios {
   play(() => {
     Town { office, meg, diner, .. } = Town()
@@ -95,8 +103,8 @@ test "a drum that filled too soon to have a rate is named, however long it stays
     office.send(pickup(id, -10, 100))
     for offset in [-8, 0] { _ = meg.send(level(id, offset, 100)) }
     proposal = copy office.send(Server.plan.tomorrow()).proposal
-    expect proposal.stops.is_empty()
-    expect proposal.at_risk.map(line => (line.drum.id, line.standing)) == [(id, Standing.unknown)]
+    expect proposal.stops.map(line => (line.drum.id, line.drum.forecast)) == [(id, none)]
+    expect proposal.stops[0].drum.found_full_on == day(-8) and proposal.at_risk.is_empty()
   })
 }
 

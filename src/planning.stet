@@ -87,11 +87,13 @@ fn is_queued(line: Line, truck_size: TruckSize) -> Bool {
   line.standing is :due | :added and line.liters <= truck_size
 }
 
-// The sooner a drum is full, the more urgent it is. An unknown one comes last.
+// The sooner a drum is full, the more urgent it is. An unknown one that wasn't found full comes
+// last.
 fn deadline(line: Line) -> Int {
-  claim if line.drum.forecast?.full_on is some(day) { result == day.day_number() }
+  claim if planning_spec.day_full(line) is some(day) { result == day.day_number() }
 
-  line.drum.forecast?.full_on.day_number() else Int.max_value()
+  full_on = line.drum.forecast?.full_on else line.drum.found_full_on else return Int.max_value()
+  full_on.day_number()
 }
 
 fn place_in_queue(line: Line) -> (Bool, Int, Int) {

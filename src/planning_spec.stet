@@ -1,5 +1,6 @@
 // What a proposal has to be, as NOTES.md gives it. Only claims use this. It calls none of
 // planning.stet's functions, so a slip there can't change the rule too.
+import time { Date }
 import ./planning { Line, Proposal }
 import ./rows { TruckSize }
 
@@ -11,11 +12,15 @@ pub spec fn is_in_queue(line: Line, truck_size: TruckSize) -> Bool {
   line.standing is :due | :added and line.liters <= truck_size
 }
 
-// An unknown drum counts as the last to be full.
+pub spec fn day_full(line: Line) -> Date? {
+  if line.drum.forecast is some(known) { known.full_on } else { line.drum.found_full_on }
+}
+
+// An unknown drum counts as the last to be full, unless it was found full.
 pub spec fn is_full_sooner(line: Line, other: Line) -> Bool {
-  known = line.drum.forecast else return false
-  other_known = other.drum.forecast else return true
-  known.full_on.day_number() < other_known.full_on.day_number()
+  day = day_full(line) else return false
+  other_day = day_full(other) else return true
+  day.day_number() < other_day.day_number()
 }
 
 // Room goes to the drums that were added by hand, then to the sooner full, and then to the larger.

@@ -15,7 +15,7 @@ const recent_levels = 30
 // `reported_high` is an unknown drum that was at least three quarters full at its latest reading.
 pub type Urgency = full | at_risk | reported_high | filling | unknown | retired
 
-// A drum with no `forecast` is unknown.
+// A drum with no `forecast` is unknown, and has a `found_full_on` if it was last seen full.
 pub data Status {
   key id: Text,
   restaurant_id: Text,
@@ -25,6 +25,7 @@ pub data Status {
   counts_from: Date? = none,
   latest: Reading?,
   forecast: Forecast?,
+  found_full_on: Date? = none,
   urgency: Urgency,
   as_of: Date,
   truck_due: Date? = none,
@@ -47,6 +48,7 @@ pub fn Status.new(db: State, user: User, placed: PlacedDrum, today: Date) -> Sta
     counts_from,
     latest: estimate.latest,
     forecast: if is_retired { none } else { estimate.forecast },
+    found_full_on: if is_retired { none } else { estimate.found_full_on },
     urgency: if is_retired {
       :retired
     } else {
@@ -170,6 +172,8 @@ pub spec fn Status.is_at_risk(self, today: Date, warning_days: Int) -> Bool {
 spec fn Status.is_marked_right(self, today: Date, warning_days: Int) -> Bool {
   (@urgency is :full | :at_risk | :reported_high) == @is_at_risk(today, warning_days)
     and (@urgency is :unknown | :reported_high) == (@forecast is none)
+    and (@found_full_on is not none) == (@forecast is none and @was_last_seen_full())
+    and (if @found_full_on is some(day) { day <= today })
     and if @forecast is some(known) {
       (@urgency is :full) == (time.days_between(today, known.full_on) <= 0)
         and filling_spec.agrees_with_day_named(@size, known, today)

@@ -219,11 +219,15 @@ test "a status is estimated from the drum's own history, in whatever order that'
       expect shown.map(drum => drum.id) == ids
       for drum in shown {
         history = model.filter(it => it.0 == drum.id).map(it => (it.1, it.2))
-        expect filling.Estimate { latest: drum.latest, forecast: drum.forecast }
-          == plain_estimate(history, day(0))
+        expect estimate_in(drum) == plain_estimate(history, day(0))
       }
     }
   })
+}
+
+pub fn estimate_in(drum: Status) -> filling.Estimate {
+  Status { latest, forecast, found_full_on, .. } = drum
+  filling.Estimate { latest, forecast, found_full_on }
 }
 
 pub fn plain_estimate(history: [(Date, Measure)], today: Date) -> filling.Estimate {
