@@ -77,8 +77,8 @@ test "a manager sees their own drums, and when the truck is due" with scenarios,
     expect tab.texts(css(".drum-card h3")) == ["New", "Slow", "Soon"]
     expect tab.texts(css(".drum-card p")) == [
       "Not enough history", "No readings yet",
-      "Full in 31 days", "About 45 L of 200 L", "Empty on Feb 20",
-      "Full in 2 days", "About 180 L of 200 L", "Empty on Feb 11",
+      "Full in 31 days", "About 45 L of 200 L", "Last seen empty on Feb 20",
+      "Full in 2 days", "About 180 L of 200 L", "Last seen empty on Feb 11",
     ]
 
     send_list(place.office)

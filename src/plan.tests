@@ -70,7 +70,8 @@ test "a manager's report reaches the list while the dispatcher watches" with sce
       () => tab.is_visible("2 drums are left at risk: Bistro, Near; Diner, New."),
     )
     expect rows_in(tab, "stops")[0].starts_with("1 Diner Slow · 200 L | Today | 200 L")
-    expect rows_in(tab, "at-risk")[1] == "Diner New · 120 L | Unknown | Unknown | 108 L on Mar 1"
+    expect rows_in(tab, "at-risk")[1]
+      == "Diner New · 120 L | Unknown | Unknown | Last seen at 108 L on Mar 1"
 
     _ = place.meg.send(level(round.unknown, 0, 100))
     expect becomes_true(

@@ -44,8 +44,8 @@ pub fn outlook(drum: Status) -> Text {
 
 pub fn latest_reading(drum: Status) -> Text {
   reading = drum.latest else return "No readings yet"
-  amount: Text = if reading.liters == 0 { "Empty" } else { liters(reading.liters) }
-  "{amount} on {locale.date(reading.day, :month_and_day)}"
+  amount: Text = if reading.liters == 0 { "empty" } else { "at {liters(reading.liters)}" }
+  "Last seen {amount} on {locale.date(reading.day, :month_and_day)}"
 }
 
 pub fn pickup(pumped: Int, left: Int) -> Text {
