@@ -133,6 +133,30 @@ test "an unknown drum that's full is as urgent as the day that it was first foun
   })
 }
 
+test "an unknown drum is named once its latest reading is 14 days old, but isn't proposed"
+    with scenarios, test_tabs {
+  play(() => {
+    Town { office, meg, diner, .. } = Town()
+    _ = meg.send(level(add_drum(office, diner, "Alley"), -13, 70))
+    tab = office.open_tab("/tomorrow")
+    expect rows_in(tab, "at-risk").is_empty()
+    expect rows_in(tab, "unknown")
+      == ["Diner Alley · 200 L | Unknown | Unknown | Last seen at 140 L on Feb 16"]
+
+    _ = meg.send(level(add_drum(office, diner, "High"), -40, 75))
+    _ = add_drum(office, diner, "New")
+    move_clock(24h)
+    tab.reload()
+    expect rows_in(tab, "at-risk") == [
+      "Diner Alley · 200 L | Unknown | Unknown | Needs a reading Last seen at 140 L on Feb 16",
+      "Diner High · 200 L | Unknown | Unknown | Last seen at 150 L on Jan 20",
+      "Diner New · 200 L | Unknown | Unknown | Needs a reading No readings yet",
+    ]
+    expect rows_in(tab, "unknown").is_empty()
+    expect office.send(Server.plan.tomorrow()).proposal.stops.is_empty()
+  })
+}
+
 test "drums that are added at the same moment can't overfill the truck" with scenarios {
   play(() => {
     place = Town()
