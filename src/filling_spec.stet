@@ -12,9 +12,8 @@ pub spec fn is_estimate(
   today: Date,
   estimate: Estimate,
 ) -> Bool {
-  latest = estimate.latest else return all.is_empty()
-    and estimate.forecast is none
-    and estimate.found_full_on is none
+  latest = estimate.latest
+    else return all.is_empty() and estimate.forecast is none and estimate.found_full_on is none
   is_latest(all, latest) and any first in all {
     any last in all {
       is_earliest(all, first)

@@ -5,8 +5,8 @@ import time { Date }
 import server/backend { Now, Staff, User }
 import ./access
 import ./plan_spec {
-  are_right, follows_the_queue, has_every_drum, is_dispatcher, is_in_use, names_those_at_risk,
-  overlooks_no_full_drum, puts_risk_first,
+  are_right, follows_the_queue, forgets_no_drum, has_every_drum, is_dispatcher, is_in_use,
+  names_those_at_risk, overlooks_no_full_drum, puts_risk_first,
 }
 import ./planning { Line, Proposal, Standing }
 import ./planning_spec { all_lines }
@@ -27,6 +27,7 @@ export query tomorrow(staff: Staff, db: State, now: Now) -> Plan {
   claim if succeeds { follows_the_queue(db.settings.truck_size, result.proposal) }
   claim if succeeds { names_those_at_risk(db, db.today(now), result.proposal) }
   claim if succeeds { overlooks_no_full_drum(db.today(now), result.proposal) }
+  claim if succeeds { forgets_no_drum(db.today(now), result.proposal) }
   claim if succeeds { puts_risk_first(db, db.today(now), result.proposal) }
 
   today = db.today(now)

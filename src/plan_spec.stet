@@ -95,6 +95,15 @@ pub spec fn overlooks_no_full_drum(today: Date, proposal: Proposal) -> Bool {
   }
 }
 
+// No drum drops out of sight. One that's neither listed nor named has a forecast, or someone has
+// looked inside it in the last two weeks.
+pub spec fn forgets_no_drum(today: Date, proposal: Proposal) -> Bool {
+  every line in proposal.can_wait + proposal.unknown {
+    line.drum.forecast is not none
+      or (line.drum.latest is some(seen) and today.day_number() - seen.day.day_number() <= 13)
+  }
+}
+
 // Unless someone decided so, the truck never goes to a drum that could wait while it leaves one
 // that's about to overflow, and that it could have held.
 pub spec fn puts_risk_first(db: State, today: Date, proposal: Proposal) -> Bool {
@@ -139,6 +148,7 @@ pub proof fn rules_prevent_harm(db: State, today: Date, proposal: Proposal) {
   require every line in proposal.can_wait { line.drum.urgency is :filling }
   claim names_those_at_risk(db, today, proposal)
   claim overlooks_no_full_drum(today, proposal)
+  claim forgets_no_drum(today, proposal)
   claim puts_risk_first(db, today, proposal)
 
   prove every line in proposal.at_risk { not proposal.stops.has(line) }

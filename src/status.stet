@@ -163,10 +163,19 @@ pub spec fn Status.was_last_seen_full(self) -> Bool {
   @latest is some(seen) and seen.liters >= @size
 }
 
-// It's full within the days of warning, or it's unknown and was last seen three quarters full.
+// It's full within the days of warning. Or it's unknown, and was last seen three quarters full, or
+// 14 days ago or more, or never.
 pub spec fn Status.is_at_risk(self, today: Date, warning_days: Int) -> Bool {
-  known = @forecast else return @latest is some(seen) and seen.liters >= @size * 75 / 100
+  known = @forecast else return @was_last_seen_high() or not @was_seen_lately(today)
   time.days_between(today, known.full_on) <= warning_days
+}
+
+spec fn Status.was_last_seen_high(self) -> Bool {
+  @latest is some(seen) and seen.liters >= @size * 75 / 100
+}
+
+spec fn Status.was_seen_lately(self, today: Date) -> Bool {
+  @latest is some(seen) and time.days_between(seen.day, today) < 14
 }
 
 spec fn Status.is_marked_right(self, today: Date, warning_days: Int) -> Bool {

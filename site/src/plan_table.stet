@@ -74,8 +74,7 @@ view PlanCell(day: Date, row: Row, field: Str, is_stop: Bool) {
 fn note(line: Line, is_stop: Bool) -> Text {
   match line.standing {
     :due | :added if not is_stop => "No room on the truck"
-    :due if line.drum.found_full_on is some(day) =>
-      "Found full on {locale.date(day, :month_and_day)}, and counted as {wording.liters(line.liters)}"
+    :due if line.drum.found_full_on is some(day) => "Found full on {locale.date(day, :month_and_day)}, and counted as {wording.liters(line.liters)}"
     :due => "Fills by {wording.filling_rate(line.drum)}"
     :added if line.drum.forecast is none => "Added, and counted as {wording.liters(line.liters)}"
     :added => "Added by hand"
