@@ -9,8 +9,6 @@ The brief is silent on these. Each says what the app does for now.
 - **May old levels teach the filling rate?** No. The rate feeds today's level, so a level from
   before the latest pickup is left out of both. A drum that was known only from its levels is
   therefore unknown again after its first pickup, until its next reading.
-- **Should a drum that has been unknown for long be called at risk?** It isn't, however old its
-  latest reading is, unless that was three quarters full.
 - **Does the list go on past a drum that doesn't fit?** No, it stops there, so a less urgent drum
   never jumps the queue by being small. The dispatcher can add a small one by hand.
 - **Should a nearly empty drum be proposed just because there's room?** No. One that's under a
@@ -64,7 +62,8 @@ The list
 - A drum is as urgent as the day that it's full. On a tie, the one with more oil gets room first.
 - A drum takes the room that it's estimated to need tomorrow.
 - A drum is at risk if it's full within the days of warning, which start at 3. So is an unknown one
-  whose latest reading was at least three quarters full.
+  whose latest reading was at least three quarters full. Any other unknown drum is at risk, as "Needs
+  a reading", if it has no reading or its latest is 14 days old or more. That doesn't propose it.
 - An unknown drum whose latest reading is full is proposed like any full drum, and is as urgent as
   the day that it was first found full since it last had room. It's still shown as unknown. Any other
   unknown drum is only on the list if it's added by hand. Both take their whole size in the truck.

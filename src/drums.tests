@@ -74,6 +74,7 @@ test "a drum that's put back in use doesn't learn from its idle months" with sce
     office_later.send(Server.drums.set_retired(id, false))
     tab = office_later.open_tab("/drums/{id}")
     expect tab.texts(css(".stats dd")) == ["Unknown", "Unknown", "Unknown"]
+    expect tab.is_visible("Needs a reading")
     expect tab.texts(css("tbody td:nth-child(2)")) == [
       "Pumped 160 L (doesn't count, as the drum was put back later)",
       "Found empty (doesn't count, as the drum was put back later)",

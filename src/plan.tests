@@ -22,14 +22,16 @@ test "the list stops at the truck's capacity, and names what it leaves" with sce
       "1 Bistro Over · 200 L | For 2 days | 200 L | Fills by 20 L a day",
       "2 Diner Soon · 200 L | In 2 days | 190 L | Fills by 10 L a day",
     ]
-    expect rows_in(tab, "at-risk")
-      == ["Bistro Near · 200 L | In 3 days | 160 L | No room on the truck"]
-    expect rows_in(tab, "unknown") == ["Diner New · 120 L | Unknown | Unknown | No readings yet"]
+    expect rows_in(tab, "at-risk") == [
+      "Bistro Near · 200 L | In 3 days | 160 L | No room on the truck",
+      "Diner New · 120 L | Unknown | Unknown | Needs a reading No readings yet",
+    ]
+    expect rows_in(tab, "unknown").is_empty()
     expect rows_in(tab, "can-wait") == [
       "Diner Slow · 200 L | In 31 days | 50 L | No room on the truck",
       "Bistro Low · 200 L | In 32 days | 45 L | Not worth a stop yet",
     ]
-    expect tab.is_visible("1 drum is left at risk: Bistro, Near.")
+    expect tab.is_visible("2 drums are left at risk: Bistro, Near; Diner, New.")
     expect tab.texts(css(".stats dd")) == ["390 L", "from 2 drums", "110 L", "of 500 L"]
 
     // The tank is 300 units long.
@@ -46,9 +48,10 @@ test "a dispatcher leaves a drum out, adds an unknown one, and undoes it"
     _ = Round(place)
     tab = place.office.open_tab("/tomorrow")
     tab.click("Leave out Bistro, Over")
-    expect tab.is_visible("400 L") and tab.is_visible("1 drum is left at risk: Bistro, Over.")
+    expect tab.is_visible("400 L")
+      and tab.is_visible("2 drums are left at risk: Bistro, Over; Diner, New.")
     tab.click("Add Diner, New")
-    expect tab.is_visible("470 L")
+    expect tab.is_visible("470 L") and tab.is_visible("1 drum is left at risk: Bistro, Over.")
     expect rows_in(tab, "stops")[2]
       == "3 Diner New · 120 L | Unknown | Unknown | Added, and counted as 120 L"
     tab.click("Undo Bistro, Over")
@@ -65,10 +68,8 @@ test "a manager's report reaches the list while the dispatcher watches" with sce
     place.office.send(Server.drums.set_retired(round.over, true))
     _ = place.meg.send(level(round.slow, 0, 100))
     _ = place.meg.send(level(round.unknown, 0, 90))
-    expect becomes_true(
-      5s,
-      () => tab.is_visible("2 drums are left at risk: Bistro, Near; Diner, New."),
-    )
+    expect becomes_true(5s, () => tab.is_visible("Last seen at 108 L on Mar 1"))
+    expect tab.is_visible("2 drums are left at risk: Bistro, Near; Diner, New.")
     expect rows_in(tab, "stops")[0].starts_with("1 Diner Slow · 200 L | Today | 200 L")
     expect rows_in(tab, "at-risk")[1]
       == "Diner New · 120 L | Unknown | Unknown | Last seen at 108 L on Mar 1"
@@ -195,7 +196,7 @@ test "a longer warning puts more drums at risk, and those are proposed however e
     _ = office.send(Server.company.update(Edit.of(saved, edited)))
     move_clock(48h)
     expect office.open_tab("/tomorrow").is_visible(
-      "5 drums are left at risk: Bistro, Over; Diner, Soon; Bistro, Near; Diner, Slow; and 1 more."
+      "6 drums are left at risk: Bistro, Over; Diner, Soon; Bistro, Near; Diner, Slow; and 2 more."
     )
 
     set_truck_size(office, 2_000)

@@ -143,7 +143,10 @@ pub proof fn order_is_ignored(db: State, today: Date, lines: [Line], shown: [Lin
 pub proof fn rules_prevent_harm(db: State, today: Date, proposal: Proposal) {
   require are_right(db, today, all_lines(proposal))
   require nobody_jumps_the_queue(db.settings.truck_size, all_lines(proposal), proposal.stops)
-  require every line in proposal.at_risk { line.drum.urgency is :full | :at_risk | :reported_high }
+  require every line in proposal.at_risk {
+    line.drum.urgency is :full | :at_risk | :reported_high | :needs_reading
+  }
+
   require every line in proposal.unknown { line.drum.urgency is :unknown }
   require every line in proposal.can_wait { line.drum.urgency is :filling }
   claim names_those_at_risk(db, today, proposal)

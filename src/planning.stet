@@ -42,12 +42,15 @@ pub fn propose(truck_size: TruckSize, lines: [Line]) -> Proposal {
 
   // No drum is left to overflow without being named, and no other is named.
   claim every line in lines {
-    if line.drum.urgency is :full | :at_risk | :reported_high {
+    if line.drum.urgency is :full | :at_risk | :reported_high | :needs_reading {
       result.stops.has(line) or result.at_risk.has(line)
     }
   }
 
-  claim every line in result.at_risk { line.drum.urgency is :full | :at_risk | :reported_high }
+  claim every line in result.at_risk {
+    line.drum.urgency is :full | :at_risk | :reported_high | :needs_reading
+  }
+
   claim every line in result.unknown { line.drum.urgency is :unknown }
   claim every line in result.can_wait { line.drum.urgency is :filling }
 
@@ -76,7 +79,9 @@ pub fn propose(truck_size: TruckSize, lines: [Line]) -> Proposal {
 
   Proposal {
     stops,
-    at_risk: left.filter(line => line.drum.urgency is :full | :at_risk | :reported_high),
+    at_risk: left.filter(
+      line => line.drum.urgency is :full | :at_risk | :reported_high | :needs_reading
+    ),
     unknown: left.filter(line => line.drum.urgency is :unknown),
     can_wait: left.filter(line => line.drum.urgency is :filling),
   }

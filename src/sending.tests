@@ -99,6 +99,7 @@ test "after midnight the list is fixed, and its drums aren't proposed twice"
     expect rows_in(tab, "at-risk") == [
       "Bistro Over · 200 L | For 3 days | 200 L | Still on today's run",
       "Diner Soon · 200 L | Tomorrow | 200 L | Still on today's run",
+      "Diner New · 120 L | Unknown | Unknown | Needs a reading No readings yet",
     ]
   })
 }

@@ -12,8 +12,12 @@ import ./state { State, day_after }
 const recent_pickups = 5
 const recent_levels = 30
 
-// `reported_high` is an unknown drum that was at least three quarters full at its latest reading.
-pub type Urgency = full | at_risk | reported_high | filling | unknown | retired
+// An unknown drum that has gone this long without a reading could hold anything.
+const days_until_stale = 14
+
+// Two kinds of unknown drum are at risk. One that's `reported_high` was at least three quarters
+// full at its latest reading, and one that `needs_reading` has no recent one.
+pub type Urgency = full | at_risk | reported_high | needs_reading | filling | unknown | retired
 
 // A drum with no `forecast` is unknown, and has a `found_full_on` if it was last seen full.
 pub data Status {
@@ -96,11 +100,13 @@ fn urgency_of(
   today: Date,
   warning_days: Int,
 ) -> Urgency {
-  claim (result is :unknown | :reported_high) == (estimate.forecast is none)
+  claim (result is :unknown | :reported_high | :needs_reading) == (estimate.forecast is none)
 
   forecast = estimate.forecast else {
-    is_high = estimate.latest is some(reading) and reading.liters >= size * 3 / 4
-    return if is_high { :reported_high } else { :unknown }
+    seen = estimate.latest else return :needs_reading
+    if seen.liters >= size * 3 / 4 { return :reported_high }
+    is_stale = time.days_between(seen.day, today) >= days_until_stale
+    return if is_stale { :needs_reading } else { :unknown }
   }
 
   days_left = time.days_between(today, forecast.full_on)
@@ -179,8 +185,10 @@ spec fn Status.was_seen_lately(self, today: Date) -> Bool {
 }
 
 spec fn Status.is_marked_right(self, today: Date, warning_days: Int) -> Bool {
-  (@urgency is :full | :at_risk | :reported_high) == @is_at_risk(today, warning_days)
-    and (@urgency is :unknown | :reported_high) == (@forecast is none)
+  (@urgency is :full | :at_risk | :reported_high | :needs_reading)
+      == @is_at_risk(today, warning_days)
+    and (@urgency is :unknown | :reported_high | :needs_reading) == (@forecast is none)
+    and (if @forecast is none { (@urgency is :reported_high) == @was_last_seen_high() })
     and (@found_full_on is not none) == (@forecast is none and @was_last_seen_full())
     and (if @found_full_on is some(day) { day <= today })
     and if @forecast is some(known) {

@@ -16,12 +16,14 @@ test "the table has each drum's figures, most urgent first" with scenarios, test
     _ = add_steady_drum(office, bistro, "Near", a_day: 10, days_ago: 17)
     _ = add_steady_drum(office, bistro, "Over", a_day: 20, days_ago: 12)
     _ = dan.send(level(add_drum(office, diner, "High"), -1, 75))
+    _ = dan.send(level(add_drum(office, diner, "Young"), -1, 10))
     expect dan.open_tab("/drums").texts(css("tbody td")).chunks(6).map(row => row.join(" | ")) == [
       "Bistro Over · 200 L | Full | 200 L | For 2 days | 20 L a day | Last seen empty on Feb 17",
       "Bistro Near · 200 L | At risk | 170 L | In 3 days | 10 L a day | Last seen empty on Feb 12",
       "Diner High · 200 L | Reported high | Unknown | Unknown | Unknown | Last seen at 150 L on Feb 28",
+      "Diner New · 200 L | Needs a reading | Unknown | Unknown | Unknown | No readings yet",
       "Diner Slow · 200 L | Has room | 160 L | In 4 days | 10 L a day | Last seen empty on Feb 13",
-      "Diner New · 200 L | Unknown | Unknown | Unknown | Unknown | No readings yet",
+      "Diner Young · 200 L | Unknown | Unknown | Unknown | Unknown | Last seen at 20 L on Feb 28",
     ]
   })
 }

@@ -32,16 +32,17 @@ pub view LevelBar(liters: Int, size: Int) {
 }
 
 pub table tone(urgency: Urgency) -> Literal {
-  :full                      => "danger"
-  :at_risk or :reported_high => "warning"
-  :filling                   => "success"
-  :unknown or :retired       => "muted"
+  :full                                        => "danger"
+  :at_risk or :reported_high or :needs_reading => "warning"
+  :filling                                     => "success"
+  :unknown or :retired                         => "muted"
 }
 
 pub table describe(urgency: Urgency) -> Str {
   :full          => "Full"
   :at_risk       => "At risk"
   :reported_high => "Reported high"
+  :needs_reading => "Needs a reading"
   :filling       => "Has room"
   :unknown       => "Unknown"
   :retired       => "Retired"

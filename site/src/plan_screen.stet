@@ -46,7 +46,7 @@ view PlanScreen() at "/tomorrow" in Shell {
     "The most urgent comes first, and the list stops when the next drum wouldn't fit."
   </PlanTable>
   <PlanTable id="at-risk" title="Left at risk" day={@next.day} lines={@proposal.at_risk}>
-    "These are full within {@next.warning_days.with_noun("day", "days")} or were reported high, and aren't on the list."
+    "These are full within {@next.warning_days.with_noun("day", "days")}, were reported high or need a reading, and aren't on the list."
   </PlanTable>
   <PlanTable id="unknown" title="Not enough history" day={@next.day} lines={@proposal.unknown}>
     "If you add one, the truck keeps room for the whole drum."

@@ -6,7 +6,7 @@ import extra/data_table { actions_column, column }
 import ../../src/plan
 import ../../src/planning { Line, Standing }
 import ./drums_screen { DrumLink }
-import ./gauges { LevelBar }
+import ./gauges { LevelBar, UrgencyBadge }
 import ./wording
 
 data Row { place: Int, line: Line }
@@ -66,7 +66,10 @@ view PlanCell(day: Date, row: Row, field: Str, is_stop: Bool) {
     } else {
       <LevelBar liters={row.line.liters} size={drum.size}/>
     }
-    "note" => <span class="muted">{note(row.line, is_stop)}</span>
+    "note" => <span class="muted">
+      if drum.urgency is :needs_reading { <UrgencyBadge urgency={drum.urgency}/> " " }
+      {note(row.line, is_stop)}
+    </span>
     else => <ChoiceButton day={day} line={row.line} is_stop={is_stop}/>
   }
 }
