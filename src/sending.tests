@@ -80,6 +80,26 @@ test "a change of time zone can't put a sent list out of the dispatcher's reach"
   })
 }
 
+test "a time zone can't move the date back while today has a run" with scenarios {
+  has_run = each(true, false)
+  play(() => {
+    place = Town()
+    (_, office) = (Round(place), place.office)
+    if has_run { send_list(office) }
+    move_clock(17h)  // It's 02:00 in UTC.
+    if has_run {
+      expect set_zone(office, "America/Los_Angeles") fails e
+        and e.message
+          == "It's an earlier day in that time zone, so a run that has begun would be reopened."
+    } else {
+      set_zone(office, "America/Los_Angeles")
+    }
+
+    set_zone(office, "Europe/Paris")
+    expect office.send(Server.company.today()) == day(1)
+  })
+}
+
 test "after midnight the list is fixed, and its drums aren't proposed twice"
     with scenarios, test_tabs {
   play(() => {
