@@ -87,6 +87,11 @@ pub spec fn stops_at(run: Run?, drum_id: Text) -> Bool {
   run is some(sent) and any stop in sent.stops { stop.drum_id == drum_id }
 }
 
+// Time zones differ by up to 26 hours, so a change of zone can cross more than one day.
+pub fn State.has_run_between(self, after: Date, through: Date) -> Bool {
+  after < through and @runs.all().after(after).through(through).keys().size > 0
+}
+
 pub fn State.next_run_fits(self, now: Moment) -> Bool {
   run = @runs.get(day_after(@today(now))) else return true
   load_of(run.stops) <= @settings.truck_size
@@ -181,6 +186,10 @@ pub State is saved_state.Stored {
     stays_tomorrows = old_today == today or not before.runs.has(day_after(old_today))
     kept_day = tx.keeps_rule("a list that's sent stays tomorrow's until midnight", stays_tomorrows)
     proved require kept_day
+
+    stays_begun = not before.has_run_between(today, old_today)
+    kept_begun = tx.keeps_rule("a run whose day has come is never to come again", stays_begun)
+    proved require kept_begun
 
     lists_fit = runs.all_new_values(
       before.runs,

@@ -105,9 +105,27 @@ test "only tomorrow's list is sent or taken back" {
   expect not is_allowed("di", :admin, db => db.runs.remove(Date.from_day_number(0)))
 }
 
+// The date is day 0 in UTC and in Berlin, and the day before in New York.
+fn may_change_zone(from: Str, to: Str, run_on: time.DayNumber) -> Bool {
+  var before = State {}, tx = saved_state.fake_tx("di", Moment.epoch(), Role.admin.rank())
+  before.settings.zone = from
+  before.runs.insert(Date.from_day_number(run_on), run_of([200]))
+  var after = copy before
+  after.settings.zone = to
+  saved_state.run_rules(before, after, edit tx)
+  tx.broken_rule is none
+}
+
 test "a list that's sent stays tomorrow's until midnight" {
-  expect is_allowed("di", :admin, db => { db.settings.zone = "Europe/Berlin" })
-  expect not is_allowed("di", :admin, db => { db.settings.zone = "America/New_York" })
+  expect may_change_zone("UTC", "Europe/Berlin", 1)
+  expect not may_change_zone("UTC", "America/New_York", 1)
+}
+
+test "a run whose day has come is never to come again" {
+  expect not may_change_zone("UTC", "America/New_York", 0)
+  expect may_change_zone("UTC", "Europe/Berlin", 0)
+  expect may_change_zone("UTC", "America/New_York", -1)
+  expect may_change_zone("America/New_York", "UTC", -1)
 }
 
 test "a list that's sent fits in the truck" {
