@@ -14,8 +14,6 @@ The brief is silent on these. Each says what the app does for now.
 - **Should a nearly empty drum be proposed just because there's room?** No. One that's under a
   quarter full waits, unless it's at risk. The dispatcher can change that share, even to 0.
 - **How many trucks are there?** One, which makes one run a day. Every driver sees that run.
-- **May a change of time zone move the date back once the day's work has begun?** It may. Today's
-  run is then tomorrow's again, with its stops still made or skipped, and can be replaced.
 - **Should a manager's reports be limited?** They aren't, in number or by any check. One that's
   dated back can take a drum to the head of the list, and a script could fill the server's memory.
 
@@ -75,6 +73,8 @@ The list
   has changed, and can send it again or take it back until midnight. None can be sent for today.
 - A new capacity applies to tomorrow's list, even if that's been sent, but not to today's run.
 - A time zone in which it's another day is refused until tomorrow's list has been taken back.
+- One in which it's an earlier day is refused while today has a run. So is one that's two days
+  behind while yesterday had a run, which would become tomorrow's.
 
 History
 - A drum has one pickup a day, and what's pumped and left can't add up to more than its size.

@@ -32,6 +32,12 @@ export mutation update(_: Staff, edit db: State, edit tx: Tx, change: Edit<Detai
 
   old_today = db.today(tx.now)
   db.settings = Settings { truck_size, warning_days, least_percent, zone }
+  if db.has_run_between(db.today(tx.now), old_today) {
+    fail calls.invalid(
+      "It's an earlier day in that time zone, so a run that has begun would be reopened."
+    )
+  }
+
   if db.today(tx.now) != old_today and db.runs.has(day_after(old_today)) {
     fail calls.invalid(
       "It's another day in that time zone, and a list was sent for tomorrow. Take it back first."

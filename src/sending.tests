@@ -100,6 +100,18 @@ test "a time zone can't move the date back while today has a run" with scenarios
   })
 }
 
+test "nor can a leap across the date line make a run that has begun tomorrow's" with scenarios {
+  play(() => {
+    place = Town()
+    (_, office) = (Round(place), place.office)
+    send_list(office)
+    move_clock(25h)  // Just after 10:00 in UTC, these two zones are two days apart.
+    set_zone(office, "Pacific/Kiritimati")
+    expect set_zone(office, "Pacific/Pago_Pago") fails e and e.message.contains("earlier day")
+    set_zone(office, "UTC")
+  })
+}
+
 test "after midnight the list is fixed, and its drums aren't proposed twice"
     with scenarios, test_tabs {
   play(() => {
