@@ -1,5 +1,5 @@
 import tasks
-import server/scenarios { anonymous, kill, start }
+import server/scenarios { anonymous, kill, move_clock, start }
 import ./drums
 import ./main { play }
 import ./town { Town, add_drum, day, level, pickup }
@@ -46,6 +46,25 @@ test "an entry is struck out by its author or a dispatcher, and can then be ente
 
     expect dan.send(Server.entries.history(id)).map(it => it.struck_by else "")
       == ["", "Admin", "dan"]
+  })
+}
+
+test "a manager may enter 20 reports a day for each drum" with scenarios {
+  last_date = each(0, -30)
+  play(() => {
+    Town { office, dan, meg, diner, .. } = Town()
+    (id, other) = (add_drum(office, diner, "Alley"), add_drum(office, diner, "Yard"))
+    for days_ago in 0..20 { _ = meg.send(level(id, -days_ago, 50)) }
+    meg.send(Server.entries.strike(meg.send(Server.entries.history(id))[0].id))
+    expect meg.send(level(id, last_date, 100)) fails e
+      and e.message
+        == "You've entered 20 reports for this drum today, which is the limit. You can report again tomorrow."
+    expect meg.send(Server.entries.history(id)).size == 20
+
+    expect meg.send(level(other, 0, 50))
+    for _ in 0..21 { expect dan.send(level(id, 0, 50)) }
+    move_clock(24h)
+    expect meg.send(level(id, 0, 50))
   })
 }
 
