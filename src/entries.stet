@@ -109,7 +109,7 @@ pub fn add(edit db: State, edit tx: Tx, placed: PlacedDrum, day: Date, measure: 
     fail calls.invalid("That's more than {max_age_days} days ago.", field: "day")
   }
 
-  entry = Entry { drum_id: placed.id, day, measure, author_id: tx.user_id }
+  entry = Entry { drum_id: placed.id, day, measure, author_id: tx.user_id, entered_on: today }
   db.entries.insert(tx.new_id(), Private(placed.restaurant_id, entry))
 }
 

@@ -54,6 +54,7 @@ pub data Entry {
   measure: Measure,
   author_id: Text,
   struck_by: Text? = none,
+  entered_on: Date? = none,  // Earlier releases didn't save this.
 }
 
 // What a dispatcher has decided about one drum for one day, whatever its estimate says.

@@ -15,18 +15,26 @@ pub DrumIndexes is store.Indexes<Text, Private<Drum>> {
   fn add_keys(edit self, _id: Text, stored: Private<Drum>) { @restaurant.add(stored.owner) }
 }
 
-// The first three are by drum and day. Only `history` has the entries that are struck out.
+// The first three are by drum and day. Only `history` and `reports` have the entries that are
+// struck out.
 pub data EntryIndexes {
   history: store.Index<(Text, Date)>,
   pickups: store.Index<(Text, Date)>,
   levels: store.Index<(Text, Date)>,
   pickups_by_day: store.Index<Date>,
+  // levels, by author, drum and the day they were entered
+  reports: store.Index<(Text, Text, Date)>,
 }
 
 pub EntryIndexes is store.Indexes<Text, Private<Entry>> {
   fn add_keys(edit self, _id: Text, stored: Private<Entry>) {
-    Entry { drum_id, day, measure, struck_by, .. } = copy stored.read_for_index(@history)
+    Entry { drum_id, day, measure, author_id, struck_by, entered_on } =
+      copy stored.read_for_index(@history)
     @history.add((drum_id, day))
+    if measure is :level(_) and entered_on is some(date) {
+      @reports.add((author_id, drum_id, date))
+    }
+
     if struck_by is not none { return }
     match measure {
       :pickup(_, _) => {
@@ -70,6 +78,12 @@ fn date_in(zone: Str, now: Moment) -> Date {
 
 pub fn State.has_pickup_since(self, drum_id: Str, day: Date) -> Bool {
   @entries.all_by(it => it.pickups).under(drum_id).from((drum_id, day)).limit(1).count() > 0
+}
+
+pub const max_reports_a_day = 20
+
+pub fn State.reports_entered(self, author_id: Text, drum_id: Text, day: Date) -> Size {
+  @entries.count_by(it => it.reports, (author_id, drum_id, day))
 }
 
 // Whether the drum is on that day's run, and its stop is still to come.
@@ -163,6 +177,14 @@ pub State is saved_state.Stored {
       tx.keeps_rule("an entry is its author's to make, and its day has come", are_genuine)
     proved require kept_genuine
 
+    are_few = tx.role >= Role.driver.rank()
+      or entries.all_changes(before.entries, (_, old_row, new_row) => {
+        old_row is not none or (new_row is some(stored) and is_within_limit(after, today, stored))
+      })
+
+    kept_limit = tx.keeps_rule("a manager's reports for a drum are limited each day", are_few)
+    proved require kept_limit
+
     only_struck = entries.all_changes(before.entries, (_, old_row, new_row) => {
       is_struck_out(tx, old_row else return true, new_row)
     })
@@ -221,6 +243,12 @@ pub fn is_genuine(db: State, tx: saved_state.Tx, today: Date, stored: Private<En
     and entry.author_id == tx.user_id
     and db.drums.get(entry.drum_id)?.owner == stored.owner
     and entry.day <= today
+    and entry.entered_on == today
+}
+
+fn is_within_limit(db: State, today: Date, stored: Private<Entry>) -> Bool {
+  entry = stored.read(private_rows.read_as(stored.owner)) else return false
+  db.reports_entered(entry.author_id, entry.drum_id, today) <= max_reports_a_day
 }
 
 // Whether the only difference is that someone who may has struck the entry out, in their own name.

@@ -11,7 +11,8 @@ fn drum_at(restaurant_id: Str) -> Private<Drum> {
 
 // Meg reports the diner's drum as half full, on the day that these changes are made.
 fn half_full() -> Entry {
-  Entry { drum_id: "alley", day: time.date(Moment.epoch()), measure: :level(50), author_id: "meg" }
+  day = time.date(Moment.epoch())
+  Entry { drum_id: "alley", day, measure: :level(50), author_id: "meg", entered_on: day }
 }
 
 fn run_of(amounts: [rows.Liters]) -> Run {
@@ -82,6 +83,19 @@ test "an entry is its author's to make, and its day has come" {
   expect not may_save("bo", :manager, "new", Entry { ..half_full(), author_id: "bo" })
   expect not may_save("meg", :admin, "new", half_full(), owner: "bistro")
   expect not may_save("meg", :admin, "new", Entry { ..half_full(), day: tomorrow })
+  expect not may_save("meg", :manager, "new", Entry { ..half_full(), entered_on: none })
+  expect not may_save("meg", :manager, "new", Entry { ..half_full(), entered_on: tomorrow })
+}
+
+// The sample already has one of Meg's.
+fn may_report(role: Role, count: Int) -> Bool {
+  is_allowed("meg", role, db => {
+    for i in 0..count { db.entries.insert("new-{i}", Private("diner", half_full())) }
+  })
+}
+
+test "a manager's reports for a drum are limited each day" {
+  expect may_report(:manager, 19) and not may_report(:manager, 20) and may_report(:driver, 20)
 }
 
 test "history is only struck out, by its author or a dispatcher" {
