@@ -14,8 +14,6 @@ The brief is silent on these. Each says what the app does for now.
 - **Should a nearly empty drum be proposed just because there's room?** No. One that's under a
   quarter full waits, unless it's at risk. The dispatcher can change that share, even to 0.
 - **How many trucks are there?** One, which makes one run a day. Every driver sees that run.
-- **Should a manager's reports be limited?** They aren't, in number or by any check. One that's
-  dated back can take a drum to the head of the list, and a script could fill the server's memory.
 
 ## Rules that must always hold
 1. The proposed drums' estimated contents never exceed the truck's capacity. Nor do those of a list
@@ -79,6 +77,8 @@ The list
 History
 - A drum has one pickup a day, and what's pumped and left can't add up to more than its size.
 - The list of earlier runs has the latest 100.
+- Each manager may enter 20 reports a day for each drum, whatever dates they bear, and struck ones
+  count. The next is refused. The crew have no limit.
 - An entry may be dated up to 180 days back. Striking one out can't be undone.
 - A stop is made when its drum has a pickup for the run's day. Only today's stops can be skipped.
 - What a run has pumped, and the room in its truck, count that day's pickups off the list too.

@@ -7,7 +7,7 @@ import server/private_rows { Private }
 import ./filling { Level, Pickup }
 import ./roles { Role }
 import ./rows { Drum, Entry, Restaurant, Run }
-import ./state { State }
+import ./state { State, max_reports_a_day }
 
 // The crew are the collector's own people: drivers, dispatchers and admins.
 pub fn is_crew(user: User) -> Bool { user.role >= Role.driver.rank() }
@@ -182,6 +182,15 @@ pub fn latest_level(db: State, user: User, drum_id: Str, before: Date?) -> Level
 pub fn pickup_on(db: State, user: User, drum_id: Str, day: Date) -> Entry? {
   (_, stored) = try db.entries.find(it => it.pickups, (drum_id, day))
   open(db, user, stored)
+}
+
+// The crew have no limit. A struck report counts, since it's kept all the same.
+pub fn check_may_report(db: State, user: User, drum_id: Text, today: Date) {
+  if not is_crew(user) and db.reports_entered(user.id, drum_id, today) >= max_reports_a_day {
+    fail calls.invalid(
+      "You've entered {max_reports_a_day} reports for this drum today, which is the limit. You can report again tomorrow."
+    )
+  }
 }
 
 pub fn may_strike(user: User, saved: Entry) -> Bool {

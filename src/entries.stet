@@ -81,6 +81,7 @@ export mutation report_level(
   percent: Percent,
 ) -> Bool {
   placed = access.drum(db, user, drum_id)
+  access.check_may_report(db, user, placed.id, db.today(tx.now))
   add(edit db, edit tx, placed, day, :level(percent))
   why_outdated(db, placed, day, :level(percent)) is none
 }

@@ -2,6 +2,8 @@ import tasks
 import server/scenarios { anonymous, kill, move_clock, start }
 import ./drums
 import ./main { play }
+import ./managers
+import ./people { invited }
 import ./town { Town, add_drum, day, level, pickup }
 
 test "a pickup is refused if its amount or its day can't be right" with scenarios {
@@ -65,6 +67,22 @@ test "a manager may enter 20 reports a day for each drum" with scenarios {
     for _ in 0..21 { expect dan.send(level(id, 0, 50)) }
     move_clock(24h)
     expect meg.send(level(id, 0, 50))
+  })
+}
+
+test "reports that are sent at the same moment can't pass the limit, which is each manager's own"
+    with scenarios {
+  play(() => {
+    Town { office, meg, diner, .. } = Town()
+    id = add_drum(office, diner, "Alley")
+    for _ in 0..19 { _ = meg.send(level(id, 0, 50)) }
+    replies = simulate(only: [], () => tasks.map_index(3, i => meg.post_call(level(id, -i, 60))))
+    expect replies.count(reply => reply.contains("which is the limit")) == 2
+    expect meg.send(Server.entries.history(id)).size == 20
+
+    (bo, bo_id) = invited("bo")
+    office.send(Server.managers.add(diner, bo_id))
+    expect bo.send(level(id, 0, 50))
   })
 }
 

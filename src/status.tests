@@ -99,11 +99,11 @@ test "a drum whose oil was stolen keeps its rate, and fills on from its latest r
 
 test "no number of levels from before the latest pickup changes a drum's status" with scenarios {
   play(() => {
-    Town { office, meg, diner, .. } = Town()
+    Town { office, dan, meg, diner, .. } = Town()
     id = add_steady_drum(office, diner, "Alley", a_day: 10, days_ago: 5)
-    expect meg.send(level(id, -4, 20))
+    expect dan.send(level(id, -4, 20))
     before = meg.send(Server.status.one(id))
-    for offset in -40..=-5 { expect not meg.send(level(id, offset, 100)) }
+    for offset in -40..=-5 { expect not dan.send(level(id, offset, 100)) }
     expect meg.send(Server.status.one(id)) == before
   })
 }
@@ -134,14 +134,14 @@ test "only the five latest pickups are learned from" with scenarios {
 test "no number of reports that a drum is still full moves the day that it filled" with scenarios {
   (has_pickup, is_daily) = (each(true, false), each(true, false))
   play(() => {
-    Town { office, meg, diner, .. } = Town()
+    Town { office, dan, meg, diner, .. } = Town()
     id = add_drum(office, diner, "Alley")
-    if has_pickup { office.send(pickup(id, -50, 100)) } else { _ = meg.send(level(id, -50, 0)) }
-    _ = meg.send(level(id, -40, 100))
+    if has_pickup { office.send(pickup(id, -50, 100)) } else { _ = dan.send(level(id, -50, 0)) }
+    _ = dan.send(level(id, -40, 100))
     before = meg.send(Server.status.one(id)).forecast
     expect before?.full_on == day(-40)
     for offset in -39..=0 {
-      _ = meg.send(level(id, if is_daily { offset } else { 0 }, 100))
+      _ = dan.send(level(id, if is_daily { offset } else { 0 }, 100))
     }
 
     expect meg.send(Server.status.one(id)).forecast == before
@@ -161,19 +161,19 @@ test "a drum stays overdue, however often a truck with no room leaves it full" w
 
 test "with no pickup, the rate comes from the 30 latest levels that count" with scenarios {
   play(() => {
-    Town { office, meg, diner, .. } = Town()
+    Town { office, dan, meg, diner, .. } = Town()
     id = add_drum(office, diner, "Alley")
     for offset in -40..=-2 {
-      for percent in [99, 60 + offset] { _ = meg.send(level(id, offset, percent)) }
+      for percent in [99, 60 + offset] { _ = dan.send(level(id, offset, percent)) }
     }
 
     // These count like any others, since the drum was later seen to have room.
-    for offset in [-11, -10] { _ = meg.send(level(id, offset, 100)) }
+    for offset in [-11, -10] { _ = dan.send(level(id, offset, 100)) }
     expect meg.send(Server.status.one(id)).forecast?.rate == filling.Rate { liters: 58, days: 29 }
 
     // Finding it full adds to those 30.
     for offset in -1..=0 {
-      _ = meg.send(level(id, offset, 100))
+      _ = dan.send(level(id, offset, 100))
       expect meg.send(Server.status.one(id)).forecast?.rate
         == filling.Rate { liters: 142, days: 30 }
     }
@@ -191,7 +191,7 @@ test "a status is estimated from the drum's own history, in whatever order that'
 ) with scenarios {
   set_time_limit(2m)
   play(() => {
-    Town { office, meg, diner, .. } = Town()
+    Town { office, dan, meg, diner, .. } = Town()
     ids = [add_drum(office, diner, "Alley"), add_drum(office, diner, "Yard")]
     var model = List<(Text, Date, Measure)>()  // The one entered last comes first.
     for (is_yard, step) in steps {
@@ -203,7 +203,7 @@ test "a status is estimated from the drum's own history, in whatever order that'
           if not is_repeat { model.insert(0, (id, day(-ago), :pickup(pumped, left))) }
         }
         :report(ago, percent) => {
-          _ = meg.send(level(id, -ago, percent))
+          _ = dan.send(level(id, -ago, percent))
           model.insert(0, (id, day(-ago), :level(percent)))
         }
         :strike(choice) => {
@@ -252,7 +252,7 @@ type Visits = List<(DaysAgo, Bool, Amount)> where it.size <= 8
 test "reporting that a drum is full never makes it less urgent" (visits: Visits) with scenarios {
   set_time_limit(2m)
   play(() => {
-    Town { office, meg, diner, .. } = Town()
+    Town { office, dan, meg, diner, .. } = Town()
     id = add_steady_drum(office, diner, "Alley", a_day: 20, days_ago: 140)
     var offset = -140
     for (gap, is_pickup, amount) in visits {
@@ -260,12 +260,12 @@ test "reporting that a drum is full never makes it less urgent" (visits: Visits)
       if is_pickup {
         office.send(pickup(id, offset, 2 * amount))
       } else {
-        _ = meg.send(level(id, offset, amount))
+        _ = dan.send(level(id, offset, amount))
       }
 
       for wait in [0, 5, 30] {
-        expect_no_less_urgent(meg, id, () => { _ = meg.send(level(id, offset + wait, 100)) })
-        meg.send(Server.entries.strike(meg.send(Server.entries.history(id))[0].id))
+        expect_no_less_urgent(meg, id, () => { _ = dan.send(level(id, offset + wait, 100)) })
+        dan.send(Server.entries.strike(meg.send(Server.entries.history(id))[0].id))
       }
     }
   })
@@ -283,13 +283,13 @@ test "readings that only confirm that a drum is full never change its forecast" 
   (is_learned_from_pickups, is_confirmed_by_pickups) =
     each((true, true), (true, false), (false, false))
   play(() => {
-    Town { office, meg, diner, .. } = Town()
+    Town { office, dan, meg, diner, .. } = Town()
     id = add_drum(office, diner, "Alley")
     for days in 0..32 {
       if is_learned_from_pickups {
         office.send(pickup(id, days - 120, flow + days))
       } else {
-        _ = meg.send(level(id, days - 120, flow + days + days * days / 20))
+        _ = dan.send(level(id, days - 120, flow + days + days * days / 20))
       }
     }
 
@@ -299,7 +299,7 @@ test "readings that only confirm that a drum is full never change its forecast" 
       if is_confirmed_by_pickups {
         office.send(pickup(id, offset, 0, left: 200))
       } else {
-        _ = meg.send(level(id, offset, 100))
+        _ = dan.send(level(id, offset, 100))
       }
 
       expect meg.send(Server.status.one(id)).forecast == before
