@@ -2,6 +2,7 @@ import test_tabs { BrowserTab, css }
 import server/scenarios { becomes_true, move_clock }
 import ./entries
 import ./main { play }
+import ./plan
 import ./rows { Measure }
 import ./town { Town, add_drum, add_steady_drum, day, level, pickup }
 import ./drums
@@ -267,6 +268,46 @@ test "reporting that a drum is full never makes it less urgent" (visits: Visits)
         expect_no_less_urgent(meg, id, () => { _ = dan.send(level(id, offset + wait, 100)) })
         dan.send(Server.entries.strike(meg.send(Server.entries.history(id))[0].id))
       }
+    }
+  })
+}
+
+type Sighting =
+  | pump(DaysAgo, Amount)
+  | leave_full(DaysAgo)
+  | report(DaysAgo, Amount)
+  | full(DaysAgo)
+
+type Sightings = List<Sighting> where it.size <= 8
+
+fn day_full(drum: Status) -> Date? {
+  if drum.forecast is some(known) { known.full_on } else { drum.found_full_on }
+}
+
+test "reporting a drum as full today never puts it later in the queue, known or not" (
+  sightings: Sightings,
+) with scenarios {
+  set_time_limit(2m)
+  play(() => {
+    Town { office, meg, diner, .. } = Town()
+    id = add_drum(office, diner, "Alley")
+    for seen in sightings {
+      match seen {
+        :pump(ago, amount) => _ = office.post_call(pickup(id, -ago, 2 * amount))
+        :leave_full(ago) => _ = office.post_call(pickup(id, -ago, 0, left: 200))
+        :report(ago, percent) => _ = office.send(level(id, -ago, percent))
+        :full(ago) => _ = office.send(level(id, -ago, 100))
+      }
+
+      before = day_full(meg.send(Server.status.one(id)))
+      has_counted = meg.send(level(id, 0, 100))
+      after = day_full(meg.send(Server.status.one(id)))
+      if before is some(due) { expect after is some(now_due) and now_due <= due }
+      if has_counted {
+        expect office.send(Server.plan.tomorrow()).proposal.stops.map(it => it.drum.id) == [id]
+      }
+
+      meg.send(Server.entries.strike(meg.send(Server.entries.history(id))[0].id))
     }
   })
 }
