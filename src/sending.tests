@@ -4,7 +4,7 @@ import server/scenarios { TestClient, becomes_true, move_clock, wait }
 import ./company
 import ./main { play }
 import ./plan { rows_in }
-import ./town { Round, Town, day, level, set_truck_size }
+import ./town { Round, Town, day, level, set_truck_size, set_zone }
 
 pub fn current_list(office: TestClient) -> Seen<Manifest> {
   next = office.send(Server.plan.tomorrow())
@@ -60,11 +60,6 @@ test "the truck can't shrink under a list that's been sent" with scenarios {
     expect set_truck_size(place.office, 389) fails e and e.message.contains("Take it back")
     set_truck_size(place.office, 390)
   })
-}
-
-fn set_zone(office: TestClient, zone: Str) {
-  saved = office.send(Server.company.settings())
-  _ = office.send(Server.company.update(Edit.of(saved, company.Details { ..saved, zone })))
 }
 
 test "a change of time zone can't put a sent list out of the dispatcher's reach" with scenarios {

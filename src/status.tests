@@ -4,7 +4,7 @@ import ./entries
 import ./main { play }
 import ./plan
 import ./rows { Measure }
-import ./town { Town, add_drum, add_steady_drum, day, level, pickup }
+import ./town { Town, add_drum, add_steady_drum, day, level, pickup, set_zone }
 import ./drums
 
 fn figures(tab: BrowserTab) -> List<Text> { tab.texts(css(".stats dd")) }
@@ -309,6 +309,27 @@ test "reporting a drum as full today never puts it later in the queue, known or 
 
       meg.send(Server.entries.strike(meg.send(Server.entries.history(id))[0].id))
     }
+  })
+}
+
+test "nor does it once a change of time zone has left a later level in the future" with scenarios {
+  has_level_today = each(false, true)
+  play(() => {
+    Town { office, meg, diner, .. } = Town()
+    id = add_drum(office, diner, "Alley")
+    move_clock(2h)
+    set_zone(office, "Pacific/Kiritimati")
+    _ = office.send(level(id, 1, 60))
+    set_zone(office, "UTC")
+
+    // Most of the oil came just after the oldest of the 30 levels.
+    newest = if has_level_today { 0 } else { -1 }
+    for i in 0..29 {
+      _ = office.send(level(id, newest - i, if i == 28 { 0 } else { 50 }))
+    }
+
+    _ = office.send(level(id, newest - 29, 55))
+    expect_no_less_urgent(meg, id, () => { _ = meg.send(level(id, 0, 100)) })
   })
 }
 

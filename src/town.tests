@@ -68,6 +68,11 @@ pub fn set_truck_size(office: TestClient, truck_size: Int) {
   _ = office.send(Server.company.update(Edit.of(saved, company.Details { ..saved, truck_size })))
 }
 
+pub fn set_zone(office: TestClient, zone: Str) {
+  saved = office.send(Server.company.settings())
+  _ = office.send(Server.company.update(Edit.of(saved, company.Details { ..saved, zone })))
+}
+
 // Six drums and a 500 L truck, which has room for the first two.
 pub data Round { over: Text, soon: Text, near: Text, slow: Text, low: Text, unknown: Text }
 
