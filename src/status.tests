@@ -312,24 +312,37 @@ test "reporting a drum as full today never puts it later in the queue, known or 
   })
 }
 
-test "nor does it once a change of time zone has left a later level in the future" with scenarios {
-  has_level_today = each(false, true)
+// Adds a drum whose latest level a change of time zone has left dated tomorrow. The other levels
+// are one a day, going back from the `newest`.
+fn add_drum_read_ahead(place: Town, ahead: Int, newest: Int, percents: [Int]) -> Text {
+  id = add_drum(place.office, place.diner, "Alley")
+  move_clock(2h)
+  set_zone(place.office, "Pacific/Kiritimati")
+  _ = place.dan.send(level(id, 1, ahead))
+  set_zone(place.office, "UTC")
+  for i, percent in percents { _ = place.dan.send(level(id, newest - i, percent)) }
+  id
+}
+
+test "a report of full doesn't push out the oldest level when the latest is dated ahead"
+    with scenarios {
   play(() => {
-    Town { office, meg, diner, .. } = Town()
-    id = add_drum(office, diner, "Alley")
-    move_clock(2h)
-    set_zone(office, "Pacific/Kiritimati")
-    _ = office.send(level(id, 1, 60))
-    set_zone(office, "UTC")
+    place = Town()
+    id = add_drum_read_ahead(place, 60, -1, List.filled(28, 50) + [0])
+    expect_no_less_urgent(place.meg, id, () => { _ = place.meg.send(level(id, 0, 100)) })
+  })
+}
 
-    // Most of the oil came just after the oldest of the 30 levels.
-    newest = if has_level_today { 0 } else { -1 }
-    for i in 0..29 {
-      _ = office.send(level(id, newest - i, if i == 28 { 0 } else { 50 }))
-    }
-
-    _ = office.send(level(id, newest - 29, 55))
-    expect_no_less_urgent(meg, id, () => { _ = meg.send(level(id, 0, 100)) })
+test "whatever a drum's levels are, a report of full is harmless when the latest is dated ahead" (
+  ahead: Amount,
+  percents: [Amount; 32],
+) with scenarios {
+  set_time_limit(2m)
+  newest = each(-1, 0)
+  play(() => {
+    place = Town()
+    id = add_drum_read_ahead(place, ahead, newest, percents.map(percent => Int(percent)))
+    expect_no_less_urgent(place.meg, id, () => { _ = place.meg.send(level(id, 0, 100)) })
   })
 }
 
