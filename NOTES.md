@@ -52,7 +52,8 @@ Estimates
 - Finding a drum full doesn't count if it was already seen or estimated to be full by that day, so
   it moves neither the rate nor the day that the drum filled. But a pickup that leaves it full
   still overtakes the levels before it, and so can put that day off.
-- A reading that a change of time zone has left in the future is taken as today's level.
+- A reading that a change of time zone has left in the future is taken as today's level. One that's
+  dated today is then in addition to the 30.
 
 The list
 - A drum is as urgent as the day that it's full. On a tie, the one with more oil gets room first.

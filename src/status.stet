@@ -41,7 +41,7 @@ pub fn Status.new(db: State, user: User, placed: PlacedDrum, today: Date) -> Sta
 
   Drum { label, size, is_retired, counts_from, .. } = placed.drum
   pickups = latest_pickups(db, user, placed)
-  levels = levels_since(db, user, placed, pickups.first()?.day)
+  levels = levels_since(db, user, placed, pickups.first()?.day, today)
   estimate = filling.estimate(size, pickups, levels, today)
   Status {
     id: placed.id,
@@ -80,14 +80,22 @@ fn latest_pickups(db: State, user: User, placed: PlacedDrum) -> List<Pickup> {
 }
 
 // One level a day, newest first. Corrections, and reports that a drum is now full, don't use up
-// the limit, or they would push out the levels that show when it filled.
-fn levels_since(db: State, user: User, placed: PlacedDrum, pickup_day: Date?) -> List<Level> {
-  var levels = List<Level>(), days_full = 0
-  while levels.size < recent_levels + days_full {
+// the limit, or they would push out the levels that show when it filled. Nor does today's level if
+// a change of time zone has left a later one, since it could then only push another out.
+fn levels_since(
+  db: State,
+  user: User,
+  placed: PlacedDrum,
+  pickup_day: Date?,
+  today: Date,
+) -> List<Level> {
+  var levels = List<Level>(), extra = 0
+  while levels.size < recent_levels + extra {
     level = access.latest_level(db, user, placed.id, before: levels.last()?.day) else break
     if placed.drum.was_put_back_after(level.day) { break }
     if pickup_day is some(day) and level.day <= day { break }
-    if level.percent == 100 and days_full == levels.size { days_full += 1 }
+    is_still_full = level.percent == 100 and extra == levels.size
+    if is_still_full or (level.day == today and not levels.is_empty()) { extra += 1 }
     levels.push(level)
   }
 
