@@ -3,7 +3,7 @@
 import time { Date }
 import ./filling_spec {
   agrees_with_day_named, fills_from, is_earliest, is_estimate, is_latest, stands, is_full_since,
-  is_latest_news, is_rate_of,
+  is_latest_news, is_no_less_urgent, is_rate_of,
 }
 import ./rows { DrumSize, Liters, Percent }
 
@@ -13,16 +13,22 @@ const least_days = 3
 const end_of_calendar = Date { year: 9999, month: 12, day: 31 }
 
 pub data Pickup { day: Date, pumped: Liters, left: Liters = 0 }
+
+Pickup is Ordered
+
 pub data Level { day: Date, percent: Percent }
 
 // What a drum held at the end of a day, according to a pickup or a level.
 pub data Reading { day: Date, liters: Liters }
 
-// The time from one pickup to the next, or up to a level. `gained` is negative if oil went missing.
-pub data Stretch { gained: Int, days: Int, is_halved: Bool }
+// This is negative if oil went missing. A pickup can find what it pumps and what it leaves.
+pub type Gain = Int where -5_000 <= it <= 10_000
+
+// The time from one pickup to the next, or up to a level.
+pub data Stretch { gained: Gain, days: Int, is_halved: Bool }
 
 // The drum gained `liters` over `days`. Keeping the fraction saves rounding twice.
-pub data Rate { liters: Size, days: u32 } where liters >= 1 and days >= 1
+pub data Rate { liters: Int, days: u32 } where liters >= 1 and days >= 1
 
 pub data Forecast { rate: Rate, today: Liters, tomorrow: Liters, full_on: Date }
 
@@ -104,6 +110,7 @@ fn news_of_full_drum(
   first: Reading,
   today: Date,
 ) -> Reading {
+  proved require is_earliest(readings, first)
   proved require any latest in readings { is_latest(readings, latest) and latest.liters >= size }
   claim readings.has(result) and is_latest_news(size, pickups, readings, first, today, result)
   claim if result.liters < size {
@@ -148,12 +155,27 @@ fn first_found_full(size: DrumSize, readings: [Reading]) -> Reading? {
     .min_by(reading => reading.day)
 }
 
+fn rate_between(size: DrumSize, first: Reading, last: Reading, pickups: [Pickup]) -> Rate? {
+  proved require first.day <= last.day
+  claim is_rate_of(filling_spec.stretches(size, pickups, first, last), result)
+  claim if result is not none { time.days_between(first.day, last.day) >= least_days }
+
+  rate_of(stretches_between(size, first, last, pickups))
+}
+
 // A stretch that shows no new oil says nothing about the kitchen, since its oil may have been
 // stolen. Returns none if too few days are left.
-fn rate_between(size: DrumSize, first: Reading, last: Reading, pickups: [Pickup]) -> Rate? {
-  claim is_rate_of(filling_spec.stretches(size, pickups, first, last), result)
+fn rate_of(stretches: [Stretch]) -> Rate? {
+  proved require every stretch in stretches { stretch.days >= 0 }
+  proved require stretches.sum(stretch => stretch.days) < 4_000_000  // The calendar has fewer days.
+  claim is_rate_of(stretches, result)
+  claim if result is not none { stretches.sum(stretch => stretch.days) >= least_days }
+  claim never panics
 
-  gains = stretches_between(size, first, last, pickups).filter(stretch => stretch.gained > 0)
+  gains = stretches.filter(stretch => stretch.gained > 0)
+  proof gains_add_up(stretches)
+  prove every stretch in gains { stretch.days >= 0 and days_filling(stretch) >= 0 }
+  prove gains.sum(stretch => stretch.days) < 4_000_000
   if gains.sum(stretch => stretch.days) < least_days { return none }
   Rate { liters: gains.sum(stretch => stretch.gained), days: u32(gains.sum(days_filling)) }
 }
@@ -170,10 +192,24 @@ fn stretches_between(
   last: Reading,
   pickups: [Pickup],
 ) -> List<Stretch> {
+  proved require first.day <= last.day
   claim result == filling_spec.stretches(size, pickups, first, last)
+  claim result.sum(stretch => stretch.days) == time.days_between(first.day, last.day)
+  claim every stretch in result { stretch.days >= 0 }
+  claim never panics
 
+  ends = pickups.filter(it => first.day < it.day <= last.day).sorted()
   var stretches = List<Stretch>(), start = first
-  for pickup in pickups.filter(it => first.day < it.day <= last.day).sorted_by(it => it.day) {
+  for done, pickup in ends {
+    invariant start == filling_spec.start_of(first, ends, done) and stretches.size == done
+    invariant every i in 0..done {
+      stretches[i]
+        == filling_spec.up_to_pickup(size, filling_spec.start_of(first, ends, i), ends[i])
+    }
+
+    invariant every stretch in stretches { stretch.days >= 0 }
+    invariant stretches.sum(stretch => stretch.days) == time.days_between(first.day, start.day)
+
     found = Int(pickup.pumped) + pickup.left
     stretches.push(Stretch(start, pickup.day, found, is_halved: found >= size))
     start = Reading { day: pickup.day, liters: pickup.left }
@@ -242,13 +278,15 @@ pub proof fn full_report_never_delays(
   with_full: [Level],
   today: Date,
 ) {
+  spec before = estimate(size, pickups, without, today)
+  spec after = estimate(size, pickups, with_full, today)
+
   require pickups.size <= 4_000_000 and with_full.size <= 4_000_000  // The calendar has fewer days.
   require with_full.size > 0 and with_full[0].percent == 100 and without == with_full[1..]
   require every level in without { level.day < with_full[0].day }
-  claim if estimate(size, pickups, without, today).forecast is some(before) {
-    estimate(size, pickups, with_full, today).forecast is some(after)
-      and after.full_on <= before.full_on
-  }
+
+  claim if before.forecast is not none { after.forecast is not none }
+  claim is_no_less_urgent(before, after)
 
   if any pickup in pickups { with_full[0].day <= pickup.day } {
     old_level_changes_nothing(size, pickups, without, with_full, 0, today)
@@ -261,6 +299,44 @@ pub proof fn full_report_never_delays(
   prove every reading in readings { reading.day < with_full[0].day }
 
   full_reading_never_delays(size, pickups, readings, more, today)
+}
+
+// That goes for a report that corrects one of today's, too, though the drum may then be unknown.
+pub proof fn full_report_today_never_delays(
+  size: DrumSize,
+  pickups: [Pickup],
+  without: [Level],
+  with_full: [Level],
+  today: Date,
+) {
+  require pickups.size <= 4_000_000 and with_full.size <= 4_000_000
+  require with_full == [Level { day: today, percent: 100 }] + without
+  require every level in without { level.day <= today }
+  claim is_no_less_urgent(
+    estimate(size, pickups, without, today),
+    estimate(size, pickups, with_full, today),
+  )
+
+  if any pickup in pickups { today <= pickup.day } {
+    old_level_changes_nothing(size, pickups, without, with_full, 0, today)
+    return
+  }
+
+  if every level in without { level.day < today } {
+    full_report_never_delays(size, pickups, without, with_full, today)
+    return
+  }
+
+  readings = readings_of(size, pickups, after_pickups(without, pickups))
+  more = readings_of(size, pickups, after_pickups(with_full, pickups))
+  prove more == [Reading { day: today, liters: size }] + readings
+  prove every reading in readings {
+    reading.day <= today and (reading.day < today or reading.liters <= size)
+  }
+
+  prove any reading in readings { reading.day == today }
+
+  full_correction_never_delays(size, pickups, readings, more, today)
 }
 
 // However many readings there are, a drum is unknown if they all fall on three days in a row.
@@ -286,6 +362,8 @@ pub proof fn two_pickups_are_enough(size: DrumSize, pickups: [Pickup], today: Da
   require pickups[0].pumped > 0
   require pickups[0].day.day_number() >= pickups[1].day.day_number() + 3
   claim estimate(size, pickups, [], today).forecast?.rate.liters == pickups[0].pumped
+
+  two_pickups_make_one_stretch(size, pickups, today)
 }
 
 // A drum that stood full may have filled long before, so it isn't given as long again.
@@ -297,6 +375,8 @@ pub proof fn full_drum_is_due_in_half_the_time(size: DrumSize, pickups: [Pickup]
 
   claim estimate(size, pickups, [], today).forecast is some(known)
     and time.days_between(pickups[0].day, known.full_on) <= (days + 1) / 2
+
+  two_pickups_make_one_stretch(size, pickups, today)
 }
 
 // The day that's named is the first on which the estimated level reaches the top.
@@ -314,17 +394,18 @@ proof fn full_reading_never_delays(
   more: [Reading],
   today: Date,
 ) {
-  require pickups.size <= 4_000_000
+  spec before = estimate_from(size, pickups, readings, today)
+  spec after = estimate_from(size, pickups, more, today)
+
   require every pickup in pickups {
     any reading in readings { reading.day == pickup.day }
   }
 
   require more.size > 0 and more[0].liters == size and readings == more[1..]
   require every reading in readings { reading.day < more[0].day }
-  claim if estimate_from(size, pickups, readings, today).forecast is some(before) {
-    estimate_from(size, pickups, more, today).forecast is some(after)
-      and after.full_on <= before.full_on
-  }
+
+  claim if before.forecast is not none { after.forecast is not none }
+  claim is_no_less_urgent(before, after)
 
   latest = readings.max_by(reading => reading.day) else return
   first = readings.min_by(reading => reading.day) else return
@@ -337,8 +418,7 @@ proof fn full_reading_never_delays(
     prove first_found_full(size, readings) is not none
     prove news_of_full_drum(size, pickups, more, first, today)
       == news_of_full_drum(size, pickups, readings, first, today)
-    prove estimate_from(size, pickups, more, today).forecast
-      == estimate_from(size, pickups, readings, today).forecast
+    prove after.forecast == before.forecast and after.found_full_on == before.found_full_on
     return
   }
 
@@ -348,14 +428,118 @@ proof fn full_reading_never_delays(
   if days_to_fill(size, latest.liters, rate)
       <= time.days_between(latest.day, min(more[0].day, today)) {
     prove news_of_full_drum(size, pickups, more, first, today) == latest
-    prove estimate_from(size, pickups, more, today).forecast
-      == estimate_from(size, pickups, readings, today).forecast
+    goes_by_its_news(size, pickups, readings, first, latest, today)
+    goes_by_its_news(size, pickups, more, first, latest, today)
+    prove after.forecast == before.forecast
     return
   }
 
   // Otherwise it has filled sooner than expected.
   prove news_of_full_drum(size, pickups, more, first, today) == more[0]
   early_full_reading_is_sooner(size, pickups, first, latest, more[0], rate, today)
+}
+
+// Here the reading that found the drum full is today's, and takes the place of another.
+proof fn full_correction_never_delays(
+  size: DrumSize,
+  pickups: [Pickup],
+  readings: [Reading],
+  more: [Reading],
+  today: Date,
+) {
+  spec before = estimate_from(size, pickups, readings, today)
+  spec after = estimate_from(size, pickups, more, today)
+
+  require more == [Reading { day: today, liters: size }] + readings
+  require every reading in readings {
+    reading.day <= today and (reading.day < today or reading.liters <= size)
+  }
+
+  require any reading in readings { reading.day == today }
+
+  claim is_no_less_urgent(before, after)
+
+  latest = readings.max_by(reading => reading.day) else return
+  first = readings.min_by(reading => reading.day) else return
+  prove latest.day == today and more.max_by(reading => reading.day) == more[0]
+
+  // A drum that had room today wasn't yet due, and now it is.
+  if latest.liters < size {
+    prove if filling_spec.day_full(before) is some(day) { today <= day }
+    full_drum_is_due(size, pickups, more, today)
+    return
+  }
+
+  // Otherwise the same has been said twice.
+  prove latest == more[0]
+  prove more.min_by(reading => reading.day) == first
+  repeat_keeps_the_rest(size, readings, more)
+  prove news_of_full_drum(size, pickups, more, first, today)
+    == news_of_full_drum(size, pickups, readings, first, today)
+  last = news_of_full_drum(size, pickups, readings, first, today)
+  goes_by_its_news(size, pickups, readings, first, last, today)
+  goes_by_its_news(size, pickups, more, first, last, today)
+}
+
+proof fn goes_by_its_news(
+  size: DrumSize,
+  pickups: [Pickup],
+  readings: [Reading],
+  first: Reading,
+  last: Reading,
+  today: Date,
+) {
+  spec found = estimate_from(size, pickups, readings, today)
+
+  require readings.min_by(reading => reading.day) == first and first.day <= last.day
+  require readings.max_by(reading => reading.day) is some(latest)
+    and last
+      == if latest.liters >= size {
+        news_of_full_drum(size, pickups, readings, first, today)
+      } else {
+        latest
+      }
+
+  claim if rate_between(size, first, last, pickups) is some(rate) {
+    found.forecast == forecast_from(size, last, rate, today) and found.found_full_on is none
+  } else {
+    found.forecast is none
+      and if last.liters >= size {
+        found.found_full_on == min(last.day, today)
+      } else {
+        found.found_full_on is none
+      }
+  }
+}
+
+proof fn full_drum_is_due(size: DrumSize, pickups: [Pickup], readings: [Reading], today: Date) {
+  require readings.max_by(reading => reading.day) is some(latest) and latest.liters >= size
+  claim filling_spec.day_full(estimate_from(size, pickups, readings, today)) is some(day)
+    and day <= today
+
+  first = readings.min_by(reading => reading.day) else return
+  last = news_of_full_drum(size, pickups, readings, first, today)
+  goes_by_its_news(size, pickups, readings, first, last, today)
+  rate = rate_between(size, first, last, pickups) else return
+  is_full_from_the_day_named(
+    size,
+    last.liters,
+    rate,
+    time.days_between(min(last.day, today), today),
+  )
+  prove forecast_from(size, last, rate, today).today == size
+}
+
+proof fn repeat_keeps_the_rest(size: DrumSize, readings: [Reading], more: [Reading]) {
+  require more.size > 0 and readings == more[1..] and stands(readings, more[0])
+  claim last_with_room(size, more) == last_with_room(size, readings)
+  claim first_found_full(size, more) == first_found_full(size, readings)
+
+  prove every reading in more { readings.has(reading) }
+  prove every reading in readings { stands(readings, reading) == stands(more, reading) }
+  prove every reading in readings {
+    is_full_since(size, readings, reading) == is_full_since(size, more, reading)
+  }
 }
 
 proof fn full_reading_keeps_the_rest(size: DrumSize, readings: [Reading], more: [Reading]) {
@@ -381,8 +565,8 @@ proof fn early_full_reading_is_sooner(
   rate: Rate,
   today: Date,
 ) {
-  require pickups.size <= 4_000_000 and pickups.all(pickup => pickup.day <= latest.day)
-  require latest.day < full.day and latest.liters < size and full.liters == size
+  require pickups.all(pickup => pickup.day <= latest.day)
+  require first.day <= latest.day < full.day and latest.liters < size and full.liters == size
   require rate_between(size, first, latest, pickups) == rate
   require days_to_fill(size, latest.liters, rate)
     > time.days_between(latest.day, min(full.day, today))
@@ -390,6 +574,75 @@ proof fn early_full_reading_is_sooner(
     and forecast_from(size, full, faster, today).full_on
       <= forecast_from(size, latest, rate, today).full_on
 
+  later_level_keeps_the_rate(size, pickups, first, latest, full)
   faster = rate_between(size, first, full, pickups) else return
   prove forecast_from(size, full, faster, today).full_on == min(full.day, today)
+}
+
+// Only the final stretch changes, and it gains both oil and days.
+proof fn later_level_keeps_the_rate(
+  size: DrumSize,
+  pickups: [Pickup],
+  first: Reading,
+  latest: Reading,
+  full: Reading,
+) {
+  spec before = filling_spec.stretches(size, pickups, first, latest)
+  spec after = filling_spec.stretches(size, pickups, first, full)
+
+  require every pickup in pickups { pickup.day <= latest.day }
+  require first.day <= latest.day < full.day and latest.liters < full.liters
+
+  claim if filling_spec.shows_rate(before) { filling_spec.shows_rate(after) }
+
+  filter_same(pickups, it => first.day < it.day <= full.day, it => first.day < it.day <= latest.day)
+  ends = filling_spec.in_order(pickups, first, latest)
+  prove filling_spec.in_order(pickups, first, full) == ends
+  (earlier, short, long) = (before[..ends.size], before[ends.size], after[ends.size])
+  prove before == earlier + [short]
+  prove after == earlier + [long]
+  prove long.gained > short.gained and long.days > short.days >= 0
+  longer_stretch_keeps_the_rate(earlier, short, long)
+}
+
+proof fn longer_stretch_keeps_the_rate(earlier: [Stretch], short: Stretch, long: Stretch) {
+  require long.gained > short.gained and long.days > short.days >= 0
+  claim if filling_spec.shows_rate(earlier + [short]) { filling_spec.shows_rate(earlier + [long]) }
+}
+
+proof fn gains_add_up(all: [Stretch]) {
+  spec gains = all.filter(stretch => stretch.gained > 0)
+  spec days = gains.sum(stretch => stretch.days)
+
+  require every stretch in all { stretch.days >= 0 }
+
+  claim 0 <= gains.sum(days_filling) <= days <= all.sum(stretch => stretch.days)
+  claim if days > 0 {
+    gains.sum(days_filling) > 0 and gains.sum(stretch => stretch.gained) > 0
+  }
+}
+
+proof fn two_pickups_make_one_stretch(size: DrumSize, pickups: [Pickup], today: Date) {
+  require pickups.size == 2 and pickups[0].left == 0 and pickups[1].left == 0
+
+  spec days = time.days_between(pickups[1].day, pickups[0].day)
+  spec first = Reading { day: pickups[1].day, liters: 0 }
+  spec last = Reading { day: pickups[0].day, liters: 0 }
+
+  require pickups[0].pumped > 0 and days >= 3
+
+  claim estimate(size, pickups, [], today).forecast is some(known)
+    and known.rate.liters == pickups[0].pumped
+    and known.rate.days == (if pickups[0].pumped >= size { (days + 1) / 2 } else { days })
+    and known == forecast_from(size, last, known.rate, today)
+
+  prove readings_of(size, pickups, after_pickups([], pickups)) == [last, first]
+  prove pickups.filter(it => first.day < it.day <= last.day) == [pickups[0]]
+  prove filling_spec.in_order(pickups, first, last) == [pickups[0]]
+  stretch = Stretch { gained: pickups[0].pumped, days, is_halved: pickups[0].pumped >= size }
+  prove filling_spec.stretches(size, pickups, first, last)
+    == [stretch, Stretch { gained: 0, days: 0, is_halved: false }]
+  prove rate_between(size, first, last, pickups) is some(rate)
+    and rate.liters == stretch.gained
+    and rate.days == days_filling(stretch)
 }

@@ -80,6 +80,7 @@ pub spec fn foresees_full(
 ) -> Bool {
   all = stretches(size, pickups, first, last)
   shows_rate(all)
+    and days_counted(all) > 0
     and last.liters + oil_in(all) * max(0, time.days_between(last.day, day)) / days_counted(all)
       >= size
 }
@@ -119,7 +120,7 @@ pub spec fn stretches(
   first: Reading,
   last: Reading,
 ) -> [Stretch] {
-  ends = pickups.filter(it => first.day < it.day <= last.day).sorted_by(it => it.day)
+  ends = in_order(pickups, first, last)
   latest = start_of(first, ends, ends.size)
   range_list(0, ends.size).map(i => up_to_pickup(size, start_of(first, ends, i), ends[i])) + [
     Stretch {
@@ -128,6 +129,10 @@ pub spec fn stretches(
       is_halved: false,
     },
   ]
+}
+
+pub spec fn in_order(pickups: [Pickup], first: Reading, last: Reading) -> [Pickup] {
+  pickups.filter(it => first.day < it.day <= last.day).sorted()
 }
 
 pub spec fn start_of(first: Reading, ends: [Pickup], position: Int) -> Reading {
@@ -151,7 +156,7 @@ spec fn days_counted(all: [Stretch]) -> Int {
   with_new_oil(all).sum(it => if it.is_halved { (it.days + 1) / 2 } else { it.days })
 }
 
-spec fn shows_rate(all: [Stretch]) -> Bool { with_new_oil(all).sum(it => it.days) >= 3 }
+pub spec fn shows_rate(all: [Stretch]) -> Bool { with_new_oil(all).sum(it => it.days) >= 3 }
 
 // The rate is the oil in the stretches that show new oil, over their days. One whose pickup found
 // the drum full counts for half its days, rounded up. There's a rate just when they last three days
@@ -185,4 +190,14 @@ pub spec fn agrees_with_day_named(size: DrumSize, known: Forecast, today: Date) 
   if today.plus_days(2) is none { return true }  // The calendar ends with the year 9999.
   days_left = time.days_between(today, known.full_on)
   (known.today == size) == (days_left <= 0) and (known.tomorrow == size) == (days_left <= 1)
+}
+
+// The day that a drum's place in the queue goes by, whether or not it's known.
+pub spec fn day_full(estimate: Estimate) -> Date? {
+  if estimate.forecast is some(known) { known.full_on } else { estimate.found_full_on }
+}
+
+pub spec fn is_no_less_urgent(before: Estimate, after: Estimate) -> Bool {
+  day = day_full(before) else return true
+  day_full(after) is some(new_day) and new_day <= day
 }
