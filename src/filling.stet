@@ -41,7 +41,8 @@ pub fn estimate(size: DrumSize, pickups: [Pickup], levels: [Level], today: Date)
   claim if result.forecast is some(known) { known.today <= known.tomorrow <= size }
   claim if pickups.size + levels.size < 2 { result.forecast is none }
 
-  // The rate is learned from the earliest reading to the latest, and the drum fills on from there.
+  // The rate is learned from the stretches up to the latest reading, and the drum fills on from
+  // there.
   claim is_estimate(size, pickups, filling_spec.readings(size, pickups, levels), today, result)
 
   // Oil that was seen in the drum is still there, up to the drum's size.
@@ -295,9 +296,6 @@ pub proof fn full_report_never_delays(
 
   readings = readings_of(size, pickups, after_pickups(without, pickups))
   more = readings_of(size, pickups, after_pickups(with_full, pickups))
-  prove more == [Reading { day: with_full[0].day, liters: size }] + readings
-  prove every reading in readings { reading.day < with_full[0].day }
-
   full_reading_never_delays(size, pickups, readings, more, today)
 }
 
@@ -329,7 +327,6 @@ pub proof fn full_report_today_never_delays(
 
   readings = readings_of(size, pickups, after_pickups(without, pickups))
   more = readings_of(size, pickups, after_pickups(with_full, pickups))
-  prove more == [Reading { day: today, liters: size }] + readings
   prove every reading in readings {
     reading.day <= today and (reading.day < today or reading.liters <= size)
   }
@@ -597,17 +594,9 @@ proof fn later_level_keeps_the_rate(
 
   filter_same(pickups, it => first.day < it.day <= full.day, it => first.day < it.day <= latest.day)
   ends = filling_spec.in_order(pickups, first, latest)
-  prove filling_spec.in_order(pickups, first, full) == ends
   (earlier, short, long) = (before[..ends.size], before[ends.size], after[ends.size])
-  prove before == earlier + [short]
   prove after == earlier + [long]
   prove long.gained > short.gained and long.days > short.days >= 0
-  longer_stretch_keeps_the_rate(earlier, short, long)
-}
-
-proof fn longer_stretch_keeps_the_rate(earlier: [Stretch], short: Stretch, long: Stretch) {
-  require long.gained > short.gained and long.days > short.days >= 0
-  claim if filling_spec.shows_rate(earlier + [short]) { filling_spec.shows_rate(earlier + [long]) }
 }
 
 proof fn gains_add_up(all: [Stretch]) {

@@ -67,7 +67,9 @@ view PlanCell(day: Date, row: Row, field: Str, is_stop: Bool) {
       <LevelBar liters={row.line.liters} size={drum.size}/>
     }
     "note" => <span class="muted">
-      if drum.urgency is :needs_reading and not is_stop { <UrgencyBadge urgency={drum.urgency}/> " " }
+      if drum.urgency is :needs_reading and not is_stop {
+        <UrgencyBadge urgency={drum.urgency}/> " "
+      }
       {note(row.line, is_stop)}
     </span>
     else => <ChoiceButton day={day} line={row.line} is_stop={is_stop}/>
