@@ -103,7 +103,17 @@ pub spec fn stops_at(run: Run?, drum_id: Text) -> Bool {
 
 // Time zones differ by up to 26 hours, so a change of zone can cross more than one day.
 pub fn State.has_run_between(self, after: Date, through: Date) -> Bool {
-  after < through and @runs.all().after(after).through(through).keys().size > 0
+  claim result == any day: Date { after < day <= through and @runs.row(day) is not none }
+
+  for number in after.day_number() + 1..=through.day_number() {
+    invariant every day: Date {
+      if after < day and day.day_number() < number { @runs.row(day) is none }
+    }
+
+    if @runs.has(Date.from_day_number(number)) { return true }
+  }
+
+  false
 }
 
 pub fn State.next_run_fits(self, now: Moment) -> Bool {
