@@ -1,23 +1,17 @@
 # Notes
 
 ## Open questions
-The brief is silent on these. Each says what the app does for now.
+Each says what the app does for now.
 
-- **Is a level that's dated the same day as a pickup before it or after it?** It counts as before,
-  since a manager's "it's full" is usually what brought the truck. The manager is told so. If the
-  drum does fill again that day, it has to be reported again the next.
-- **May old levels teach the filling rate?** No. The rate feeds today's level, so a level from
-  before the latest pickup is left out of both. A drum that was known only from its levels is
-  therefore unknown again after its first pickup, until its next reading.
-- **Does the list go on past a drum that doesn't fit?** No, it stops there, so a less urgent drum
-  never jumps the queue by being small. The dispatcher can add a small one by hand.
-- **Should a nearly empty drum be proposed just because there's room?** No. One that's under a
-  quarter full waits, unless it's at risk. The dispatcher can change that share, even to 0.
-- **How many trucks are there?** One, which makes one run a day. Every driver sees that run.
+- **Should a visit that leaves an unknown drum full put off its place in the queue?** It does, as it
+  can for any drum, since that pickup overtakes the earlier report. One that was reported full on
+  Monday, and left full by Thursday's truck, is as urgent as Thursday.
+- **Are the 20 reports each manager's own, or the restaurant's?** Each manager's, so two managers
+  can enter 40 for one drum.
 
 ## Rules that must always hold
-1. The proposed drums' estimated contents never exceed the truck's capacity. Nor do those of a list
-   when it's sent to the drivers.
+1. The proposed drums' estimated contents never exceed the truck's capacity, with an unknown drum
+   counted as full. Nor do those of a list when it's sent to the drivers.
 2. The list has the most urgent drum first and no drum twice, and every drum that it leaves at risk
    is named.
 3. A drum without enough history is shown as unknown, and never with a guess.
@@ -27,6 +21,7 @@ The brief is silent on these. Each says what the app does for now.
 7. Nothing is recorded in someone else's name, or for a day that hasn't come.
 8. A pickup is never counted twice.
 9. History is never rewritten. A mistake is struck out, and stays on show.
+10. Reporting a drum as full today never makes it less urgent.
 
 | Who | Sees | Does |
 |-|-|-|
@@ -48,6 +43,10 @@ Estimates
   rounded up. One that ends in a level is never halved. "Learned over" gives the days as counted.
 - A stretch that shows no new oil, or a loss, adds neither oil nor days. The drum still fills on from
   its latest reading. Enough history is three days in all, before any halving, in the other stretches.
+- A level that's dated on a pickup's day counts as before it, and its author is told so. If the drum
+  fills again that day, it has to be reported again the next.
+- A level from before the latest pickup doesn't teach the rate. So a drum that was known only from
+  its levels is unknown again after its first pickup, until its next reading.
 - Of two levels for one day, the one entered last counts.
 - Finding a drum full doesn't count if it was already seen or estimated to be full by that day, so
   it moves neither the rate nor the day that the drum filled. But a pickup that leaves it full
@@ -56,8 +55,12 @@ Estimates
   dated today is then in addition to the 30.
 
 The list
+- There's one truck, which makes one run a day. Every driver sees that run.
 - A drum is as urgent as the day that it's full. On a tie, the one with more oil gets room first.
 - A drum takes the room that it's estimated to need tomorrow.
+- The list stops at the first drum that doesn't fit. The dispatcher can add a smaller one by hand.
+- A drum that's under a quarter full waits, unless it's at risk. The dispatcher can change that
+  share, even to 0.
 - A drum is at risk if it's full within the days of warning, which start at 3. So is an unknown one
   whose latest reading was at least three quarters full. Any other unknown drum is at risk, as "Needs
   a reading", if it has no reading or its latest is 14 days old or more. That doesn't propose it.
@@ -79,7 +82,8 @@ History
 - A drum has one pickup a day, and what's pumped and left can't add up to more than its size.
 - The list of earlier runs has the latest 100.
 - Each manager may enter 20 reports a day for each drum, whatever dates they bear, and struck ones
-  count. The next is refused. The crew have no limit.
+  count. The next is refused. The crew have no limit. A report belongs to the day on which it was
+  entered, in the time zone of that moment, and those from before the app saved that don't count.
 - An entry may be dated up to 180 days back. Striking one out can't be undone.
 - A stop is made when its drum has a pickup for the run's day. Only today's stops can be skipped.
 - What a run has pumped, and the room in its truck, count that day's pickups off the list too.
