@@ -3,17 +3,17 @@
 ## Open questions
 Each says what the app does for now.
 
-- **Should a visit that leaves an unknown drum full put off its place in the queue?** It does, as it
-  can for any drum, since that pickup overtakes the earlier report. One that was reported full on
-  Monday, and left full by Thursday's truck, is as urgent as Thursday.
-- **Are the 20 reports each manager's own, or the restaurant's?** Each manager's, so two managers
-  can enter 40 for one drum.
+- **Should a restaurant that's closed on the list's day have that day in its gap?** It doesn't, since
+  the gap starts the day after. With 1 day of warning, a drum that's full on the very day of its next
+  call isn't at risk, whether its restaurant is open on the list's day or closed.
+- **Should a time zone be accepted if it changes today's date but not the sent list's day,** as from
+  Saturday to Sunday? It's refused, like any other that changes the date while a list is out.
 
 ## Rules that must always hold
-1. The proposed drums' estimated contents never exceed the truck's capacity, with an unknown drum
-   counted as full. Nor do those of a list when it's sent to the drivers.
+1. The proposed drums' estimated contents on the list's day never exceed the truck's capacity, with
+   an unknown drum counted as full. Nor do those of a list when it's sent to the drivers.
 2. The list has the most urgent drum first and no drum twice, and every drum that it leaves at risk
-   is named.
+   is named, even behind a closed door.
 3. A drum without enough history is shown as unknown, and never with a guess.
 4. A restaurant's manager sees only their own restaurants and drums.
 5. A level dated before the latest pickup never changes today's estimated level.
@@ -22,13 +22,16 @@ Each says what the app does for now.
 8. A pickup is never counted twice.
 9. History is never rewritten. A mistake is struck out, and stays on show.
 10. Reporting a drum as full today never makes it less urgent.
+11. No list for a day to come, proposed or sent, has a drum where the truck can't call that day.
+12. The calendar never changes a rate, today's level or the day that a drum is full, nor today's run
+    or an earlier one.
 
 | Who | Sees | Does |
 |-|-|-|
 | A visitor | The sign-in form | Nothing. Everyone is invited |
-| A restaurant's manager | Their own restaurants' drums, with their history, and whether the truck is coming | Reports levels, and strikes out their own reports |
+| A restaurant's manager | Their own restaurants' drums, with their history, their closed weekdays, and which day the truck is due | Reports levels, and strikes out their own reports |
 | A driver | Every restaurant, drum and run | Records pickups and levels, skips a stop, and strikes out their own entries |
-| A dispatcher | All that, tomorrow's proposed list, and the people | Also adjusts and sends the list, keeps the restaurants, drums and settings, strikes out any entry, and invites managers and drivers |
+| A dispatcher | All that, the proposed list, the truck's calendar and the people | Also adjusts and sends the list, keeps the restaurants, drums, calendar and settings, strikes out any entry, and invites managers and drivers |
 | An admin | The same | Also gives roles |
 
 ## Other rules
@@ -50,40 +53,66 @@ Estimates
 - Of two levels for one day, the one entered last counts.
 - Finding a drum full doesn't count if it was already seen or estimated to be full by that day, so
   it moves neither the rate nor the day that the drum filled. But a pickup that leaves it full
-  still overtakes the levels before it, and so can put that day off.
+  still overtakes the levels before it, and so can put that day off. That goes for an unknown drum's
+  place in the queue too.
 - A reading that a change of time zone has left in the future is taken as today's level. One that's
   dated today is then in addition to the 30.
 
+The calendar
+- The truck can call at a restaurant on a working weekday that's neither a day off nor closed there.
+  At first it works all seven, and no restaurant closes.
+- A day off is from tomorrow to 365 days ahead, and can be removed until it comes.
+- A change is refused if it leaves no working weekday, or a restaurant with no weekday to call on,
+  which it names. That goes for a restaurant with no drums, and for the demo's.
+- The list's day is the first day after today that the truck works. A restaurant's gap is the number
+  of days in a row, starting the day after that, on which the truck can't call there.
+- From when a list is sent until its day begins, a change is refused if it would move that day, or
+  close one of the list's restaurants on it, even one whose drum has since been retired.
+- Pickups and levels can be recorded for a day on which the truck can't call.
+
 The list
-- There's one truck, which makes one run a day. Every driver sees that run.
-- A drum is as urgent as the day that it's full. On a tie, the one with more oil gets room first.
-- A drum takes the room that it's estimated to need tomorrow.
+- There's one truck, which makes one run on a day that it works. Every driver sees that run, from
+  when it's sent. Screens give its weekday and date, and say "tomorrow" only when it is.
+- A drum is as urgent as the day that it's full, less its gap. On a tie, the one with more oil gets
+  room first. Screens show the true day that it's full.
+- A drum takes the room that it's estimated to need on the list's day.
 - The list stops at the first drum that doesn't fit. The dispatcher can add a smaller one by hand.
-- A drum that's under a quarter full waits, unless it's at risk. The dispatcher can change that
-  share, even to 0.
-- A drum is at risk if it's full within the days of warning, which start at 3. So is an unknown one
-  whose latest reading was at least three quarters full. Any other unknown drum is at risk, as "Needs
-  a reading", if it has no reading or its latest is 14 days old or more. That doesn't propose it.
+- A drum that's under a quarter full on the list's day waits, unless it's at risk. The dispatcher can
+  change that share, even to 0.
+- A known drum is at risk if the day that it's full, less its gap, is within the days of warning.
+  Those start at 3, and count from the eve of the list's day. If only its gap puts it at risk, the
+  dispatcher is told when the truck could next call.
+- An unknown drum is at risk if its latest reading was at least three quarters full. Any other is at
+  risk, as "Needs a reading", if it has no reading or its latest is 14 days old or more today. That
+  doesn't propose it.
 - An unknown drum whose latest reading is full is proposed like any full drum, and is as urgent as
-  the day that it was first found full since it last had room. It's still shown as unknown. Any other
-  unknown drum is only on the list if it's added by hand. Both take their whole size in the truck.
+  the day that it was first found full since it last had room, less its gap. Any other unknown drum
+  is only on the list if it's added by hand. Both take their whole size in the truck.
+- Such a full one is marked "Reported full", with its figures unknown. The Drums screen sorts and
+  filters it with the full ones, by the day that it was found so.
 - Drums that are added by hand get their room first. One is refused if those wouldn't all fit.
+- A choice by hand stays with its date. It doesn't follow the list to another day, and counts again
+  if the list comes back to that one.
+- A drum whose restaurant is closed on the list's day isn't listed, doesn't stop the list, and can't
+  be added. It's shown as closed, with the next day that the truck can call. If it was added earlier,
+  that counts again should the restaurant open.
 - A drum that holds more than the whole truck is never listed, and doesn't stop the list. A driver
   can record a partial pickup on its screen.
-- A drum that's still to come on today's run isn't proposed for tomorrow. A skipped one is.
+- A drum that's still to come on today's run isn't proposed for the next. A skipped one is.
 - A list that's been sent doesn't follow later estimates. The dispatcher is told that the proposal
-  has changed, and can send it again or take it back until midnight. None can be sent for today.
-- A new capacity applies to tomorrow's list, even if that's been sent, but not to today's run.
-- A time zone in which it's another day is refused until tomorrow's list has been taken back.
+  has changed, and can send it again or take it back until its day begins. None can be sent for today.
+- A new capacity applies to the next list, even if that's been sent, but not to today's run.
+- A time zone in which it's another day is refused until the next list has been taken back.
 - One in which it's an earlier day is refused while today has a run. So is one that's two days
-  behind while yesterday had a run, which would become tomorrow's.
+  behind while yesterday had a run, which would be to come again.
 
 History
 - A drum has one pickup a day, and what's pumped and left can't add up to more than its size.
 - The list of earlier runs has the latest 100.
 - Each manager may enter 20 reports a day for each drum, whatever dates they bear, and struck ones
-  count. The next is refused. The crew have no limit. A report belongs to the day on which it was
-  entered, in the time zone of that moment, and those from before the app saved that don't count.
+  count. The next is refused. The limit is each manager's own, so two can enter 40, and the crew have
+  none. A report belongs to the day on which it was entered, in the time zone of that moment, and
+  those from before the app saved that don't count.
 - An entry may be dated up to 180 days back. Striking one out can't be undone.
 - A stop is made when its drum has a pickup for the run's day. Only today's stops can be skipped.
 - What a run has pumped, and the room in its truck, count that day's pickups off the list too.
