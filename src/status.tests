@@ -29,6 +29,27 @@ test "the table has each drum's figures, most urgent first" with scenarios, test
   })
 }
 
+test "an unknown drum that was last seen full says so, and sorts with the full ones"
+    with scenarios, test_tabs {
+  play(() => {
+    Town { office, dan, meg, diner, bistro, .. } = Town()
+    _ = dan.send(level(add_drum(office, diner, "High"), -1, 99))
+    _ = dan.send(level(add_drum(office, diner, "Seen"), -1, 100))
+    _ = add_steady_drum(office, bistro, "Near", a_day: 10, days_ago: 17)
+    _ = add_steady_drum(office, bistro, "Just", a_day: 20, days_ago: 10)
+    _ = add_steady_drum(office, bistro, "Over", a_day: 20, days_ago: 12)
+    cells = dan.open_tab("/drums").texts(css("tbody td"))
+    expect cells.chunks(6).map(row => row[..4].join(" | ")) == [
+      "Bistro Over · 200 L | Full | 200 L | For 2 days",
+      "Diner Seen · 200 L | Reported full | Unknown | Unknown",
+      "Bistro Just · 200 L | Full | 200 L | Today",
+      "Bistro Near · 200 L | At risk | 170 L | In 3 days",
+      "Diner High · 200 L | Reported high | Unknown | Unknown",
+    ]
+    expect meg.open_tab("/").texts(css(".badge")) == ["Reported high", "Reported full"]
+  })
+}
+
 test "a drum's screen follows its history, and the passing days" with scenarios, test_tabs {
   play(() => {
     Town { office, dan, meg, diner, .. } = Town()

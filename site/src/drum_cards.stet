@@ -18,7 +18,7 @@ view DrumCard(drum: Status) {
     <div class="summary">
       <div class="row">
         <h3><a href="/drums/{drum.id}">{drum.label}</a></h3>
-        <UrgencyBadge urgency={drum.urgency}/>
+        <UrgencyBadge drum={drum}/>
       </div>
       if drum.urgency is not :retired { <p class="outlook">{wording.outlook(drum)}</p> }
       if drum.forecast is not none {

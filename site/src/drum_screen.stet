@@ -21,7 +21,7 @@ view DrumScreen(id: Text) at "/drums/{id}" in Shell {
   <title>"{@drum.restaurant}, {@drum.label}"</title>
   <header>
     <hgroup>
-      <h1 class="row">{@drum.label} <UrgencyBadge urgency={@drum.urgency}/></h1>
+      <h1 class="row">{@drum.label} <UrgencyBadge drum={@drum}/></h1>
       <p>
         "{wording.liters(@drum.size)} drum at "
         <a href="/restaurants/{@drum.restaurant_id}">{@drum.restaurant}</a>

@@ -25,10 +25,10 @@ fn Row.new(drum: Status) -> Row {
   Row {
     restaurant: drum.restaurant,
     label: drum.label,
-    urgency: drum.urgency,
+    urgency: gauges.shown_urgency(drum),
     liters: drum.forecast?.today,
     rate: wording.liters_a_day(drum),
-    full_on: drum.forecast?.full_on,
+    full_on: if drum.forecast is some(known) { known.full_on } else { drum.found_full_on },
     read_on: drum.latest?.day,
     drum,
   }
@@ -73,7 +73,7 @@ view DrumsScreen() at "/drums" in Shell {
 view DrumCell(drum: Status, field: Str) {
   match field {
     "restaurant" => <DrumLink drum={drum} class="row-link"/>
-    "urgency" => <UrgencyBadge urgency={drum.urgency}/>
+    "urgency" => <UrgencyBadge drum={drum}/>
     "liters" => if drum.forecast is some(forecast) {
       <LevelBar liters={forecast.today} size={drum.size}/>
     } else {

@@ -1,5 +1,5 @@
 // Pictures of how full a drum is.
-import ../../src/status { Urgency }
+import ../../src/status { Status, Urgency }
 import ./wording
 
 // A drum from the side. Its inside is 100 units tall, so a percentage is also the oil's height.
@@ -48,6 +48,13 @@ pub table describe(urgency: Urgency) -> Str {
   :retired       => "Retired"
 }
 
-pub view UrgencyBadge(urgency: Urgency) {
-  <span class="badge {tone(urgency)}">{describe(urgency)}</span>
+// An unknown drum that was last seen full is colored, sorted and filtered with the full ones.
+pub fn shown_urgency(drum: Status) -> Urgency {
+  if drum.found_full_on is none { drum.urgency } else { :full }
+}
+
+pub view UrgencyBadge(drum: Status) {
+  <span class="badge {tone(shown_urgency(drum))}">
+    if drum.found_full_on is none { {describe(drum.urgency)} } else { "Reported full" }
+  </span>
 }

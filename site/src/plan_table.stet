@@ -68,7 +68,7 @@ view PlanCell(day: Date, row: Row, field: Str, is_stop: Bool) {
     }
     "note" => <span class="muted">
       if drum.urgency is :needs_reading and not is_stop {
-        <UrgencyBadge urgency={drum.urgency}/> " " <br/>
+        <UrgencyBadge drum={drum}/> " " <br/>
       }
       {note(row.line, is_stop)}
     </span>
