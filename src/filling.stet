@@ -30,7 +30,16 @@ pub data Stretch { gained: Gain, days: Int, is_halved: Bool }
 // The drum gained `liters` over `days`. Keeping the fraction saves rounding twice.
 pub data Rate { liters: Int, days: u32 } where liters >= 1 and days >= 1
 
-pub data Forecast { rate: Rate, today: Liters, tomorrow: Liters, full_on: Date }
+// The drum fills at `rate` from `start`, which is never dated after today.
+pub data Forecast { rate: Rate, start: Reading, today: Liters, full_on: Date }
+
+// What the drum will hold on a later day, if nobody empties it.
+pub fn Forecast.liters_on(self, size: DrumSize, day: Date) -> Liters {
+  require @start.day <= day
+  claim result == filling_spec.held_on(size, self, day)
+
+  liters_after(size, @start.liters, @rate, time.days_between(@start.day, day))
+}
 
 // A drum with no `forecast` is unknown. If such a drum was last seen full, `found_full_on` is the
 // day that it was first found so since it last had room.
@@ -38,7 +47,7 @@ pub data Estimate { latest: Reading?, forecast: Forecast?, found_full_on: Date? 
 
 // The lists may be in any order, but of two levels for one day, the first one counts.
 pub fn estimate(size: DrumSize, pickups: [Pickup], levels: [Level], today: Date) -> Estimate {
-  claim if result.forecast is some(known) { known.today <= known.tomorrow <= size }
+  claim if result.forecast is some(known) { known.today <= size }
   claim if pickups.size + levels.size < 2 { result.forecast is none }
 
   // The rate is learned from the stretches up to the latest reading, and the drum fills on from
@@ -69,7 +78,7 @@ fn estimate_from(size: DrumSize, pickups: [Pickup], readings: [Reading], today: 
   claim is_estimate(size, pickups, readings, today, result)
   claim if result.forecast is some(known) {
     result.latest is some(seen)
-      and min(size, seen.liters) <= known.today <= known.tomorrow <= size
+      and min(size, seen.liters) <= known.today <= size
       and agrees_with_day_named(size, known, today)
   }
 
@@ -225,7 +234,7 @@ fn Stretch.new(start: Reading, end: Date, found: Int, is_halved: Bool = false) -
 }
 
 fn forecast_from(size: DrumSize, last: Reading, rate: Rate, today: Date) -> Forecast {
-  claim min(size, last.liters) <= result.today <= result.tomorrow <= size
+  claim min(size, last.liters) <= result.today <= size
   claim agrees_with_day_named(size, result, today)
   claim result.rate == rate and fills_from(size, last, today, result)
 
@@ -234,11 +243,10 @@ fn forecast_from(size: DrumSize, last: Reading, rate: Rate, today: Date) -> Fore
   read_on = min(last.day, today)
   days_since = time.days_between(read_on, today)
   proof is_full_from_the_day_named(size, last.liters, rate, days_since)
-  proof is_full_from_the_day_named(size, last.liters, rate, days_since + 1)
   Forecast {
     rate,
+    start: Reading { day: read_on, liters: last.liters },
     today: liters_after(size, last.liters, rate, days_since),
-    tomorrow: liters_after(size, last.liters, rate, days_since + 1),
     full_on: read_on.plus_days(days_to_fill(size, last.liters, rate)) else end_of_calendar,
   }
 }
@@ -379,6 +387,20 @@ pub proof fn full_drum_is_due_in_half_the_time(size: DrumSize, pickups: [Pickup]
 // The day that's named is the first on which the estimated level reaches the top.
 pub proof fn is_full_from_the_day_named(size: DrumSize, start: Liters, rate: Rate, days: Size) {
   claim (liters_after(size, start, rate, days) == size) == (days >= days_to_fill(size, start, rate))
+}
+
+// On any later day, the drum holds no less than today, and is full just if the day named has come.
+pub proof fn later_levels_agree(size: DrumSize, known: Forecast, today: Date, day: Date) {
+  require known.start.day <= today <= day and fills_from(size, known.start, today, known)
+  claim filling_spec.agrees_on(size, known, day, filling_spec.held_on(size, known, day))
+
+  days = time.days_between(known.start.day, day)
+  full_after = time.days_between(known.start.day, known.full_on)
+  is_full_from_the_day_named(size, known.start.liters, known.rate, days)
+  is_full_from_the_day_named(size, known.start.liters, known.rate, full_after)
+  if full_after > 0 {
+    is_full_from_the_day_named(size, known.start.liters, known.rate, full_after - 1)
+  }
 }
 
 // ## Lemmas

@@ -14,31 +14,48 @@ fn on_the_20th(pickups: [Pickup], levels: [Level] = []) -> Forecast? {
 }
 
 test "the rate is what was pumped since the first pickup, over the days between" {
-  expect on_the_20th([pickup(16, 90), pickup(1, 200), pickup(8, 60)]) == Forecast {
+  known = on_the_20th([pickup(16, 90), pickup(1, 200), pickup(8, 60)]) else panic("it's known")
+  expect known == Forecast {
     rate: Rate { liters: 150, days: 15 },
+    start: Reading { day: march(16), liters: 0 },
     today: 40,
-    tomorrow: 50,
     full_on: Date { year: 2027, month: 4, day: 5 },
   }
+
+  expect known.liters_on(200, march(21)) == 50
 }
 
 test "oil that's left behind is still in the drum, and isn't counted as new twice" {
-  expect on_the_20th([pickup(6, 100, left: 30), pickup(16, 120, left: 60)]) == Forecast {
+  known =
+    on_the_20th([pickup(6, 100, left: 30), pickup(16, 120, left: 60)]) else panic("it's known")
+  expect known == Forecast {
     rate: Rate { liters: 150, days: 10 },
+    start: Reading { day: march(16), liters: 60 },
     today: 120,
-    tomorrow: 135,
     full_on: march(26),
   }
+
+  expect known.liters_on(200, march(21)) == 135
 }
 
 test "a level after the latest pickup corrects both the contents and the rate" {
-  expect on_the_20th([pickup(4, 180), pickup(14, 100)], [level(19, 70), level(16, 10)])
-    == Forecast {
-      rate: Rate { liters: 240, days: 15 },
-      today: 156,
-      tomorrow: 172,
-      full_on: march(23),
-    }
+  known = on_the_20th([pickup(4, 180), pickup(14, 100)], [level(19, 70), level(16, 10)])
+    else panic("it's known")
+  expect known == Forecast {
+    rate: Rate { liters: 240, days: 15 },
+    start: Reading { day: march(19), liters: 140 },
+    today: 156,
+    full_on: march(23),
+  }
+
+  expect known.liters_on(200, march(21)) == 172
+}
+
+test "a later day's level is rounded only once, and stops at the drum's size" {
+  known = on_the_20th([pickup(15, 0), pickup(18, 50)]) else panic("it's known")
+  expect known.today == 33 and known.full_on == march(30)
+  expect [21, 23, 29, 30, 31].map(day => Int(known.liters_on(200, march(day))))
+    == [50, 83, 183, 200, 200]
 }
 
 test "a level from before the latest pickup, or from its day, is left out" {
@@ -81,7 +98,8 @@ test "of two levels for one day, the first in the list counts" {
 
 test "an overdue drum stays at its size, and keeps the day that it filled" {
   overdue = on_the_20th([pickup(1, 100), pickup(5, 160)]) else panic("it's known")
-  expect (overdue.today, overdue.tomorrow) == (200, 200) and overdue.full_on == march(10)
+  expect (overdue.today, overdue.liters_on(200, march(21))) == (200, 200)
+    and overdue.full_on == march(10)
 }
 
 test "saying that a drum is still full doesn't make it less urgent" {
@@ -114,7 +132,7 @@ test "a report of full that was corrected the same day doesn't make a drum overd
 test "a reading that a change of time zone has left in the future counts as today's" {
   expect on_the_20th([pickup(10, 100)], [level(each(21, 22), 100)])?.full_on == march(20)
   nearly_full = on_the_20th([pickup(11, 100)], [level(21, 95)]) else panic("it's known")
-  expect (nearly_full.today, nearly_full.tomorrow) == (190, 200)
+  expect (nearly_full.today, nearly_full.liters_on(200, march(21))) == (190, 200)
   expect nearly_full.full_on == march(21)
 }
 

@@ -173,13 +173,17 @@ pub spec fn held_after(size: DrumSize, last: Reading, rate: Rate, days: Int) -> 
   min(size, last.liters + rate.liters * days / rate.days)
 }
 
+pub spec fn held_on(size: DrumSize, known: Forecast, day: Date) -> Int {
+  held_after(size, known.start, known.rate, time.days_between(known.start.day, day))
+}
+
 // The drum fills at its rate from the `last` reading, and the day that's named is the first on
 // which it's full. If the calendar ends sooner, its last day is named.
 pub spec fn fills_from(size: DrumSize, last: Reading, today: Date, known: Forecast) -> Bool {
   days_since = max(0, time.days_between(last.day, today))
   full_after = days_since + time.days_between(today, known.full_on)
   known.today == held_after(size, last, known.rate, days_since)
-    and known.tomorrow == held_after(size, last, known.rate, days_since + 1)
+    and known.start == Reading { day: min(last.day, today), liters: last.liters }
     and full_after >= 0
     and (held_after(size, last, known.rate, full_after) == size
       or known.full_on.plus_days(1) is none)
@@ -187,9 +191,13 @@ pub spec fn fills_from(size: DrumSize, last: Reading, today: Date, known: Foreca
 }
 
 pub spec fn agrees_with_day_named(size: DrumSize, known: Forecast, today: Date) -> Bool {
-  if today.plus_days(2) is none { return true }  // The calendar ends with the year 9999.
-  days_left = time.days_between(today, known.full_on)
-  (known.today == size) == (days_left <= 0) and (known.tomorrow == size) == (days_left <= 1)
+  agrees_on(size, known, today, known.today)
+}
+
+// Whether that level, for today or a later day, fits with today's and with the day that's named.
+pub spec fn agrees_on(size: DrumSize, known: Forecast, day: Date, liters: Int) -> Bool {
+  if day.plus_days(1) is none { return true }  // The calendar ends with the year 9999.
+  known.today <= liters <= size and (liters == size) == (time.days_between(day, known.full_on) <= 0)
 }
 
 // The day that a drum's place in the queue goes by, whether or not it's known.

@@ -74,8 +74,8 @@ fn standing(db: State, day: Date, drum: Status) -> Standing {
 
   if drum.truck_due == drum.as_of { return :on_todays_run }
   if drum.found_full_on is not none { return :due }
-  forecast = drum.forecast else return :unknown
-  is_worth_a_stop = forecast.tomorrow * 100 >= drum.size * db.settings.least_percent
+  liters = drum.on_list_day else return :unknown
+  is_worth_a_stop = liters * 100 >= drum.size * db.settings.least_percent
   if is_worth_a_stop or drum.urgency is :full | :at_risk { :due } else { :too_empty }
 }
 

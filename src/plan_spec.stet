@@ -45,9 +45,9 @@ pub spec fn are_right(db: State, today: Date, lines: [Line]) -> Bool {
 pub spec fn is_standing(db: State, today: Date, drum: Status, standing: Standing) -> Bool {
   choice = choice_for(db, today, drum)
   is_open = choice is none and not db.awaits_truck(drum.id, today)
-  is_worth_a_stop = if drum.forecast is some(known) {
+  is_worth_a_stop = if drum.on_list_day is some(liters) {
     drum.is_at_risk(today, db.settings.warning_days)
-      or 100 * known.tomorrow >= db.settings.least_percent * drum.size
+      or 100 * liters >= db.settings.least_percent * drum.size
   } else {
     drum.was_last_seen_full()
   }
@@ -90,7 +90,7 @@ pub spec fn names_those_at_risk(db: State, today: Date, proposal: Proposal) -> B
 pub spec fn overlooks_no_full_drum(today: Date, proposal: Proposal) -> Bool {
   if today.plus_days(2) is none { return true }  // The calendar ends with the year 9999.
   every line in proposal.can_wait + proposal.unknown {
-    line.drum.forecast?.tomorrow != line.drum.size
+    line.drum.on_list_day != line.drum.size
       and if line.drum.latest is some(seen) { seen.liters < line.drum.size }
   }
 }

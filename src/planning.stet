@@ -11,10 +11,10 @@ pub type Standing = due | added | left_out | on_todays_run | too_empty | unknown
 
 // `liters` is the room that a drum needs tomorrow. An unknown one might be full.
 pub data Line { drum: Status, standing: Standing, liters: Liters }
-  where liters == (drum.forecast?.tomorrow else drum.size)
+  where liters == (drum.on_list_day else drum.size)
 
 pub fn Line.new(take drum: Status, standing: Standing) -> Line {
-  liters = drum.forecast?.tomorrow else drum.size
+  liters = drum.on_list_day else drum.size
   Line { drum, standing, liters }
 }
 

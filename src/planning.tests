@@ -1,19 +1,18 @@
 import time { Date }
 import ./filling { Forecast, Rate }
+import ./status { Urgency }
 
 // A drum that will hold `liters` tomorrow, and is full in `days`.
 fn drum(id: Str, liters: Liters, days: Int, standing: Standing = :due) -> Line {
   forecast = Forecast {
     rate: Rate { liters: 1, days: 1 },
+    start: filling.Reading { day: Date.from_day_number(0), liters: 0 },
     today: 0,
-    tomorrow: liters,
     full_on: Date.from_day_number(days),
   }
 
-  Line(
-    Status { ..unknown_drum(id), forecast, urgency: if days <= 3 { :at_risk } else { :filling } },
-    standing,
-  )
+  urgency = if days <= 3 { Urgency.at_risk } else { :filling }
+  Line(Status { ..unknown_drum(id), forecast, on_list_day: liters, urgency }, standing)
 }
 
 fn unknown_drum(id: Str) -> Status {

@@ -5,7 +5,7 @@ import server/private_rows
 import ./access { PlacedDrum }
 import ./filling { Forecast, Level, Pickup, Reading }
 import ./filling_spec
-import ./rows { Drum, DrumSize, Label }
+import ./rows { Drum, DrumSize, Label, Liters }
 import ./state { State, day_after }
 
 // A kitchen's trade changes, so only this much of a drum's history is learned from.
@@ -19,7 +19,8 @@ const days_until_stale = 14
 // full at its latest reading, and one that `needs_reading` has no recent one.
 pub type Urgency = full | at_risk | reported_high | needs_reading | filling | unknown | retired
 
-// A drum with no `forecast` is unknown, and has a `found_full_on` if it was last seen full.
+// A drum with no `forecast` is unknown, and has a `found_full_on` if it was last seen full. A known
+// one is expected to hold `on_list_day` when the next list is driven.
 pub data Status {
   key id: Text,
   restaurant_id: Text,
@@ -29,6 +30,7 @@ pub data Status {
   counts_from: Date? = none,
   latest: Reading?,
   forecast: Forecast?,
+  on_list_day: Liters? = none,
   found_full_on: Date? = none,
   urgency: Urgency,
   as_of: Date,
@@ -43,6 +45,8 @@ pub fn Status.new(db: State, user: User, placed: PlacedDrum, today: Date) -> Sta
   pickups = latest_pickups(db, user, placed)
   levels = levels_since(db, user, placed, pickups.first()?.day, today)
   estimate = filling.estimate(size, pickups, levels, today)
+  forecast: Forecast? = if is_retired { none } else { estimate.forecast }
+  list_day = day_after(today)
   Status {
     id: placed.id,
     restaurant_id: placed.restaurant_id,
@@ -51,7 +55,8 @@ pub fn Status.new(db: State, user: User, placed: PlacedDrum, today: Date) -> Sta
     size,
     counts_from,
     latest: estimate.latest,
-    forecast: if is_retired { none } else { estimate.forecast },
+    forecast,
+    on_list_day: forecast.map(known => known.liters_on(size, list_day)),
     found_full_on: if is_retired { none } else { estimate.found_full_on },
     urgency: if is_retired {
       :retired
@@ -59,7 +64,7 @@ pub fn Status.new(db: State, user: User, placed: PlacedDrum, today: Date) -> Sta
       urgency_of(estimate, size, today, db.settings.warning_days)
     },
     as_of: today,
-    truck_due: [today, day_after(today)].first_where(
+    truck_due: [today, list_day].first_where(
       day => not is_retired and db.awaits_truck(placed.id, day)
     ),
   }
@@ -197,13 +202,18 @@ spec fn Status.is_marked_right(self, today: Date, warning_days: Int) -> Bool {
       == @is_at_risk(today, warning_days)
     and (@urgency is :unknown | :reported_high | :needs_reading) == (@forecast is none)
     and (if @forecast is none { (@urgency is :reported_high) == @was_last_seen_high() })
+    and (@on_list_day is none) == (@forecast is none)
     and (@found_full_on is not none) == (@forecast is none and @was_last_seen_full())
     and (if @found_full_on is some(day) { day <= today })
     and if @forecast is some(known) {
       (@urgency is :full) == (time.days_between(today, known.full_on) <= 0)
         and filling_spec.agrees_with_day_named(@size, known, today)
         and @latest is some(seen)
-        and min(@size, seen.liters) <= known.today <= known.tomorrow <= @size
+        and min(@size, seen.liters) <= known.today <= @size
+        and @on_list_day is some(liters)
+        and liters == filling_spec.held_on(@size, known, day_after(today))
+        and liters >= known.today
+        and filling_spec.agrees_on(@size, known, day_after(today), liters)
     }
 }
 

@@ -149,7 +149,7 @@ test "only the five latest pickups are learned from" with scenarios {
     Town { office, dan, diner, .. } = Town()
     id = add_drum(office, diner, "Alley")
     for weeks, pumped in [70, 70, 70, 126, 200, 200] { dan.send(pickup(id, -7 * weeks, pumped)) }
-    expect dan.send(Server.status.one(id)).forecast?.tomorrow == 12
+    expect dan.send(Server.status.one(id)).on_list_day == 12
   })
 }
 
