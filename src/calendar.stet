@@ -1,0 +1,57 @@
+// The days on which the truck works, and can call at a restaurant. Nothing here reads the store or
+// the clock.
+import time { Date }
+import ../share/weekdays { Weekday }
+
+pub type WorkingDays = List<Weekday> where not it.is_empty(), "Tick at least one weekday."
+
+// A day off is kept once it has come, since a change of time zone can put it ahead again.
+pub data Calendar {
+  working_days: WorkingDays = [
+    :monday, :tuesday, :wednesday, :thursday, :friday, :saturday, :sunday,
+  ],
+  days_off: Set<Date> = Set(),
+}
+
+// The first day after today that the truck works.
+pub fn Calendar.list_day(self, today: Date) -> Date {
+  claim @is_next_call([], today, result)
+
+  @next_call([], today)
+}
+
+// The first day after that one on which the truck can call at a restaurant that closes on those
+// weekdays. The store's rules leave every restaurant a weekday, so there is one.
+fn Calendar.next_call(self, closed_on: [Weekday], after: Date) -> Date {
+  claim @is_next_call(closed_on, after, result)
+
+  var day = after
+  loop {
+    invariant after <= day and every passed: Date {
+      if after < passed <= day { not @can_call(closed_on, passed) }
+    }
+
+    day = day.plus_days(1) else panic("the calendar has run out")
+    weekday = weekdays.of(day)
+    if @working_days.has(weekday) and not closed_on.has(weekday) and not @days_off.has(day) {
+      return day
+    }
+  }
+}
+
+// ## What the calendar has to say
+// Only claims use these, and they call none of the code above.
+
+pub spec fn falls_on(day: Date, listed: [Weekday]) -> Bool {
+  any weekday in listed { Int(weekday) + 1 == day.weekday() }
+}
+
+pub spec fn Calendar.can_call(self, closed_on: [Weekday], day: Date) -> Bool {
+  falls_on(day, @working_days) and not @days_off.has(day) and not falls_on(day, closed_on)
+}
+
+pub spec fn Calendar.is_next_call(self, closed_on: [Weekday], after: Date, day: Date) -> Bool {
+  after < day and @can_call(closed_on, day) and every sooner: Date {
+    if after < sooner < day { not @can_call(closed_on, sooner) }
+  }
+}
