@@ -11,6 +11,7 @@ import ./plan
 import ./sending
 import ./runs
 import ./demo
+import ./workdays
 
 // This fails if a user can see or change what's another's, or use what's only for staff. It finds
 // each export by itself.
@@ -64,6 +65,8 @@ pub fn try_crews_calls(manager: TestClient, drum_id: Str) {
       and e.kind is :forbidden | :signed_out
     expect outsider.send(Server.runs.skip(day(0), drum_id, "Locked")) fails e
       and e.kind is :forbidden | :signed_out
+    expect outsider.send(Server.workdays.add_day_off(day(9))) fails e
+      and e.kind is :forbidden | :signed_out
   }
 }
 
@@ -94,7 +97,7 @@ fn set_up_users(name: Str) -> Customer {
       "/_calls/runs/*", "/_calls/sending/*", "/_calls/entries/record_pickup", "/_calls/drums/add",
       "/_calls/drums/update", "/_calls/drums/set_retired", "/_calls/company/settings",
       "/_calls/company/update", "/_calls/company/zones", "/_calls/restaurants/add",
-      "/_calls/restaurants/update",
+      "/_calls/restaurants/update", "/_calls/workdays/*",
     ],
     refused: [(signed_out, "/_calls/account/me"), (clerk, only_for_admins)],
     leavers: [(leaver, admin.new_call(Server.people.set_disabled(leaver_id, true)))],

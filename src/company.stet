@@ -4,7 +4,7 @@ import time { Date }
 import tzdata
 import server/backend { Now, Staff, Tx, User }
 import ./rows { Percent, Settings, TruckSize, WarningDays }
-import ./state { State, day_after }
+import ./state { State }
 
 pub data Details {
   truck_size: TruckSize,
@@ -30,7 +30,7 @@ export mutation update(_: Staff, edit db: State, edit tx: Tx, change: Edit<Detai
   Details { truck_size, warning_days, least_percent, zone } = edited
   if tzdata.load(zone) is none { fail calls.invalid("Choose a time zone from the list.") }
 
-  old_today = db.today(tx.now)
+  (old_today, old_list_day) = (db.today(tx.now), db.list_day(tx.now))
   db.settings = Settings { truck_size, warning_days, least_percent, zone }
   if db.has_run_between(db.today(tx.now), old_today) {
     fail calls.invalid(
@@ -38,17 +38,17 @@ export mutation update(_: Staff, edit db: State, edit tx: Tx, change: Edit<Detai
     )
   }
 
-  if db.today(tx.now) != old_today and db.runs.has(day_after(old_today)) {
+  if db.today(tx.now) != old_today and db.runs.has(old_list_day) {
     fail calls.invalid(
-      "It's another day in that time zone, and a list was sent for tomorrow. Take it back first."
+      "It's another day in that time zone, and the next list has been sent. Take it back first."
     )
   }
 
   if not db.next_run_fits(tx.now) {
-    fail calls.invalid("The list that was sent for tomorrow wouldn't fit. Take it back first.")
+    fail calls.invalid("The list that was sent wouldn't fit. Take it back first.")
   }
 
   // Today's run keeps the truck that it set out with.
-  _ = db.runs.update(day_after(db.today(tx.now)), run => { run.truck_size = truck_size })
+  _ = db.runs.update(db.list_day(tx.now), run => { run.truck_size = truck_size })
   edited
 }

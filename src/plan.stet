@@ -1,4 +1,4 @@
-// Tomorrow's proposed list, and the dispatcher's changes to it. The list isn't saved, but is worked
+// The next proposed list, and the dispatcher's changes to it. The list isn't saved, but is worked
 // out afresh from the latest estimates.
 import calls
 import time { Date }
@@ -11,22 +11,23 @@ import ./plan_spec {
 import ./planning { Line, Proposal, Standing }
 import ./planning_spec { all_lines }
 import ./rows { Choice }
-import ./state { State, day_after }
+import ./state { State }
 import ./status { Status }
 
 pub data Plan { day: Date, truck_size: Int, warning_days: Int, proposal: Proposal }
 
+// The list is for the next day that the truck works, which may be later than tomorrow.
 export query tomorrow(staff: Staff, db: State, now: Now) -> Plan {
   claim if succeeds {
     result.proposal.stops.sum(stop => Int(stop.liters)) <= db.settings.truck_size
   }
 
-  claim if succeeds { result.day == db.today(now).plus_days(1) }
+  claim if succeeds { db.calendar.is_next_call([], db.today(now), result.day) }
   claim if succeeds and is_dispatcher(staff) { has_every_drum(db, all_lines(result.proposal)) }
   claim if succeeds { are_right(db, db.today(now), all_lines(result.proposal)) }
   claim if succeeds { follows_the_queue(db.settings.truck_size, result.proposal) }
   claim if succeeds { names_those_at_risk(db, db.today(now), result.proposal) }
-  claim if succeeds { overlooks_no_full_drum(db.today(now), result.proposal) }
+  claim if succeeds { overlooks_no_full_drum(result.day, result.proposal) }
   claim if succeeds { forgets_no_drum(db.today(now), result.proposal) }
   claim if succeeds { puts_risk_first(db, db.today(now), result.proposal) }
 
@@ -36,14 +37,14 @@ export query tomorrow(staff: Staff, db: State, now: Now) -> Plan {
   proposal = planning.propose(truck_size, lines)
   proof plan_spec.order_is_ignored(db, today, lines, all_lines(proposal), proposal.stops)
   proof plan_spec.rules_prevent_harm(db, today, proposal)
-  Plan { day: day_after(today), truck_size, warning_days: db.settings.warning_days, proposal }
+  Plan { day: db.list_day(now), truck_size, warning_days: db.settings.warning_days, proposal }
 }
 
 fn drums_in_use(staff: Staff, db: State, today: Date) -> List<Line> {
   claim if succeeds and is_dispatcher(staff) { has_every_drum(db, result) }
   claim if succeeds { are_right(db, today, result) }
 
-  day = day_after(today)
+  day = db.calendar.list_day(today)
   visible = status.visible(db, User.of_staff(staff), today)
   prove every drum in visible {
     if is_in_use(db, drum.id) { drum.urgency is not :retired }
@@ -64,7 +65,7 @@ fn drums_in_use(staff: Staff, db: State, today: Date) -> List<Line> {
 fn standing(db: State, day: Date, drum: Status) -> Standing {
   claim if drum.is_true_of(db, drum.as_of)
       and drum.urgency is not :retired
-      and drum.as_of.plus_days(1) == day {
+      and db.calendar.list_day(drum.as_of) == day {
     plan_spec.is_standing(db, drum.as_of, drum, result)
   }
 
@@ -88,7 +89,7 @@ export mutation choose(
   drum_id: Text,
   choice: Choice?,
 ) {
-  check_is_tomorrow(db, now, day)
+  check_is_list_day(db, now, day)
   placed = access.drum(db, User.of_staff(staff), drum_id)
   if placed.drum.is_retired { fail calls.invalid("This drum has been retired.") }
   chosen = choice else return db.choices.remove((day, drum_id))
@@ -104,9 +105,9 @@ fn added_drums_fit(proposal: Proposal) -> Bool {
   (proposal.at_risk + proposal.unknown + proposal.can_wait).all(line => line.standing is not :added)
 }
 
-// A screen that was left open overnight mustn't change the next day's list.
-pub fn check_is_tomorrow(db: State, now: Moment, day: Date) {
-  if day != day_after(db.today(now)) {
-    fail calls.invalid("That isn't tomorrow's list any more, so it can't be changed.")
+// A screen from before midnight, or before the calendar changed, mustn't change another day's list.
+pub fn check_is_list_day(db: State, now: Moment, day: Date) {
+  if day != db.list_day(now) {
+    fail calls.invalid("That isn't the next list any more, so it can't be changed.")
   }
 }

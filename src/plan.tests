@@ -1,11 +1,17 @@
 import calls { Edit }
 import tasks
 import test_tabs { BrowserTab, css }
-import server/scenarios { becomes_true, move_clock }
+import server/scenarios { TestClient, becomes_true, move_clock }
+import ./calendar { march }
 import ./company
 import ./drums
 import ./main { play }
-import ./town { Round, Town, add_drum, add_steady_drum, day, level, pickup, set_truck_size }
+import ./town {
+  Round, Town, add_drum, add_drum_holding, add_steady_drum, day, level, on_march, pickup,
+  set_truck_size,
+}
+import ./status
+import ./workdays
 
 // Gives each row's drum, when it's full, what it holds tomorrow, and its note.
 pub fn rows_in(tab: BrowserTab, list: Str) -> List<Text> {
@@ -182,7 +188,7 @@ test "only a dispatcher sees the list or changes it, and only until midnight" wi
     }
 
     move_clock(15h)
-    expect place.office.send(leaving_out) fails e and e.message.contains("isn't tomorrow's list")
+    expect place.office.send(leaving_out) fails e and e.message.contains("isn't the next list")
   })
 }
 
@@ -202,5 +208,47 @@ test "a longer warning puts more drums at risk, and those are proposed however e
     set_truck_size(office, 2_000)
     expect office.send(Server.plan.tomorrow()).proposal.stops.map(stop => Int(stop.liters))
       == [200, 200, 200, 60, 55]
+  })
+}
+
+// Gives the list's day, each stop's label and liters, and the labels of the drums left at risk.
+pub fn outline(office: TestClient) -> Text {
+  next = office.send(Server.plan.tomorrow())
+  stops = next.proposal.stops.map(line => "{line.drum.label} {line.liters}").join(", ")
+  "March {next.day.day}: {stops} | {next.proposal.at_risk.map(line => line.drum.label).join(", ")}"
+}
+
+test "room and risk go by the list's day" with scenarios {
+  play(() => {
+    Town { office, diner, .. } = on_march(5)
+    _ = add_drum_holding(office, diner, "A", 120, a_day: 20)
+    b = add_drum_holding(office, diner, "B", 100, a_day: 20)
+    set_truck_size(office, 339)
+    expect outline(office) == "March 8: A 180 | B"
+    expect office.send(Server.status.one(b)).forecast?.full_on == march(10)
+    set_truck_size(office, 340)
+    expect outline(office) == "March 8: A 180, B 160 | "
+  })
+}
+
+test "so does whether a drum is worth a stop" with scenarios {
+  play(() => {
+    Town { office, diner, .. } = on_march(5)
+    _ = (add_drum_holding(office, diner, "A", 20), add_drum_holding(office, diner, "B", 10))
+    expect outline(office) == "March 8: A 50 | "
+  })
+}
+
+test "a choice by hand stays with its date" with scenarios {
+  play(() => {
+    Town { office, diner, .. } = on_march(5)
+    leaving_out =
+      Server.plan.choose(march(8), add_drum_holding(office, diner, "A", 100), :leave_out)
+    office.send(leaving_out)
+    office.send(Server.workdays.add_day_off(march(8)))
+    expect outline(office) == "March 9: A 140 | "
+    expect office.send(leaving_out) fails e and e.message.contains("isn't the next list")
+    office.send(Server.workdays.remove_day_off(march(8)))
+    expect outline(office) == "March 8:  | "
   })
 }

@@ -46,8 +46,7 @@ pub spec fn is_standing(db: State, today: Date, drum: Status, standing: Standing
   choice = choice_for(db, today, drum)
   is_open = choice is none and not db.awaits_truck(drum.id, today)
   is_worth_a_stop = if drum.on_list_day is some(liters) {
-    drum.is_at_risk(today, db.settings.warning_days)
-      or 100 * liters >= db.settings.least_percent * drum.size
+    drum.is_at_risk(db, today) or 100 * liters >= db.settings.least_percent * drum.size
   } else {
     drum.was_last_seen_full()
   }
@@ -63,7 +62,7 @@ pub spec fn is_standing(db: State, today: Date, drum: Status, standing: Standing
 }
 
 spec fn choice_for(db: State, today: Date, drum: Status) -> Choice? {
-  db.choices.row((try today.plus_days(1), drum.id))
+  db.choices.row((db.calendar.list_day(today), drum.id))
 }
 
 pub spec fn follows_the_queue(truck_size: TruckSize, proposal: Proposal) -> Bool {
@@ -75,7 +74,7 @@ pub spec fn follows_the_queue(truck_size: TruckSize, proposal: Proposal) -> Bool
 // Each drum that's at risk is listed or named, and no other is named.
 pub spec fn names_those_at_risk(db: State, today: Date, proposal: Proposal) -> Bool {
   every line in all_lines(proposal) {
-    if line.drum.is_at_risk(today, db.settings.warning_days) {
+    if line.drum.is_at_risk(db, today) {
       proposal.stops.has(line) or proposal.at_risk.has(line)
     } else {
       not proposal.at_risk.has(line)
@@ -85,10 +84,10 @@ pub spec fn names_those_at_risk(db: State, today: Date, proposal: Proposal) -> B
 
 // ## What must never happen, whatever the rules are
 
-// The dispatcher is never told that a drum can wait when it's expected to be full tomorrow, or was
-// full when last seen. Nor is one that was seen full left among the unknown.
-pub spec fn overlooks_no_full_drum(today: Date, proposal: Proposal) -> Bool {
-  if today.plus_days(2) is none { return true }  // The calendar ends with the year 9999.
+// The dispatcher is never told that a drum can wait when it's expected to be full on the list's
+// day, or was full when last seen. Nor is one that was seen full left among the unknown.
+pub spec fn overlooks_no_full_drum(list_day: Date, proposal: Proposal) -> Bool {
+  if list_day.plus_days(1) is none { return true }  // The calendar ends with the year 9999.
   every line in proposal.can_wait + proposal.unknown {
     line.drum.on_list_day != line.drum.size
       and if line.drum.latest is some(seen) { seen.liters < line.drum.size }
@@ -114,8 +113,7 @@ pub spec fn puts_risk_first(db: State, today: Date, proposal: Proposal) -> Bool 
       and not db.awaits_truck(line.drum.id, today)
     if is_passed_over {
       every stop in proposal.stops {
-        choice_for(db, today, stop.drum) is some(:add)
-          or stop.drum.is_at_risk(today, db.settings.warning_days)
+        choice_for(db, today, stop.drum) is some(:add) or stop.drum.is_at_risk(db, today)
       }
     }
   }
@@ -150,7 +148,7 @@ pub proof fn rules_prevent_harm(db: State, today: Date, proposal: Proposal) {
   require every line in proposal.unknown { line.drum.urgency is :unknown }
   require every line in proposal.can_wait { line.drum.urgency is :filling }
   claim names_those_at_risk(db, today, proposal)
-  claim overlooks_no_full_drum(today, proposal)
+  claim overlooks_no_full_drum(db.calendar.list_day(today), proposal)
   claim forgets_no_drum(today, proposal)
   claim puts_risk_first(db, today, proposal)
 

@@ -1,4 +1,4 @@
-// Chooses the drums for tomorrow's truck. Nothing here reads the store or the clock.
+// Chooses the drums for the truck's next run. Nothing here reads the store or the clock.
 import ./planning_spec {
   all_lines, is_ahead, is_in_queue, is_most_urgent_first, is_waiting, next_does_not_fit,
   nobody_jumps_the_queue,
@@ -9,7 +9,7 @@ import ./status { Status }
 // Whether a drum is in the queue for the truck, and if not, why.
 pub type Standing = due | added | left_out | on_todays_run | too_empty | unknown
 
-// `liters` is the room that a drum needs tomorrow. An unknown one might be full.
+// `liters` is the room that a drum needs on the list's day. An unknown one might be full.
 pub data Line { drum: Status, standing: Standing, liters: Liters }
   where liters == (drum.on_list_day else drum.size)
 

@@ -12,6 +12,7 @@ import ./status
 import ./entries
 import ./drums
 import ./company
+import ./workdays
 import ./managers
 import ./reset
 import ./restaurants
@@ -32,6 +33,7 @@ pub fn add(edit router: backend.Router) {
   restaurants.add_routes(edit router)
   managers.add_routes(edit router)
   company.add_routes(edit router)
+  workdays.add_routes(edit router)
   drums.add_routes(edit router)
   entries.add_routes(edit router)
   status.add_routes(edit router)

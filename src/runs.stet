@@ -92,7 +92,7 @@ fn totals_of(db: State, user: User, day: Date, run: Run) -> Totals {
   totals
 }
 
-// A skipped drum goes back in the queue for tomorrow. The driver can still record its pickup.
+// A skipped drum goes back in the queue for the next list. The driver can still record its pickup.
 export mutation skip(
   user: User,
   edit db: State,

@@ -1,20 +1,20 @@
-// Sending tomorrow's list to the drivers, which saves it as that day's run.
+// Sending the next list to the drivers, which saves it as that day's run.
 import calls { Seen }
 import time { Date }
 import server/backend { Now, Staff }
 import ./account
 import ./plan
 import ./rows { Run, Stop }
-import ./state { State, day_after }
+import ./state { State }
 
 // Each drum's id and liters, in order. This is all that a dispatcher agrees to by sending a list.
 pub data Manifest { day: Date, stops: List<(Text, Int)> }
 
 pub data Sent { manifest: Manifest, sender: Text }
 
-// Returns none if tomorrow's list hasn't been sent.
+// Returns none if the next list hasn't been sent.
 export query sent(_: Staff, db: State, now: Now) -> Sent? {
-  day = day_after(db.today(now))
+  day = db.list_day(now)
   run = try db.runs.get(day)
   Sent { manifest: manifest_of(day, run.stops), sender: account.name_of(db, run.sender_id) }
 }
@@ -33,7 +33,7 @@ export mutation send(staff: Staff, edit db: State, now: Now, seen: Seen<Manifest
   }
 
   day = seen.value.day
-  plan.check_is_tomorrow(db, now, day)
+  plan.check_is_list_day(db, now, day)
   stops = plan.tomorrow(staff, db, now).proposal.stops.map(line => Stop {
     drum_id: line.drum.id,
     liters: line.liters,
@@ -50,7 +50,7 @@ export mutation send(staff: Staff, edit db: State, now: Now, seen: Seen<Manifest
 
 export mutation take_back(staff: Staff, edit db: State, now: Now, seen: Seen<Sent>) {
   day = seen.value.manifest.day
-  plan.check_is_tomorrow(db, now, day)
+  plan.check_is_list_day(db, now, day)
   seen.check_unchanged(sent(staff, db, now) else return)
   db.runs.remove(day)
 }

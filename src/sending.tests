@@ -119,7 +119,7 @@ test "after midnight the list is fixed, and its drums aren't proposed twice"
     move_clock(24h)
     for call in [sending, taking_back] {
       expect place.dan.send(call) fails e and e.kind is :forbidden
-      expect place.office.send(call) fails e and e.message.contains("isn't tomorrow's list")
+      expect place.office.send(call) fails e and e.message.contains("isn't the next list")
     }
 
     tab = place.office.open_tab("/tomorrow")

@@ -6,6 +6,7 @@ import server/members
 import server/private_rows { Private }
 import server/saved_state
 import server/store
+import ./calendar { Calendar }
 import ./roles { Role }
 import ./rows { Choice, Drum, Entry, Name, Reason, Restaurant, Run, Settings, load_of }
 
@@ -49,6 +50,7 @@ pub EntryIndexes is store.Indexes<Text, Private<Entry>> {
 // A private row's owner is a restaurant's id. access.stet says who may look inside.
 pub type State {
   pub settings: Settings = Settings {},
+  pub calendar: Calendar = Calendar {},
 
   // By user id. Show these to others, and not email addresses.
   pub names: store.Table<Text, Name> = store.Table(),
@@ -70,7 +72,7 @@ pub State is store.Tables
 
 pub fn State.today(self, now: Moment) -> Date { date_in(@settings.zone, now) }
 
-pub fn day_after(day: Date) -> Date { day.plus_days(1) else panic("the calendar has run out") }
+pub fn State.list_day(self, now: Moment) -> Date { @calendar.list_day(@today(now)) }
 
 fn date_in(zone: Str, now: Moment) -> Date {
   tzdata.load(zone)?.to_local(now).date else panic("a zone is only saved if it's known")
@@ -117,13 +119,13 @@ pub fn State.has_run_between(self, after: Date, through: Date) -> Bool {
 }
 
 pub fn State.next_run_fits(self, now: Moment) -> Bool {
-  run = @runs.get(day_after(@today(now))) else return true
+  run = @runs.get(@list_day(now)) else return true
   load_of(run.stops) <= @settings.truck_size
 }
 
 // The drivers go by the size that's saved with their list.
 fn State.next_run_has_the_truck(self, now: Moment) -> Bool {
-  run = @runs.get(day_after(@today(now))) else return true
+  run = @runs.get(@list_day(now)) else return true
   run.truck_size == @settings.truck_size
 }
 
@@ -148,13 +150,26 @@ pub State is saved_state.Stored {
   // This runs after every change, whichever mutation, job or sign-up made it. If a rule is broken,
   // nothing is saved. state.tests breaks each one on purpose.
   fn rules(before: State, after: State, edit tx: saved_state.Tx) {
-    State { settings, names, restaurants, drums, entries, managers, choices, runs, skips } = after
+    State {
+      settings,
+      calendar,
+      names,
+      restaurants,
+      drums,
+      entries,
+      managers,
+      choices,
+      runs,
+      skips,
+    } = after
+
     is_dispatcher = tx.role >= Role.dispatcher.rank()
 
     only_own_name = names.all_changes(before.names, (member_id, _, _) => member_id == tx.user_id)
     tx.guard_rule("only a dispatcher can set someone else's name", only_own_name or is_dispatcher)
 
     is_setup_unchanged = settings == before.settings
+      and calendar == before.calendar
       and restaurants.all_changes(before.restaurants, (_, _, _) => false)
       and drums.all_changes(before.drums, (_, _, _) => false)
       and managers.all_changes(before.managers, (_, _, _) => false)
@@ -209,14 +224,17 @@ pub State is saved_state.Stored {
       tx.keeps_rule("only a dispatcher changes a list", is_dispatcher or is_list_unchanged)
     proved require kept_list
 
-    only_tomorrows = runs.all_changes(before.runs, (day, _, _) => today.plus_days(1) == day)
-    kept_runs = tx.keeps_rule("only tomorrow's list is sent or taken back", only_tomorrows)
+    list_day = calendar.list_day(today)
+    only_the_next = runs.all_changes(before.runs, (day, _, _) => day == list_day)
+    kept_runs = tx.keeps_rule("only the next list is sent or taken back", only_the_next)
     proved require kept_runs
 
-    // The other rules on lists only look at tomorrow's, so no change may make it another day's.
+    // The other rules on lists only look at the next one, so no change may make it another day's.
     old_today = before.today(tx.now)
-    stays_tomorrows = old_today == today or not before.runs.has(day_after(old_today))
-    kept_day = tx.keeps_rule("a list that's sent stays tomorrow's until midnight", stays_tomorrows)
+    old_list_day = before.calendar.list_day(old_today)
+    stays_next =
+      (old_today == today and old_list_day == list_day) or not before.runs.has(old_list_day)
+    kept_day = tx.keeps_rule("a list that's sent stays the next until its day begins", stays_next)
     proved require kept_day
 
     stays_begun = not before.has_run_between(today, old_today)
@@ -236,7 +254,7 @@ pub State is saved_state.Stored {
       run => run.truck_size,
       size => size == settings.truck_size,
     ) and (settings == before.settings or after.next_run_has_the_truck(tx.now))
-    kept_truck = tx.keeps_rule("tomorrow's list is for the truck in the settings", is_same_truck)
+    kept_truck = tx.keeps_rule("the next list is for the truck in the settings", is_same_truck)
     proved require kept_truck
 
     may_skip = tx.role >= Role.driver.rank() or skips.all_changes(before.skips, (_, _, _) => false)

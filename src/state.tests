@@ -20,7 +20,7 @@ fn run_of(amounts: [rows.Liters]) -> Run {
   Run { stops, truck_size: 2_000, sender_id: "di" }
 }
 
-const tomorrow = Date.from_day_number(1)
+const tomorrow = Date.from_day_number(1)  // a Friday
 
 fn sample_state() -> State {
   var sample = State {}
@@ -56,6 +56,8 @@ test "only a dispatcher can set someone else's name" {
 test "only a dispatcher changes the setup" {
   expect is_only_for_dispatchers(db => db.drums.put("yard", drum_at("diner")))
   expect is_only_for_dispatchers(db => { db.settings.warning_days = 9 })
+  expect is_only_for_dispatchers(db => { db.calendar.days_off.add(Date.from_day_number(5)) })
+  expect is_only_for_dispatchers(db => { db.calendar.working_days = [:friday] })
   expect is_only_for_dispatchers(db => db.restaurants.put("another", diner(id: "another")))
   expect is_only_for_dispatchers(db => db.managers.put(("meg", "bistro"), Moment.epoch()))
 }
@@ -112,7 +114,7 @@ test "only a dispatcher changes a list" {
   expect is_only_for_dispatchers(db => db.runs.remove(tomorrow))
 }
 
-test "only tomorrow's list is sent or taken back" {
+test "only the next list is sent or taken back" {
   expect is_allowed("di", :admin, db => db.runs.put(tomorrow, run_of([100])))
   day = Date.from_day_number(each(-1, 0, 2))
   expect not is_allowed("di", :admin, db => db.runs.put(day, run_of([100])))
@@ -130,9 +132,11 @@ fn may_change_zone(from: Str, to: Str, run_on: time.DayNumber) -> Bool {
   tx.broken_rule is none
 }
 
-test "a list that's sent stays tomorrow's until midnight" {
+test "a list that's sent stays the next until its day begins" {
   expect may_change_zone("UTC", "Europe/Berlin", 1)
   expect not may_change_zone("UTC", "America/New_York", 1)
+  expect not is_allowed("di", :admin, db => { db.calendar.days_off.add(tomorrow) })
+  expect not is_allowed("di", :admin, db => { db.calendar.working_days = [:thursday] })
 }
 
 test "a run whose day has come is never to come again" {
@@ -154,7 +158,7 @@ fn change_truck(edit db: State, truck_size: rows.TruckSize) {
   db.runs.put(tomorrow, Run { ..run_of([200]), truck_size })
 }
 
-test "tomorrow's list is for the truck in the settings" {
+test "the next list is for the truck in the settings" {
   truck_size = each(1_999, 2_001)
   expect is_only_for_dispatchers(db => change_truck(edit db, truck_size))
   expect not is_allowed("di", :admin, db => { db.settings.truck_size = truck_size })

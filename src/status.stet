@@ -6,7 +6,7 @@ import ./access { PlacedDrum }
 import ./filling { Forecast, Level, Pickup, Reading }
 import ./filling_spec
 import ./rows { Drum, DrumSize, Label, Liters }
-import ./state { State, day_after }
+import ./state { State }
 
 // A kitchen's trade changes, so only this much of a drum's history is learned from.
 const recent_pickups = 5
@@ -46,7 +46,7 @@ pub fn Status.new(db: State, user: User, placed: PlacedDrum, today: Date) -> Sta
   levels = levels_since(db, user, placed, pickups.first()?.day, today)
   estimate = filling.estimate(size, pickups, levels, today)
   forecast: Forecast? = if is_retired { none } else { estimate.forecast }
-  list_day = day_after(today)
+  list_day = db.calendar.list_day(today)
   Status {
     id: placed.id,
     restaurant_id: placed.restaurant_id,
@@ -61,7 +61,7 @@ pub fn Status.new(db: State, user: User, placed: PlacedDrum, today: Date) -> Sta
     urgency: if is_retired {
       :retired
     } else {
-      urgency_of(estimate, size, today, db.settings.warning_days)
+      urgency_of(estimate, size, today, list_day, db.settings.warning_days)
     },
     as_of: today,
     truck_due: [today, list_day].first_where(
@@ -111,6 +111,7 @@ fn urgency_of(
   estimate: filling.Estimate,
   size: DrumSize,
   today: Date,
+  list_day: Date,
   warning_days: Int,
 ) -> Urgency {
   claim (result is :unknown | :reported_high | :needs_reading) == (estimate.forecast is none)
@@ -122,8 +123,9 @@ fn urgency_of(
     return if is_stale { :needs_reading } else { :unknown }
   }
 
-  days_left = time.days_between(today, forecast.full_on)
-  if days_left <= 0 { :full } else if days_left <= warning_days { :at_risk } else { :filling }
+  if forecast.full_on <= today { return :full }
+  days_from_eve = time.days_between(list_day, forecast.full_on) + 1
+  if days_from_eve <= warning_days { :at_risk } else { :filling }
 }
 
 // Every drum that the user may see, including the retired ones.
@@ -182,11 +184,12 @@ pub spec fn Status.was_last_seen_full(self) -> Bool {
   @latest is some(seen) and seen.liters >= @size
 }
 
-// It's full within the days of warning. Or it's unknown, and was last seen three quarters full, or
-// 14 days ago or more, or never.
-pub spec fn Status.is_at_risk(self, today: Date, warning_days: Int) -> Bool {
+// It's full within the days of warning, counted from the eve of the list's day. Or it's unknown,
+// and was last seen three quarters full, or 14 days ago or more, or never.
+pub spec fn Status.is_at_risk(self, db: State, today: Date) -> Bool {
   known = @forecast else return @was_last_seen_high() or not @was_seen_lately(today)
-  time.days_between(today, known.full_on) <= warning_days
+  eve = db.calendar.list_day(today).day_number() - 1
+  known.full_on.day_number() <= eve + db.settings.warning_days
 }
 
 spec fn Status.was_last_seen_high(self) -> Bool {
@@ -197,9 +200,9 @@ spec fn Status.was_seen_lately(self, today: Date) -> Bool {
   @latest is some(seen) and time.days_between(seen.day, today) < 14
 }
 
-spec fn Status.is_marked_right(self, today: Date, warning_days: Int) -> Bool {
-  (@urgency is :full | :at_risk | :reported_high | :needs_reading)
-      == @is_at_risk(today, warning_days)
+spec fn Status.is_marked_right(self, db: State, today: Date) -> Bool {
+  list_day = db.calendar.list_day(today)
+  (@urgency is :full | :at_risk | :reported_high | :needs_reading) == @is_at_risk(db, today)
     and (@urgency is :unknown | :reported_high | :needs_reading) == (@forecast is none)
     and (if @forecast is none { (@urgency is :reported_high) == @was_last_seen_high() })
     and (@on_list_day is none) == (@forecast is none)
@@ -211,9 +214,9 @@ spec fn Status.is_marked_right(self, today: Date, warning_days: Int) -> Bool {
         and @latest is some(seen)
         and min(@size, seen.liters) <= known.today <= @size
         and @on_list_day is some(liters)
-        and liters == filling_spec.held_on(@size, known, day_after(today))
+        and liters == filling_spec.held_on(@size, known, list_day)
         and liters >= known.today
-        and filling_spec.agrees_on(@size, known, day_after(today), liters)
+        and filling_spec.agrees_on(@size, known, list_day, liters)
     }
 }
 
@@ -230,7 +233,6 @@ pub spec fn Status.is_true_of(self, db: State, today: Date) -> Bool {
     and if drum.is_retired {
       @forecast is none and @truck_due is none
     } else {
-      @is_marked_right(today, db.settings.warning_days)
-        and (@truck_due == today) == db.awaits_truck(@id, today)
+      @is_marked_right(db, today) and (@truck_due == today) == db.awaits_truck(@id, today)
     }
 }

@@ -1,14 +1,17 @@
 // The people and places that most scenes begin with. A scene starts on Monday, March 1, 2027.
 import calls { Edit, ExportCall }
 import time { Date }
-import server/scenarios { TestClient }
+import server/scenarios { TestClient, move_clock }
+import ../share/weekdays { Weekday }
 import ./account { signed_in }
 import ./company
 import ./drums
 import ./entries
 import ./managers
 import ./people { invited }
+import ./calendar { monday_to_friday }
 import ./restaurants
+import ./workdays
 
 // Meg manages the diner and not the bistro. Dan drives, and the office dispatches.
 pub data Town {
@@ -71,6 +74,31 @@ pub fn set_truck_size(office: TestClient, truck_size: Int) {
 pub fn set_zone(office: TestClient, zone: Str) {
   saved = office.send(Server.company.settings())
   _ = office.send(Server.company.update(Edit.of(saved, company.Details { ..saved, zone })))
+}
+
+pub fn set_working_days(office: TestClient, working_days: [Weekday]) {
+  saved = office.send(Server.workdays.week())
+  _ = office.send(Server.workdays.set_week(Edit.of(saved, workdays.Week { working_days })))
+}
+
+// The town on that day of March, with a truck that works from Monday to Friday.
+pub fn on_march(today: Int) -> Town {
+  place = Town()
+  set_working_days(place.office, monday_to_friday)
+  move_clock(24h * (today - 1))
+  place
+}
+
+// Adds a 200 L drum that holds `liters` today, and gains `a_day`.
+pub fn add_drum_holding(
+  office: TestClient,
+  restaurant_id: Str,
+  label: Str,
+  liters: Int,
+  a_day: Int = 10,
+) -> Text {
+  today = time.days_between(day(0), office.send(Server.company.today()))
+  add_steady_drum(office, restaurant_id, label, a_day, liters / a_day - today)
 }
 
 // Six drums and a 500 L truck, which has room for the first two.

@@ -1,0 +1,54 @@
+// The dispatcher's changes to the truck's calendar: the weekdays that it works, and its days off.
+import calls { Edit }
+import time { Date }
+import server/backend { Now, Staff }
+import ../share/weekdays
+import ./calendar { Calendar, WorkingDays }
+import ./state { State }
+
+const max_days_ahead = 365
+
+pub data Week { working_days: WorkingDays }
+
+export query week(_: Staff, db: State) -> Week { Week { working_days: db.calendar.working_days } }
+
+// Those that are still to come, soonest first.
+export query days_off(_: Staff, db: State, now: Now) -> List<Date> {
+  today = db.today(now)
+  db.calendar.days_off.keys().filter(day => day > today).sorted()
+}
+
+export mutation set_week(_: Staff, edit db: State, now: Now, change: Edit<Week>) -> Week {
+  edited = change.over(Week { working_days: db.calendar.working_days })
+  working_days = weekdays.in_order(edited.working_days)
+  save(edit db, now, Calendar { ..db.calendar, working_days })
+  Week { working_days }
+}
+
+export mutation add_day_off(_: Staff, edit db: State, now: Now, day: Date) {
+  if not (1 <= time.days_between(db.today(now), day) <= max_days_ahead) {
+    fail calls.invalid("Choose a day from tomorrow to {max_days_ahead} days ahead.", field: "day")
+  }
+
+  var changed = db.calendar
+  changed.days_off.add(day)
+  save(edit db, now, changed)
+}
+
+export mutation remove_day_off(_: Staff, edit db: State, now: Now, day: Date) {
+  if day <= db.today(now) {
+    fail calls.invalid("That day has come, so it can't be changed.")
+  }
+
+  var changed = db.calendar
+  changed.days_off.swap_remove(day)
+  save(edit db, now, changed)
+}
+
+fn save(edit db: State, now: Moment, take changed: Calendar) {
+  list_day = db.list_day(now)
+  db.calendar = changed
+  if db.runs.has(list_day) and db.list_day(now) != list_day {
+    fail calls.invalid("That would move the day of the list that was sent. Take it back first.")
+  }
+}

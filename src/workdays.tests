@@ -1,0 +1,108 @@
+import calls { Seen }
+import server/scenarios { TestClient, move_clock }
+import ../share/weekdays { Weekday }
+import ./calendar { march, monday_to_friday }
+import ./main { play }
+import ./people
+import ./plan { outline }
+import ./runs
+import ./sending { send_list }
+import ./status
+import ./town { Town, add_drum_holding, day, on_march, set_truck_size, set_working_days, set_zone }
+
+pub fn take_back(office: TestClient) {
+  office.send(Server.sending.take_back(Seen.of(office.send(Server.sending.sent()) else never)))
+}
+
+test "Monday's list is sent on Friday, and can be taken back until Monday" with scenarios {
+  is_taken_back = each(false, true)
+  play(() => {
+    Town { office, dan, meg, diner, .. } = on_march(5)
+    id = add_drum_holding(office, diner, "Alley", 100)
+    send_list(office)
+    for today in 5..=7 {
+      if today > 5 { move_clock(24h) }
+      expect outline(office) == "March 8: Alley 130 | "
+      expect dan.send(Server.runs.sheet(march(8)))?.totals.to_come == 130
+      expect meg.send(Server.status.one(id)).truck_due == march(8)
+    }
+
+    if is_taken_back { take_back(office) }
+    move_clock(24h)
+    expect (dan.send(Server.runs.sheet(march(8))) is none) == is_taken_back
+    expect office.send(Server.sending.sent()) is none
+    expect outline(office) == if is_taken_back { "March 9: Alley 140 | " } else { "March 9:  | " }
+  })
+}
+
+test "the rules on capacity and time zones hold for a list that's sent days ahead" with scenarios {
+  play(() => {
+    Town { office, dan, diner, .. } = on_march(6)
+    _ = add_drum_holding(office, diner, "Alley", 110)
+    send_list(office)
+    expect set_truck_size(office, 129) fails e and e.message.contains("Take it back first")
+    set_truck_size(office, 130)
+    expect dan.send(Server.runs.sheet(march(8)))?.truck_size == 130
+    expect set_zone(office, "Pacific/Honolulu") fails e and e.message.contains("Take it back first")
+    take_back(office)
+    set_zone(office, "Pacific/Honolulu")
+  })
+}
+
+test "removing a day off can't move a list that's been sent" with scenarios {
+  play(() => {
+    Town { office, diner, .. } = on_march(5)
+    _ = add_drum_holding(office, diner, "Alley", 100)
+    for date in [10, 8] { office.send(Server.workdays.add_day_off(march(date))) }
+    send_list(office)
+    expect office.send(Server.workdays.remove_day_off(march(8))) fails e
+      and e.message == "That would move the day of the list that was sent. Take it back first."
+    office.send(Server.workdays.remove_day_off(march(10)))
+    expect office.send(Server.workdays.days_off()) == [march(8)]
+  })
+}
+
+test "a day off is from tomorrow to 365 days ahead, and can be removed until it comes"
+    with scenarios {
+  play(() => {
+    office = on_march(1).office
+    for offset in [-1, 0, 366] {
+      expect office.send(Server.workdays.add_day_off(day(offset))) fails e
+        and e.message == "Choose a day from tomorrow to 365 days ahead."
+    }
+
+    for offset in [365, 2, 1, 2] { office.send(Server.workdays.add_day_off(day(offset))) }
+    expect office.send(Server.workdays.days_off()) == [day(1), day(2), day(365)]
+    move_clock(24h)
+    expect office.send(Server.workdays.remove_day_off(day(1))) fails e
+      and e.message.contains("has come")
+    office.send(Server.workdays.remove_day_off(day(2)))
+    expect office.send(Server.workdays.days_off()) == [day(365)]
+
+    set_zone(office, "Pacific/Honolulu")  // It's still Monday there.
+    expect outline(office) == "March 3:  | "
+  })
+}
+
+test "only a dispatcher or an admin changes the truck's calendar" with scenarios {
+  play(() => {
+    Town { office, dan, meg, .. } = on_march(1)
+    office.send(Server.workdays.add_day_off(march(3)))
+    week = Week { working_days: monday_to_friday }
+    for caller in [dan, meg] {
+      expect caller.send(Server.workdays.set_week(Edit.of(week, Week {
+        working_days: [:sunday],
+      }))) fails e and e.kind is :forbidden
+
+      for call in [
+        Server.workdays.add_day_off(march(2)), Server.workdays.remove_day_off(march(3)),
+      ] {
+        expect caller.send(call) fails e and e.kind is :forbidden
+      }
+    }
+
+    set_working_days(people.invited("di", :dispatcher).0, [:sunday, :wednesday, :sunday])
+    expect office.send(Server.workdays.week()).working_days == [Weekday.wednesday, :sunday]
+    expect outline(office) == "March 7:  | "
+  })
+}
