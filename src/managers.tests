@@ -82,7 +82,10 @@ test "a manager sees their own drums, and when the truck is due" with scenarios,
     ]
 
     send_list(place.office)
-    expect becomes_true(5s, () => tab.texts(css(".truck")) == ["The truck is due tomorrow"])
+    expect becomes_true(
+      5s,
+      () => tab.texts(css(".truck")) == ["The truck is due tomorrow, Tuesday, March 2"],
+    )
     move_clock(24h)
     expect becomes_true(5s, () => tab.texts(css(".truck")) == ["The truck is due today"])
     place.dan.send(pickup(round.soon, 1, 190))

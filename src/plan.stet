@@ -14,7 +14,7 @@ import ./rows { Choice }
 import ./state { State }
 import ./status { Status }
 
-pub data Plan { day: Date, truck_size: Int, warning_days: Int, proposal: Proposal }
+pub data Plan { today: Date, day: Date, truck_size: Int, warning_days: Int, proposal: Proposal }
 
 // The list is for the next day that the truck works, which may be later than tomorrow.
 export query tomorrow(staff: Staff, db: State, now: Now) -> Plan {
@@ -37,7 +37,13 @@ export query tomorrow(staff: Staff, db: State, now: Now) -> Plan {
   proposal = planning.propose(truck_size, lines)
   proof plan_spec.order_is_ignored(db, today, lines, all_lines(proposal), proposal.stops)
   proof plan_spec.rules_prevent_harm(db, today, proposal)
-  Plan { day: db.list_day(now), truck_size, warning_days: db.settings.warning_days, proposal }
+  Plan {
+    today,
+    day: db.list_day(now),
+    truck_size,
+    warning_days: db.settings.warning_days,
+    proposal,
+  }
 }
 
 fn drums_in_use(staff: Staff, db: State, today: Date) -> List<Line> {

@@ -34,6 +34,12 @@ pub data Totals {
 
 pub data Sheet { visits: List<Visit>, totals: Totals, truck_size: Int }
 
+// The day that the next list is for, whether or not it has been sent.
+export query list_day(user: User, db: State, now: Now) -> Date {
+  access.check_crew(user)
+  db.list_day(now)
+}
+
 // Returns none if no list was sent for that day.
 export query sheet(user: User, db: State, now: Now, day: Date) -> Sheet? {
   run = try access.run(db, user, day)

@@ -1,4 +1,5 @@
 import calls { Seen }
+import test_tabs { css }
 import server/scenarios { TestClient, move_clock }
 import ../share/weekdays { Weekday }
 import ./calendar { march, monday_to_friday }
@@ -8,7 +9,9 @@ import ./plan { outline }
 import ./runs
 import ./sending { send_list }
 import ./status
-import ./town { Town, add_drum_holding, day, on_march, set_truck_size, set_working_days, set_zone }
+import ./town {
+  Town, add_drum, add_drum_holding, day, on_march, set_truck_size, set_working_days, set_zone,
+}
 
 pub fn take_back(office: TestClient) {
   office.send(Server.sending.take_back(Seen.of(office.send(Server.sending.sent()) else never)))
@@ -32,6 +35,36 @@ test "Monday's list is sent on Friday, and can be taken back until Monday" with 
     expect (dan.send(Server.runs.sheet(march(8))) is none) == is_taken_back
     expect office.send(Server.sending.sent()) is none
     expect outline(office) == if is_taken_back { "March 9: Alley 140 | " } else { "March 9:  | " }
+  })
+}
+
+test "screens give the list's weekday and date, and say tomorrow only when it is"
+    with scenarios, test_tabs {
+  play(() => {
+    Town { office, dan, meg, diner, .. } = on_march(5)
+    _ = (add_drum_holding(office, diner, "Alley", 100), add_drum(office, diner, "New"))
+    desk = office.open_tab("/")
+    expect desk.texts(css("header hgroup > *")) == ["Monday's truck", "Monday, March 8, 2027"]
+    expect desk.is_visible("Holds on Mon, Mar 8")
+    expect desk.has_text(css("#at-risk hgroup"), "These are full by Wednesday, March 10,")
+    desk.click("Send to the drivers")
+
+    cab = dan.open_tab("/")
+    expect cab.is_visible("Today is Friday, March 5, 2027. The next run is on Monday, March 8.")
+    cab.click("Mon, Mar 8")
+    expect cab.texts(css(".stop hgroup > *")) == ["Diner, Alley", "Expect about 130 L"]
+    kitchen = meg.open_tab("/")
+    expect kitchen.texts(css(".truck")) == ["The truck is due on Monday, March 8"]
+    for tab in [desk, cab, kitchen] {
+      expect not tab.texts(css(".shell"))[0].lower_ascii().contains("tomorrow")
+    }
+
+    move_clock(48h)
+    for tab in [desk, cab, kitchen] { tab.reload() }
+    expect desk.texts(css("header hgroup > *")) == ["Tomorrow's truck", "Monday, March 8, 2027"]
+    expect desk.is_visible("Holds tomorrow")
+    expect cab.is_visible("Tomorrow's") and cab.count(css(".stop")) == 1
+    expect kitchen.texts(css(".truck")) == ["The truck is due tomorrow, Monday, March 8"]
   })
 }
 

@@ -28,7 +28,7 @@ view DrumCard(drum: Status) {
       if drum.truck_due is some(day) {
         <p class="success truck">
           <Icon name={icons.truck}/>
-          if day == drum.as_of { "The truck is due today" } else { "The truck is due tomorrow" }
+          "The truck is due {wording.when_due(day, drum.as_of)}"
         </p>
       }
     </div>

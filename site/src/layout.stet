@@ -66,7 +66,7 @@ pub view Shell(children: view()) in Layout {
 
 view Sections(me: Me) {
   if me.is_dispatcher {
-    <SectionLink section="tomorrow"><Icon name={icons.list_ordered}/>"Tomorrow"</SectionLink>
+    <SectionLink section="tomorrow"><Icon name={icons.list_ordered}/>"Next list"</SectionLink>
   }
   if me.is_crew {
     <SectionLink section="runs"><Icon name={icons.truck}/>"Runs"</SectionLink>

@@ -1,4 +1,4 @@
-// The dispatcher's screen: tomorrow's list, and the drums that it leaves.
+// The dispatcher's screen: the next list, and the drums that it leaves.
 import icons { Icon }
 import locale
 import ../../src/plan { Plan }
@@ -20,10 +20,15 @@ view PlanScreen() at "/tomorrow" in Shell {
   live sent = await Server.sending.sent()
   live proposal = @next.proposal
   live manifest = send_list.manifest_of(@next)
+  live heading = if wording.is_tomorrow(@next.day, @next.today) {
+    "Tomorrow's truck"
+  } else {
+    "{locale.date(@next.day, :weekday)}'s truck"
+  }
 
-  <title>"Tomorrow's truck"</title>
+  <title>{@heading}</title>
   <header>
-    <hgroup><h1>"Tomorrow's truck"</h1><p>{locale.date(@next.day, :full)}</p></hgroup>
+    <hgroup><h1>{@heading}</h1><p>{locale.date(@next.day, :full)}</p></hgroup>
     <SendButton manifest={@manifest} sent={@sent}/>
   </header>
   if @customers.is_empty() {
@@ -38,22 +43,29 @@ view PlanScreen() at "/tomorrow" in Shell {
   <PlanTable
     id="stops"
     title="Proposed list"
-    day={@next.day}
+    next={@next}
     lines={@proposal.stops}
     are_stops={true}
     empty="No drum is on the list."
   >
     "The most urgent comes first, and the list stops when the next drum wouldn't fit."
   </PlanTable>
-  <PlanTable id="at-risk" title="Left at risk" day={@next.day} lines={@proposal.at_risk}>
-    "These are full within {@next.warning_days.with_noun("day", "days")}, were reported high or need a reading, and aren't on the list."
+  <PlanTable id="at-risk" title="Left at risk" next={@next} lines={@proposal.at_risk}>
+    "These are full by {last_day_of_warning(@next)}, were reported high or need a reading, and aren't on the list."
   </PlanTable>
-  <PlanTable id="unknown" title="Not enough history" day={@next.day} lines={@proposal.unknown}>
+  <PlanTable id="unknown" title="Not enough history" next={@next} lines={@proposal.unknown}>
     "If you add one, the truck keeps room for the whole drum."
   </PlanTable>
-  <PlanTable id="can-wait" title="Can wait" day={@next.day} lines={@proposal.can_wait}>
+  <PlanTable id="can-wait" title="Can wait" next={@next} lines={@proposal.can_wait}>
     "Adding one may push the least urgent drums off the list."
   </PlanTable>
+}
+
+// The days of warning count from the eve of the list's day.
+fn last_day_of_warning(next: Plan) -> Text {
+  wording.long_date(
+    next.day.plus_days(next.warning_days - 1) else panic("the calendar has run out")
+  )
 }
 
 view Load(next: Plan) {

@@ -3,7 +3,7 @@ import fields
 import locale
 import time { Date }
 import extra/data_table { actions_column, column }
-import ../../src/plan
+import ../../src/plan { Plan }
 import ../../src/planning { Line, Standing }
 import ./drums_screen { DrumLink }
 import ./gauges { LevelBar, UrgencyBadge }
@@ -18,11 +18,17 @@ fn numbered(lines: [Line]) -> List<Row> {
 }
 
 // The order is the point of these lists, so no column sorts them.
-fn columns() -> List<data_table.Column> {
+fn columns(next: Plan) -> List<data_table.Column> {
+  when: Text = if wording.is_tomorrow(next.day, next.today) {
+    "tomorrow"
+  } else {
+    "on {wording.short_date(next.day)}"
+  }
+
   [
     column("drum", "Drum", cell_class: "wrap", has_data: false),
     column("full", "Full", width: 140, has_data: false),
-    column("liters", "Holds tomorrow", width: 170, has_data: false),
+    column("liters", "Holds {when}", width: 180, has_data: false),
     column("note", "Note", width: 220, cell_class: "wrap", has_data: false),
     actions_column("Changes", width: 110),
   ]
@@ -31,21 +37,21 @@ fn columns() -> List<data_table.Column> {
 // The children say what the list is. With no `empty` text, an empty list isn't drawn.
 pub view PlanTable(
   title: Str,
-  day: Date,
+  next: Plan,
   lines: List<Line>,
   are_stops: Bool = false,
   empty: Str = "",
   children: view(),
   ...section,
 ) {
-  live table = data_table.table(numbered(lines), row => row.line.drum.id, columns())
+  live table = data_table.table(numbered(lines), row => row.line.drum.id, columns(next))
 
   if lines.is_empty() and empty.is_empty() { return }
   <section ...>
     <hgroup><h2>{title}</h2><p>children()</p></hgroup>
     <data_table.Table table={@table} label={title} empty={empty} class="in-pane">
       view cell(row, field) {
-        <PlanCell day={day} row={row} field={field} is_stop={are_stops}/>
+        <PlanCell day={next.day} row={row} field={field} is_stop={are_stops}/>
       }
     </data_table.Table>
     if @table.page_count > 1 { <data_table.Footer table={@table} label={title}/> }

@@ -1,4 +1,4 @@
-// The crew's screens for today's run, tomorrow's and the earlier ones.
+// The crew's screens for today's run, the next one and the earlier ones.
 import fields
 import locale
 import time { Date }
@@ -10,17 +10,29 @@ import ./layout { Shell }
 import ./run_sheet { RunSheet }
 import ./wording
 
-table Period | label: Str {
-  today      | "Today's run"
-  tomorrow   | "Tomorrow's"
-  earlier    | "Earlier"
+// The names are in addresses that people have saved, so the next run is still `tomorrow` there.
+type Period = today | tomorrow | earlier
+
+fn title_of(period: Period, today: Date, list_day: Date) -> Text {
+  match period {
+    :today => "Today's run"
+    :tomorrow if wording.is_tomorrow(list_day, today) => "Tomorrow's"
+    :tomorrow => wording.short_date(list_day)
+    :earlier => "Earlier"
+  }
 }
 
 view RunsScreen(edit show: Period = :today) at "/runs" in Shell {
   live today = await Server.company.today()
+  live list_day = await Server.runs.list_day()
 
   <title>"Runs"</title>
-  <hgroup><h1>"Runs"</h1><p>"Today is {locale.date(@today, :full)}."</p></hgroup>
+  <hgroup>
+    <h1>"Runs"</h1>
+    <p>
+      "Today is {locale.date(@today, :full)}. The next run is {wording.when_due(@list_day, @today)}."
+    </p>
+  </hgroup>
   <tabs.Tabs
     id="runs"
     aria-label="Which run"
@@ -28,12 +40,12 @@ view RunsScreen(edit show: Period = :today) at "/runs" in Shell {
     selected={@show}
     on.select={@show = value}
   >
-    view label(period) { {period.label} }
+    view label(period) { {title_of(period, @today, @list_day)} }
   </tabs.Tabs>
   <tabs.Panel id="runs" class="stack">
     match @show {
       :today => <RunSheet day={@today} today={@today}/>
-      :tomorrow => if @today.plus_days(1) is some(day) { <RunSheet day={day} today={@today}/> }
+      :tomorrow => <RunSheet day={@list_day} today={@today}/>
       :earlier => <EarlierRuns today={@today}/>
     }
   </tabs.Panel>

@@ -98,7 +98,7 @@ view SkipButton(visit: Visit, day: Date) {
       >
         <Field
           label="Reason"
-          hint="The drum goes back in the queue for tomorrow."
+          hint="The drum goes back in the queue for the next list."
           placeholder="The gate was locked"
           name="reason"
           required

@@ -1,4 +1,4 @@
-// Sending tomorrow's list, and saying whether the drivers have the latest one.
+// Sending the next list, and saying whether the drivers have the latest one.
 import calls
 import icons { Icon }
 import ../../src/plan { Plan }

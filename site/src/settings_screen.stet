@@ -1,4 +1,4 @@
-// The settings that shape tomorrow's list.
+// The settings that shape the list.
 import editing { Draft }
 import text_search
 import widgets/combobox { Combobox }
@@ -24,14 +24,14 @@ view SettingsScreen() at "/settings" in Shell {
   >
     <Field
       label="Truck's capacity, in liters"
-      hint="Tomorrow's list stops here."
+      hint="The list stops here."
       inputmode="numeric"
       value={edit @draft.truck_size}
       required
     />
     <Field
       label="Days of warning"
-      hint="A drum is at risk if it will be full within this many days."
+      hint="A drum is at risk if it will be full within this many days of the eve of the list's day."
       inputmode="numeric"
       value={edit @draft.warning_days}
       required
@@ -65,8 +65,6 @@ view ZoneField(edit zone: Draft<Text>, zones: List<Text>) {
         view row(name) { {name} }
       </Combobox>
     </label>
-    <small class="hint">
-      "Tomorrow becomes today at midnight here. Type your nearest large city."
-    </small>
+    <small class="hint">"A new day begins at midnight here. Type your nearest large city."</small>
   </div>
 }

@@ -9,6 +9,18 @@ pub fn short_date(day: Date) -> Text {
   "{locale.date(day, :short_weekday)}, {locale.date(day, :month_and_day)}"
 }
 
+pub fn long_date(day: Date) -> Text {
+  "{locale.date(day, :weekday)}, {locale.date(day, :month)} {day.day}"
+}
+
+pub fn is_tomorrow(day: Date, today: Date) -> Bool { today.plus_days(1) == day }
+
+// Says which day a run is on, to follow words such as "The truck is due".
+pub fn when_due(day: Date, today: Date) -> Text {
+  if day == today { return "today" }
+  if is_tomorrow(day, today) { "tomorrow, {long_date(day)}" } else { "on {long_date(day)}" }
+}
+
 pub fn name(drum: Status) -> Text { "{drum.restaurant}, {drum.label}" }
 
 pub fn percent_full(drum: Status) -> Int? { (try drum.forecast).today * 100 / drum.size }
