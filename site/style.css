@@ -24,6 +24,7 @@ h1 .badge { letter-spacing: normal }
 .short-form { max-width: 32rem }
 .form-dialog { width: 28rem }
 .form-dialog > h2 { margin-bottom: 1rem }
+.weekdays { display: grid; grid-template-columns: repeat(auto-fill, minmax(7.5rem, 1fr)); gap: .25rem .5rem }
 .hint { display: block; margin-top: .25rem; color: var(--muted-foreground) }
 
 .whereabouts { display: flex; flex-wrap: wrap; gap: .25rem 1.25rem; padding: 0; list-style: none; color: var(--muted-foreground) }

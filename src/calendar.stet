@@ -3,7 +3,7 @@
 import time { Date }
 import ../share/weekdays { Weekday }
 
-pub type WorkingDays = List<Weekday> where not it.is_empty(), "Tick at least one weekday."
+pub type WorkingDays = List<Weekday> where not it.is_empty()
 
 // A day off is kept once it has come, since a change of time zone can put it ahead again.
 pub data Calendar {

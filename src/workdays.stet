@@ -2,13 +2,13 @@
 import calls { Edit }
 import time { Date }
 import server/backend { Now, Staff }
-import ../share/weekdays
+import ../share/weekdays { Weekday }
 import ./calendar { Calendar, WorkingDays }
 import ./state { State }
 
 const max_days_ahead = 365
 
-pub data Week { working_days: WorkingDays }
+pub data Week { working_days: List<Weekday> }
 
 export query week(_: Staff, db: State) -> Week { Week { working_days: db.calendar.working_days } }
 
@@ -20,7 +20,8 @@ export query days_off(_: Staff, db: State, now: Now) -> List<Date> {
 
 export mutation set_week(_: Staff, edit db: State, now: Now, change: Edit<Week>) -> Week {
   edited = change.over(Week { working_days: db.calendar.working_days })
-  working_days = weekdays.in_order(edited.working_days)
+  working_days = WorkingDays.of(weekdays.in_order(edited.working_days))
+    else fail calls.invalid("Tick at least one weekday.")
   save(edit db, now, Calendar { ..db.calendar, working_days })
   Week { working_days }
 }

@@ -1,7 +1,6 @@
 import calls { Seen }
 import test_tabs { css }
 import server/scenarios { TestClient, move_clock }
-import ../share/weekdays { Weekday }
 import ./calendar { march, monday_to_friday }
 import ./main { play }
 import ./people
@@ -137,5 +136,40 @@ test "only a dispatcher or an admin changes the truck's calendar" with scenarios
     set_working_days(people.invited("di", :dispatcher).0, [:sunday, :wednesday, :sunday])
     expect office.send(Server.workdays.week()).working_days == [Weekday.wednesday, :sunday]
     expect outline(office) == "March 7:  | "
+  })
+}
+
+test "a dispatcher ticks the truck's weekdays, and has to leave one" with scenarios, test_tabs {
+  play(() => {
+    office = Town().office
+    tab = office.open_tab("/settings")
+    expect Weekday.all.all(weekday => tab.is_checked(weekday.title()))
+    for weekday in Weekday.all { tab.click(weekday.title()) }
+    tab.click("Save the weekdays")
+    expect tab.is_visible("Tick at least one weekday.")
+    expect office.send(Server.workdays.week()).working_days.size == 7
+
+    for title in ["Friday", "Monday"] { tab.click(title) }
+    tab.click("Save the weekdays")
+    expect office.send(Server.workdays.week()).working_days == [Weekday.monday, :friday]
+    expect outline(office) == "March 5:  | "
+  })
+}
+
+test "a dispatcher adds days off, and removes one" with scenarios, test_tabs {
+  play(() => {
+    office = Town().office
+    tab = office.open_tab("/settings")
+    expect tab.is_visible("No day off is coming.")
+    for date in ["2027-03-09", "2027-03-02", "2027-03-01"] {
+      tab.type("New day off", date)
+      tab.click("Add the day off")
+    }
+
+    expect tab.is_visible("Choose a day from tomorrow to 365 days ahead.")
+    expect tab.texts(css("#days-off li div"))
+      == ["Tuesday, March 2, 2027", "Tuesday, March 9, 2027"]
+    tab.click("Remove Tuesday, March 2, 2027")
+    expect tab.texts(css("#days-off li div")) == ["Tuesday, March 9, 2027"]
   })
 }

@@ -4,11 +4,15 @@ import text_search
 import widgets/combobox { Combobox }
 import widgets/toasts
 import ../../src/company
+import ../../src/workdays
+import ./calendar_section { CalendarSection }
 import ./layout { Field, Shell }
 
 view SettingsScreen() at "/settings" in Shell {
   live settings = await Server.company.settings()
   live zones = await Server.company.zones()
+  live week = await Server.workdays.week()
+  live days_off = await Server.workdays.days_off()
   var draft = Draft.of(@settings)
 
   <title>"Settings"</title>
@@ -46,6 +50,7 @@ view SettingsScreen() at "/settings" in Shell {
     <ZoneField zone={edit @draft.zone} zones={@zones}/>
     <footer><button class="primary">"Save"</button></footer>
   </form>
+  <CalendarSection week={@week} days_off={@days_off}/>
 }
 
 view ZoneField(edit zone: Draft<Text>, zones: List<Text>) {
