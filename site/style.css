@@ -29,7 +29,8 @@ h1 .badge { letter-spacing: normal }
 
 .whereabouts { display: flex; flex-wrap: wrap; gap: .25rem 1.25rem; padding: 0; list-style: none; color: var(--muted-foreground) }
 .whereabouts li { display: flex; gap: .4rem; margin: 0; overflow-wrap: anywhere }
-.whereabouts svg { flex: none; margin-top: .2em }
+.closed-days { display: flex; gap: .4rem; color: var(--muted-foreground) }
+:is(.whereabouts, .closed-days) svg { flex: none; margin-top: .2em }
 
 .cards { display: grid; grid-template-columns: repeat(auto-fill, minmax(min(20rem, 100%), 1fr)); gap: 1rem; padding: 0; list-style: none }
 .figures { display: flex; flex-wrap: wrap; align-items: center; justify-content: center; gap: 1rem 2.5rem }

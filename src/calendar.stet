@@ -13,6 +13,13 @@ pub data Calendar {
   days_off: Set<Date> = Set(),
 }
 
+// Whether the truck works on a weekday on which the restaurant is open.
+pub fn Calendar.has_weekday_for(self, closed_on: [Weekday]) -> Bool {
+  claim result == any weekday: Weekday { @working_days.has(weekday) and not closed_on.has(weekday) }
+
+  @working_days.any(weekday => not closed_on.has(weekday))
+}
+
 // The first day after today that the truck works.
 pub fn Calendar.list_day(self, today: Date) -> Date {
   claim @is_next_call([], today, result)

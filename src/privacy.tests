@@ -104,7 +104,7 @@ test "nothing tells a manager that another stop was skipped, or why" with scenar
   })
 }
 
-test "nothing tells a manager another restaurant's name, address, phone or gate code"
+test "nothing tells a manager another restaurant's name, address, phone, gate code or closed days"
     with scenarios {
   set_time_limit(5m)
   two_worlds.run(play, worlds => {
@@ -118,6 +118,7 @@ test "nothing tells a manager another restaurant's name, address, phone or gate 
       address: "9 Quay",
       phone: "555-0199",
       directions: "Code 4471",
+      closed_on: [:tuesday, :wednesday],
     }
 
     street.hide(

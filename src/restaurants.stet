@@ -3,19 +3,33 @@ import calls { Edit }
 import unicode
 import server/backend { Staff, Tx, User }
 import server/private_rows { Private }
+import ../share/weekdays { Weekday }
 import ./access
+import ./calendar { Calendar }
 import ./rows { Address, Name, Note, Phone, Restaurant }
 import ./state { State }
 
-pub data Details { name: Name, address: Address, phone: Phone = "", directions: Note = "" }
+pub data Details {
+  name: Name,
+  address: Address,
+  phone: Phone = "",
+  directions: Note = "",
+  closed_on: List<Weekday> = [],
+}
 
 pub fn Details.new(saved: Restaurant) -> Details {
-  Restaurant { name, address, phone, directions } = saved
-  Details { name, address, phone, directions }
+  Restaurant { name, address, phone, directions, closed_on } = saved
+  Details { name, address, phone, directions, closed_on }
 }
 
 fn Details.to_row(self) -> Restaurant {
-  Restaurant { name: @name, address: @address, phone: @phone, directions: @directions }
+  Restaurant {
+    name: @name,
+    address: @address,
+    phone: @phone,
+    directions: @directions,
+    closed_on: weekdays.in_order(@closed_on),
+  }
 }
 
 pub data Listed { key id: Text, details: Details }
@@ -37,13 +51,23 @@ export query details(user: User, db: State, id: Text) -> Details {
 }
 
 export mutation add(_: Staff, edit db: State, edit tx: Tx, new: Details) -> Text {
-  id = tx.new_id()
-  db.restaurants.insert(id, Private(id, new.to_row()))
+  (id, row) = (tx.new_id(), new.to_row())
+  check_has_weekday(db.calendar, row)
+  db.restaurants.insert(id, Private(id, row))
   id
 }
 
 export mutation update(staff: Staff, edit db: State, id: Text, change: Edit<Details>) -> Details {
-  edited = change.over(Details(access.restaurant(db, User.of_staff(staff), id)))
-  db.restaurants.put(id, Private(id, edited.to_row()))
-  edited
+  row = change.over(Details(access.restaurant(db, User.of_staff(staff), id))).to_row()
+  check_has_weekday(db.calendar, row)
+  db.restaurants.put(id, Private(id, row))
+  Details(row)
+}
+
+pub fn check_has_weekday(calendar: Calendar, restaurant: Restaurant) {
+  if not calendar.has_weekday_for(restaurant.closed_on) {
+    fail calls.invalid(
+      "That would leave no weekday on which the truck can call at {restaurant.name}."
+    )
+  }
 }

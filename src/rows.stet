@@ -1,5 +1,6 @@
 // The rows that the server saves. A form shows the message that follows each `where`.
 import time { Date }
+import ../share/weekdays { Weekday }
 
 pub type Name = Text
   where not it.is_blank() and it.char_count() <= 100, "Enter a name of up to 100 characters."
@@ -11,7 +12,13 @@ pub type Phone = Text where it.char_count() <= 40, "Keep the number to 40 charac
 pub type Note = Text where it.char_count() <= 300, "Keep this to 300 characters."
 
 // `directions` tell a driver how to reach the drums, and may hold a gate's code.
-pub data Restaurant { name: Name, address: Address, phone: Phone, directions: Note }
+pub data Restaurant {
+  name: Name,
+  address: Address,
+  phone: Phone,
+  directions: Note,
+  closed_on: List<Weekday> = [],
+}
 
 // The largest tanks that restaurants keep hold about 1,500 liters, so more than this is a typo.
 pub type Liters = Int where 0 <= it <= 5_000, "Enter whole liters, from 0 to 5,000."

@@ -193,6 +193,14 @@ pub State is saved_state.Stored {
     kept_places = tx.keeps_rule("a drum's restaurant exists, and is never removed", are_placed)
     proved require kept_places
 
+    are_reachable = restaurants.all_changes(before.restaurants, (_, _, new_row) => {
+      has_weekday(calendar, new_row else return true)
+    })
+      and (calendar.working_days == before.calendar.working_days
+        or restaurants.all().values().all(stored => has_weekday(calendar, stored)))
+    kept_weekday = tx.keeps_rule("every restaurant has a weekday to be called on", are_reachable)
+    proved require kept_weekday
+
     today = after.today(tx.now)
     are_genuine = entries.all_changes(before.entries, (_, old_row, new_row) => {
       old_row is not none or (new_row is some(stored) and is_genuine(after, tx, today, stored))
@@ -261,6 +269,11 @@ pub State is saved_state.Stored {
     kept_skips = tx.keeps_rule("only the crew skip a stop", may_skip)
     proved require kept_skips
   }
+}
+
+fn has_weekday(calendar: Calendar, stored: Private<Restaurant>) -> Bool {
+  restaurant = stored.read(private_rows.read_as(stored.owner)) else return false
+  calendar.has_weekday_for(restaurant.closed_on)
 }
 
 // A manager may only add a level, and only at their own restaurant.

@@ -1,8 +1,16 @@
 // These tests break each rule in `State.rules` on purpose. The mutations never do, so nothing else
 // would notice if a rule were weakened or removed.
 
-fn diner(id: Str = "diner") -> Private<Restaurant> {
-  Private(id, Restaurant { name: "Diner", address: "1 Main St", phone: "", directions: "" })
+import ../share/weekdays { Weekday }
+
+fn diner(id: Str = "diner", closed_on: List<Weekday> = [:sunday]) -> Private<Restaurant> {
+  Private(id, Restaurant {
+    name: "Diner",
+    address: "1 Main St",
+    phone: "",
+    directions: "",
+    closed_on,
+  })
 }
 
 fn drum_at(restaurant_id: Str) -> Private<Drum> {
@@ -71,6 +79,23 @@ test "a drum's restaurant exists, and is never removed" {
   expect not is_allowed("di", :admin, db => db.drums.put("yard", drum_at("nowhere")))
   expect not is_allowed("di", :admin, db => db.restaurants.remove("diner"))
   expect not is_allowed("di", :admin, db => db.restaurants.put("diner", diner(id: "bistro")))
+}
+
+// No list has been sent, so the calendar is free to change.
+fn may_keep_hours(working_days: calendar.WorkingDays, closed_on: List<Weekday>) -> Bool {
+  var before = State {}, tx = saved_state.fake_tx("di", Moment.epoch(), Role.admin.rank())
+  before.restaurants.insert("diner", diner())
+  var after = copy before
+  after.calendar.working_days = working_days
+  if closed_on != [Weekday.sunday] { after.restaurants.put("diner", diner(closed_on: closed_on)) }
+  saved_state.run_rules(before, after, edit tx)
+  tx.broken_rule is none
+}
+
+test "every restaurant has a weekday to be called on" {
+  expect may_keep_hours([:monday], [:sunday]) and not may_keep_hours([:sunday], [:sunday])
+  week = Calendar {}.working_days
+  expect may_keep_hours(week, week[1..]) and not may_keep_hours(week, week)
 }
 
 fn may_save(user_id: Str, role: Role, id: Str, entry: Entry, owner: Str = "diner") -> Bool {

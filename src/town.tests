@@ -81,6 +81,12 @@ pub fn set_working_days(office: TestClient, working_days: [Weekday]) {
   _ = office.send(Server.workdays.set_week(Edit.of(saved, workdays.Week { working_days })))
 }
 
+pub fn set_closed(office: TestClient, id: Str, closed_on: [Weekday]) {
+  saved = office.send(Server.restaurants.details(id))
+  edited = restaurants.Details { ..saved, closed_on }
+  _ = office.send(Server.restaurants.update(id, Edit.of(saved, edited)))
+}
+
 // The town on that day of March, with a truck that works from Monday to Friday.
 pub fn on_march(today: Int) -> Town {
   place = Town()

@@ -1,9 +1,11 @@
 // The dispatcher's changes to the truck's calendar: the weekdays that it works, and its days off.
 import calls { Edit }
 import time { Date }
-import server/backend { Now, Staff }
+import server/backend { Now, Staff, User }
 import ../share/weekdays { Weekday }
+import ./access
 import ./calendar { Calendar, WorkingDays }
+import ./restaurants
 import ./state { State }
 
 const max_days_ahead = 365
@@ -18,11 +20,16 @@ export query days_off(_: Staff, db: State, now: Now) -> List<Date> {
   db.calendar.days_off.keys().filter(day => day > today).sorted()
 }
 
-export mutation set_week(_: Staff, edit db: State, now: Now, change: Edit<Week>) -> Week {
+export mutation set_week(staff: Staff, edit db: State, now: Now, change: Edit<Week>) -> Week {
   edited = change.over(Week { working_days: db.calendar.working_days })
   working_days = WorkingDays.of(weekdays.in_order(edited.working_days))
     else fail calls.invalid("Tick at least one weekday.")
-  save(edit db, now, Calendar { ..db.calendar, working_days })
+  changed = Calendar { ..db.calendar, working_days }
+  for id in db.restaurants.all().keys() {
+    restaurants.check_has_weekday(changed, access.restaurant(db, User.of_staff(staff), id))
+  }
+
+  save(edit db, now, changed)
   Week { working_days }
 }
 

@@ -3,6 +3,7 @@ import ../../src/restaurants
 import ../../src/status
 import ./drum_cards { DrumCards }
 import ./layout { Shell }
+import ./restaurant_screen { ClosedDays }
 
 view MyDrumsScreen() at "/my-drums" in Shell {
   live managed = await Server.restaurants.list()
@@ -22,6 +23,7 @@ view MyDrumsScreen() at "/my-drums" in Shell {
   for restaurant in @managed {
     <section>
       <hgroup><h2>{restaurant.details.name}</h2><p>{restaurant.details.address}</p></hgroup>
+      <ClosedDays closed_on={restaurant.details.closed_on}/>
       <DrumCards drums={@in_use.filter(drum => drum.restaurant_id == restaurant.id)}/>
     </section>
   }

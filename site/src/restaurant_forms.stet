@@ -3,6 +3,7 @@ import editing { Draft }
 import router
 import ../../src/restaurants { Details }
 import ./layout { Field, FormButtons, FormDialog }
+import ./weekday_boxes { WeekdayBoxes }
 
 pub view NewRestaurantDialog(on.close) {
   var draft = Draft<Details>.blank()
@@ -50,4 +51,5 @@ view RestaurantFields(edit details: Draft<Details>) {
     value={edit @details.directions}
     autocomplete="off"
   />
+  <WeekdayBoxes legend="Closed on" ticked={edit @details.closed_on}/>
 }

@@ -1,5 +1,7 @@
 // One restaurant, with its drums and its managers.
 import icons { Icon }
+import locale
+import ../../share/weekdays { Weekday }
 import ../../src/account
 import ../../src/restaurants
 import ../../src/status
@@ -24,6 +26,7 @@ view RestaurantScreen(id: Text) at "/restaurants/{id}" in Shell {
     }
   </header>
   <Whereabouts details={@details}/>
+  <ClosedDays closed_on={@details.closed_on}/>
   <section>
     <header>
       <h2>"Drums"</h2>
@@ -42,6 +45,14 @@ view RestaurantScreen(id: Text) at "/restaurants/{id}" in Shell {
   if @is_editing {
     <EditRestaurantDialog id={id} details={@details} on.close={@is_editing = false}/>
   }
+}
+
+pub view ClosedDays(closed_on: List<Weekday>) {
+  if closed_on.is_empty() { return }
+  <p class="closed-days">
+    <Icon name={icons.door_closed}/>
+    "Closed on {locale.list(closed_on.map(weekday => "{weekday.title()}s"))}"
+  </p>
 }
 
 pub view Whereabouts(details: restaurants.Details) {
