@@ -72,6 +72,7 @@ pub spec fn may_see_drum(db: State, user: User, id: Text) -> Bool {
 
 pub spec fn is_saved(db: State, placed: PlacedDrum) -> Bool {
   db.drums.row(placed.id) == Private(placed.restaurant_id, placed.drum)
+    and db.restaurant_row(placed.restaurant_id) == placed.restaurant
 }
 
 pub fn drum(db: State, user: User, id: Str) -> PlacedDrum {

@@ -27,6 +27,21 @@ pub fn Calendar.list_day(self, today: Date) -> Date {
   @next_call([], today)
 }
 
+// When the truck can call at one restaurant. `is_closed` is about the list's day, and `next_call`
+// is the first chance after that.
+pub data Schedule { list_day: Date, is_closed: Bool, next_call: Date }
+
+pub fn Calendar.schedule(self, closed_on: [Weekday], today: Date) -> Schedule {
+  claim @is_schedule(closed_on, today, result)
+
+  list_day = @list_day(today)
+  Schedule {
+    list_day,
+    is_closed: closed_on.has(weekdays.of(list_day)),
+    next_call: @next_call(closed_on, list_day),
+  }
+}
+
 // The first day after that one on which the truck can call at a restaurant that closes on those
 // weekdays. The store's rules leave every restaurant a weekday, so there is one.
 fn Calendar.next_call(self, closed_on: [Weekday], after: Date) -> Date {
@@ -47,7 +62,7 @@ fn Calendar.next_call(self, closed_on: [Weekday], after: Date) -> Date {
 }
 
 // ## What the calendar has to say
-// Only claims use these, and they call none of the code above.
+// Only claims use these, and of the code above they call only `list_day`, which has its own claim.
 
 pub spec fn falls_on(day: Date, listed: [Weekday]) -> Bool {
   any weekday in listed { Int(weekday) + 1 == day.weekday() }
@@ -61,4 +76,15 @@ pub spec fn Calendar.is_next_call(self, closed_on: [Weekday], after: Date, day: 
   after < day and @can_call(closed_on, day) and every sooner: Date {
     if after < sooner < day { not @can_call(closed_on, sooner) }
   }
+}
+
+pub spec fn Calendar.is_schedule(
+  self,
+  closed_on: [Weekday],
+  today: Date,
+  schedule: Schedule,
+) -> Bool {
+  schedule.list_day == @list_day(today)
+    and schedule.is_closed == not @can_call(closed_on, schedule.list_day)
+    and @is_next_call(closed_on, schedule.list_day, schedule.next_call)
 }

@@ -3,10 +3,11 @@
 import calls
 import time { Date }
 import server/backend { Now, Staff, User }
+import ../share/weekdays
 import ./access
 import ./plan_spec {
   are_right, follows_the_queue, forgets_no_drum, has_every_drum, is_dispatcher, is_in_use,
-  names_those_at_risk, overlooks_no_full_drum, puts_risk_first,
+  meets_no_locked_door, names_those_at_risk, overlooks_no_full_drum, puts_risk_first,
 }
 import ./planning { Line, Proposal, Standing }
 import ./planning_spec { all_lines }
@@ -28,6 +29,7 @@ export query tomorrow(staff: Staff, db: State, now: Now) -> Plan {
   claim if succeeds { follows_the_queue(db.settings.truck_size, result.proposal) }
   claim if succeeds { names_those_at_risk(db, db.today(now), result.proposal) }
   claim if succeeds { overlooks_no_full_drum(result.day, result.proposal) }
+  claim if succeeds { meets_no_locked_door(db, result.day, result.proposal) }
   claim if succeeds { forgets_no_drum(db.today(now), result.proposal) }
   claim if succeeds { puts_risk_first(db, db.today(now), result.proposal) }
 
@@ -75,6 +77,7 @@ fn standing(db: State, day: Date, drum: Status) -> Standing {
     plan_spec.is_standing(db, drum.as_of, drum, result)
   }
 
+  if drum.schedule.is_closed { return :closed }
   if db.choices.get((day, drum.id)) is some(choice) {
     return if choice is :add { :added } else { :left_out }
   }
@@ -99,6 +102,10 @@ export mutation choose(
   placed = access.drum(db, User.of_staff(staff), drum_id)
   if placed.drum.is_retired { fail calls.invalid("This drum has been retired.") }
   chosen = choice else return db.choices.remove((day, drum_id))
+  if chosen is :add and placed.restaurant.closed_on.has(weekdays.of(day)) {
+    fail calls.invalid("{placed.restaurant.name} is closed on {weekdays.of(day).title()}s.")
+  }
+
   db.choices.put((day, drum_id), chosen)
   if chosen is :add and not added_drums_fit(tomorrow(staff, db, now).proposal) {
     fail calls.invalid(

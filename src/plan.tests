@@ -8,7 +8,7 @@ import ./drums
 import ./main { play }
 import ./town {
   Round, Town, add_drum, add_drum_holding, add_steady_drum, day, level, on_march, pickup,
-  set_truck_size,
+  set_closed, set_truck_size,
 }
 import ./status
 import ./workdays
@@ -250,5 +250,47 @@ test "a choice by hand stays with its date" with scenarios {
     expect office.send(leaving_out) fails e and e.message.contains("isn't the next list")
     office.send(Server.workdays.remove_day_off(march(8)))
     expect outline(office) == "March 8:  | "
+  })
+}
+
+test "a closed restaurant's drums aren't listed, and are shown with their next call"
+    with scenarios, test_tabs {
+  play(() => {
+    Town { office, dan, diner, bistro, .. } = on_march(5)
+    set_closed(office, bistro, [:monday])
+    full = add_drum_holding(office, bistro, "Full", 200)
+    low = add_drum_holding(office, bistro, "Low", 60)
+    _ = add_drum_holding(office, diner, "Alley", 100)
+    for id in [full, low] {
+      expect office.send(Server.plan.choose(march(8), id, :add)) fails e
+        and e.message == "Bistro is closed on Mondays."
+    }
+
+    tab = office.open_tab("/tomorrow")
+    note = "Closed on Mondays. The truck could next call on Tue, Mar 9"
+    expect rows_in(tab, "stops")
+      == ["1 Diner Alley · 200 L | In 10 days | 130 L | Fills by 10 L a day"]
+    expect rows_in(tab, "at-risk") == ["Bistro Full · 200 L | Today | 200 L | {note}"]
+    expect rows_in(tab, "can-wait") == ["Bistro Low · 200 L | In 14 days | 90 L | {note}"]
+    expect tab.is_visible("1 drum is left at risk: Bistro, Full.")
+    expect not tab.is_visible("Add Bistro, Full")
+
+    move_clock(72h)
+    dan.send(pickup(full, 7, 200))
+  })
+}
+
+test "a drum that was added before its restaurant closed takes no room" with scenarios {
+  play(() => {
+    Town { office, diner, bistro, .. } = on_march(5)
+    set_truck_size(office, 200)
+    office.send(Server.plan.choose(march(8), add_drum(office, bistro, "New"), :add))
+    set_closed(office, bistro, [:monday])
+    alley = add_drum_holding(office, diner, "Alley", 100)
+    expect outline(office) == "March 8: Alley 130 | New"
+    office.send(Server.plan.choose(march(8), alley, :add))
+    office.send(Server.plan.choose(march(8), alley, none))
+    set_closed(office, bistro, [])
+    expect outline(office) == "March 8: New 200 | "
   })
 }

@@ -41,10 +41,12 @@ pub spec fn are_right(db: State, today: Date, lines: [Line]) -> Bool {
 }
 
 // A known drum joins the queue if it's at risk or holds enough, and an unknown one if it was last
-// seen full, unless the dispatcher has decided otherwise or today's truck is still to come.
+// seen full, unless the dispatcher has decided otherwise or today's truck is still to come. None
+// does if its restaurant is closed.
 pub spec fn is_standing(db: State, today: Date, drum: Status, standing: Standing) -> Bool {
+  if drum.schedule.is_closed { return standing is :closed }
   choice = choice_for(db, today, drum)
-  is_open = choice is none and not db.awaits_truck(drum.id, today)
+  is_free = choice is none and not db.awaits_truck(drum.id, today)
   is_worth_a_stop = if drum.on_list_day is some(liters) {
     drum.is_at_risk(db, today) or 100 * liters >= db.settings.least_percent * drum.size
   } else {
@@ -53,11 +55,12 @@ pub spec fn is_standing(db: State, today: Date, drum: Status, standing: Standing
 
   match standing {
     :added => choice is some(:add)
+    :closed => false
     :left_out => choice is some(:leave_out)
-    :on_todays_run => choice is none and not is_open
-    :unknown => is_open and drum.forecast is none and not is_worth_a_stop
-    :due => is_open and is_worth_a_stop
-    :too_empty => is_open and drum.forecast is not none and not is_worth_a_stop
+    :on_todays_run => choice is none and not is_free
+    :unknown => is_free and drum.forecast is none and not is_worth_a_stop
+    :due => is_free and is_worth_a_stop
+    :too_empty => is_free and drum.forecast is not none and not is_worth_a_stop
   }
 }
 
@@ -94,6 +97,15 @@ pub spec fn overlooks_no_full_drum(list_day: Date, proposal: Proposal) -> Bool {
   }
 }
 
+// The truck is never sent where it can't call that day.
+pub spec fn meets_no_locked_door(db: State, day: Date, proposal: Proposal) -> Bool {
+  every stop in proposal.stops {
+    db.drums.row(stop.drum.id) is some(stored)
+      and db.restaurant_row(stored.owner) is some(restaurant)
+      and db.calendar.can_call(restaurant.closed_on, day)
+  }
+}
+
 // No drum drops out of sight. One that's neither listed nor named has a forecast, or someone has
 // looked inside it in the last two weeks.
 pub spec fn forgets_no_drum(today: Date, proposal: Proposal) -> Bool {
@@ -104,11 +116,12 @@ pub spec fn forgets_no_drum(today: Date, proposal: Proposal) -> Bool {
 }
 
 // Unless someone decided so, the truck never goes to a drum that could wait while it leaves one
-// that's about to overflow, and that it could have held.
+// that's about to overflow, and that it could have reached and held.
 pub spec fn puts_risk_first(db: State, today: Date, proposal: Proposal) -> Bool {
   every line in proposal.at_risk {
     is_passed_over = (line.drum.forecast is not none or line.drum.was_last_seen_full())
       and line.liters <= db.settings.truck_size
+      and not line.drum.schedule.is_closed
       and choice_for(db, today, line.drum) is none
       and not db.awaits_truck(line.drum.id, today)
     if is_passed_over {
@@ -149,6 +162,7 @@ pub proof fn rules_prevent_harm(db: State, today: Date, proposal: Proposal) {
   require every line in proposal.can_wait { line.drum.urgency is :filling }
   claim names_those_at_risk(db, today, proposal)
   claim overlooks_no_full_drum(db.calendar.list_day(today), proposal)
+  claim meets_no_locked_door(db, db.calendar.list_day(today), proposal)
   claim forgets_no_drum(today, proposal)
   claim puts_risk_first(db, today, proposal)
 

@@ -7,7 +7,7 @@ import ./rows { Liters, TruckSize }
 import ./status { Status }
 
 // Whether a drum is in the queue for the truck, and if not, why.
-pub type Standing = due | added | left_out | on_todays_run | too_empty | unknown
+pub type Standing = due | added | closed | left_out | on_todays_run | too_empty | unknown
 
 // `liters` is the room that a drum needs on the list's day. An unknown one might be full.
 pub data Line { drum: Status, standing: Standing, liters: Liters }

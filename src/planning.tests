@@ -1,4 +1,5 @@
 import time { Date }
+import ./calendar { Calendar }
 import ./filling { Forecast, Rate }
 import ./status { Urgency }
 
@@ -26,6 +27,7 @@ fn unknown_drum(id: Str) -> Status {
     forecast: none,
     urgency: :unknown,
     as_of: Date.from_day_number(0),
+    schedule: Calendar {}.schedule([], Date.from_day_number(0)),
   }
 }
 
@@ -66,6 +68,10 @@ test "an added drum gets its room first, and keeps its place by urgency" {
 
 test "a drum that's left out is still named if it's at risk" {
   expect outcome(900, [drum("a", 100, 0, :left_out), drum("b", 10, 30, :too_empty)]) == "|a||b"
+}
+
+test "a drum behind a closed door is named if it's at risk, and doesn't hold up the rest" {
+  expect outcome(150, [drum("a", 100, 0, :closed), drum("b", 100, 1)]) == "b|a||"
 }
 
 test "an unknown drum only goes if it's added, and then counts as full" {

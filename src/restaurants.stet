@@ -1,7 +1,7 @@
 // The restaurants where the collector leaves drums.
 import calls { Edit }
 import unicode
-import server/backend { Staff, Tx, User }
+import server/backend { Now, Staff, Tx, User }
 import server/private_rows { Private }
 import ../share/weekdays { Weekday }
 import ./access
@@ -57,9 +57,20 @@ export mutation add(_: Staff, edit db: State, edit tx: Tx, new: Details) -> Text
   id
 }
 
-export mutation update(staff: Staff, edit db: State, id: Text, change: Edit<Details>) -> Details {
+export mutation update(
+  staff: Staff,
+  edit db: State,
+  now: Now,
+  id: Text,
+  change: Edit<Details>,
+) -> Details {
   row = change.over(Details(access.restaurant(db, User.of_staff(staff), id))).to_row()
   check_has_weekday(db.calendar, row)
+  list_day = db.list_day(now)
+  if row.closed_on.has(weekdays.of(list_day)) and db.has_stop_at(id, list_day) {
+    fail calls.invalid("The list that was sent has a stop there on that day. Take it back first.")
+  }
+
   db.restaurants.put(id, Private(id, row))
   Details(row)
 }

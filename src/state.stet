@@ -6,6 +6,7 @@ import server/members
 import server/private_rows { Private }
 import server/saved_state
 import server/store
+import ../share/weekdays
 import ./calendar { Calendar }
 import ./roles { Role }
 import ./rows { Choice, Drum, Entry, Name, Reason, Restaurant, Run, Settings, load_of }
@@ -101,6 +102,17 @@ pub fn State.awaits_truck(self, drum_id: Str, day: Date) -> Bool {
 
 pub spec fn stops_at(run: Run?, drum_id: Text) -> Bool {
   run is some(sent) and any stop in sent.stops { stop.drum_id == drum_id }
+}
+
+pub spec fn State.restaurant_row(self, id: Text) -> Restaurant? {
+  stored = try @restaurants.row(id)
+  stored.read(private_rows.read_as(stored.owner))
+}
+
+// Whether a list has been sent for that day with one of the restaurant's drums.
+pub fn State.has_stop_at(self, restaurant_id: Str, day: Date) -> Bool {
+  run = @runs.get(day) else return false
+  run.stops.any(stop => @drums.get(stop.drum_id)?.owner == restaurant_id)
 }
 
 // Time zones differ by up to 26 hours, so a change of zone can cross more than one day.
@@ -265,6 +277,18 @@ pub State is saved_state.Stored {
     kept_truck = tx.keeps_rule("the next list is for the truck in the settings", is_same_truck)
     proved require kept_truck
 
+    doors_are_open = runs.all_new_values(
+      before.runs,
+      run => run.stops,
+      stops => stops.all(stop => is_door_open(after, stop.drum_id, list_day)),
+    )
+      and restaurants.all_changes(before.restaurants, (id, old_row, new_row) => {
+        old_row is none or is_open(new_row, list_day) or not after.has_stop_at(id, list_day)
+      })
+
+    kept_doors = tx.keeps_rule("a list that's sent has no closed restaurant", doors_are_open)
+    proved require kept_doors
+
     may_skip = tx.role >= Role.driver.rank() or skips.all_changes(before.skips, (_, _, _) => false)
     kept_skips = tx.keeps_rule("only the crew skip a stop", may_skip)
     proved require kept_skips
@@ -274,6 +298,17 @@ pub State is saved_state.Stored {
 fn has_weekday(calendar: Calendar, stored: Private<Restaurant>) -> Bool {
   restaurant = stored.read(private_rows.read_as(stored.owner)) else return false
   calendar.has_weekday_for(restaurant.closed_on)
+}
+
+fn is_door_open(db: State, drum_id: Str, day: Date) -> Bool {
+  drum = db.drums.get(drum_id) else return false
+  is_open(db.restaurants.get(drum.owner), day)
+}
+
+fn is_open(row: Private<Restaurant>?, day: Date) -> Bool {
+  stored = row else return false
+  restaurant = stored.read(private_rows.read_as(stored.owner)) else return false
+  not restaurant.closed_on.has(weekdays.of(day))
 }
 
 // A manager may only add a level, and only at their own restaurant.

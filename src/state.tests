@@ -193,6 +193,19 @@ test "the next list is for the truck in the settings" {
   }))
 }
 
+test "a list that's sent has no closed restaurant" {
+  expect is_only_for_dispatchers(db => db.restaurants.put("diner", diner(closed_on: [:thursday])))
+  expect not is_allowed("di", :admin, db => db.restaurants.put("diner", diner(closed_on: [
+    :friday,
+  ])))
+  weekday = each(Weekday.thursday, :friday)
+  expect (weekday is :thursday) == is_allowed("di", :admin, db => {
+    db.restaurants.put("bistro", diner(id: "bistro", closed_on: [weekday]))
+    db.drums.put("yard", drum_at("bistro"))
+    db.runs.put(tomorrow, Run { ..run_of([]), stops: [rows.Stop { drum_id: "yard", liters: 9 }] })
+  })
+}
+
 test "only the crew skip a stop" {
   expect is_allowed("dan", :driver, db => db.skips.put((tomorrow, "alley"), "Locked"))
   expect not is_allowed("meg", :manager, db => db.skips.put((tomorrow, "alley"), "Locked"))

@@ -3,6 +3,7 @@ import time { Date }
 import server/backend { Now, User }
 import server/private_rows
 import ./access { PlacedDrum }
+import ./calendar { Schedule }
 import ./filling { Forecast, Level, Pickup, Reading }
 import ./filling_spec
 import ./rows { Drum, DrumSize, Label, Liters }
@@ -34,6 +35,7 @@ pub data Status {
   found_full_on: Date? = none,
   urgency: Urgency,
   as_of: Date,
+  schedule: Schedule,
   truck_due: Date? = none,
 }
 
@@ -46,7 +48,7 @@ pub fn Status.new(db: State, user: User, placed: PlacedDrum, today: Date) -> Sta
   levels = levels_since(db, user, placed, pickups.first()?.day, today)
   estimate = filling.estimate(size, pickups, levels, today)
   forecast: Forecast? = if is_retired { none } else { estimate.forecast }
-  list_day = db.calendar.list_day(today)
+  schedule = db.calendar.schedule(placed.restaurant.closed_on, today)
   Status {
     id: placed.id,
     restaurant_id: placed.restaurant_id,
@@ -56,15 +58,16 @@ pub fn Status.new(db: State, user: User, placed: PlacedDrum, today: Date) -> Sta
     counts_from,
     latest: estimate.latest,
     forecast,
-    on_list_day: forecast.map(known => known.liters_on(size, list_day)),
+    on_list_day: forecast.map(known => known.liters_on(size, schedule.list_day)),
     found_full_on: if is_retired { none } else { estimate.found_full_on },
     urgency: if is_retired {
       :retired
     } else {
-      urgency_of(estimate, size, today, list_day, db.settings.warning_days)
+      urgency_of(estimate, size, today, schedule.list_day, db.settings.warning_days)
     },
     as_of: today,
-    truck_due: [today, list_day].first_where(
+    schedule,
+    truck_due: [today, schedule.list_day].first_where(
       day => not is_retired and db.awaits_truck(placed.id, day)
     ),
   }
@@ -220,16 +223,18 @@ spec fn Status.is_marked_right(self, db: State, today: Date) -> Bool {
     }
 }
 
-// It describes a saved drum, and is marked by the saved days of warning.
+// It describes a saved drum, and is marked by the saved calendar and days of warning.
 pub spec fn Status.is_true_of(self, db: State, today: Date) -> Bool {
   stored = db.drums.row(@id) else return false
   drum = stored.read(private_rows.read_as(@restaurant_id)) else return false
+  restaurant = db.restaurant_row(@restaurant_id) else return false
   stored.owner == @restaurant_id
     and drum.label == @label
     and drum.size == @size
     and drum.counts_from == @counts_from
     and drum.is_retired == (@urgency is :retired)
     and @as_of == today
+    and db.calendar.is_schedule(restaurant.closed_on, today, @schedule)
     and if drum.is_retired {
       @forecast is none and @truck_due is none
     } else {

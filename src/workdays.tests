@@ -1,15 +1,18 @@
 import calls { Seen }
+import tasks
 import test_tabs { css }
 import server/scenarios { TestClient, move_clock }
 import ./calendar { march, monday_to_friday }
 import ./main { play }
 import ./people
-import ./plan { outline }
+import ./plan { outline, rows_in }
 import ./runs
-import ./sending { send_list }
+import ./restaurants
+import ./sending { current_list, send_list }
 import ./status
 import ./town {
-  Town, add_drum, add_drum_holding, day, on_march, set_truck_size, set_working_days, set_zone,
+  Town, add_drum, add_drum_holding, day, on_march, pickup, set_closed, set_truck_size,
+  set_working_days, set_zone,
 }
 
 pub fn take_back(office: TestClient) {
@@ -78,6 +81,75 @@ test "the rules on capacity and time zones hold for a list that's sent days ahea
     expect set_zone(office, "Pacific/Honolulu") fails e and e.message.contains("Take it back first")
     take_back(office)
     set_zone(office, "Pacific/Honolulu")
+  })
+}
+
+test "a list that's been sent keeps its day, and its restaurants stay open" with scenarios {
+  play(() => {
+    Town { office, dan, diner, bistro, .. } = on_march(5)
+    _ = add_drum_holding(office, diner, "Alley", 100)
+    full = add_drum_holding(office, bistro, "Full", 200)
+    office.send(Server.plan.choose(march(8), full, :leave_out))
+    send_list(office)
+    before = (office.send(Server.plan.tomorrow()), dan.send(Server.runs.sheet(march(8))))
+    advice = "Take it back first."
+    expect office.send(Server.workdays.add_day_off(march(8))) fails e
+      and e.message.ends_with(advice)
+    expect set_working_days(office, monday_to_friday + [:saturday]) fails e
+      and e.message.ends_with(advice)
+    expect set_closed(office, diner, [:monday]) fails e and e.message.ends_with(advice)
+    expect set_truck_size(office, 129) fails e and e.message.ends_with(advice)
+    expect (office.send(Server.plan.tomorrow()), dan.send(Server.runs.sheet(march(8)))) == before
+
+    office.send(Server.workdays.add_day_off(march(10)))
+    set_closed(office, bistro, [:monday])
+    take_back(office)
+    office.send(Server.workdays.add_day_off(march(8)))
+    expect outline(office) == "March 9: Full 200, Alley 140 | "
+  })
+}
+
+test "a list that's sent as the calendar changes is either refused, or keeps its day and its doors"
+    with scenarios {
+  is_closing = each(false, true)
+  play(() => {
+    Town { office, diner, .. } = on_march(5)
+    _ = add_drum_holding(office, diner, "Alley", 100)
+    sending = Server.sending.send(current_list(office))
+    saved = office.send(Server.restaurants.details(diner))
+    closing = Edit.of(saved, restaurants.Details { ..saved, closed_on: [:monday] })
+    replies = simulate(only: [], () => {
+      tasks.map_index(2, i => match i {
+        0 => office.post_call(sending)
+        _ if is_closing => office.post_call(Server.restaurants.update(diner, closing))
+        else => office.post_call(Server.workdays.add_day_off(march(8)))
+      })
+    })
+
+    is_sent = office.send(Server.runs.sheet(march(8))) is not none
+    expect replies.map(reply => reply.status() < 300) == [is_sent, not is_sent]
+    expect (outline(office) == "March 8: Alley 130 | ") == is_sent
+  })
+}
+
+test "no calendar change alters today's run" with scenarios, test_tabs {
+  is_skipped = each(false, true)
+  play(() => {
+    Town { office, dan, meg, diner, .. } = on_march(5)
+    id = add_drum_holding(office, diner, "Alley", 100)
+    send_list(office)
+    move_clock(72h)
+    set_closed(office, diner, [:monday, :tuesday])
+    set_working_days(office, monday_to_friday[1..])
+    expect dan.send(Server.runs.sheet(march(8)))?.totals.to_come == 130
+    expect meg.send(Server.status.one(id)).truck_due == march(8)
+    expect rows_in(office.open_tab("/tomorrow"), "can-wait")[0].ends_with(
+      "Still on today's run. Closed on Tuesdays. The truck could next call on Wed, Mar 10"
+    )
+
+    dan.send(if is_skipped { Server.runs.skip(march(8), id, "Shut") } else { pickup(id, 7, 130) })
+    expect dan.send(Server.runs.sheet(march(8)))?.visits[0].outcome
+      == if is_skipped { runs.Outcome.skipped("Shut") } else { :done(130, 0) }
   })
 }
 

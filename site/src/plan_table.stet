@@ -5,6 +5,7 @@ import time { Date }
 import extra/data_table { actions_column, column }
 import ../../src/plan { Plan }
 import ../../src/planning { Line, Standing }
+import ../../src/status { Status }
 import ./drums_screen { DrumLink }
 import ./gauges { LevelBar, UrgencyBadge }
 import ./wording
@@ -89,6 +90,9 @@ fn note(line: Line, is_stop: Bool) -> Text {
     :due => "Fills by {wording.filling_rate(line.drum)}"
     :added if line.drum.forecast is none => "Added, and counted as {wording.liters(line.liters)}"
     :added => "Added by hand"
+    :closed if line.drum.truck_due == line.drum.as_of =>
+      "Still on today's run. {closed_note(line.drum)}"
+    :closed => closed_note(line.drum)
     :left_out => "Left out by hand"
     :on_todays_run => "Still on today's run"
     :too_empty => "Not worth a stop yet"
@@ -96,10 +100,19 @@ fn note(line: Line, is_stop: Bool) -> Text {
   }
 }
 
+fn closed_note(drum: Status) -> Text {
+  "Closed on {locale.date(drum.schedule.list_day, :weekday)}s. {next_call(drum)}"
+}
+
+fn next_call(drum: Status) -> Text {
+  "The truck could next call on {wording.short_date(drum.schedule.next_call)}"
+}
+
 view ChoiceButton(day: Date, line: Line, is_stop: Bool) {
   live id = line.drum.id
   live name = wording.name(line.drum)
 
+  if line.standing is :closed { return }
   if line.standing is :added | :left_out {
     <button
       class="small"
