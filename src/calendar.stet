@@ -31,6 +31,9 @@ pub fn Calendar.list_day(self, today: Date) -> Date {
 // is the first chance after that.
 pub data Schedule { list_day: Date, is_closed: Bool, next_call: Date }
 
+// The days in a row, after the list's, on which the truck can't call there.
+pub fn Schedule.gap(self) -> Int { time.days_between(@list_day, @next_call) - 1 }
+
 pub fn Calendar.schedule(self, closed_on: [Weekday], today: Date) -> Schedule {
   claim @is_schedule(closed_on, today, result)
 

@@ -7,7 +7,8 @@ import ../share/weekdays
 import ./access
 import ./plan_spec {
   are_right, follows_the_queue, forgets_no_drum, has_every_drum, is_dispatcher, is_in_use,
-  meets_no_locked_door, names_those_at_risk, overlooks_no_full_drum, puts_risk_first,
+  lets_none_overflow_unseen, meets_no_locked_door, names_those_at_risk, overlooks_no_full_drum,
+  puts_risk_first,
 }
 import ./planning { Line, Proposal, Standing }
 import ./planning_spec { all_lines }
@@ -29,6 +30,7 @@ export query tomorrow(staff: Staff, db: State, now: Now) -> Plan {
   claim if succeeds { follows_the_queue(db.settings.truck_size, result.proposal) }
   claim if succeeds { names_those_at_risk(db, db.today(now), result.proposal) }
   claim if succeeds { overlooks_no_full_drum(result.day, result.proposal) }
+  claim if succeeds { lets_none_overflow_unseen(db, result.day, result.proposal) }
   claim if succeeds { meets_no_locked_door(db, result.day, result.proposal) }
   claim if succeeds { forgets_no_drum(db.today(now), result.proposal) }
   claim if succeeds { puts_risk_first(db, db.today(now), result.proposal) }

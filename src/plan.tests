@@ -294,3 +294,72 @@ test "a drum that was added before its restaurant closed takes no room" with sce
     expect outline(office) == "March 8: New 200 | "
   })
 }
+
+test "a drum is at risk if a weekend or a day off would keep the truck from it"
+    with scenarios, test_tabs {
+  play(() => {
+    Town { office, dan, meg, diner, .. } = on_march(4)
+    saved = office.send(Server.company.settings())
+    _ = office.send(Server.company.update(Edit.of(saved, company.Details {
+      ..saved,
+      least_percent: 100,
+    })))
+
+    _ = (add_drum_holding(office, diner, "D", 140), add_drum_holding(office, diner, "C", 150))
+    tab = office.open_tab("/tomorrow")
+    note = "Fills by 10 L a day. The truck could next call on"
+    expect rows_in(tab, "stops") == ["1 Diner C · 200 L | In 5 days | 160 L | {note} Mon, Mar 8"]
+    expect rows_in(tab, "can-wait")
+      == ["Diner D · 200 L | In 6 days | 150 L | Not worth a stop yet"]
+    expect meg.open_tab("/").texts(css(".badge")) == ["Has room", "At risk"]
+
+    office.send(Server.workdays.add_day_off(march(8)))
+    tab.reload()
+    expect rows_in(tab, "stops") == [
+      "1 Diner C · 200 L | In 5 days | 160 L | {note} Tue, Mar 9",
+      "2 Diner D · 200 L | In 6 days | 150 L | {note} Tue, Mar 9",
+    ]
+    expect dan.open_tab("/drums").texts(css(".badge")) == ["At risk", "At risk"]
+    expect meg.send(Server.status.all()).map(drum => drum.forecast?.full_on)
+      == [some(march(10)), march(9)]
+  })
+}
+
+test "a drum that's about to be out of reach goes before one that's full sooner"
+    with scenarios, test_tabs {
+  play(() => {
+    Town { office, diner, bistro, .. } = on_march(1)
+    set_closed(office, bistro, [:wednesday, :thursday, :friday])
+    _ = add_drum_holding(office, diner, "Alley", 180)
+    yard = add_drum_holding(office, bistro, "Yard", 150)
+    expect office.send(Server.status.one(yard)).schedule.gap() == 5
+    set_truck_size(office, 200)
+    expect outline(office) == "March 2: Yard 160 | Alley"
+    set_truck_size(office, 400)
+    tab = office.open_tab("/tomorrow")
+    expect rows_in(tab, "stops") == [
+      "1 Bistro Yard · 200 L | In 5 days | 160 L | Fills by 10 L a day. The truck could next call on Mon, Mar 8",
+      "2 Diner Alley · 200 L | In 2 days | 190 L | Fills by 10 L a day",
+    ]
+    expect tab.is_visible("350 L")
+
+    tab.click("Leave out Bistro, Yard")
+    expect rows_in(tab, "at-risk") == [
+      "Bistro Yard · 200 L | In 5 days | 160 L | Left out by hand. The truck could next call on Mon, Mar 8",
+    ]
+  })
+}
+
+test "a gap moves up an unknown drum that's full, but puts no other at risk" with scenarios {
+  play(() => {
+    Town { office, dan, diner, bistro, .. } = on_march(1)
+    set_truck_size(office, 200)
+    _ = add_steady_drum(office, diner, "Over", a_day: 20, days_ago: 12)
+    _ = dan.send(level(add_drum(office, bistro, "Seen"), 0, 100))
+    _ = dan.send(level(add_drum(office, bistro, "Half"), -13, 50))
+    set_closed(office, bistro, [:wednesday])
+    expect outline(office) == "March 2: Over 200 | Seen"
+    set_closed(office, bistro, [:wednesday, :thursday, :friday])
+    expect outline(office) == "March 2: Seen 200 | Over"
+  })
+}

@@ -97,6 +97,18 @@ pub spec fn overlooks_no_full_drum(list_day: Date, proposal: Proposal) -> Bool {
   }
 }
 
+// Nor is the dispatcher told that a drum can wait when it would be full before the truck has
+// another chance to call.
+pub spec fn lets_none_overflow_unseen(db: State, list_day: Date, proposal: Proposal) -> Bool {
+  every line in proposal.can_wait {
+    line.drum.forecast is some(known)
+      and db.restaurant_row(line.drum.restaurant_id) is some(restaurant)
+      and any day: Date {
+        list_day < day <= known.full_on and db.calendar.can_call(restaurant.closed_on, day)
+      }
+  }
+}
+
 // The truck is never sent where it can't call that day.
 pub spec fn meets_no_locked_door(db: State, day: Date, proposal: Proposal) -> Bool {
   every stop in proposal.stops {
@@ -163,6 +175,7 @@ pub proof fn rules_prevent_harm(db: State, today: Date, proposal: Proposal) {
   claim names_those_at_risk(db, today, proposal)
   claim overlooks_no_full_drum(db.calendar.list_day(today), proposal)
   claim meets_no_locked_door(db, db.calendar.list_day(today), proposal)
+  claim lets_none_overflow_unseen(db, db.calendar.list_day(today), proposal)
   claim forgets_no_drum(today, proposal)
   claim puts_risk_first(db, today, proposal)
 

@@ -92,13 +92,13 @@ fn is_queued(line: Line, truck_size: TruckSize) -> Bool {
   line.standing is :due | :added and line.liters <= truck_size
 }
 
-// The sooner a drum is full, the more urgent it is. An unknown one that wasn't found full comes
-// last.
+// A drum is as urgent as the day that it's full, less the days that it would then be out of reach.
+// An unknown one that wasn't found full comes last.
 fn deadline(line: Line) -> Int {
-  claim if planning_spec.day_full(line) is some(day) { result == day.day_number() }
+  claim if planning_spec.day_due(line) is some(day) { result == day }
 
   full_on = line.drum.forecast?.full_on else line.drum.found_full_on else return Int.max_value()
-  full_on.day_number()
+  full_on.day_number() - line.drum.schedule.gap()
 }
 
 fn place_in_queue(line: Line) -> (Bool, Int, Int) {

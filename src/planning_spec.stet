@@ -12,21 +12,25 @@ pub spec fn is_in_queue(line: Line, truck_size: TruckSize) -> Bool {
   line.standing is :due | :added and line.liters <= truck_size
 }
 
-pub spec fn day_full(line: Line) -> Date? {
+spec fn day_full(line: Line) -> Date? {
   if line.drum.forecast is some(known) { known.full_on } else { line.drum.found_full_on }
 }
 
-// An unknown drum counts as the last to be full, unless it was found full.
-pub spec fn is_full_sooner(line: Line, other: Line) -> Bool {
-  day = day_full(line) else return false
-  other_day = day_full(other) else return true
-  day.day_number() < other_day.day_number()
+pub spec fn day_due(line: Line) -> Int? {
+  (try day_full(line)).day_number() - line.drum.days_out_of_reach()
 }
 
-// Room goes to the drums that were added by hand, then to the sooner full, and then to the larger.
+// An unknown drum counts as the last to be due, unless it was found full.
+pub spec fn is_due_sooner(line: Line, other: Line) -> Bool {
+  day = day_due(line) else return false
+  other_day = day_due(other) else return true
+  day < other_day
+}
+
+// Room goes to the drums that were added by hand, then to the sooner due, and then to the larger.
 pub spec fn is_ahead(line: Line, other: Line) -> Bool {
   if (line.standing is :added) != (other.standing is :added) { return line.standing is :added }
-  is_full_sooner(line, other) or (not is_full_sooner(other, line) and line.liters > other.liters)
+  is_due_sooner(line, other) or (not is_due_sooner(other, line) and line.liters > other.liters)
 }
 
 pub spec fn is_waiting(line: Line, truck_size: TruckSize, stops: [Line]) -> Bool {
@@ -34,7 +38,7 @@ pub spec fn is_waiting(line: Line, truck_size: TruckSize, stops: [Line]) -> Bool
 }
 
 pub spec fn is_most_urgent_first(lines: [Line]) -> Bool {
-  every i in 1..lines.size { not is_full_sooner(lines[i], lines[i - 1]) }
+  every i in 1..lines.size { not is_due_sooner(lines[i], lines[i - 1]) }
 }
 
 pub spec fn nobody_jumps_the_queue(truck_size: TruckSize, lines: [Line], stops: [Line]) -> Bool {

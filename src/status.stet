@@ -63,7 +63,7 @@ pub fn Status.new(db: State, user: User, placed: PlacedDrum, today: Date) -> Sta
     urgency: if is_retired {
       :retired
     } else {
-      urgency_of(estimate, size, today, schedule.list_day, db.settings.warning_days)
+      urgency_of(estimate, size, today, schedule, db.settings.warning_days)
     },
     as_of: today,
     schedule,
@@ -114,7 +114,7 @@ fn urgency_of(
   estimate: filling.Estimate,
   size: DrumSize,
   today: Date,
-  list_day: Date,
+  schedule: Schedule,
   warning_days: Int,
 ) -> Urgency {
   claim (result is :unknown | :reported_high | :needs_reading) == (estimate.forecast is none)
@@ -127,8 +127,8 @@ fn urgency_of(
   }
 
   if forecast.full_on <= today { return :full }
-  days_from_eve = time.days_between(list_day, forecast.full_on) + 1
-  if days_from_eve <= warning_days { :at_risk } else { :filling }
+  days_from_eve = time.days_between(schedule.list_day, forecast.full_on) + 1
+  if days_from_eve - schedule.gap() <= warning_days { :at_risk } else { :filling }
 }
 
 // Every drum that the user may see, including the retired ones.
@@ -187,12 +187,18 @@ pub spec fn Status.was_last_seen_full(self) -> Bool {
   @latest is some(seen) and seen.liters >= @size
 }
 
-// It's full within the days of warning, counted from the eve of the list's day. Or it's unknown,
-// and was last seen three quarters full, or 14 days ago or more, or never.
+// The day that it's full, less its gap, is within the days of warning, counted from the eve of the
+// list's day. Or it's unknown, and was last seen three quarters full, or 14 days ago or more, or
+// never.
 pub spec fn Status.is_at_risk(self, db: State, today: Date) -> Bool {
   known = @forecast else return @was_last_seen_high() or not @was_seen_lately(today)
   eve = db.calendar.list_day(today).day_number() - 1
-  known.full_on.day_number() <= eve + db.settings.warning_days
+  known.full_on.day_number() - @days_out_of_reach() <= eve + db.settings.warning_days
+}
+
+// Its gap is all the days between the list's and the next call.
+pub spec fn Status.days_out_of_reach(self) -> Int {
+  @schedule.next_call.day_number() - (@schedule.list_day.day_number() + 1)
 }
 
 spec fn Status.was_last_seen_high(self) -> Bool {

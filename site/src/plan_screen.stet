@@ -51,7 +51,7 @@ view PlanScreen() at "/tomorrow" in Shell {
     "The most urgent comes first, and the list stops when the next drum wouldn't fit."
   </PlanTable>
   <PlanTable id="at-risk" title="Left at risk" next={@next} lines={@proposal.at_risk}>
-    "These are full by {last_day_of_warning(@next)}, were reported high or need a reading, and aren't on the list."
+    "These are full by {wording.long_date(plan_table.last_day_of_warning(@next))}, or too close to the truck's next call, or were reported high or need a reading. They aren't on the list."
   </PlanTable>
   <PlanTable id="unknown" title="Not enough history" next={@next} lines={@proposal.unknown}>
     "If you add one, the truck keeps room for the whole drum."
@@ -59,13 +59,6 @@ view PlanScreen() at "/tomorrow" in Shell {
   <PlanTable id="can-wait" title="Can wait" next={@next} lines={@proposal.can_wait}>
     "Adding one may push the least urgent drums off the list."
   </PlanTable>
-}
-
-// The days of warning count from the eve of the list's day.
-fn last_day_of_warning(next: Plan) -> Text {
-  wording.long_date(
-    next.day.plus_days(next.warning_days - 1) else panic("the calendar has run out")
-  )
 }
 
 view Load(next: Plan) {

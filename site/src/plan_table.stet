@@ -52,14 +52,14 @@ pub view PlanTable(
     <hgroup><h2>{title}</h2><p>children()</p></hgroup>
     <data_table.Table table={@table} label={title} empty={empty} class="in-pane">
       view cell(row, field) {
-        <PlanCell day={next.day} row={row} field={field} is_stop={are_stops}/>
+        <PlanCell next={next} row={row} field={field} is_stop={are_stops}/>
       }
     </data_table.Table>
     if @table.page_count > 1 { <data_table.Footer table={@table} label={title}/> }
   </section>
 }
 
-view PlanCell(day: Date, row: Row, field: Str, is_stop: Bool) {
+view PlanCell(next: Plan, row: Row, field: Str, is_stop: Bool) {
   drum = row.line.drum
 
   match field {
@@ -78,9 +78,22 @@ view PlanCell(day: Date, row: Row, field: Str, is_stop: Bool) {
         <UrgencyBadge drum={drum}/> " " <br/>
       }
       {note(row.line, is_stop)}
+      if is_at_risk_by_gap(next, drum) and row.line.standing is not :closed {
+        ". {next_call(drum)}"
+      }
     </span>
-    else => <ChoiceButton day={day} line={row.line} is_stop={is_stop}/>
+    else => <ChoiceButton day={next.day} line={row.line} is_stop={is_stop}/>
   }
+}
+
+// For a drum with no gap. The days of warning count from the eve of the list's day.
+pub fn last_day_of_warning(next: Plan) -> Date {
+  next.day.plus_days(next.warning_days - 1) else panic("the calendar has run out")
+}
+
+fn is_at_risk_by_gap(next: Plan, drum: Status) -> Bool {
+  known = drum.forecast else return false
+  drum.urgency is :at_risk and known.full_on > last_day_of_warning(next)
 }
 
 fn note(line: Line, is_stop: Bool) -> Text {

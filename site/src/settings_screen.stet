@@ -35,7 +35,7 @@ view SettingsScreen() at "/settings" in Shell {
     />
     <Field
       label="Days of warning"
-      hint="A drum is at risk if it will be full within this many days of the eve of the list's day."
+      hint="A drum is at risk if it will be full within this many days of the eve of the list's day. Days straight after the list's on which the truck can't call there are added on."
       inputmode="numeric"
       value={edit @draft.warning_days}
       required
