@@ -98,6 +98,7 @@ fn details_of(place: Place) -> restaurants.Details {
     address: place.address,
     phone: "555-01{Int(place)}4",
     directions: place.directions,
+    closed_on: if place is :samosa { [:sunday, :monday] } else { [] },
   }
 }
 
