@@ -3,6 +3,7 @@ import tasks
 import test_tabs { css }
 import server/scenarios { TestClient, move_clock }
 import ./calendar { march, monday_to_friday }
+import ./company
 import ./main { play }
 import ./people
 import ./plan { outline, rows_in }
@@ -11,8 +12,8 @@ import ./restaurants
 import ./sending { current_list, send_list }
 import ./status
 import ./town {
-  Town, add_drum, add_drum_holding, day, on_march, pickup, set_closed, set_truck_size,
-  set_working_days, set_zone,
+  Town, add_drum, add_drum_holding, add_steady_drum, day, on_march, pickup, set_closed,
+  set_truck_size, set_working_days, set_zone,
 }
 
 pub fn take_back(office: TestClient) {
@@ -243,5 +244,175 @@ test "a dispatcher adds days off, and removes one" with scenarios, test_tabs {
       == ["Tuesday, March 2, 2027", "Tuesday, March 9, 2027"]
     tab.click("Remove Tuesday, March 2, 2027")
     expect tab.texts(css("#days-off li div")) == ["Tuesday, March 9, 2027"]
+  })
+}
+
+// ## A plain model of the calendar
+// It's written from the ticket's words, and counts days as town.day does, so 0 is a Monday.
+
+type Ahead = Int where 0 <= it <= 4
+
+type Step =
+  | toggle_working(Weekday)
+  | toggle_closed(Bool, Weekday)
+  | toggle_day_off(Ahead)
+  | send
+  | take_back
+  | sleep
+
+type Steps = List<Step> where it.size <= 24
+
+// The lists of closed days are the diner's and the bistro's. A sent list has its day and its drums.
+data Model {
+  today: Int,
+  working: List<Weekday>,
+  closed: [List<Weekday>; 2],
+  days_off: List<Int> = [],
+  sent: List<(Int, List<Sample>)> = [],
+}
+
+// `emptied` is the day that it last was.
+data Sample { label: Text, place: Int, a_day: Int, emptied: Int }
+
+const samples: List<Sample> = [
+  Sample { label: "A", place: 0, a_day: 20, emptied: -3 },
+  Sample { label: "B", place: 1, a_day: 15, emptied: -5 },
+  Sample { label: "C", place: 0, a_day: 9, emptied: -9 },
+  Sample { label: "D", place: 1, a_day: 11, emptied: -4 },
+]
+
+fn Sample.full_on(self) -> Int { @emptied + 200.ceil_div(@a_day) }
+
+fn Sample.liters_on(self, offset: Int) -> Int { min(200, @a_day * (offset - @emptied)) }
+
+fn Model.works(self, offset: Int) -> Bool {
+  @working.has(Weekday.all[offset % 7]) and not @days_off.has(offset)
+}
+
+fn Model.can_call(self, place: Int, offset: Int) -> Bool {
+  @works(offset) and not @closed[place].has(Weekday.all[offset % 7])
+}
+
+fn Model.list_day(self) -> Int {
+  var offset = @today + 1
+  while not @works(offset) { offset += 1 }
+  offset
+}
+
+fn Model.due(self, drum: Sample) -> Int {
+  var gap = 0
+  while not @can_call(drum.place, @list_day() + 1 + gap) { gap += 1 }
+  drum.full_on() - gap
+}
+
+fn Model.is_at_risk(self, drum: Sample) -> Bool { @due(drum) - (@list_day() - 1) <= 3 }
+
+// The truck holds 400 L, and a drum is worth a stop from 150 L.
+fn Model.stops(self) -> List<Sample> {
+  offset = @list_day()
+  todays_run = @sent.first_where(run => run.0 == @today)?.1 else []
+  queue = samples
+    .filter(drum => @can_call(drum.place, offset) and not todays_run.has(drum))
+    .filter(drum => @is_at_risk(drum) or drum.liters_on(offset) >= 150)
+    .sorted_by(drum => (@due(drum), -drum.liters_on(offset)))
+  var count = queue.size
+  while queue[..count].sum(drum => drum.liters_on(offset)) > 400 { count -= 1 }
+  queue[..count]
+}
+
+fn Model.is_allowed(self) -> Bool {
+  [0, 1].all(place => @working.any(weekday => not @closed[place].has(weekday)))
+    and @sent.filter(run => run.0 > @today).all(run => {
+      run.0 == @list_day() and run.1.all(drum => @can_call(drum.place, run.0))
+    })
+}
+
+fn toggled<T: Equal + Copy + Owned>(items: [T], item: T) -> List<T> {
+  if items.has(item) { items.filter(it => it != item) } else { items + [item] }
+}
+
+// Takes the step on the server, and in the model if that allows it.
+fn Model.follow(edit self, place: Town, step: Step) {
+  office = place.office
+  var next = copy self
+  is_refused = match step {
+    :toggle_working(weekday) => {
+      next.working = toggled(@working, weekday)
+      set_working_days(office, next.working) fails _
+    }
+    :toggle_closed(is_bistro, weekday) => {
+      (i, id) = if is_bistro { (1, place.bistro) } else { (0, place.diner) }
+      next.closed[i] = toggled(@closed[i], weekday)
+      set_closed(office, id, next.closed[i]) fails _
+    }
+    :toggle_day_off(ahead) => {
+      offset = @today + ahead
+      next.days_off = toggled(@days_off, offset)
+      if @days_off.has(offset) {
+        office.send(Server.workdays.remove_day_off(day(offset))) fails _
+      } else {
+        office.send(Server.workdays.add_day_off(day(offset))) fails _
+      }
+    }
+    :send => {
+      next.sent = @sent.filter(run => run.0 <= @today) + [(@list_day(), @stops())]
+      send_list(office) fails _
+    }
+    :take_back => {
+      next.sent.retain(run => run.0 <= @today)
+      if next.sent != @sent { take_back(office) }
+      false
+    }
+    :sleep => {
+      next.today += 1
+      move_clock(24h)
+      false
+    }
+  }
+
+  is_pointless = step is :toggle_day_off(0) or (step is :send and @stops().is_empty())
+  expect is_refused == (is_pointless or not next.is_allowed())
+  if not is_refused { self = next }
+}
+
+test "the list and the refusals agree with a plain model of the calendar" (steps: Steps)
+    with scenarios {
+  set_time_limit(2m)
+  play(() => {
+    place = on_march(4)
+    office = place.office
+    saved = office.send(Server.company.settings())
+    edited = company.Details { ..saved, truck_size: 400, least_percent: 75 }
+    _ = office.send(Server.company.update(Edit.of(saved, edited)))
+    for drum in samples {
+      restaurant_id = if drum.place == 0 { place.diner } else { place.bistro }
+      _ = add_steady_drum(office, restaurant_id, drum.label, drum.a_day, -drum.emptied)
+    }
+
+    var model = Model { today: 3, working: monday_to_friday, closed: [[], []] }
+    for step in steps {
+      model.follow(place, step)
+      next = office.send(Server.plan.tomorrow())
+      stops = model.stops()
+      expect next.day == day(model.list_day())
+      expect next.proposal.stops.map(line => (Text(line.drum.label), Int(line.liters)))
+        == stops.map(drum => (drum.label, drum.liters_on(model.list_day())))
+      expect next.proposal.at_risk.map(line => Text(line.drum.label)).sorted()
+        == samples
+          .filter(drum => model.is_at_risk(drum) and not stops.has(drum))
+          .map(it => it.label)
+
+      // Nothing has changed a drum's own figures, or a list that was sent.
+      for shown in office.send(Server.status.all()) {
+        drum = samples.first_where(it => it.label == shown.label) else never
+        expect shown.forecast?.full_on == day(drum.full_on())
+        expect shown.forecast?.today == drum.liters_on(model.today)
+      }
+
+      for (offset, drums) in model.sent {
+        expect office.send(Server.runs.sheet(day(offset)))?.visits.map(it => Text(it.drum.label))
+          == drums.map(drum => drum.label)
+      }
+    }
   })
 }
