@@ -48,7 +48,7 @@ test "screens give the list's weekday and date, and say tomorrow only when it is
     _ = (add_drum_holding(office, diner, "Alley", 100), add_drum(office, diner, "New"))
     desk = office.open_tab("/")
     expect desk.texts(css("header hgroup > *")) == ["Monday's truck", "Monday, March 8, 2027"]
-    expect desk.is_visible("Holds on Mon, Mar 8")
+    expect desk.is_visible("Holds on Mar 8")
     expect desk.has_text(css("#at-risk hgroup"), "These are full by Wednesday, March 10,")
     desk.click("Send to the drivers")
 

@@ -23,7 +23,7 @@ fn columns(next: Plan) -> List<data_table.Column> {
   when: Text = if wording.is_tomorrow(next.day, next.today) {
     "tomorrow"
   } else {
-    "on {wording.short_date(next.day)}"
+    "on {locale.date(next.day, :month_and_day)}"
   }
 
   [
