@@ -65,7 +65,7 @@ fn Calendar.next_call(self, closed_on: [Weekday], after: Date) -> Date {
 }
 
 // ## What the calendar has to say
-// Only claims use these, and of the code above they call only `list_day`, which has its own claim.
+// Only claims use these, and they call none of the code above.
 
 pub spec fn falls_on(day: Date, listed: [Weekday]) -> Bool {
   any weekday in listed { Int(weekday) + 1 == day.weekday() }
@@ -87,7 +87,7 @@ pub spec fn Calendar.is_schedule(
   today: Date,
   schedule: Schedule,
 ) -> Bool {
-  schedule.list_day == @list_day(today)
+  @is_next_call([], today, schedule.list_day)
     and schedule.is_closed == not @can_call(closed_on, schedule.list_day)
     and @is_next_call(closed_on, schedule.list_day, schedule.next_call)
 }

@@ -78,7 +78,14 @@ fn add_entries(user: User, edit db: State, edit tx: Tx, history: [(Text, Date, M
 fn add_drums(staff: Staff, edit db: State, edit tx: Tx) -> List<(Text, Date, Measure)> {
   var history = List<(Text, Date, Measure)>()
   today = db.today(tx.now).day_number()
+  spec earlier = db.restaurants
   for place in Place.all {
+    invariant every id: Text {
+      if earlier.row(id) is none and db.restaurants.row(id) is some(stored) {
+        state.has_weekday(db.calendar, stored)
+      }
+    }
+
     restaurant_id = restaurants.add(staff, edit db, edit tx, details_of(place))
     for sample in samples.filter(it => it.place == place) {
       drum = drums.Details { label: sample.label, size: sample.size }

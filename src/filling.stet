@@ -54,6 +54,10 @@ pub fn estimate(size: DrumSize, pickups: [Pickup], levels: [Level], today: Date)
   // there.
   claim is_estimate(size, pickups, filling_spec.readings(size, pickups, levels), today, result)
 
+  claim if result.forecast is some(known) {
+    known.start.day <= today and fills_from(size, known.start, today, known)
+  }
+
   // Oil that was seen in the drum is still there, up to the drum's size.
   claim if result.forecast is some(known) {
     result.latest is some(seen) and known.today >= min(size, seen.liters)
@@ -392,14 +396,16 @@ pub proof fn is_full_from_the_day_named(size: DrumSize, start: Liters, rate: Rat
 // On any later day, the drum holds no less than today, and is full just if the day named has come.
 pub proof fn later_levels_agree(size: DrumSize, known: Forecast, today: Date, day: Date) {
   require known.start.day <= today <= day and fills_from(size, known.start, today, known)
+  claim filling_spec.held_on(size, known, day) >= known.today
   claim filling_spec.agrees_on(size, known, day, filling_spec.held_on(size, known, day))
 
   days = time.days_between(known.start.day, day)
   full_after = time.days_between(known.start.day, known.full_on)
-  is_full_from_the_day_named(size, known.start.liters, known.rate, days)
-  is_full_from_the_day_named(size, known.start.liters, known.rate, full_after)
-  if full_after > 0 {
-    is_full_from_the_day_named(size, known.start.liters, known.rate, full_after - 1)
+  level_never_falls(known.rate, time.days_between(known.start.day, today), days)
+  if days >= full_after {
+    level_never_falls(known.rate, full_after, days)
+  } else {
+    level_never_falls(known.rate, days, full_after - 1)
   }
 }
 
@@ -619,6 +625,11 @@ proof fn later_level_keeps_the_rate(
   (earlier, short, long) = (before[..ends.size], before[ends.size], after[ends.size])
   prove after == earlier + [long]
   prove long.gained > short.gained and long.days > short.days >= 0
+}
+
+proof fn level_never_falls(rate: Rate, days: Size, more_days: Size) {
+  require days <= more_days
+  claim rate.liters * days / rate.days <= rate.liters * more_days / rate.days
 }
 
 proof fn gains_add_up(all: [Stretch]) {

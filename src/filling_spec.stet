@@ -194,10 +194,10 @@ pub spec fn agrees_with_day_named(size: DrumSize, known: Forecast, today: Date) 
   agrees_on(size, known, today, known.today)
 }
 
-// Whether that level, for today or a later day, fits with today's and with the day that's named.
+// Whether that level, for today or a later day, fits with the day that's named.
 pub spec fn agrees_on(size: DrumSize, known: Forecast, day: Date, liters: Int) -> Bool {
   if day.plus_days(1) is none { return true }  // The calendar ends with the year 9999.
-  known.today <= liters <= size and (liters == size) == (time.days_between(day, known.full_on) <= 0)
+  (liters == size) == (time.days_between(day, known.full_on) <= 0)
 }
 
 // The day that a drum's place in the queue goes by, whether or not it's known.

@@ -35,26 +35,19 @@ export query tomorrow(staff: Staff, db: State, now: Now) -> Plan {
   claim if succeeds { forgets_no_drum(db.today(now), result.proposal) }
   claim if succeeds { puts_risk_first(db, db.today(now), result.proposal) }
 
-  today = db.today(now)
+  (today, day) = (db.today(now), db.list_day(now))
   lines = drums_in_use(staff, db, today)
   truck_size = db.settings.truck_size
   proposal = planning.propose(truck_size, lines)
   proof plan_spec.order_is_ignored(db, today, lines, all_lines(proposal), proposal.stops)
-  proof plan_spec.rules_prevent_harm(db, today, proposal)
-  Plan {
-    today,
-    day: db.list_day(now),
-    truck_size,
-    warning_days: db.settings.warning_days,
-    proposal,
-  }
+  proof plan_spec.rules_prevent_harm(db, today, day, proposal)
+  Plan { today, day, truck_size, warning_days: db.settings.warning_days, proposal }
 }
 
 fn drums_in_use(staff: Staff, db: State, today: Date) -> List<Line> {
   claim if succeeds and is_dispatcher(staff) { has_every_drum(db, result) }
   claim if succeeds { are_right(db, today, result) }
 
-  day = db.calendar.list_day(today)
   visible = status.visible(db, User.of_staff(staff), today)
   prove every drum in visible {
     if is_in_use(db, drum.id) { drum.urgency is not :retired }
@@ -67,20 +60,18 @@ fn drums_in_use(staff: Staff, db: State, today: Date) -> List<Line> {
     }
   }
 
-  lines = in_use.map(drum => Line(drum, standing(db, day, drum)))
+  lines = in_use.map(drum => Line(drum, standing(db, drum)))
   prove every i, drum in in_use { lines[i].drum.id == drum.id }
   lines
 }
 
-fn standing(db: State, day: Date, drum: Status) -> Standing {
-  claim if drum.is_true_of(db, drum.as_of)
-      and drum.urgency is not :retired
-      and db.calendar.list_day(drum.as_of) == day {
+fn standing(db: State, drum: Status) -> Standing {
+  claim if drum.is_true_of(db, drum.as_of) and drum.urgency is not :retired {
     plan_spec.is_standing(db, drum.as_of, drum, result)
   }
 
   if drum.schedule.is_closed { return :closed }
-  if db.choices.get((day, drum.id)) is some(choice) {
+  if db.choices.get((drum.schedule.list_day, drum.id)) is some(choice) {
     return if choice is :add { :added } else { :left_out }
   }
 

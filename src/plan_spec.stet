@@ -45,10 +45,11 @@ pub spec fn are_right(db: State, today: Date, lines: [Line]) -> Bool {
 // does if its restaurant is closed.
 pub spec fn is_standing(db: State, today: Date, drum: Status, standing: Standing) -> Bool {
   if drum.schedule.is_closed { return standing is :closed }
-  choice = choice_for(db, today, drum)
+  choice = choice_for(db, drum)
   is_free = choice is none and not db.awaits_truck(drum.id, today)
   is_worth_a_stop = if drum.on_list_day is some(liters) {
-    drum.is_at_risk(db, today) or 100 * liters >= db.settings.least_percent * drum.size
+    drum.is_at_risk(today, db.settings.warning_days)
+      or 100 * liters >= db.settings.least_percent * drum.size
   } else {
     drum.was_last_seen_full()
   }
@@ -64,8 +65,8 @@ pub spec fn is_standing(db: State, today: Date, drum: Status, standing: Standing
   }
 }
 
-spec fn choice_for(db: State, today: Date, drum: Status) -> Choice? {
-  db.choices.row((db.calendar.list_day(today), drum.id))
+spec fn choice_for(db: State, drum: Status) -> Choice? {
+  db.choices.row((drum.schedule.list_day, drum.id))
 }
 
 pub spec fn follows_the_queue(truck_size: TruckSize, proposal: Proposal) -> Bool {
@@ -77,7 +78,7 @@ pub spec fn follows_the_queue(truck_size: TruckSize, proposal: Proposal) -> Bool
 // Each drum that's at risk is listed or named, and no other is named.
 pub spec fn names_those_at_risk(db: State, today: Date, proposal: Proposal) -> Bool {
   every line in all_lines(proposal) {
-    if line.drum.is_at_risk(db, today) {
+    if line.drum.is_at_risk(today, db.settings.warning_days) {
       proposal.stops.has(line) or proposal.at_risk.has(line)
     } else {
       not proposal.at_risk.has(line)
@@ -134,11 +135,12 @@ pub spec fn puts_risk_first(db: State, today: Date, proposal: Proposal) -> Bool 
     is_passed_over = (line.drum.forecast is not none or line.drum.was_last_seen_full())
       and line.liters <= db.settings.truck_size
       and not line.drum.schedule.is_closed
-      and choice_for(db, today, line.drum) is none
+      and choice_for(db, line.drum) is none
       and not db.awaits_truck(line.drum.id, today)
     if is_passed_over {
       every stop in proposal.stops {
-        choice_for(db, today, stop.drum) is some(:add) or stop.drum.is_at_risk(db, today)
+        choice_for(db, stop.drum) is some(:add)
+          or stop.drum.is_at_risk(today, db.settings.warning_days)
       }
     }
   }
@@ -163,7 +165,8 @@ pub proof fn order_is_ignored(db: State, today: Date, lines: [Line], shown: [Lin
   permutation_has_same_items(shown, lines)
 }
 
-pub proof fn rules_prevent_harm(db: State, today: Date, proposal: Proposal) {
+pub proof fn rules_prevent_harm(db: State, today: Date, list_day: Date, proposal: Proposal) {
+  require every line in all_lines(proposal) { line.drum.schedule.list_day == list_day }
   require are_right(db, today, all_lines(proposal))
   require nobody_jumps_the_queue(db.settings.truck_size, all_lines(proposal), proposal.stops)
   require every line in proposal.at_risk {
@@ -173,11 +176,19 @@ pub proof fn rules_prevent_harm(db: State, today: Date, proposal: Proposal) {
   require every line in proposal.unknown { line.drum.urgency is :unknown }
   require every line in proposal.can_wait { line.drum.urgency is :filling }
   claim names_those_at_risk(db, today, proposal)
-  claim overlooks_no_full_drum(db.calendar.list_day(today), proposal)
-  claim meets_no_locked_door(db, db.calendar.list_day(today), proposal)
-  claim lets_none_overflow_unseen(db, db.calendar.list_day(today), proposal)
+  claim overlooks_no_full_drum(list_day, proposal)
+  claim meets_no_locked_door(db, list_day, proposal)
+  claim lets_none_overflow_unseen(db, list_day, proposal)
   claim forgets_no_drum(today, proposal)
   claim puts_risk_first(db, today, proposal)
 
   prove every line in proposal.at_risk { not proposal.stops.has(line) }
+
+  // Of the drums that have a day to be due on, those at risk come before all the rest.
+  prove every line in all_lines(proposal) {
+    if planning_spec.day_due(line) is some(due) {
+      line.drum.is_at_risk(today, db.settings.warning_days)
+        == (due < list_day.day_number() + db.settings.warning_days)
+    }
+  }
 }

@@ -66,16 +66,20 @@ export mutation update(
 ) -> Details {
   row = change.over(Details(access.restaurant(db, User.of_staff(staff), id))).to_row()
   check_has_weekday(db.calendar, row)
+  db.restaurants.put(id, Private(id, row))
   list_day = db.list_day(now)
   if row.closed_on.has(weekdays.of(list_day)) and db.has_stop_at(id, list_day) {
     fail calls.invalid("The list that was sent has a stop there on that day. Take it back first.")
   }
 
-  db.restaurants.put(id, Private(id, row))
+  prove state.has_weekday(db.calendar, Private(id, row))
+  prove state.is_open(Private(id, row), list_day) or not db.has_stop_at(id, list_day)
   Details(row)
 }
 
 pub fn check_has_weekday(calendar: Calendar, restaurant: Restaurant) {
+  claim succeeds == calendar.has_weekday_for(restaurant.closed_on)
+
   if not calendar.has_weekday_for(restaurant.closed_on) {
     fail calls.invalid(
       "That would leave no weekday on which the truck can call at {restaurant.name}."

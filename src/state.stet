@@ -111,6 +111,10 @@ pub spec fn State.restaurant_row(self, id: Text) -> Restaurant? {
 
 // Whether a list has been sent for that day with one of the restaurant's drums.
 pub fn State.has_stop_at(self, restaurant_id: Str, day: Date) -> Bool {
+  claim result
+    == (@runs.row(day) is some(sent)
+      and any stop in sent.stops { @drums.row(stop.drum_id)?.owner == restaurant_id })
+
   run = @runs.get(day) else return false
   run.stops.any(stop => @drums.get(stop.drum_id)?.owner == restaurant_id)
 }
@@ -295,7 +299,7 @@ pub State is saved_state.Stored {
   }
 }
 
-fn has_weekday(calendar: Calendar, stored: Private<Restaurant>) -> Bool {
+pub fn has_weekday(calendar: Calendar, stored: Private<Restaurant>) -> Bool {
   restaurant = stored.read(private_rows.read_as(stored.owner)) else return false
   calendar.has_weekday_for(restaurant.closed_on)
 }
@@ -305,7 +309,7 @@ fn is_door_open(db: State, drum_id: Str, day: Date) -> Bool {
   is_open(db.restaurants.get(drum.owner), day)
 }
 
-fn is_open(row: Private<Restaurant>?, day: Date) -> Bool {
+pub fn is_open(row: Private<Restaurant>?, day: Date) -> Bool {
   stored = row else return false
   restaurant = stored.read(private_rows.read_as(stored.owner)) else return false
   not restaurant.closed_on.has(weekdays.of(day))

@@ -49,7 +49,11 @@ pub fn Status.new(db: State, user: User, placed: PlacedDrum, today: Date) -> Sta
   estimate = filling.estimate(size, pickups, levels, today)
   forecast: Forecast? = if is_retired { none } else { estimate.forecast }
   schedule = db.calendar.schedule(placed.restaurant.closed_on, today)
-  Status {
+  if forecast is some(known) {
+    proof filling.later_levels_agree(size, known, today, schedule.list_day)
+  }
+
+  status = Status {
     id: placed.id,
     restaurant_id: placed.restaurant_id,
     restaurant: placed.restaurant.name,
@@ -71,6 +75,10 @@ pub fn Status.new(db: State, user: User, placed: PlacedDrum, today: Date) -> Sta
       day => not is_retired and db.awaits_truck(placed.id, day)
     ),
   }
+
+  prove is_retired or status.is_marked_right(today, db.settings.warning_days)
+  prove is_retired or (status.truck_due == today) == db.awaits_truck(placed.id, today)
+  status
 }
 
 // The newest comes first. One that left the drum full doesn't use up the limit, or a few visits by
@@ -190,10 +198,10 @@ pub spec fn Status.was_last_seen_full(self) -> Bool {
 // The day that it's full, less its gap, is within the days of warning, counted from the eve of the
 // list's day. Or it's unknown, and was last seen three quarters full, or 14 days ago or more, or
 // never.
-pub spec fn Status.is_at_risk(self, db: State, today: Date) -> Bool {
+pub spec fn Status.is_at_risk(self, today: Date, warning_days: Int) -> Bool {
   known = @forecast else return @was_last_seen_high() or not @was_seen_lately(today)
-  eve = db.calendar.list_day(today).day_number() - 1
-  known.full_on.day_number() - @days_out_of_reach() <= eve + db.settings.warning_days
+  eve = @schedule.list_day.day_number() - 1
+  known.full_on.day_number() - @days_out_of_reach() <= eve + warning_days
 }
 
 // Its gap is all the days between the list's and the next call.
@@ -209,9 +217,9 @@ spec fn Status.was_seen_lately(self, today: Date) -> Bool {
   @latest is some(seen) and time.days_between(seen.day, today) < 14
 }
 
-spec fn Status.is_marked_right(self, db: State, today: Date) -> Bool {
-  list_day = db.calendar.list_day(today)
-  (@urgency is :full | :at_risk | :reported_high | :needs_reading) == @is_at_risk(db, today)
+spec fn Status.is_marked_right(self, today: Date, warning_days: Int) -> Bool {
+  (@urgency is :full | :at_risk | :reported_high | :needs_reading)
+      == @is_at_risk(today, warning_days)
     and (@urgency is :unknown | :reported_high | :needs_reading) == (@forecast is none)
     and (if @forecast is none { (@urgency is :reported_high) == @was_last_seen_high() })
     and (@on_list_day is none) == (@forecast is none)
@@ -223,9 +231,9 @@ spec fn Status.is_marked_right(self, db: State, today: Date) -> Bool {
         and @latest is some(seen)
         and min(@size, seen.liters) <= known.today <= @size
         and @on_list_day is some(liters)
-        and liters == filling_spec.held_on(@size, known, list_day)
+        and liters == filling_spec.held_on(@size, known, @schedule.list_day)
         and liters >= known.today
-        and filling_spec.agrees_on(@size, known, list_day, liters)
+        and filling_spec.agrees_on(@size, known, @schedule.list_day, liters)
     }
 }
 
@@ -244,6 +252,7 @@ pub spec fn Status.is_true_of(self, db: State, today: Date) -> Bool {
     and if drum.is_retired {
       @forecast is none and @truck_due is none
     } else {
-      @is_marked_right(db, today) and (@truck_due == today) == db.awaits_truck(@id, today)
+      @is_marked_right(today, db.settings.warning_days)
+        and (@truck_due == today) == db.awaits_truck(@id, today)
     }
 }
