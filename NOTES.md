@@ -3,9 +3,8 @@
 ## Open questions
 Each says what the app does for now.
 
-- **Should a restaurant that's closed on the list's day have that day in its gap?** It doesn't, since
-  the gap starts the day after. With 1 day of warning, a drum that's full on the very day of its next
-  call isn't at risk, whether its restaurant is open on the list's day or closed.
+- **Should a list that's sent before a long weekend be refreshed by itself?** It isn't. If a drum is
+  reported full on Saturday, Monday's list only gains it when a dispatcher sends the list again.
 - **Should a time zone be accepted if it changes today's date but not the sent list's day,** as from
   Saturday to Sunday? It's refused, like any other that changes the date while a list is out.
 
@@ -88,8 +87,8 @@ The list
 - An unknown drum whose latest reading is full is proposed like any full drum, and is as urgent as
   the day that it was first found full since it last had room, less its gap. Any other unknown drum
   is only on the list if it's added by hand. Both take their whole size in the truck.
-- Such a full one is marked "Reported full", with its figures unknown. The Drums screen sorts and
-  filters it with the full ones, by the day that it was found so.
+- Such a full one is marked "Reported full" on every screen that has its badge, with its figures
+  unknown. The Drums screen sorts and filters it with the full ones, by the day that it was found so.
 - Drums that are added by hand get their room first. One is refused if those wouldn't all fit.
 - A choice by hand stays with its date. It doesn't follow the list to another day, and counts again
   if the list comes back to that one.
