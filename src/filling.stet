@@ -386,6 +386,9 @@ pub proof fn full_drum_is_due_in_half_the_time(size: DrumSize, pickups: [Pickup]
     and time.days_between(pickups[0].day, known.full_on) <= (days + 1) / 2
 
   two_pickups_make_one_stretch(size, pickups, today)
+  known = estimate(size, pickups, [], today).forecast else return
+  is_full_from_the_day_named(size, 0, known.rate, known.rate.days)
+  prove days_to_fill(size, 0, known.rate) <= known.rate.days
 }
 
 // The day that's named is the first on which the estimated level reaches the top.

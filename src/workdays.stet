@@ -25,12 +25,22 @@ export mutation set_week(staff: Staff, edit db: State, now: Now, change: Edit<We
   working_days = WorkingDays.of(weekdays.in_order(edited.working_days))
     else fail calls.invalid("Tick at least one weekday.")
   changed = Calendar { ..db.calendar, working_days }
-  for id in db.restaurants.all().keys() {
-    restaurants.check_has_weekday(changed, access.restaurant(db, User.of_staff(staff), id))
+  check_every_restaurant(db, User.of_staff(staff), changed)
+  save(edit db, now, changed)
+  prove every stored in db.restaurants.all().values() { state.has_weekday(db.calendar, stored) }
+  Week { working_days }
+}
+
+fn check_every_restaurant(db: State, user: User, changed: Calendar) {
+  claim if succeeds {
+    every id: Text {
+      if db.restaurants.row(id) is some(stored) { state.has_weekday(changed, stored) }
+    }
   }
 
-  save(edit db, now, changed)
-  Week { working_days }
+  for id in db.restaurants.all().keys() {
+    restaurants.check_has_weekday(changed, access.restaurant(db, user, id))
+  }
 }
 
 export mutation add_day_off(_: Staff, edit db: State, now: Now, day: Date) {
