@@ -3,10 +3,12 @@
 ## Open questions
 Each says what the app does for now.
 
-- **Should a list that's sent before a long weekend be refreshed by itself?** It isn't. If a drum is
-  reported full on Saturday, Monday's list only gains it when a dispatcher sends the list again.
-- **Should a time zone be accepted if it changes today's date but not the sent list's day,** as from
-  Saturday to Sunday? It's refused, like any other that changes the date while a list is out.
+- **Should a drum that goes along push another restaurant's drum off a full truck?** It doesn't. It
+  only gets the room that the list leaves, and stays off if it doesn't fit there, since the list
+  never exceeds the truck's capacity.
+- **Should a drum that could wait go along while one at risk is left for want of room?** It doesn't,
+  even if it would fit, since the truck never takes oil that could wait while it passes over a drum
+  that's about to overflow. So on such a day little goes along. The dispatcher can add it by hand.
 
 ## Rules that must always hold
 1. The proposed drums' estimated contents on the list's day never exceed the truck's capacity, with
@@ -24,6 +26,8 @@ Each says what the app does for now.
 11. No list for a day to come, proposed or sent, has a drum where the truck can't call that day.
 12. The calendar never changes a rate, today's level or the day that a drum is full, nor today's run
     or an earlier one.
+13. A drum that only goes along never sends the truck to a restaurant by itself.
+14. A drum that's left out by hand stays off the list.
 
 | Who | Sees | Does |
 |-|-|-|
@@ -75,9 +79,10 @@ The list
 - A drum is as urgent as the day that it's full, less its gap. On a tie, the one with more oil gets
   room first. Screens show the true day that it's full.
 - A drum takes the room that it's estimated to need on the list's day.
-- The list stops at the first drum that doesn't fit. The dispatcher can add a smaller one by hand.
-- A drum that's under a quarter full on the list's day waits, unless it's at risk. The dispatcher can
-  change that share, even to 0.
+- The queue for the truck stops at the first drum that doesn't fit. After that, drums only go along.
+  The dispatcher can add a smaller one by hand.
+- A drum that's under a quarter full on the list's day isn't worth a stop, unless it's at risk. The
+  dispatcher can change that share, even to 0.
 - A known drum is at risk if the day that it's full, less its gap, is within the days of warning.
   Those start at 3, and count from the eve of the list's day. If only its gap puts it at risk, the
   dispatcher is told when the truck could next call.
@@ -86,7 +91,7 @@ The list
   doesn't propose it.
 - An unknown drum whose latest reading is full is proposed like any full drum, and is as urgent as
   the day that it was first found full since it last had room, less its gap. Any other unknown drum
-  is only on the list if it's added by hand. Both take their whole size in the truck.
+  is only on the list if it's added by hand or goes along. All take their whole size in the truck.
 - Such a full one is marked "Reported full" on every screen that has its badge, with its figures
   unknown. The Drums screen sorts and filters it with the full ones, by the day that it was found so.
 - Drums that are added by hand get their room first. One is refused if those wouldn't all fit.
@@ -100,10 +105,26 @@ The list
 - A drum that's still to come on today's run isn't proposed for the next. A skipped one is.
 - A list that's been sent doesn't follow later estimates. The dispatcher is told that the proposal
   has changed, and can send it again or take it back until its day begins. None can be sent for today.
+  It's never refreshed by itself, even over a long weekend.
 - A new capacity applies to the next list, even if that's been sent, but not to today's run.
-- A time zone in which it's another day is refused until the next list has been taken back.
+- A time zone in which it's another day is refused until the next list has been taken back, even if
+  that list's day would stay the same.
 - One in which it's an earlier day is refused while today has a run. So is one that's two days
   behind while yesterday had a run, which would be to come again.
+
+Going along
+- When a drum gets room on the list, by its estimate or by hand, its restaurant's other drums go
+  along: a known one if it's at least a tenth full on the list's day, and any unknown one. One that's
+  retired, left out by hand or still to come on today's run doesn't.
+- That includes a drum that's worth a stop, but that the queue stopped short of.
+- They share the room that the queue leaves, in the queue's order. One that doesn't fit is passed
+  over, and the next is tried. While a queued drum that's at risk has no room, only drums that are at
+  risk go along.
+- Such a drum has its place on the list by its urgency, so it can come before the one that it goes
+  with. Its note says that it goes along, or that there was no room to. Once the list is sent, it's an
+  ordinary stop.
+- A driver's stop names its restaurant's other drums on that run, in the run's order, even those that
+  have since been pumped, skipped or retired.
 
 History
 - A drum has one pickup a day, and what's pumped and left can't add up to more than its size.
