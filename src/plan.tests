@@ -6,6 +6,7 @@ import ./calendar { march }
 import ./company
 import ./drums
 import ./main { play }
+import ./managers
 import ./town {
   Round, Town, add_drum, add_drum_holding, add_steady_drum, day, level, on_march, pickup,
   set_closed, set_truck_size,
@@ -30,12 +31,12 @@ test "the list stops at the truck's capacity, and names what it leaves" with sce
     ]
     expect rows_in(tab, "at-risk") == [
       "Bistro Near · 200 L | In 3 days | 160 L | No room on the truck",
-      "Diner New · 120 L | Unknown | Unknown | Needs a reading No readings yet",
+      "Diner New · 120 L | Unknown | Unknown | Needs a reading No readings yet. No room to go along",
     ]
     expect rows_in(tab, "unknown").is_empty()
     expect rows_in(tab, "can-wait") == [
       "Diner Slow · 200 L | In 31 days | 50 L | No room on the truck",
-      "Bistro Low · 200 L | In 32 days | 45 L | Not worth a stop yet",
+      "Bistro Low · 200 L | In 32 days | 45 L | No room to go along",
     ]
     expect tab.is_visible("2 drums are left at risk: Bistro, Near; Diner, New.")
     expect tab.texts(css(".stats dd")) == ["390 L", "from 2 drums", "110 L", "of 500 L"]
@@ -54,15 +55,14 @@ test "a dispatcher leaves a drum out, adds an unknown one, and undoes it"
     _ = Round(place)
     tab = place.office.open_tab("/tomorrow")
     tab.click("Leave out Bistro, Over")
-    expect tab.is_visible("400 L")
+    expect tab.is_visible("445 L")
       and tab.is_visible("2 drums are left at risk: Bistro, Over; Diner, New.")
     tab.click("Add Diner, New")
     expect tab.is_visible("470 L") and tab.is_visible("1 drum is left at risk: Bistro, Over.")
     expect rows_in(tab, "stops")[2]
       == "3 Diner New · 120 L | Unknown | Unknown | Added, and counted as 120 L"
-    tab.click("Undo Bistro, Over")
-    expect tab.is_visible("320 L")
-      and tab.is_visible("2 drums are left at risk: Diner, Soon; Bistro, Near.")
+    tab.click("Undo Bistro, Over")  // Soon no longer fits, but Near goes along with Over.
+    expect tab.is_visible("480 L") and tab.is_visible("1 drum is left at risk: Diner, Soon.")
   })
 }
 
@@ -74,11 +74,14 @@ test "a manager's report reaches the list while the dispatcher watches" with sce
     place.office.send(Server.drums.set_retired(round.over, true))
     _ = place.meg.send(level(round.slow, 0, 100))
     _ = place.meg.send(level(round.unknown, 0, 90))
-    expect becomes_true(5s, () => tab.is_visible("Last seen at 108 L on Mar 1"))
+    expect becomes_true(
+      5s,
+      () => tab.is_visible("Last seen at 108 L on Mar 1. No room to go along"),
+    )
     expect tab.is_visible("2 drums are left at risk: Bistro, Near; Diner, New.")
     expect rows_in(tab, "stops")[0].starts_with("1 Diner Slow · 200 L | Today | 200 L")
     expect rows_in(tab, "at-risk")[1]
-      == "Diner New · 120 L | Unknown | Unknown | Last seen at 108 L on Mar 1"
+      == "Diner New · 120 L | Unknown | Unknown | Last seen at 108 L on Mar 1. No room to go along"
 
     _ = place.meg.send(level(round.unknown, 0, 100))
     expect becomes_true(
@@ -168,6 +171,7 @@ test "drums that are added at the same moment can't overfill the truck" with sce
   play(() => {
     place = Town()
     round = Round(place)
+    place.office.send(Server.drums.set_retired(round.unknown, true))  // or it might go along
     ids = [round.over, round.soon, round.near]
     replies = simulate(only: [], () => {
       tasks.map_index(3, i => place.office.post_call(Server.plan.choose(day(1), ids[i], :add)))
@@ -207,7 +211,7 @@ test "a longer warning puts more drums at risk, and those are proposed however e
 
     set_truck_size(office, 2_000)
     expect office.send(Server.plan.tomorrow()).proposal.stops.map(stop => Int(stop.liters))
-      == [200, 200, 200, 60, 55]
+      == [200, 200, 200, 60, 55, 120]
   })
 }
 
@@ -233,8 +237,8 @@ test "room and risk go by the list's day" with scenarios {
 
 test "so does whether a drum is worth a stop" with scenarios {
   play(() => {
-    Town { office, diner, .. } = on_march(5)
-    _ = (add_drum_holding(office, diner, "A", 20), add_drum_holding(office, diner, "B", 10))
+    Town { office, diner, bistro, .. } = on_march(5)
+    _ = (add_drum_holding(office, diner, "A", 20), add_drum_holding(office, bistro, "B", 10))
     expect outline(office) == "March 8: A 50 | "
   })
 }
@@ -298,30 +302,31 @@ test "a drum that was added before its restaurant closed takes no room" with sce
 test "a drum is at risk if a weekend or a day off would keep the truck from it"
     with scenarios, test_tabs {
   play(() => {
-    Town { office, dan, meg, diner, .. } = on_march(4)
+    Town { office, dan, meg, meg_id, diner, bistro } = on_march(4)
+    office.send(Server.managers.add(bistro, meg_id))
     saved = office.send(Server.company.settings())
     _ = office.send(Server.company.update(Edit.of(saved, company.Details {
       ..saved,
       least_percent: 100,
     })))
 
-    _ = (add_drum_holding(office, diner, "D", 140), add_drum_holding(office, diner, "C", 150))
+    _ = (add_drum_holding(office, bistro, "D", 140), add_drum_holding(office, diner, "C", 150))
     tab = office.open_tab("/tomorrow")
     note = "Fills by 10 L a day. The truck could next call on"
     expect rows_in(tab, "stops") == ["1 Diner C · 200 L | In 5 days | 160 L | {note} Mon, Mar 8"]
     expect rows_in(tab, "can-wait")
-      == ["Diner D · 200 L | In 6 days | 150 L | Not worth a stop yet"]
+      == ["Bistro D · 200 L | In 6 days | 150 L | Not worth a stop yet"]
     expect meg.open_tab("/").texts(css(".badge")) == ["Has room", "At risk"]
 
     office.send(Server.workdays.add_day_off(march(8)))
     tab.reload()
     expect rows_in(tab, "stops") == [
       "1 Diner C · 200 L | In 5 days | 160 L | {note} Tue, Mar 9",
-      "2 Diner D · 200 L | In 6 days | 150 L | {note} Tue, Mar 9",
+      "2 Bistro D · 200 L | In 6 days | 150 L | {note} Tue, Mar 9",
     ]
     expect dan.open_tab("/drums").texts(css(".badge")) == ["At risk", "At risk"]
     expect meg.send(Server.status.all()).map(drum => drum.forecast?.full_on)
-      == [some(march(10)), march(9)]
+      == [some(march(9)), march(10)]
   })
 }
 

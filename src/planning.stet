@@ -18,13 +18,19 @@ pub fn Line.new(take drum: Status, standing: Standing) -> Line {
   Line { drum, standing, liters }
 }
 
-// The three lists after `stops` are the drums that the truck leaves.
+// The three lists after `stops` are the drums that the truck leaves. `along` has the ids of the
+// drums that are only wanted because the truck is at their restaurant. Those that got room are in
+// `stops`.
 pub data Proposal {
   stops: List<Line>,
   at_risk: List<Line>,
   unknown: List<Line>,
   can_wait: List<Line>,
+  along: Set<Text>,
 }
+
+// A known drum has to be this full to go along with another.
+const least_percent_along = 10
 
 pub fn total(lines: [Line]) -> Int { lines.sum(line => Int(line.liters)) }
 
@@ -61,30 +67,37 @@ pub fn propose(truck_size: TruckSize, lines: [Line]) -> Proposal {
     every i in 0..=j { not is_ahead(queue[j], queue[i]) }
   }
 
-  stops = by_urgency(queue[..count])
-  prove every line in lines {
-    if is_waiting(line, truck_size, stops) { queue[count..].has(line) }
-  }
+  rest = queue[count..] + lines.filter(line => not is_queued(line, truck_size))
+  visited = Set.of(queue[..count].map(line => line.drum.restaurant_id))
+  along = rest.filter(line => visited.has(line.drum.restaurant_id) and can_go_along(line))
 
-  prove every stop in queue[..count] {
-    every line in queue[count..] { not is_ahead(line, stop) }
-  }
-
-  prove if count < queue.size {
-    lines.has(queue[count]) and is_waiting(queue[count], truck_size, stops)
-  }
-
-  left = by_urgency(queue[count..] + lines.filter(line => not is_queued(line, truck_size)))
-  prove is_permutation(stops + left, lines)
+  // The truck takes nothing that could wait while it has no room for a drum that's at risk.
+  is_risk_waiting = queue[count..].any(is_at_risk)
+  offered = along.filter(line => is_at_risk(line) or not is_risk_waiting).sorted_by(place_in_queue)
+  taken = those_that_fit(truck_size - total(queue[..count]), offered)
+  taken_ids = ids_of(taken)
+  left = by_urgency(rest.filter(line => not taken_ids.has(line.drum.id)))
 
   Proposal {
-    stops,
-    at_risk: left.filter(
-      line => line.drum.urgency is :full | :at_risk | :reported_high | :needs_reading
-    ),
+    stops: by_urgency(queue[..count] + taken),
+    at_risk: left.filter(is_at_risk),
     unknown: left.filter(line => line.drum.urgency is :unknown),
     can_wait: left.filter(line => line.drum.urgency is :filling),
+    along: ids_of(along),
   }
+}
+
+fn ids_of(lines: [Line]) -> Set<Text> { Set.of(lines.map(line => line.drum.id)) }
+
+fn is_at_risk(line: Line) -> Bool {
+  line.drum.urgency is :full | :at_risk | :reported_high | :needs_reading
+}
+
+// An unknown drum counts as full, so it always holds enough.
+fn can_go_along(line: Line) -> Bool {
+  line.standing is not :left_out
+    and line.drum.truck_due != line.drum.as_of
+    and line.liters * 100 >= line.drum.size * least_percent_along
 }
 
 // A drum that holds more than the whole truck would block the queue for good, so it stays out.
@@ -118,4 +131,16 @@ fn how_many_fit(truck_size: TruckSize, queue: [Line]) -> Size {
   }
 
   queue.size
+}
+
+// Passing over a drum that doesn't fit costs no drive here, so the smaller ones after it still go.
+fn those_that_fit(room: Int, offered: [Line]) -> List<Line> {
+  var taken = List<Line>(), loaded = 0
+  for line in offered {
+    if loaded + line.liters > room { continue }
+    taken.push(line)
+    loaded += line.liters
+  }
+
+  taken
 }

@@ -3,7 +3,7 @@ import ./calendar { Calendar }
 import ./filling { Forecast, Rate }
 import ./status { Urgency }
 
-// A drum that will hold `liters` tomorrow, and is full in `days`.
+// A drum that will hold `liters` tomorrow, and is full in `days`. It has a restaurant to itself.
 fn drum(id: Str, liters: Liters, days: Int, standing: Standing = :due) -> Line {
   forecast = Forecast {
     rate: Rate { liters: 1, days: 1 },
@@ -19,7 +19,7 @@ fn drum(id: Str, liters: Liters, days: Int, standing: Standing = :due) -> Line {
 fn unknown_drum(id: Str) -> Status {
   Status {
     id,
-    restaurant_id: "",
+    restaurant_id: id,
     restaurant: "",
     label: "Drum",
     size: 200,
@@ -33,7 +33,7 @@ fn unknown_drum(id: Str) -> Status {
 
 // Gives the stops, then those at risk, the unknown ones and those that can wait.
 fn outcome(truck_size: TruckSize, lines: [Line]) -> Text {
-  Proposal { stops, at_risk, unknown, can_wait } = propose(truck_size, lines)
+  Proposal { stops, at_risk, unknown, can_wait, .. } = propose(truck_size, lines)
   [stops, at_risk, unknown, can_wait].map(list => list.map(line => line.drum.id).join("")).join("|")
 }
 
@@ -80,13 +80,58 @@ test "an unknown drum only goes if it's added, and then counts as full" {
   expect outcome(300, [drum("a", 100, 0), Line(unknown_drum("u"), :added)]) == "au|||"
 }
 
+// The same drum, at the restaurant of the one with that id.
+fn Line.beside(self, id: Str) -> Line { Line(Status { ..@drum, restaurant_id: id }, @standing) }
+
+test "a drum only goes along in the room that's left" {
+  lines = [drum("a", 160, 3), drum("s", 30, 18, :too_empty).beside("a"), drum("b", 100, 20)]
+  expect outcome(290, lines) == "asb|||"
+  expect outcome(289, lines) == "ab|||s"
+  expect outcome(259, lines) == "as|||b"
+  expect outcome(190, lines) == "as|||b"
+  expect outcome(189, lines) == "a|||sb"
+}
+
+test "a drum doesn't go along with one that has no room itself" {
+  lines = [drum("a", 100, 8), drum("b", 160, 9), drum("s", 30, 18, :too_empty).beside("b")]
+  expect outcome(259, lines) == "a|||bs"
+  expect outcome(159, lines[1..]) == "|||bs"
+}
+
+test "of those that go along, the most urgent gets room first, and one that's too much is passed" {
+  lines = [
+    Line(unknown_drum("u"), :unknown).beside("a"),
+    drum("t", 20, 19, :too_empty).beside("a"),
+    drum("s", 40, 18, :too_empty).beside("a"),
+    drum("a", 100, 30),
+  ]
+  expect outcome(360, lines) == "stau|||"
+  expect outcome(359, lines) == "sta||u|"
+  expect outcome(159, lines) == "sa||u|t"
+  expect outcome(139, lines) == "ta||u|s"
+}
+
+test "a drum that the queue stopped short of can go along" {
+  lines = [drum("a", 100, 5), drum("b", 200, 6), drum("c", 60, 7), drum("s", 60, 8).beside("a")]
+  expect outcome(299, lines) == "as|||bc"
+  expect propose(299, lines).along == Set.of([Text("s")])
+  expect propose(420, lines).along.is_empty()
+}
+
+test "while a drum at risk has no room, only those at risk go along" {
+  lines = [drum("a", 100, 0), drum("b", 200, 1), drum("s", 30, 18, :too_empty).beside("a")]
+  expect outcome(299, lines) == "a|b||s"
+  expect outcome(299, lines + [drum("r", 100, 2).beside("a")]) == "ar|b||s"
+  expect outcome(199, lines) == "as|b||"  // No list would have room for that one.
+}
+
 test "every drum is in exactly one list" (
   truck_size: TruckSize,
   drums: List<(Liters, i8, Standing)>,
 ) {
   var lines = List<Line>()
   for i, (liters, days, standing) in drums { lines.push(drum("{i}", liters, days, standing)) }
-  Proposal { stops, at_risk, unknown, can_wait } = propose(truck_size, lines)
+  Proposal { stops, at_risk, unknown, can_wait, .. } = propose(truck_size, lines)
   listed = stops + at_risk + unknown + can_wait
   expect listed.map(line => line.drum.id).sorted() == lines.map(line => line.drum.id).sorted()
 }

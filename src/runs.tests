@@ -42,8 +42,10 @@ test "a driver works through a run, and a skipped drum heads the next list"
     expect tab.texts(css(".stop .status")) == ["Skipped: Locked", "Pumped 185 L"]
     expect tab.texts(css(".stats dd")) == ["1 of 3", "185 L", "190 L", "365 L"]
 
+    // Near will be a tenth full again, so it goes along, and so does the unknown drum.
     stops = place.office.send(Server.plan.tomorrow()).proposal.stops
-    expect stops.map(stop => stop.drum.id) == [round.over, round.slow, round.low]
+    expect stops.map(stop => stop.drum.id)
+      == [round.over, round.near, round.slow, round.low, round.unknown]
   })
 }
 
@@ -164,7 +166,8 @@ test "a driver isn't given an unknown drum's size as if it were an estimate"
     place.office.send(Server.plan.choose(day(1), Round(place).unknown, :add))
     send_list(place.office)
     tab = place.dan.open_tab("/runs/{day(1)}")
-    expect tab.texts(css(".stop hgroup p")) == ["Expect about 200 L", "Level unknown, up to 120 L"]
+    expect tab.texts(css(".stop hgroup p"))
+      == ["Expect about 200 L", "Expect about 160 L", "Level unknown, up to 120 L"]
   })
 }
 
@@ -179,7 +182,7 @@ test "an unknown drum's size doesn't turn into an estimate when the drum becomes
     move_clock(24h)
     _ = place.meg.send(level(id, 1, 10))
     expect place.dan.open_tab("/runs").texts(css(".stop hgroup p"))
-      == ["Expect about 200 L", "Level unknown, up to 120 L"]
+      == ["Expect about 200 L", "Expect about 160 L", "Level unknown, up to 120 L"]
   })
 }
 
@@ -223,7 +226,7 @@ test "a driver is told what was known when the list was sent, whatever is record
       }
 
       expect place.dan.open_tab("/runs").texts(css(".stop hgroup p"))
-        == ["Expect about 200 L", "Level unknown, up to 120 L"]
+        == ["Expect about 200 L", "Expect about 160 L", "Level unknown, up to 120 L"]
     }
   })
 }

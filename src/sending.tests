@@ -3,7 +3,7 @@ import test_tabs { css }
 import server/scenarios { TestClient, becomes_true, move_clock, wait }
 import ./company
 import ./main { play }
-import ./plan { rows_in }
+import ./plan { outline, rows_in }
 import ./town { Round, Town, day, level, set_truck_size, set_zone }
 
 pub fn current_list(office: TestClient) -> Seen<Manifest> {
@@ -126,7 +126,7 @@ test "after midnight the list is fixed, and its drums aren't proposed twice"
     expect rows_in(tab, "at-risk") == [
       "Bistro Over · 200 L | For 3 days | 200 L | Still on today's run",
       "Diner Soon · 200 L | Tomorrow | 200 L | Still on today's run",
-      "Diner New · 120 L | Unknown | Unknown | Needs a reading No readings yet",
     ]
+    expect outline(place.office) == "March 3: Near 180, Slow 55, Low 50, New 120 | Over, Soon"
   })
 }

@@ -44,8 +44,8 @@ test "Monday's list is sent on Friday, and can be taken back until Monday" with 
 test "screens give the list's weekday and date, and say tomorrow only when it is"
     with scenarios, test_tabs {
   play(() => {
-    Town { office, dan, meg, diner, .. } = on_march(5)
-    _ = (add_drum_holding(office, diner, "Alley", 100), add_drum(office, diner, "New"))
+    Town { office, dan, meg, diner, bistro, .. } = on_march(5)
+    _ = (add_drum_holding(office, diner, "Alley", 100), add_drum(office, bistro, "New"))
     desk = office.open_tab("/")
     expect desk.texts(css("header hgroup > *")) == ["Monday's truck", "Monday, March 8, 2027"]
     expect desk.is_visible("Holds on Mar 8")
@@ -307,17 +307,27 @@ fn Model.due(self, drum: Sample) -> Int {
 
 fn Model.is_at_risk(self, drum: Sample) -> Bool { @due(drum) - (@list_day() - 1) <= 3 }
 
-// The truck holds 400 L, and a drum is worth a stop from 150 L.
+// The truck holds 400 L. A drum is worth a stop from 150 L, and goes along from 20 L.
 fn Model.stops(self) -> List<Sample> {
   offset = @list_day()
   todays_run = @sent.first_where(run => run.0 == @today)?.1 else []
-  queue = samples
+  free = samples
     .filter(drum => @can_call(drum.place, offset) and not todays_run.has(drum))
-    .filter(drum => @is_at_risk(drum) or drum.liters_on(offset) >= 150)
     .sorted_by(drum => (@due(drum), -drum.liters_on(offset)))
+  queue = free.filter(drum => @is_at_risk(drum) or drum.liters_on(offset) >= 150)
   var count = queue.size
   while queue[..count].sum(drum => drum.liters_on(offset)) > 400 { count -= 1 }
-  queue[..count]
+
+  var stops = List<Sample>()
+  stops.extend(queue[..count])
+  for drum in free {
+    if stops.has(drum) or drum.liters_on(offset) < 20 { continue }
+    if not stops.any(stop => stop.place == drum.place) { continue }
+    if not @is_at_risk(drum) and queue[count..].any(left => @is_at_risk(left)) { continue }
+    if (stops + [drum]).sum(stop => stop.liters_on(offset)) <= 400 { stops.push(drum) }
+  }
+
+  stops.sorted_by(drum => @due(drum))
 }
 
 fn Model.is_allowed(self) -> Bool {

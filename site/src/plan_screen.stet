@@ -48,7 +48,7 @@ view PlanScreen() at "/tomorrow" in Shell {
     are_stops={true}
     empty="No drum is on the list."
   >
-    "The most urgent comes first, and the list stops when the next drum wouldn't fit."
+    "The most urgent comes first, and the list stops when the next drum wouldn't fit. A restaurant's other drums go along in the room that's left, but none that could wait does while a drum at risk has no room."
   </PlanTable>
   <PlanTable id="at-risk" title="Left at risk" next={@next} lines={@proposal.at_risk}>
     "These are full by {wording.long_date(plan_table.last_day_of_warning(@next))}, or too close to the truck's next call, or were reported high or need a reading. They aren't on the list."

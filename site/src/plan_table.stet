@@ -77,7 +77,7 @@ view PlanCell(next: Plan, row: Row, field: Str, is_stop: Bool) {
       if drum.urgency is :needs_reading and not is_stop {
         <UrgencyBadge drum={drum}/> " " <br/>
       }
-      {note(row.line, is_stop)}
+      {note(row.line, is_stop, is_along: next.proposal.along.has(drum.id))}
       if is_at_risk_by_gap(next, drum) and row.line.standing is not :closed {
         ". {next_call(drum)}"
       }
@@ -96,7 +96,12 @@ fn is_at_risk_by_gap(next: Plan, drum: Status) -> Bool {
   drum.urgency is :at_risk and known.full_on > last_day_of_warning(next)
 }
 
-fn note(line: Line, is_stop: Bool) -> Text {
+fn note(line: Line, is_stop: Bool, is_along: Bool) -> Text {
+  if is_along and is_stop {
+    if line.drum.forecast is none { return "Goes along, and counted as {wording.liters(line.liters)}" }
+    return "Goes along, as the truck is there"
+  }
+
   match line.standing {
     :due | :added if not is_stop => "No room on the truck"
     :due if line.drum.found_full_on is some(day) => "Found full on {locale.date(day, :month_and_day)}, and counted as {wording.liters(line.liters)}"
@@ -108,7 +113,9 @@ fn note(line: Line, is_stop: Bool) -> Text {
     :closed => closed_note(line.drum)
     :left_out => "Left out by hand"
     :on_todays_run => "Still on today's run"
+    :too_empty if is_along => "No room to go along"
     :too_empty => "Not worth a stop yet"
+    :unknown if is_along => "{wording.latest_reading(line.drum)}. No room to go along"
     :unknown => wording.latest_reading(line.drum)
   }
 }

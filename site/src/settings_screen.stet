@@ -42,7 +42,7 @@ view SettingsScreen() at "/settings" in Shell {
     />
     <Field
       label="Worth a stop from, in percent"
-      hint="An emptier drum is only proposed if it's at risk."
+      hint="An emptier drum is only proposed if it's at risk, or goes along with another at its restaurant."
       inputmode="numeric"
       value={edit @draft.least_percent}
       required
