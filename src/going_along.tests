@@ -1,0 +1,156 @@
+// A restaurant's other drums go along with one that's on the list. Every drum gains 10 L a day.
+import test_tabs { css }
+import server/scenarios { move_clock }
+import ./drums
+import ./main { play }
+import ./plan { outline, rows_in }
+import ./runs
+import ./sending { send_list }
+import ./town { Town, add_drum, add_drum_holding, day, pickup, set_closed, set_truck_size }
+
+// Today the diner's Alley holds 150 L and its Spare 20 L, and the bistro's Yard holds 20 L.
+data Block { town: Town, alley: Text, spare: Text, yard: Text }
+
+fn Block.new() -> Block {
+  place = Town()
+  Block {
+    alley: add_drum_holding(place.office, place.diner, "Alley", 150),
+    spare: add_drum_holding(place.office, place.diner, "Spare", 20),
+    yard: add_drum_holding(place.office, place.bistro, "Yard", 20),
+    town: place,
+  }
+}
+
+const alley_row = "1 Diner Alley · 200 L | In 5 days | 160 L | Fills by 10 L a day"
+const spare_row = "2 Diner Spare · 200 L | In 18 days | 30 L | Goes along, as the truck is there"
+const yard_row = "Bistro Yard · 200 L | In 18 days | 30 L | Not worth a stop yet"
+
+test "a drum that isn't worth a stop goes along with the one beside it" with scenarios, test_tabs {
+  play(() => {
+    tab = Block().town.office.open_tab("/tomorrow")
+    expect rows_in(tab, "stops") == [alley_row, spare_row]
+    expect rows_in(tab, "can-wait") == [yard_row]
+    expect tab.texts(css(".stats dd")) == ["190 L", "from 2 drums", "1,810 L", "of 2,000 L"]
+  })
+}
+
+test "a known drum goes along from a tenth full" with scenarios, test_tabs {
+  liters = each(20, 19)
+  play(() => {
+    Block { town: Town { office, .. }, spare, .. } = Block()
+    office.send(pickup(spare, 0, 30 - liters, left: liters - 10))  // It held 20 L in all.
+    tab = office.open_tab("/tomorrow")
+    if liters == 20 {
+      expect outline(office) == "March 2: Alley 160, Spare 20 | "
+    } else {
+      expect rows_in(tab, "stops") == [alley_row]
+      expect rows_in(tab, "can-wait")
+        == [yard_row, "Diner Spare · 200 L | In 20 days | 19 L | Not worth a stop yet"]
+    }
+  })
+}
+
+test "an unknown drum goes along, counted as full, and is still shown as unknown"
+    with scenarios, test_tabs {
+  play(() => {
+    Town { office, diner, bistro, .. } = Block().town
+    _ = (add_drum(office, diner, "New", size: 120), add_drum(office, bistro, "Bare"))
+    tab = office.open_tab("/tomorrow")
+    expect rows_in(tab, "stops") == [
+      alley_row,
+      spare_row,
+      "3 Diner New · 120 L | Unknown | Unknown | Goes along, and counted as 120 L",
+    ]
+    expect tab.is_visible("310 L")
+    expect rows_in(tab, "at-risk")
+      == ["Bistro Bare · 200 L | Unknown | Unknown | Needs a reading No readings yet"]
+  })
+}
+
+test "a drum that's left out or retired doesn't go along, and takes none along"
+    with scenarios, test_tabs {
+  play(() => {
+    Block { town: Town { office, .. }, spare, .. } = Block()
+    tab = office.open_tab("/tomorrow")
+    tab.click("Leave out Diner, Spare")
+    expect rows_in(tab, "stops") == [alley_row]
+    tab.click("Undo Diner, Spare")
+    tab.click("Leave out Diner, Alley")
+    expect tab.is_visible("No drum is on the list.")
+    expect rows_in(tab, "can-wait")
+      .has("Diner Spare · 200 L | In 18 days | 30 L | Not worth a stop yet")
+
+    tab.click("Undo Diner, Alley")
+    office.send(Server.drums.set_retired(spare, true))
+    expect outline(office) == "March 2: Alley 160 | "
+  })
+}
+
+test "a drum goes along with one that's added by hand, until that's undone"
+    with scenarios, test_tabs {
+  play(() => {
+    Town { office, bistro, .. } = Block().town
+    _ = add_drum_holding(office, bistro, "Porch", 10)
+    tab = office.open_tab("/tomorrow")
+    expect rows_in(tab, "stops") == [alley_row, spare_row]
+    tab.click("Add Bistro, Yard")
+    expect rows_in(tab, "stops") == [
+      alley_row,
+      "2 Bistro Yard · 200 L | In 18 days | 30 L | Added by hand",
+      "3 Diner Spare · 200 L | In 18 days | 30 L | Goes along, as the truck is there",
+      "4 Bistro Porch · 200 L | In 19 days | 20 L | Goes along, as the truck is there",
+    ]
+    expect tab.is_visible("240 L")
+    tab.click("Undo Bistro, Yard")
+    expect rows_in(tab, "stops") == [alley_row, spare_row]
+  })
+}
+
+// Today's run has to be sent the day before, so this begins on a Sunday.
+test "a drum that's still to come today doesn't go along, until it's skipped" with scenarios {
+  play(() => {
+    Town { office, dan, diner, .. } = Town()
+    move_clock(24h * 6)
+    spare = add_drum_holding(office, diner, "Spare", 10)
+    office.send(Server.plan.choose(day(7), spare, :add))
+    send_list(office)
+    move_clock(24h)
+    _ = add_drum_holding(office, diner, "Alley", 150)
+    expect outline(office) == "March 9: Alley 160 | "
+    dan.send(Server.runs.skip(day(7), spare, "Blocked by a van"))
+    expect outline(office) == "March 9: Alley 160, Spare 30 | "
+  })
+}
+
+test "nothing goes along at a restaurant that's closed" with scenarios, test_tabs {
+  play(() => {
+    Town { office, diner, .. } = Block().town
+    set_closed(office, diner, [:tuesday])
+    tab = office.open_tab("/tomorrow")
+    note = "Closed on Tuesdays. The truck could next call on Wed, Mar 3"
+    expect tab.is_visible("No drum is on the list.")
+    expect rows_in(tab, "can-wait") == [
+      "Diner Alley · 200 L | In 5 days | 160 L | {note}",
+      "Diner Spare · 200 L | In 18 days | 30 L | {note}",
+      yard_row,
+    ]
+  })
+}
+
+test "a drum that goes along can't overfill the truck, and gives way to one that's added"
+    with scenarios, test_tabs {
+  play(() => {
+    office = Block().town.office
+    set_truck_size(office, 189)
+    tab = office.open_tab("/tomorrow")
+    no_room = "Diner Spare · 200 L | In 18 days | 30 L | No room to go along"
+    expect rows_in(tab, "stops") == [alley_row] and rows_in(tab, "can-wait").has(no_room)
+
+    set_truck_size(office, 190)
+    tab.reload()
+    expect rows_in(tab, "stops") == [alley_row, spare_row]
+    tab.click("Add Bistro, Yard")
+    expect outline(office) == "March 2: Alley 160, Yard 30 | "
+    expect rows_in(tab, "can-wait") == [no_room]
+  })
+}
