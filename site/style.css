@@ -48,6 +48,7 @@ h1 .badge { letter-spacing: normal }
 .stop { display: grid; gap: .75rem; align-content: space-between; margin: 0; overflow-wrap: anywhere }
 .stop .whereabouts { display: grid }
 .stop hgroup p { margin: 0 }
+.also-here { margin: 0; font-weight: 550 }
 .stop.settled { background: var(--muted) }
 .stop .status { white-space: normal }
 .cards h3 a { color: inherit; text-decoration: none }

@@ -1,12 +1,14 @@
 // A restaurant's other drums go along with one that's on the list. Every drum gains 10 L a day.
-import test_tabs { css }
+import test_tabs { BrowserTab, css }
 import server/scenarios { move_clock }
 import ./drums
 import ./main { play }
 import ./plan { outline, rows_in }
 import ./runs
 import ./sending { send_list }
-import ./town { Town, add_drum, add_drum_holding, day, pickup, set_closed, set_truck_size }
+import ./town {
+  Town, add_drum, add_drum_holding, add_restaurant, day, pickup, set_closed, set_truck_size,
+}
 
 // Today the diner's Alley holds 150 L and its Spare 20 L, and the bistro's Yard holds 20 L.
 data Block { town: Town, alley: Text, spare: Text, yard: Text }
@@ -152,5 +154,59 @@ test "a drum that goes along can't overfill the truck, and gives way to one that
     tab.click("Add Bistro, Yard")
     expect outline(office) == "March 2: Alley 160, Yard 30 | "
     expect rows_in(tab, "can-wait") == [no_room]
+  })
+}
+
+// Gives each stop's name, and the line that names the other drums there.
+fn stops_in(tab: BrowserTab) -> List<Text> { tab.texts(css(".stop :is(h3, .also-here)")) }
+
+test "once it's sent, a drum that went along is an ordinary stop, which names the other"
+    with scenarios, test_tabs {
+  is_skipped = each(false, true)
+  play(() => {
+    Block { town: Town { office, dan, meg, .. }, yard, .. } = Block()
+    office.send(Server.plan.choose(day(1), yard, :add))
+    send_list(office)
+    stops: List<Text> = [
+      "Diner, Alley", "Also here: Spare", "Bistro, Yard", "Diner, Spare", "Also here: Alley",
+    ]
+    expect stops_in(dan.open_tab("/runs?show=tomorrow")) == stops
+    due = "The truck is due tomorrow, Tuesday, March 2"
+    expect meg.open_tab("/").texts(css(".truck")) == [due, due]
+
+    move_clock(24h)
+    tab = dan.open_tab("/runs")
+    if is_skipped {
+      tab.click("Skip Diner, Spare")
+      tab.type("Reason", "Blocked")
+      tab.click("Skip this stop")
+    } else {
+      tab.click("Record a pickup at Diner, Spare")
+      tab.type("Liters pumped", "28")
+      tab.click("Record")
+    }
+
+    outcome = if is_skipped { runs.Outcome.skipped("Blocked") } else { :done(28, 0) }
+    expect dan.send(Server.runs.sheet(day(1)))?.visits.map(visit => visit.outcome)
+      == [runs.Outcome.open, :open, outcome]
+    expect stops_in(tab) == stops
+  })
+}
+
+test "a stop names only its own restaurant's drums, and only those that were sent"
+    with scenarios, test_tabs {
+  play(() => {
+    Town { office, dan, diner, .. } = Block().town
+    _ = add_drum(office, diner, "New")
+    _ = add_drum_holding(office, add_restaurant(office, "Diner"), "Namesake", 190)
+    send_list(office)
+    _ = add_drum(office, diner, "Late")
+    expect stops_in(dan.open_tab("/runs/{day(1)}")) == [
+      "Diner, Namesake",
+      "Diner, Alley", "Also here: Spare, New",
+      "Diner, Spare", "Also here: Alley, New",
+      "Diner, New", "Also here: Alley, Spare",
+    ]
+    expect office.open_tab("/tomorrow").is_visible("The proposal has changed since.")
   })
 }

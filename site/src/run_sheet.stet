@@ -1,6 +1,7 @@
 // A day's stops, laid out for a driver's phone.
 import time { Date }
 import ../../src/runs { Sheet, Visit }
+import ../../src/status { Status }
 import ./entry_forms { PickupButton }
 import ./layout { Field, FormButtons, FormDialog }
 import ./restaurant_screen { Whereabouts }
@@ -12,11 +13,16 @@ pub view RunSheet(day: Date, today: Date) {
   found = @answer else return
 
   if found is some(sheet) {
+    drums_at = drums_by_restaurant(sheet)
     <Progress sheet={sheet}/>
     <ol class="cards">
       for i, visit in sheet.visits key visit.drum.id {
+        also_here = drums_at[visit.drum.restaurant_id].filter_map(
+          drum => if drum.id != visit.drum.id { some(Text(drum.label)) } else { none }
+        )
+
         // allow(old-index): The place is only shown. Its handlers go by the drum's id.
-        <StopCard place={i + 1} visit={visit} day={day} today={today}/>
+        <StopCard place={i + 1} visit={visit} also_here={also_here} day={day} today={today}/>
       }
     </ol>
   } else {
@@ -24,6 +30,16 @@ pub view RunSheet(day: Date, today: Date) {
       "No list has been sent for {wording.short_date(day)}. You can still record a pickup on any drum's screen."
     </p>
   }
+}
+
+// The drums on the run, by its restaurant's id.
+fn drums_by_restaurant(sheet: Sheet) -> Map<Text, List<Status>> {
+  var drums_at = Map<Text, List<Status>>()
+  for visit in sheet.visits {
+    drums_at.get_or_insert(visit.drum.restaurant_id, []).push(visit.drum)
+  }
+
+  drums_at
 }
 
 view Progress(sheet: Sheet) {
@@ -46,7 +62,7 @@ view Progress(sheet: Sheet) {
   }
 }
 
-view StopCard(place: Int, visit: Visit, day: Date, today: Date) {
+view StopCard(place: Int, visit: Visit, also_here: List<Text>, day: Date, today: Date) {
   drum = visit.drum
 
   <li class="card stop" class.settled={visit.outcome is not :open}>
@@ -62,6 +78,7 @@ view StopCard(place: Int, visit: Visit, day: Date, today: Date) {
         </p>
       </hgroup>
     </div>
+    if not also_here.is_empty() { <p class="also-here">"Also here: {also_here.join(", ")}"</p> }
     if visit.outcome is :open { <Whereabouts details={visit.restaurant}/> }
     <div class="row">
       match visit.outcome {
