@@ -8,7 +8,7 @@ import ./access
 import ./plan_spec {
   are_right, follows_the_queue, forgets_no_drum, has_every_drum, is_dispatcher, is_in_use,
   lets_none_overflow_unseen, meets_no_locked_door, names_those_at_risk, overlooks_no_full_drum,
-  puts_risk_first,
+  overrules_nobody, puts_risk_first, takes_others_along, wastes_no_drive,
 }
 import ./planning { Line, Proposal, Standing }
 import ./planning_spec { all_lines }
@@ -28,18 +28,21 @@ export query tomorrow(staff: Staff, db: State, now: Now) -> Plan {
   claim if succeeds and is_dispatcher(staff) { has_every_drum(db, all_lines(result.proposal)) }
   claim if succeeds { are_right(db, db.today(now), all_lines(result.proposal)) }
   claim if succeeds { follows_the_queue(db.settings.truck_size, result.proposal) }
+  claim if succeeds { takes_others_along(db.settings.truck_size, result.proposal) }
   claim if succeeds { names_those_at_risk(db, db.today(now), result.proposal) }
   claim if succeeds { overlooks_no_full_drum(result.day, result.proposal) }
   claim if succeeds { lets_none_overflow_unseen(db, result.day, result.proposal) }
   claim if succeeds { meets_no_locked_door(db, result.day, result.proposal) }
   claim if succeeds { forgets_no_drum(db.today(now), result.proposal) }
   claim if succeeds { puts_risk_first(db, db.today(now), result.proposal) }
+  claim if succeeds { wastes_no_drive(db, db.today(now), result.proposal) }
+  claim if succeeds { overrules_nobody(db, db.today(now), result.proposal) }
 
   (today, day) = (db.today(now), db.list_day(now))
   lines = drums_in_use(staff, db, today)
   truck_size = db.settings.truck_size
   proposal = planning.propose(truck_size, lines)
-  proof plan_spec.order_is_ignored(db, today, lines, all_lines(proposal), proposal.stops)
+  proof plan_spec.order_is_ignored(db, today, lines, proposal)
   proof plan_spec.rules_prevent_harm(db, today, day, proposal)
   Plan { today, day, truck_size, warning_days: db.settings.warning_days, proposal }
 }

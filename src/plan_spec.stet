@@ -5,7 +5,8 @@ import server/backend { Staff }
 import server/private_rows
 import ./planning { Line, Proposal, Standing }
 import ./planning_spec {
-  all_lines, is_most_urgent_first, next_does_not_fit, nobody_jumps_the_queue,
+  all_lines, is_most_urgent_first, marks_those_along, next_does_not_fit, nobody_jumps_the_queue,
+  own_stops, shares_the_room,
 }
 import ./roles { Role }
 import ./rows { Choice, TruckSize }
@@ -47,22 +48,22 @@ pub spec fn is_standing(db: State, today: Date, drum: Status, standing: Standing
   if drum.schedule.is_closed { return standing is :closed }
   choice = choice_for(db, drum)
   is_free = choice is none and not db.awaits_truck(drum.id, today)
-  is_worth_a_stop = if drum.on_list_day is some(liters) {
-    drum.is_at_risk(today, db.settings.warning_days)
-      or 100 * liters >= db.settings.least_percent * drum.size
-  } else {
-    drum.was_last_seen_full()
-  }
-
+  is_wanted = is_worth_a_stop(db, today, drum)
   match standing {
     :added => choice is some(:add)
     :closed => false
     :left_out => choice is some(:leave_out)
     :on_todays_run => choice is none and not is_free
-    :unknown => is_free and drum.forecast is none and not is_worth_a_stop
-    :due => is_free and is_worth_a_stop
-    :too_empty => is_free and drum.forecast is not none and not is_worth_a_stop
+    :unknown => is_free and drum.forecast is none and not is_wanted
+    :due => is_free and is_wanted
+    :too_empty => is_free and drum.forecast is not none and not is_wanted
   }
+}
+
+spec fn is_worth_a_stop(db: State, today: Date, drum: Status) -> Bool {
+  liters = drum.on_list_day else return drum.was_last_seen_full()
+  drum.is_at_risk(today, db.settings.warning_days)
+    or 100 * liters >= db.settings.least_percent * drum.size
 }
 
 spec fn choice_for(db: State, drum: Status) -> Choice? {
@@ -71,8 +72,13 @@ spec fn choice_for(db: State, drum: Status) -> Choice? {
 
 pub spec fn follows_the_queue(truck_size: TruckSize, proposal: Proposal) -> Bool {
   is_most_urgent_first(proposal.stops)
-    and nobody_jumps_the_queue(truck_size, all_lines(proposal), proposal.stops)
-    and next_does_not_fit(truck_size, all_lines(proposal), proposal.stops)
+    and nobody_jumps_the_queue(truck_size, all_lines(proposal), own_stops(proposal))
+    and next_does_not_fit(truck_size, all_lines(proposal), own_stops(proposal))
+}
+
+pub spec fn takes_others_along(truck_size: TruckSize, proposal: Proposal) -> Bool {
+  marks_those_along(all_lines(proposal), proposal)
+    and shares_the_room(truck_size, all_lines(proposal), proposal)
 }
 
 // Each drum that's at risk is listed or named, and no other is named.
@@ -146,20 +152,47 @@ pub spec fn puts_risk_first(db: State, today: Date, proposal: Proposal) -> Bool 
   }
 }
 
+// The truck never drives to a restaurant unless a drum on the list there was added by hand, is at
+// risk or is full enough to be worth a stop.
+pub spec fn wastes_no_drive(db: State, today: Date, proposal: Proposal) -> Bool {
+  every stop in proposal.stops {
+    any reason in proposal.stops {
+      db.drums.row(reason.drum.id)?.owner == db.drums.row(stop.drum.id)?.owner
+        and not proposal.along.has(reason.drum.id)
+        and (choice_for(db, reason.drum) is some(:add) or is_worth_a_stop(db, today, reason.drum))
+    }
+  }
+}
+
+// A drum that's left out by hand is never listed. Nor is one that today's truck is still to empty,
+// unless it was added by hand.
+pub spec fn overrules_nobody(db: State, today: Date, proposal: Proposal) -> Bool {
+  every stop in proposal.stops {
+    match choice_for(db, stop.drum) {
+      some(choice) => choice is :add
+      none => not db.awaits_truck(stop.drum.id, today)
+    }
+  }
+}
+
 // ## Lemmas
 
-pub proof fn order_is_ignored(db: State, today: Date, lines: [Line], shown: [Line], stops: [Line]) {
+pub proof fn order_is_ignored(db: State, today: Date, lines: [Line], proposal: Proposal) {
   spec truck_size = db.settings.truck_size
+  spec shown = all_lines(proposal)
+  spec stops = own_stops(proposal)
 
   require is_permutation(shown, lines)
   require are_right(db, today, lines)
   require nobody_jumps_the_queue(truck_size, lines, stops)
   require next_does_not_fit(truck_size, lines, stops)
+  require marks_those_along(lines, proposal) and shares_the_room(truck_size, lines, proposal)
 
   claim if has_every_drum(db, lines) { has_every_drum(db, shown) }
   claim are_right(db, today, shown)
   claim nobody_jumps_the_queue(truck_size, shown, stops)
   claim next_does_not_fit(truck_size, shown, stops)
+  claim takes_others_along(truck_size, proposal)
   claim every line in shown { lines.has(line) }
 
   permutation_has_same_items(shown, lines)
@@ -168,7 +201,8 @@ pub proof fn order_is_ignored(db: State, today: Date, lines: [Line], shown: [Lin
 pub proof fn rules_prevent_harm(db: State, today: Date, list_day: Date, proposal: Proposal) {
   require every line in all_lines(proposal) { line.drum.schedule.list_day == list_day }
   require are_right(db, today, all_lines(proposal))
-  require nobody_jumps_the_queue(db.settings.truck_size, all_lines(proposal), proposal.stops)
+  require nobody_jumps_the_queue(db.settings.truck_size, all_lines(proposal), own_stops(proposal))
+  require takes_others_along(db.settings.truck_size, proposal)
   require every line in proposal.at_risk {
     line.drum.urgency is :full | :at_risk | :reported_high | :needs_reading
   }
@@ -181,6 +215,8 @@ pub proof fn rules_prevent_harm(db: State, today: Date, list_day: Date, proposal
   claim lets_none_overflow_unseen(db, list_day, proposal)
   claim forgets_no_drum(today, proposal)
   claim puts_risk_first(db, today, proposal)
+  claim wastes_no_drive(db, today, proposal)
+  claim overrules_nobody(db, today, proposal)
 
   prove every line in proposal.at_risk { not proposal.stops.has(line) }
 

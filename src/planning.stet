@@ -1,7 +1,7 @@
 // Chooses the drums for the truck's next run. Nothing here reads the store or the clock.
 import ./planning_spec {
-  all_lines, is_ahead, is_in_queue, is_most_urgent_first, is_waiting, next_does_not_fit,
-  nobody_jumps_the_queue,
+  all_lines, goes_along, is_ahead, is_in_queue, is_most_urgent_first, is_pressing, is_waiting,
+  marks_those_along, next_does_not_fit, nobody_jumps_the_queue, own_stops, shares_the_room,
 }
 import ./rows { Liters, TruckSize }
 import ./status { Status }
@@ -40,8 +40,9 @@ pub fn propose(truck_size: TruckSize, lines: [Line]) -> Proposal {
   claim result.stops.sum(stop => Int(stop.liters)) <= truck_size
   claim every stop in result.stops { lines.has(stop) }
   claim is_most_urgent_first(result.stops) and is_most_urgent_first(result.at_risk)
-  claim nobody_jumps_the_queue(truck_size, lines, result.stops)
-  claim next_does_not_fit(truck_size, lines, result.stops)
+  claim nobody_jumps_the_queue(truck_size, lines, own_stops(result))
+  claim next_does_not_fit(truck_size, lines, own_stops(result))
+  claim marks_those_along(lines, result) and shares_the_room(truck_size, lines, result)
 
   // Each drum is in one of the four lists, once.
   claim is_permutation(all_lines(result), lines)
@@ -60,6 +61,67 @@ pub fn propose(truck_size: TruckSize, lines: [Line]) -> Proposal {
   claim every line in result.unknown { line.drum.urgency is :unknown }
   claim every line in result.can_wait { line.drum.urgency is :filling }
 
+  (own, rest) = split_queue(truck_size, lines)
+  prove (own + rest).all_distinct(line => line.drum.id)
+  along = those_along(own, rest)
+
+  // The truck takes nothing that could wait while it has no room for a drum that's at risk.
+  is_risk_waiting = rest.any(line => is_queued(line, truck_size) and is_at_risk(line))
+  prove is_risk_waiting
+    == any line in lines { is_pressing(line) and is_waiting(line, truck_size, own) }
+
+  offered = along.filter(line => is_at_risk(line) or not is_risk_waiting).sorted_by(place_in_queue)
+  prove offered.all_distinct(line => line.drum.id)
+  prove every line in lines {
+    offered.has(line) == (along.has(line) and (is_at_risk(line) or not is_risk_waiting))
+  }
+
+  taken = those_that_fit(truck_size - total(own), offered)
+  left = without(rest, taken)
+  proposal = Proposal(own[..] + taken[..], left, along)
+  prove is_permutation(own + taken + left, lines)
+  prove total(proposal.stops) == total(own) + total(taken)
+  proof planning_spec.queue_is_kept(truck_size, lines, own, taken, proposal)
+  prove every line in lines { proposal.along.has(line.drum.id) == along.has(line) }
+  prove every line in lines { along.has(line) == goes_along(line, own) }
+  prove every line in along { proposal.stops.has(line) == taken.has(line) }
+  proposal
+}
+
+// Sorts the stops, and shares the drums that are left among the other three lists.
+fn Proposal.new(stops: [Line], left: [Line], along: [Line]) -> Proposal {
+  proved require every line in left { line.drum.urgency is not :retired }
+  claim is_permutation(result.stops, stops) and is_permutation(all_lines(result), stops + left)
+  claim is_most_urgent_first(result.stops) and is_most_urgent_first(result.at_risk)
+  claim every line in left {
+    if is_at_risk(line) { result.at_risk.has(line) }
+  }
+
+  claim every line in result.at_risk { is_at_risk(line) }
+  claim every line in result.unknown { line.drum.urgency is :unknown }
+  claim every line in result.can_wait { line.drum.urgency is :filling }
+  claim every id: Text {
+    result.along.has(id) == any line in along { line.drum.id == id }
+  }
+
+  sorted = by_urgency(left)
+  Proposal {
+    stops: by_urgency(stops),
+    at_risk: sorted.filter(is_at_risk),
+    unknown: sorted.filter(line => line.drum.urgency is :unknown),
+    can_wait: sorted.filter(line => line.drum.urgency is :filling),
+    along: ids_of(along),
+  }
+}
+
+// Returns the drums that get room in their own right, and all the rest.
+fn split_queue(truck_size: TruckSize, lines: [Line]) -> (List<Line>, List<Line>) {
+  proved require lines.all_distinct(line => line.drum.id)
+  claim total(result.0) <= truck_size
+  claim is_permutation(result.0 + result.1, lines)
+  claim nobody_jumps_the_queue(truck_size, lines, result.0)
+  claim next_does_not_fit(truck_size, lines, result.0)
+
   queue = lines.filter(line => is_queued(line, truck_size)).sorted_by(place_in_queue)
   count = how_many_fit(truck_size, queue)
   prove queue.all_distinct(line => line.drum.id)
@@ -67,24 +129,40 @@ pub fn propose(truck_size: TruckSize, lines: [Line]) -> Proposal {
     every i in 0..=j { not is_ahead(queue[j], queue[i]) }
   }
 
-  rest = queue[count..] + lines.filter(line => not is_queued(line, truck_size))
-  visited = Set.of(queue[..count].map(line => line.drum.restaurant_id))
-  along = rest.filter(line => visited.has(line.drum.restaurant_id) and can_go_along(line))
-
-  // The truck takes nothing that could wait while it has no room for a drum that's at risk.
-  is_risk_waiting = queue[count..].any(is_at_risk)
-  offered = along.filter(line => is_at_risk(line) or not is_risk_waiting).sorted_by(place_in_queue)
-  taken = those_that_fit(truck_size - total(queue[..count]), offered)
-  taken_ids = ids_of(taken)
-  left = by_urgency(rest.filter(line => not taken_ids.has(line.drum.id)))
-
-  Proposal {
-    stops: by_urgency(queue[..count] + taken),
-    at_risk: left.filter(is_at_risk),
-    unknown: left.filter(line => line.drum.urgency is :unknown),
-    can_wait: left.filter(line => line.drum.urgency is :filling),
-    along: ids_of(along),
+  prove every line in lines {
+    if is_waiting(line, truck_size, queue[..count]) { queue[count..].has(line) }
   }
+
+  prove every stop in queue[..count] {
+    every line in queue[count..] { not is_ahead(line, stop) }
+  }
+
+  prove if count < queue.size {
+    lines.has(queue[count]) and is_waiting(queue[count], truck_size, queue[..count])
+  }
+
+  (queue[..count], queue[count..] + lines.filter(line => not is_queued(line, truck_size)))
+}
+
+fn those_along(own: [Line], rest: [Line]) -> List<Line> {
+  proved require (own + rest).all_distinct(line => line.drum.id)
+  claim result.all_distinct(line => line.drum.id)
+  claim every line in result { rest.has(line) }
+  claim every line in rest { result.has(line) == goes_along(line, own) }
+
+  visited = Set.of(own.map(line => line.drum.restaurant_id))
+  rest.filter(line => visited.has(line.drum.restaurant_id) and can_go_along(line))
+}
+
+fn without(lines: [Line], taken: [Line]) -> List<Line> {
+  proved require lines.all_distinct(line => line.drum.id)
+    and taken.all_distinct(line => line.drum.id)
+  proved require every line in taken { lines.has(line) }
+  claim is_permutation(taken + result, lines)
+
+  ids = ids_of(taken)
+  proof planning_spec.same_lines_are_permutation(taken, lines.filter(line => ids.has(line.drum.id)))
+  lines.filter(line => not ids.has(line.drum.id))
 }
 
 fn ids_of(lines: [Line]) -> Set<Text> { Set.of(lines.map(line => line.drum.id)) }
@@ -118,7 +196,11 @@ fn place_in_queue(line: Line) -> (Bool, Int, Int) {
   (line.standing is not :added, deadline(line), -line.liters)
 }
 
-fn by_urgency(lines: [Line]) -> List<Line> { lines.sorted_by(deadline) }
+fn by_urgency(lines: [Line]) -> List<Line> {
+  claim is_permutation(result, lines) and is_most_urgent_first(result)
+
+  lines.sorted_by(deadline)
+}
 
 fn how_many_fit(truck_size: TruckSize, queue: [Line]) -> Size {
   claim result <= queue.size and total(queue[..result]) <= truck_size
@@ -135,6 +217,11 @@ fn how_many_fit(truck_size: TruckSize, queue: [Line]) -> Size {
 
 // Passing over a drum that doesn't fit costs no drive here, so the smaller ones after it still go.
 fn those_that_fit(room: Int, offered: [Line]) -> List<Line> {
+  proved require room >= 0 and offered.all_distinct(line => line.drum.id)
+  claim total(result) <= room and result.all_distinct(line => line.drum.id)
+  claim every line in result { offered.has(line) }
+  claim every line in offered { result.has(line) or total(result) + line.liters > room }
+
   var taken = List<Line>(), loaded = 0
   for line in offered {
     if loaded + line.liters > room { continue }

@@ -8,6 +8,11 @@ pub spec fn all_lines(proposal: Proposal) -> [Line] {
   proposal.stops + proposal.at_risk + proposal.unknown + proposal.can_wait
 }
 
+// The stops that the truck would make if nothing went along.
+pub spec fn own_stops(proposal: Proposal) -> [Line] {
+  proposal.stops.filter(stop => not proposal.along.has(stop.drum.id))
+}
+
 pub spec fn is_in_queue(line: Line, truck_size: TruckSize) -> Bool {
   line.standing is :due | :added and line.liters <= truck_size
 }
@@ -58,4 +63,92 @@ pub spec fn next_does_not_fit(truck_size: TruckSize, lines: [Line], stops: [Line
         if is_waiting(line, truck_size, stops) { not is_ahead(line, next) }
       }
   }
+}
+
+// ## Going along
+
+// `own` are the drums that got room in their own right.
+pub spec fn goes_along(line: Line, own: [Line]) -> Bool {
+  not own.has(line)
+    and (any stop in own { stop.drum.restaurant_id == line.drum.restaurant_id })
+    and line.standing is not :left_out
+    and line.drum.truck_due != line.drum.as_of
+    and if line.drum.on_list_day is some(liters) { 10 * liters >= line.drum.size }
+}
+
+pub spec fn marks_those_along(lines: [Line], proposal: Proposal) -> Bool {
+  every line in lines {
+    proposal.along.has(line.drum.id) == goes_along(line, own_stops(proposal))
+  }
+}
+
+pub spec fn is_pressing(line: Line) -> Bool {
+  line.drum.urgency is not :filling | :unknown | :retired
+}
+
+// A drum that isn't at risk is held back while one that is waits for room.
+spec fn is_held_back(line: Line, truck_size: TruckSize, lines: [Line], own: [Line]) -> Bool {
+  not is_pressing(line)
+    and any other in lines { is_pressing(other) and is_waiting(other, truck_size, own) }
+}
+
+// A drum that goes along is listed unless it's held back, or too much for the room that's left.
+pub spec fn shares_the_room(truck_size: TruckSize, lines: [Line], proposal: Proposal) -> Bool {
+  every line in lines {
+    if proposal.along.has(line.drum.id) {
+      if is_held_back(line, truck_size, lines, own_stops(proposal)) {
+        not proposal.stops.has(line)
+      } else {
+        proposal.stops.has(line)
+          or proposal.stops.sum(stop => Int(stop.liters)) + line.liters > truck_size
+      }
+    }
+  }
+}
+
+// ## Lemmas
+
+proof fn counts_once(lines: [Line], line: Line) {
+  require lines.all_distinct(it => it.drum.id)
+  claim lines.count_of(line) == Int(lines.has(line))
+
+  if lines.size > 0 { counts_once(lines[..lines.size - 1], line) }
+}
+
+pub proof fn same_lines_are_permutation(some_lines: [Line], others: [Line]) {
+  require some_lines.all_distinct(it => it.drum.id) and others.all_distinct(it => it.drum.id)
+  require every line in some_lines { others.has(line) }
+  require every line in others { some_lines.has(line) }
+  claim is_permutation(some_lines, others)
+
+  prove every line in some_lines + others {
+    some_lines.count_of(line) == others.count_of(line)
+  } by {
+    counts_once(some_lines, line)
+    counts_once(others, line)
+  }
+}
+
+// The drums that go along are only added to the list that there would have been without them.
+pub proof fn queue_is_kept(
+  truck_size: TruckSize,
+  lines: [Line],
+  own: [Line],
+  taken: [Line],
+  proposal: Proposal,
+) {
+  require is_permutation(proposal.stops, own + taken)
+  require every line in own { not proposal.along.has(line.drum.id) }
+  require every line in taken { proposal.along.has(line.drum.id) }
+  require nobody_jumps_the_queue(truck_size, lines, own)
+    and next_does_not_fit(truck_size, lines, own)
+  claim is_permutation(own_stops(proposal), own)
+  claim every line: Line { own_stops(proposal).has(line) == own.has(line) }
+  claim nobody_jumps_the_queue(truck_size, lines, own_stops(proposal))
+  claim next_does_not_fit(truck_size, lines, own_stops(proposal))
+
+  permutation_filter(proposal.stops, own + taken, stop => not proposal.along.has(stop.drum.id))
+  prove identical((own + taken).filter(stop => not proposal.along.has(stop.drum.id)), own)
+  permutation_sum(own_stops(proposal), own, stop => Int(stop.liters))
+  permutation_has_same_items(own_stops(proposal), own)
 }

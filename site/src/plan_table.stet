@@ -98,7 +98,10 @@ fn is_at_risk_by_gap(next: Plan, drum: Status) -> Bool {
 
 fn note(line: Line, is_stop: Bool, is_along: Bool) -> Text {
   if is_along and is_stop {
-    if line.drum.forecast is none { return "Goes along, and counted as {wording.liters(line.liters)}" }
+    if line.drum.forecast is none {
+      return "Goes along, and counted as {wording.liters(line.liters)}"
+    }
+
     return "Goes along, as the truck is there"
   }
 
