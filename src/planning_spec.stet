@@ -108,25 +108,11 @@ pub spec fn shares_the_room(truck_size: TruckSize, lines: [Line], proposal: Prop
 
 // ## Lemmas
 
-proof fn counts_once(lines: [Line], line: Line) {
-  require lines.all_distinct(it => it.drum.id)
-  claim lines.count_of(line) == Int(lines.has(line))
-
-  if lines.size > 0 { counts_once(lines[..lines.size - 1], line) }
-}
-
 pub proof fn same_lines_are_permutation(some_lines: [Line], others: [Line]) {
   require some_lines.all_distinct(it => it.drum.id) and others.all_distinct(it => it.drum.id)
   require every line in some_lines { others.has(line) }
   require every line in others { some_lines.has(line) }
   claim is_permutation(some_lines, others)
-
-  prove every line in some_lines + others {
-    some_lines.count_of(line) == others.count_of(line)
-  } by {
-    counts_once(some_lines, line)
-    counts_once(others, line)
-  }
 }
 
 // The drums that go along are only added to the list that there would have been without them.
@@ -147,8 +133,5 @@ pub proof fn queue_is_kept(
   claim nobody_jumps_the_queue(truck_size, lines, own_stops(proposal))
   claim next_does_not_fit(truck_size, lines, own_stops(proposal))
 
-  permutation_filter(proposal.stops, own + taken, stop => not proposal.along.has(stop.drum.id))
   prove identical((own + taken).filter(stop => not proposal.along.has(stop.drum.id)), own)
-  permutation_sum(own_stops(proposal), own, stop => Int(stop.liters))
-  permutation_has_same_items(own_stops(proposal), own)
 }
