@@ -135,3 +135,72 @@ test "every drum is in exactly one list" (
   listed = stops + at_risk + unknown + can_wait
   expect listed.map(line => line.drum.id).sorted() == lines.map(line => line.drum.id).sorted()
 }
+
+// ## A plain model of going along
+// It's written from the ticket's words and NOTES.md, and takes one drum at a time.
+
+type Place = diner | bistro | cafe
+type Tens = Int where 0 <= it <= 20
+type Days = Int where 0 <= it <= 6
+type Kind = due | added | left_out | on_todays_run | too_empty | unknown
+type SmallTruck = Int where 50 <= it <= 900
+
+fn sample(id: Str, place: Place, kind: Kind, tens: Tens, days: Days) -> Line {
+  line = match kind {
+    :due => drum(id, 10 * tens, days)
+    :added => drum(id, 10 * tens, days, :added)
+    :left_out => drum(id, 10 * tens, days, :left_out)
+    :too_empty => drum(id, 2 * tens, 4 + days, :too_empty)
+    :unknown => Line(unknown_drum(id), :unknown)
+    :on_todays_run => {
+      known = drum(id, 10 * tens, days).drum
+      Line(Status { ..known, truck_due: known.as_of }, :on_todays_run)
+    }
+  }
+
+  line.beside(place.name)
+}
+
+fn model_stops(truck_size: TruckSize, lines: [Line]) -> List<Line> {
+  in_turn = lines.sorted_by(line => {
+    (line.standing is not :added, line.drum.forecast?.full_on.day_number() else 99, -line.liters)
+  })
+
+  var stops = List<Line>(), has_stopped = false, is_risk_left = false
+  for line in in_turn {
+    if line.standing is not :due | :added or line.liters > truck_size { continue }
+    if total(stops) + line.liters > truck_size { has_stopped = true }
+    if not has_stopped {
+      stops.push(line)
+    } else if line.drum.urgency is :at_risk {
+      is_risk_left = true
+    }
+  }
+
+  for line in in_turn {
+    if stops.has(line) or line.standing is :left_out | :on_todays_run { continue }
+    if line.drum.on_list_day is some(liters) and liters < 20 { continue }
+    if is_risk_left and line.drum.urgency is not :at_risk { continue }
+    is_there = stops.any(stop => stop.drum.restaurant_id == line.drum.restaurant_id)
+    if is_there and total(stops) + line.liters <= truck_size { stops.push(line) }
+  }
+
+  stops
+}
+
+test "the drums that go along agree with a plain model" (
+  truck_size: SmallTruck,
+  drums: List<(Place, Kind, Tens, Days)>,
+) {
+  var lines = List<Line>()
+  for i, (place, kind, tens, days) in drums { lines.push(sample("{i}", place, kind, tens, days)) }
+
+  // Of two drums with the same oil and the same day, either may get the room.
+  lines = lines.filter(line => {
+    lines.first_where(it => (it.liters, it.drum.forecast) == (line.liters, line.drum.forecast))
+      == line
+  })
+
+  expect propose(truck_size, lines).stops.map(line => line.drum.id).sorted()
+    == model_stops(truck_size, lines).map(line => line.drum.id).sorted()
+}
