@@ -119,6 +119,52 @@ test "a drum whose oil was stolen keeps its rate, and fills on from its latest r
   })
 }
 
+// Adds a drum with no pickup, which was seen at those percentages on those days.
+fn seen_at(place: Town, label: Str, levels: [(Int, Int)]) -> Text {
+  id = add_drum(place.office, place.diner, label)
+  for (offset, percent) in levels { _ = place.meg.send(level(id, offset, percent)) }
+  id
+}
+
+test "a new drum that was reported empty is learned from then on" with scenarios, test_tabs {
+  first = each(50, 90)
+  play(() => {
+    place = Town()
+    id = seen_at(place, "Robbed", [(-20, first), (-6, 0), (0, 70)])
+    expect figures(place.meg.open_tab("/drums/{id}"))
+      == ["140 L", "70% full", "In 3 days", "Thu, Mar 4", "23.3 L a day", "Learned over 6 days"]
+    expect outlook(place.meg, id) == (140, 6, 140, 3)
+    expect place.meg.send(Server.status.one(id)).urgency is :at_risk
+
+    lately = seen_at(place, "Lately", [(-20, first), (-2, 0), (0, 70)])
+    expect place.meg.send(Server.status.one(lately)).forecast is none
+  })
+}
+
+test "oil that's reported after a drum was seen empty moves it up" with scenarios {
+  play(() => {
+    place = Town()
+    id = emptied(place, "Alley", [(-26, 0), (-21, 50)])
+    _ = place.meg.send(level(id, -1, 0))
+    expect outlook(place.meg, id) == (50, 5, 10, 19)
+    _ = place.meg.send(level(id, 0, 25))
+    expect outlook(place.meg, id) == (100, 6, 50, 9)
+    _ = place.meg.send(level(id, -10, 0))
+    expect outlook(place.meg, id) == (100, 6, 50, 9)
+  })
+}
+
+test "a drum whose level has only risen is learned over all that time" with scenarios {
+  play(() => {
+    place = Town()
+    id = emptied(place, "Alley", [(-26, 0), (-21, 50)])
+    for (offset, percent) in [(-1, 5), (0, 25)] { _ = place.meg.send(level(id, offset, percent)) }
+    expect outlook(place.meg, id) == (100, 26, 50, 39)
+    expect outlook(place.meg, seen_at(place, "New", [(-20, 10), (-10, 40), (0, 70)]))
+      == (120, 20, 140, 10)
+  })
+}
+
 test "no number of levels from before the latest pickup changes a drum's status" with scenarios {
   play(() => {
     Town { office, dan, meg, diner, .. } = Town()
