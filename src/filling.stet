@@ -348,6 +348,31 @@ pub proof fn full_report_today_never_delays(
   full_correction_never_delays(size, pickups, readings, more, today)
 }
 
+// Once a drum has been seen `empty`, all the oil that it then shows counts, and the only days that
+// count are those since then and those between its pickups. So a theft can't hide a fast drum.
+pub proof fn empty_report_is_believed(
+  size: DrumSize,
+  pickups: [Pickup],
+  levels: [Level],
+  empty: Reading,
+  pickups_from: Date,
+  pickups_until: Date,
+  today: Date,
+) {
+  spec found = estimate(size, pickups, levels, today)
+
+  require stands(filling_spec.readings(size, pickups, levels), empty) and empty.liters == 0
+  require pickups_from <= pickups_until <= empty.day
+  require every pickup in pickups { pickups_from <= pickup.day <= pickups_until }
+
+  claim if found.forecast is some(known) {
+    known.rate.liters >= known.start.liters
+      and found.latest is some(seen)
+      and known.rate.days
+        <= time.days_between(pickups_from, pickups_until) + time.days_between(empty.day, seen.day)
+  }
+}
+
 // However many readings there are, a drum is unknown if they all fall on three days in a row.
 pub proof fn short_history_is_unknown(
   size: DrumSize,

@@ -200,3 +200,38 @@ test "a steady kitchen is learned exactly, however often its new oil is stolen" 
   today = seen.day.plus_days(wait) else panic("that's a date")
   expect estimate(1_000, pickups, [seen], today).forecast?.today == 10 * seen.percent + flow * wait
 }
+
+type Looks = List<(Gap, Percent?)> where it.size <= 7
+type Trickle = Int where 1 <= it <= 4
+
+// Each look comes some days after the one before. It may find that a thief has just left only a
+// share of the least that the drum has held since its pickups. A percent is a liter here.
+test "a steady kitchen is learned exactly from its levels, however often a thief drains it" (
+  flow: Trickle,
+  looks: Looks,
+  wait: Gap,
+) {
+  var day = march(6), held = 5 * flow, least = 5 * flow
+  var pickups = List<Pickup>(), levels = List<Level>()
+  if each(false, true) {
+    pickups = [pickup(1, 0), pickup(6, 0, left: held)]
+  } else {
+    levels.push(Level { day, percent: held })
+  }
+
+  for (gap, share_not_stolen) in looks + [(wait, none)] {
+    day = day.plus_days(gap) else panic("that's a date")
+    held += flow * gap
+    if share_not_stolen is some(share) {
+      least = least * share / 100
+      held = least
+    } else if held >= 100 {
+      return  // It has overflowed, which hides its rate.
+    }
+
+    levels.push(Level { day, percent: held })
+  }
+
+  rate = estimate(100, pickups, levels, day).forecast?.rate else panic("it's known")
+  expect rate.liters == flow * rate.days
+}
