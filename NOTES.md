@@ -40,10 +40,11 @@ Each says what the app does for now.
 ## Other rules
 Estimates
 - Amounts are whole liters, and days go by the time zone in the settings, which starts as UTC.
-- The five latest pickups are learned from, or with no pickup, the 30 latest levels that count.
+- The five latest pickups are learned from, and the 30 latest levels that count.
   Pickups that left the drum full, and reports that it's full now, are in addition to those.
-- A stretch is the time from one pickup to the next, or from the latest pickup to the latest level
-  that counts. A drum with no pickup has one stretch, from the earliest of its levels to the latest.
+- A stretch is the time from one pickup to the next, or up to the latest level that counts. That one
+  starts at the lowest reading since the latest pickup, counting what that pickup left, or with no
+  pickup at the lowest level. On a tie it's the latest. The time before adds neither oil nor days.
 - The rate is the oil gained in the stretches, over their days. If a pickup finds the drum full
   (pumped and left come to its size or more), the stretch that it ends counts for half its days,
   rounded up. One that ends in a level is never halved. "Learned over" gives the days as counted.
@@ -59,7 +60,8 @@ Estimates
   still overtakes the levels before it, and so can put that day off. That goes for an unknown drum's
   place in the queue too.
 - A reading that a change of time zone has left in the future is taken as today's level. One that's
-  dated today is then in addition to the 30.
+  dated today is then in addition to the 30. If the later one has room, today's isn't taken as the
+  lowest either, since correcting it to full would then make the drum less urgent (rule 10).
 
 The calendar
 - The truck can call at a restaurant on a working weekday that's neither a day off nor closed there.

@@ -3,7 +3,7 @@
 import time { Date }
 import ./filling_spec {
   agrees_with_day_named, fills_from, is_earliest, is_estimate, is_latest, stands, is_full_since,
-  is_latest_news, is_no_less_urgent, is_rate_of,
+  is_latest_news, is_no_less_urgent, is_rate_of, is_since_pickup,
 }
 import ./rows { DrumSize, Liters, Percent }
 
@@ -24,7 +24,7 @@ pub data Reading { day: Date, liters: Liters }
 // This is negative if oil went missing. A pickup can find what it pumps and what it leaves.
 pub type Gain = Int where -5_000 <= it <= 10_000
 
-// The time from one pickup to the next, or up to a level.
+// The time from one pickup to the next, or from the lowest reading since then up to a level.
 pub data Stretch { gained: Gain, days: Int, is_halved: Bool }
 
 // The drum gained `liters` over `days`. Keeping the fraction saves rounding twice.
@@ -106,7 +106,7 @@ fn estimate_from(size: DrumSize, pickups: [Pickup], readings: [Reading], today: 
     and is_earliest(readings, first)
     and is_latest_news(size, pickups, readings, first, today, last)
 
-  rate = rate_between(size, first, last, pickups) else {
+  rate = rate_between(size, first, lowest(pickups, readings, last), last, pickups) else {
     found_full_on: Date? = if last.liters >= size { min(last.day, today) } else { none }
     return Estimate { latest, forecast: none, found_full_on }
   }
@@ -128,13 +128,14 @@ fn news_of_full_drum(
   proved require any latest in readings { is_latest(readings, latest) and latest.liters >= size }
   claim readings.has(result) and is_latest_news(size, pickups, readings, first, today, result)
   claim if result.liters < size {
-    rate_between(size, first, result, pickups) is some(rate)
+    rate_between(size, first, lowest(pickups, readings, result), result, pickups) is some(rate)
       and forecast_from(size, result, rate, today).today == size
   }
 
   full = first_found_full(size, readings) else panic("the latest reading is full")
   with_room = last_with_room(size, readings) else return full
-  rate = rate_between(size, first, with_room, pickups) else return full
+  low = lowest(pickups, readings, with_room)
+  rate = rate_between(size, first, low, with_room, pickups) else return full
   days_to_spare = max(0, time.days_between(with_room.day, min(full.day, today)))
   proof is_full_from_the_day_named(size, with_room.liters, rate, days_to_spare)
   if days_to_fill(size, with_room.liters, rate) <= days_to_spare { with_room } else { full }
@@ -169,12 +170,33 @@ fn first_found_full(size: DrumSize, readings: [Reading]) -> Reading? {
     .min_by(reading => reading.day)
 }
 
-fn rate_between(size: DrumSize, first: Reading, last: Reading, pickups: [Pickup]) -> Rate? {
-  proved require first.day <= last.day
-  claim is_rate_of(filling_spec.stretches(size, pickups, first, last), result)
+// The stretch that ends in `last` starts here. Oil may have been stolen before then, so that time
+// says nothing about the kitchen.
+fn lowest(pickups: [Pickup], readings: [Reading], last: Reading) -> Reading {
+  proved require stands(readings, last)
+  claim readings.has(result) and filling_spec.is_lowest(pickups, readings, last, result)
+  claim result == filling_spec.lowest(pickups, readings, last)
+
+  uncorrected(readings)
+      .filter(
+        it => it.day <= last.day and not pickups.any(pickup => it.day < pickup.day <= last.day)
+      )
+      .min_by(it => (it.liters, -it.day.day_number()))
+    else panic("`last` is among them")
+}
+
+fn rate_between(
+  size: DrumSize,
+  first: Reading,
+  low: Reading,
+  last: Reading,
+  pickups: [Pickup],
+) -> Rate? {
+  proved require first.day <= low.day and is_since_pickup(pickups, last, low)
+  claim is_rate_of(filling_spec.stretches(size, pickups, first, low, last), result)
   claim if result is not none { time.days_between(first.day, last.day) >= least_days }
 
-  rate_of(stretches_between(size, first, last, pickups))
+  rate_of(stretches_between(size, first, low, last, pickups))
 }
 
 // A stretch that shows no new oil says nothing about the kitchen, since its oil may have been
@@ -203,12 +225,19 @@ fn days_filling(stretch: Stretch) -> Int {
 fn stretches_between(
   size: DrumSize,
   first: Reading,
+  low: Reading,
   last: Reading,
   pickups: [Pickup],
 ) -> List<Stretch> {
-  proved require first.day <= last.day
-  claim result == filling_spec.stretches(size, pickups, first, last)
-  claim result.sum(stretch => stretch.days) == time.days_between(first.day, last.day)
+  proved require first.day <= low.day and is_since_pickup(pickups, last, low)
+  claim result == filling_spec.stretches(size, pickups, first, low, last)
+
+  // No day counts twice, and none between the latest pickup and `low` counts at all.
+  spec in_order = filling_spec.in_order(pickups, first, last)
+  spec pickups_end = filling_spec.start_of(first, in_order, in_order.size).day
+  claim pickups_end <= low.day
+  claim result.sum(stretch => stretch.days)
+    == time.days_between(first.day, pickups_end) + time.days_between(low.day, last.day)
   claim every stretch in result { stretch.days >= 0 }
   claim never panics
 
@@ -229,7 +258,7 @@ fn stretches_between(
     start = Reading { day: pickup.day, liters: pickup.left }
   }
 
-  stretches.push(Stretch(start, last.day, last.liters))
+  stretches.push(Stretch(low, last.day, last.liters))
   stretches
 }
 
@@ -371,6 +400,15 @@ pub proof fn empty_report_is_believed(
       and known.rate.days
         <= time.days_between(pickups_from, pickups_until) + time.days_between(empty.day, seen.day)
   }
+
+  readings = readings_of(size, pickups, after_pickups(levels, pickups))
+  span = time.days_between(pickups_from, pickups_until)
+  prove readings == filling_spec.readings(size, pickups, levels)
+  prove every pickup in pickups {
+    every reading in readings { time.days_between(reading.day, pickup.day) <= span }
+  }
+
+  empty_reading_is_believed(size, pickups, readings, empty, span, today)
 }
 
 // However many readings there are, a drum is unknown if they all fall on three days in a row.
@@ -469,6 +507,16 @@ proof fn full_reading_never_delays(
   // If it had already been seen full, nothing changes.
   if latest.liters >= size {
     prove first_found_full(size, readings) is not none
+    if last_with_room(size, readings) is some(with_room) {
+      lowest_is_kept(pickups, readings, more, with_room)
+    }
+
+    lowest_is_kept(
+      pickups,
+      readings,
+      more,
+      news_of_full_drum(size, pickups, readings, first, today),
+    )
     prove news_of_full_drum(size, pickups, more, first, today)
       == news_of_full_drum(size, pickups, readings, first, today)
     prove after.forecast == before.forecast and after.found_full_on == before.found_full_on
@@ -477,7 +525,9 @@ proof fn full_reading_never_delays(
 
   // Nor does anything if it was expected to be full by then.
   prove last_with_room(size, readings) == latest and first_found_full(size, readings) is none
-  rate = rate_between(size, first, latest, pickups) else return
+  low = lowest(pickups, readings, latest)
+  lowest_is_kept(pickups, readings, more, latest)
+  rate = rate_between(size, first, low, latest, pickups) else return
   if days_to_fill(size, latest.liters, rate)
       <= time.days_between(latest.day, min(more[0].day, today)) {
     prove news_of_full_drum(size, pickups, more, first, today) == latest
@@ -489,7 +539,11 @@ proof fn full_reading_never_delays(
 
   // Otherwise it has filled sooner than expected.
   prove news_of_full_drum(size, pickups, more, first, today) == more[0]
-  early_full_reading_is_sooner(size, pickups, first, latest, more[0], rate, today)
+  prove filling_spec.is_lowest(pickups, more, more[0], low)
+  prove lowest(pickups, more, more[0]) == low
+  early_full_reading_is_sooner(size, pickups, first, low, latest, more[0], rate, today)
+  goes_by_its_news(size, pickups, readings, first, latest, today)
+  goes_by_its_news(size, pickups, more, first, more[0], today)
 }
 
 // Here the reading that found the drum full is today's, and takes the place of another.
@@ -527,9 +581,14 @@ proof fn full_correction_never_delays(
   prove latest == more[0]
   prove more.min_by(reading => reading.day) == first
   repeat_keeps_the_rest(size, readings, more)
+  if last_with_room(size, readings) is some(with_room) {
+    lowest_is_kept(pickups, readings, more, with_room)
+  }
+
   prove news_of_full_drum(size, pickups, more, first, today)
     == news_of_full_drum(size, pickups, readings, first, today)
   last = news_of_full_drum(size, pickups, readings, first, today)
+  lowest_is_kept(pickups, readings, more, last)
   goes_by_its_news(size, pickups, readings, first, last, today)
   goes_by_its_news(size, pickups, more, first, last, today)
 }
@@ -553,7 +612,7 @@ proof fn goes_by_its_news(
         latest
       }
 
-  claim if rate_between(size, first, last, pickups) is some(rate) {
+  claim if rate_between(size, first, lowest(pickups, readings, last), last, pickups) is some(rate) {
     found.forecast == forecast_from(size, last, rate, today) and found.found_full_on is none
   } else {
     found.forecast is none
@@ -573,7 +632,7 @@ proof fn full_drum_is_due(size: DrumSize, pickups: [Pickup], readings: [Reading]
   first = readings.min_by(reading => reading.day) else return
   last = news_of_full_drum(size, pickups, readings, first, today)
   goes_by_its_news(size, pickups, readings, first, last, today)
-  rate = rate_between(size, first, last, pickups) else return
+  rate = rate_between(size, first, lowest(pickups, readings, last), last, pickups) else return
   is_full_from_the_day_named(
     size,
     last.liters,
@@ -581,6 +640,20 @@ proof fn full_drum_is_due(size: DrumSize, pickups: [Pickup], readings: [Reading]
     time.days_between(min(last.day, today), today),
   )
   prove forecast_from(size, last, rate, today).today == size
+}
+
+proof fn lowest_is_kept(pickups: [Pickup], readings: [Reading], more: [Reading], last: Reading) {
+  require more.size > 0 and readings == more[1..] and stands(readings, last)
+  require last.day < more[0].day or stands(readings, more[0])
+  claim stands(more, last) and lowest(pickups, more, last) == lowest(pickups, readings, last)
+
+  prove every reading in more {
+    if reading.day <= last.day {
+      readings.has(reading) and stands(readings, reading) == stands(more, reading)
+    }
+  }
+
+  prove filling_spec.is_lowest(pickups, more, last, lowest(pickups, readings, last))
 }
 
 proof fn repeat_keeps_the_rest(size: DrumSize, readings: [Reading], more: [Reading]) {
@@ -613,22 +686,25 @@ proof fn early_full_reading_is_sooner(
   size: DrumSize,
   pickups: [Pickup],
   first: Reading,
+  low: Reading,
   latest: Reading,
   full: Reading,
   rate: Rate,
   today: Date,
 ) {
-  require pickups.all(pickup => pickup.day <= latest.day)
-  require first.day <= latest.day < full.day and latest.liters < size and full.liters == size
-  require rate_between(size, first, latest, pickups) == rate
+  require pickups.all(pickup => pickup.day <= low.day)
+  require first.day <= low.day <= latest.day < full.day
+    and latest.liters < size
+    and full.liters == size
+  require rate_between(size, first, low, latest, pickups) == rate
   require days_to_fill(size, latest.liters, rate)
     > time.days_between(latest.day, min(full.day, today))
-  claim rate_between(size, first, full, pickups) is some(faster)
+  claim rate_between(size, first, low, full, pickups) is some(faster)
     and forecast_from(size, full, faster, today).full_on
       <= forecast_from(size, latest, rate, today).full_on
 
-  later_level_keeps_the_rate(size, pickups, first, latest, full)
-  faster = rate_between(size, first, full, pickups) else return
+  later_level_keeps_the_rate(size, pickups, first, low, latest, full)
+  faster = rate_between(size, first, low, full, pickups) else return
   prove forecast_from(size, full, faster, today).full_on == min(full.day, today)
 }
 
@@ -637,14 +713,15 @@ proof fn later_level_keeps_the_rate(
   size: DrumSize,
   pickups: [Pickup],
   first: Reading,
+  low: Reading,
   latest: Reading,
   full: Reading,
 ) {
-  spec before = filling_spec.stretches(size, pickups, first, latest)
-  spec after = filling_spec.stretches(size, pickups, first, full)
+  spec before = filling_spec.stretches(size, pickups, first, low, latest)
+  spec after = filling_spec.stretches(size, pickups, first, low, full)
 
-  require every pickup in pickups { pickup.day <= latest.day }
-  require first.day <= latest.day < full.day and latest.liters < full.liters
+  require every pickup in pickups { pickup.day <= low.day }
+  require first.day <= low.day <= latest.day < full.day and latest.liters < full.liters
 
   claim if filling_spec.shows_rate(before) { filling_spec.shows_rate(after) }
 
@@ -653,6 +730,80 @@ proof fn later_level_keeps_the_rate(
   (earlier, short, long) = (before[..ends.size], before[ends.size], after[ends.size])
   prove after == earlier + [long]
   prove long.gained > short.gained and long.days > short.days >= 0
+}
+
+// No pickup is more than `span` days after any reading.
+proof fn empty_reading_is_believed(
+  size: DrumSize,
+  pickups: [Pickup],
+  readings: [Reading],
+  empty: Reading,
+  span: Size,
+  today: Date,
+) {
+  spec found = estimate_from(size, pickups, readings, today)
+
+  require stands(readings, empty) and empty.liters == 0
+  require every pickup in pickups { pickup.day <= empty.day }
+  require every pickup in pickups {
+    every reading in readings { time.days_between(reading.day, pickup.day) <= span }
+  }
+
+  claim if found.forecast is some(known) {
+    known.rate.liters >= known.start.liters
+      and found.latest is some(seen)
+      and known.rate.days <= span + time.days_between(empty.day, seen.day)
+  }
+
+  latest = readings.max_by(reading => reading.day) else return
+  first = readings.min_by(reading => reading.day) else return
+  last = if latest.liters >= size {
+    news_of_full_drum(size, pickups, readings, first, today)
+  } else {
+    latest
+  }
+
+  prove is_latest_news(size, pickups, readings, first, today, last)
+  prove empty.day <= last.day <= latest.day
+  goes_by_its_news(size, pickups, readings, first, last, today)
+  low = lowest(pickups, readings, last)
+  prove is_since_pickup(pickups, last, empty)
+  prove low.liters == 0 and empty.day <= low.day
+  rate = rate_between(size, first, low, last, pickups) else return
+  only_pickups_add_days(size, pickups, first, low, last, rate, span)
+  prove found.latest == latest
+    and forecast_from(size, last, rate, today).start.liters == last.liters
+}
+
+proof fn only_pickups_add_days(
+  size: DrumSize,
+  pickups: [Pickup],
+  first: Reading,
+  low: Reading,
+  last: Reading,
+  rate: Rate,
+  span: Size,
+) {
+  require first.day <= low.day and is_since_pickup(pickups, last, low)
+  require every pickup in pickups { time.days_between(first.day, pickup.day) <= span }
+  require rate_between(size, first, low, last, pickups) == rate
+  claim rate.liters >= last.liters - low.liters
+  claim rate.days <= span + time.days_between(low.day, last.day)
+
+  ends = filling_spec.in_order(pickups, first, last)
+  prove ends.is_empty() or pickups.has(ends[ends.size - 1])
+  prove time.days_between(first.day, filling_spec.start_of(first, ends, ends.size).day) <= span
+  all = stretches_between(size, first, low, last, pickups)
+  rate_is_bounded(all, rate)
+  prove all[all.size - 1].gained == last.liters - low.liters
+}
+
+proof fn rate_is_bounded(all: [Stretch], rate: Rate) {
+  require is_rate_of(all, rate) and every stretch in all { stretch.days >= 0 }
+  claim rate.days <= all.sum(stretch => stretch.days)
+  claim every stretch in all { stretch.gained <= rate.liters }
+
+  gains_add_up(all)
 }
 
 proof fn level_never_falls(rate: Rate, days: Size, more_days: Size) {
@@ -690,9 +841,10 @@ proof fn two_pickups_make_one_stretch(size: DrumSize, pickups: [Pickup], today: 
   prove pickups.filter(it => first.day < it.day <= last.day) == [pickups[0]]
   prove filling_spec.in_order(pickups, first, last) == [pickups[0]]
   stretch = Stretch { gained: pickups[0].pumped, days, is_halved: pickups[0].pumped >= size }
-  prove filling_spec.stretches(size, pickups, first, last)
+  prove lowest(pickups, [last, first], last) == last
+  prove filling_spec.stretches(size, pickups, first, last, last)
     == [stretch, Stretch { gained: 0, days: 0, is_halved: false }]
-  prove rate_between(size, first, last, pickups) is some(rate)
+  prove rate_between(size, first, last, last, pickups) is some(rate)
     and rate.liters == stretch.gained
     and rate.days == days_filling(stretch)
 }

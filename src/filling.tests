@@ -77,9 +77,36 @@ test "it takes three days in all, in stretches that show new oil" {
   expect on_the_20th(pickups, [level(14, 10)])?.rate == Rate { liters: 60, days: 3 }
 }
 
-test "a drum with no pickup learns from its first level to its last, whatever came between" {
+test "a drum with no pickup learns from its lowest level to its last" {
   levels = [level(1, 10), level(5, 60), level(8, 0), level(11, 20)]
-  expect on_the_20th([], levels)?.rate == Rate { liters: 20, days: 10 }
+  expect on_the_20th([], levels)?.rate == Rate { liters: 40, days: 3 }
+}
+
+test "what the latest pickup left can be the lowest reading, and on a tie the latest is" {
+  pickups = [pickup(1, 0), pickup(6, 10, left: 40)]
+  rates = [21, 20, 19].map(low => on_the_20th(pickups, [level(16, low), level(20, 50)])?.rate)
+  expect rates == [
+    some(Rate { liters: 50 + 60, days: 5 + 14 }),
+    Rate { liters: 50 + 60, days: 5 + 4 },
+    Rate { liters: 50 + 62, days: 5 + 4 },
+  ]
+}
+
+test "a level that was corrected the same day isn't the lowest" {
+  levels = [level(10, 10), level(15, 30), level(15, 0), level(20, 50)]
+  expect on_the_20th([], levels)?.rate == Rate { liters: 80, days: 10 }
+}
+
+test "a theft is only left out until the next pickup" {
+  levels = [level(11, 0), level(15, 20)]
+  expect on_the_20th([pickup(1, 0)], levels)?.rate == Rate { liters: 40, days: 4 }
+  expect on_the_20th([pickup(1, 0), pickup(16, 50)], levels)?.rate == Rate { liters: 50, days: 15 }
+}
+
+test "after a theft, finding a drum full only counts if its new rate didn't foresee that" {
+  levels = [level(1, 50), level(10, 0), level(14, 50)]  // It's expected to be full on the 18th.
+  expect on_the_20th([], [level(19, 100)] + levels) == on_the_20th([], levels)
+  expect on_the_20th([], [level(16, 100)] + levels)?.rate == Rate { liters: 200, days: 6 }
 }
 
 test "a drum whose level has only fallen is unknown" {

@@ -18,7 +18,10 @@ pub spec fn is_estimate(
     any last in all {
       is_earliest(all, first)
         and is_latest_news(size, pickups, all, first, today, last)
-        and is_rate_of(stretches(size, pickups, first, last), estimate.forecast?.rate)
+        and is_rate_of(
+          stretches(size, pickups, first, lowest(pickups, all, last), last),
+          estimate.forecast?.rate,
+        )
         and if estimate.forecast is some(known) { fills_from(size, last, today, known) }
         and if estimate.forecast is none and latest.liters >= size {
           is_first_found_full(size, all, last) and estimate.found_full_on == min(last.day, today)
@@ -70,15 +73,34 @@ pub spec fn is_last_with_room(size: DrumSize, all: [Reading], reading: Reading) 
   }
 }
 
+// It's no later than `last`, and no pickup comes between them. So it may be what the latest left.
+pub spec fn is_since_pickup(pickups: [Pickup], last: Reading, reading: Reading) -> Bool {
+  reading.day <= last.day and every pickup in pickups { not (reading.day < pickup.day <= last.day) }
+}
+
+// Of the readings since the latest pickup, it has the least oil, and on a tie it's the latest.
+pub spec fn is_lowest(pickups: [Pickup], all: [Reading], last: Reading, reading: Reading) -> Bool {
+  stands(all, reading) and is_since_pickup(pickups, last, reading) and every other in all {
+    if stands(all, other) and is_since_pickup(pickups, last, other) {
+      reading.liters < other.liters or (reading.liters == other.liters and other.day <= reading.day)
+    }
+  }
+}
+
+pub spec fn lowest(pickups: [Pickup], all: [Reading], last: Reading) -> Reading {
+  all.first_where(reading => is_lowest(pickups, all, last, reading)) else last
+}
+
 // Whether the readings from `first` to `last` have the drum full by that day.
 pub spec fn foresees_full(
   size: DrumSize,
   pickups: [Pickup],
   first: Reading,
+  low: Reading,
   last: Reading,
   day: Date,
 ) -> Bool {
-  all = stretches(size, pickups, first, last)
+  all = stretches(size, pickups, first, low, last)
   shows_rate(all)
     and days_counted(all) > 0
     and last.liters + oil_in(all) * max(0, time.days_between(last.day, day)) / days_counted(all)
@@ -98,13 +120,27 @@ pub spec fn is_latest_news(
   if reading.liters < size {
     is_last_with_room(size, all, reading) and every full in all {
       if is_first_found_full(size, all, full) {
-        foresees_full(size, pickups, first, reading, min(full.day, today))
+        foresees_full(
+          size,
+          pickups,
+          first,
+          lowest(pickups, all, reading),
+          reading,
+          min(full.day, today),
+        )
       }
     }
   } else {
     is_first_found_full(size, all, reading) and every before in all {
       if is_last_with_room(size, all, before) {
-        not foresees_full(size, pickups, first, before, min(reading.day, today))
+        not foresees_full(
+          size,
+          pickups,
+          first,
+          lowest(pickups, all, before),
+          before,
+          min(reading.day, today),
+        )
       }
     }
   }
@@ -112,20 +148,20 @@ pub spec fn is_latest_news(
 
 // ## What follows from them
 
-// There's a stretch from each pickup to the next, and one from the latest to the `last` reading,
-// which is empty unless that's a level. With no pickup, that one is from the `first` level.
+// There's a stretch from each pickup to the next, and one from the `low` reading to the `last`,
+// which is empty unless that's a level.
 pub spec fn stretches(
   size: DrumSize,
   pickups: [Pickup],
   first: Reading,
+  low: Reading,
   last: Reading,
 ) -> [Stretch] {
   ends = in_order(pickups, first, last)
-  latest = start_of(first, ends, ends.size)
   range_list(0, ends.size).map(i => up_to_pickup(size, start_of(first, ends, i), ends[i])) + [
     Stretch {
-      gained: last.liters - latest.liters,
-      days: time.days_between(latest.day, last.day),
+      gained: last.liters - low.liters,
+      days: time.days_between(low.day, last.day),
       is_halved: false,
     },
   ]

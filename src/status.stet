@@ -115,6 +115,12 @@ fn levels_since(
     levels.push(level)
   }
 
+  // A later level with room is taken as today's, so today's own mustn't count as the lowest. A
+  // report of full would take its place, and make the drum look slower.
+  if levels.any(level => level.day > today and level.percent < 100) {
+    levels.retain(level => level.day != today)
+  }
+
   levels
 }
 

@@ -248,6 +248,21 @@ test "with no pickup, the rate comes from the 30 latest levels that count" with 
   })
 }
 
+test "the lowest level is looked for among the 30 latest" with scenarios {
+  play(() => {
+    place = Town()
+    id = emptied(place, "Alley", [(-55, 0)])
+    place.dan.send(pickup(id, -50, 0, left: 50))
+    _ = place.dan.send(level(id, -30, 0))
+    for offset in -29..=-1 { _ = place.dan.send(level(id, offset, 60 + offset)) }
+    expect outlook(place.meg, id) == (50 + 118, 5 + 29, 122, 16)
+    _ = place.dan.send(level(id, 0, 100))
+    expect outlook(place.meg, id) == (50 + 200, 5 + 30, 200, 0)
+    _ = place.dan.send(level(id, 0, 60))
+    expect outlook(place.meg, id) == (50 + 70, 5 + 50, 120, 37)
+  })
+}
+
 type DaysAgo = Int where 0 <= it <= 12
 type Amount = Int where 0 <= it <= 100
 type Step = pump(DaysAgo, Amount, Amount) | report(DaysAgo, Amount) | strike(u8)
@@ -409,6 +424,18 @@ test "whatever a drum's levels are, a report of full is harmless when the latest
   play(() => {
     place = Town()
     id = add_drum_read_ahead(place, ahead, newest, percents.map(percent => Int(percent)))
+    expect_no_less_urgent(place.meg, id, () => { _ = place.meg.send(level(id, 0, 100)) })
+  })
+}
+
+test "a report of full doesn't take away the lowest level when the latest is dated ahead"
+    with scenarios {
+  (ahead, today) = (each(90, 100), each(10, 55, 95))
+  play(() => {
+    place = Town()
+    id = add_drum_read_ahead(place, ahead, 0, [today, 60])
+    place.dan.send(pickup(id, -15, 0))
+    place.dan.send(pickup(id, -10, 0, left: 100))
     expect_no_less_urgent(place.meg, id, () => { _ = place.meg.send(level(id, 0, 100)) })
   })
 }
