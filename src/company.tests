@@ -1,7 +1,9 @@
 import test_tabs
-import server/scenarios
+import server/scenarios { move_clock }
 import ./account { signed_in }
+import ./entries
 import ./main { play }
+import ./town { Town, add_drum, day, level, pickup, set_zone }
 
 test "the date follows the collector's time zone" with scenarios, test_tabs {
   play(() => {
@@ -31,5 +33,63 @@ test "a truck has to hold something" with scenarios, test_tabs {
     tab.click("Save")
     expect office.send(Server.company.settings())
       == Details { truck_size: 900, warning_days: 5, least_percent: 40, zone: "UTC" }
+  })
+}
+
+// At 01:00 UTC on March 2, it's still March 1 in Los Angeles. Returns the drum's id.
+fn enter_after_midnight(place: Town, offset: Int, is_pickup: Bool) -> Text {
+  id = add_drum(place.office, place.diner, "Alley")
+  move_clock(16h)
+  if is_pickup {
+    place.dan.send(pickup(id, offset, 50))
+  } else {
+    _ = place.meg.send(level(id, offset, 25))
+  }
+
+  id
+}
+
+const entry_is_ahead = "It's an earlier day in that time zone, so a level or pickup dated March 2 would overrule newer ones. You can change the zone once that date has come there."
+
+test "a time zone can't leave a level or a pickup in the future" with scenarios, test_tabs {
+  is_pickup = each(false, true)
+  play(() => {
+    place = Town()
+    _ = enter_after_midnight(place, 1, is_pickup)
+    saved = place.office.send(Server.company.settings())
+    tab = place.office.open_tab("/settings")
+    tab.type("Days of warning", "5")
+    tab.type("Time zone", "los ang")
+    tab.click("America/Los_Angeles")
+    tab.click("Save")
+    expect tab.is_visible(entry_is_ahead)
+    expect place.office.send(Server.company.settings()) == saved
+    set_zone(place.office, "Europe/Paris")
+  })
+}
+
+test "that zone is accepted if the entry is struck out, or dated the day before" with scenarios {
+  (is_pickup, is_struck) = (each(false, true), each(false, true))
+  play(() => {
+    place = Town()
+    id = enter_after_midnight(place, if is_struck { 1 } else { 0 }, is_pickup)
+    if is_struck {
+      place.office.send(Server.entries.strike(place.office.send(Server.entries.history(id))[0].id))
+    }
+
+    set_zone(place.office, "America/Los_Angeles")
+    expect place.office.send(Server.company.today()) == day(0)
+  })
+}
+
+test "or once the entry's date has come there" with scenarios {
+  is_pickup = each(false, true)
+  play(() => {
+    place = Town()
+    _ = enter_after_midnight(place, 1, is_pickup)
+    move_clock(6h + 59m)
+    expect set_zone(place.office, "America/Los_Angeles") fails e and e.message == entry_is_ahead
+    move_clock(1m)
+    set_zone(place.office, "America/Los_Angeles")
   })
 }
