@@ -1,6 +1,7 @@
 import test_tabs
 import server/scenarios { move_clock }
 import ./account { signed_in }
+import ./drums
 import ./entries
 import ./main { play }
 import ./town { Town, add_drum, day, level, pickup, set_zone }
@@ -91,5 +92,48 @@ test "or once the entry's date has come there" with scenarios {
     expect set_zone(place.office, "America/Los_Angeles") fails e and e.message == entry_is_ahead
     move_clock(1m)
     set_zone(place.office, "America/Los_Angeles")
+  })
+}
+
+table Zone    | id: Str               | hours_ahead: Int {
+  pago_pago   | "Pacific/Pago_Pago"   | -11
+  los_angeles | "America/Los_Angeles" | -8
+  utc         | "UTC"                 | 0
+  kiritimati  | "Pacific/Kiritimati"  | 14
+}
+
+type Hours = Int where 0 <= it <= 23
+type Deed = report | pump | strike_latest
+
+// Each entry is for a new drum, which is then retired, since a retired drum's entries count too.
+test "however the zone moves, it's refused just when it would leave an entry in the future" (
+  steps: [(Hours, Deed, Zone); 12],
+) with scenarios {
+  set_time_limit(2m)
+  play(() => {
+    Town { office, diner, .. } = Town()
+    var hour = 9, zone = Zone.utc, standing = List<(Int, Text)>()
+    for (hours, deed, other) in steps {
+      move_clock(1h * hours)
+      hour += hours
+      today = (hour + zone.hours_ahead).floor_div(24)
+      expect office.send(Server.company.today()) == day(today)
+      if deed is not :strike_latest {
+        id = add_drum(office, diner, "Alley")
+        if deed is :pump { office.send(pickup(id, today, 50)) }
+        if deed is :report { _ = office.send(level(id, today, 25)) }
+        standing.push((today, office.send(Server.entries.history(id))[0].id))
+        office.send(Server.drums.set_retired(id, true))
+      } else if standing.pop() is some((_, id)) {
+        office.send(Server.entries.strike(id))
+      }
+
+      if standing.any(entry => entry.0 > (hour + other.hours_ahead).floor_div(24)) {
+        expect set_zone(office, other.id) fails e and e.message.contains("once that date has come")
+      } else {
+        set_zone(office, other.id)
+        zone = other
+      }
+    }
   })
 }

@@ -24,6 +24,7 @@ pub data EntryIndexes {
   pickups: store.Index<(Text, Date)>,
   levels: store.Index<(Text, Date)>,
   pickups_by_day: store.Index<Date>,
+  by_day: store.Index<Date>,
   // levels, by author, drum and the day they were entered
   reports: store.Index<(Text, Text, Date)>,
 }
@@ -38,6 +39,7 @@ pub EntryIndexes is store.Indexes<Text, Private<Entry>> {
     }
 
     if struck_by is not none { return }
+    @by_day.add(day)
     match measure {
       :pickup(_, _) => {
         @pickups.add_unique((drum_id, day))  // so that none is counted twice
@@ -81,6 +83,12 @@ fn date_in(zone: Str, now: Moment) -> Date {
 
 pub fn State.has_pickup_since(self, drum_id: Str, day: Date) -> Bool {
   @entries.all_by(it => it.pickups).under(drum_id).from((drum_id, day)).limit(1).count() > 0
+}
+
+// The latest date of any level or pickup that isn't struck out, if that's after `day`.
+pub fn State.last_entry_after(self, day: Date) -> Date? {
+  for row in @entries.all_by(it => it.by_day).after(day).reversed() { return row.walk_key() }
+  none
 }
 
 pub const max_reports_a_day = 20
@@ -264,6 +272,11 @@ pub State is saved_state.Stored {
     stays_begun = not before.has_run_between(today, old_today)
     kept_begun = tx.keeps_rule("a run whose day has come is never to come again", stays_begun)
     proved require kept_begun
+
+    // An entry that was left in the future would overrule those that are made after it.
+    stay_past = today >= old_today or after.last_entry_after(today) is none
+    kept_past = tx.keeps_rule("an entry's day is never to come again", stay_past)
+    proved require kept_past
 
     lists_fit = runs.all_new_values(
       before.runs,

@@ -171,6 +171,28 @@ test "a run whose day has come is never to come again" {
   expect may_change_zone("America/New_York", "UTC", -1)
 }
 
+// Meg's entry is dated day 0, which in New York is still to come.
+fn may_change_zone_over(entry: Entry, from: Str, to: Str) -> Bool {
+  var before = State {}, tx = saved_state.fake_tx("di", Moment.epoch(), Role.admin.rank())
+  before.settings.zone = from
+  before.entries.insert("old", Private("diner", entry))
+  var after = copy before
+  after.settings.zone = to
+  saved_state.run_rules(before, after, edit tx)
+  tx.broken_rule is none
+}
+
+test "an entry's day is never to come again" {
+  entry = Entry { ..half_full(), measure: each(rows.Measure.level(50), :pickup(100, 0)) }
+  expect not may_change_zone_over(entry, "UTC", "America/New_York")
+  expect may_change_zone_over(entry, "UTC", "Europe/Berlin")
+  expect may_change_zone_over(Entry { ..entry, struck_by: "di" }, "UTC", "America/New_York")
+
+  // One that's already in the future only stops the date from moving back.
+  expect may_change_zone_over(entry, "America/New_York", "America/Chicago")
+  expect may_change_zone_over(Entry { ..entry, day: tomorrow }, "America/New_York", "UTC")
+}
+
 test "a list that's sent fits in the truck" {
   expect is_allowed("di", :admin, db => db.runs.put(tomorrow, run_of([1_000, 1_000])))
   expect not is_allowed("di", :admin, db => db.runs.put(tomorrow, run_of([1_000, 1_001])))

@@ -4,7 +4,7 @@ import ./entries
 import ./main { play }
 import ./plan
 import ./rows { Measure }
-import ./town { Town, add_drum, add_steady_drum, day, level, pickup, set_zone }
+import ./town { Town, add_drum, add_steady_drum, day, level, pickup }
 import ./drums
 
 fn figures(tab: BrowserTab) -> List<Text> { tab.texts(css(".stats dd")) }
@@ -394,14 +394,14 @@ test "reporting a drum as full today never puts it later in the queue, known or 
   })
 }
 
-// Adds a drum whose latest level a change of time zone has left dated tomorrow. The other levels
-// are one a day, going back from the `newest`.
+// Adds a drum whose latest level is dated tomorrow, as an earlier release's change of time zone
+// could leave it. The other levels are one a day, going back from the `newest`.
 fn add_drum_read_ahead(place: Town, ahead: Int, newest: Int, percents: [Int]) -> Text {
   id = add_drum(place.office, place.diner, "Alley")
-  move_clock(2h)
-  set_zone(place.office, "Pacific/Kiritimati")
+  move_clock(16h)
   _ = place.dan.send(level(id, 1, ahead))
-  set_zone(place.office, "UTC")
+  move_clock(-2h)
+  expect place.dan.send(Server.status.one(id)).as_of == day(0)
   for i, percent in percents { _ = place.dan.send(level(id, newest - i, percent)) }
   id
 }
