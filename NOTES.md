@@ -19,7 +19,8 @@ Each says what the app does for now.
 4. A restaurant's manager sees only their own restaurants and drums.
 5. A level dated before the latest pickup never changes today's estimated level.
 6. No drum is estimated to hold less than nothing, or more than its size.
-7. Nothing is recorded in someone else's name, or for a day that hasn't come.
+7. Nothing is recorded in someone else's name, or for a day that hasn't come. No change of time zone
+   makes an entry's day one to come, unless the entry is struck out.
 8. A pickup is never counted twice.
 9. History is never rewritten. A mistake is struck out, and stays on show.
 10. Reporting a drum as full today never makes it less urgent.
@@ -59,9 +60,9 @@ Estimates
   it moves neither the rate nor the day that the drum filled. But a pickup that leaves it full
   still overtakes the levels before it, and so can put that day off. That goes for an unknown drum's
   place in the queue too.
-- A reading that a change of time zone has left in the future is taken as today's level. One that's
-  dated today is then in addition to the 30. If the later one has room, today's isn't taken as the
-  lowest either, since correcting it to full would then make the drum less urgent (rule 10).
+- A reading that an earlier release's change of time zone left in the future is taken as today's
+  level. One that's dated today is then in addition to the 30. If the later one has room, today's
+  isn't taken as the lowest either, since correcting it to full would make the drum less urgent.
 
 The calendar
 - The truck can call at a restaurant on a working weekday that's neither a day off nor closed there.
@@ -113,6 +114,9 @@ The list
   that list's day would stay the same.
 - One in which it's an earlier day is refused while today has a run. So is one that's two days
   behind while yesterday had a run, which would be to come again.
+- One in which it's an earlier day is also refused while any level or pickup is dated after that day,
+  unless it's struck out. That includes a retired drum's, and one that no longer counts. The refusal
+  names the latest such date, and says that the zone can be changed once that has come there.
 
 Going along
 - When a drum gets room on the list, by its estimate or by hand, its restaurant's other drums go

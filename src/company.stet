@@ -38,6 +38,13 @@ export mutation update(_: Staff, edit db: State, edit tx: Tx, change: Edit<Detai
     )
   }
 
+  if db.today(tx.now) < old_today and db.last_entry_after(db.today(tx.now)) is some(day) {
+    date = "{time.month_names[day.month - 1]} {day.day}"
+    fail calls.invalid(
+      "It's an earlier day in that time zone, so a level or pickup dated {date} would overrule newer ones. You can change the zone once that date has come there."
+    )
+  }
+
   if db.today(tx.now) != old_today and db.runs.has(old_list_day) {
     fail calls.invalid(
       "It's another day in that time zone, and the next list has been sent. Take it back first."

@@ -271,7 +271,7 @@ fn forecast_from(size: DrumSize, last: Reading, rate: Rate, today: Date) -> Fore
   claim agrees_with_day_named(size, result, today)
   claim result.rate == rate and fills_from(size, last, today, result)
 
-  // A reading can be dated ahead, just after the collector's time zone has been changed. It has
+  // A reading can be dated ahead, as earlier releases let a change of time zone leave it. It has
   // already been taken, so it counts as today's.
   read_on = min(last.day, today)
   days_since = time.days_between(read_on, today)

@@ -97,7 +97,7 @@ fn latest_pickups(db: State, user: User, placed: PlacedDrum) -> List<Pickup> {
 
 // One level a day, newest first. Corrections, and reports that a drum is now full, don't use up
 // the limit, or they would push out the levels that show when it filled. Nor does today's level if
-// a change of time zone has left a later one, since it could then only push another out.
+// a later one is dated ahead, since it could then only push another out.
 fn levels_since(
   db: State,
   user: User,
