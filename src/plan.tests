@@ -8,8 +8,8 @@ import ./drums
 import ./main { play }
 import ./managers
 import ./town {
-  Round, Town, add_drum, add_drum_holding, add_steady_drum, day, level, on_march, pickup,
-  set_closed, set_truck_size,
+  Round, Town, add_drum, add_drum_holding, add_restaurant, add_steady_drum, day, level, on_march,
+  pickup, set_closed, set_truck_size,
 }
 import ./status
 import ./workdays
@@ -140,6 +140,35 @@ test "an unknown drum that's full is as urgent as the day that it was first foun
     tab.click("Send to the drivers")
     expect office.open_tab("/runs/{day(1)}").texts(css(".stop hgroup p"))
       == ["Expect about 200 L", "Level unknown, up to 200 L"]
+  })
+}
+
+test "an unknown drum's row says that it was reported full, listed or not"
+    with scenarios, test_tabs {
+  play(() => {
+    Town { office, dan, diner, .. } = Town()
+    set_truck_size(office, 390)
+    _ = add_steady_drum(office, diner, "Alley", a_day: 20, days_ago: 13)
+    cafe = add_restaurant(office, "Cafe")
+    brim = add_drum(office, cafe, "Brim")
+    for offset in [-1, 0] { _ = dan.send(level(brim, offset, 100)) }
+    tab = office.open_tab("/tomorrow")
+    row = "Cafe Brim · 200 L | Unknown | Unknown | Reported full on Feb 28"
+    expect rows_in(tab, "stops")
+      == ["1 Diner Alley · 200 L | For 3 days | 200 L | Fills by 20 L a day"]
+    expect rows_in(tab, "at-risk") == ["{row} No room on the truck"]
+
+    set_truck_size(office, 400)
+    tab.reload()
+    expect rows_in(tab, "stops")[1] == "2 {row} Counted as 200 L"
+    tab.click("Leave out Cafe, Brim")
+    expect rows_in(tab, "at-risk") == ["{row} Left out by hand"]
+
+    tab.click("Undo Cafe, Brim")
+    set_closed(office, cafe, [:tuesday])
+    tab.reload()
+    expect rows_in(tab, "at-risk")
+      == ["{row} Closed on Tuesdays. The truck could next call on Wed, Mar 3"]
   })
 }
 
