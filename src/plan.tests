@@ -11,6 +11,7 @@ import ./town {
   Round, Town, add_drum, add_drum_holding, add_restaurant, add_steady_drum, day, level, on_march,
   pickup, set_closed, set_truck_size,
 }
+import ./sending
 import ./status
 import ./workdays
 
@@ -169,6 +170,49 @@ test "an unknown drum's row says that it was reported full, listed or not"
     tab.reload()
     expect rows_in(tab, "at-risk")
       == ["{row} Closed on Tuesdays. The truck could next call on Wed, Mar 3"]
+  })
+}
+
+// Each of the ways that a drum can come to be on the list, or off it.
+type Fate = listed | added | goes_along | no_room | too_large | left_out | closed | on_todays_run
+
+// A known drum that's more urgent stands at the diner, and another at the bistro.
+fn bring_about(place: Town, id: Str, fate: Fate) {
+  Town { office, diner, bistro, .. } = place
+  _ = add_steady_drum(office, diner, "Alley", a_day: 20, days_ago: 19)
+  _ = add_steady_drum(office, bistro, "Yard", a_day: 20, days_ago: 18)
+  match fate {
+    :listed => {}
+    :added => office.send(Server.plan.choose(day(1), id, :add))
+    :goes_along => set_truck_size(office, 320)
+    :no_room => set_truck_size(office, 319)
+    :too_large => set_truck_size(office, 119)
+    :left_out => office.send(Server.plan.choose(day(1), id, :leave_out))
+    :closed => set_closed(office, diner, [:tuesday])
+    :on_todays_run => {
+      office.send(Server.plan.choose(day(1), id, :add))
+      sending.send_list(office)
+      move_clock(24h)
+    }
+  }
+}
+
+test "whatever becomes of an unknown drum, its row says so just if it was reported full"
+    with scenarios, test_tabs {
+  (fate, percent) = (each(Fate.all), each(100, 99))
+  play(() => {
+    place = Town()
+    id = add_drum(place.office, place.diner, "Brim", size: 120)
+    for (offset, seen) in [(-4, 100), (-3, 50), (-2, 100), (-1, percent)] {
+      _ = place.meg.send(level(id, offset, seen))
+    }
+
+    bring_about(place, id, fate)
+    tab = place.office.open_tab("/tomorrow")
+    rows = (rows_in(tab, "stops") + rows_in(tab, "at-risk")).filter(row => row.contains("Brim"))
+    expect rows.size == 1 and rows[0].contains(" | Unknown | Unknown | ")
+    expect rows[0].contains("Reported full on Feb 27") == (percent == 100)
+    expect tab.count(css("td .badge", text: "Reported full")) == if percent == 100 { 1 } else { 0 }
   })
 }
 
