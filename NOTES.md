@@ -97,6 +97,7 @@ The list
   is only on the list if it's added by hand or goes along. All take their whole size in the truck.
 - Such a full one is marked "Reported full" on every screen that has its badge, with its figures
   unknown. The Drums screen sorts and filters it with the full ones, by the day that it was found so.
+  On the next list's screen its row always says so, with that day, listed or not.
 - Drums that are added by hand get their room first. One is refused if those wouldn't all fit.
 - A choice by hand stays with its date. It doesn't follow the list to another day, and counts again
   if the list comes back to that one.

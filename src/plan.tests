@@ -90,7 +90,7 @@ test "a manager's report reaches the list while the dispatcher watches" with sce
       () => tab.is_visible("2 drums are left at risk: Diner, Soon; Bistro, Near."),
     )
     expect rows_in(tab, "stops")[1]
-      == "2 Diner New · 120 L | Unknown | Unknown | Found full on Mar 1, and counted as 120 L"
+      == "2 Diner New · 120 L | Unknown | Unknown | Reported full on Mar 1 Counted as 120 L"
   })
 }
 
@@ -133,7 +133,7 @@ test "an unknown drum that's full is as urgent as the day that it was first foun
     tab = office.open_tab("/tomorrow")
     expect rows_in(tab, "stops") == [
       "1 Bistro B · 200 L | For 5 days | 200 L | Fills by 20 L a day",
-      "2 Diner A · 200 L | Unknown | Unknown | Found full on Feb 25, and counted as 200 L",
+      "2 Diner A · 200 L | Unknown | Unknown | Reported full on Feb 25 Counted as 200 L",
     ]
     expect rows_in(tab, "at-risk")
       == ["Bistro C · 200 L | For 3 days | 200 L | No room on the truck"]

@@ -74,7 +74,9 @@ view PlanCell(next: Plan, row: Row, field: Str, is_stop: Bool) {
       <LevelBar liters={row.line.liters} size={drum.size}/>
     }
     "note" => <span class="muted">
-      if drum.urgency is :needs_reading and not is_stop {
+      if drum.found_full_on is some(day) {
+        <UrgencyBadge drum={drum}/> " on {locale.date(day, :month_and_day)} " <br/>
+      } else if drum.urgency is :needs_reading and not is_stop {
         <UrgencyBadge drum={drum}/> " " <br/>
       }
       {note(row.line, is_stop, is_along: next.proposal.along.has(drum.id))}
@@ -107,7 +109,7 @@ fn note(line: Line, is_stop: Bool, is_along: Bool) -> Text {
 
   match line.standing {
     :due | :added if not is_stop => "No room on the truck"
-    :due if line.drum.found_full_on is some(day) => "Found full on {locale.date(day, :month_and_day)}, and counted as {wording.liters(line.liters)}"
+    :due if line.drum.forecast is none => "Counted as {wording.liters(line.liters)}"
     :due => "Fills by {wording.filling_rate(line.drum)}"
     :added if line.drum.forecast is none => "Added, and counted as {wording.liters(line.liters)}"
     :added => "Added by hand"
