@@ -1,13 +1,13 @@
 // A restaurant's other drums go along with one that's on the list. Every drum gains 10 L a day.
 import test_tabs { BrowserTab, css }
-import server/scenarios { move_clock }
+import server/scenarios { TestClient, move_clock }
 import ./drums
 import ./main { play }
 import ./plan { outline, rows_in }
 import ./runs
 import ./sending { send_list }
 import ./town {
-  Town, add_drum, add_drum_holding, add_restaurant, day, pickup, set_closed, set_truck_size,
+  Town, add_drum, add_drum_holding, add_restaurant, day, level, pickup, set_closed, set_truck_size,
 }
 
 // Today the diner's Alley holds 150 L and its Spare 20 L, and the bistro's Yard holds 20 L.
@@ -154,6 +154,35 @@ test "a drum that goes along can't overfill the truck, and gives way to one that
     tab.click("Add Bistro, Yard")
     expect outline(office) == "March 2: Alley 160, Yard 30 | "
     expect rows_in(tab, "can-wait") == [no_room]
+  })
+}
+
+// Adds a 1,000 L drum that was last emptied on that day.
+fn add_tank(office: TestClient, restaurant_id: Str, label: Str, offset: Int) -> Text {
+  id = add_drum(office, restaurant_id, label, size: 1_000)
+  office.send(pickup(id, offset - 5, 0))
+  office.send(pickup(id, offset, 50))
+  id
+}
+
+// Tank and Vat fit when they're added. Then Tank is reported fuller, and the queue stops at Vat.
+test "a drum that could wait is only held back while one at risk ends up off the list"
+    with scenarios {
+  has_yard = each(false, true)
+  play(() => {
+    Town { office, meg, diner, bistro, .. } = Town()
+    set_truck_size(office, 1_000)
+    _ = add_drum_holding(office, diner, "Alley", 190)
+    _ = add_drum_holding(office, diner, "Spare", 20)
+    if has_yard { _ = add_drum_holding(office, bistro, "Yard", 190) }
+    (tank, vat) = (add_tank(office, diner, "Tank", -44), add_tank(office, bistro, "Vat", -39))
+    for id in [tank, vat] { office.send(Server.plan.choose(day(1), id, :add)) }
+    _ = meg.send(level(tank, 0, 60))
+    if has_yard {
+      expect outline(office) == "March 2: Alley 200, Tank 613 | Yard"
+    } else {
+      expect outline(office) == "March 2: Alley 200, Spare 30, Tank 613 | "
+    }
   })
 }
 
