@@ -164,6 +164,14 @@ pub spec fn wastes_no_drive(db: State, today: Date, proposal: Proposal) -> Bool 
   }
 }
 
+// When no drum is left at risk, the truck never leaves one that could have gone along and would fit.
+pub spec fn wastes_no_room(truck_size: TruckSize, proposal: Proposal) -> Bool {
+  load = proposal.stops.sum(stop => Int(stop.liters))
+  not proposal.at_risk.is_empty() or every line in proposal.unknown + proposal.can_wait {
+    if proposal.along.has(line.drum.id) { load + line.liters > truck_size }
+  }
+}
+
 // A drum that's left out by hand is never listed. Nor is one that today's truck is still to empty,
 // unless it was added by hand.
 pub spec fn overrules_nobody(db: State, today: Date, proposal: Proposal) -> Bool {
@@ -216,6 +224,7 @@ pub proof fn rules_prevent_harm(db: State, today: Date, list_day: Date, proposal
   claim forgets_no_drum(today, proposal)
   claim puts_risk_first(db, today, proposal)
   claim wastes_no_drive(db, today, proposal)
+  claim wastes_no_room(db.settings.truck_size, proposal)
   claim overrules_nobody(db, today, proposal)
 
   prove every line in proposal.at_risk { not proposal.stops.has(line) }

@@ -142,7 +142,7 @@ test "every drum is in exactly one list" (
 type Place = diner | bistro | cafe
 type Tens = Int where 0 <= it <= 20
 type Days = Int where 0 <= it <= 6
-type Kind = due | added | left_out | on_todays_run | too_empty | unknown
+type Kind = due | added | left_out | on_todays_run | too_empty | unknown | needs_reading
 type SmallTruck = Int where 50 <= it <= 900
 
 fn sample(id: Str, place: Place, kind: Kind, tens: Tens, days: Days) -> Line {
@@ -152,6 +152,8 @@ fn sample(id: Str, place: Place, kind: Kind, tens: Tens, days: Days) -> Line {
     :left_out => drum(id, 10 * tens, days, :left_out)
     :too_empty => drum(id, 2 * tens, 4 + days, :too_empty)
     :unknown => Line(unknown_drum(id), :unknown)
+    :needs_reading =>
+      Line(Status { ..unknown_drum(id), size: 10 + 9 * tens, urgency: :needs_reading }, :unknown)
     :on_todays_run => {
       known = drum(id, 10 * tens, days).drum
       Line(Status { ..known, truck_due: known.as_of }, :on_todays_run)
@@ -166,23 +168,24 @@ fn model_stops(truck_size: TruckSize, lines: [Line]) -> List<Line> {
     (line.standing is not :added, line.drum.forecast?.full_on.day_number() else 99, -line.liters)
   })
 
-  var stops = List<Line>(), has_stopped = false, is_risk_left = false
-  for line in in_turn {
-    if line.standing is not :due | :added or line.liters > truck_size { continue }
-    if total(stops) + line.liters > truck_size { has_stopped = true }
-    if not has_stopped {
-      stops.push(line)
-    } else if line.drum.urgency is :at_risk {
-      is_risk_left = true
-    }
+  queue = in_turn.filter(line => line.standing is :due | :added and line.liters <= truck_size)
+  var stops = List<Line>()
+  for line in queue {
+    if total(stops) + line.liters > truck_size { break }
+    stops.push(line)
   }
 
-  for line in in_turn {
-    if stops.has(line) or line.standing is :left_out | :on_todays_run { continue }
-    if line.drum.on_list_day is some(liters) and liters < 20 { continue }
-    if is_risk_left and line.drum.urgency is not :at_risk { continue }
-    is_there = stops.any(stop => stop.drum.restaurant_id == line.drum.restaurant_id)
-    if is_there and total(stops) + line.liters <= truck_size { stops.push(line) }
+  // Drums at risk are tried first if the queue stopped short of one, and then all of them are.
+  for is_for_risk in [true, false] {
+    is_risk_left = queue.any(line => line.drum.urgency is :at_risk and not stops.has(line))
+    if is_risk_left != is_for_risk { continue }
+    for line in in_turn {
+      if stops.has(line) or line.standing is :left_out | :on_todays_run { continue }
+      if line.drum.on_list_day is some(liters) and liters < 20 { continue }
+      if is_for_risk and line.drum.urgency is not :at_risk | :needs_reading { continue }
+      is_there = stops.any(stop => stop.drum.restaurant_id == line.drum.restaurant_id)
+      if is_there and total(stops) + line.liters <= truck_size { stops.push(line) }
+    }
   }
 
   stops

@@ -86,17 +86,17 @@ pub spec fn is_pressing(line: Line) -> Bool {
   line.drum.urgency is not :filling | :unknown | :retired
 }
 
-// A drum that isn't at risk is held back while one that is waits for room.
-spec fn is_held_back(line: Line, truck_size: TruckSize, lines: [Line], own: [Line]) -> Bool {
+// A drum that isn't at risk is held back while a queued one that is ends up off the list.
+spec fn is_held_back(line: Line, truck_size: TruckSize, lines: [Line], stops: [Line]) -> Bool {
   not is_pressing(line)
-    and any other in lines { is_pressing(other) and is_waiting(other, truck_size, own) }
+    and any other in lines { is_pressing(other) and is_waiting(other, truck_size, stops) }
 }
 
 // A drum that goes along is listed unless it's held back, or too much for the room that's left.
 pub spec fn shares_the_room(truck_size: TruckSize, lines: [Line], proposal: Proposal) -> Bool {
   every line in lines {
     if proposal.along.has(line.drum.id) {
-      if is_held_back(line, truck_size, lines, own_stops(proposal)) {
+      if is_held_back(line, truck_size, lines, proposal.stops) {
         not proposal.stops.has(line)
       } else {
         proposal.stops.has(line)
