@@ -125,8 +125,9 @@ Going along
   retired, left out by hand or still to come on today's run doesn't.
 - That includes a drum that's worth a stop, but that the queue stopped short of.
 - They share the room that the queue leaves, in the queue's order. One that doesn't fit is passed
-  over, and the next is tried. While a queued drum that's at risk has no room, only drums that are at
-  risk go along.
+  over, and the next is tried.
+- If the queue stopped short of a drum at risk, drums at risk go along first. The others only share
+  what's then left if no queued drum at risk is still off the list.
 - Such a drum has its place on the list by its urgency, so it can come before the one that it goes
   with. Its note says that it goes along, or that there was no room to. Once the list is sent, it's an
   ordinary stop.

@@ -164,7 +164,8 @@ pub spec fn wastes_no_drive(db: State, today: Date, proposal: Proposal) -> Bool 
   }
 }
 
-// When no drum is left at risk, the truck never leaves one that could have gone along and would fit.
+// When no drum is left at risk, the truck never leaves one that could have gone along and would
+// fit.
 pub spec fn wastes_no_room(truck_size: TruckSize, proposal: Proposal) -> Bool {
   load = proposal.stops.sum(stop => Int(stop.liters))
   not proposal.at_risk.is_empty() or every line in proposal.unknown + proposal.can_wait {

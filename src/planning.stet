@@ -64,19 +64,12 @@ pub fn propose(truck_size: TruckSize, lines: [Line]) -> Proposal {
   (own, rest) = split_queue(truck_size, lines)
   prove (own + rest).all_distinct(line => line.drum.id)
   along = those_along(own, rest)
-
-  // The truck takes nothing that could wait while it has no room for a drum that's at risk.
-  is_risk_waiting = rest.any(line => is_queued(line, truck_size) and is_at_risk(line))
-  prove is_risk_waiting
-    == any line in lines { is_pressing(line) and is_waiting(line, truck_size, own) }
-
-  offered = along.filter(line => is_at_risk(line) or not is_risk_waiting).sorted_by(place_in_queue)
-  prove offered.all_distinct(line => line.drum.id)
+  waiting = rest.filter(line => is_queued(line, truck_size) and is_at_risk(line))
   prove every line in lines {
-    offered.has(line) == (along.has(line) and (is_at_risk(line) or not is_risk_waiting))
+    waiting.has(line) == (is_pressing(line) and is_waiting(line, truck_size, own))
   }
 
-  taken = those_that_fit(truck_size - total(own), offered)
+  taken = share_room(truck_size - total(own), along, waiting)
   left = without(rest, taken)
   proposal = Proposal(own[..] + taken[..], left, along)
   prove is_permutation(own + taken + left, lines)
@@ -84,7 +77,8 @@ pub fn propose(truck_size: TruckSize, lines: [Line]) -> Proposal {
   proof planning_spec.queue_is_kept(truck_size, lines, own, taken, proposal)
   prove every line in lines { proposal.along.has(line.drum.id) == along.has(line) }
   prove every line in lines { along.has(line) == goes_along(line, own) }
-  prove every line in along { proposal.stops.has(line) == taken.has(line) }
+  prove every line in waiting { lines.has(line) }
+  proof planning_spec.room_is_shared(truck_size, lines, own, waiting, taken, proposal)
   proposal
 }
 
@@ -152,6 +146,33 @@ fn those_along(own: [Line], rest: [Line]) -> List<Line> {
 
   visited = Set.of(own.map(line => line.drum.restaurant_id))
   rest.filter(line => visited.has(line.drum.restaurant_id) and can_go_along(line))
+}
+
+// Returns the drums that go along and get room. `waiting` are those at risk that the queue stopped
+// short of. The truck takes nothing that could wait unless all of those go along.
+fn share_room(room: Int, along: [Line], waiting: [Line]) -> List<Line> {
+  proved require room >= 0 and along.all_distinct(line => line.drum.id)
+  proved require every line in waiting {
+    is_at_risk(line) and every other in along { other.drum.id != line.drum.id or other == line }
+  }
+
+  claim total(result) <= room and result.all_distinct(line => line.drum.id)
+  claim every line in result { along.has(line) }
+  claim every line in along {
+    if not is_at_risk(line) and any other in waiting { not result.has(other) } {
+      not result.has(line)
+    } else {
+      result.has(line) or total(result) + line.liters > room
+    }
+  }
+
+  offered = along.sorted_by(place_in_queue)
+  if waiting.is_empty() { return those_that_fit(room, offered) }
+  first = those_that_fit(room, offered.filter(is_at_risk))
+  ids = ids_of(first)
+  if waiting.any(line => not ids.has(line.drum.id)) { return first }
+  prove every line in waiting { first.has(line) }
+  first + those_that_fit(room - total(first), offered.filter(line => not is_at_risk(line)))
 }
 
 fn without(lines: [Line], taken: [Line]) -> List<Line> {

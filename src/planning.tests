@@ -125,6 +125,21 @@ test "while a drum at risk has no room, only those at risk go along" {
   expect outcome(199, lines) == "as|b||"  // No list would have room for that one.
 }
 
+test "once those at risk have all gone along, the others share what's left" {
+  lines = [
+    drum("a", 100, 8, :added),
+    drum("v", 250, 9, :added),
+    drum("r", 100, 1).beside("a"),
+    drum("s", 30, 18, :too_empty).beside("a"),
+  ]
+  expect outcome(250, lines) == "ras|||v"
+
+  // One that needs a reading is last in the queue, but it's at risk.
+  unread = Line(Status { ..unknown_drum("u"), size: 50, urgency: :needs_reading }, :unknown)
+  expect outcome(279, lines + [unread.beside("a")]) == "rau|||vs"
+  expect outcome(280, lines + [unread.beside("a")]) == "rasu|||v"
+}
+
 test "every drum is in exactly one list" (
   truck_size: TruckSize,
   drums: List<(Liters, i8, Standing)>,

@@ -135,3 +135,39 @@ pub proof fn queue_is_kept(
 
   prove identical((own + taken).filter(stop => not proposal.along.has(stop.drum.id)), own)
 }
+
+// `waiting` are the drums at risk that the queue stopped short of, and `taken` those that went
+// along.
+pub proof fn room_is_shared(
+  truck_size: TruckSize,
+  lines: [Line],
+  own: [Line],
+  waiting: [Line],
+  taken: [Line],
+  proposal: Proposal,
+) {
+  spec is_risk_left = any line in waiting { not taken.has(line) }
+
+  require is_permutation(proposal.stops, own + taken)
+  require every line in waiting { lines.has(line) }
+  require every line in lines {
+    waiting.has(line) == (is_pressing(line) and is_waiting(line, truck_size, own))
+  }
+
+  require every line in lines {
+    if proposal.along.has(line.drum.id) {
+      not own.has(line)
+        and if is_risk_left and not is_pressing(line) {
+          not taken.has(line)
+        } else {
+          taken.has(line) or proposal.stops.sum(stop => Int(stop.liters)) + line.liters > truck_size
+        }
+    }
+  }
+
+  claim shares_the_room(truck_size, lines, proposal)
+
+  prove every line in lines {
+    proposal.stops.has(line) == (own.has(line) or taken.has(line))
+  }
+}
