@@ -186,6 +186,35 @@ test "a drum that could wait is only held back while one at risk ends up off the
   })
 }
 
+const waits_behind = "Waits behind a drum that doesn't fit"
+
+test "a drum that would fit is said to wait, and not to have no room" with scenarios, test_tabs {
+  (spare_holds, truck_size) = each((100, 390), (20, 390), (20, 230), (20, 229))
+  play(() => {
+    Town { office, diner, bistro, .. } = Town()
+    set_truck_size(office, truck_size)
+    _ = add_drum_holding(office, diner, "Alley", 200)
+    _ = add_drum_holding(office, diner, "Spare", spare_holds)
+    _ = add_drum_holding(office, bistro, "Yard", 190)
+    small = add_drum(office, add_restaurant(office, "Cafe"), "Small", size: 120)
+    for (offset, pumped) in [(-16, 0), (-11, 50)] { office.send(pickup(small, offset, pumped)) }
+
+    tab = office.open_tab("/tomorrow")
+    expect outline(office) == "March 2: Alley 200 | Yard, Small"
+    expect tab.texts(css(".stats dd"))[2] == "{truck_size - 200} L"
+    small_note = if truck_size == 390 { waits_behind } else { "No room on the truck" }
+    expect rows_in(tab, "at-risk") == [
+      "Bistro Yard · 200 L | Tomorrow | 200 L | No room on the truck",
+      "Cafe Small · 120 L | Tomorrow | 120 L | {small_note}",
+    ]
+
+    spare_note = if truck_size == 229 { "No room to go along" } else { waits_behind }
+    expect rows_in(tab, "can-wait") == [
+      "Diner Spare · 200 L | In {20 - spare_holds / 10} days | {spare_holds + 10} L | {spare_note}",
+    ]
+  })
+}
+
 // Gives each stop's name, and the line that names the other drums there.
 fn stops_in(tab: BrowserTab) -> List<Text> { tab.texts(css(".stop :is(h3, .also-here)")) }
 
