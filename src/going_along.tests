@@ -215,6 +215,43 @@ test "a drum that would fit is said to wait, and not to have no room" with scena
   })
 }
 
+type Tens = Int where 2 <= it <= 20
+type SmallTruck = Int where 200 <= it <= 500
+
+// A drum is at the diner or the bistro. It holds that many tens of liters, or it's unknown and
+// that's its size. One is always about to overflow at the cafe, so the queue tends to stop.
+test "a note says that there's no room just when a drum needs more than there is to spare" (
+  truck_size: SmallTruck,
+  drums: [(Bool, Bool, Tens); 6],
+) with scenarios, test_tabs {
+  set_time_limit(2m)
+  play(() => {
+    Town { office, diner, bistro, .. } = Town()
+    set_truck_size(office, truck_size)
+    _ = add_drum_holding(office, diner, "Alley", 200)
+    _ = add_drum_holding(office, add_restaurant(office, "Cafe"), "Yard", 190)
+    for i, (is_at_diner, is_known, tens) in drums {
+      place = if is_at_diner { diner } else { bistro }
+      _ = if is_known {
+        add_drum_holding(office, place, "Drum {i}", 10 * tens)
+      } else {
+        add_drum(office, place, "Drum {i}", size: 10 * tens)
+      }
+    }
+
+    proposal = copy office.send(Server.plan.tomorrow()).proposal
+    room = truck_size - proposal.stops.sum(stop => Int(stop.liters))
+    tab = office.open_tab("/tomorrow")
+    expect tab.texts(css(".stats dd"))[2] == "{room} L"
+    rows = rows_in(tab, "at-risk") + rows_in(tab, "unknown") + rows_in(tab, "can-wait")
+    for i, line in proposal.at_risk + proposal.unknown + proposal.can_wait {
+      is_wanted = line.standing is :due or proposal.along.has(line.drum.id)
+      expect rows[i].contains("No room") == (is_wanted and line.liters > room)
+      expect rows[i].contains(waits_behind) == (is_wanted and line.liters <= room)
+    }
+  })
+}
+
 // Gives each stop's name, and the line that names the other drums there.
 fn stops_in(tab: BrowserTab) -> List<Text> { tab.texts(css(".stop :is(h3, .also-here)")) }
 
