@@ -84,6 +84,8 @@ The list
 - A drum takes the room that it's estimated to need on the list's day.
 - The queue for the truck stops at the first drum that doesn't fit. After that, drums only go along.
   The dispatcher can add a smaller one by hand.
+- A note only says that there's no room for a drum if it needs more than the room to spare. Otherwise
+  it says "Waits behind a drum that doesn't fit", whether the drum is queued or would go along.
 - A drum that's under a quarter full on the list's day isn't worth a stop, unless it's at risk. The
   dispatcher can change that share, even to 0.
 - A known drum is at risk if the day that it's full, less its gap, is within the days of warning.
@@ -129,8 +131,8 @@ Going along
 - If the queue stopped short of a drum at risk, drums at risk go along first. The others only share
   what's then left if no queued drum at risk is still off the list.
 - Such a drum has its place on the list by its urgency, so it can come before the one that it goes
-  with. Its note says that it goes along, or that there was no room to. Once the list is sent, it's an
-  ordinary stop.
+  with. Its note says that it goes along, or why it can't. Once the list is sent, it's an ordinary
+  stop.
 - A driver's stop names its restaurant's other drums on that run, in the run's order, even those that
   have since been pumped, skipped or retired.
 

@@ -8,7 +8,8 @@ import ./access
 import ./plan_spec {
   are_right, follows_the_queue, forgets_no_drum, has_every_drum, is_dispatcher, is_in_use,
   lets_none_overflow_unseen, meets_no_locked_door, names_those_at_risk, overlooks_no_full_drum,
-  overrules_nobody, puts_risk_first, takes_others_along, wastes_no_drive, wastes_no_room,
+  overrules_nobody, puts_risk_first, takes_others_along, waits_behind_one_too_large,
+  wastes_no_drive, wastes_no_room,
 }
 import ./planning { Line, Proposal, Standing }
 import ./planning_spec { all_lines }
@@ -37,6 +38,10 @@ export query tomorrow(staff: Staff, db: State, now: Now) -> Plan {
   claim if succeeds { puts_risk_first(db, db.today(now), result.proposal) }
   claim if succeeds { wastes_no_drive(db, db.today(now), result.proposal) }
   claim if succeeds { wastes_no_room(db.settings.truck_size, result.proposal) }
+  claim if succeeds {
+    waits_behind_one_too_large(db.settings.truck_size, result.proposal)
+  }
+
   claim if succeeds { overrules_nobody(db, db.today(now), result.proposal) }
 
   (today, day) = (db.today(now), db.list_day(now))
@@ -45,6 +50,7 @@ export query tomorrow(staff: Staff, db: State, now: Now) -> Plan {
   proposal = planning.propose(truck_size, lines)
   proof plan_spec.order_is_ignored(db, today, lines, proposal)
   proof plan_spec.rules_prevent_harm(db, today, day, proposal)
+  proof plan_spec.queue_explains_the_wait(truck_size, proposal)
   Plan { today, day, truck_size, warning_days: db.settings.warning_days, proposal }
 }
 

@@ -36,8 +36,8 @@ test "the list stops at the truck's capacity, and names what it leaves" with sce
     ]
     expect rows_in(tab, "unknown").is_empty()
     expect rows_in(tab, "can-wait") == [
-      "Diner Slow · 200 L | In 31 days | 50 L | No room on the truck",
-      "Bistro Low · 200 L | In 32 days | 45 L | No room to go along",
+      "Diner Slow · 200 L | In 31 days | 50 L | Waits behind a drum that doesn't fit",
+      "Bistro Low · 200 L | In 32 days | 45 L | Waits behind a drum that doesn't fit",
     ]
     expect tab.is_visible("2 drums are left at risk: Bistro, Near; Diner, New.")
     expect tab.texts(css(".stats dd")) == ["390 L", "from 2 drums", "110 L", "of 500 L"]

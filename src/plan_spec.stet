@@ -173,6 +173,20 @@ pub spec fn wastes_no_room(truck_size: TruckSize, proposal: Proposal) -> Bool {
   }
 }
 
+// The screen says that a drum that's wanted, and would fit, waits behind one that doesn't. There
+// always is such a one in the queue.
+pub spec fn waits_behind_one_too_large(truck_size: TruckSize, proposal: Proposal) -> Bool {
+  room = truck_size - proposal.stops.sum(stop => Int(stop.liters))
+  every line in all_lines(proposal) {
+    is_wanted = line.standing is :due | :added or proposal.along.has(line.drum.id)
+    if is_wanted and not proposal.stops.has(line) and line.liters <= room {
+      any other in all_lines(proposal) {
+        planning_spec.is_waiting(other, truck_size, proposal.stops) and other.liters > room
+      }
+    }
+  }
+}
+
 // A drum that's left out by hand is never listed. Nor is one that today's truck is still to empty,
 // unless it was added by hand.
 pub spec fn overrules_nobody(db: State, today: Date, proposal: Proposal) -> Bool {
@@ -205,6 +219,20 @@ pub proof fn order_is_ignored(db: State, today: Date, lines: [Line], proposal: P
   claim every line in shown { lines.has(line) }
 
   permutation_has_same_items(shown, lines)
+}
+
+pub proof fn queue_explains_the_wait(truck_size: TruckSize, proposal: Proposal) {
+  spec lines = all_lines(proposal)
+  spec own = own_stops(proposal)
+
+  require next_does_not_fit(truck_size, lines, own) and shares_the_room(truck_size, lines, proposal)
+  require proposal.stops.sum(stop => Int(stop.liters)) <= truck_size
+  claim waits_behind_one_too_large(truck_size, proposal)
+
+  prove every stop in proposal.stops {
+    own.has(stop) or own.sum(it => Int(it.liters)) + stop.liters <= proposal.stops.sum(it => Int(it.liters))
+  }
+  prove own.sum(it => Int(it.liters)) <= proposal.stops.sum(it => Int(it.liters))
 }
 
 pub proof fn rules_prevent_harm(db: State, today: Date, list_day: Date, proposal: Proposal) {

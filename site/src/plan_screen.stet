@@ -75,7 +75,7 @@ view Load(next: Plan) {
       </div>
       <div>
         <dt>"Room to spare"</dt>
-        <dd>{wording.liters(next.truck_size - @load)}</dd>
+        <dd>{wording.liters(plan_table.room_to_spare(next))}</dd>
         <dd>"of {wording.liters(next.truck_size)}"</dd>
       </div>
     </dl>

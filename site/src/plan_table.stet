@@ -79,7 +79,7 @@ view PlanCell(next: Plan, row: Row, field: Str, is_stop: Bool) {
       } else if drum.urgency is :needs_reading and not is_stop {
         <UrgencyBadge drum={drum}/> " " <br/>
       }
-      {note(row.line, is_stop, is_along: next.proposal.along.has(drum.id))}
+      {note(next, row.line, is_stop)}
       if is_at_risk_by_gap(next, drum) and row.line.standing is not :closed {
         ". {next_call(drum)}"
       }
@@ -98,7 +98,12 @@ fn is_at_risk_by_gap(next: Plan, drum: Status) -> Bool {
   drum.urgency is :at_risk and known.full_on > last_day_of_warning(next)
 }
 
-fn note(line: Line, is_stop: Bool, is_along: Bool) -> Text {
+pub fn room_to_spare(next: Plan) -> Int {
+  next.truck_size - next.proposal.stops.sum(stop => Int(stop.liters))
+}
+
+fn note(next: Plan, line: Line, is_stop: Bool) -> Text {
+  is_along = next.proposal.along.has(line.drum.id)
   if is_along and is_stop {
     if line.drum.forecast is none {
       return "Goes along, and counted as {wording.liters(line.liters)}"
@@ -108,7 +113,7 @@ fn note(line: Line, is_stop: Bool, is_along: Bool) -> Text {
   }
 
   match line.standing {
-    :due | :added if not is_stop => "No room on the truck"
+    :due | :added if not is_stop => why_left(next, line, "No room on the truck")
     :due if line.drum.forecast is none => "Counted as {wording.liters(line.liters)}"
     :due => "Fills by {wording.filling_rate(line.drum)}"
     :added if line.drum.forecast is none => "Added, and counted as {wording.liters(line.liters)}"
@@ -118,11 +123,15 @@ fn note(line: Line, is_stop: Bool, is_along: Bool) -> Text {
     :closed => closed_note(line.drum)
     :left_out => "Left out by hand"
     :on_todays_run => "Still on today's run"
-    :too_empty if is_along => "No room to go along"
+    :too_empty if is_along => why_left(next, line, "No room to go along")
     :too_empty => "Not worth a stop yet"
-    :unknown if is_along => "{wording.latest_reading(line.drum)}. No room to go along"
+    :unknown if is_along => "{wording.latest_reading(line.drum)}. {why_left(next, line, "No room to go along")}"
     :unknown => wording.latest_reading(line.drum)
   }
+}
+
+fn why_left(next: Plan, line: Line, no_room: Str) -> Text {
+  if line.liters <= room_to_spare(next) { "Waits behind a drum that doesn't fit" } else { no_room }
 }
 
 fn closed_note(drum: Status) -> Text {
