@@ -3,12 +3,9 @@
 ## Open questions
 Each says what the app does for now.
 
-- **Should a drum that goes along push another restaurant's drum off a full truck?** It doesn't. It
-  only gets the room that the list leaves, and stays off if it doesn't fit there, since the list
-  never exceeds the truck's capacity.
-- **Should a drum that could wait go along while one at risk is left for want of room?** It doesn't,
-  even if it would fit, since the truck never takes oil that could wait while it passes over a drum
-  that's about to overflow. So on such a day little goes along. The dispatcher can add it by hand.
+- **Should a time zone also be refused if a drum was put back in use on a date that hasn't come
+  there?** It isn't, since only levels and pickups refuse one. That drum's entries then don't count
+  until that date, and are marked so. Meanwhile it's named as needing a reading.
 
 ## Rules that must always hold
 1. The proposed drums' estimated contents on the list's day never exceed the truck's capacity, with
@@ -127,9 +124,10 @@ Going along
   retired, left out by hand or still to come on today's run doesn't.
 - That includes a drum that's worth a stop, but that the queue stopped short of.
 - They share the room that the queue leaves, in the queue's order. One that doesn't fit is passed
-  over, and the next is tried.
+  over, and the next is tried. None pushes another restaurant's drum off a full truck.
 - If the queue stopped short of a drum at risk, drums at risk go along first. The others only share
-  what's then left if no queued drum at risk is still off the list.
+  what's then left if no queued drum at risk is still off the list. Otherwise they stay off even if
+  they would fit, though the dispatcher can add one by hand.
 - Such a drum has its place on the list by its urgency, so it can come before the one that it goes
   with. Its note says that it goes along, or why it can't. Once the list is sent, it's an ordinary
   stop.

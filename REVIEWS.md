@@ -1,4 +1,5 @@
 # Reviews
+Each review describes the commit that it names. Bugs 1 and 2 have since been fixed, and so have cases 1, 9, 13, 14 and 17. The owner has made case 8 a rule.
 
 ## January 8, 2027, at 96fb0f9
 One small bug was found. Nothing lost data, overfilled the truck, left a drum at risk unnamed or showed a manager another restaurant.
