@@ -424,7 +424,28 @@ test "whatever a drum's levels are, a report of full is harmless when the latest
   play(() => {
     place = Town()
     id = add_drum_read_ahead(place, ahead, newest, percents.map(percent => Int(percent)))
-    expect_no_less_urgent(place.meg, id, () => { _ = place.meg.send(level(id, 0, 100)) })
+    if ahead < 100 {
+      expect_no_less_urgent(place.meg, id, () => { _ = place.meg.send(level(id, 0, 100)) })
+      return
+    }
+
+    // The report shows that it filled a day sooner, which can leave too few days for a rate.
+    before = day_full(place.meg.send(Server.status.one(id))) else panic("it was last seen full")
+    _ = place.meg.send(level(id, 0, 100))
+    expect day_full(place.meg.send(Server.status.one(id))) is some(after) and after <= before
+  })
+}
+
+test "a drum that's full ahead, and then reported full today, keeps its place though it's unknown"
+    with scenarios {
+  play(() => {
+    place = Town()
+    id = add_drum_read_ahead(place, 100, -1, [1] + List.filled(31, 0))
+    expect outlook(place.meg, id) == (200, 3, 200, 0)
+    _ = place.meg.send(level(id, 0, 100))
+    drum = place.meg.send(Server.status.one(id))
+    expect drum.forecast is none and drum.found_full_on == day(0)
+    expect plan.outline(place.office) == "March 2: Alley 200 | "
   })
 }
 
