@@ -227,11 +227,14 @@ pub proof fn queue_explains_the_wait(truck_size: TruckSize, proposal: Proposal) 
 
   require next_does_not_fit(truck_size, lines, own) and shares_the_room(truck_size, lines, proposal)
   require proposal.stops.sum(stop => Int(stop.liters)) <= truck_size
+
   claim waits_behind_one_too_large(truck_size, proposal)
 
   prove every stop in proposal.stops {
-    own.has(stop) or own.sum(it => Int(it.liters)) + stop.liters <= proposal.stops.sum(it => Int(it.liters))
+    own.has(stop)
+      or own.sum(it => Int(it.liters)) + stop.liters <= proposal.stops.sum(it => Int(it.liters))
   }
+
   prove own.sum(it => Int(it.liters)) <= proposal.stops.sum(it => Int(it.liters))
 }
 

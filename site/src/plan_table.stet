@@ -125,7 +125,8 @@ fn note(next: Plan, line: Line, is_stop: Bool) -> Text {
     :on_todays_run => "Still on today's run"
     :too_empty if is_along => why_left(next, line, "No room to go along")
     :too_empty => "Not worth a stop yet"
-    :unknown if is_along => "{wording.latest_reading(line.drum)}. {why_left(next, line, "No room to go along")}"
+    :unknown if is_along =>
+      "{wording.latest_reading(line.drum)}. {why_left(next, line, "No room to go along")}"
     :unknown => wording.latest_reading(line.drum)
   }
 }
