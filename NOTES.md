@@ -1,12 +1,5 @@
 # Notes
 
-## Open questions
-Each says what the app does for now.
-
-- **Should a time zone also be refused if a drum was put back in use on a date that hasn't come
-  there?** It isn't, since only levels and pickups refuse one. That drum's entries then don't count
-  until that date, and are marked so. Meanwhile it's named as needing a reading.
-
 ## Rules that must always hold
 1. The proposed drums' estimated contents on the list's day never exceed the truck's capacity, with
    an unknown drum counted as full. Nor do those of a list when it's sent to the drivers.
@@ -37,116 +30,106 @@ Each says what the app does for now.
 
 ## Other rules
 Estimates
-- Amounts are whole liters, and days go by the time zone in the settings, which starts as UTC.
-- The five latest pickups are learned from, and the 30 latest levels that count.
-  Pickups that left the drum full, and reports that it's full now, are in addition to those.
-- A stretch is the time from one pickup to the next, or up to the latest level that counts. That one
-  starts at the lowest reading since the latest pickup, counting what that pickup left, or with no
-  pickup at the lowest level. On a tie it's the latest. The time before adds neither oil nor days.
-- The rate is the oil gained in the stretches, over their days. If a pickup finds the drum full
-  (pumped and left come to its size or more), the stretch that it ends counts for half its days,
-  rounded up. One that ends in a level is never halved. "Learned over" gives the days as counted.
-- A stretch that shows no new oil, or a loss, adds neither oil nor days. The drum still fills on from
-  its latest reading. Enough history is three days in all, before any halving, in the other stretches.
-- A level that's dated on a pickup's day counts as before it, and its author is told so. If the drum
-  fills again that day, it has to be reported again the next.
-- A level from before the latest pickup doesn't teach the rate. So a drum that was known only from
-  its levels is unknown again after its first pickup, until its next reading.
-- Of two levels for one day, the one entered last counts.
-- Finding a drum full doesn't count if it was already seen or estimated to be full by that day, so
-  it moves neither the rate nor the day that the drum filled. But a pickup that leaves it full
-  still overtakes the levels before it, and so can put that day off. That goes for an unknown drum's
-  place in the queue too.
-- A reading that an earlier release's change of time zone left in the future is taken as today's
-  level. One that's dated today is then in addition to the 30. If the later one has room, today's
-  isn't taken as the lowest either, since correcting it to full would make the drum less urgent.
+- Amounts are whole liters. A reading is a reported level, or what a pickup left.
+- The five latest pickups are learned from, and the 30 latest levels that count. Pickups that left
+  the drum full, and reports that it's still full, are in addition to those.
+- A level only counts if it's dated after the latest pickup's day, and its author is told if it
+  isn't. So a drum that was known only from its levels is unknown after its first pickup, until its
+  next reading. Of two levels for one day, the one entered last counts.
+- A stretch is the time from one pickup to the next, or up to the latest level from the lowest
+  reading since the latest pickup, counting what that pickup left. With no pickup it's from the
+  lowest level, and on a tie from the latest.
+- The rate is the oil gained over the days, in the stretches that show new oil. Enough history is
+  three days in all in those. The drum fills on from its latest reading.
+- A pickup finds a drum full if what's pumped and left come to its size or more. The stretch that it
+  ends then counts for half its days, rounded up, in the rate and in "Learned over", but counts
+  whole toward enough history.
+- Finding a drum full doesn't count if it was already seen or estimated to be full by that day. But
+  a pickup that leaves it full overtakes the levels before it, and so can put off the day that it
+  filled, whether it's known or not.
+- A reading that's dated ahead, as an earlier release's change of time zone could leave it, is taken
+  as today's. A level that's dated today is then in addition to the 30, and is left out if a later
+  one has room.
 
 The calendar
+- Days go by the time zone in the settings, which starts as UTC.
 - The truck can call at a restaurant on a working weekday that's neither a day off nor closed there.
   At first it works all seven, and no restaurant closes.
 - A day off is from tomorrow to 365 days ahead, and can be removed until it comes.
-- A change is refused if it leaves no working weekday, or a restaurant with no weekday to call on,
-  which it names. That goes for a restaurant with no drums, and for the demo's.
+- A change is refused if it leaves no working weekday, or any restaurant with no weekday to call on,
+  which it names.
 - The list's day is the first day after today that the truck works. A restaurant's gap is the number
   of days in a row, starting the day after that, on which the truck can't call there.
-- From when a list is sent until its day begins, a change is refused if it would move that day, or
-  close one of the list's restaurants on it, even one whose drum has since been retired.
-- Pickups and levels can be recorded for a day on which the truck can't call.
+- A time zone in which it's another day is refused until the next list has been taken back. If that
+  day is earlier, it's also refused while any run that has begun, or any level or pickup that isn't
+  struck out, is dated after it. That includes a retired drum's entries, and those that no longer
+  count, and the refusal names their latest date. The day that a drum was put back in use refuses no
+  zone. Until that day has come again, the drum needs a reading, and its new entries don't count.
 
 The list
-- There's one truck, which makes one run on a day that it works. Every driver sees that run, from
-  when it's sent. Screens give its weekday and date, and say "tomorrow" only when it is.
-- A drum is as urgent as the day that it's full, less its gap. On a tie, the one with more oil gets
-  room first. Screens show the true day that it's full.
-- A drum takes the room that it's estimated to need on the list's day.
-- The queue for the truck stops at the first drum that doesn't fit. After that, drums only go along.
-  The dispatcher can add a smaller one by hand.
-- A note only says that there's no room for a drum if it needs more than the room to spare. Otherwise
-  it says "Waits behind a drum that doesn't fit", whether the drum is queued or would go along.
-- A drum that's under a quarter full on the list's day isn't worth a stop, unless it's at risk. The
-  dispatcher can change that share, even to 0.
-- A known drum is at risk if the day that it's full, less its gap, is within the days of warning.
-  Those start at 3, and count from the eve of the list's day. If only its gap puts it at risk, the
-  dispatcher is told when the truck could next call.
+- There's one truck, which makes one run on a day that it works. Screens give a run's weekday and
+  date, and say "tomorrow" only when it is.
+- A drum is due on the day that it's full, less its gap. An unknown one whose latest reading is full
+  goes by the day that it was first found so since it last had room. Any other unknown one is last.
+- A known drum is at risk if it's due within the days of warning. Those start at 3, and count from
+  the eve of the list's day. If only its gap puts it at risk, the dispatcher is told when the truck
+  could next call.
 - An unknown drum is at risk if its latest reading was at least three quarters full. Any other is at
-  risk, as "Needs a reading", if it has no reading or its latest is 14 days old or more today. That
-  doesn't propose it.
-- An unknown drum whose latest reading is full is proposed like any full drum, and is as urgent as
-  the day that it was first found full since it last had room, less its gap. Any other unknown drum
-  is only on the list if it's added by hand or goes along. All take their whole size in the truck.
-- Such a full one is marked "Reported full" on every screen that has its badge, with its figures
-  unknown. The Drums screen sorts and filters it with the full ones, by the day that it was found so.
-  On the next list's screen its row always says so, with that day, listed or not.
-- Drums that are added by hand get their room first. One is refused if those wouldn't all fit.
-- A choice by hand stays with its date. It doesn't follow the list to another day, and counts again
-  if the list comes back to that one.
-- A drum whose restaurant is closed on the list's day isn't listed, doesn't stop the list, and can't
-  be added. It's shown as closed, with the next day that the truck can call. If it was added earlier,
-  that counts again should the restaurant open.
-- A drum that holds more than the whole truck is never listed, and doesn't stop the list. A driver
-  can record a partial pickup on its screen.
-- A drum that's still to come on today's run isn't proposed for the next. A skipped one is.
-- A list that's been sent doesn't follow later estimates. The dispatcher is told that the proposal
-  has changed, and can send it again or take it back until its day begins. None can be sent for today.
-  It's never refreshed by itself, even over a long weekend.
-- A new capacity applies to the next list, even if that's been sent, but not to today's run.
-- A time zone in which it's another day is refused until the next list has been taken back, even if
-  that list's day would stay the same.
-- One in which it's an earlier day is refused while today has a run. So is one that's two days
-  behind while yesterday had a run, which would be to come again.
-- One in which it's an earlier day is also refused while any level or pickup is dated after that day,
-  unless it's struck out. That includes a retired drum's, and one that no longer counts. The refusal
-  names the latest such date, and says that the zone can be changed once that has come there.
+  risk, as "Needs a reading", if it has no reading or its latest is 14 days old or more.
+- A known drum is worth a stop if it's at risk, or a quarter full on the list's day. The dispatcher
+  can change that share, even to 0. An unknown one is only worth a stop if it was last seen full.
+- Such an unknown drum is marked "Reported full" on every screen that has its badge. The Drums
+  screen sorts and filters it with the full ones, by the day that it was found so, and its row on
+  the next list's screen gives that day, listed or not.
+- The queue for the truck has the drums that were added by hand, and those worth a stop that are
+  neither left out nor still to come on today's run. A stop that's been skipped is no longer to
+  come.
+- Room goes to those added by hand, then to the sooner due, and on a tie to the one with more oil.
+  The queue stops at the first drum that doesn't fit.
+- A drum that holds more than the whole truck, or whose restaurant is closed on the list's day, is
+  never listed and doesn't stop the queue. The closed one is shown with the truck's next call.
+- Adding a drum by hand is refused if its restaurant is closed that day, or if those that were added
+  wouldn't all fit.
+- A choice by hand stays with its date. It has no effect while the list is for another day or the
+  restaurant is closed, and counts again afterward.
+- A note only says that there's no room for a drum if it needs more than the room to spare.
+  Otherwise it says "Waits behind a drum that doesn't fit", whether the drum is queued or would go
+  along.
 
 Going along
-- When a drum gets room on the list, by its estimate or by hand, its restaurant's other drums go
-  along: a known one if it's at least a tenth full on the list's day, and any unknown one. One that's
-  retired, left out by hand or still to come on today's run doesn't.
-- That includes a drum that's worth a stop, but that the queue stopped short of.
+- When a drum gets room from the queue, its restaurant's other drums go along, even those that the
+  queue stopped short of: a known one if it's at least a tenth full on the list's day, and any
+  unknown one. One that's left out by hand or still to come on today's run doesn't.
 - They share the room that the queue leaves, in the queue's order. One that doesn't fit is passed
-  over, and the next is tried. None pushes another restaurant's drum off a full truck.
+  over, and the next is tried.
 - If the queue stopped short of a drum at risk, drums at risk go along first. The others only share
-  what's then left if no queued drum at risk is still off the list. Otherwise they stay off even if
-  they would fit, though the dispatcher can add one by hand.
-- Such a drum has its place on the list by its urgency, so it can come before the one that it goes
-  with. Its note says that it goes along, or why it can't. Once the list is sent, it's an ordinary
-  stop.
-- A driver's stop names its restaurant's other drums on that run, in the run's order, even those that
-  have since been pumped, skipped or retired.
+  what's then left if no queued drum at risk is still off the list.
+- Such a drum has its place on the list by when it's due, so it can come before the one that it goes
+  with. Its note says that it goes along, or why it can't.
+
+A list that's been sent
+- Every driver sees it from when it's sent, and it doesn't follow later estimates or choices. The
+  dispatcher is told that the proposal has changed, and can send it again or take it back until its
+  day begins. None can be sent for today.
+- Until its day begins, it has to be taken back before any change that would move that day, close
+  one of its restaurants on it (even one whose drums have since been retired), or make the truck too
+  small for it.
+- A new capacity applies to the next list, even if that's been sent, but not to today's run.
+- A driver's stop names its restaurant's other drums on that run, in the run's order, even those
+  that have since been pumped, skipped or retired.
+- A stop is made when its drum has a pickup for the run's day. Only today's stops can be skipped.
+- What a run has pumped, and the room in its truck, count that day's pickups off the list too.
+- The list of earlier runs has the latest 100.
 
 History
 - A drum has one pickup a day, and what's pumped and left can't add up to more than its size.
-- The list of earlier runs has the latest 100.
-- Each manager may enter 20 reports a day for each drum, whatever dates they bear, and struck ones
-  count. The next is refused. The limit is each manager's own, so two can enter 40, and the crew have
-  none. A report belongs to the day on which it was entered, in the time zone of that moment, and
-  those from before the app saved that don't count.
 - An entry may be dated up to 180 days back. Striking one out can't be undone.
-- A stop is made when its drum has a pickup for the run's day. Only today's stops can be skipped.
-- What a run has pumped, and the room in its truck, count that day's pickups off the list too.
-- Restaurants and drums are never deleted or moved. A drum is retired, and then takes no entries.
+- Each manager may enter 20 reports a day for each drum, whatever dates they bear, and struck ones
+  count. The crew have no limit. A report belongs to the day on which it was entered, in the time
+  zone of that moment, and those from before the app saved that don't count.
+- Restaurants and drums are never deleted or moved. A drum is retired, and then takes no entries and
+  is never proposed.
 - When a drum is put back on a later day than it was retired, only entries dated from that day count
-  toward its estimate. Older ones stay on show, marked as not counting, and can still be added.
-  Putting it back the same day changes nothing. One that was retired before the app saved the day
-  counts as retired on an earlier day, and one that had already been put back keeps its history.
+  toward its estimate. Older ones stay on show, marked as not counting, and can still be added. One
+  that was retired before the app saved the day counts as retired on an earlier day.
 - No two drums in use at one restaurant have the same label.
