@@ -4,7 +4,7 @@ import ./account { signed_in }
 import ./drums
 import ./entries
 import ./main { play }
-import ./town { Town, add_drum, day, level, pickup, set_zone }
+import ./town { Town, add_drum, day, level, pickup, set_zone, strike_newest }
 
 test "the date follows the collector's time zone" with scenarios, test_tabs {
   play(() => {
@@ -74,9 +74,7 @@ test "that zone is accepted if the entry is struck out, or dated the day before"
   play(() => {
     place = Town()
     id = enter_after_midnight(place, if is_struck { 1 } else { 0 }, is_pickup)
-    if is_struck {
-      place.office.send(Server.entries.strike(place.office.send(Server.entries.history(id))[0].id))
-    }
+    if is_struck { strike_newest(place.office, id) }
 
     set_zone(place.office, "America/Los_Angeles")
     expect place.office.send(Server.company.today()) == day(0)

@@ -2,8 +2,8 @@ import test_tabs { css }
 import server/scenarios { move_clock }
 import ./account { signed_in }
 import ./main { play }
+import ./next_list { rows_in }
 import ./people { invited }
-import ./plan { rows_in }
 
 test "only an admin loads the demo, and only into an empty app" with scenarios, test_tabs {
   play(() => {

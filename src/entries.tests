@@ -4,7 +4,7 @@ import ./drums
 import ./main { play }
 import ./managers
 import ./people { invited }
-import ./town { Town, add_drum, day, level, pickup }
+import ./town { Town, add_drum, day, level, pickup, strike_newest }
 
 test "a pickup is refused if its amount or its day can't be right" with scenarios {
   play(() => {
@@ -57,7 +57,7 @@ test "a manager may enter 20 reports a day for each drum" with scenarios {
     Town { office, dan, meg, diner, .. } = Town()
     (id, other) = (add_drum(office, diner, "Alley"), add_drum(office, diner, "Yard"))
     for days_ago in 0..20 { _ = meg.send(level(id, -days_ago, 50)) }
-    meg.send(Server.entries.strike(meg.send(Server.entries.history(id))[0].id))
+    strike_newest(meg, id)
     expect meg.send(level(id, last_date, 100)) fails e
       and e.message
         == "You've entered 20 reports for this drum today, which is the limit. You can report again tomorrow."

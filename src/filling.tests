@@ -1,7 +1,6 @@
 // A drum here holds 200 liters unless its test says otherwise, and the answers were worked out by
 // hand.
-
-fn march(day: Int) -> Date { Date.of(2027, 3, day) else panic("March has no such day") }
+import ./calendar { march }
 
 fn pickup(day: Int, pumped: Liters, left: Liters = 0) -> Pickup {
   Pickup { day: march(day), pumped, left }

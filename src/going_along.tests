@@ -3,9 +3,9 @@ import test_tabs { BrowserTab, css }
 import server/scenarios { TestClient, move_clock }
 import ./drums
 import ./main { play }
-import ./plan { outline, rows_in }
+import ./next_list { outline, rows_in, send_list }
+import ./plan
 import ./runs
-import ./sending { send_list }
 import ./town {
   Town, add_drum, add_drum_holding, add_restaurant, day, level, pickup, set_closed, set_truck_size,
 }

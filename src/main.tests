@@ -2,9 +2,9 @@
 import server/scenarios
 import ../share/weekdays { Weekday }
 import ./account { joined, signed_in }  // `joined` is for stet eval.
-import ./plan { outline }
+import ./next_list { current_list, outline }
 import ./restaurants
-import ./sending { current_list }
+import ./sending
 import ./workdays
 
 // Put any settings that the server needs here, as in "LIMIT=5".

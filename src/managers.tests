@@ -2,7 +2,7 @@ import test_tabs { css }
 import server/scenarios { anonymous, becomes_true, checkpoint, move_clock }
 import ./account { joined, mailed_code, signed_in }
 import ./main { play }
-import ./sending { send_list }
+import ./next_list { send_list }
 import ./town { Round, Town, add_drum, pickup }
 import ./restaurants
 import ./reset

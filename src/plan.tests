@@ -3,22 +3,16 @@ import tasks
 import test_tabs { BrowserTab, css }
 import server/scenarios { TestClient, becomes_true, move_clock }
 import ./calendar { march }
-import ./company
 import ./drums
 import ./main { play }
 import ./managers
+import ./next_list { outline, rows_in, send_list }
 import ./town {
-  Round, Town, add_drum, add_drum_holding, add_restaurant, add_steady_drum, day, level, on_march,
-  pickup, set_closed, set_truck_size,
+  Round, Town, add_drum, add_drum_holding, add_restaurant, add_steady_drum, change_settings, day,
+  level, on_march, pickup, set_closed, set_truck_size,
 }
-import ./sending
 import ./status
 import ./workdays
-
-// Gives each row's drum, when it's full, what it holds tomorrow, and its note.
-pub fn rows_in(tab: BrowserTab, list: Str) -> List<Text> {
-  tab.texts(css("#{list} tbody td")).chunks(5).map(cells => cells[..4].join(" | "))
-}
 
 test "the list stops at the truck's capacity, and names what it leaves" with scenarios, test_tabs {
   play(() => {
@@ -191,7 +185,7 @@ fn bring_about(place: Town, id: Str, fate: Fate) {
     :closed => set_closed(office, diner, [:tuesday])
     :on_todays_run => {
       office.send(Server.plan.choose(day(1), id, :add))
-      sending.send_list(office)
+      send_list(office)
       move_clock(24h)
     }
   }
@@ -274,9 +268,10 @@ test "a longer warning puts more drums at risk, and those are proposed however e
   play(() => {
     place = Town()
     (_, office) = (Round(place), place.office)
-    saved = office.send(Server.company.settings())
-    edited = company.Details { ..saved, truck_size: 50, warning_days: 30, least_percent: 100 }
-    _ = office.send(Server.company.update(Edit.of(saved, edited)))
+    change_settings(office, it => {
+      (it.truck_size, it.warning_days, it.least_percent) = (50, 30, 100)
+    })
+
     move_clock(48h)
     expect office.open_tab("/tomorrow").is_visible(
       "6 drums are left at risk: Bistro, Over; Diner, Soon; Bistro, Near; Diner, Slow; and 2 more."
@@ -286,13 +281,6 @@ test "a longer warning puts more drums at risk, and those are proposed however e
     expect office.send(Server.plan.tomorrow()).proposal.stops.map(stop => Int(stop.liters))
       == [200, 200, 200, 60, 55, 120]
   })
-}
-
-// Gives the list's day, each stop's label and liters, and the labels of the drums left at risk.
-pub fn outline(office: TestClient) -> Text {
-  next = office.send(Server.plan.tomorrow())
-  stops = next.proposal.stops.map(line => "{line.drum.label} {line.liters}").join(", ")
-  "March {next.day.day}: {stops} | {next.proposal.at_risk.map(line => line.drum.label).join(", ")}"
 }
 
 test "room and risk go by the list's day" with scenarios {
@@ -377,12 +365,7 @@ test "a drum is at risk if a weekend or a day off would keep the truck from it"
   play(() => {
     Town { office, dan, meg, meg_id, diner, bistro } = on_march(4)
     office.send(Server.managers.add(bistro, meg_id))
-    saved = office.send(Server.company.settings())
-    _ = office.send(Server.company.update(Edit.of(saved, company.Details {
-      ..saved,
-      least_percent: 100,
-    })))
-
+    change_settings(office, it => { it.least_percent = 100 })
     _ = (add_drum_holding(office, bistro, "D", 140), add_drum_holding(office, diner, "C", 150))
     tab = office.open_tab("/tomorrow")
     note = "Fills by 10 L a day. The truck could next call on"

@@ -8,11 +8,12 @@ import ./drums
 import ./entries
 import ./main { play }
 import ./managers
+import ./next_list { current_list, send_list }
 import ./people { invited }
 import ./plan
 import ./restaurants
 import ./runs
-import ./sending { current_list, send_list }
+import ./sending
 import ./status
 import ./town { Town, add_drum, add_steady_drum, day, level, pickup }
 

@@ -3,10 +3,10 @@ import server/scenarios { becomes_true, kill, move_clock, start }
 import ./drums
 import ./entries
 import ./main { play }
+import ./next_list { send_list }
 import ./plan
 import ./status
-import ./sending { send_list }
-import ./town { Round, Town, day, level, pickup, set_truck_size }
+import ./town { Round, Town, day, level, pickup, set_truck_size, strike_newest }
 
 // Sends a list of Over, Soon and Near, which are expected to fill a 550 L truck exactly.
 fn sent_round(place: Town) -> Round {
@@ -115,11 +115,7 @@ test "a run's total is all that was pumped on its day, and on no other" (
     var pumped = 0
     for i, id in [over, soon, near, slow, low, unknown] {
       place.dan.send(pickup(id, 1, amounts[i]))
-      if (i + Int(shift)) % 3 == 0 {
-        place.dan.send(Server.entries.strike(place.dan.send(Server.entries.history(id))[0].id))
-      } else {
-        pumped += amounts[i]
-      }
+      if (i + Int(shift)) % 3 == 0 { strike_newest(place.dan, id) } else { pumped += amounts[i] }
 
       for offset in [0, 2] { place.dan.send(pickup(id, offset, 7)) }
       expect place.dan.send(Server.runs.sheet(day(1)))?.totals.pumped == pumped
@@ -153,7 +149,7 @@ test "a stop opens again if its pickup is struck out, and closes if its drum is 
     (round, office) = (sent_round(place), place.office)
     move_clock(24h)
     office.send(pickup(round.over, 1, 200))
-    office.send(Server.entries.strike(office.send(Server.entries.history(round.over))[0].id))
+    strike_newest(office, round.over)
     office.send(Server.drums.set_retired(round.soon, true))
     expect office.send(Server.runs.sheet(day(1)))?.totals.to_come == 200 + 160
   })

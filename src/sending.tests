@@ -3,18 +3,8 @@ import test_tabs { css }
 import server/scenarios { TestClient, becomes_true, move_clock, wait }
 import ./company
 import ./main { play }
-import ./plan { outline, rows_in }
+import ./next_list { current_list, outline, rows_in, send_list, sent_list }
 import ./town { Round, Town, day, level, set_truck_size, set_zone }
-
-pub fn current_list(office: TestClient) -> Seen<Manifest> {
-  next = office.send(Server.plan.tomorrow())
-  Seen.of(Manifest {
-    day: next.day,
-    stops: next.proposal.stops.map(stop => (stop.drum.id, Int(stop.liters))),
-  })
-}
-
-pub fn send_list(office: TestClient) { office.send(Server.sending.send(current_list(office))) }
 
 test "a dispatcher sends the list, is told when it changes, and sends it again"
     with scenarios, test_tabs {
@@ -70,7 +60,7 @@ test "a change of time zone can't put a sent list out of the dispatcher's reach"
     set_zone(office, "Europe/Berlin")  // It's the same day there, but not in Honolulu.
     expect set_zone(office, "Pacific/Honolulu") fails e and e.message.contains("Take it back")
     expect set_truck_size(office, 50) fails e and e.message.contains("Take it back")
-    office.send(Server.sending.take_back(Seen.of(office.send(Server.sending.sent()) else never)))
+    next_list.take_back(office)
     set_zone(office, "Pacific/Honolulu")
   })
 }
@@ -114,8 +104,7 @@ test "after midnight the list is fixed, and its drums aren't proposed twice"
     _ = Round(place)
     sending = Server.sending.send(current_list(place.office))
     place.office.send(sending)
-    taking_back =
-      Server.sending.take_back(Seen.of(place.office.send(Server.sending.sent()) else never))
+    taking_back = Server.sending.take_back(sent_list(place.office))
     move_clock(24h)
     for call in [sending, taking_back] {
       expect place.dan.send(call) fails e and e.kind is :forbidden

@@ -2,9 +2,10 @@ import test_tabs { BrowserTab, css }
 import server/scenarios { becomes_true, move_clock }
 import ./entries
 import ./main { play }
+import ./next_list { outline }
 import ./plan
 import ./rows { Measure }
-import ./town { Town, add_drum, add_steady_drum, day, level, pickup }
+import ./town { Town, add_drum, add_steady_drum, day, level, pickup, strike_newest }
 import ./drums
 
 fn figures(tab: BrowserTab) -> List<Text> { tab.texts(css(".stats dd")) }
@@ -348,7 +349,7 @@ test "reporting that a drum is full never makes it less urgent" (visits: Visits)
 
       for wait in [0, 5, 30] {
         expect_no_less_urgent(meg, id, () => { _ = dan.send(level(id, offset + wait, 100)) })
-        dan.send(Server.entries.strike(meg.send(Server.entries.history(id))[0].id))
+        strike_newest(dan, id)
       }
     }
   })
@@ -389,7 +390,7 @@ test "reporting a drum as full today never puts it later in the queue, known or 
         expect office.send(Server.plan.tomorrow()).proposal.stops.map(it => it.drum.id) == [id]
       }
 
-      meg.send(Server.entries.strike(meg.send(Server.entries.history(id))[0].id))
+      strike_newest(meg, id)
     }
   })
 }
@@ -445,7 +446,7 @@ test "a drum that's full ahead, and then reported full today, keeps its place th
     _ = place.meg.send(level(id, 0, 100))
     drum = place.meg.send(Server.status.one(id))
     expect drum.forecast is none and drum.found_full_on == day(0)
-    expect plan.outline(place.office) == "March 2: Alley 200 | "
+    expect outline(place.office) == "March 2: Alley 200 | "
   })
 }
 
@@ -512,7 +513,7 @@ test "the chart draws what counts, and the forecast up to the day it's full"
     Town { office, dan, meg, diner, .. } = Town()
     id = add_drum(office, diner, "Alley")
     dan.send(pickup(id, -20, 5))
-    dan.send(Server.entries.strike(dan.send(Server.entries.history(id))[0].id))
+    strike_newest(dan, id)
     dan.send(pickup(id, -21, 180))
     dan.send(pickup(id, -11, 80, left: 20))
     _ = meg.send(level(id, -14, 90))

@@ -52,6 +52,11 @@ pub fn level(drum_id: Str, offset: Int, percent: Int) -> ExportCall<Bool> {
   Server.entries.report_level(drum_id, day(offset), percent)
 }
 
+// Strikes out the entry at the top of the drum's history.
+pub fn strike_newest(caller: TestClient, drum_id: Str) {
+  caller.send(Server.entries.strike(caller.send(Server.entries.history(drum_id))[0].id))
+}
+
 // Adds a 200 L drum that gains `a_day` liters, and was emptied `days_ago`.
 pub fn add_steady_drum(
   office: TestClient,
@@ -66,14 +71,19 @@ pub fn add_steady_drum(
   id
 }
 
-pub fn set_truck_size(office: TestClient, truck_size: Int) {
+pub fn change_settings(office: TestClient, change: fn(edit company.Details)) {
   saved = office.send(Server.company.settings())
-  _ = office.send(Server.company.update(Edit.of(saved, company.Details { ..saved, truck_size })))
+  var edited = copy saved
+  change(edit edited)
+  _ = office.send(Server.company.update(Edit.of(saved, edited)))
+}
+
+pub fn set_truck_size(office: TestClient, truck_size: Int) {
+  change_settings(office, it => { it.truck_size = truck_size })
 }
 
 pub fn set_zone(office: TestClient, zone: Str) {
-  saved = office.send(Server.company.settings())
-  _ = office.send(Server.company.update(Edit.of(saved, company.Details { ..saved, zone })))
+  change_settings(office, it => { it.zone = zone })
 }
 
 pub fn set_working_days(office: TestClient, working_days: [Weekday]) {

@@ -3,21 +3,17 @@ import tasks
 import test_tabs { css }
 import server/scenarios { TestClient, move_clock }
 import ./calendar { march, monday_to_friday }
-import ./company
 import ./main { play }
+import ./next_list { current_list, outline, rows_in, send_list, take_back }
 import ./people
-import ./plan { outline, rows_in }
+import ./plan
 import ./runs
 import ./restaurants
-import ./sending { current_list, send_list }
+import ./sending
 import ./status
 import ./town {
-  Town, add_drum, add_drum_holding, add_steady_drum, day, on_march, pickup, set_closed,
-  set_truck_size, set_working_days, set_zone,
-}
-
-pub fn take_back(office: TestClient) {
-  office.send(Server.sending.take_back(Seen.of(office.send(Server.sending.sent()) else never)))
+  Town, add_drum, add_drum_holding, add_steady_drum, change_settings, day, on_march, pickup,
+  set_closed, set_truck_size, set_working_days, set_zone,
 }
 
 test "Monday's list is sent on Friday, and can be taken back until Monday" with scenarios {
@@ -391,9 +387,7 @@ test "the list and the refusals agree with a plain model of the calendar" (steps
   play(() => {
     place = on_march(4)
     office = place.office
-    saved = office.send(Server.company.settings())
-    edited = company.Details { ..saved, truck_size: 400, least_percent: 75 }
-    _ = office.send(Server.company.update(Edit.of(saved, edited)))
+    change_settings(office, it => { (it.truck_size, it.least_percent) = (400, 75) })
     for drum in samples {
       restaurant_id = if drum.place == 0 { place.diner } else { place.bistro }
       _ = add_steady_drum(office, restaurant_id, drum.label, drum.a_day, -drum.emptied)
