@@ -66,8 +66,7 @@ test "managers and drivers aren't offered changes to a drum, and can't make them
 test "a drum that's put back in use doesn't learn from its idle months" with scenarios, test_tabs {
   play(() => {
     Town { office, diner, .. } = Town()
-    id = add_drum(office, diner, "Alley")
-    for (offset, pumped) in [(-9, 0), (-1, 160)] { office.send(pickup(id, offset, pumped)) }
+    id = add_drum(office, diner, "Alley", pickups: [(-9, 0), (-1, 160)])
     office.send(Server.drums.set_retired(id, true))
     move_clock(149 * 24h)
     office_later = account.signed_in("admin")

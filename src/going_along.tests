@@ -157,14 +157,6 @@ test "a drum that goes along can't overfill the truck, and gives way to one that
   })
 }
 
-// Adds a 1,000 L drum that was last emptied on that day.
-fn add_tank(office: TestClient, restaurant_id: Str, label: Str, offset: Int) -> Text {
-  id = add_drum(office, restaurant_id, label, size: 1_000)
-  office.send(pickup(id, offset - 5, 0))
-  office.send(pickup(id, offset, 50))
-  id
-}
-
 // Tank and Vat fit when they're added. Then Tank is reported fuller, and the queue stops at Vat.
 test "a drum that could wait is only held back while one at risk ends up off the list"
     with scenarios {
@@ -175,7 +167,8 @@ test "a drum that could wait is only held back while one at risk ends up off the
     _ = add_drum_holding(office, diner, "Alley", 190)
     _ = add_drum_holding(office, diner, "Spare", 20)
     if has_yard { _ = add_drum_holding(office, bistro, "Yard", 190) }
-    (tank, vat) = (add_tank(office, diner, "Tank", -44), add_tank(office, bistro, "Vat", -39))
+    tank = add_drum_holding(office, diner, "Tank", 440, size: 1_000)
+    vat = add_drum_holding(office, bistro, "Vat", 390, size: 1_000)
     for id in [tank, vat] { office.send(Server.plan.choose(day(1), id, :add)) }
     _ = meg.send(level(tank, 0, 60))
     if has_yard {
@@ -196,8 +189,7 @@ test "a drum that would fit is said to wait, and not to have no room" with scena
     _ = add_drum_holding(office, diner, "Alley", 200)
     _ = add_drum_holding(office, diner, "Spare", spare_holds)
     _ = add_drum_holding(office, bistro, "Yard", 190)
-    small = add_drum(office, add_restaurant(office, "Cafe"), "Small", size: 120)
-    for (offset, pumped) in [(-16, 0), (-11, 50)] { office.send(pickup(small, offset, pumped)) }
+    _ = add_drum_holding(office, add_restaurant(office, "Cafe"), "Small", 110, size: 120)
 
     tab = office.open_tab("/tomorrow")
     expect outline(office) == "March 2: Alley 200 | Yard, Small"

@@ -77,92 +77,78 @@ fn outlook(caller: scenarios.TestClient, id: Str) -> (Int, Int, Int, Int) {
   (rate.liters, rate.days, today, time.days_between(drum.as_of, full_on))
 }
 
-// Adds a drum that was emptied on each of those days, of that many liters.
-fn emptied(place: Town, label: Str, pickups: [(Int, Int)]) -> Text {
-  id = add_drum(place.office, place.diner, label)
-  for (offset, pumped) in pickups { place.dan.send(pickup(id, offset, pumped)) }
-  id
-}
-
 test "a stretch that ends with a pickup of a full drum counts for half its days" with scenarios {
   play(() => {
-    place = Town()
-    full = emptied(place, "Full", [(-22, 0), (-2, 200)])
-    expect outlook(place.meg, full) == (200, 10, 40, 8)
-    _ = place.meg.send(level(full, -17, 100))
-    expect outlook(place.meg, full) == (200, 10, 40, 8)
-    expect outlook(place.meg, emptied(place, "Nearly", [(-22, 0), (-2, 199)])) == (199, 20, 19, 19)
+    Town { office, meg, diner, .. } = Town()
+    full = add_drum(office, diner, "Full", pickups: [(-22, 0), (-2, 200)])
+    expect outlook(meg, full) == (200, 10, 40, 8)
+    _ = meg.send(level(full, -17, 100))
+    expect outlook(meg, full) == (200, 10, 40, 8)
+    nearly = add_drum(office, diner, "Nearly", pickups: [(-22, 0), (-2, 199)])
+    expect outlook(meg, nearly) == (199, 20, 19, 19)
   })
 }
 
 test "only that stretch is halved, rounding up, and it's still enough history" with scenarios {
   play(() => {
-    place = Town()
-    twice = emptied(place, "Twice", [(-15, 0), (-9, 120), (-2, 200)])
-    expect outlook(place.meg, twice) == (320, 6 + 4, 64, 5)
-    expect outlook(place.meg, emptied(place, "Quick", [(-3, 0), (0, 200)])) == (200, 2, 0, 2)
+    Town { office, meg, diner, .. } = Town()
+    twice = add_drum(office, diner, "Twice", pickups: [(-15, 0), (-9, 120), (-2, 200)])
+    expect outlook(meg, twice) == (320, 6 + 4, 64, 5)
+    quick = add_drum(office, diner, "Quick", pickups: [(-3, 0), (0, 200)])
+    expect outlook(meg, quick) == (200, 2, 0, 2)
   })
 }
 
 test "a drum whose oil was stolen keeps its rate, and fills on from its latest reading"
     with scenarios {
   play(() => {
-    place = Town()
-    robbed = emptied(place, "Robbed", [(-40, 0), (-30, 180), (-20, 0), (-10, 0)])
-    expect outlook(place.meg, robbed) == (180, 10, 180, 2)
+    Town { office, meg, diner, .. } = Town()
+    robbed = add_drum(office, diner, "Robbed", pickups: [(-40, 0), (-30, 180), (-20, 0), (-10, 0)])
+    expect outlook(meg, robbed) == (180, 10, 180, 2)
 
-    reported = emptied(place, "Reported", [(-20, 0), (-12, 160)])
-    for (offset, percent) in [(-4, 80), (-2, 0)] {
-      _ = place.meg.send(level(reported, offset, percent))
-    }
+    reported = add_drum(office, diner, "Reported", pickups: [(-20, 0), (-12, 160)])
+    for (offset, percent) in [(-4, 80), (-2, 0)] { _ = meg.send(level(reported, offset, percent)) }
 
-    expect outlook(place.meg, reported) == (160, 8, 40, 8)
+    expect outlook(meg, reported) == (160, 8, 40, 8)
   })
-}
-
-// Adds a drum with no pickup, which was seen at those percentages on those days.
-fn seen_at(place: Town, label: Str, levels: [(Int, Int)]) -> Text {
-  id = add_drum(place.office, place.diner, label)
-  for (offset, percent) in levels { _ = place.meg.send(level(id, offset, percent)) }
-  id
 }
 
 test "a new drum that was reported empty is learned from then on" with scenarios, test_tabs {
   first = each(50, 90)
   play(() => {
-    place = Town()
-    id = seen_at(place, "Robbed", [(-20, first), (-6, 0), (0, 70)])
-    expect figures(place.meg.open_tab("/drums/{id}"))
+    Town { office, meg, diner, .. } = Town()
+    id = add_drum(office, diner, "Robbed", levels: [(-20, first), (-6, 0), (0, 70)])
+    expect figures(meg.open_tab("/drums/{id}"))
       == ["140 L", "70% full", "In 3 days", "Thu, Mar 4", "23.3 L a day", "Learned over 6 days"]
-    expect outlook(place.meg, id) == (140, 6, 140, 3)
-    expect place.meg.send(Server.status.one(id)).urgency is :at_risk
+    expect outlook(meg, id) == (140, 6, 140, 3)
+    expect meg.send(Server.status.one(id)).urgency is :at_risk
 
-    lately = seen_at(place, "Lately", [(-20, first), (-2, 0), (0, 70)])
-    expect place.meg.send(Server.status.one(lately)).forecast is none
+    lately = add_drum(office, diner, "Lately", levels: [(-20, first), (-2, 0), (0, 70)])
+    expect meg.send(Server.status.one(lately)).forecast is none
   })
 }
 
 test "oil that's reported after a drum was seen empty moves it up" with scenarios {
   play(() => {
-    place = Town()
-    id = emptied(place, "Alley", [(-26, 0), (-21, 50)])
-    _ = place.meg.send(level(id, -1, 0))
-    expect outlook(place.meg, id) == (50, 5, 10, 19)
-    _ = place.meg.send(level(id, 0, 25))
-    expect outlook(place.meg, id) == (100, 6, 50, 9)
-    _ = place.meg.send(level(id, -10, 0))
-    expect outlook(place.meg, id) == (100, 6, 50, 9)
+    Town { office, meg, diner, .. } = Town()
+    id = add_drum(office, diner, "Alley", pickups: [(-26, 0), (-21, 50)])
+    _ = meg.send(level(id, -1, 0))
+    expect outlook(meg, id) == (50, 5, 10, 19)
+    _ = meg.send(level(id, 0, 25))
+    expect outlook(meg, id) == (100, 6, 50, 9)
+    _ = meg.send(level(id, -10, 0))
+    expect outlook(meg, id) == (100, 6, 50, 9)
   })
 }
 
 test "a drum whose level has only risen is learned over all that time" with scenarios {
   play(() => {
-    place = Town()
-    id = emptied(place, "Alley", [(-26, 0), (-21, 50)])
-    for (offset, percent) in [(-1, 5), (0, 25)] { _ = place.meg.send(level(id, offset, percent)) }
-    expect outlook(place.meg, id) == (100, 26, 50, 39)
-    expect outlook(place.meg, seen_at(place, "New", [(-20, 10), (-10, 40), (0, 70)]))
-      == (120, 20, 140, 10)
+    Town { office, meg, diner, .. } = Town()
+    id = add_drum(office, diner, "Alley", pickups: [(-26, 0), (-21, 50)])
+    for (offset, percent) in [(-1, 5), (0, 25)] { _ = meg.send(level(id, offset, percent)) }
+    expect outlook(meg, id) == (100, 26, 50, 39)
+    new = add_drum(office, diner, "New", levels: [(-20, 10), (-10, 40), (0, 70)])
+    expect outlook(meg, new) == (120, 20, 140, 10)
   })
 }
 
@@ -251,16 +237,16 @@ test "with no pickup, the rate comes from the 30 latest levels that count" with 
 
 test "the lowest level is looked for among the 30 latest" with scenarios {
   play(() => {
-    place = Town()
-    id = emptied(place, "Alley", [(-55, 0)])
-    place.dan.send(pickup(id, -50, 0, left: 50))
-    _ = place.dan.send(level(id, -30, 0))
-    for offset in -29..=-1 { _ = place.dan.send(level(id, offset, 60 + offset)) }
-    expect outlook(place.meg, id) == (50 + 118, 5 + 29, 122, 16)
-    _ = place.dan.send(level(id, 0, 100))
-    expect outlook(place.meg, id) == (50 + 200, 5 + 30, 200, 0)
-    _ = place.dan.send(level(id, 0, 60))
-    expect outlook(place.meg, id) == (50 + 70, 5 + 50, 120, 37)
+    Town { office, dan, meg, diner, .. } = Town()
+    id = add_drum(office, diner, "Alley", pickups: [(-55, 0)])
+    dan.send(pickup(id, -50, 0, left: 50))
+    _ = dan.send(level(id, -30, 0))
+    for offset in -29..=-1 { _ = dan.send(level(id, offset, 60 + offset)) }
+    expect outlook(meg, id) == (50 + 118, 5 + 29, 122, 16)
+    _ = dan.send(level(id, 0, 100))
+    expect outlook(meg, id) == (50 + 200, 5 + 30, 200, 0)
+    _ = dan.send(level(id, 0, 60))
+    expect outlook(meg, id) == (50 + 70, 5 + 50, 120, 37)
   })
 }
 

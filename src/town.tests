@@ -35,41 +35,7 @@ pub fn add_restaurant(office: TestClient, name: Str) -> Text {
   office.send(Server.restaurants.add(restaurants.Details { name, address: "1 {name} St" }))
 }
 
-pub fn add_drum(office: TestClient, restaurant_id: Str, label: Str, size: Int = 200) -> Text {
-  office.send(Server.drums.add(restaurant_id, drums.Details { label, size }))
-}
-
-// Days are counted from the one that a scene starts on, so -1 is February 28.
-pub fn day(offset: Int) -> Date {
-  Date.of(2027, 3, 1)?.plus_days(offset) else panic("that's a date")
-}
-
-pub fn pickup(drum_id: Str, offset: Int, pumped: Int, left: Int = 0) -> ExportCall<()> {
-  Server.entries.record_pickup(drum_id, day(offset), pumped, left)
-}
-
-pub fn level(drum_id: Str, offset: Int, percent: Int) -> ExportCall<Bool> {
-  Server.entries.report_level(drum_id, day(offset), percent)
-}
-
-// Strikes out the entry at the top of the drum's history.
-pub fn strike_newest(caller: TestClient, drum_id: Str) {
-  caller.send(Server.entries.strike(caller.send(Server.entries.history(drum_id))[0].id))
-}
-
-// Adds a 200 L drum that gains `a_day` liters, and was emptied `days_ago`.
-pub fn add_steady_drum(
-  office: TestClient,
-  restaurant_id: Str,
-  label: Str,
-  a_day: Int,
-  days_ago: Int,
-) -> Text {
-  id = add_drum(office, restaurant_id, label)
-  office.send(pickup(id, -days_ago - 5, 0))
-  office.send(pickup(id, -days_ago, 5 * a_day))
-  id
-}
+// ## Settings and the calendar
 
 pub fn change_settings(office: TestClient, change: fn(edit company.Details)) {
   saved = office.send(Server.company.settings())
@@ -105,16 +71,66 @@ pub fn on_march(today: Int) -> Town {
   place
 }
 
-// Adds a 200 L drum that holds `liters` today, and gains `a_day`.
+// ## Drums and their histories
+
+// Days are counted from the one that a scene starts on, so -1 is February 28.
+pub fn day(offset: Int) -> Date {
+  Date.of(2027, 3, 1)?.plus_days(offset) else panic("that's a date")
+}
+
+pub fn pickup(drum_id: Str, offset: Int, pumped: Int, left: Int = 0) -> ExportCall<()> {
+  Server.entries.record_pickup(drum_id, day(offset), pumped, left)
+}
+
+pub fn level(drum_id: Str, offset: Int, percent: Int) -> ExportCall<Bool> {
+  Server.entries.report_level(drum_id, day(offset), percent)
+}
+
+// Strikes out the entry at the top of the drum's history.
+pub fn strike_newest(caller: TestClient, drum_id: Str) {
+  caller.send(Server.entries.strike(caller.send(Server.entries.history(drum_id))[0].id))
+}
+
+// Each of the `pickups` has its day and the liters that emptied the drum, and each of the `levels`
+// its day and a percentage.
+pub fn add_drum(
+  office: TestClient,
+  restaurant_id: Str,
+  label: Str,
+  size: Int = 200,
+  pickups: [(Int, Int)] = [],
+  levels: [(Int, Int)] = [],
+) -> Text {
+  id = office.send(Server.drums.add(restaurant_id, drums.Details { label, size }))
+  for (offset, pumped) in pickups { office.send(pickup(id, offset, pumped)) }
+  for (offset, percent) in levels { _ = office.send(level(id, offset, percent)) }
+  id
+}
+
+// Adds a drum that gains `a_day` liters, and was emptied `days_ago`, counting back from March 1.
+pub fn add_steady_drum(
+  office: TestClient,
+  restaurant_id: Str,
+  label: Str,
+  a_day: Int,
+  days_ago: Int,
+  size: Int = 200,
+) -> Text {
+  pickups = [(-days_ago - 5, 0), (-days_ago, 5 * a_day)]
+  add_drum(office, restaurant_id, label, size: size, pickups: pickups)
+}
+
+// Adds a steady drum that holds `liters` today, whichever day that is.
 pub fn add_drum_holding(
   office: TestClient,
   restaurant_id: Str,
   label: Str,
   liters: Int,
   a_day: Int = 10,
+  size: Int = 200,
 ) -> Text {
   today = time.days_between(day(0), office.send(Server.company.today()))
-  add_steady_drum(office, restaurant_id, label, a_day, liters / a_day - today)
+  add_steady_drum(office, restaurant_id, label, a_day, liters / a_day - today, size: size)
 }
 
 // Six drums and a 500 L truck, which has room for the first two.
