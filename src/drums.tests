@@ -1,11 +1,12 @@
 import test_tabs { css }
 import server/scenarios { move_clock }
 import ./account
+import ./estimates { estimate_in, plain_estimate }
 import ./filling { Rate }
 import ./main { play }
 import ./entries
 import ./rows { Measure }
-import ./status { estimate_in, plain_estimate }
+import ./status
 import ./town { Town, add_drum, add_steady_drum, day, level, pickup }
 
 test "a dispatcher adds a drum, corrects it, retires it and brings it back"
