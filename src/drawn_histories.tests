@@ -1,7 +1,7 @@
 // What has to hold of an estimate, whatever a drum's history is. These go through the server, so
 // that they cover which entries are fetched as well as the estimator.
 import time { Date }
-import server/scenarios
+import server/scenarios { TestClient }
 import ./entries
 import ./estimates { day_full, estimate_in, expect_no_less_urgent, plain_estimate }
 import ./main { play }
@@ -10,41 +10,59 @@ import ./rows { Measure }
 import ./status
 import ./town { Town, add_drum, add_steady_drum, day, level, pickup, strike_newest }
 
-type DaysAgo = Int where 0 <= it <= 12
+type Days = Int where 0 <= it <= 12
 type Amount = Int where 0 <= it <= 100
-type Step = pump(DaysAgo, Amount, Amount) | report(DaysAgo, Amount) | strike(u8)
-type Steps = List<(Bool, Step)> where it.size <= 24
 
-// The estimator is proved, so this tests what it's given. Each step is for one of two drums.
+// What someone finds at a 200 L drum. A full one has cases of its own, so that it's often drawn.
+type Sighting = emptied(Amount) | pumped_some(Amount, Amount) | left_full | seen(Amount) | seen_full
+type Sightings = List<(Days, Sighting)> where it.size <= 8
+
+fn Sighting.measure(self) -> Measure {
+  match self {
+    :emptied(percent) => :pickup(2 * percent, 0)
+    :pumped_some(pumped, left) => :pickup(pumped, left)
+    :left_full => :pickup(0, 200)
+    :seen(percent) => :level(percent)
+    :seen_full => :level(100)
+  }
+}
+
+// Returns false if it's a pickup, and that's refused.
+fn Sighting.enter(self, caller: TestClient, id: Str, offset: Int) -> Bool {
+  match @measure() {
+    :pickup(pumped, left) => not (caller.send(pickup(id, offset, pumped, left: left)) fails _)
+    :level(percent) => {
+      _ = caller.send(level(id, offset, percent))
+      true
+    }
+  }
+}
+
+// The estimator is proved, so this tests what it's given. Each step is for one of two drums. It
+// enters a sighting from some days ago, or on one roll in three it strikes out an entry instead.
 test "a status is estimated from the drum's own history, in whatever order that's entered" (
-  steps: Steps,
+  steps: [(Bool, Days, Sighting, u8); 24],
 ) with scenarios {
   set_time_limit(2m)
   play(() => {
     Town { office, dan, meg, diner, .. } = Town()
     ids = [add_drum(office, diner, "Alley"), add_drum(office, diner, "Yard")]
     var model = List<(Text, Date, Measure)>()  // The one entered last comes first.
-    for (is_yard, step) in steps {
+    for (is_yard, ago, found, roll) in steps {
       id = ids[if is_yard { 1 } else { 0 }]
-      match step {
-        :pump(ago, pumped, left) => {
-          is_repeat = model.any(it => it.0 == id and it.1 == day(-ago) and it.2 is :pickup(_, _))
-          expect is_repeat == (office.send(pickup(id, -ago, pumped, left: left)) fails _)
-          if not is_repeat { model.insert(0, (id, day(-ago), :pickup(pumped, left))) }
-        }
-        :report(ago, percent) => {
-          _ = dan.send(level(id, -ago, percent))
-          model.insert(0, (id, day(-ago), :level(percent)))
-        }
-        :strike(choice) => {
-          standing = office.send(Server.entries.history(id)).filter(it => it.struck_by is none)
-          if standing.is_empty() { continue }
-          chosen_day = standing[choice % standing.size].day
-          office.send(
-            Server.entries.strike(standing.first_where(it => it.day == chosen_day)?.id else never)
-          )
-          model.remove(model.find_where(it => it.0 == id and it.1 == chosen_day) else never)
-        }
+      if roll % 3 < 2 {
+        is_repeat = found.measure() is :pickup(_, _)
+          and model.any(it => it.0 == id and it.1 == day(-ago) and it.2 is :pickup(_, _))
+        expect found.enter(dan, id, -ago) == not is_repeat
+        if not is_repeat { model.insert(0, (id, day(-ago), found.measure())) }
+      } else {
+        standing = office.send(Server.entries.history(id)).filter(it => it.struck_by is none)
+        if standing.is_empty() { continue }
+        chosen_day = standing[roll / 3 % standing.size].day
+        office.send(
+          Server.entries.strike(standing.first_where(it => it.day == chosen_day)?.id else never)
+        )
+        model.remove(model.find_where(it => it.0 == id and it.1 == chosen_day) else never)
       }
 
       shown = meg.send(Server.status.all())
@@ -57,23 +75,17 @@ test "a status is estimated from the drum's own history, in whatever order that'
   })
 }
 
-// Each visit is the days since the one before, and what was pumped or else the level that was seen.
-type Visits = List<(DaysAgo, Bool, Amount)> where it.size <= 8
-
-test "reporting that a drum is full never makes it less urgent" (visits: Visits) with scenarios {
+// Each sighting comes some days after the one before.
+test "reporting that a drum is full never makes it less urgent" (sightings: Sightings)
+    with scenarios {
   set_time_limit(2m)
   play(() => {
     Town { office, dan, meg, diner, .. } = Town()
     id = add_steady_drum(office, diner, "Alley", a_day: 20, days_ago: 140)
     var offset = -140
-    for (gap, is_pickup, amount) in visits {
+    for (gap, found) in sightings {
       offset += gap + 1
-      if is_pickup {
-        office.send(pickup(id, offset, 2 * amount))
-      } else {
-        _ = dan.send(level(id, offset, amount))
-      }
-
+      expect found.enter(dan, id, offset)
       for wait in [0, 5, 30] {
         expect_no_less_urgent(meg, id, () => { _ = dan.send(level(id, offset + wait, 100)) })
         strike_newest(dan, id)
@@ -82,14 +94,6 @@ test "reporting that a drum is full never makes it less urgent" (visits: Visits)
   })
 }
 
-type Sighting =
-  | pump(DaysAgo, Amount)
-  | leave_full(DaysAgo)
-  | report(DaysAgo, Amount)
-  | full(DaysAgo)
-
-type Sightings = List<Sighting> where it.size <= 8
-
 test "reporting a drum as full today never puts it later in the queue, known or not" (
   sightings: Sightings,
 ) with scenarios {
@@ -97,14 +101,8 @@ test "reporting a drum as full today never puts it later in the queue, known or 
   play(() => {
     Town { office, meg, diner, .. } = Town()
     id = add_drum(office, diner, "Alley")
-    for seen in sightings {
-      match seen {
-        :pump(ago, amount) => _ = office.post_call(pickup(id, -ago, 2 * amount))
-        :leave_full(ago) => _ = office.post_call(pickup(id, -ago, 0, left: 200))
-        :report(ago, percent) => _ = office.send(level(id, -ago, percent))
-        :full(ago) => _ = office.send(level(id, -ago, 100))
-      }
-
+    for (ago, found) in sightings {
+      _ = found.enter(office, id, -ago)
       before = day_full(meg.send(Server.status.one(id)))
       has_counted = meg.send(level(id, 0, 100))
       after = day_full(meg.send(Server.status.one(id)))

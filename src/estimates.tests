@@ -45,6 +45,7 @@ pub fn plain_estimate(history: [(Date, Measure)], today: Date) -> Estimate {
     }
   }
 
-  pickups.sort_by(it => -it.day.day_number())
-  filling.estimate(200, pickups[..min(5, pickups.size)], levels, today)
+  // A pickup is forgotten once five later ones have left room in the drum.
+  recent = pickups.filter(it => pickups.count(later => later.day > it.day and later.left < 200) < 5)
+  filling.estimate(200, recent, levels, today)
 }
