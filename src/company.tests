@@ -69,7 +69,8 @@ test "a time zone can't leave a level or a pickup in the future" with scenarios,
   })
 }
 
-test "that zone is accepted if the entry is struck out, or dated the day before" with scenarios {
+test "a time zone isn't refused for an entry that's struck out, or whose date has come there"
+    with scenarios {
   (is_pickup, is_struck) = (each(false, true), each(false, true))
   play(() => {
     place = Town()
@@ -81,7 +82,8 @@ test "that zone is accepted if the entry is struck out, or dated the day before"
   })
 }
 
-test "or once the entry's date has come there" with scenarios {
+test "a time zone that was refused for an entry is accepted from midnight in that zone"
+    with scenarios {
   is_pickup = each(false, true)
   play(() => {
     place = Town()

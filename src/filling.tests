@@ -70,7 +70,7 @@ test "it takes two readings, three days apart, to know a drum" {
   expect on_the_20th([], [level(10, 10), level(13, 25)])?.today == 120
 }
 
-test "it takes three days in all, in stretches that show new oil" {
+test "a rate takes three days in all, in stretches that show new oil" {
   pickups = [pickup(1, 0), pickup(3, 40), pickup(13, 0)]
   expect on_the_20th(pickups) is none
   expect on_the_20th(pickups, [level(14, 10)])?.rate == Rate { liters: 60, days: 3 }

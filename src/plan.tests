@@ -296,7 +296,7 @@ test "room and risk go by the list's day" with scenarios {
   })
 }
 
-test "so does whether a drum is worth a stop" with scenarios {
+test "whether a drum is worth a stop goes by what it holds on the list's day" with scenarios {
   play(() => {
     Town { office, diner, bistro, .. } = on_march(5)
     _ = (add_drum_holding(office, diner, "A", 20), add_drum_holding(office, bistro, "B", 10))

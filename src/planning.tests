@@ -54,7 +54,7 @@ test "a truck-sized tank at the end of the queue doesn't cut the list short" {
   expect outcome(300, lines) == "abc|||t"
 }
 
-test "of two that are full on the same day, the one with more oil goes first" {
+test "of two drums that are full on the same day, the one with more oil goes first" {
   expect outcome(200, [drum("a", 100, 1), drum("b", 150, 1)]) == "b|a||"
 }
 
@@ -98,7 +98,7 @@ test "a drum doesn't go along with one that has no room itself" {
   expect outcome(159, lines[1..]) == "|||bs"
 }
 
-test "of those that go along, the most urgent gets room first, and one that's too much is passed" {
+test "the most urgent drum that goes along gets room first, and one that's too much is passed" {
   lines = [
     Line(unknown_drum("u"), :unknown).beside("a"),
     drum("t", 20, 19, :too_empty).beside("a"),
@@ -125,7 +125,7 @@ test "while a drum at risk has no room, only those at risk go along" {
   expect outcome(199, lines) == "as|b||"  // No list would have room for that one.
 }
 
-test "once those at risk have all gone along, the others share what's left" {
+test "once the drums at risk have all gone along, the others share what's left" {
   lines = [
     drum("a", 100, 8, :added),
     drum("v", 250, 9, :added),
@@ -152,7 +152,7 @@ test "every drum is in exactly one list" (
 }
 
 // ## A plain model of going along
-// It's written from the ticket's words and NOTES.md, and takes one drum at a time.
+// It follows "The list" and "Going along" in NOTES.md, and takes one drum at a time.
 
 type Place = diner | bistro | cafe
 type Tens = Int where 0 <= it <= 20

@@ -85,7 +85,7 @@ test "a time zone can't move the date back while today has a run" with scenarios
   })
 }
 
-test "nor can a leap across the date line make a run that has begun tomorrow's" with scenarios {
+test "a leap across the date line can't make a run that has begun tomorrow's" with scenarios {
   play(() => {
     place = Town()
     (_, office) = (Round(place), place.office)

@@ -18,7 +18,8 @@ test "a stretch that ends with a pickup of a full drum counts for half its days"
   })
 }
 
-test "only that stretch is halved, rounding up, and it's still enough history" with scenarios {
+test "halving rounds up, spares the other stretches, and still leaves enough history"
+    with scenarios {
   play(() => {
     Town { office, meg, diner, .. } = Town()
     twice = add_drum(office, diner, "Twice", pickups: [(-15, 0), (-9, 120), (-2, 200)])

@@ -244,7 +244,8 @@ test "a dispatcher adds days off, and removes one" with scenarios, test_tabs {
 }
 
 // ## A plain model of the calendar
-// It's written from the ticket's words, and counts days as town.day does, so 0 is a Monday.
+// It follows NOTES.md's rules on the calendar and on lists, and counts days as town.day does, so 0
+// is a Monday.
 
 type Ahead = Int where 0 <= it <= 4
 
