@@ -1,10 +1,11 @@
-import test_tabs
+import test_tabs { css }
 import server/scenarios { move_clock }
 import ./account { signed_in }
 import ./drums
 import ./entries
 import ./main { play }
-import ./town { Town, add_drum, day, level, pickup, set_zone, strike_newest }
+import ./next_list { outline, rows_in }
+import ./town { Town, add_drum, add_drum_holding, day, level, pickup, set_zone, strike_newest }
 
 test "the date follows the collector's time zone" with scenarios, test_tabs {
   play(() => {
@@ -92,6 +93,27 @@ test "a time zone that was refused for an entry is accepted from midnight in tha
     expect set_zone(place.office, "America/Los_Angeles") fails e and e.message == entry_is_ahead
     move_clock(1m)
     set_zone(place.office, "America/Los_Angeles")
+  })
+}
+
+test "a time zone may leave the day that a drum was put back in the future, and the drum waits for it"
+    with scenarios, test_tabs {
+  play(() => {
+    Town { office, meg, diner, .. } = Town()
+    id = add_drum_holding(office, diner, "Alley", 100)
+    office.send(Server.drums.set_retired(id, true))
+    move_clock(16h)  // It's 01:00 UTC on March 2.
+    office.send(Server.drums.set_retired(id, false))
+    set_zone(office, "America/Los_Angeles")
+    expect not meg.send(level(id, 0, 100))
+    expect meg.open_tab("/drums/{id}").texts(css("tbody td:nth-child(2)"))[0]
+      == "Reported 100% full (doesn't count, as the drum was put back later)"
+    expect rows_in(office.open_tab("/tomorrow"), "at-risk")
+      == ["Diner Alley · 200 L | Unknown | Unknown | Needs a reading No readings yet"]
+
+    move_clock(7h)
+    expect meg.send(level(id, 1, 100))
+    expect outline(office) == "March 3: Alley 200 | "
   })
 }
 

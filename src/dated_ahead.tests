@@ -1,10 +1,11 @@
 // An earlier release let a change of time zone leave a level dated after today. Saved data may
 // still have one.
+import time { Date }
 import server/scenarios { move_clock }
-import ./estimates { day_full, expect_no_less_urgent, outlook }
+import ./estimates { day_full, estimate_in, expect_no_less_urgent, outlook, plain_estimate }
 import ./main { play }
 import ./next_list { outline }
-import ./rows { Percent }
+import ./rows { Measure, Percent }
 import ./status
 import ./town { Town, add_drum, day, level, pickup }
 
@@ -72,5 +73,23 @@ test "a report of full doesn't take away the lowest level when the latest is dat
     place.dan.send(pickup(id, -15, 0))
     place.dan.send(pickup(id, -10, 0, left: 100))
     expect_no_less_urgent(place.meg, id, () => { _ = place.meg.send(level(id, 0, 100)) })
+  })
+}
+
+// The earlier levels rise day by day, so the rate shows which is the oldest that's learned from.
+test "today's level is in addition to the 30, and is left out if the one dated ahead has room"
+    with scenarios {
+  (ahead, today, yesterday) = (each(90, 100), each(5, 70, 100), each(65, 100))
+  play(() => {
+    place = Town()
+    earlier = List.filled_by(33, i => if i == 0 { yesterday } else { 60 - i })
+    id = add_drum_read_ahead(place, ahead, 0, [today] + earlier)
+
+    // Leaving today's aside, the newest levels don't count toward the 30 while they're all full.
+    kept = if ahead < 100 { 29 } else if yesterday < 100 { 30 } else { 31 }
+    var history: List<(Date, Measure)> = [(day(1), :level(ahead))]
+    if ahead == 100 { history.push((day(0), :level(today))) }
+    for i in 0..kept { history.push((day(-1 - i), :level(earlier[i]))) }
+    expect estimate_in(place.meg.send(Server.status.one(id))) == plain_estimate(history, day(0))
   })
 }

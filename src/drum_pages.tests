@@ -47,6 +47,25 @@ test "an unknown drum that was last seen full says so, and sorts with the full o
   })
 }
 
+test "filtering by Full leaves the drums that are full, and those that were reported so"
+    with scenarios, test_tabs {
+  play(() => {
+    Town { office, meg, diner, bistro, .. } = Town()
+    _ = add_steady_drum(office, diner, "Alley", a_day: 10, days_ago: 21)
+    _ = add_drum(office, bistro, "Brim", levels: [(0, 100)])
+    _ = add_drum(office, bistro, "High", levels: [(0, 99)])
+    expect meg.open_tab("/").texts(css(".outlook")) == ["Full since yesterday"]
+
+    tab = office.open_tab("/drums")
+    tab.click("Filter by Status")
+    tab.click(css("input[aria-label=Full]"))
+    expect tab.texts(css("tbody td")).chunks(6).map(row => row[..4].join(" | ")) == [
+      "Diner Alley · 200 L | Full | 200 L | Since yesterday",
+      "Bistro Brim · 200 L | Reported full | Unknown | Unknown",
+    ]
+  })
+}
+
 test "a drum's screen follows its history, and the passing days" with scenarios, test_tabs {
   play(() => {
     Town { office, dan, meg, diner, .. } = Town()

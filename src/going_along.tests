@@ -297,3 +297,20 @@ test "a stop names only its own restaurant's drums, and only those that were sen
     expect office.open_tab("/tomorrow").is_visible("The proposal has changed since.")
   })
 }
+
+test "a drum that's retired once the list is sent stays on it, and keeps its restaurant open"
+    with scenarios, test_tabs {
+  play(() => {
+    Block { town: Town { office, dan, diner, .. }, alley, spare, .. } = Block()
+    send_list(office)
+    office.send(Server.drums.set_retired(alley, true))
+    tab = dan.open_tab("/runs/{day(1)}")
+    expect stops_in(tab) == ["Diner, Alley", "Also here: Spare", "Diner, Spare", "Also here: Alley"]
+    expect tab.texts(css(".stop:first-child .status")) == ["This drum has been retired"]
+    expect tab.texts(css(".stats dd")) == ["0 of 2", "0 L", "30 L", "2,000 L"]
+
+    office.send(Server.drums.set_retired(spare, true))
+    expect set_closed(office, diner, [:tuesday]) fails e
+      and e.message.ends_with("Take it back first.")
+  })
+}

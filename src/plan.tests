@@ -283,6 +283,39 @@ test "a longer warning puts more drums at risk, and those are proposed however e
   })
 }
 
+test "a drum that was emptied today is only worth a stop if any share is"
+    with scenarios, test_tabs {
+  play(() => {
+    Town { office, diner, .. } = Town()
+    _ = add_drum_holding(office, diner, "Alley", 0)
+    tab = office.open_tab("/tomorrow")
+    row = "Diner Alley · 200 L | In 20 days | 10 L"
+    expect rows_in(tab, "can-wait") == ["{row} | Not worth a stop yet"]
+    change_settings(office, it => { it.least_percent = 0 })
+    tab.reload()
+    expect rows_in(tab, "stops") == ["1 {row} | Fills by 10 L a day"]
+  })
+}
+
+test "a drum that was added by hand loses its room to another that's then reported full"
+    with scenarios, test_tabs {
+  play(() => {
+    Town { office, meg, diner, bistro, .. } = Town()
+    set_truck_size(office, 300)
+    alley = add_drum_holding(office, diner, "Alley", 100)
+    yard = add_drum_holding(office, bistro, "Yard", 140)
+    for id in [alley, yard] { office.send(Server.plan.choose(day(1), id, :add)) }
+    expect outline(office) == "March 2: Yard 150, Alley 110 | "
+
+    _ = meg.send(level(alley, 0, 100))
+    expect outline(office) == "March 2: Alley 200 | "
+    tab = office.open_tab("/tomorrow")
+    expect rows_in(tab, "can-wait")
+      == ["Bistro Yard · 200 L | In 6 days | 150 L | No room on the truck"]
+    expect tab.texts(css("#can-wait tbody button")) == ["Undo"]
+  })
+}
+
 test "room and risk go by the list's day" with scenarios {
   play(() => {
     Town { office, diner, .. } = on_march(5)

@@ -4,7 +4,7 @@ import server/scenarios { TestClient, becomes_true, move_clock, wait }
 import ./company
 import ./main { play }
 import ./next_list { current_list, outline, rows_in, send_list, sent_list }
-import ./town { Round, Town, day, level, set_truck_size, set_zone }
+import ./town { Round, Town, add_drum_holding, day, level, set_truck_size, set_zone }
 
 test "a dispatcher sends the list, is told when it changes, and sends it again"
     with scenarios, test_tabs {
@@ -117,5 +117,26 @@ test "after midnight the list is fixed, and its drums aren't proposed twice"
       "Diner Soon · 200 L | Tomorrow | 200 L | Still on today's run",
     ]
     expect outline(place.office) == "March 3: Near 180, Slow 55, Low 50, New 120 | Over, Soon"
+  })
+}
+
+test "a stop that's neither made nor skipped misses the next run too, unless it's added by hand"
+    with scenarios, test_tabs {
+  play(() => {
+    Town { office, dan, diner, .. } = Town()
+    _ = add_drum_holding(office, diner, "Alley", 190)
+    send_list(office)
+    move_clock(24h)
+    tab = office.open_tab("/tomorrow")
+    row = "Diner Alley · 200 L | Today | 200 L"
+    expect rows_in(tab, "at-risk") == ["{row} | Still on today's run"]
+    tab.click("Add Diner, Alley")
+    expect rows_in(tab, "stops") == ["1 {row} | Added by hand"]
+    tab.click("Undo Diner, Alley")
+    expect outline(office) == "March 3:  | Alley"
+
+    move_clock(24h)
+    expect dan.open_tab("/runs/{day(1)}").texts(css(".stop .status")) == ["Not recorded"]
+    expect outline(office) == "March 4: Alley 200 | "
   })
 }

@@ -1,9 +1,10 @@
 // Estimates that were worked out by hand, from entries that are made through the server.
-import test_tabs
+import test_tabs { css }
 import server/scenarios
 import ./entries
 import ./estimates { figures, outlook }
 import ./main { play }
+import ./next_list { outline }
 import ./town { Town, add_drum, add_steady_drum, day, level, pickup }
 
 test "a stretch that ends with a pickup of a full drum counts for half its days" with scenarios {
@@ -177,5 +178,17 @@ test "the lowest level is looked for among the 30 latest" with scenarios {
     expect outlook(meg, id) == (50 + 200, 5 + 30, 200, 0)
     _ = dan.send(level(id, 0, 60))
     expect outlook(meg, id) == (50 + 70, 5 + 50, 120, 37)
+  })
+}
+
+test "a known drum is never said to need a reading, however old its latest is"
+    with scenarios, test_tabs {
+  play(() => {
+    Town { office, diner, .. } = Town()
+    id = add_drum(office, diner, "Alley", levels: [(-180, 0), (-150, 5)])
+    known = office.send(Server.status.one(id)).forecast else panic("it's known")
+    expect known.today == 60 and known.full_on == Date.of(2028, 4, 24)
+    expect office.open_tab("/drums/{id}").texts(css(".badge")) == ["Has room"]
+    expect outline(office) == "March 2: Alley 60 | "
   })
 }
