@@ -24,6 +24,10 @@ pub data Level { day: Date, percent: Percent }
 // What a drum held at the end of a day, according to a pickup or a level.
 pub data Reading { day: Date, liters: Liters }
 
+// A reading can be dated ahead, as earlier releases let a change of time zone leave it. It has
+// already been taken, so it counts as today's.
+fn Reading.day_taken(self, today: Date) -> Date { min(@day, today) }
+
 // This is negative if oil went missing. A pickup can find what it pumps and what it leaves.
 pub type Gain = Int where -5_000 <= it <= 10_000
 
@@ -69,7 +73,9 @@ pub fn estimate(size: DrumSize, pickups: [Pickup], levels: [Level], today: Date)
   // The levels agree with the day that's named, so a full drum never seems to have days to spare.
   claim if result.forecast is some(known) { agrees_with_day_named(size, known, today) }
 
-  estimate_from(size, pickups, readings_of(size, pickups, after_pickups(levels, pickups)), today)
+  history = History.of(size, pickups, readings_of(size, pickups, after_pickups(levels, pickups)))
+    else return Estimate { latest: none, forecast: none }
+  history.estimate(today)
 }
 
 fn after_pickups(levels: [Level], pickups: [Pickup]) -> List<Level> {
@@ -81,125 +87,165 @@ fn readings_of(size: DrumSize, pickups: [Pickup], levels: [Level]) -> List<Readi
     + pickups.map(pickup => Reading { day: pickup.day, liters: pickup.left })
 }
 
-fn estimate_from(size: DrumSize, pickups: [Pickup], readings: [Reading], today: Date) -> Estimate {
-  claim is_estimate(size, pickups, readings, today, result)
-  claim if result.forecast is some(known) {
-    result.latest is some(seen)
-      and min(size, seen.liters) <= known.today <= size
-      and agrees_with_day_named(size, known, today)
-  }
+// ## A drum's history
 
-  claim if result.forecast is not none {
-    any early in readings {
-      any late in readings { late.day.day_number() - early.day.day_number() >= least_days }
-    }
-  }
-
-  latest = readings.max_by(reading => reading.day)
-    else return Estimate { latest: none, forecast: none }
-  first = readings.min_by(reading => reading.day) else latest
-  last = if latest.liters >= size {
-    news_of_full_drum(size, pickups, readings, first, today)
-  } else {
-    latest
-  }
-
-  // These are the three readings that `is_estimate` asks for.
-  prove is_latest(readings, latest)
-    and is_earliest(readings, first)
-    and is_latest_news(size, pickups, readings, first, today, last)
-
-  rate = rate_between(size, first, lowest(pickups, readings, last), last, pickups) else {
-    found_full_on: Date? = if last.liters >= size { min(last.day, today) } else { none }
-    return Estimate { latest, forecast: none, found_full_on }
-  }
-
-  Estimate { latest, forecast: forecast_from(size, last, rate, today) }
-}
-
-// A full drum can't rise, so finding it full only shows that it had filled by then. That's no news
-// if the readings before had already said so, and it mustn't make the drum look slower or less
-// overdue. Nor must saying "still full".
-fn news_of_full_drum(
+// `readings` has the levels that count, and what each pickup left.
+type History {
   size: DrumSize,
   pickups: [Pickup],
   readings: [Reading],
   first: Reading,
-  today: Date,
-) -> Reading {
-  proved require is_earliest(readings, first)
-  proved require any latest in readings { is_latest(readings, latest) and latest.liters >= size }
-  claim readings.has(result) and is_latest_news(size, pickups, readings, first, today, result)
-  claim if result.liters < size {
-    rate_between(size, first, lowest(pickups, readings, result), result, pickups) is some(rate)
-      and forecast_from(size, result, rate, today).today == size
+  latest: Reading,
+}
+  claim is_earliest(@readings, @first) and is_latest(@readings, @latest)
+
+// Returns none if there's no reading.
+fn History.of(size: DrumSize, pickups: [Pickup], readings: [Reading]) -> History? {
+  first = try readings.min_by(reading => reading.day)
+  latest = try readings.max_by(reading => reading.day)
+  History { size, pickups, readings, first, latest }
+}
+
+fn History.estimate(self, today: Date) -> Estimate {
+  claim is_estimate(@size, @pickups, @readings, today, result)
+  claim if result.forecast is some(known) {
+    result.latest is some(seen)
+      and min(@size, seen.liters) <= known.today <= @size
+      and agrees_with_day_named(@size, known, today)
   }
 
-  full = first_found_full(size, readings) else panic("the latest reading is full")
-  with_room = last_with_room(size, readings) else return full
-  low = lowest(pickups, readings, with_room)
-  rate = rate_between(size, first, low, with_room, pickups) else return full
-  days_to_spare = max(0, time.days_between(with_room.day, min(full.day, today)))
-  proof is_full_from_the_day_named(size, with_room.liters, rate, days_to_spare)
-  if days_to_fill(size, with_room.liters, rate) <= days_to_spare { with_room } else { full }
+  claim if result.forecast is not none { time.days_between(@first.day, @latest.day) >= least_days }
+
+  last = @latest_news(today)
+  rate = @rate_learned_by(last) else {
+    found_full_on: Date? = if last.liters >= @size { last.day_taken(today) } else { none }
+    return Estimate { latest: @latest, forecast: none, found_full_on }
+  }
+
+  Estimate { latest: @latest, forecast: forecast_from(@size, last, rate, today) }
 }
 
-fn uncorrected(readings: [Reading]) -> List<Reading> {
-  claim every reading in readings { stands(readings, reading) == result.has(reading) }
+// The reading that the estimate goes by. That's the latest, unless it found the drum full. A full
+// drum can't rise, so finding it full only shows that it had filled by then. That's no news if the
+// readings before had already said so, and it mustn't make the drum look slower or less overdue.
+// Nor must saying "still full".
+fn History.latest_news(self, today: Date) -> Reading {
+  claim @readings.has(result) and is_latest_news(@size, @pickups, @readings, @first, today, result)
+  claim if result.liters < @size <= @latest.liters {
+    @rate_learned_by(result) is some(rate)
+      and forecast_from(@size, result, rate, today).today == @size
+  }
 
-  readings.filter(reading => readings.first_where(it => it.day == reading.day) == reading)
+  if @latest.liters < @size { return @latest }
+  full = @first_found_full() else panic("the latest reading is full")
+  with_room = @last_with_room() else return full
+  rate = @rate_learned_by(with_room) else return full
+  days_to_spare = max(0, time.days_between(with_room.day, full.day_taken(today)))
+  proof is_full_from_the_day_named(@size, with_room.liters, rate, days_to_spare)
+  if days_to_fill(@size, with_room.liters, rate) > days_to_spare { return full }
+  proof foreseen_drum_is_full(@size, with_room, rate, today)
+  with_room
 }
 
-fn last_with_room(size: DrumSize, readings: [Reading]) -> Reading? {
+fn History.uncorrected(self) -> List<Reading> {
+  claim every reading in @readings { stands(@readings, reading) == result.has(reading) }
+
+  @readings.filter(reading => @readings.first_where(it => it.day == reading.day) == reading)
+}
+
+fn History.last_with_room(self) -> Reading? {
   claim if result is some(found) {
-    readings.has(found) and filling_spec.is_last_with_room(size, readings, found)
+    @readings.has(found) and filling_spec.is_last_with_room(@size, @readings, found)
   } else {
-    every reading in readings { not stands(readings, reading) or reading.liters >= size }
+    every reading in @readings { not stands(@readings, reading) or reading.liters >= @size }
   }
 
-  uncorrected(readings).filter(reading => reading.liters < size).max_by(reading => reading.day)
+  @uncorrected().filter(reading => reading.liters < @size).max_by(reading => reading.day)
 }
 
-fn first_found_full(size: DrumSize, readings: [Reading]) -> Reading? {
+fn History.first_found_full(self) -> Reading? {
   claim if result is some(found) {
-    readings.has(found) and filling_spec.is_first_found_full(size, readings, found)
+    @readings.has(found) and filling_spec.is_first_found_full(@size, @readings, found)
   } else {
-    every reading in readings { not is_full_since(size, readings, reading) }
+    every reading in @readings { not is_full_since(@size, @readings, reading) }
   }
 
-  with_room = last_with_room(size, readings)
-  uncorrected(readings)
-    .filter(reading => reading.liters >= size and (with_room?.day else reading.day) <= reading.day)
+  with_room = @last_with_room()
+  @uncorrected()
+    .filter(reading => reading.liters >= @size and (with_room?.day else reading.day) <= reading.day)
     .min_by(reading => reading.day)
 }
 
-// The stretch that ends in `last` starts here. Oil may have been stolen before then, so that time
-// says nothing about the kitchen.
-fn lowest(pickups: [Pickup], readings: [Reading], last: Reading) -> Reading {
-  proved require stands(readings, last)
-  claim readings.has(result) and filling_spec.is_lowest(pickups, readings, last, result)
-  claim result == filling_spec.lowest(pickups, readings, last)
+// ## The rate
 
-  uncorrected(readings)
+// What the history up to the `last` reading teaches. Returns none if that's too little.
+fn History.rate_learned_by(self, last: Reading) -> Rate? {
+  proved require stands(@readings, last)
+  claim is_rate_of(@stretches_by_spec(last), result)
+  claim if result is not none { time.days_between(@first.day, last.day) >= least_days }
+
+  rate_of(@stretches_that_count(last))
+}
+
+// There's one from each pickup to the next, and a final one from the lowest reading since then up
+// to `last`. That's empty if `last` is a pickup's reading.
+fn History.stretches_that_count(self, last: Reading) -> List<Stretch> {
+  proved require stands(@readings, last)
+  claim result == @stretches_by_spec(last)
+
+  // No day counts twice, and none between the latest pickup and the lowest reading counts at all.
+  spec in_order = filling_spec.in_order(@pickups, @first, last)
+  spec pickups_end = filling_spec.start_of(@first, in_order, in_order.size).day
+  spec lowest_on = @lowest_by(last).day
+  claim pickups_end <= lowest_on
+  claim result.sum(stretch => stretch.days)
+    == time.days_between(@first.day, pickups_end) + time.days_between(lowest_on, last.day)
+  claim every stretch in result { stretch.days >= 0 }
+  claim never panics
+
+  ends = @pickups.filter(it => @first.day < it.day <= last.day).sorted()
+  var stretches = List<Stretch>(), start = @first
+  for done, pickup in ends {
+    invariant start == filling_spec.start_of(@first, ends, done) and stretches.size == done
+    invariant every i in 0..done {
+      stretches[i]
+        == filling_spec.up_to_pickup(@size, filling_spec.start_of(@first, ends, i), ends[i])
+    }
+
+    invariant every stretch in stretches { stretch.days >= 0 }
+    invariant stretches.sum(stretch => stretch.days) == time.days_between(@first.day, start.day)
+
+    found = Int(pickup.pumped) + pickup.left
+    stretches.push(Stretch(start, pickup.day, found, is_halved: found >= @size))
+    start = Reading { day: pickup.day, liters: pickup.left }
+  }
+
+  stretches.push(Stretch(@lowest_by(last), last.day, last.liters))
+  stretches
+}
+
+spec fn History.stretches_by_spec(self, last: Reading) -> [Stretch] {
+  low = filling_spec.lowest(@pickups, @readings, last)
+  filling_spec.stretches(@size, @pickups, @first, low, last)
+}
+
+// The lowest reading from the latest pickup up to `last`. Oil may have been stolen before then, so
+// that time says nothing about the kitchen.
+fn History.lowest_by(self, last: Reading) -> Reading {
+  proved require stands(@readings, last)
+  claim @readings.has(result) and filling_spec.is_lowest(@pickups, @readings, last, result)
+  claim result == filling_spec.lowest(@pickups, @readings, last)
+
+  @uncorrected()
       .filter(
-        it => it.day <= last.day and not pickups.any(pickup => it.day < pickup.day <= last.day)
+        it => it.day <= last.day and not @pickups.any(pickup => it.day < pickup.day <= last.day)
       )
       .min_by(it => (it.liters, -it.day.day_number()))
     else panic("`last` is among them")
 }
 
-fn rate_between(
-  size: DrumSize,
-  first: Reading,
-  low: Reading,
-  last: Reading,
-  pickups: [Pickup],
-) -> Rate? {
-  proved require first.day <= low.day and is_since_pickup(pickups, last, low)
-  claim is_rate_of(filling_spec.stretches(size, pickups, first, low, last), result)
-  claim if result is not none { time.days_between(first.day, last.day) >= least_days }
-
-  rate_of(stretches_between(size, first, low, last, pickups))
+fn Stretch.new(start: Reading, end: Date, found: Int, is_halved: Bool = false) -> Stretch {
+  Stretch { gained: found - start.liters, days: time.days_between(start.day, end), is_halved }
 }
 
 // A stretch that shows no new oil says nothing about the kitchen, since its oil may have been
@@ -224,59 +270,14 @@ fn days_filling(stretch: Stretch) -> Int {
   if stretch.is_halved { stretch.days.ceil_div(2) } else { stretch.days }
 }
 
-// The final one is empty if `last` is a pickup's reading.
-fn stretches_between(
-  size: DrumSize,
-  first: Reading,
-  low: Reading,
-  last: Reading,
-  pickups: [Pickup],
-) -> List<Stretch> {
-  proved require first.day <= low.day and is_since_pickup(pickups, last, low)
-  claim result == filling_spec.stretches(size, pickups, first, low, last)
-
-  // No day counts twice, and none between the latest pickup and `low` counts at all.
-  spec in_order = filling_spec.in_order(pickups, first, last)
-  spec pickups_end = filling_spec.start_of(first, in_order, in_order.size).day
-  claim pickups_end <= low.day
-  claim result.sum(stretch => stretch.days)
-    == time.days_between(first.day, pickups_end) + time.days_between(low.day, last.day)
-  claim every stretch in result { stretch.days >= 0 }
-  claim never panics
-
-  ends = pickups.filter(it => first.day < it.day <= last.day).sorted()
-  var stretches = List<Stretch>(), start = first
-  for done, pickup in ends {
-    invariant start == filling_spec.start_of(first, ends, done) and stretches.size == done
-    invariant every i in 0..done {
-      stretches[i]
-        == filling_spec.up_to_pickup(size, filling_spec.start_of(first, ends, i), ends[i])
-    }
-
-    invariant every stretch in stretches { stretch.days >= 0 }
-    invariant stretches.sum(stretch => stretch.days) == time.days_between(first.day, start.day)
-
-    found = Int(pickup.pumped) + pickup.left
-    stretches.push(Stretch(start, pickup.day, found, is_halved: found >= size))
-    start = Reading { day: pickup.day, liters: pickup.left }
-  }
-
-  stretches.push(Stretch(low, last.day, last.liters))
-  stretches
-}
-
-fn Stretch.new(start: Reading, end: Date, found: Int, is_halved: Bool = false) -> Stretch {
-  Stretch { gained: found - start.liters, days: time.days_between(start.day, end), is_halved }
-}
+// ## The forecast
 
 fn forecast_from(size: DrumSize, last: Reading, rate: Rate, today: Date) -> Forecast {
   claim min(size, last.liters) <= result.today <= size
   claim agrees_with_day_named(size, result, today)
   claim result.rate == rate and fills_from(size, last, today, result)
 
-  // A reading can be dated ahead, as earlier releases let a change of time zone leave it. It has
-  // already been taken, so it counts as today's.
-  read_on = min(last.day, today)
+  read_on = last.day_taken(today)
   days_since = time.days_between(read_on, today)
   proof is_full_from_the_day_named(size, last.liters, rate, days_since)
   Forecast {

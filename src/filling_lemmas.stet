@@ -1,190 +1,129 @@
 // Steps toward the claims in filling.stet and filling_rules.stet. None of this runs.
 part of filling
 
-// Here `more` is the `readings` and a later one that found the drum full.
-proof fn full_reading_never_delays(
-  size: DrumSize,
-  pickups: [Pickup],
-  readings: [Reading],
-  more: [Reading],
-  today: Date,
-) {
-  spec before = estimate_from(size, pickups, readings, today)
-  spec after = estimate_from(size, pickups, more, today)
+// ## One more reading
 
-  require every pickup in pickups {
-    any reading in readings { reading.day == pickup.day }
+// Whether `after` is the same history as `before`, but for one more reading. That's its latest, and
+// it corrects any other for its day.
+spec fn adds_a_reading(before: History, after: History) -> Bool {
+  after.size == before.size
+    and identical(after.pickups, before.pickups)
+    and after.readings.size > 0
+    and after.readings[0] == after.latest
+    and identical(after.readings[1..], before.readings)
+}
+
+// The new reading found the drum full, on a later day than any other.
+proof fn full_reading_never_delays(before: History, after: History, today: Date) {
+  require adds_a_reading(before, after)
+  require after.latest.liters == after.size and before.latest.day < after.latest.day
+  require every pickup in before.pickups {
+    any reading in before.readings { reading.day == pickup.day }
   }
 
-  require more.size > 0 and more[0].liters == size and readings == more[1..]
-  require every reading in readings { reading.day < more[0].day }
+  claim if before.estimate(today).forecast is not none {
+    after.estimate(today).forecast is not none
+  }
 
-  claim if before.forecast is not none { after.forecast is not none }
-  claim is_no_less_urgent(before, after)
+  claim is_no_less_urgent(before.estimate(today), after.estimate(today))
 
-  latest = readings.max_by(reading => reading.day) else return
-  first = readings.min_by(reading => reading.day) else return
-  prove more.max_by(reading => reading.day) == more[0]
-  prove more.min_by(reading => reading.day) == first
-  full_reading_keeps_the_rest(size, readings, more)
+  (size, latest, full) = (before.size, before.latest, after.latest)
+  full_reading_keeps_the_rest(before, after)
+  goes_by_its_news(before, today)
+  goes_by_its_news(after, today)
 
   // If it had already been seen full, nothing changes.
   if latest.liters >= size {
-    prove first_found_full(size, readings) is not none
-    if last_with_room(size, readings) is some(with_room) {
-      lowest_is_kept(pickups, readings, more, with_room)
-    }
-
-    lowest_is_kept(
-      pickups,
-      readings,
-      more,
-      news_of_full_drum(size, pickups, readings, first, today),
-    )
-    prove news_of_full_drum(size, pickups, more, first, today)
-      == news_of_full_drum(size, pickups, readings, first, today)
-    prove after.forecast == before.forecast and after.found_full_on == before.found_full_on
+    prove before.first_found_full() is not none
+    news_is_kept(before, after, today)
     return
   }
 
   // Nor does anything if it was expected to be full by then.
-  prove last_with_room(size, readings) == latest and first_found_full(size, readings) is none
-  low = lowest(pickups, readings, latest)
-  lowest_is_kept(pickups, readings, more, latest)
-  rate = rate_between(size, first, low, latest, pickups) else return
+  prove before.last_with_room() == latest and before.first_found_full() is none
+  prove before.latest_news(today) == latest
+  rate_is_kept(before, after, latest)
+  rate = before.rate_learned_by(latest) else return
   if days_to_fill(size, latest.liters, rate)
-      <= time.days_between(latest.day, min(more[0].day, today)) {
-    prove news_of_full_drum(size, pickups, more, first, today) == latest
-    goes_by_its_news(size, pickups, readings, first, latest, today)
-    goes_by_its_news(size, pickups, more, first, latest, today)
-    prove after.forecast == before.forecast
+      <= time.days_between(latest.day, full.day_taken(today)) {
+    prove after.latest_news(today) == latest
     return
   }
 
   // Otherwise it has filled sooner than expected.
-  prove news_of_full_drum(size, pickups, more, first, today) == more[0]
-  prove filling_spec.is_lowest(pickups, more, more[0], low)
-  prove lowest(pickups, more, more[0]) == low
-  early_full_reading_is_sooner(size, pickups, first, low, latest, more[0], rate, today)
-  goes_by_its_news(size, pickups, readings, first, latest, today)
-  goes_by_its_news(size, pickups, more, first, more[0], today)
+  prove after.latest_news(today) == full
+  higher_level_keeps_the_rate(before, after)
+  faster = after.rate_learned_by(full) else return
+  prove forecast_from(size, full, faster, today).full_on == full.day_taken(today)
+  prove full.day_taken(today) <= forecast_from(size, latest, rate, today).full_on
 }
 
-// Here the reading that found the drum full is today's, and takes the place of another.
-proof fn full_correction_never_delays(
-  size: DrumSize,
-  pickups: [Pickup],
-  readings: [Reading],
-  more: [Reading],
-  today: Date,
-) {
-  spec before = estimate_from(size, pickups, readings, today)
-  spec after = estimate_from(size, pickups, more, today)
-
-  require more == [Reading { day: today, liters: size }] + readings
-  require every reading in readings {
-    reading.day <= today and (reading.day < today or reading.liters <= size)
-  }
-
-  require any reading in readings { reading.day == today }
-
-  claim is_no_less_urgent(before, after)
-
-  latest = readings.max_by(reading => reading.day) else return
-  first = readings.min_by(reading => reading.day) else return
-  prove latest.day == today and more.max_by(reading => reading.day) == more[0]
+// The new reading found the drum full today, and takes the place of another.
+proof fn full_correction_never_delays(before: History, after: History, today: Date) {
+  require adds_a_reading(before, after)
+  require after.latest == Reading { day: today, liters: after.size }
+  require before.latest.day == today and before.latest.liters <= before.size
+  claim is_no_less_urgent(before.estimate(today), after.estimate(today))
 
   // A drum that had room today wasn't yet due, and now it is.
-  if latest.liters < size {
-    prove if filling_spec.day_full(before) is some(day) { today <= day }
-    full_drum_is_due(size, pickups, more, today)
+  if before.latest.liters < before.size {
+    prove if filling_spec.day_full(before.estimate(today)) is some(day) { today <= day }
+    full_drum_is_due(after, today)
     return
   }
 
   // Otherwise the same has been said twice.
-  prove latest == more[0]
-  prove more.min_by(reading => reading.day) == first
-  repeat_keeps_the_rest(size, readings, more)
-  if last_with_room(size, readings) is some(with_room) {
-    lowest_is_kept(pickups, readings, more, with_room)
-  }
-
-  prove news_of_full_drum(size, pickups, more, first, today)
-    == news_of_full_drum(size, pickups, readings, first, today)
-  last = news_of_full_drum(size, pickups, readings, first, today)
-  lowest_is_kept(pickups, readings, more, last)
-  goes_by_its_news(size, pickups, readings, first, last, today)
-  goes_by_its_news(size, pickups, more, first, last, today)
+  repeat_keeps_the_rest(before, after)
+  news_is_kept(before, after, today)
+  goes_by_its_news(before, today)
+  goes_by_its_news(after, today)
 }
 
-proof fn goes_by_its_news(
-  size: DrumSize,
-  pickups: [Pickup],
-  readings: [Reading],
-  first: Reading,
-  last: Reading,
-  today: Date,
-) {
-  spec found = estimate_from(size, pickups, readings, today)
+// Saying again that a drum is full changes neither the reading that it goes by nor its rate.
+proof fn news_is_kept(before: History, after: History, today: Date) {
+  spec last = before.latest_news(today)
 
-  require readings.min_by(reading => reading.day) == first and first.day <= last.day
-  require readings.max_by(reading => reading.day) is some(latest)
-    and last
-      == if latest.liters >= size {
-        news_of_full_drum(size, pickups, readings, first, today)
-      } else {
-        latest
-      }
+  require adds_a_reading(before, after)
+  require before.latest.liters >= before.size and after.latest.liters >= after.size
+  require before.latest.day < after.latest.day or before.latest == after.latest
+  require after.last_with_room() == before.last_with_room()
+  require after.first_found_full() == before.first_found_full()
 
-  claim if rate_between(size, first, lowest(pickups, readings, last), last, pickups) is some(rate) {
-    found.forecast == forecast_from(size, last, rate, today) and found.found_full_on is none
-  } else {
-    found.forecast is none
-      and if last.liters >= size {
-        found.found_full_on == min(last.day, today)
-      } else {
-        found.found_full_on is none
-      }
-  }
+  claim after.latest_news(today) == last
+  claim after.rate_learned_by(last) == before.rate_learned_by(last)
+
+  if before.last_with_room() is some(with_room) { rate_is_kept(before, after, with_room) }
+  rate_is_kept(before, after, last)
 }
 
-proof fn full_drum_is_due(size: DrumSize, pickups: [Pickup], readings: [Reading], today: Date) {
-  require readings.max_by(reading => reading.day) is some(latest) and latest.liters >= size
-  claim filling_spec.day_full(estimate_from(size, pickups, readings, today)) is some(day)
-    and day <= today
+// What was learned by the `last` reading stays so, if the new one comes later or repeats another.
+proof fn rate_is_kept(before: History, after: History, last: Reading) {
+  require adds_a_reading(before, after) and stands(before.readings, last)
+  require before.latest.day < after.latest.day or before.latest == after.latest
+  claim stands(after.readings, last) and after.first == before.first
+  claim after.lowest_by(last) == before.lowest_by(last)
+  claim after.rate_learned_by(last) == before.rate_learned_by(last)
 
-  first = readings.min_by(reading => reading.day) else return
-  last = news_of_full_drum(size, pickups, readings, first, today)
-  goes_by_its_news(size, pickups, readings, first, last, today)
-  rate = rate_between(size, first, lowest(pickups, readings, last), last, pickups) else return
-  is_full_from_the_day_named(
-    size,
-    last.liters,
-    rate,
-    time.days_between(min(last.day, today), today),
-  )
-  prove forecast_from(size, last, rate, today).today == size
-}
-
-proof fn lowest_is_kept(pickups: [Pickup], readings: [Reading], more: [Reading], last: Reading) {
-  require more.size > 0 and readings == more[1..] and stands(readings, last)
-  require last.day < more[0].day or stands(readings, more[0])
-  claim stands(more, last) and lowest(pickups, more, last) == lowest(pickups, readings, last)
-
-  prove every reading in more {
+  prove every reading in after.readings {
     if reading.day <= last.day {
-      readings.has(reading) and stands(readings, reading) == stands(more, reading)
+      before.readings.has(reading)
+        and stands(before.readings, reading) == stands(after.readings, reading)
     }
   }
 
-  prove filling_spec.is_lowest(pickups, more, last, lowest(pickups, readings, last))
+  prove after.first == before.first
+  prove filling_spec.is_lowest(after.pickups, after.readings, last, before.lowest_by(last))
+  prove after.lowest_by(last) == before.lowest_by(last)
+  prove identical(after.stretches_by_spec(last), before.stretches_by_spec(last))
 }
 
-proof fn repeat_keeps_the_rest(size: DrumSize, readings: [Reading], more: [Reading]) {
-  require more.size > 0 and readings == more[1..] and stands(readings, more[0])
-  claim last_with_room(size, more) == last_with_room(size, readings)
-  claim first_found_full(size, more) == first_found_full(size, readings)
+// A repeat of the latest reading moves neither the last with room nor the first that was full.
+proof fn repeat_keeps_the_rest(before: History, after: History) {
+  require adds_a_reading(before, after) and before.latest == after.latest
+  claim after.last_with_room() == before.last_with_room()
+  claim after.first_found_full() == before.first_found_full()
 
+  (size, readings, more) = (before.size, before.readings, after.readings)
   prove every reading in more { readings.has(reading) }
   prove every reading in readings { stands(readings, reading) == stands(more, reading) }
   prove every reading in readings {
@@ -192,85 +131,105 @@ proof fn repeat_keeps_the_rest(size: DrumSize, readings: [Reading], more: [Readi
   }
 }
 
-proof fn full_reading_keeps_the_rest(size: DrumSize, readings: [Reading], more: [Reading]) {
-  require more.size > 0 and more[0].liters == size and readings == more[1..]
-  require every reading in readings { reading.day < more[0].day }
-  claim last_with_room(size, more) == last_with_room(size, readings)
-  claim first_found_full(size, more) == (first_found_full(size, readings) else more[0])
+// Nor does a later reading that's full, unless it's the first.
+proof fn full_reading_keeps_the_rest(before: History, after: History) {
+  require adds_a_reading(before, after)
+  require after.latest.liters == after.size and before.latest.day < after.latest.day
+  claim after.last_with_room() == before.last_with_room()
+  claim after.first_found_full() == (before.first_found_full() else after.latest)
 
+  (size, readings, more) = (before.size, before.readings, after.readings)
   prove every reading in readings { stands(readings, reading) == stands(more, reading) }
   prove every reading in readings {
     is_full_since(size, readings, reading) == is_full_since(size, more, reading)
   }
 
-  prove is_full_since(size, more, more[0])
+  prove is_full_since(size, more, after.latest)
 }
 
-proof fn early_full_reading_is_sooner(
-  size: DrumSize,
-  pickups: [Pickup],
-  first: Reading,
-  low: Reading,
-  latest: Reading,
-  full: Reading,
-  rate: Rate,
-  today: Date,
-) {
-  require pickups.all(pickup => pickup.day <= low.day)
-  require first.day <= low.day <= latest.day < full.day
-    and latest.liters < size
-    and full.liters == size
-  require rate_between(size, first, low, latest, pickups) == rate
-  require days_to_fill(size, latest.liters, rate)
-    > time.days_between(latest.day, min(full.day, today))
-  claim rate_between(size, first, low, full, pickups) is some(faster)
-    and forecast_from(size, full, faster, today).full_on
-      <= forecast_from(size, latest, rate, today).full_on
+// A later, higher level leaves a known drum known. Only the final stretch changes, and it gains
+// both oil and days.
+proof fn higher_level_keeps_the_rate(before: History, after: History) {
+  require adds_a_reading(before, after)
+  require before.latest.day < after.latest.day and before.latest.liters < after.latest.liters
+  require every pickup in before.pickups { pickup.day <= before.latest.day }
+  require before.rate_learned_by(before.latest) is not none
+  claim after.rate_learned_by(after.latest) is not none
 
-  later_level_keeps_the_rate(size, pickups, first, low, latest, full)
-  faster = rate_between(size, first, low, full, pickups) else return
-  prove forecast_from(size, full, faster, today).full_on == min(full.day, today)
+  (first, latest, higher) = (before.first, before.latest, after.latest)
+  rate_is_kept(before, after, latest)
+  low = after.lowest_by(latest)
+  prove filling_spec.is_lowest(after.pickups, after.readings, higher, low)
+  prove after.lowest_by(higher) == low
+
+  filter_same(
+    after.pickups,
+    it => first.day < it.day <= higher.day,
+    it => first.day < it.day <= latest.day,
+  )
+  (shorter, longer) = (after.stretches_by_spec(latest), after.stretches_by_spec(higher))
+  at = filling_spec.in_order(after.pickups, first, latest).size
+  prove longer == shorter[..at] + [longer[at]]
+  prove longer[at].gained > shorter[at].gained and longer[at].days > shorter[at].days >= 0
+  prove filling_spec.shows_rate(shorter)
+  prove filling_spec.shows_rate(longer)
 }
 
-// Only the final stretch changes, and it gains both oil and days.
-proof fn later_level_keeps_the_rate(
-  size: DrumSize,
-  pickups: [Pickup],
-  first: Reading,
-  low: Reading,
-  latest: Reading,
-  full: Reading,
-) {
-  spec before = filling_spec.stretches(size, pickups, first, low, latest)
-  spec after = filling_spec.stretches(size, pickups, first, low, full)
+// ## One history
 
-  require every pickup in pickups { pickup.day <= low.day }
-  require first.day <= low.day <= latest.day < full.day and latest.liters < full.liters
+// An estimate depends on nothing but the latest news and the rate that was learned by then. So two
+// histories that agree on those have the same one.
+proof fn goes_by_its_news(history: History, today: Date) {
+  spec found = history.estimate(today)
+  spec last = history.latest_news(today)
 
-  claim if filling_spec.shows_rate(before) { filling_spec.shows_rate(after) }
-
-  filter_same(pickups, it => first.day < it.day <= full.day, it => first.day < it.day <= latest.day)
-  ends = filling_spec.in_order(pickups, first, latest)
-  (earlier, short, long) = (before[..ends.size], before[ends.size], after[ends.size])
-  prove after == earlier + [long]
-  prove long.gained > short.gained and long.days > short.days >= 0
+  claim if history.rate_learned_by(last) is some(rate) {
+    found.forecast == forecast_from(history.size, last, rate, today) and found.found_full_on is none
+  } else {
+    found.forecast is none
+      and if last.liters >= history.size {
+        found.found_full_on == last.day_taken(today)
+      } else {
+        found.found_full_on is none
+      }
+  }
 }
 
-// No pickup is more than `span` days after any reading.
-proof fn empty_reading_is_believed(
-  size: DrumSize,
-  pickups: [Pickup],
-  readings: [Reading],
-  empty: Reading,
-  span: Size,
-  today: Date,
-) {
-  spec found = estimate_from(size, pickups, readings, today)
+// A drum is estimated to be full once it has had the days that it needs.
+proof fn foreseen_drum_is_full(size: DrumSize, last: Reading, rate: Rate, today: Date) {
+  spec days_since = time.days_between(last.day_taken(today), today)
 
-  require stands(readings, empty) and empty.liters == 0
-  require every pickup in pickups { pickup.day <= empty.day }
-  require every pickup in pickups {
-    every reading in readings { time.days_between(reading.day, pickup.day) <= span }
+  require days_to_fill(size, last.liters, rate) <= days_since
+
+  claim forecast_from(size, last, rate, today).today == size
+
+  is_full_from_the_day_named(size, last.liters, rate, days_since)
+}
+
+// A drum that was last seen full is due by today, whether or not it's known.
+proof fn full_drum_is_due(history: History, today: Date) {
+  require history.latest.liters >= history.size
+  claim filling_spec.day_full(history.estimate(today)) is some(day) and day <= today
+
+  goes_by_its_news(history, today)
+  last = history.latest_news(today)
+  rate = history.rate_learned_by(last) else return
+  days_since = time.days_between(last.day_taken(today), today)
+  is_full_from_the_day_named(history.size, last.liters, rate, days_since)
+  prove forecast_from(history.size, last, rate, today).today == history.size
+  prove days_to_fill(history.size, last.liters, rate) <= days_since
+  prove forecast_from(history.size, last, rate, today).full_on <= today
+}
+
+// This is `empty_report_is_believed` for a history in which no pickup is more than `span` days
+// after any reading.
+proof fn empty_reading_is_believed(history: History, empty: Reading, span: Size, today: Date) {
+  spec found = history.estimate(today)
+
+  require stands(history.readings, empty) and empty.liters == 0
+  require every pickup in history.pickups { pickup.day <= empty.day }
+  require every pickup in history.pickups {
+    every reading in history.readings { time.days_between(reading.day, pickup.day) <= span }
   }
 
   claim if found.forecast is some(known) {
@@ -279,48 +238,69 @@ proof fn empty_reading_is_believed(
       and known.rate.days <= span + time.days_between(empty.day, seen.day)
   }
 
-  latest = readings.max_by(reading => reading.day) else return
-  first = readings.min_by(reading => reading.day) else return
-  last = if latest.liters >= size {
-    news_of_full_drum(size, pickups, readings, first, today)
-  } else {
-    latest
-  }
-
-  prove is_latest_news(size, pickups, readings, first, today, last)
-  prove empty.day <= last.day <= latest.day
-  goes_by_its_news(size, pickups, readings, first, last, today)
-  low = lowest(pickups, readings, last)
-  prove is_since_pickup(pickups, last, empty)
+  goes_by_its_news(history, today)
+  last = history.latest_news(today)
+  prove empty.day <= last.day <= history.latest.day
+  low = history.lowest_by(last)
+  prove is_since_pickup(history.pickups, last, empty)
   prove low.liters == 0 and empty.day <= low.day
-  rate = rate_between(size, first, low, last, pickups) else return
-  only_pickups_add_days(size, pickups, first, low, last, rate, span)
-  prove found.latest == latest
-    and forecast_from(size, last, rate, today).start.liters == last.liters
+  rate = history.rate_learned_by(last) else return
+  only_pickups_add_days(history, last, rate, span)
+  prove found.latest == history.latest
+    and forecast_from(history.size, last, rate, today).start.liters == last.liters
 }
 
-proof fn only_pickups_add_days(
-  size: DrumSize,
-  pickups: [Pickup],
-  first: Reading,
-  low: Reading,
-  last: Reading,
-  rate: Rate,
-  span: Size,
-) {
-  require first.day <= low.day and is_since_pickup(pickups, last, low)
-  require every pickup in pickups { time.days_between(first.day, pickup.day) <= span }
-  require rate_between(size, first, low, last, pickups) == rate
+// A rate has all the oil of the final stretch, and no days but that one's and the pickups' `span`.
+proof fn only_pickups_add_days(history: History, last: Reading, rate: Rate, span: Size) {
+  require stands(history.readings, last) and history.rate_learned_by(last) == rate
+  require every pickup in history.pickups {
+    time.days_between(history.first.day, pickup.day) <= span
+  }
+
+  spec low = history.lowest_by(last)
   claim rate.liters >= last.liters - low.liters
   claim rate.days <= span + time.days_between(low.day, last.day)
 
-  ends = filling_spec.in_order(pickups, first, last)
-  prove ends.is_empty() or pickups.has(ends[ends.size - 1])
+  first = history.first
+  ends = filling_spec.in_order(history.pickups, first, last)
+  prove ends.is_empty() or history.pickups.has(ends[ends.size - 1])
   prove time.days_between(first.day, filling_spec.start_of(first, ends, ends.size).day) <= span
-  all = stretches_between(size, first, low, last, pickups)
+  all = history.stretches_that_count(last)
   rate_is_bounded(all, rate)
   prove all[all.size - 1].gained == last.liters - low.liters
 }
+
+// A drum that was emptied twice has one stretch, and its forecast starts at the second pickup.
+proof fn two_pickups_make_one_stretch(size: DrumSize, pickups: [Pickup], today: Date) {
+  require pickups.size == 2 and pickups[0].left == 0 and pickups[1].left == 0
+
+  spec days = time.days_between(pickups[1].day, pickups[0].day)
+  spec first = Reading { day: pickups[1].day, liters: 0 }
+  spec last = Reading { day: pickups[0].day, liters: 0 }
+
+  require pickups[0].pumped > 0 and days >= 3
+
+  claim estimate(size, pickups, [], today).forecast is some(known)
+    and known.rate.liters == pickups[0].pumped
+    and known.rate.days == (if pickups[0].pumped >= size { (days + 1) / 2 } else { days })
+    and known == forecast_from(size, last, known.rate, today)
+
+  prove readings_of(size, pickups, after_pickups([], pickups)) == [last, first]
+  prove pickups.filter(it => first.day < it.day <= last.day) == [pickups[0]]
+  prove filling_spec.in_order(pickups, first, last) == [pickups[0]]
+  stretch = Stretch { gained: pickups[0].pumped, days, is_halved: pickups[0].pumped >= size }
+  readings = readings_of(size, pickups, after_pickups([], pickups))
+  history = History.of(size, pickups, readings) else return
+  prove history.first == first and history.latest == last
+  prove history.lowest_by(last) == last
+  prove filling_spec.stretches(size, pickups, first, last, last)
+    == [stretch, Stretch { gained: 0, days: 0, is_halved: false }]
+  prove history.rate_learned_by(last) is some(rate)
+    and rate.liters == stretch.gained
+    and rate.days == days_filling(stretch)
+}
+
+// ## Sums
 
 proof fn rate_is_bounded(all: [Stretch], rate: Rate) {
   require is_rate_of(all, rate) and every stretch in all { stretch.days >= 0 }
@@ -345,30 +325,4 @@ proof fn gains_add_up(all: [Stretch]) {
   claim if days > 0 {
     gains.sum(days_filling) > 0 and gains.sum(stretch => stretch.gained) > 0
   }
-}
-
-proof fn two_pickups_make_one_stretch(size: DrumSize, pickups: [Pickup], today: Date) {
-  require pickups.size == 2 and pickups[0].left == 0 and pickups[1].left == 0
-
-  spec days = time.days_between(pickups[1].day, pickups[0].day)
-  spec first = Reading { day: pickups[1].day, liters: 0 }
-  spec last = Reading { day: pickups[0].day, liters: 0 }
-
-  require pickups[0].pumped > 0 and days >= 3
-
-  claim estimate(size, pickups, [], today).forecast is some(known)
-    and known.rate.liters == pickups[0].pumped
-    and known.rate.days == (if pickups[0].pumped >= size { (days + 1) / 2 } else { days })
-    and known == forecast_from(size, last, known.rate, today)
-
-  prove readings_of(size, pickups, after_pickups([], pickups)) == [last, first]
-  prove pickups.filter(it => first.day < it.day <= last.day) == [pickups[0]]
-  prove filling_spec.in_order(pickups, first, last) == [pickups[0]]
-  stretch = Stretch { gained: pickups[0].pumped, days, is_halved: pickups[0].pumped >= size }
-  prove lowest(pickups, [last, first], last) == last
-  prove filling_spec.stretches(size, pickups, first, last, last)
-    == [stretch, Stretch { gained: 0, days: 0, is_halved: false }]
-  prove rate_between(size, first, last, last, pickups) is some(rate)
-    and rate.liters == stretch.gained
-    and rate.days == days_filling(stretch)
 }

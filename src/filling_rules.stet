@@ -44,7 +44,11 @@ pub proof fn full_report_never_delays(
 
   readings = readings_of(size, pickups, after_pickups(without, pickups))
   more = readings_of(size, pickups, after_pickups(with_full, pickups))
-  full_reading_never_delays(size, pickups, readings, more, today)
+  history = History.of(size, pickups, readings) else return
+  longer = History.of(size, pickups, more) else return
+  prove identical(more[1..], readings) and every reading in readings { reading.day < more[0].day }
+  prove longer.latest == more[0]
+  full_reading_never_delays(history, longer, today)
 }
 
 // That goes for a report that corrects one of today's, too, though the drum may then be unknown.
@@ -81,7 +85,9 @@ pub proof fn full_report_today_never_delays(
 
   prove any reading in readings { reading.day == today }
 
-  full_correction_never_delays(size, pickups, readings, more, today)
+  history = History.of(size, pickups, readings) else return
+  longer = History.of(size, pickups, more) else return
+  full_correction_never_delays(history, longer, today)
 }
 
 // Once a drum has been seen `empty`, all the oil that it then shows counts, and the only days that
@@ -115,7 +121,8 @@ pub proof fn empty_report_is_believed(
     every reading in readings { time.days_between(reading.day, pickup.day) <= span }
   }
 
-  empty_reading_is_believed(size, pickups, readings, empty, span, today)
+  history = History.of(size, pickups, readings) else return
+  empty_reading_is_believed(history, empty, span, today)
 }
 
 // However many readings there are, a drum is unknown if they all fall on three days in a row.
