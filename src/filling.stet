@@ -24,10 +24,6 @@ pub data Level { day: Date, percent: Percent }
 // What a drum held at the end of a day, according to a pickup or a level.
 pub data Reading { day: Date, liters: Liters }
 
-// A reading can be dated ahead, as earlier releases let a change of time zone leave it. It has
-// already been taken, so it counts as today's.
-fn Reading.day_taken(self, today: Date) -> Date { min(@day, today) }
-
 // This is negative if oil went missing. A pickup can find what it pumps and what it leaves.
 pub type Gain = Int where -5_000 <= it <= 10_000
 
@@ -87,6 +83,10 @@ fn readings_of(size: DrumSize, pickups: [Pickup], levels: [Level]) -> List<Readi
     + pickups.map(pickup => Reading { day: pickup.day, liters: pickup.left })
 }
 
+// Earlier releases let a change of time zone leave a reading dated after today. It has already been
+// taken, so it counts as today's.
+fn today_if_dated_ahead(day: Date, today: Date) -> Date { min(day, today) }
+
 // ## A drum's history
 
 // `readings` has the levels that count, and what each pickup left.
@@ -118,7 +118,12 @@ fn History.estimate(self, today: Date) -> Estimate {
 
   last = @latest_news(today)
   rate = @rate_learned_by(last) else {
-    found_full_on: Date? = if last.liters >= @size { last.day_taken(today) } else { none }
+    found_full_on: Date? = if last.liters >= @size {
+      today_if_dated_ahead(last.day, today)
+    } else {
+      none
+    }
+
     return Estimate { latest: @latest, forecast: none, found_full_on }
   }
 
@@ -140,7 +145,7 @@ fn History.latest_news(self, today: Date) -> Reading {
   full = @first_found_full() else panic("the latest reading is full")
   with_room = @last_with_room() else return full
   rate = @rate_learned_by(with_room) else return full
-  days_to_spare = max(0, time.days_between(with_room.day, full.day_taken(today)))
+  days_to_spare = max(0, time.days_between(with_room.day, today_if_dated_ahead(full.day, today)))
   proof is_full_from_the_day_named(@size, with_room.liters, rate, days_to_spare)
   if days_to_fill(@size, with_room.liters, rate) > days_to_spare { return full }
   proof foreseen_drum_is_full(@size, with_room, rate, today)
@@ -277,7 +282,7 @@ fn forecast_from(size: DrumSize, last: Reading, rate: Rate, today: Date) -> Fore
   claim agrees_with_day_named(size, result, today)
   claim result.rate == rate and fills_from(size, last, today, result)
 
-  read_on = last.day_taken(today)
+  read_on = today_if_dated_ahead(last.day, today)
   days_since = time.days_between(read_on, today)
   proof is_full_from_the_day_named(size, last.liters, rate, days_since)
   Forecast {

@@ -45,7 +45,7 @@ proof fn full_reading_never_delays(before: History, after: History, today: Date)
   rate_is_kept(before, after, latest)
   rate = before.rate_learned_by(latest) else return
   if days_to_fill(size, latest.liters, rate)
-      <= time.days_between(latest.day, full.day_taken(today)) {
+      <= time.days_between(latest.day, today_if_dated_ahead(full.day, today)) {
     prove after.latest_news(today) == latest
     return
   }
@@ -54,8 +54,8 @@ proof fn full_reading_never_delays(before: History, after: History, today: Date)
   prove after.latest_news(today) == full
   higher_level_keeps_the_rate(before, after)
   faster = after.rate_learned_by(full) else return
-  prove forecast_from(size, full, faster, today).full_on == full.day_taken(today)
-  prove full.day_taken(today) <= forecast_from(size, latest, rate, today).full_on
+  prove forecast_from(size, full, faster, today).full_on == today_if_dated_ahead(full.day, today)
+  prove today_if_dated_ahead(full.day, today) <= forecast_from(size, latest, rate, today).full_on
 }
 
 // The new reading found the drum full today, and takes the place of another.
@@ -188,7 +188,7 @@ proof fn goes_by_its_news(history: History, today: Date) {
   } else {
     found.forecast is none
       and if last.liters >= history.size {
-        found.found_full_on == last.day_taken(today)
+        found.found_full_on == today_if_dated_ahead(last.day, today)
       } else {
         found.found_full_on is none
       }
@@ -197,7 +197,7 @@ proof fn goes_by_its_news(history: History, today: Date) {
 
 // A drum is estimated to be full once it has had the days that it needs.
 proof fn foreseen_drum_is_full(size: DrumSize, last: Reading, rate: Rate, today: Date) {
-  spec days_since = time.days_between(last.day_taken(today), today)
+  spec days_since = time.days_between(today_if_dated_ahead(last.day, today), today)
 
   require days_to_fill(size, last.liters, rate) <= days_since
 
@@ -214,7 +214,7 @@ proof fn full_drum_is_due(history: History, today: Date) {
   goes_by_its_news(history, today)
   last = history.latest_news(today)
   rate = history.rate_learned_by(last) else return
-  days_since = time.days_between(last.day_taken(today), today)
+  days_since = time.days_between(today_if_dated_ahead(last.day, today), today)
   is_full_from_the_day_named(history.size, last.liters, rate, days_since)
   prove forecast_from(history.size, last, rate, today).today == history.size
   prove days_to_fill(history.size, last.liters, rate) <= days_since

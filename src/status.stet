@@ -95,9 +95,8 @@ fn latest_pickups(db: State, user: User, placed: PlacedDrum) -> List<Pickup> {
   pickups
 }
 
-// One level a day, newest first. Corrections, and reports that a drum is now full, don't use up
-// the limit, or they would push out the levels that show when it filled. Nor does today's level if
-// a later one is dated ahead, since it could then only push another out.
+// One level a day, newest first, up to the limit. Reports that a drum is still full don't use that
+// up, or they would push out the levels that show when it filled.
 fn levels_since(
   db: State,
   user: User,
@@ -105,23 +104,30 @@ fn levels_since(
   pickup_day: Date?,
   today: Date,
 ) -> List<Level> {
-  var levels = List<Level>(), extra = 0
-  while levels.size < recent_levels + extra {
-    level = access.latest_level(db, user, placed.id, before: levels.last()?.day) else break
+  var levels = List<Level>(), counted = 0, before: Date? = none
+  while counted < recent_levels {
+    level = access.latest_level(db, user, placed.id, before: before) else break
     if placed.drum.was_put_back_after(level.day) { break }
     if pickup_day is some(day) and level.day <= day { break }
-    is_still_full = level.percent == 100 and extra == levels.size
-    if is_still_full or (level.day == today and not levels.is_empty()) { extra += 1 }
-    levels.push(level)
-  }
-
-  // A later level with room is taken as today's, so today's own mustn't count as the lowest. A
-  // report of full would take its place, and make the drum look slower.
-  if levels.any(level => level.day > today and level.percent < 100) {
-    levels.retain(level => level.day != today)
+    before = level.day
+    if levels.is_empty() or level.day != today {
+      is_still_full = level.percent == 100 and counted == 0
+      if not is_still_full { counted += 1 }
+      levels.push(level)
+    } else {
+      add_behind_levels_dated_ahead(edit levels, level)
+    }
   }
 
   levels
+}
+
+// Only old data has levels after today's (see `filling.today_if_dated_ahead`). They stand in for
+// today's, so a report of full today mustn't make the drum look slower. It would if today's level
+// pushed an older one past the limit, so that doesn't count toward it. It also would if it
+// corrected the lowest level, so today's is left out when a later one has room.
+fn add_behind_levels_dated_ahead(edit ahead: List<Level>, todays: Level) {
+  if ahead.all(level => level.percent == 100) { ahead.push(todays) }
 }
 
 fn urgency_of(
