@@ -3,6 +3,7 @@
 import calls
 import time { Date }
 import server/backend { Now, Staff, User }
+import ../share/drum_days { is_still_to_come_today }
 import ../share/weekdays
 import ./access
 import ./plan_spec {
@@ -85,7 +86,7 @@ fn standing(db: State, drum: Status) -> Standing {
     return if choice is :add { :added } else { :left_out }
   }
 
-  if drum.truck_due == drum.as_of { return :on_todays_run }
+  if is_still_to_come_today(drum.truck_due, drum.as_of) { return :on_todays_run }
   if drum.found_full_on is not none { return :due }
   liters = drum.on_list_day else return :unknown
   is_worth_a_stop = liters * 100 >= drum.size * db.settings.least_percent

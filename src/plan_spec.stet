@@ -243,9 +243,7 @@ pub proof fn rules_prevent_harm(db: State, today: Date, list_day: Date, proposal
   require are_right(db, today, all_lines(proposal))
   require nobody_jumps_the_queue(db.settings.truck_size, all_lines(proposal), own_stops(proposal))
   require takes_others_along(db.settings.truck_size, proposal)
-  require every line in proposal.at_risk {
-    line.drum.urgency is :full | :at_risk | :reported_high | :needs_reading
-  }
+  require every line in proposal.at_risk { line.drum.is_marked_at_risk() }
 
   require every line in proposal.unknown { line.drum.urgency is :unknown }
   require every line in proposal.can_wait { line.drum.urgency is :filling }

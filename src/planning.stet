@@ -1,7 +1,8 @@
 // Chooses the drums for the truck's next run. Nothing here reads the store or the clock.
+import ../share/drum_days { day_full, is_still_to_come_today }
 import ./planning_spec {
-  all_lines, goes_along, is_ahead, is_in_queue, is_most_urgent_first, is_pressing, is_waiting,
-  marks_those_along, next_does_not_fit, nobody_jumps_the_queue, own_stops, shares_the_room,
+  all_lines, goes_along, is_ahead, is_in_queue, is_most_urgent_first, is_waiting, marks_those_along,
+  next_does_not_fit, nobody_jumps_the_queue, own_stops, shares_the_room,
 }
 import ./rows { Liters, TruckSize }
 import ./status { Status }
@@ -49,14 +50,10 @@ pub fn propose(truck_size: TruckSize, lines: [Line]) -> Proposal {
 
   // No drum is left to overflow without being named, and no other is named.
   claim every line in lines {
-    if line.drum.urgency is :full | :at_risk | :reported_high | :needs_reading {
-      result.stops.has(line) or result.at_risk.has(line)
-    }
+    if line.drum.is_marked_at_risk() { result.stops.has(line) or result.at_risk.has(line) }
   }
 
-  claim every line in result.at_risk {
-    line.drum.urgency is :full | :at_risk | :reported_high | :needs_reading
-  }
+  claim every line in result.at_risk { line.drum.is_marked_at_risk() }
 
   claim every line in result.unknown { line.drum.urgency is :unknown }
   claim every line in result.can_wait { line.drum.urgency is :filling }
@@ -66,7 +63,7 @@ pub fn propose(truck_size: TruckSize, lines: [Line]) -> Proposal {
   along = those_along(own, rest)
   waiting = rest.filter(line => is_queued(line, truck_size) and is_at_risk(line))
   prove every line in lines {
-    waiting.has(line) == (is_pressing(line) and is_waiting(line, truck_size, own))
+    waiting.has(line) == (line.drum.is_marked_at_risk() and is_waiting(line, truck_size, own))
   }
 
   taken = share_room(truck_size - total(own), along, waiting)
@@ -195,7 +192,7 @@ fn is_at_risk(line: Line) -> Bool {
 // An unknown drum counts as full, so it always holds enough.
 fn can_go_along(line: Line) -> Bool {
   line.standing is not :left_out
-    and line.drum.truck_due != line.drum.as_of
+    and not is_still_to_come_today(line.drum.truck_due, line.drum.as_of)
     and line.liters * 100 >= line.drum.size * least_percent_along
 }
 
@@ -209,7 +206,8 @@ fn is_queued(line: Line, truck_size: TruckSize) -> Bool {
 fn deadline(line: Line) -> Int {
   claim if planning_spec.day_due(line) is some(day) { result == day }
 
-  full_on = line.drum.forecast?.full_on else line.drum.found_full_on else return Int.max_value()
+  full_on =
+    day_full(line.drum.forecast?.full_on, line.drum.found_full_on) else return Int.max_value()
   full_on.day_number() - line.drum.schedule.gap()
 }
 

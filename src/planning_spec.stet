@@ -82,14 +82,11 @@ pub spec fn marks_those_along(lines: [Line], proposal: Proposal) -> Bool {
   }
 }
 
-pub spec fn is_pressing(line: Line) -> Bool {
-  line.drum.urgency is not :filling | :unknown | :retired
-}
-
 // A drum that isn't at risk is held back while a queued one that is ends up off the list.
 spec fn is_held_back(line: Line, truck_size: TruckSize, lines: [Line], stops: [Line]) -> Bool {
-  not is_pressing(line)
-    and any other in lines { is_pressing(other) and is_waiting(other, truck_size, stops) }
+  not line.drum.is_marked_at_risk() and any other in lines {
+    other.drum.is_marked_at_risk() and is_waiting(other, truck_size, stops)
+  }
 }
 
 // A drum that goes along is listed unless it's held back, or too much for the room that's left.
@@ -151,13 +148,13 @@ pub proof fn room_is_shared(
   require is_permutation(proposal.stops, own + taken)
   require every line in waiting { lines.has(line) }
   require every line in lines {
-    waiting.has(line) == (is_pressing(line) and is_waiting(line, truck_size, own))
+    waiting.has(line) == (line.drum.is_marked_at_risk() and is_waiting(line, truck_size, own))
   }
 
   require every line in lines {
     if proposal.along.has(line.drum.id) {
       not own.has(line)
-        and if is_risk_left and not is_pressing(line) {
+        and if is_risk_left and not line.drum.is_marked_at_risk() {
           not taken.has(line)
         } else {
           taken.has(line) or proposal.stops.sum(stop => Int(stop.liters)) + line.liters > truck_size

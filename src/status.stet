@@ -229,9 +229,12 @@ spec fn Status.was_seen_lately(self, today: Date) -> Bool {
   @latest is some(seen) and time.days_between(seen.day, today) < 14
 }
 
+pub spec fn Status.is_marked_at_risk(self) -> Bool {
+  @urgency is :full | :at_risk | :reported_high | :needs_reading
+}
+
 spec fn Status.is_marked_right(self, today: Date, warning_days: Int) -> Bool {
-  (@urgency is :full | :at_risk | :reported_high | :needs_reading)
-      == @is_at_risk(today, warning_days)
+  @is_marked_at_risk() == @is_at_risk(today, warning_days)
     and (@urgency is :unknown | :reported_high | :needs_reading) == (@forecast is none)
     and (if @forecast is none { (@urgency is :reported_high) == @was_last_seen_high() })
     and (@on_list_day is none) == (@forecast is none)

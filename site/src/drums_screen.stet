@@ -2,6 +2,7 @@
 import fields
 import time { Date }
 import extra/data_table { DataTable, FilterOption, column }
+import ../../share/drum_days { day_full }
 import ../../src/status { Status, Urgency }
 import ./gauges { LevelBar, UrgencyBadge }
 import ./layout { Shell }
@@ -28,7 +29,7 @@ fn Row.new(drum: Status) -> Row {
     urgency: gauges.shown_urgency(drum),
     liters: drum.forecast?.today,
     rate: wording.liters_a_day(drum),
-    full_on: if drum.forecast is some(known) { known.full_on } else { drum.found_full_on },
+    full_on: day_full(drum.forecast?.full_on, drum.found_full_on),
     read_on: drum.latest?.day,
     drum,
   }

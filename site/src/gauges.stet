@@ -48,13 +48,16 @@ pub table describe(urgency: Urgency) -> Str {
   :retired       => "Retired"
 }
 
-// An unknown drum that was last seen full is colored, sorted and filtered with the full ones.
+// Whether the drum is unknown, and was last seen full.
+pub fn is_reported_full(drum: Status) -> Bool { drum.found_full_on is not none }
+
+// One that's reported full is colored, sorted and filtered with the full ones.
 pub fn shown_urgency(drum: Status) -> Urgency {
-  if drum.found_full_on is none { drum.urgency } else { :full }
+  if is_reported_full(drum) { :full } else { drum.urgency }
 }
 
 pub view UrgencyBadge(drum: Status) {
   <span class="badge {tone(shown_urgency(drum))}">
-    if drum.found_full_on is none { {describe(drum.urgency)} } else { "Reported full" }
+    if is_reported_full(drum) { "Reported full" } else { {describe(drum.urgency)} }
   </span>
 }

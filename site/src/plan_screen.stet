@@ -8,6 +8,7 @@ import ./first_steps { FirstSteps }
 import ./layout { Shell }
 import ./plan_table { PlanTable }
 import ./send_list { SendButton, SentNotice }
+import ./truck_load { load_of, room_to_spare }
 import ./truck_picture { TruckPicture }
 import ./wording
 import ../../src/account
@@ -63,19 +64,18 @@ view PlanScreen() at "/tomorrow" in Shell {
 
 view Load(next: Plan) {
   live stops = next.proposal.stops
-  live load = @stops.sum(stop => Int(stop.liters))
 
   <div class="card figures">
     <TruckPicture truck_size={next.truck_size} stops={@stops}/>
     <dl class="stats">
       <div>
         <dt>"Estimated load"</dt>
-        <dd>{wording.liters(@load)}</dd>
+        <dd>{wording.liters(load_of(@stops))}</dd>
         <dd>"from {@stops.size.with_noun("drum", "drums")}"</dd>
       </div>
       <div>
         <dt>"Room to spare"</dt>
-        <dd>{wording.liters(plan_table.room_to_spare(next))}</dd>
+        <dd>{wording.liters(room_to_spare(next))}</dd>
         <dd>"of {wording.liters(next.truck_size)}"</dd>
       </div>
     </dl>

@@ -3,11 +3,13 @@ import fields
 import locale
 import time { Date }
 import extra/data_table { actions_column, column }
+import ../../share/drum_days { is_still_to_come_today }
 import ../../src/plan { Plan }
 import ../../src/planning { Line, Standing }
 import ../../src/status { Status }
 import ./drums_screen { DrumLink }
 import ./gauges { LevelBar, UrgencyBadge }
+import ./truck_load { room_to_spare }
 import ./wording
 
 data Row { place: Int, line: Line }
@@ -98,10 +100,6 @@ fn is_at_risk_by_gap(next: Plan, drum: Status) -> Bool {
   drum.urgency is :at_risk and known.full_on > last_day_of_warning(next)
 }
 
-pub fn room_to_spare(next: Plan) -> Int {
-  next.truck_size - next.proposal.stops.sum(stop => Int(stop.liters))
-}
-
 fn note(next: Plan, line: Line, is_stop: Bool) -> Text {
   is_along = next.proposal.along.has(line.drum.id)
   if is_along and is_stop {
@@ -118,7 +116,7 @@ fn note(next: Plan, line: Line, is_stop: Bool) -> Text {
     :due => "Fills by {wording.filling_rate(line.drum)}"
     :added if line.drum.forecast is none => "Added, and counted as {wording.liters(line.liters)}"
     :added => "Added by hand"
-    :closed if line.drum.truck_due == line.drum.as_of =>
+    :closed if is_still_to_come_today(line.drum.truck_due, line.drum.as_of) =>
       "Still on today's run. {closed_note(line.drum)}"
     :closed => closed_note(line.drum)
     :left_out => "Left out by hand"

@@ -1,12 +1,13 @@
 // The truck, with a slice of its tank for each drum on the list.
 import ../../src/planning { Line }
+import ./truck_load { load_of }
 import ./wording
 
 const tank_length = 300
 
 // Returns how far along the tank the first `count` stops reach.
 fn reach(stops: [Line], count: Size, truck_size: Int) -> Int {
-  stops[..count].sum(stop => Int(stop.liters)) * tank_length / truck_size
+  load_of(stops[..count]) * tank_length / truck_size
 }
 
 pub view TruckPicture(truck_size: Int, stops: List<Line>) {
