@@ -6,6 +6,7 @@ import ../../src/planning { Line }
 import ../../src/sending
 import ./first_steps { FirstSteps }
 import ./layout { Shell }
+import ./plan_note { last_day_of_warning }
 import ./plan_table { PlanTable }
 import ./send_list { SendButton, SentNotice }
 import ./truck_load { load_of, room_to_spare }
@@ -52,7 +53,7 @@ view PlanScreen() at "/tomorrow" in Shell {
     "The most urgent comes first, and the list stops when the next drum wouldn't fit. A restaurant's other drums go along in the room that's left, but none that could wait does while a drum at risk has no room."
   </PlanTable>
   <PlanTable id="at-risk" title="Left at risk" next={@next} lines={@proposal.at_risk}>
-    "These are full by {wording.long_date(plan_table.last_day_of_warning(@next))}, or too close to the truck's next call, or were reported high or need a reading. They aren't on the list."
+    "These are full by {wording.long_date(last_day_of_warning(@next))}, or too close to the truck's next call, or were reported high or need a reading. They aren't on the list."
   </PlanTable>
   <PlanTable id="unknown" title="Not enough history" next={@next} lines={@proposal.unknown}>
     "If you add one, the truck keeps room for the whole drum."

@@ -3,13 +3,11 @@ import fields
 import locale
 import time { Date }
 import extra/data_table { actions_column, column }
-import ../../share/drum_days { is_still_to_come_today }
 import ../../src/plan { Plan }
-import ../../src/planning { Line, Standing }
-import ../../src/status { Status }
+import ../../src/planning { Line }
 import ./drums_screen { DrumLink }
-import ./gauges { LevelBar, UrgencyBadge }
-import ./truck_load { room_to_spare }
+import ./gauges { LevelBar }
+import ./plan_note { Note }
 import ./wording
 
 data Row { place: Int, line: Line }
@@ -75,70 +73,9 @@ view PlanCell(next: Plan, row: Row, field: Str, is_stop: Bool) {
     } else {
       <LevelBar liters={row.line.liters} size={drum.size}/>
     }
-    "note" => <span class="muted">
-      if drum.found_full_on is some(day) {
-        <UrgencyBadge drum={drum}/> " on {locale.date(day, :month_and_day)} " <br/>
-      } else if drum.urgency is :needs_reading and not is_stop {
-        <UrgencyBadge drum={drum}/> " " <br/>
-      }
-      {note(next, row.line, is_stop)}
-      if is_at_risk_by_gap(next, drum) and row.line.standing is not :closed {
-        ". {next_call(drum)}"
-      }
-    </span>
+    "note" => <Note next={next} line={row.line} is_stop={is_stop}/>
     else => <ChoiceButton day={next.day} line={row.line} is_stop={is_stop}/>
   }
-}
-
-// For a drum with no gap. The days of warning count from the eve of the list's day.
-pub fn last_day_of_warning(next: Plan) -> Date {
-  next.day.plus_days(next.warning_days - 1) else panic("the calendar has run out")
-}
-
-fn is_at_risk_by_gap(next: Plan, drum: Status) -> Bool {
-  known = drum.forecast else return false
-  drum.urgency is :at_risk and known.full_on > last_day_of_warning(next)
-}
-
-fn note(next: Plan, line: Line, is_stop: Bool) -> Text {
-  is_along = next.proposal.along.has(line.drum.id)
-  if is_along and is_stop {
-    if line.drum.forecast is none {
-      return "Goes along, and counted as {wording.liters(line.liters)}"
-    }
-
-    return "Goes along, as the truck is there"
-  }
-
-  match line.standing {
-    :due | :added if not is_stop => why_left(next, line, "No room on the truck")
-    :due if line.drum.forecast is none => "Counted as {wording.liters(line.liters)}"
-    :due => "Fills by {wording.filling_rate(line.drum)}"
-    :added if line.drum.forecast is none => "Added, and counted as {wording.liters(line.liters)}"
-    :added => "Added by hand"
-    :closed if is_still_to_come_today(line.drum.truck_due, line.drum.as_of) =>
-      "Still on today's run. {closed_note(line.drum)}"
-    :closed => closed_note(line.drum)
-    :left_out => "Left out by hand"
-    :on_todays_run => "Still on today's run"
-    :too_empty if is_along => why_left(next, line, "No room to go along")
-    :too_empty => "Not worth a stop yet"
-    :unknown if is_along =>
-      "{wording.latest_reading(line.drum)}. {why_left(next, line, "No room to go along")}"
-    :unknown => wording.latest_reading(line.drum)
-  }
-}
-
-fn why_left(next: Plan, line: Line, no_room: Str) -> Text {
-  if line.liters <= room_to_spare(next) { "Waits behind a drum that doesn't fit" } else { no_room }
-}
-
-fn closed_note(drum: Status) -> Text {
-  "Closed on {locale.date(drum.schedule.list_day, :weekday)}s. {next_call(drum)}"
-}
-
-fn next_call(drum: Status) -> Text {
-  "The truck could next call on {wording.short_date(drum.schedule.next_call)}"
 }
 
 view ChoiceButton(day: Date, line: Line, is_stop: Bool) {
