@@ -87,7 +87,7 @@ export mutation report_level(
 }
 
 pub fn add(edit db: State, edit tx: Tx, placed: PlacedDrum, day: Date, measure: Measure) {
-  // The store's rule on new entries is proved from this.
+  // The store's rules on new entries are proved from these claims.
   spec is_own_level =
     measure is :level(_) and (old db).managers.has(((old tx).user_id, placed.restaurant_id))
   claim if succeeds
@@ -98,6 +98,20 @@ pub fn add(edit db: State, edit tx: Tx, placed: PlacedDrum, day: Date, measure: 
         state.is_genuine(db, tx, db.today(tx.now), stored)
       }
     }
+  }
+
+  // Only this drum gets an entry, and its author's count of reports for it rises by one at most.
+  claim if succeeds {
+    every id: Text {
+      if (old db.entries).row(id) is none and db.entries.row(id) is some(stored) {
+        stored.read(private_rows.read_as(stored.owner))?.drum_id == placed.id
+      }
+    }
+  }
+
+  claim if succeeds {
+    db.reports_entered(tx.user_id, placed.id, db.today(tx.now))
+      <= (old db).reports_entered(tx.user_id, placed.id, db.today(tx.now)) + 1
   }
 
   if placed.drum.is_retired { fail calls.invalid("This drum has been retired.") }

@@ -4,7 +4,7 @@ import time { Date }
 import tzdata
 import server/members
 import server/private_rows { Private }
-import server/saved_state
+import server/saved_state { Tx }
 import server/store
 import ../share/weekdays
 import ./calendar { Calendar }
@@ -173,143 +173,81 @@ pub State is saved_state.Stored {
 
   // This runs after every change, whichever mutation, job or sign-up made it. If a rule is broken,
   // nothing is saved. state.tests breaks each one on purpose.
-  fn rules(before: State, after: State, edit tx: saved_state.Tx) {
+  fn rules(before: State, after: State, edit tx: Tx) {
+    // A new table won't compile until it's listed here. Give it a rule in one of the groups below.
     State {
-      settings,
-      calendar,
-      names,
-      restaurants,
-      drums,
-      entries,
-      managers,
-      choices,
-      runs,
+      settings: _,
+      calendar: _,
+      names: _,
+      restaurants: _,
+      drums: _,
+      entries: _,
+      managers: _,
+      choices: _,
+      runs: _,
       skips,
     } = after
 
-    is_dispatcher = tx.role >= Role.dispatcher.rank()
-
-    only_own_name = names.all_changes(before.names, (member_id, _, _) => member_id == tx.user_id)
-    tx.guard_rule("only a dispatcher can set someone else's name", only_own_name or is_dispatcher)
-
-    is_setup_unchanged = settings == before.settings
-      and calendar == before.calendar
-      and restaurants.all_changes(before.restaurants, (_, _, _) => false)
-      and drums.all_changes(before.drums, (_, _, _) => false)
-      and managers.all_changes(before.managers, (_, _, _) => false)
-    kept_setup =
-      tx.keeps_rule("only a dispatcher changes the setup", is_dispatcher or is_setup_unchanged)
-    proved require kept_setup
-
-    // If a drum could move, its history would go with it to another restaurant's managers.
-    drums_stay = drums.all_changes(before.drums, (_, old_drum, new_drum) => {
-      old_drum is none or old_drum?.owner == new_drum?.owner
-    })
-
-    kept_drums = tx.keeps_rule("a drum stays with its restaurant", drums_stay)
-    proved require kept_drums
-
-    // Drums are found by way of their restaurants, so one without a restaurant would be on no list.
-    are_placed = restaurants.all_changes(
-      before.restaurants,
-      (id, _, new_row) => new_row?.owner == id,
-    ) and drums.all_new_values(before.drums, stored => stored.owner, id => restaurants.has(id))
-    kept_places = tx.keeps_rule("a drum's restaurant exists, and is never removed", are_placed)
-    proved require kept_places
-
-    are_reachable = restaurants.all_changes(before.restaurants, (_, _, new_row) => {
-      has_weekday(calendar, new_row else return true)
-    })
-      and (calendar.working_days == before.calendar.working_days
-        or restaurants.all().values().all(stored => has_weekday(calendar, stored)))
-    kept_weekday = tx.keeps_rule("every restaurant has a weekday to be called on", are_reachable)
-    proved require kept_weekday
-
     today = after.today(tx.now)
-    are_genuine = entries.all_changes(before.entries, (_, old_row, new_row) => {
-      old_row is not none or (new_row is some(stored) and is_genuine(after, tx, today, stored))
-    })
+    list_day = after.calendar.list_day(today)
+    rules_on_the_setup(before, after, edit tx)
+    rules_on_entries(before, after, edit tx, today)
+    rules_on_moving_the_day(before, after, edit tx, today, list_day)
+    rules_on_lists(before, after, edit tx, list_day)
 
-    kept_genuine =
-      tx.keeps_rule("an entry is its author's to make, and its day has come", are_genuine)
-    proved require kept_genuine
-
-    are_few = tx.role >= Role.driver.rank()
-      or entries.all_changes(before.entries, (_, old_row, new_row) => {
-        old_row is not none or (new_row is some(stored) and is_within_limit(after, today, stored))
-      })
-
-    kept_limit = tx.keeps_rule("a manager's reports for a drum are limited each day", are_few)
-    proved require kept_limit
-
-    only_struck = entries.all_changes(before.entries, (_, old_row, new_row) => {
-      is_struck_out(tx, old_row else return true, new_row)
-    })
-
-    kept_history =
-      tx.keeps_rule("history is only struck out, by its author or a dispatcher", only_struck)
-    proved require kept_history
-
-    is_list_unchanged = choices.all_changes(before.choices, (_, _, _) => false)
-      and runs.all_changes(before.runs, (_, _, _) => false)
-    kept_list =
-      tx.keeps_rule("only a dispatcher changes a list", is_dispatcher or is_list_unchanged)
-    proved require kept_list
-
-    list_day = calendar.list_day(today)
-    only_the_next = runs.all_changes(before.runs, (day, _, _) => day == list_day)
-    kept_runs = tx.keeps_rule("only the next list is sent or taken back", only_the_next)
-    proved require kept_runs
-
-    // The other rules on lists only look at the next one, so no change may make it another day's.
-    old_today = before.today(tx.now)
-    old_list_day = before.calendar.list_day(old_today)
-    stays_next =
-      (old_today == today and old_list_day == list_day) or not before.runs.has(old_list_day)
-    kept_day = tx.keeps_rule("a list that's sent stays the next until its day begins", stays_next)
-    proved require kept_day
-
-    stays_begun = not before.has_run_between(today, old_today)
-    kept_begun = tx.keeps_rule("a run whose day has come is never to come again", stays_begun)
-    proved require kept_begun
-
-    // An entry that was left in the future would overrule those that are made after it.
-    stay_past = today >= old_today or after.last_entry_after(today) is none
-    kept_past = tx.keeps_rule("an entry's day is never to come again", stay_past)
-    proved require kept_past
-
-    lists_fit = runs.all_new_values(
-      before.runs,
-      run => load_of(run.stops),
-      load => load <= settings.truck_size,
-    ) and (settings == before.settings or after.next_run_fits(tx.now))
-    kept_capacity = tx.keeps_rule("a list that's sent fits in the truck", lists_fit)
-    proved require kept_capacity
-
-    is_same_truck = runs.all_new_values(
-      before.runs,
-      run => run.truck_size,
-      size => size == settings.truck_size,
-    ) and (settings == before.settings or after.next_run_has_the_truck(tx.now))
-    kept_truck = tx.keeps_rule("the next list is for the truck in the settings", is_same_truck)
-    proved require kept_truck
-
-    doors_are_open = runs.all_new_values(
-      before.runs,
-      run => run.stops,
-      stops => stops.all(stop => is_door_open(after, stop.drum_id, list_day)),
-    )
-      and restaurants.all_changes(before.restaurants, (id, old_row, new_row) => {
-        old_row is none or is_open(new_row, list_day) or not after.has_stop_at(id, list_day)
-      })
-
-    kept_doors = tx.keeps_rule("a list that's sent has no closed restaurant", doors_are_open)
-    proved require kept_doors
-
-    may_skip = tx.role >= Role.driver.rank() or skips.all_changes(before.skips, (_, _, _) => false)
+    // One rule has to stay here. Only a function with a `proved require` of its own passes on those
+    // of its helpers, to be proved of each mutation.
+    may_skip = is_by_crew(tx) or skips.all_changes(before.skips, (_, _, _) => false)
     kept_skips = tx.keeps_rule("only the crew skip a stop", may_skip)
     proved require kept_skips
   }
+}
+
+fn is_by_dispatcher(tx: Tx) -> Bool { tx.role >= Role.dispatcher.rank() }
+
+fn is_by_crew(tx: Tx) -> Bool { tx.role >= Role.driver.rank() }
+
+// ## Rules on the setup
+
+fn rules_on_the_setup(before: State, after: State, edit tx: Tx) {
+  State { settings, calendar, names, restaurants, drums, managers, .. } = after
+
+  only_own_name = names.all_changes(before.names, (member_id, _, _) => member_id == tx.user_id)
+  tx.guard_rule(
+    "only a dispatcher can set someone else's name",
+    only_own_name or is_by_dispatcher(tx),
+  )
+
+  is_setup_unchanged = settings == before.settings
+    and calendar == before.calendar
+    and restaurants.all_changes(before.restaurants, (_, _, _) => false)
+    and drums.all_changes(before.drums, (_, _, _) => false)
+    and managers.all_changes(before.managers, (_, _, _) => false)
+  kept_setup =
+    tx.keeps_rule("only a dispatcher changes the setup", is_by_dispatcher(tx) or is_setup_unchanged)
+  proved require kept_setup
+
+  // If a drum could move, its history would go with it to another restaurant's managers.
+  drums_stay = drums.all_changes(before.drums, (_, old_drum, new_drum) => {
+    old_drum is none or old_drum?.owner == new_drum?.owner
+  })
+
+  kept_drums = tx.keeps_rule("a drum stays with its restaurant", drums_stay)
+  proved require kept_drums
+
+  // Drums are found by way of their restaurants, so one without a restaurant would be on no list.
+  are_placed = restaurants.all_changes(before.restaurants, (id, _, new_row) => new_row?.owner == id)
+    and drums.all_new_values(before.drums, stored => stored.owner, id => restaurants.has(id))
+  kept_places = tx.keeps_rule("a drum's restaurant exists, and is never removed", are_placed)
+  proved require kept_places
+
+  are_reachable = restaurants.all_changes(before.restaurants, (_, _, new_row) => {
+    has_weekday(calendar, new_row else return true)
+  })
+    and (calendar.working_days == before.calendar.working_days
+      or restaurants.all().values().all(stored => has_weekday(calendar, stored)))
+  kept_weekday = tx.keeps_rule("every restaurant has a weekday to be called on", are_reachable)
+  proved require kept_weekday
 }
 
 pub fn has_weekday(calendar: Calendar, stored: Private<Restaurant>) -> Bool {
@@ -317,22 +255,38 @@ pub fn has_weekday(calendar: Calendar, stored: Private<Restaurant>) -> Bool {
   calendar.has_weekday_for(restaurant.closed_on)
 }
 
-fn is_door_open(db: State, drum_id: Str, day: Date) -> Bool {
-  drum = db.drums.get(drum_id) else return false
-  is_open(db.restaurants.get(drum.owner), day)
-}
+// ## Rules on entries
 
-pub fn is_open(row: Private<Restaurant>?, day: Date) -> Bool {
-  stored = row else return false
-  restaurant = stored.read(private_rows.read_as(stored.owner)) else return false
-  not restaurant.closed_on.has(weekdays.of(day))
+fn rules_on_entries(before: State, after: State, edit tx: Tx, today: Date) {
+  are_genuine = after.entries.all_changes(before.entries, (_, old_row, new_row) => {
+    old_row is not none or (new_row is some(stored) and is_genuine(after, tx, today, stored))
+  })
+
+  kept_genuine =
+    tx.keeps_rule("an entry is its author's to make, and its day has come", are_genuine)
+  proved require kept_genuine
+
+  are_few = is_by_crew(tx) or after.entries.all_changes(before.entries, (_, old_row, new_row) => {
+    old_row is not none or (new_row is some(stored) and is_within_limit(after, today, stored))
+  })
+
+  kept_limit = tx.keeps_rule("a manager's reports for a drum are limited each day", are_few)
+  proved require kept_limit
+
+  only_struck = after.entries.all_changes(before.entries, (_, old_row, new_row) => {
+    is_struck_out(tx, old_row else return true, new_row)
+  })
+
+  kept_history =
+    tx.keeps_rule("history is only struck out, by its author or a dispatcher", only_struck)
+  proved require kept_history
 }
 
 // A manager may only add a level, and only at their own restaurant.
-pub fn is_genuine(db: State, tx: saved_state.Tx, today: Date, stored: Private<Entry>) -> Bool {
+pub fn is_genuine(db: State, tx: Tx, today: Date, stored: Private<Entry>) -> Bool {
   entry = stored.read(private_rows.read_as(stored.owner)) else return false
   is_own_level = entry.measure is :level(_) and db.managers.has((tx.user_id, stored.owner))
-  (is_own_level or tx.role >= Role.driver.rank())
+  (is_own_level or is_by_crew(tx))
     and entry.author_id == tx.user_id
     and db.drums.get(entry.drum_id)?.owner == stored.owner
     and entry.day <= today
@@ -345,9 +299,90 @@ fn is_within_limit(db: State, today: Date, stored: Private<Entry>) -> Bool {
 }
 
 // Whether the only difference is that someone who may has struck the entry out, in their own name.
-fn is_struck_out(tx: saved_state.Tx, stored: Private<Entry>, new_row: Private<Entry>?) -> Bool {
+fn is_struck_out(tx: Tx, stored: Private<Entry>, new_row: Private<Entry>?) -> Bool {
   entry = stored.read(private_rows.read_as(stored.owner)) else return false
-  (tx.role >= Role.dispatcher.rank() or entry.author_id == tx.user_id)
+  (is_by_dispatcher(tx) or entry.author_id == tx.user_id)
     and entry.struck_by is none
     and new_row == Private(stored.owner, Entry { ..entry, struck_by: tx.user_id })
+}
+
+// ## Rules on moving the day
+// A change of time zone can move today, and that or a change to the calendar can move the list's
+// day.
+
+fn rules_on_moving_the_day(before: State, after: State, edit tx: Tx, today: Date, list_day: Date) {
+  old_today = before.today(tx.now)
+
+  // The rules on lists only look at the next one, so no change may make it another day's.
+  old_list_day = before.calendar.list_day(old_today)
+  sent_list_is_still_next =
+    (old_today == today and old_list_day == list_day) or not before.runs.has(old_list_day)
+  kept_list_day =
+    tx.keeps_rule("a list that's sent stays the next until its day begins", sent_list_is_still_next)
+  proved require kept_list_day
+
+  no_run_is_reopened = not before.has_run_between(today, old_today)
+  kept_runs_begun =
+    tx.keeps_rule("a run whose day has come is never to come again", no_run_is_reopened)
+  proved require kept_runs_begun
+
+  // An entry that was left in the future would overrule those that are made after it.
+  no_entry_is_left_ahead = today >= old_today or after.last_entry_after(today) is none
+  kept_entry_days = tx.keeps_rule("an entry's day is never to come again", no_entry_is_left_ahead)
+  proved require kept_entry_days
+}
+
+// ## Rules on lists
+
+fn rules_on_lists(before: State, after: State, edit tx: Tx, list_day: Date) {
+  State { settings, restaurants, choices, runs, .. } = after
+
+  is_list_unchanged = choices.all_changes(before.choices, (_, _, _) => false)
+    and runs.all_changes(before.runs, (_, _, _) => false)
+  kept_list =
+    tx.keeps_rule("only a dispatcher changes a list", is_by_dispatcher(tx) or is_list_unchanged)
+  proved require kept_list
+
+  only_the_next = runs.all_changes(before.runs, (day, _, _) => day == list_day)
+  kept_runs = tx.keeps_rule("only the next list is sent or taken back", only_the_next)
+  proved require kept_runs
+
+  lists_fit = runs.all_new_values(
+    before.runs,
+    run => load_of(run.stops),
+    load => load <= settings.truck_size,
+  ) and (settings == before.settings or after.next_run_fits(tx.now))
+  kept_capacity = tx.keeps_rule("a list that's sent fits in the truck", lists_fit)
+  proved require kept_capacity
+
+  is_same_truck = runs.all_new_values(
+    before.runs,
+    run => run.truck_size,
+    size => size == settings.truck_size,
+  ) and (settings == before.settings or after.next_run_has_the_truck(tx.now))
+  kept_truck = tx.keeps_rule("the next list is for the truck in the settings", is_same_truck)
+  proved require kept_truck
+
+  doors_are_open = runs.all_new_values(
+    before.runs,
+    run => run.stops,
+    stops => stops.all(stop => is_door_open(after, stop.drum_id, list_day)),
+  )
+    and restaurants.all_changes(before.restaurants, (id, old_row, new_row) => {
+      old_row is none or is_open(new_row, list_day) or not after.has_stop_at(id, list_day)
+    })
+
+  kept_doors = tx.keeps_rule("a list that's sent has no closed restaurant", doors_are_open)
+  proved require kept_doors
+}
+
+fn is_door_open(db: State, drum_id: Str, day: Date) -> Bool {
+  drum = db.drums.get(drum_id) else return false
+  is_open(db.restaurants.get(drum.owner), day)
+}
+
+pub fn is_open(row: Private<Restaurant>?, day: Date) -> Bool {
+  stored = row else return false
+  restaurant = stored.read(private_rows.read_as(stored.owner)) else return false
+  not restaurant.closed_on.has(weekdays.of(day))
 }
