@@ -30,27 +30,9 @@ export mutation update(_: Staff, edit db: State, edit tx: Tx, change: Edit<Detai
   Details { truck_size, warning_days, least_percent, zone } = edited
   if tzdata.load(zone) is none { fail calls.invalid("Choose a time zone from the list.") }
 
-  (old_today, old_list_day) = (db.today(tx.now), db.list_day(tx.now))
+  old_today = db.today(tx.now)
   db.settings = Settings { truck_size, warning_days, least_percent, zone }
-  if db.has_run_between(db.today(tx.now), old_today) {
-    fail calls.invalid(
-      "It's an earlier day in that time zone, so a run that has begun would be reopened."
-    )
-  }
-
-  if db.today(tx.now) < old_today and db.last_entry_after(db.today(tx.now)) is some(day) {
-    date = "{time.month_names[day.month - 1]} {day.day}"
-    fail calls.invalid(
-      "It's an earlier day in that time zone, so a level or pickup dated {date} would overrule newer ones. You can change the zone once that date has come there."
-    )
-  }
-
-  if db.today(tx.now) != old_today and db.runs.has(old_list_day) {
-    fail calls.invalid(
-      "It's another day in that time zone, and the next list has been sent. Take it back first."
-    )
-  }
-
+  check_change_of_day(db, old_today, db.today(tx.now))
   if not db.next_run_fits(tx.now) {
     fail calls.invalid("The list that was sent wouldn't fit. Take it back first.")
   }
@@ -58,4 +40,27 @@ export mutation update(_: Staff, edit db: State, edit tx: Tx, change: Edit<Detai
   // Today's run keeps the truck that it set out with.
   _ = db.runs.update(db.list_day(tx.now), run => { run.truck_size = truck_size })
   edited
+}
+
+// A new time zone can make it another day at once.
+fn check_change_of_day(db: State, old_today: Date, today: Date) {
+  if today == old_today { return }
+  if db.has_run_between(today, old_today) {
+    fail calls.invalid(
+      "It's an earlier day in that time zone, so a run that has begun would be reopened."
+    )
+  }
+
+  if today < old_today and db.last_entry_after(today) is some(day) {
+    date = "{time.month_names[day.month - 1]} {day.day}"
+    fail calls.invalid(
+      "It's an earlier day in that time zone, so a level or pickup dated {date} would overrule newer ones. You can change the zone once that date has come there."
+    )
+  }
+
+  if db.runs.has(db.calendar.list_day(old_today)) {
+    fail calls.invalid(
+      "It's another day in that time zone, and the next list has been sent. Take it back first."
+    )
+  }
 }
