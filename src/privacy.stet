@@ -5,6 +5,7 @@ import error
 import time { Date }
 import server/backend { Now, User }
 import server/private_rows { Private }
+import ./access
 import ./entries
 import ./restaurants
 import ./roles { Role }
@@ -119,6 +120,13 @@ pub fn run_is_hidden(
       and db.drums.row(id) is some(drum)
       and not is_outsider(db, user, drum.owner) {
     every date: Date { earlier.awaits_truck(id, date) == db.awaits_truck(id, date) }
+  }
+
+  // Only a status reads the runs. Without this step the proof is slow, and any edit may upset it.
+  prove if has_same_own_stops
+      and question is :status(id)
+      and access.drum(db, user, id) returns placed {
+    identical(Status(earlier, user, placed, db.today(now)), Status(db, user, placed, db.today(now)))
   }
 
   after = ask(user, db, now, question)

@@ -71,14 +71,21 @@ pub fn Status.new(db: State, user: User, placed: PlacedDrum, today: Date) -> Sta
     },
     as_of: today,
     schedule,
-    truck_due: [today, schedule.list_day].first_where(
-      day => not is_retired and db.awaits_truck(placed.id, day)
-    ),
+    truck_due: if is_retired {
+      none
+    } else {
+      day_truck_is_due(db, placed.id, today, schedule.list_day)
+    },
   }
 
   prove is_retired or status.is_marked_right(today, db.settings.warning_days)
   prove is_retired or (status.truck_due == today) == db.awaits_truck(placed.id, today)
   status
+}
+
+fn day_truck_is_due(db: State, drum_id: Str, today: Date, list_day: Date) -> Date? {
+  if db.awaits_truck(drum_id, today) { return today }
+  if db.awaits_truck(drum_id, list_day) { list_day } else { none }
 }
 
 // The newest comes first. One that left the drum full doesn't use up the limit, or a few visits by
