@@ -13,7 +13,7 @@ pub fn outlook(caller: TestClient, id: Str) -> (Int, Int, Int, Int) {
   (rate.liters, rate.days, today, time.days_between(drum.as_of, full_on))
 }
 
-// Gives the figures on a drum's screen.
+// Gives the large figures at the top of a screen, and the lines under them.
 pub fn figures(tab: BrowserTab) -> List<Text> { tab.texts(css(".stats dd")) }
 
 pub fn day_full(drum: Status) -> Date? {
