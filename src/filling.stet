@@ -89,7 +89,8 @@ fn today_if_dated_ahead(day: Date, today: Date) -> Date { min(day, today) }
 
 // ## A drum's history
 
-// `readings` has the levels that count, and what each pickup left.
+// `readings` has the levels that count, and what each pickup left. A method that takes a `last`
+// reading leaves out all that came after it.
 type History {
   size: DrumSize,
   pickups: [Pickup],

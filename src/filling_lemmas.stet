@@ -302,6 +302,7 @@ proof fn two_pickups_make_one_stretch(size: DrumSize, pickups: [Pickup], today: 
 
 // ## Sums
 
+// A rate has no more days than its stretches, and no less oil than any one of them.
 proof fn rate_is_bounded(all: [Stretch], rate: Rate) {
   require is_rate_of(all, rate) and every stretch in all { stretch.days >= 0 }
   claim rate.days <= all.sum(stretch => stretch.days)
@@ -310,11 +311,13 @@ proof fn rate_is_bounded(all: [Stretch], rate: Rate) {
   gains_add_up(all)
 }
 
+// Rounding down never makes a later day's level lower.
 proof fn level_never_falls(rate: Rate, days: Size, more_days: Size) {
   require days <= more_days
   claim rate.liters * days / rate.days <= rate.liters * more_days / rate.days
 }
 
+// Halving leaves no more days than there were, but at least one, so that they make a `Rate`.
 proof fn gains_add_up(all: [Stretch]) {
   spec gains = all.filter(stretch => stretch.gained > 0)
   spec days = gains.sum(stretch => stretch.days)

@@ -1,6 +1,6 @@
 // A restaurant's other drums go along with one that's on the list. Every drum gains 10 L a day.
 import test_tabs { BrowserTab, css }
-import server/scenarios { TestClient, move_clock }
+import server/scenarios { move_clock }
 import ./drums
 import ./main { play }
 import ./next_list { outline, rows_in, send_list }

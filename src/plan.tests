@@ -1,7 +1,6 @@
-import calls { Edit }
 import tasks
-import test_tabs { BrowserTab, css }
-import server/scenarios { TestClient, becomes_true, move_clock }
+import test_tabs { css }
+import server/scenarios { becomes_true, move_clock }
 import ./calendar { march }
 import ./drums
 import ./main { play }

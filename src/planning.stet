@@ -1,7 +1,7 @@
 // Chooses the drums for the truck's next run. Nothing here reads the store or the clock.
 import ../share/drum_days { day_full, is_still_to_come_today }
 import ./planning_spec {
-  all_lines, goes_along, is_ahead, is_in_queue, is_most_urgent_first, is_waiting, marks_those_along,
+  all_lines, goes_along, is_ahead, is_most_urgent_first, is_waiting, marks_those_along,
   next_does_not_fit, nobody_jumps_the_queue, own_stops, shares_the_room,
 }
 import ./rows { Liters, TruckSize }

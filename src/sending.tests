@@ -1,6 +1,5 @@
-import calls { Edit }
 import test_tabs { css }
-import server/scenarios { TestClient, becomes_true, move_clock, wait }
+import server/scenarios { becomes_true, move_clock, wait }
 import ./company
 import ./main { play }
 import ./next_list { current_list, outline, rows_in, send_list, sent_list }

@@ -1,7 +1,6 @@
-import calls { Seen }
 import tasks
 import test_tabs { css }
-import server/scenarios { TestClient, move_clock }
+import server/scenarios { move_clock }
 import ./calendar { march, monday_to_friday }
 import ./main { play }
 import ./next_list { current_list, outline, rows_in, send_list, take_back }
